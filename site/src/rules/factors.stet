@@ -1,0 +1,97 @@
+// The things that a team can vary, and the grid of all their combinations.
+
+// Clauses and trials name a setting by its id, so that it can be renamed or moved.
+pub type Id = Int
+
+// One choice for a factor, such as "Pd". No two settings in a study share an id.
+pub data Setting { key id: Id, name: Text }
+
+// Something that varies from trial to trial, such as the metal.
+pub data Factor { key id: Id, name: Text, settings: List<Setting> }
+
+// One setting from each factor, in the factors' order.
+pub type Combination = List<Id>
+
+// Two settings from different factors. The first is from the earlier factor.
+pub type Pair = (Id, Id)
+
+pub fn Factor.has(self, id: Id) -> Bool { @settings.any(setting => setting.id == id) }
+
+pub spec fn is_combination(factors: [Factor], ids: [Id]) -> Bool {
+  ids.size == factors.size and every at in 0..ids.size { factors[at].has(ids[at]) }
+}
+
+pub fn all_combinations(factors: [Factor]) -> List<Combination> {
+  claim every ids in result { is_combination(factors, ids) }
+  claim every ids: Combination {
+    if is_combination(factors, ids) { result.has(ids) }
+  }
+
+  last = factors.last() else return [[]]
+  earlier = factors[..factors.size - 1]
+  starts = all_combinations(earlier)
+  grid = extended(starts, last)
+  prove every ids: Combination {
+    if is_combination(factors, ids) { grid.has(ids) }
+  } by {
+    if is_combination(factors, ids) {
+      prove is_combination(earlier, ids[..earlier.size])
+      prove starts.has(ids[..earlier.size])
+      prove ids == ids[..earlier.size] + [ids[earlier.size]]
+    }
+  }
+
+  grid
+}
+
+// Follows each of the starts with each of the factor's settings.
+fn extended(starts: [Combination], factor: Factor) -> List<Combination> {
+  claim every ids in result {
+    any start in starts {
+      any setting in factor.settings { ids == start + [setting.id] }
+    }
+  }
+
+  claim every start in starts {
+    every setting in factor.settings { result.has(start + [setting.id]) }
+  }
+
+  var longer = List<Combination>()
+  for start in starts {
+    for setting in factor.settings { longer.push(start + [setting.id]) }
+  }
+
+  longer
+}
+
+pub fn all_pairs(factors: [Factor]) -> List<Pair> {
+  claim every later in 0..factors.size {
+    every earlier in 0..later {
+      every a in factors[earlier].settings {
+        every b in factors[later].settings { result.has((a.id, b.id)) }
+      }
+    }
+  }
+
+  var pairs = List<Pair>()
+  for later in 0..factors.size {
+    for earlier in 0..later {
+      pairs.append(pairs_between(factors[earlier], factors[later]))
+    }
+  }
+
+  pairs
+}
+
+fn pairs_between(first: Factor, second: Factor) -> List<Pair> {
+  claim every a in first.settings {
+    every b in second.settings { result.has((a.id, b.id)) }
+  }
+
+  var pairs = List<Pair>()
+  for a in first.settings {
+    for b in second.settings { pairs.push((a.id, b.id)) }
+  }
+
+  pairs
+}
