@@ -1,12 +1,4 @@
-// Makes factors with these numbers of settings. The first has the ids 10, 11 and so on, and the
-// second has 20, 21 and so on.
-pub fn factors_of(sizes: [Int]) -> List<Factor> {
-  List.filled_by(sizes.size, at => {
-    first = (at + 1) * 10
-    settings = List.filled_by(sizes[at], n => Setting { id: first + n, name: "S{first + n}" })
-    Factor { id: at + 1, name: "F{at + 1}", settings }
-  })
-}
+import ./samples { factors_of }
 
 test "the grid has each combination once, in order" {
   expect all_combinations(factors_of([2, 1, 2]))

@@ -1,0 +1,53 @@
+// Clauses say which settings may go together.
+import ./factors { Combination, Factor, Id, all_combinations, is_combination }
+
+// "This factor is one of these settings."
+pub data Condition { key factor: Id, settings: List<Id> }
+
+pub type Kind = forbids | requires
+
+// "If Support is Carbon, Temperature must not be 160 °C or 200 °C." A clause with nothing in `when`
+// applies to every trial. One that's switched off is kept, but has no effect.
+pub data Clause {
+  key number: Int,
+  when: List<Condition>,
+  kind: Kind,
+  then: Condition,
+  reason: Text = "",
+  is_on: Bool = true,
+}
+
+pub fn Condition.is_met_by(self, ids: [Id]) -> Bool { @settings.any(id => ids.has(id)) }
+
+pub fn Clause.is_broken_by(self, ids: [Id]) -> Bool {
+  spec applies = @is_on and every condition in @when {
+    any id in ids { condition.settings.has(id) }
+  }
+
+  spec has_one = any id in ids { @then.settings.has(id) }
+  claim if @kind == :forbids { result == (applies and has_one) }
+  claim if @kind == :requires { result == (applies and not has_one) }
+
+  if not @is_on or not @when.all(condition => condition.is_met_by(ids)) { return false }
+  match @kind {
+    :forbids => @then.is_met_by(ids)
+    :requires => not @then.is_met_by(ids)
+  }
+}
+
+pub fn Clause.conditions(self) -> List<Condition> { @when + [@then] }
+
+pub fn is_permitted(clauses: [Clause], ids: [Id]) -> Bool {
+  claim result == every clause in clauses { not clause.is_broken_by(ids) }
+
+  not clauses.any(clause => clause.is_broken_by(ids))
+}
+
+pub fn permitted_combinations(factors: [Factor], clauses: [Clause]) -> List<Combination> {
+  claim every ids in result { is_combination(factors, ids) and is_permitted(clauses, ids) }
+  claim every ids: Combination {
+    if is_combination(factors, ids) and is_permitted(clauses, ids) { result.has(ids) }
+  }
+
+  all_combinations(factors).filter(ids => is_permitted(clauses, ids))
+}
