@@ -1,0 +1,119 @@
+// The trial list that the page shows. A search or a saved file only suggests trials, and this file
+// has the last word on them, so the list keeps its rules wherever the suggestions came from.
+import ./clauses { Clause, is_permitted, permitted_combinations }
+import ./factors { Combination, Factor, Id, is_combination }
+
+pub type Plan {
+  pub readonly permitted: List<Combination>,
+  pub readonly completed: List<List<Id>>,
+  pub readonly proposed: List<Combination>,
+}
+
+pub fn Plan.new(
+  factors: [Factor],
+  clauses: [Clause],
+  completed: [List<Id>],
+  suggested: [Combination],
+) -> Plan {
+  // No proposed trial breaks a clause.
+  claim every trial in result.proposed {
+    is_combination(factors, trial) and every clause in clauses { not clause.is_broken_by(trial) }
+  }
+
+  // Every pair of settings in any permitted combination is in a trial.
+  claim every ids: Combination {
+    if is_combination(factors, ids) and is_permitted(clauses, ids) {
+      has_every_pair(result.completed, result.proposed, ids)
+    }
+  }
+
+  // No completed trial is dropped, whatever the clauses say of it now.
+  claim result.completed == completed
+  claim every ids: Combination {
+    result.permitted.has(ids) == (is_combination(factors, ids) and is_permitted(clauses, ids))
+  }
+
+  claim terminates
+
+  permitted = permitted_combinations(factors, clauses)
+  accepted = suggested.filter(trial => permitted.has(trial))
+  proposed = topped_up(accepted, completed, permitted)
+  Plan { permitted, completed, proposed }
+}
+
+pub spec fn has_pair(trials: [List<Id>], a: Id, b: Id) -> Bool {
+  any trial in trials { trial.has(a) and trial.has(b) }
+}
+
+pub spec fn has_every_pair(completed: [List<Id>], proposed: [Combination], ids: [Id]) -> Bool {
+  every a in ids {
+    every b in ids {
+      a == b or has_pair(completed, a, b) or has_pair(proposed, a, b)
+    }
+  }
+}
+
+// Adds each permitted combination that has a pair which no trial has yet.
+fn topped_up(
+  accepted: [Combination],
+  completed: [List<Id>],
+  permitted: [Combination],
+) -> List<Combination> {
+  claim every trial in result { accepted.has(trial) or permitted.has(trial) }
+  claim every ids in permitted { has_every_pair(completed, result, ids) }
+
+  run = pairs_in(completed)
+  var proposed: List<Combination> = accepted
+  var planned = pairs_in(accepted)
+  for at, ids in permitted {
+    invariant every a: Id {
+      every b: Id { planned.has((a, b)) == has_pair(proposed, a, b) }
+    }
+
+    invariant every earlier in permitted[..at] { has_every_pair(completed, proposed, earlier) }
+
+    if ids.all(a => ids.all(b => a == b or planned.has((a, b)) or run.has((a, b)))) { continue }
+    proposed.push(ids)
+    add_pairs(edit planned, ids)
+  }
+
+  proposed
+}
+
+// Returns every two settings that some trial has together, in both orders.
+pub fn pairs_in(trials: [List<Id>]) -> Set<(Id, Id)> {
+  claim every a: Id {
+    every b: Id { result.has((a, b)) == has_pair(trials, a, b) }
+  }
+
+  var pairs = Set<(Id, Id)>()
+  for trial in trials { add_pairs(edit pairs, trial) }
+  pairs
+}
+
+fn add_pairs(edit pairs: Set<(Id, Id)>, trial: [Id]) {
+  claim every a: Id {
+    every b: Id {
+      pairs.has((a, b)) == ((old pairs).has((a, b)) or (trial.has(a) and trial.has(b)))
+    }
+  }
+
+  for i, first in trial {
+    invariant every a: Id {
+      every b: Id {
+        pairs.has((a, b)) == ((old pairs).has((a, b)) or (trial[..i].has(a) and trial.has(b)))
+      }
+    }
+
+    spec before = pairs
+    for j, second in trial {
+      invariant every a: Id {
+        every b: Id {
+          pairs.has((a, b)) == (before.has((a, b)) or (a == first and trial[..j].has(b)))
+        }
+      }
+
+      pairs.add((first, second))
+    }
+  }
+}
