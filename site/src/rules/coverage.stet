@@ -1,0 +1,58 @@
+// Sorts the pairs by whether they've been run, are still to run, or can't be run.
+import ./factors { Factor, Id, Pair }
+import ./plan { Plan, has_pair, pairs_in }
+
+// A pair that was run before a clause ruled it out is in both `run` and `ruled_out`.
+pub type Coverage {
+  pub readonly run: List<Pair>,
+  pub readonly to_run: List<Pair>,
+  pub readonly ruled_out: List<Pair>,
+}
+
+pub fn Coverage.new(pairs: [Pair], plan: Plan) -> Coverage {
+  // The clauses have no say in what counts as run.
+  claim result.run == pairs.filter(pair => has_pair(plan.completed, pair.0, pair.1))
+  claim result.to_run == pairs.filter(
+    pair => has_pair(plan.permitted, pair.0, pair.1)
+      and not has_pair(plan.completed, pair.0, pair.1)
+  )
+  claim result.ruled_out == pairs.filter(pair => not has_pair(plan.permitted, pair.0, pair.1))
+
+  run = pairs_in(plan.completed)
+  possible = pairs_in(plan.permitted)
+  Coverage {
+    run: pairs.filter(pair => run.has(pair)),
+    to_run: pairs.filter(pair => possible.has(pair) and not run.has(pair)),
+    ruled_out: pairs.filter(pair => not possible.has(pair)),
+  }
+}
+
+// How many pairs will have been run when the whole list is done.
+pub fn Coverage.goal(self) -> Int { @run.size + @to_run.size }
+
+// A trial has just one pair for any two factors, so no list can be shorter than this.
+pub fn Coverage.fewest_trials(self, factors: [Factor]) -> Int {
+  var fewest = 0
+  for later, second in factors {
+    for first in factors[..later] {
+      fewest = max(fewest, @to_run.count(((a, b)) => first.has(a) and second.has(b)))
+    }
+  }
+
+  fewest
+}
+
+// Returns how many pairs each trial has that none before it does.
+pub fn new_pair_counts(trials: [List<Id>]) -> List<Int> {
+  var seen = Set<(Id, Id)>(), counts = List<Int>()
+  for trial in trials {
+    before = seen.size
+    for later, b in trial {
+      for a in trial[..later] { seen.add((min(a, b), max(a, b))) }
+    }
+
+    counts.push(seen.size - before)
+  }
+
+  counts
+}
