@@ -37,6 +37,10 @@ pub fn Clause.is_broken_by(self, ids: [Id]) -> Bool {
 
 pub fn Clause.conditions(self) -> List<Condition> { @when + [@then] }
 
+pub fn Clause.is_about(self, factor: Id) -> Bool {
+  @conditions().any(condition => condition.factor == factor)
+}
+
 pub fn is_permitted(clauses: [Clause], ids: [Id]) -> Bool {
   claim result == every clause in clauses { not clause.is_broken_by(ids) }
 
