@@ -86,7 +86,7 @@ pub fn dead_ends(factors: [Factor], clauses: [Clause], ids: [Id]) -> List<DeadEn
     for end in outcome {
       // A choice that the clause doesn't look at would only get in the reader's way.
       matters = clauses.any(clause => clause.number == end.clause and clause.is_about(factor.id))
-      longer = if matters { DeadEnd { ..end, choices: [choice] + end.choices } } else { end }
+      longer = if matters { DeadEnd { ..end, choices: [copy choice] + end.choices } } else { end }
       if not ends.has(longer) { ends.push(longer) }
     }
   }

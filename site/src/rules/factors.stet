@@ -17,6 +17,8 @@ pub type Pair = (Id, Id)
 
 pub fn Factor.has(self, id: Id) -> Bool { @settings.any(setting => setting.id == id) }
 
+pub fn Factor.ids(self) -> List<Id> { @settings.map(setting => setting.id) }
+
 pub fn Factor.is_set_by(self, ids: [Id]) -> Bool { ids.any(id => @has(id)) }
 
 pub spec fn is_combination(factors: [Factor], ids: [Id]) -> Bool {

@@ -1,0 +1,111 @@
+// What makes a study well formed. Every edit, and every study that's read, has to pass this.
+import json
+import unicode
+import ./clauses { Clause, Condition }
+import ./factors { Factor, Id }
+import ./study { Study }
+
+// The page goes through the whole grid at each edit, and draws every pair.
+pub const most_factors = 6
+pub const most_settings = 10
+const most_combinations = 5000
+
+// Far above any real id or number, and low enough that counting on from one can't overflow.
+const highest_number = 1_000_000_000
+
+pub data Problem { message: Text }
+
+pub fn read_study(text: Str) -> Study fails Problem {
+  study = json.try_decode<Study>(text)
+    else fail Problem { message: "It isn't a study that this page saved." }
+  check_study(study)
+  study
+}
+
+pub fn check_study(study: Study) fails Problem {
+  claim if succeeds {
+    every trial in study.completed {
+      every id in trial.settings {
+        any factor in study.factors { factor.has(id) }
+      }
+    }
+  }
+
+  insist(not unicode.trim(study.title).is_empty(), "The study needs a title.")
+  check_factors(study.factors)
+  check_numbers(study.clauses.map(clause => clause.number))
+  for clause in study.clauses { check_clause(clause, study.factors) }
+  check_numbers((study.completed + study.listed).map(trial => trial.number))
+  insist(
+    are_distinct((study.completed + study.listed).map(trial => trial.settings)),
+    "A trial is listed twice.",
+  )
+  insist(
+    study.completed.all(trial => fits(trial.settings, study.factors)),
+    "A completed trial uses a setting that wouldn't be in the study.",
+  )
+}
+
+fn check_factors(factors: [Factor]) {
+  insist(factors.size <= most_factors, "A study can have up to {most_factors} factors.")
+  var combinations = 1
+  for factor in factors {
+    insist(not factor.settings.is_empty(), "A factor needs at least one setting.")
+    insist(
+      factor.settings.size <= most_settings,
+      "A factor can have up to {most_settings} settings.",
+    )
+    check_names(factor.settings.map(setting => setting.name), "setting")
+    combinations *= factor.settings.size
+  }
+
+  check_names(factors.map(factor => factor.name), "factor")
+  check_numbers(factors.map(factor => factor.id))
+  check_numbers(factors.flat_map(factor => factor.ids()))
+  insist(
+    combinations <= most_combinations,
+    "That makes {combinations.with_commas()} combinations, and the most is {most_combinations.with_commas()}.",
+  )
+}
+
+// Case matters to a chemist, for whom Co is a metal and CO is a gas.
+fn check_names(names: [Text], noun: Str) {
+  trimmed: List<Text> = names.map(name => unicode.trim(name))
+  for at, name in trimmed {
+    insist(not name.is_empty(), "Every {noun} needs a name.")
+    insist(not trimmed[..at].has(name), "There are two {noun}s called “{name}”.")
+  }
+}
+
+fn check_numbers(numbers: [Int]) {
+  insist(
+    are_distinct(numbers) and numbers.all(number => 1 <= number <= highest_number),
+    "Its numbering is damaged.",
+  )
+}
+
+fn check_clause(clause: Clause, factors: [Factor]) {
+  conditions = clause.conditions()
+  insist(are_distinct(conditions.map(side => side.factor)), "A clause names a factor twice.")
+  insist(
+    conditions.all(side => is_known(side, factors)),
+    "C{clause.number} names a setting that wouldn't be in the study.",
+  )
+}
+
+fn is_known(condition: Condition, factors: [Factor]) -> Bool {
+  factor = factors.first_where(other => other.id == condition.factor) else return false
+  not condition.settings.is_empty() and condition.settings.all(id => factor.has(id))
+}
+
+// Whether each of these is a setting, and no two are from one factor.
+fn fits(ids: [Id], factors: [Factor]) -> Bool {
+  ids.all(id => factors.any(factor => factor.has(id)))
+    and factors.all(factor => ids.count(id => factor.has(id)) <= 1)
+}
+
+fn are_distinct<T: Key + Copy + Owned>(items: [T]) -> Bool { Set.of(items).size == items.size }
+
+fn insist(holds: Bool, message: Str) {
+  if not holds { fail Problem { message } }
+}

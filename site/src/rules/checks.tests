@@ -1,0 +1,64 @@
+import ./samples { factors_of, forbid }
+import ./study { Trial }
+
+fn sample() -> Study {
+  Study {
+    title: "Sample",
+    factors: factors_of([2, 2]),
+    clauses: [forbid(1, [[10]], [20])],
+    completed: [Trial { number: 1, settings: [11, 21], result: "62%" }],
+  }
+}
+
+fn problem_after(damage: fn(edit Study)) -> Text {
+  var study = sample()
+  damage(edit study)
+  _ = read_study(json.encode(study)) catch problem { return problem.message }
+  "none"
+}
+
+test "a saved study reads back the same" { expect read_study(json.encode(sample())) == sample() }
+
+test "other JSON isn't taken for an empty study" {
+  expect read_study(`{"title": "A shopping list"}`) fails Problem { .. }
+}
+
+test "names have to be there, and to differ" {
+  expect problem_after(it => it.title = " ") == "The study needs a title."
+  expect problem_after(it => it.factors[0].name = "\u{a0}") == "Every factor needs a name."
+  expect problem_after(it => it.factors[0].name = "F2") == "There are two factors called “F2”."
+  expect problem_after(it => it.factors[0].settings[0].name = "S11 ")
+    == "There are two settings called “S11”."
+  expect problem_after(it => it.factors[0].settings[0].name = "s11") == "none"
+}
+
+test "the grid has to stay small" {
+  expect problem_after(it => it.factors = factors_of([10, 10, 10, 5])) == "none"
+  expect problem_after(it => it.factors = factors_of([10, 10, 10, 6]))
+    == "That makes 6,000 combinations, and the most is 5,000."
+  expect problem_after(it => it.factors = factors_of([2, 11]))
+    == "A factor can have up to 10 settings."
+  expect problem_after(it => it.factors = factors_of([2; 7])) == "A study can have up to 6 factors."
+  expect problem_after(it => it.factors = factors_of([2, 2, 0]))
+    == "A factor needs at least one setting."
+}
+
+test "clauses and completed trials have to name real settings" {
+  unknown = "C1 names a setting that wouldn't be in the study."
+  expect problem_after(it => it.clauses[0].then.settings = [11]) == unknown
+  expect problem_after(it => it.clauses[0].then.settings = []) == unknown
+  expect problem_after(it => it.clauses[0] = forbid(1, [[10]], [11]))
+    == "A clause names a factor twice."
+  lost = "A completed trial uses a setting that wouldn't be in the study."
+  expect problem_after(it => it.completed[0].settings = [12, 21]) == lost
+  expect problem_after(it => it.completed[0].settings = [10, 11]) == lost
+}
+
+test "nothing can be numbered or listed twice" {
+  damaged = "Its numbering is damaged."
+  expect problem_after(it => it.factors[1].settings[0].id = 10) == damaged
+  expect problem_after(it => it.clauses[0].number = Int.max_value()) == damaged
+  expect problem_after(it => it.listed = [Trial { number: 1, settings: [10, 21] }]) == damaged
+  expect problem_after(it => it.listed = [Trial { number: 2, settings: [11, 21] }])
+    == "A trial is listed twice."
+}

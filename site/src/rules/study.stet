@@ -1,0 +1,64 @@
+// All that a team has entered, as it's saved in the browser or in a file.
+import json { Json }
+import ./clauses { Clause }
+import ./factors { Combination, Factor, Id }
+import ./plan { Plan }
+
+// A trial that was run before a factor was added has no setting for that factor.
+pub data Trial { key number: Int, settings: List<Id>, result: Text = "" }
+
+// `listed` remembers the trials to run and their numbers. It's only shown by way of `plan`.
+pub data Study {
+  title: Text,
+  factors: List<Factor>,
+  clauses: List<Clause> = [],
+  completed: List<Trial> = [],
+  listed: List<Trial> = [],
+}
+
+pub Study is Json
+
+pub fn Study.blank() -> Study { Study { title: "Untitled study", factors: [] } }
+
+pub fn Study.plan(self) -> Plan {
+  claim result.completed == @completed.map(trial => trial.settings)
+  claim every trial in result.proposed {
+    every clause in @clauses { not clause.is_broken_by(trial) }
+  }
+
+  Plan(@factors, @clauses, settings_of(@completed), settings_of(@listed))
+}
+
+pub fn settings_of(trials: [Trial]) -> List<List<Id>> { trials.map(trial => trial.settings) }
+
+// A trial that's listed keeps its number, and any other gets a new one.
+pub fn Study.numbered(self, proposed: [Combination]) -> List<Trial> {
+  claim result.map(trial => trial.settings) == proposed
+
+  var last = (@completed + @listed).map(trial => trial.number).max() else 0
+  var trials = List<Trial>()
+  for settings in proposed {
+    known = @listed.first_where(trial => trial.settings == settings)
+    if known is none { last += 1 }
+    trials.push(Trial { number: known?.number else last, settings })
+  }
+
+  trials
+}
+
+pub fn Study.next_clause_number(self) -> Int {
+  (@clauses.map(clause => clause.number).max() else 0) + 1
+}
+
+// Lists what refers to any of these settings, such as "C1" and "2 completed trials".
+pub fn Study.users_of(self, ids: [Id]) -> List<Text> {
+  var users = @clauses
+    .filter(clause => clause.conditions().any(side => side.is_met_by(ids)))
+    .map(clause => "C{clause.number}")
+  trials = @completed.count(trial => trial.settings.any(id => ids.has(id)))
+  if trials > 0 {
+    users.push(trials.with_noun("completed trial", "completed trials"))
+  }
+
+  users
+}
