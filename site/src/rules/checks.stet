@@ -36,6 +36,7 @@ pub fn check_study(study: Study) fails Problem {
   check_numbers(study.clauses.map(clause => clause.number))
   for clause in study.clauses { check_clause(clause, study.factors) }
   check_numbers((study.completed + study.listed).map(trial => trial.number))
+  if study.numbers_used != 0 { check_numbers([study.numbers_used]) }
   insist(
     are_distinct((study.completed + study.listed).map(trial => trial.settings)),
     "A trial is listed twice.",

@@ -29,6 +29,17 @@ pub fn short_list(
   best.map(at => permitted[at])
 }
 
+// Keeps those of the `current` trials that are still permitted and useful, and fills the gaps.
+pub fn mended_list(
+  permitted: [Combination],
+  completed: [List<Id>],
+  current: [Combination],
+) -> List<Combination> {
+  kept = current.filter_map(trial => permitted.find(trial))
+  order = List.filled_by(permitted.size, at => at)
+  Search(permitted, completed).attempt(kept, order).map(at => permitted[at])
+}
+
 // A candidate is a position in the permitted grid, and the pairs still to cover are numbered
 // from 0.
 type Search { pairs_of: List<List<Int>> = [], candidates_with: List<List<Int>> = [] }

@@ -8,12 +8,14 @@ import ./plan { Plan }
 pub data Trial { key number: Int, settings: List<Id>, result: Text = "" }
 
 // `listed` remembers the trials to run and their numbers. It's only shown by way of `plan`.
+// `numbers_used` keeps the number of a trial that was dropped from going to a different one.
 pub data Study {
   title: Text,
   factors: List<Factor>,
   clauses: List<Clause> = [],
   completed: List<Trial> = [],
   listed: List<Trial> = [],
+  numbers_used: Int = 0,
 }
 
 pub Study is Json
@@ -35,15 +37,28 @@ pub fn settings_of(trials: [Trial]) -> List<List<Id>> { trials.map(trial => tria
 pub fn Study.numbered(self, proposed: [Combination]) -> List<Trial> {
   claim result.map(trial => trial.settings) == proposed
 
-  var last = (@completed + @listed).map(trial => trial.number).max() else 0
+  var last = @last_trial_number()
   var trials = List<Trial>()
   for settings in proposed {
-    known = @listed.first_where(trial => trial.settings == settings)
+    known = @listed_number(settings)
     if known is none { last += 1 }
-    trials.push(Trial { number: known?.number else last, settings })
+    trials.push(Trial { number: known else last, settings })
   }
 
   trials
+}
+
+pub fn Study.list(edit self, proposed: [Combination]) {
+  @listed = @numbered(proposed)
+  @numbers_used = @last_trial_number()
+}
+
+pub fn Study.listed_number(self, settings: [Id]) -> Int? {
+  (try @listed.first_where(trial => trial.settings == settings)).number
+}
+
+pub fn Study.last_trial_number(self) -> Int {
+  max(@numbers_used, (@completed + @listed).map(trial => trial.number).max() else 0)
 }
 
 pub fn Study.next_clause_number(self) -> Int {

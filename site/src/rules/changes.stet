@@ -1,0 +1,121 @@
+// Every way that a study can be edited, and what each does to its trial list.
+import ./checks { Problem, check_study }
+import ./clauses { Clause, permitted_combinations }
+import ./factors { Combination, Factor, Id }
+import ./greedy { mended_list, short_list }
+import ./study { Study, Trial, settings_of }
+
+pub type Change =
+  | retitle(Text)
+  | add_factor(Factor)
+  | replace_factor(Factor)
+  | remove_factor(Id)
+  | add_clause(Clause)
+  | replace_clause(Clause)
+  | remove_clause(number: Int)
+  | complete(Combination)
+  | note_result(number: Int, result: Text)
+  | reopen(number: Int)
+  | shorten
+
+// Returns the study with the change made, or fails with a sentence that says why it can't be.
+pub fn changed(study: Study, change: Change) -> Study fails Problem {
+  // A completed trial stays completed, unless this change says that it wasn't run after all.
+  claim if succeeds { keeps_completed(study.completed, result.completed, change) }
+
+  // Its settings stay in the study too, so its pairs are still there to be counted.
+  claim if succeeds {
+    every trial in result.completed {
+      every id in trial.settings {
+        any factor in result.factors { factor.has(id) }
+      }
+    }
+  }
+
+  before = study.plan()
+  var next = copy study
+  next.list(before.proposed)
+  apply(edit next, change)
+  check_study(next)
+  update_list(edit next, before.permitted, change is :shorten)
+  next
+}
+
+spec fn keeps_completed(before: [Trial], after: [Trial], change: Change) -> Bool {
+  every trial in before {
+    change == :reopen(trial.number) or any kept in after {
+      kept.number == trial.number and kept.settings == trial.settings
+    }
+  }
+}
+
+fn apply(edit study: Study, change: Change) {
+  claim keeps_completed((old study).completed, study.completed, change)
+
+  match change {
+    :retitle(title) => study.title = title
+    :add_factor(factor) => study.factors.push(factor)
+    :replace_factor(factor) => {
+      at = study.factors.find_where(other => other.id == factor.id) else fail gone("factor")
+      study.factors[at] = factor
+    }
+    :remove_factor(id) => study.factors.retain(factor => factor.id != id)
+    :add_clause(clause) =>
+      study.clauses.push(Clause { ..clause, number: study.next_clause_number() })
+    :replace_clause(clause) => {
+      at = study.clauses.find_where(other => other.number == clause.number) else fail gone("clause")
+      study.clauses[at] = clause
+    }
+    :remove_clause(number) => study.clauses.retain(clause => clause.number != number)
+    :complete(settings) => complete(edit study, settings)
+    :note_result(number, text) => {
+      at = study.completed.find_where(trial => trial.number == number) else fail gone("trial")
+      study.completed[at].result = text
+    }
+    :reopen(number) => reopen(edit study, number)
+    :shorten => {}
+  }
+}
+
+fn gone(noun: Str) -> Problem { Problem { message: "That {noun} is no longer there." } }
+
+// Any trial can be recorded, even one that breaks a clause, since it has already happened.
+fn complete(edit study: Study, settings: Combination) {
+  if study.completed.first_where(trial => trial.settings == settings) is some(same) {
+    fail Problem { message: "That's already recorded as trial {same.number}." }
+  }
+
+  number = study.listed_number(settings) else (study.last_trial_number() + 1)
+  study.completed.push(Trial { number, settings })
+  study.listed.retain(trial => trial.number != number)
+}
+
+fn reopen(edit study: Study, number: Int) {
+  trial =
+    copy (study.completed.first_where(other => other.number == number) else fail gone("trial"))
+  study.completed.retain(other => other.number != number)
+  study.listed.push(trial)
+  study.listed.sort_by(other => other.number)
+}
+
+// Until a trial has been run, each new grid gets a fresh list that's numbered from 1. After that
+// there may be labeled vials on the bench, so the list is only mended, unless the team asks.
+fn update_list(edit study: Study, was_permitted: [Combination], shortens: Bool) {
+  claim study.completed == (old study).completed and study.factors == (old study).factors
+
+  permitted = permitted_combinations(study.factors, study.clauses)
+  (completed, current) = (settings_of(study.completed), settings_of(study.listed))
+  is_fresh = completed.is_empty() and (shortens or permitted != was_permitted)
+  if is_fresh {
+    study.listed.clear()
+    study.numbers_used = 0
+  }
+
+  study.list(
+    if is_fresh or shortens {
+      short_list(permitted, completed, current)
+    } else {
+      mended_list(permitted, completed, current)
+    }
+  )
+}

@@ -1,0 +1,76 @@
+import ./coverage { Coverage }
+import ./factors { all_pairs }
+import ./samples { Sketch, clauses_of, factors_of, forbid }
+
+fn started(sizes: [Int]) -> Study {
+  changed(Study { title: "Sample", factors: factors_of(sizes) }, :shorten)
+}
+
+fn numbers(trials: [Trial]) -> List<Int> { trials.map(trial => trial.number) }
+
+fn pairs_run(study: Study) -> Int { Coverage(all_pairs(study.factors), study.plan()).run.size }
+
+test "before any trial is run, a new clause gets a list that's numbered from 1" {
+  study = changed(started([2, 2]), :add_clause(forbid(7, [[10]], [20])))
+  expect numbers(study.listed) == [1, 2, 3]
+  expect study.clauses[0].number == 1
+}
+
+test "completing a trial and reopening it leaves the others as they were" {
+  study = started([3, 3, 3])
+  done = changed(study, :complete(study.listed[4].settings))
+  expect done.completed == [study.listed[4]]
+  expect done.listed == study.listed[..4] + study.listed[5..]
+  expect changed(done, :reopen(5)) == study
+}
+
+test "once work has begun, trials keep their numbers, and a number isn't used again" {
+  var study = changed(started([2, 2]), :complete([10, 20]))
+  study = changed(study, :add_clause(forbid(1, [[11]], [21])))
+  expect numbers(study.listed) == [2, 3]
+  expect numbers(changed(study, :remove_clause(1)).listed) == [2, 3, 5]
+}
+
+test "a trial can't be recorded twice" {
+  study = changed(started([2, 2]), :complete([10, 21]))
+  expect changed(study, :complete([10, 21])) fails Problem {
+    message: "That's already recorded as trial 2.",
+  }
+}
+
+test "a completed trial outlasts a new factor, and its own factors can't be removed" {
+  study = changed(started([2, 2]), :complete([10, 21]))
+  wider = changed(study, :add_factor(factors_of([2, 2, 2])[2]))
+  expect pairs_run(wider) == 1
+  expect wider.listed.all(trial => trial.settings.size == 3)
+  expect changed(wider, :remove_factor(1)) fails Problem { .. }
+  expect changed(wider, :replace_factor(factors_of([2, 1])[1])) fails Problem { .. }
+  expect changed(wider, :remove_factor(3)).listed.size == 3
+}
+
+test "something that another tab has removed can't be edited" {
+  expect changed(started([2, 2]), :replace_clause(forbid(1, [], [10]))) fails Problem {
+    message: "That clause is no longer there.",
+  }
+}
+
+type Step = add(Sketch) | remove(u8) | run(u8) | shorten
+
+test "the count of pairs run never falls, and the saved list is the one shown" (steps: [Step; 6]) {
+  set_time_limit(120s)
+  var study = Study { title: "Sample", factors: factors_of([3, 3, 3, 3]) }
+  study = changed(study, :complete([10, 20, 30, 40]))
+  for step in steps {
+    change: Change = match step {
+      :add(sketch) => :add_clause(clauses_of([sketch])[0])
+      :remove(n) => :remove_clause(n % 3 + 1)
+      :run(n) => :complete((study.listed.get(n % 8) else continue).settings)
+      :shorten => :shorten
+    }
+
+    next = changed(study, change)
+    expect pairs_run(next) >= pairs_run(study)
+    expect next.plan().proposed == settings_of(next.listed)
+    study = next
+  }
+}
