@@ -1,0 +1,22 @@
+// Reads figures and lists back from the page, for the page tests.
+import test_tabs { BrowserTab, css }
+
+// The combinations, those permitted, the trials to run and the pairs covered.
+pub fn figures(tab: BrowserTab) -> List<Text> { tab.texts(css(".summary .figure")) }
+
+// The names of the settings in each row of the trial list.
+pub fn trials_shown(tab: BrowserTab, factors: Int = 4) -> List<List<Text>> {
+  names = tab.texts(css(".trials td .tag"))
+  List.filled_by(names.size / factors, row => names[row * factors..(row + 1) * factors].list())
+}
+
+pub fn pairs_among(trials: [List<Text>]) -> Set<(Text, Text)> {
+  var pairs = Set<(Text, Text)>()
+  for trial in trials {
+    for later, b in trial {
+      for a in trial[..later] { pairs.add((a, copy b)) }
+    }
+  }
+
+  pairs
+}

@@ -1,0 +1,38 @@
+// The open study, all that follows from it, and the only functions that change it.
+import storage
+import widgets/toasts
+import ./example { example_study }
+import ./rules/changes { Change, changed }
+import ./rules/checks { Problem, read_study }
+import ./rules/coverage { Coverage }
+import ./rules/factors { Id, all_combinations, all_pairs }
+import ./rules/study { Study }
+
+live saved = storage.slot("study", example_study(), from_text: readable, area: :unsent)
+
+pub live study = @saved.value
+pub live factors = @study.factors
+pub live clauses = @study.clauses
+pub live completed = @study.completed
+
+pub live grid = all_combinations(@factors)
+pub live plan = @study.plan()
+pub live to_run = @study.numbered(@plan.proposed)
+pub live coverage = Coverage(all_pairs(@factors), @plan)
+
+live setting_names =
+  Map.of(@factors.flat_map(factor => factor.settings), setting => (setting.id, setting.name))
+
+// Another tab can remove a setting that an open dialog still names.
+pub fn name_of(setting: Id) -> Text { @setting_names.get(setting) else "(removed)" }
+
+// Fails if the change is refused, for a form that shows the reason itself.
+pub fn try_change(change: Change) fails Problem { @saved.change(it => it = changed(it, change)) }
+
+pub fn make_change(change: Change) {
+  try_change(change) catch problem { toasts.show(problem.message, kind: :warning) }
+}
+
+fn readable(text: Str) -> Study? {
+  some(read_study(text) catch _ { return none })
+}

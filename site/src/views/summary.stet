@@ -1,0 +1,32 @@
+// The figures along the top, which follow the grid as it's whittled down to a list.
+import ../state
+
+pub view Summary() {
+  live run = state.coverage.run.size
+  live goal = state.coverage.goal()
+
+  <dl class="summary panel">
+    <Figure name="Combinations" figure={state.grid.size}>
+      {state.factors.map(factor => "{factor.settings.size}").join(" × ")} " settings"
+    </Figure>
+    <Figure name="Permitted" figure={state.plan.permitted.size}>
+      "after {state.clauses.count(clause => clause.is_on).with_noun("clause", "clauses")}"
+    </Figure>
+    <Figure name="Trials to run" figure={state.to_run.size}>
+      "{state.completed.size} completed"
+    </Figure>
+    <div class="progress">
+      <dt>"Pairs covered by completed trials"</dt>
+      <dd class="figure">"{@run}" <small>" of {@goal}"</small></dd>
+      <dd><progress aria-label="Pairs covered" max={max(@goal, 1)} value={@run}></progress></dd>
+    </div>
+  </dl>
+}
+
+view Figure(name: Str, figure: Int, children: view()) {
+  <div class="step">
+    <dt>{name}</dt>
+    <dd class="figure">{figure.with_commas()}</dd>
+    <dd class="detail">children()</dd>
+  </div>
+}

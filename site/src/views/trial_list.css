@@ -1,0 +1,25 @@
+.trials :global(td) { height: auto; padding-block: 0.3rem; }
+.trials :global(:is(th, td):first-child) { width: 5.5rem; text-align: start; }
+.trials :global(tr:has(.is-done)) { --row-background: var(--planned-faint); }
+
+.tick {
+  display: flex;
+  align-items: center;
+  gap: 0.6rem;
+  min-height: 1.8rem;
+  font-weight: 600;
+  cursor: pointer;
+}
+
+.gain { display: inline-flex; align-items: center; gap: 0.5rem; }
+
+/* There's one pip for each new pair. */
+.gain::before {
+  content: "";
+  width: calc(var(--pips) * 7px);
+  height: 0.7rem;
+  background: repeating-linear-gradient(to left, var(--run) 0 4px, transparent 4px 7px);
+  opacity: 0.7;
+}
+
+.result { width: 100%; min-width: 8rem; height: 1.8rem; min-height: 0; }

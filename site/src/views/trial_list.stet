@@ -1,0 +1,84 @@
+// The list of trials, to tick off as they're run.
+import extra/data_table
+import widgets/dialog
+import ../state
+import ./tags { SettingTag }
+import ./trial_rows { TrialRow, trial_columns, trial_rows }
+
+pub view TrialList() {
+  live rows = trial_rows(state.factors, state.completed, state.to_run)
+  live columns = trial_columns(state.factors)
+  live table = data_table.table(
+    @rows,
+    row => "{row.number}",
+    @columns,
+    default_sort: "number",
+    is_paged: false,
+  )
+
+  <section class="panel trials" aria-label="Trials">
+    <header>
+      <hgroup><h2>"Trials"</h2><p class="verdict">{verdict()}</p></hgroup>
+    </header>
+    <data_table.Table table={@table} label="Trial list" empty="There are no trials." cards={false}>
+      view cell(row, field) { <TrialCell row={row} field={field}/> }
+    </data_table.Table>
+  </section>
+}
+
+fn verdict() -> Text {
+  left = state.to_run.size
+  if state.plan.permitted.is_empty() { return "The clauses permit no trial." }
+  if left == 0 { return "All done. Every possible pair has been run." }
+
+  fewest = state.coverage.fewest_trials(state.factors)
+  pairs = state.coverage.to_run.size.with_noun("pair", "pairs")
+  covers = "{left.with_noun("trial covers", "trials cover")} the {pairs} still to run."
+  if left == fewest {
+    "{covers} No list could be shorter."
+  } else {
+    "{covers} Any list needs at least {fewest}."
+  }
+}
+
+view TrialCell(row: TrialRow, field: Str) {
+  match field {
+    "number" => <label class="tick" class.is-done={row.is_done}>
+      <input
+        type="checkbox"
+        aria-label="Trial {row.number} completed"
+        checked={row.is_done}
+        on.change={set_completed(row, checked)}
+      />
+      "{row.number}"
+    </label>
+    "new_pairs" => <span class="gain" style.--pips="{row.new_pairs}">"+{row.new_pairs}"</span>
+    "result" => if row.is_done {
+      <input
+        class="result"
+        aria-label="Result of trial {row.number}"
+        placeholder="Add a result"
+        value={row.result}
+        on.change={state.make_change(:note_result(row.number, value))}
+      />
+    }
+    else => if row.setting_in(field, state.factors) is some(id) {
+      <SettingTag id={id}/>
+    } else {
+      <span class="muted">"not recorded"</span>
+    }
+  }
+}
+
+action set_completed(row: TrialRow, is_done: Bool) {
+  queue if running
+
+  if is_done { return state.make_change(:complete(row.settings)) }
+  is_sure = await dialog.confirm(
+    "Mark trial {row.number} as not run?",
+    detail: "It will stop counting toward the pairs covered, and any result will be erased.",
+    accept: "Mark as not run",
+    is_destructive: true,
+  )
+  if is_sure { state.make_change(:reopen(row.number)) }
+}

@@ -1,0 +1,74 @@
+import test_tabs { css, open_tab }
+import ../reading { figures, pairs_among, trials_shown }
+
+with test_tabs
+
+// The example's six clauses, written out again without any of the page's code.
+fn is_allowed(trial: [Text]) -> Bool {
+  [metal, support, temperature, solvent] = trial else return false
+  is_hot = temperature is "140 °C" | "180 °C"
+  is_protic = solvent is "Water" | "Ethanol"
+  if support == "Resin" and (is_hot or is_protic) { return false }
+  if is_hot and (solvent == "THF" or (support == "Alumina" and solvent == "Water")) { return false }
+  (metal != "Ni" or is_hot) and (metal != "Ru" or is_protic)
+}
+
+test "the example's trials break no clause, and have all 83 possible pairs" {
+  tab = open_tab("/")
+  trials = trials_shown(tab)
+  expect trials.all(trial => is_allowed(trial))
+  expect pairs_among(trials).size == 83
+  expect figures(tab) == ["256", "126", "{trials.size}", "0 of 83"]
+  expect tab.texts(css(".verdict"))
+    == ["{trials.size} trials cover the 83 pairs still to run. Any list needs at least 14."]
+  for at, gain in tab.texts(css(".gain")) {
+    expect gain == "+{pairs_among(trials[..at + 1]).size - pairs_among(trials[..at]).size}"
+  }
+}
+
+test "trials can be ticked in any order without the list moving, and last through a reload" {
+  tab = open_tab("/")
+  trials = trials_shown(tab)
+  tab.click("Trial 12 completed")
+  tab.click("Trial 3 completed")
+  tab.type("Result of trial 12", "71% yield")
+  tab.press("enter")
+  tab.reload()
+  expect trials_shown(tab) == trials
+  expect figures(tab)[2..]
+    == ["{trials.size - 2}", "{pairs_among([trials[2], trials[11]]).size} of 83"]
+  expect tab.is_checked("Trial 3 completed") and not tab.is_checked("Trial 1 completed")
+  expect tab.value("Result of trial 12") == "71% yield"
+}
+
+test "a stray click doesn't drop a completed trial" {
+  tab = open_tab("/")
+  tab.click("Trial 2 completed")
+  tab.click("Trial 2 completed")
+  tab.click("Cancel")
+  expect tab.is_checked("Trial 2 completed") and figures(tab)[3] == "6 of 83"
+  tab.click("Trial 2 completed")
+  tab.click("Mark as not run")
+  expect not tab.is_checked("Trial 2 completed") and figures(tab)[3] == "0 of 83"
+}
+
+test "running every trial covers every pair" {
+  tab = open_tab("/")
+  for number in 1..=trials_shown(tab).size { tab.click("Trial {number} completed") }
+  expect figures(tab)[2..] == ["0", "83 of 83"]
+  expect tab.is_visible("All done. Every possible pair has been run.")
+}
+
+test "sorting by temperature goes from cool to hot" {
+  tab = open_tab("/")
+  tab.click(css(".trials th button", text: "Temperature"))
+  degrees = trials_shown(tab).filter_map(trial => trial[2].cut(' ').0.to_int())
+  expect degrees.first() == 60 and degrees == degrees.sorted()
+}
+
+test "two tabs can each complete a trial" {
+  (first, second) = (open_tab("/"), open_tab("/"))
+  first.click("Trial 1 completed")
+  second.click("Trial 2 completed")
+  expect first.is_checked("Trial 2 completed") and second.is_checked("Trial 1 completed")
+}

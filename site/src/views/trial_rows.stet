@@ -1,0 +1,63 @@
+// The trials as rows and columns for a data table.
+import fields
+import extra/data_table { Column, column }
+import ../rules/coverage { new_pair_counts }
+import ../rules/factors { Factor, Id }
+import ../rules/study { Trial }
+
+// A table sorts only by the fields of its rows, so there's one for each factor that a study can
+// have.
+pub data TrialRow {
+  number: Int,
+  is_done: Bool,
+  settings: List<Id>,
+  new_pairs: Int,
+  result: Text,
+  factor_0: Text,
+  factor_1: Text,
+  factor_2: Text,
+  factor_3: Text,
+  factor_4: Text,
+  factor_5: Text,
+}
+
+pub TrialRow is fields.Fields
+
+// The completed trials come first, so a pair that has been run is never new in a trial to run.
+pub fn trial_rows(factors: [Factor], completed: [Trial], to_run: [Trial]) -> List<TrialRow> {
+  trials = completed + to_run
+  counts = new_pair_counts(trials.map(trial => trial.settings))
+  List.filled_by(trials.size, at => {
+    trial = trials[at]
+    TrialRow {
+      number: trial.number,
+      is_done: at < completed.size,
+      settings: trial.settings,
+      new_pairs: counts[at],
+      result: trial.result,
+      factor_0: setting_name(factors, 0, trial.settings),
+      factor_1: setting_name(factors, 1, trial.settings),
+      factor_2: setting_name(factors, 2, trial.settings),
+      factor_3: setting_name(factors, 3, trial.settings),
+      factor_4: setting_name(factors, 4, trial.settings),
+      factor_5: setting_name(factors, 5, trial.settings),
+    }
+  })
+}
+
+fn setting_name(factors: [Factor], at: Int, ids: [Id]) -> Text {
+  factor = factors.get(at) else return ""
+  factor.settings.first_where(setting => ids.has(setting.id))?.name else ""
+}
+
+pub fn trial_columns(factors: [Factor]) -> List<Column> {
+  var columns: List<Column> = [column("number", "Trial", cell_class: "card-top")]
+  for at, factor in factors { columns.push(column("factor_{at}", factor.name)) }
+  columns + [column("new_pairs", "New pairs"), column("result", "Result")]
+}
+
+// Returns the setting that a row has in one of the factors' columns.
+pub fn TrialRow.setting_in(self, field: Str, factors: [Factor]) -> Id? {
+  factor = try factors.get(try (try field.strip_prefix("factor_")).to_int())
+  @settings.first_where(id => factor.has(id))
+}
