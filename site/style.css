@@ -24,7 +24,15 @@ body { background: var(--paper); }
   padding: 1.25rem clamp(0.6rem, 2vw, 2rem) 3rem;
 }
 
+.column { display: grid; grid-template-columns: minmax(0, 1fr); align-content: start; gap: 1rem; }
+.workspace { display: grid; grid-template-columns: minmax(0, 1fr); gap: 1rem; }
+
+@media screen and (min-width: 64rem) {
+  .workspace { grid-template-columns: clamp(21rem, 29vw, 26rem) minmax(0, 1fr); }
+}
+
 .panel {
+  --background: var(--card);
   min-width: 0;
   padding: 1rem clamp(0.75rem, 2vw, 1.25rem);
   border: 1px solid var(--border);
@@ -41,7 +49,7 @@ body { background: var(--paper); }
   margin-bottom: 0.75rem;
 }
 
-.panel > header h2 { font-size: 1.25rem; }
+.panel > header h2 { font: 600 1.35rem/1.25 var(--font-heading); }
 .panel > header p { margin: 0; color: var(--muted-foreground); font-size: 0.85rem; }
 
 .tint-0 { --hue: 255; }
@@ -67,3 +75,16 @@ body { background: var(--paper); }
   line-height: 1.55;
   overflow-wrap: anywhere;
 }
+
+.clause-tag {
+  display: inline-block;
+  padding: 0 0.4em;
+  border: 1px solid var(--muted-foreground);
+  border-radius: 1em;
+  font-size: 0.75rem;
+  font-weight: 700;
+  line-height: 1.5;
+  white-space: nowrap;
+}
+
+.sentence { line-height: 1.8; }

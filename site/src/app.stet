@@ -3,6 +3,7 @@ import widgets/dialog
 import widgets/toasts
 import widgets/tooltips
 import ./state
+import ./views/clause_list { ClauseList }
 import ./views/summary { Summary }
 import ./views/trial_list { TrialList }
 
@@ -12,7 +13,14 @@ view Page() {
   <main class="bench">
     <h1>{state.study.title}</h1>
     <Summary/>
-    <TrialList/>
+    <div class="workspace">
+      <div class="column">
+        <ClauseList/>
+      </div>
+      <div class="column">
+        <TrialList/>
+      </div>
+    </div>
     <dialog.ConfirmDialog/>
     <toasts.ToastList/>
     <tooltips.Tooltips/>

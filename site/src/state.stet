@@ -26,6 +26,10 @@ live setting_names =
 // Another tab can remove a setting that an open dialog still names.
 pub fn name_of(setting: Id) -> Text { @setting_names.get(setting) else "(removed)" }
 
+pub fn factor_name(id: Id) -> Text {
+  @factors.first_where(factor => factor.id == id)?.name else "(removed)"
+}
+
 // Fails if the change is refused, for a form that shows the reason itself.
 pub fn try_change(change: Change) fails Problem { @saved.change(it => it = changed(it, change)) }
 

@@ -1,4 +1,5 @@
 // The small labels that stand for a setting or a clause all over the page.
+import ../rules/clauses { Clause }
 import ../rules/factors { Id }
 import ../state
 
@@ -9,4 +10,34 @@ pub fn tint_of(setting: Id) -> Int {
 
 pub view SettingTag(id: Id) {
   <span class="tag tint-{tint_of(id)}">{state.name_of(id)}</span>
+}
+
+pub view ClauseTag(number: Int) {
+  <span class="clause-tag">"C{number}"</span>
+}
+
+// Draws "Pd, Pt or Ru".
+pub view Alternatives(ids: [Id]) {
+  for at, id in ids key id {
+    if at > 0 {
+      if at == ids.size - 1 { " or " } else { ", " }
+    }
+    <SettingTag id={id}/>
+  }
+}
+
+pub view ClauseSentence(clause: Clause) {
+  <span class="sentence">
+    for at, condition in clause.when {
+      if at == 0 { "If " } else { " and " }
+      "{state.factor_name(condition.factor)} is " <Alternatives ids={condition.settings}/>
+    }
+    if not clause.when.is_empty() { ", " }
+    {state.factor_name(clause.then.factor)}
+    match clause.kind {
+      :forbids => " must not be "
+      :requires => " must be "
+    }
+    <Alternatives ids={clause.then.settings}/>
+  </span>
 }
