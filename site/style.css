@@ -88,3 +88,25 @@ body { background: var(--paper); }
 }
 
 .sentence { line-height: 1.8; }
+
+.tags { display: flex; flex-wrap: wrap; gap: 0.3rem; }
+
+.choice { display: grid; gap: 0.15rem; }
+.choice > span { color: var(--muted-foreground); font-size: 0.82rem; overflow-wrap: anywhere; }
+
+.pick {
+  min-width: 2.6rem;
+  padding: 0.25rem 0.65rem;
+  border-radius: 6px;
+  background: var(--wash);
+  color: var(--ink);
+  font-weight: 600;
+  text-align: center;
+  overflow-wrap: anywhere;
+}
+
+.pick:hover { box-shadow: inset 0 0 0 1px var(--ink); }
+.pick[aria-pressed="true"] { background: var(--ink); color: var(--card); }
+
+/* A button that deletes something stands away from the one that saves it. */
+.apart { margin-inline-end: auto; }

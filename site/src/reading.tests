@@ -1,4 +1,4 @@
-// Reads figures and lists back from the page, for the page tests.
+// Helpers for the page tests, which mostly read figures and lists back from the page.
 import test_tabs { BrowserTab, css }
 
 // The combinations, those permitted, the trials to run and the pairs covered.
@@ -19,4 +19,8 @@ pub fn pairs_among(trials: [List<Text>]) -> Set<(Text, Text)> {
   }
 
   pairs
+}
+
+pub fn click_each(tab: BrowserTab, targets: [Str]) {
+  for target in targets { tab.click(target) }
 }

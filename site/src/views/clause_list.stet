@@ -1,24 +1,39 @@
 // The study's clauses, each with what it removes.
+import icons { Icon }
 import ../rules/clauses { Clause }
 import ../rules/effects { effect_of }
+import ../rules/clause_draft { ClauseDraft }
 import ../state
+import ./clause_editor { ClauseEditor }
 import ./tags { ClauseSentence, ClauseTag }
 
 pub view ClauseList() {
+  var editing: ClauseDraft? = none
+
   <section class="panel" aria-label="Clauses">
     <header>
       <hgroup><h2>"Clauses"</h2><p>"What may go together."</p></hgroup>
+      <button
+        class="primary small"
+        disabled={state.factors.is_empty()}
+        on.click={@editing = ClauseDraft {}}
+      >
+        <Icon name={icons.plus}/>"Add clause"
+      </button>
     </header>
     if state.clauses.is_empty() {
       <p class="muted">"There are no clauses, so every combination is permitted."</p>
     }
     <ul class="clauses" tabindex="-1">
-      for clause in state.clauses { <ClauseRow clause={clause}/> }
+      for clause in state.clauses {
+        <ClauseRow clause={clause} on.edit={@editing = ClauseDraft.of_clause(clause)}/>
+      }
     </ul>
   </section>
+  if @editing is some(start) { <ClauseEditor start={start} on.close={@editing = none}/> }
 }
 
-view ClauseRow(clause: Clause) {
+view ClauseRow(clause: Clause, on.edit) {
   <li class.is-off={not clause.is_on}>
     <ClauseTag number={clause.number}/>
     <div class="words">
@@ -37,6 +52,14 @@ view ClauseRow(clause: Clause) {
         checked={clause.is_on}
         on.change={state.make_change(:replace_clause(Clause { ..clause, is_on: checked }))}
       />
+      <button
+        class="ghost icon small"
+        aria-label="Edit C{clause.number}"
+        data-tip="Edit or delete"
+        on.click={on.edit()}
+      >
+        <Icon name={icons.pencil}/>
+      </button>
     </div>
   </li>
 }

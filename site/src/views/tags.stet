@@ -1,6 +1,6 @@
 // The small labels that stand for a setting or a clause all over the page.
 import ../rules/clauses { Clause }
-import ../rules/factors { Id }
+import ../rules/factors { Factor, Id, Pair }
 import ../state
 
 // Each factor has a color of its own, by its place in the study.
@@ -40,4 +40,25 @@ pub view ClauseSentence(clause: Clause) {
     }
     <Alternatives ids={clause.then.settings}/>
   </span>
+}
+
+// A button for each of a factor's settings. `label` begins each button's name for a screen reader.
+pub view SettingPicker(factor: Factor, picked: [Id], label: Str, on.pick: Id) {
+  <div class="tags">
+    for setting in factor.settings {
+      <button
+        type="button"
+        class="plain pick tint-{tint_of(setting.id)}"
+        aria-label="{label} {setting.name}"
+        aria-pressed={picked.has(setting.id)}
+        on.click={on.pick(setting.id)}
+      >
+        {setting.name}
+      </button>
+    }
+  </div>
+}
+
+pub view PairTags(pair: Pair) {
+  <span class="pair"><SettingTag id={pair.0}/> " + " <SettingTag id={pair.1}/></span>
 }
