@@ -4,6 +4,7 @@ import widgets/toasts
 import widgets/tooltips
 import ./state
 import ./views/clause_list { ClauseList }
+import ./views/factor_list { FactorList }
 import ./views/summary { Summary }
 import ./views/trial_list { TrialList }
 
@@ -15,6 +16,7 @@ view Page() {
     <Summary/>
     <div class="workspace">
       <div class="column">
+        <FactorList/>
         <ClauseList/>
       </div>
       <div class="column">

@@ -24,3 +24,14 @@ pub fn pairs_among(trials: [List<Text>]) -> Set<(Text, Text)> {
 pub fn click_each(tab: BrowserTab, targets: [Str]) {
   for target in targets { tab.click(target) }
 }
+
+pub fn add_factor(tab: BrowserTab, name: Str, settings: [Str]) {
+  tab.click("Add factor")
+  tab.type("Factor name", name)
+  for at, setting in settings {
+    tab.type("Setting {at + 1}", setting)
+    tab.press("enter")
+  }
+
+  tab.click("Save factor")
+}

@@ -1,0 +1,137 @@
+// The dialog in which a factor and its settings are named, ordered and removed.
+import icons { Icon }
+import extra/sortable { Sortable }
+import widgets/dialog
+import ../rules/changes { Change }
+import ../rules/checks { most_settings }
+import ../rules/factors { Factor, Id, Setting }
+import ../state
+
+// `start` is none for a new factor.
+pub view FactorEditor(start: Factor?, on.close) {
+  var draft = start else new_factor()
+  var problem = ""
+  live title = if start is some(factor) { "Edit {factor.name}" } else { "New factor" }
+
+  fn commit(change: Change) {
+    state.try_change(change) catch refusal {
+      @problem = refusal.message
+      return
+    }
+
+    on.close()
+  }
+
+  fn save() {
+    factor = tidied(@draft, start?.ids() else [])
+    commit(if start is none { :add_factor(factor) } else { :replace_factor(factor) })
+  }
+
+  // If a clause or a completed trial needs any of these settings, this says so and returns true.
+  fn is_needed(name: Str, ids: [Id]) -> Bool {
+    users = state.study.users_of(ids)
+    @problem = if users.is_empty() {
+      ""
+    } else {
+      "{name} can't be removed, since it's used by: {users.join(", ")}. To leave a setting out of new trials, forbid it with a clause."
+    }
+
+    not users.is_empty()
+  }
+
+  fn remove(setting: Setting) {
+    if not is_needed(state.name_of(setting.id), [setting.id]) {
+      @draft.settings.retain(other => other.id != setting.id)
+    }
+  }
+
+  fn delete(factor: Factor) {
+    if not is_needed(factor.name, factor.ids()) { commit(:remove_factor(factor.id)) }
+  }
+
+  <dialog.AlertDialog aria-label="Factor" on.close={on.close()}>
+    <form on.submit={save()} on.input={@problem = ""}>
+      <h2>{@title}</h2>
+      <label>"Factor name" <input autofocus maxlength="40" value={edit @draft.name}/></label>
+      <SettingFields settings={edit @draft.settings} on.remove={remove(value)}/>
+      if not @problem.is_empty() { <p class="alert danger" role="alert">{@problem}</p> }
+      <footer>
+        if start is some(factor) {
+          <button type="button" class="ghost danger apart" on.click={delete(factor)}>
+            "Delete factor"
+          </button>
+        }
+        <button type="button" on.click={on.close()}>"Cancel"</button>
+        <button class="primary">"Save factor"</button>
+      </footer>
+    </form>
+  </dialog.AlertDialog>
+}
+
+view SettingFields(edit settings: List<Setting>, on.remove: Setting) {
+  fn add() {
+    if @settings.size >= most_settings { return }
+    id = next_setting_id(@settings)
+    @settings.push(Setting { id, name: "" })
+    Window.focus("setting-{id}")
+  }
+
+  fn go_to_next(at: Int) {
+    if @settings.get(at + 1) is some(next) { Window.focus("setting-{next.id}") } else { add() }
+  }
+
+  <div class="fields">
+    <span>"Its settings " <small class="muted">"Enter goes on to the next."</small></span>
+    <Sortable
+      items={@settings}
+      id={setting => setting.id}
+      name={setting => setting.name}
+      label="Its settings"
+      by_handle_only={true}
+      on.move={value.apply(edit @settings, setting => setting.id)}
+    >
+      view row(setting) {
+        at = @settings.find_where(other => other.id == setting.id) else return
+        <div class="field">
+          <input
+            id="setting-{setting.id}"
+            aria-label="Setting {at + 1}"
+            maxlength="40"
+            value={edit @settings[at].name}
+            on.keydown.enter.prevent={go_to_next(at)}
+          />
+          <button
+            type="button"
+            class="ghost icon"
+            aria-label="Remove setting {at + 1}"
+            on.click={on.remove(setting)}
+          >
+            <Icon name={icons.x}/>
+          </button>
+        </div>
+      }
+    </Sortable>
+    <button type="button" class="small" disabled={@settings.size >= most_settings} on.click={add()}>
+      <Icon name={icons.plus}/>"Add setting"
+    </button>
+  </div>
+}
+
+fn new_factor() -> Factor {
+  id = (state.factors.map(factor => factor.id).max() else 0) + 1
+  Factor { id, name: "", settings: [Setting { id: next_setting_id([]), name: "" }] }
+}
+
+fn next_setting_id(drafted: [Setting]) -> Id {
+  taken = state.factors.flat_map(factor => factor.ids()) + drafted.map(setting => setting.id)
+  (taken.max() else 0) + 1
+}
+
+// A new row that was left blank is dropped. A saved setting is kept, to be refused for having no
+// name.
+fn tidied(draft: Factor, saved: [Id]) -> Factor {
+  settings = draft.settings
+    .filter(setting => saved.has(setting.id) or not setting.name.is_blank())
+    .map(setting => Setting { id: setting.id, name: setting.name.trim() })
+  Factor { id: draft.id, name: draft.name.trim(), settings }
+}

@@ -1,0 +1,65 @@
+import test_tabs { css, open_tab }
+import ../reading { add_factor, click_each, figures, pairs_among, trials_shown }
+
+with test_tabs
+
+test "a new setting is paired with all that it can be" {
+  tab = open_tab("/")
+  click_each(tab, ["Edit Metal", "Add setting"])
+  expect tab.is_focused("Setting 5")
+  tab.type("Setting 5", " Co ")
+  tab.click("Save factor")
+  expect figures(tab)[..2] == ["320", "170"] and figures(tab)[3] == "0 of 95"
+  expect pairs_among(trials_shown(tab)).size == 95
+}
+
+test "renaming a setting keeps its clauses and its trials" {
+  tab = open_tab("/")
+  trials = trials_shown(tab)
+  tab.click("Edit Metal")
+  tab.type("Setting 4", "Raney")
+  tab.click("Save factor")
+  expect tab.texts(css(".clauses .sentence"))[1].starts_with("If Metal is Raney,")
+  expect trials_shown(tab) == trials.map(trial => trial.map(name => name.replace("Ni", "Raney")))
+}
+
+test "settings can be put in another order" {
+  tab = open_tab("/")
+  tab.click("Edit Metal")
+  tab.focus(css("dialog li:first-child button:not(.ghost)"))
+  for key in ["space", "down", "space"] { tab.press(key) }
+  tab.click("Save factor")
+  expect tab.texts(css(".factors .tag"))[..4] == ["Pt", "Pd", "Ru", "Ni"]
+}
+
+test "a completed trial still counts after a factor is added" {
+  tab = open_tab("/")
+  tab.click("Trial 1 completed")
+  add_factor(tab, "Pressure", ["5 bar", "20 bar"])
+  expect figures(tab)[..2] == ["512", "252"] and figures(tab)[3] == "6 of 115"
+  expect tab.is_visible("not recorded")
+  click_each(tab, ["Edit Pressure", "Delete factor"])
+  expect figures(tab)[3] == "6 of 83"
+}
+
+test "what a clause or a completed trial uses can't be removed" {
+  tab = open_tab("/")
+  click_each(tab, ["Edit Support", "Remove setting 4"])
+  expect tab.has_text(css("dialog .alert"), "Resin can't be removed, since it's used by: C1, C6.")
+  click_each(tab, ["Remove setting 1", "Save factor"])
+  expect figures(tab)[0] == "192"
+  click_each(tab, ["Trial 1 completed", "Edit Metal", "Delete factor"])
+  expect tab.has_text(css("dialog .alert"), "used by: C2, C5, 1 completed trial.")
+}
+
+test "a form with a mistake stays open, and says what's wrong" {
+  tab = open_tab("/")
+  add_factor(tab, "Base", ["KOH", "KOH"])
+  expect tab.is_visible("There are two settings called “KOH”.")
+  click_each(tab, ["Cancel", "Edit Metal"])
+  tab.type("Setting 1", "")
+  tab.click("Save factor")
+  expect tab.is_visible("Every setting needs a name.")
+  tab.click("Cancel")
+  expect figures(tab)[0] == "256"
+}
