@@ -5,6 +5,7 @@ import widgets/tooltips
 import ./state
 import ./views/clause_list { ClauseList }
 import ./views/factor_list { FactorList }
+import ./views/pairs_panel { PairsPanel }
 import ./views/summary { Summary }
 import ./views/trial_list { TrialList }
 
@@ -20,6 +21,7 @@ view Page() {
         <ClauseList/>
       </div>
       <div class="column">
+        <PairsPanel/>
         <TrialList/>
       </div>
     </div>

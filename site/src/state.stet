@@ -6,6 +6,7 @@ import ./rules/changes { Change, changed }
 import ./rules/checks { Problem, read_study }
 import ./rules/coverage { Coverage }
 import ./rules/factors { Id, all_combinations, all_pairs }
+import ./rules/marks { standings }
 import ./rules/study { Study }
 
 live saved = storage.slot("study", example_study(), from_text: readable, area: :unsent)
@@ -18,7 +19,9 @@ pub live completed = @study.completed
 pub live grid = all_combinations(@factors)
 pub live plan = @study.plan()
 pub live to_run = @study.numbered(@plan.proposed)
+pub live trials = @completed + @to_run
 pub live coverage = Coverage(all_pairs(@factors), @plan)
+pub live standing_of = standings(@factors, @clauses, @coverage)
 
 live setting_names =
   Map.of(@factors.flat_map(factor => factor.settings), setting => (setting.id, setting.name))
