@@ -2,6 +2,7 @@
 import storage
 import widgets/toasts
 import ./example { example_study }
+import ./rules/blame { Blame, blame }
 import ./rules/changes { Change, changed }
 import ./rules/checks { Problem, read_study }
 import ./rules/coverage { Coverage }
@@ -32,6 +33,8 @@ pub fn name_of(setting: Id) -> Text { @setting_names.get(setting) else "(removed
 pub fn factor_name(id: Id) -> Text {
   @factors.first_where(factor => factor.id == id)?.name else "(removed)"
 }
+
+pub fn blame_for(ids: [Id]) -> Blame { blame(@factors, @grid, @clauses, ids) }
 
 // Fails if the change is refused, for a form that shows the reason itself.
 pub fn try_change(change: Change) fails Problem { @saved.change(it => it = changed(it, change)) }

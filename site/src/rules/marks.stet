@@ -5,11 +5,11 @@ import ./coverage { Coverage }
 import ./factors { Factor, Pair }
 import ./study { Trial }
 
-pub table Standing | label: Str {
-  planned | "Planned"
-  run | "Run"
-  direct | "Ruled out directly"
-  indirect | "Ruled out indirectly"
+pub table Standing  | label: Str {
+  planned           | "Planned"
+  run               | "Run"
+  direct            | "Ruled out directly"
+  indirect          | "Ruled out indirectly"
   run_but_ruled_out | "Run, but now ruled out"
 }
 
@@ -21,10 +21,15 @@ pub fn standings(factors: [Factor], clauses: [Clause], coverage: Coverage) -> Ma
     found[pair] = if is_direct { :direct } else { :indirect }
   }
 
-  for pair in coverage.run { found[pair] = if found.has(pair) { :run_but_ruled_out } else { :run } }
+  for pair in coverage.run {
+    found[pair] = if found.has(pair) { :run_but_ruled_out } else { :run }
+  }
+
   found
 }
 
 pub fn trials_with(pair: Pair, trials: [Trial]) -> List<Int> {
-  trials.filter(trial => trial.settings.has(pair.0) and trial.settings.has(pair.1)).map(trial => trial.number)
+  trials
+    .filter(trial => trial.settings.has(pair.0) and trial.settings.has(pair.1))
+    .map(trial => trial.number)
 }

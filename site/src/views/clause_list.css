@@ -17,3 +17,8 @@ small { display: block; margin-top: 0.15rem; color: var(--muted-foreground); }
 .effect { display: block; }
 .is-off :global(.sentence) { filter: grayscale(1); opacity: 0.6; }
 .controls { display: grid; justify-items: center; gap: 0.4rem; padding-top: 0.2rem; }
+
+.is-blamed {
+  background: var(--indirect-faint);
+  box-shadow: -0.5rem 0 var(--indirect-faint), 0.5rem 0 var(--indirect-faint);
+}

@@ -5,6 +5,7 @@ import ../rules/effects { effect_of }
 import ../rules/clause_draft { ClauseDraft }
 import ../state
 import ./clause_editor { ClauseEditor }
+import ./selection
 import ./tags { ClauseSentence, ClauseTag }
 
 pub view ClauseList() {
@@ -34,7 +35,7 @@ pub view ClauseList() {
 }
 
 view ClauseRow(clause: Clause, on.edit) {
-  <li class.is-off={not clause.is_on}>
+  <li class.is-blamed={selection.blamed.has(clause.number)} class.is-off={not clause.is_on}>
     <ClauseTag number={clause.number}/>
     <div class="words">
       <ClauseSentence clause={clause}/>

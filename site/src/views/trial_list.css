@@ -1,6 +1,7 @@
 .trials :global(td) { height: auto; padding-block: 0.3rem; }
 .trials :global(:is(th, td):first-child) { width: 5.5rem; text-align: start; }
 .trials :global(tr:has(.is-done)) { --row-background: var(--planned-faint); }
+.trials :global(tr:has(.has-chosen)) { --row-background: var(--indirect-faint); }
 
 .tick {
   display: flex;

@@ -2,6 +2,7 @@
 import extra/data_table
 import widgets/dialog
 import ../state
+import ./selection
 import ./tags { SettingTag }
 import ./trial_rows { TrialRow, trial_columns, trial_rows }
 
@@ -43,7 +44,11 @@ fn verdict() -> Text {
 
 view TrialCell(row: TrialRow, field: Str) {
   match field {
-    "number" => <label class="tick" class.is-done={row.is_done}>
+    "number" => <label
+      class="tick"
+      class.is-done={row.is_done}
+      class.has-chosen={selection.is_in(row.settings)}
+    >
       <input
         type="checkbox"
         aria-label="Trial {row.number} completed"
