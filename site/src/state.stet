@@ -36,6 +36,12 @@ pub fn factor_name(id: Id) -> Text {
 
 pub fn blame_for(ids: [Id]) -> Blame { blame(@factors, @grid, @clauses, ids) }
 
+// Names the clauses that these settings break, as in "C1, C3", or returns none if they break none.
+pub fn broken_clauses(ids: [Id]) -> Text? {
+  names = @clauses.filter(clause => clause.rejects(@factors, ids)).map(clause => "C{clause.number}")
+  if names.is_empty() { none } else { names.join(", ") }
+}
+
 // Fails if the change is refused, for a form that shows the reason itself.
 pub fn try_change(change: Change) fails Problem { @saved.change(it => it = changed(it, change)) }
 

@@ -18,8 +18,7 @@ pub fn blame(factors: [Factor], grid: [Combination], clauses: [Clause], ids: [Id
 
 // Returns a clause that these settings break however the other factors are set.
 pub fn direct_clause(factors: [Factor], clauses: [Clause], ids: [Id]) -> Clause? {
-  chosen = factors.filter_map(factor => if factor.is_set_by(ids) { some(factor.id) } else { none })
-  clauses.first_where(clause => chosen.has(clause.then.factor) and clause.is_broken_by(ids))
+  clauses.first_where(clause => clause.rejects(factors, ids))
 }
 
 // Leaves out each clause in turn, and keeps it only if a candidate would then get through.

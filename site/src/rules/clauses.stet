@@ -35,6 +35,12 @@ pub fn Clause.is_broken_by(self, ids: [Id]) -> Bool {
   }
 }
 
+// The same, for settings that may be only part of a trial. A requirement isn't broken while its
+// factor is still open.
+pub fn Clause.rejects(self, factors: [Factor], ids: [Id]) -> Bool {
+  @is_broken_by(ids) and factors.any(factor => factor.id == @then.factor and factor.is_set_by(ids))
+}
+
 pub fn Clause.conditions(self) -> List<Condition> { @when + [@then] }
 
 pub fn Clause.is_about(self, factor: Id) -> Bool {

@@ -4,6 +4,7 @@ import ../state
 pub view Summary() {
   live run = state.coverage.run.size
   live goal = state.coverage.goal()
+  live ruled_out = state.standing_of.count((_, standing) => standing == :run_but_ruled_out)
 
   <dl class="summary panel">
     <Figure name="Combinations" figure={state.grid.size}>
@@ -19,6 +20,9 @@ pub view Summary() {
       <dt>"Pairs covered by completed trials"</dt>
       <dd class="figure">"{@run}" <small>" of {@goal}"</small></dd>
       <dd><progress aria-label="Pairs covered" max={max(@goal, 1)} value={@run}></progress></dd>
+      if @ruled_out > 0 {
+        <dd class="detail">"That includes {@ruled_out} that the clauses now rule out."</dd>
+      }
     </div>
   </dl>
 }

@@ -24,3 +24,6 @@
 }
 
 .result { width: 100%; min-width: 8rem; height: 1.8rem; min-height: 0; }
+.outcome { display: flex; align-items: center; gap: 0.5rem; }
+
+.offer { margin-bottom: 0.75rem; padding: 0.5rem 0.75rem; border-radius: 8px; background: var(--planned-faint); }

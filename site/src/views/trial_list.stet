@@ -1,12 +1,16 @@
 // The list of trials, to tick off as they're run.
+import icons { Icon }
 import extra/data_table
 import widgets/dialog
+import ../rules/greedy { short_list }
 import ../state
+import ./record_dialog { RecordDialog }
 import ./selection
 import ./tags { SettingTag }
 import ./trial_rows { TrialRow, trial_columns, trial_rows }
 
 pub view TrialList() {
+  var is_recording = false
   live rows = trial_rows(state.factors, state.completed, state.to_run)
   live columns = trial_columns(state.factors)
   live table = data_table.table(
@@ -20,11 +24,34 @@ pub view TrialList() {
   <section class="panel trials" aria-label="Trials">
     <header>
       <hgroup><h2>"Trials"</h2><p class="verdict">{verdict()}</p></hgroup>
+      <div class="row">
+        <button class="small" on.click={@is_recording = true}>
+          <Icon name={icons.notebook_pen}/>"Record a trial"
+        </button>
+      </div>
     </header>
+    <ShorterOffer/>
     <data_table.Table table={@table} label="Trial list" empty="There are no trials." cards={false}>
       view cell(row, field) { <TrialCell row={row} field={field}/> }
     </data_table.Table>
   </section>
+  if @is_recording { <RecordDialog on.close={@is_recording = false}/> }
+}
+
+view ShorterOffer() {
+  live shortest = short_list(state.plan.permitted, state.plan.completed, state.plan.proposed)
+  live saving = state.to_run.size - @shortest.size
+
+  if @saving > 0 {
+    <div class="offer row">
+      <span>
+        "A fresh list would save {@saving.with_noun("trial", "trials")}, but replace most of those still to run."
+      </span>
+      <button class="small end" on.click={state.make_change(:shorten)}>
+        "Use the shorter list"
+      </button>
+    </div>
+  }
 }
 
 fn verdict() -> Text {
@@ -58,21 +85,28 @@ view TrialCell(row: TrialRow, field: Str) {
       "{row.number}"
     </label>
     "new_pairs" => <span class="gain" style.--pips="{row.new_pairs}">"+{row.new_pairs}"</span>
-    "result" => if row.is_done {
-      <input
-        class="result"
-        aria-label="Result of trial {row.number}"
-        placeholder="Add a result"
-        value={row.result}
-        on.change={state.make_change(:note_result(row.number, value))}
-      />
-    }
+    "result" => if row.is_done { <Outcome row={row}/> }
     else => if row.setting_in(field, state.factors) is some(id) {
       <SettingTag id={id}/>
     } else {
       <span class="muted">"not recorded"</span>
     }
   }
+}
+
+view Outcome(row: TrialRow) {
+  <div class="outcome">
+    <input
+      class="result"
+      aria-label="Result of trial {row.number}"
+      placeholder="Add a result"
+      value={row.result}
+      on.change={state.make_change(:note_result(row.number, value))}
+    />
+    if state.broken_clauses(row.settings) is some(names) {
+      <span class="badge warning">"Breaks {names}"</span>
+    }
+  </div>
 }
 
 action set_completed(row: TrialRow, is_done: Bool) {

@@ -1,0 +1,49 @@
+import test_tabs { BrowserTab, css, open_tab }
+import ../reading { click_each, figures, pairs_among, trials_shown }
+
+with test_tabs
+
+fn fill_in(tab: BrowserTab, settings: [Str]) {
+  tab.click("Record a trial")
+  for at, factor in ["Metal", "Support", "Temperature", "Solvent"] {
+    tab.click("{factor} was {settings[at]}")
+  }
+}
+
+test "a trial that broke clauses is recorded, counted and flagged" {
+  tab = open_tab("/")
+  fill_in(tab, ["Ni", "Resin", "180 °C", "THF"])
+  expect tab.is_visible("This breaks C1, C3. If it was run anyway, it still counts.")
+  tab.click("Record it")
+  expect tab.is_visible("Recorded as trial 20.") and tab.is_checked("Trial 20 completed")
+  expect figures(tab)[3] == "6 of {83 + 4}"
+  expect tab.texts(css(".trials .badge")) == ["Breaks C1, C3"]
+  expect tab.is_visible("That includes 4 that the clauses now rule out.")
+}
+
+test "a trial needs every setting, and can't be recorded twice" {
+  tab = open_tab("/")
+  click_each(tab, [
+    "Record a trial", "Metal was Pd", "Metal was Pt", "Solvent was THF", "Support was Resin",
+  ])
+  expect tab.is_disabled("Record it")
+  click_each(tab, ["Temperature was 60 °C", "Record it"])
+  fill_in(tab, ["Pt", "Resin", "60 °C", "THF"])
+  tab.click("Record it")
+  expect tab.is_visible("That's already recorded as trial 20.")
+}
+
+test "once work has begun, a shorter list is offered and not imposed" {
+  tab = open_tab("/")
+  expect not tab.is_visible("Use the shorter list")
+  click_each(tab, ["Trial 1 completed", "Apply C1", "Apply C2", "Apply C3", "Apply C5", "Apply C6"])
+  (before, offer) = (trials_shown(tab), tab.texts(css(".offer span")))
+  tab.click("Use the shorter list")
+  after = trials_shown(tab)
+  expect after.size < before.size and after[0] == before[0]
+  expect offer == [
+    "A fresh list would save {before.size - after.size} trials, but replace most of those still to run.",
+  ]
+  expect pairs_among(after).size == 96 and figures(tab)[3] == "6 of 96"
+  expect not tab.is_visible("Use the shorter list")
+}
