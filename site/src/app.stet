@@ -1,32 +1,72 @@
+import icons { Icon }
 import site
 import widgets/dialog
+import widgets/shortcuts { Command }
 import widgets/toasts
 import widgets/tooltips
 import ./state
 import ./views/clause_list { ClauseList }
 import ./views/factor_list { FactorList }
+import ./views/masthead { Masthead }
 import ./views/pairs_panel { PairsPanel }
 import ./views/summary { Summary }
 import ./views/trial_list { TrialList }
 
 const config = site.Config { base: "./" }
 
+type Shortcut = undo | redo
+
+const commands = [
+  Command { id: Shortcut.undo, label: "Undo", keys: "mod+z" },
+  Command { id: Shortcut.redo, label: "Redo", keys: "mod+shift+z" },
+]
+
 view Page() {
-  <main class="bench">
-    <h1>{state.study.title}</h1>
-    <Summary/>
+  var listener = shortcuts.Listener()
+  live has_pairs = state.factors.size >= 2
+
+  fn press(key: KeyEvent) {
+    shortcut = @listener.press(key, commands) else return
+    match shortcut {
+      :undo => state.undo_change()
+      :redo => state.redo_change()
+    }
+  }
+
+  <main class="bench" on.keydown={press(event)}>
+    <Masthead/>
+    if state.is_unreadable {
+      <p class="alert warning" role="alert">
+        "The study saved in this browser couldn't be read, so this is the example."
+      </p>
+    }
+    if @has_pairs { <Summary/> }
     <div class="workspace">
       <div class="column">
         <FactorList/>
         <ClauseList/>
       </div>
       <div class="column">
-        <PairsPanel/>
-        <TrialList/>
+        if @has_pairs {
+          <PairsPanel/>
+          <TrialList/>
+        } else {
+          <NoPairs/>
+        }
       </div>
     </div>
     <dialog.ConfirmDialog/>
     <toasts.ToastList/>
     <tooltips.Tooltips/>
   </main>
+}
+
+view NoPairs() {
+  <section class="panel">
+    <div class="empty">
+      <Icon name={icons.grid_2x2}/>
+      <h2>"A pair takes two factors"</h2>
+      <p>"Add them under Settings, and the pair map and the trial list will appear here."</p>
+    </div>
+  </section>
 }

@@ -1,5 +1,6 @@
 // The open study, all that follows from it, and the only functions that change it.
 import storage
+import extra/undo
 import widgets/toasts
 import ./example { example_study }
 import ./rules/blame { Blame, blame }
@@ -10,7 +11,20 @@ import ./rules/factors { Id, all_combinations, all_pairs }
 import ./rules/marks { standings }
 import ./rules/study { Study }
 
-live saved = storage.slot("study", example_study(), from_text: readable, area: :unsent)
+var history = undo.History<Study>.new(max_steps: 200)
+
+// Undo would erase what another tab has done, so a change from there clears the history.
+live saved = storage.slot(
+  "study",
+  example_study(),
+  from_text: readable,
+  area: :unsent,
+  on.outside_change: @history.clear(),
+)
+
+pub live is_unreadable = @saved.is_unreadable
+pub live can_undo = @history.can_undo()
+pub live can_redo = @history.can_redo()
 
 pub live study = @saved.value
 pub live factors = @study.factors
@@ -43,10 +57,38 @@ pub fn broken_clauses(ids: [Id]) -> Text? {
 }
 
 // Fails if the change is refused, for a form that shows the reason itself.
-pub fn try_change(change: Change) fails Problem { @saved.change(it => it = changed(it, change)) }
+pub fn try_change(change: Change) fails Problem {
+  before = @saved.change(it => {
+    next = changed(it, change)
+    replace(edit it, next)
+  })
+
+  if before != @study { @history.record(before) }
+}
 
 pub fn make_change(change: Change) {
   try_change(change) catch problem { toasts.show(problem.message, kind: :warning) }
+}
+
+pub fn replace_study(next: Study) {
+  @history.record(@study)
+  @saved.set(next)
+}
+
+pub fn undo_change() {
+  var earlier = copy @study
+  if not @history.undo(edit earlier) { return }
+  lost = @completed.size - earlier.completed.size
+  @saved.set(earlier)
+  if lost > 0 {
+    what = lost.with_noun("completed trial", "completed trials")
+    toasts.show("That took back {what}. Redo restores {if lost == 1 { "it" } else { "them" }}.")
+  }
+}
+
+pub fn redo_change() {
+  var later = copy @study
+  if @history.redo(edit later) { @saved.set(later) }
 }
 
 fn readable(text: Str) -> Study? {

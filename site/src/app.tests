@@ -1,0 +1,65 @@
+import test_tabs { css, open_tab }
+import ./reading { add_factor, click_each, figures, trials_shown }
+
+with test_tabs
+
+test "a study can be built from nothing" {
+  tab = open_tab("/")
+  click_each(tab, ["Study", "New blank study"])
+  expect tab.is_disabled("Add clause")
+  add_factor(tab, "Metal", ["Cu", "Fe"])
+  expect tab.is_visible("A pair takes two factors")
+  add_factor(tab, "Solvent", ["1,4-dioxane"])
+  expect trials_shown(tab, factors: 2) == [["Cu", "1,4-dioxane"], ["Fe", "1,4-dioxane"]]
+  expect tab.is_visible("2 trials cover the 2 pairs still to run. No list could be shorter.")
+}
+
+test "undo brings back the very same list, and redo the change" {
+  tab = open_tab("/")
+  trials = trials_shown(tab)
+  tab.click("Apply C4")
+  tab.press("ctrl+z")
+  expect trials_shown(tab) == trials and tab.is_checked("Apply C4") and tab.is_disabled("Undo")
+  tab.click("Redo")
+  expect figures(tab)[1] == "134"
+}
+
+test "undo says so when it takes back a completed trial" {
+  tab = open_tab("/")
+  click_each(tab, ["Trial 4 completed", "Undo"])
+  expect tab.is_visible("That took back 1 completed trial. Redo restores it.")
+}
+
+test "work isn't replaced without asking, and can be brought back" {
+  tab = open_tab("/")
+  click_each(tab, ["Trial 1 completed", "Study", "Load the example", "Cancel"])
+  expect figures(tab)[3] == "6 of 83"
+  click_each(tab, ["Study", "New blank study", "Replace"])
+  expect tab.value("Study title") == "Untitled study"
+  tab.click("Undo")
+  expect figures(tab)[3] == "6 of 83"
+}
+
+test "undo can't erase a trial that another tab completed" {
+  (first, second) = (open_tab("/"), open_tab("/"))
+  first.click("Apply C4")
+  second.click("Trial 1 completed")
+  expect first.is_disabled("Undo")
+}
+
+test "the title can be changed, but not left blank" {
+  tab = open_tab("/")
+  for title in ["Coupling screen", " "] {
+    tab.type("Study title", title)
+    tab.press("enter")
+  }
+
+  expect tab.is_visible("The study needs a title.")
+  expect tab.value("Study title") == "Coupling screen"
+}
+
+test "damaged storage is reported" {
+  tab = open_tab("/")
+  tab.store(:unsent, "study", "[1, 2")
+  expect tab.has_text(css(".alert"), "couldn't be read")
+}
