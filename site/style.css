@@ -110,3 +110,10 @@ body { background: var(--paper); }
 
 /* A button that deletes something stands away from the one that saves it. */
 .apart { margin-inline-end: auto; }
+
+@media print {
+  body { background: none; print-color-adjust: exact; }
+  .panel { break-inside: avoid; }
+  button.small, .masthead .tools, .offer.row { display: none; }
+  ::placeholder { color: transparent; }
+}

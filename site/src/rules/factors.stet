@@ -21,6 +21,11 @@ pub fn Factor.ids(self) -> List<Id> { @settings.map(setting => setting.id) }
 
 pub fn Factor.is_set_by(self, ids: [Id]) -> Bool { ids.any(id => @has(id)) }
 
+// Returns the name of the setting that a trial has for this factor.
+pub fn Factor.name_in(self, ids: [Id]) -> Text? {
+  (try @settings.first_where(setting => ids.has(setting.id))).name
+}
+
 pub spec fn is_combination(factors: [Factor], ids: [Id]) -> Bool {
   ids.size == factors.size and every at in 0..ids.size { factors[at].has(ids[at]) }
 }

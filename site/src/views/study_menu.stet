@@ -1,18 +1,54 @@
 // The menu that starts, opens and saves whole studies.
+import browser
 import icons { Icon }
+import json
 import widgets/dialog
 import widgets/menus
+import widgets/toasts
+import ../rules/checks { read_study }
 import ../example { example_study }
 import ../rules/study { Study }
 import ../state
 import ./selection
 
 pub view StudyMenu() {
+  // A new key replaces the field, so that the same file can be chosen again.
+  var files_read = 0
+
+  action open(file: File) {
+    queue if running
+
+    text = await Files.read_text(file)
+    @files_read += 1
+    study = read_study(text else "") catch problem {
+      toasts.show("That file couldn't be opened. {problem.message}", kind: :error)
+      return
+    }
+
+    start(study)
+  }
+
   <menus.Menu>
     view label() { "Study" <Icon name={icons.chevron_down}/> }
+    <menus.MenuItem on.click={save()}>"Save to a file"</menus.MenuItem>
+    <menus.MenuItem on.click={Window.click_match("#study-file", 0)}>"Open a file"</menus.MenuItem>
     <menus.MenuItem on.click={start(Study.blank())}>"New blank study"</menus.MenuItem>
     <menus.MenuItem on.click={start(example_study())}>"Load the example"</menus.MenuItem>
   </menus.Menu>
+  <input
+    type="file"
+    id="study-file"
+    class="sr-only"
+    tabindex="-1"
+    aria-label="Study file"
+    accept=".json"
+    key={@files_read}
+    on.change={for file in event.files { open(file) }}
+  />
+}
+
+fn save() {
+  Files.download(File([json.encode(state.study)], "{state.study.title}.json"))
 }
 
 action start(next: Study) {

@@ -1,8 +1,10 @@
 // The list of trials, to tick off as they're run.
+import browser
 import icons { Icon }
 import extra/data_table
 import widgets/dialog
 import ../rules/greedy { short_list }
+import ../rules/sheet { trial_sheet }
 import ../state
 import ./record_dialog { RecordDialog }
 import ./selection
@@ -28,6 +30,9 @@ pub view TrialList() {
         <button class="small" on.click={@is_recording = true}>
           <Icon name={icons.notebook_pen}/>"Record a trial"
         </button>
+        <button class="small" on.click={download_sheet()}>
+          <Icon name={icons.download}/>"Download CSV"
+        </button>
       </div>
     </header>
     <ShorterOffer/>
@@ -52,6 +57,11 @@ view ShorterOffer() {
       </button>
     </div>
   }
+}
+
+fn download_sheet() {
+  sheet = trial_sheet(state.factors, state.completed, state.to_run)
+  Files.download(File([sheet], "{state.study.title}.csv"))
 }
 
 fn verdict() -> Text {

@@ -47,7 +47,7 @@ pub fn trial_rows(factors: [Factor], completed: [Trial], to_run: [Trial]) -> Lis
 
 fn setting_name(factors: [Factor], at: Int, ids: [Id]) -> Text {
   factor = factors.get(at) else return ""
-  factor.settings.first_where(setting => ids.has(setting.id))?.name else ""
+  factor.name_in(ids) else ""
 }
 
 pub fn trial_columns(factors: [Factor]) -> List<Column> {
