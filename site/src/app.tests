@@ -63,3 +63,15 @@ test "damaged storage is reported" {
   tab.store(:unsent, "study", "[1, 2")
   expect tab.has_text(css(".alert"), "couldn't be read")
 }
+
+test "the trial list fits a laptop, and the page and its dialogs fit a phone" {
+  tab = open_tab("/")
+  tab.resize(1280, 800)
+  tab.click("Trial 1 completed")
+  (field, panel) = (tab.bounding_box("Result of trial 1"), tab.bounding_box(css(".trials")))
+  expect field.x + field.width < panel.x + panel.width
+  tab.resize(390, 800)
+  expect not tab.overflows_horizontally(css("html")) and not tab.overflows_horizontally(css(".map"))
+  tab.click("Edit C4")
+  expect not tab.overflows_horizontally(css("dialog"))
+}

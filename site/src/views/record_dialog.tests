@@ -42,7 +42,7 @@ test "once work has begun, a shorter list is offered and not imposed" {
   after = trials_shown(tab)
   expect after.size < before.size and after[0] == before[0]
   expect offer == [
-    "A fresh list would save {before.size - after.size} trials, but replace most of those still to run.",
+    "A fresh list would save {before.size - after.size} trials, but those still to run would change.",
   ]
   expect pairs_among(after).size == 96 and figures(tab)[3] == "6 of 96"
   expect not tab.is_visible("Use the shorter list")

@@ -1,5 +1,9 @@
 .trials :global(td) { height: auto; padding-block: 0.3rem; }
-.trials :global(:is(th, td):first-child) { width: 5.5rem; text-align: start; }
+.trials :global(:is(th, td):first-child) { text-align: start; }
+.trials :global(:is(th, td):not(:first-child)) { padding-inline: 0.5rem; }
+.trials :global(.tag) { max-width: none; }
+.trials :global(tr) { --row-background: var(--card); }
+.trials :global(th) { background: var(--card); }
 .trials :global(tr:has(.is-done)) { --row-background: var(--planned-faint); }
 .trials :global(tr:has(.has-chosen)) { --row-background: var(--indirect-faint); }
 
@@ -23,7 +27,13 @@
   opacity: 0.7;
 }
 
-.result { width: 100%; min-width: 8rem; height: 1.8rem; min-height: 0; }
-.outcome { display: flex; align-items: center; gap: 0.5rem; }
+.result { flex: 1; width: 8rem; min-width: 8rem; height: 1.8rem; min-height: 0; }
+.outcome { display: flex; flex-wrap: wrap; align-items: center; gap: 0.25rem 0.5rem; }
 
-.offer { margin-bottom: 0.75rem; padding: 0.5rem 0.75rem; border-radius: 8px; background: var(--planned-faint); }
+.offer { margin-top: 0.75rem; padding: 0.5rem 0.75rem; border-radius: 8px; background: var(--planned-faint); }
+
+/* Four factors just fit across a phone, and the rest of the row scrolls into view. */
+@media (max-width: 30rem) {
+  .trials :global(:is(th, td)) { font-size: 0.78rem; }
+  .trials :global(:is(th, td):not(:first-child)) { padding-inline: 0.15rem; }
+}

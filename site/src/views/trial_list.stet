@@ -13,14 +13,19 @@ import ./trial_rows { TrialRow, trial_columns, trial_rows }
 
 pub view TrialList() {
   var is_recording = false
+
+  // All the trials go on one page, since the columns of a table without pages don't fit their
+  // cells.
+  var query = data_table.Query { page_size: 100_000 }
   live rows = trial_rows(state.factors, state.completed, state.to_run)
   live columns = trial_columns(state.factors)
   live table = data_table.table(
     @rows,
     row => "{row.number}",
     @columns,
+    @query,
     default_sort: "number",
-    is_paged: false,
+    on.query: @query = value,
   )
 
   <section class="panel trials" aria-label="Trials">
@@ -35,10 +40,11 @@ pub view TrialList() {
         </button>
       </div>
     </header>
-    <ShorterOffer/>
     <data_table.Table table={@table} label="Trial list" empty="There are no trials." cards={false}>
       view cell(row, field) { <TrialCell row={row} field={field}/> }
     </data_table.Table>
+    // A tick can make this come or go, so it's below the rows, where it can't move them.
+    <ShorterOffer/>
   </section>
   if @is_recording { <RecordDialog on.close={@is_recording = false}/> }
 }
@@ -50,7 +56,7 @@ view ShorterOffer() {
   if @saving > 0 {
     <div class="offer row">
       <span>
-        "A fresh list would save {@saving.with_noun("trial", "trials")}, but replace most of those still to run."
+        "A fresh list would save {@saving.with_noun("trial", "trials")}, but those still to run would change."
       </span>
       <button class="small end" on.click={state.make_change(:shorten)}>
         "Use the shorter list"
