@@ -23,6 +23,11 @@ pub view FactorEditor(start: Factor?, on.close) {
   }
 
   fn save() {
+    if start is some(seen) and not state.factors.has(seen) {
+      @problem = "Another tab has changed this factor. Cancel, and open it again."
+      return
+    }
+
     factor = tidied(@draft, start?.ids() else [])
     commit(if start is none { :add_factor(factor) } else { :replace_factor(factor) })
   }

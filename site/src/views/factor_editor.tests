@@ -63,3 +63,12 @@ test "a form with a mistake stays open, and says what's wrong" {
   tab.click("Cancel")
   expect figures(tab)[0] == "256"
 }
+
+test "a factor that another tab has changed isn't saved over" {
+  (first, second) = (open_tab("/"), open_tab("/"))
+  first.click("Edit Metal")
+  click_each(second, ["Edit Metal", "Remove setting 1", "Save factor"])
+  first.click("Save factor")
+  expect first.is_visible("Another tab has changed this factor. Cancel, and open it again.")
+  expect figures(second)[0] == "192"
+}
