@@ -1,5 +1,8 @@
+import json
 import test_tabs { css, open_tab }
-import ./reading { add_factor, click_each, figures, trials_shown }
+import ./rules/samples { factors_of, forbid }
+import ./rules/study { Study, Trial }
+import ./reading { add_factor, click_each, figures, pairs_among, trials_shown }
 
 with test_tabs
 
@@ -74,4 +77,34 @@ test "the trial list fits a laptop, and the page and its dialogs fit a phone" {
   expect not tab.overflows_horizontally(css("html")) and not tab.overflows_horizontally(css(".map"))
   tab.click("Edit C4")
   expect not tab.overflows_horizontally(css("dialog"))
+}
+
+test "the largest grid gets a list with every pair, and can't be made larger" {
+  set_time_limit(120s)
+  tab = open_tab("/")
+  study = Study { title: "Large", factors: factors_of([10, 10, 10, 5]) }
+  tab.store(:unsent, "study", json.encode(study))
+  tab.click("Use the shorter list")
+  trials = trials_shown(tab)
+  expect pairs_among(trials).size == 3 * 100 + 3 * 50 and trials.size <= 120
+  add_factor(tab, "Base", ["KOH", "None"])
+  expect tab.is_visible("That makes 10,000 combinations, and the most is 5,000.")
+}
+
+test "a saved list that breaks a clause isn't shown" {
+  tab = open_tab("/")
+  study = Study {
+    title: "Edited by hand",
+    factors: factors_of([2, 1]),
+    clauses: [forbid(1, [[10]], [20])],
+    listed: [Trial { number: 1, settings: [10, 20] }],
+  }
+
+  tab.store(:unsent, "study", json.encode(study))
+  expect trials_shown(tab, factors: 2) == [["S11", "S20"]]
+}
+
+test "clicking and typing at random breaks nothing" {
+  set_time_limit(3m)
+  open_tab("/").run_random_steps(120)
 }
