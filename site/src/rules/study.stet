@@ -1,8 +1,8 @@
 // All that a team has entered, as it's saved in the browser or in a file.
 import json { Json }
-import ./clauses { Clause }
-import ./factors { Combination, Factor, Id }
-import ./plan { Plan }
+import ./clauses { Clause, is_permitted }
+import ./factors { Combination, Factor, Id, is_combination }
+import ./plan { Plan, has_every_pair }
 
 // A trial that was run before a factor was added has no setting for that factor.
 pub data Trial { key number: Int, settings: List<Id>, result: Text = "" }
@@ -26,6 +26,12 @@ pub fn Study.plan(self) -> Plan {
   claim result.completed == @completed.map(trial => trial.settings)
   claim every trial in result.proposed {
     every clause in @clauses { not clause.is_broken_by(trial) }
+  }
+
+  claim every ids: Combination {
+    if is_combination(@factors, ids) and is_permitted(@clauses, ids) {
+      has_every_pair(result.completed, result.proposed, ids)
+    }
   }
 
   Plan(@factors, @clauses, settings_of(@completed), settings_of(@listed))
