@@ -40,14 +40,12 @@ pub fn all_combinations(factors: [Factor]) -> List<Combination> {
   earlier = factors[..factors.size - 1]
   starts = all_combinations(earlier)
   grid = extended(starts, last)
+
+  // Any combination is a shorter one with a last setting added.
   prove every ids: Combination {
     if is_combination(factors, ids) { grid.has(ids) }
   } by {
-    if is_combination(factors, ids) {
-      prove is_combination(earlier, ids[..earlier.size])
-      prove starts.has(ids[..earlier.size])
-      prove ids == ids[..earlier.size] + [ids[earlier.size]]
-    }
+    if is_combination(factors, ids) { prove is_combination(earlier, ids[..earlier.size]) }
   }
 
   grid
