@@ -13,7 +13,7 @@
   --indirect-faint: light-dark(#fdf4de, #33280f);
 }
 
-body { background: var(--paper); }
+html, body { background: var(--paper); }
 
 .bench {
   display: grid;
@@ -112,7 +112,7 @@ body { background: var(--paper); }
 .apart { margin-inline-end: auto; }
 
 @media print {
-  body { background: none; print-color-adjust: exact; }
+  html, body { background: none; print-color-adjust: exact; }
   .panel { break-inside: avoid; }
   button.small, .masthead .tools, .offer.row { display: none; }
   ::placeholder { color: transparent; }

@@ -65,7 +65,7 @@ view Square(pair: Pair) {
     aria-pressed={selection.pair == pair}
     data-tip="{@name}: {standing.label.lower_ascii()}"
     tabindex={if @tab_stop == pair { 0 } else { -1 }}
-    on.click={selection.choose(if selection.pair == pair { none } else { pair })}
+    on.click={toggle(pair)}
     on.keydown={move_from(pair, event)}
   >
     match standing {
@@ -90,6 +90,14 @@ view Key() {
 
 fn corner() -> Pair? {
   ((try @down.first()).settings[0].id, (try @across.first()).settings[0].id)
+}
+
+fn toggle(pair: Pair) {
+  if selection.pair == pair { return selection.choose(none) }
+  selection.choose(pair)
+
+  // Under a wide map or on a phone, the answer could be out of sight.
+  Window.scroll_into_view("pair-notes")
 }
 
 fn move_from(pair: Pair, event: KeyEvent) {

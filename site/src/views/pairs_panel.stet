@@ -21,7 +21,7 @@ pub view PairsPanel() {
     </header>
     <div class="beside">
       <PairMap/>
-      <div class="notes" tabindex="-1" aria-live="polite">
+      <div id="pair-notes" class="notes" tabindex="-1" aria-live="polite">
         if selection.pair is some(pair) {
           <PairDetail key={pair} pair={pair}/>
         } else if state.plan.permitted.is_empty() {
