@@ -62,3 +62,18 @@ test "a clause that another tab has deleted can't be saved" {
   first.click("Save clause")
   expect first.is_visible("That clause is no longer there.")
 }
+
+test "an edited clause is forecast in place of its old self" {
+  tab = open_tab("/")
+  click_each(tab, ["Edit C4", "Then Temperature 140 °C"])
+  expect tab.texts(css(".forecast .outcome"))
+    == ["Leaves 130 combinations, and rules out 0 more pairs directly."]
+}
+
+test "opening a clause and saving it changes nothing about it" {
+  tab = open_tab("/")
+  tab.click("Apply C2")
+  before = tab.texts(css(".clauses li"))
+  click_each(tab, ["Edit C2", "Save clause"])
+  expect tab.texts(css(".clauses li")) == before
+}

@@ -47,6 +47,7 @@ test "a stray click doesn't drop a completed trial" {
   tab.click("Trial 2 completed")
   tab.click("Cancel")
   expect tab.is_checked("Trial 2 completed") and figures(tab)[3] == "6 of 83"
+  expect tab.count(css(`progress[value="6"][max="83"]`)) == 1
   tab.click("Trial 2 completed")
   tab.click("Mark as not run")
   expect not tab.is_checked("Trial 2 completed") and figures(tab)[3] == "0 of 83"
