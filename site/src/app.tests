@@ -33,6 +33,31 @@ test "undo says so when it takes back a completed trial" {
   expect tab.is_visible("That took back 1 completed trial. Redo restores it.")
 }
 
+test "redo says so too" {
+  tab = open_tab("/")
+  click_each(tab, ["Trial 1 completed", "Trial 1 completed", "Mark as not run", "Undo"])
+  expect tab.is_checked("Trial 1 completed") and not tab.screen().contains("took back")
+  tab.click("Redo")
+  expect tab.is_visible("That took back 1 completed trial. Undo restores it.")
+  tab.click("Undo")
+  expect figures(tab)[3] == "6 of 83"
+}
+
+test "undo says so even if it brings back as many completed trials as it takes" {
+  tab = open_tab("/")
+  click_each(tab, ["Trial 1 completed", "Trial 2 completed"])
+  other = Study {
+    title: "Other",
+    factors: factors_of([2, 2]),
+    completed: [Trial { number: 1, settings: [10, 20] }, Trial { number: 2, settings: [11, 21] }],
+  }
+
+  tab.add_file("other.json", "application/json", json.encode(other))
+  tab.type(css("#study-file"), "other.json")
+  click_each(tab, ["Replace", "Undo"])
+  expect tab.is_visible("That took back 2 completed trials. Redo restores them.")
+}
+
 test "work isn't replaced without asking, and can be brought back" {
   tab = open_tab("/")
   click_each(tab, ["Trial 1 completed", "Study", "Load the example", "Cancel"])

@@ -77,18 +77,22 @@ pub fn replace_study(next: Study) {
 
 pub fn undo_change() {
   var earlier = copy @study
-  if not @history.undo(edit earlier) { return }
-  lost = @completed.size - earlier.completed.size
-  @saved.set(earlier)
-  if lost > 0 {
-    what = lost.with_noun("completed trial", "completed trials")
-    toasts.show("That took back {what}. Redo restores {if lost == 1 { "it" } else { "them" }}.")
-  }
+  if @history.undo(edit earlier) { restore(earlier, "Redo") }
 }
 
 pub fn redo_change() {
   var later = copy @study
-  if @history.redo(edit later) { @saved.set(later) }
+  if @history.redo(edit later) { restore(later, "Undo") }
+}
+
+// `way_back` names the button that reverses this step.
+fn restore(version: Study, way_back: Str) {
+  lost = @study.completed_missing_from(version)
+  @saved.set(version)
+  if lost > 0 {
+    what = lost.with_noun("completed trial", "completed trials")
+    toasts.show("That took back {what}. {way_back} restores {if lost == 1 { "it" } else { "them" }}.")
+  }
 }
 
 fn readable(text: Str) -> Study? {

@@ -67,6 +67,17 @@ pub fn Study.last_trial_number(self) -> Int {
   max(@numbers_used, (@completed + @listed).map(trial => trial.number).max() else 0)
 }
 
+// Counts the completed trials that would be lost if `other` took this study's place.
+pub fn Study.completed_missing_from(self, other: Study) -> Int {
+  claim (result > 0) == any trial in @completed {
+    every kept in other.completed { kept.number != trial.number or kept.settings != trial.settings }
+  }
+
+  @completed.count(trial => {
+    not other.completed.any(kept => kept.number == trial.number and kept.settings == trial.settings)
+  })
+}
+
 pub fn Study.next_clause_number(self) -> Int {
   (@clauses.map(clause => clause.number).max() else 0) + 1
 }
