@@ -23,7 +23,13 @@ pub fn changed(study: Study, change: Change) -> Study fails Problem {
   // A completed trial stays completed, unless this change says that it wasn't run after all.
   claim if succeeds { keeps_completed(study.completed, result.completed, change) }
 
-  // Its settings stay in the study too, so its pairs are still there to be counted.
+  // Its result stays too, unless this change is about that very trial.
+  claim if succeeds { keeps_results(study.completed, result.completed, change) }
+
+  // What the team says it has run is recorded, and nothing else is.
+  claim if succeeds { records(study.completed, result.completed, change) }
+
+  // A completed trial's settings stay in the study too, so its pairs are still there to be counted.
   claim if succeeds {
     every trial in result.completed {
       every id in trial.settings {
@@ -49,8 +55,34 @@ spec fn keeps_completed(before: [Trial], after: [Trial], change: Change) -> Bool
   }
 }
 
+spec fn keeps_results(before: [Trial], after: [Trial], change: Change) -> Bool {
+  every trial in before {
+    after.has(trial) or match change {
+      :reopen(number) | :note_result(number, _) => number == trial.number
+      else => false
+    }
+  }
+}
+
+spec fn records(before: [Trial], after: [Trial], change: Change) -> Bool {
+  match change {
+    :complete(settings) => after.size == before.size + 1
+      and after[..before.size] == before
+      and after[before.size].settings == settings
+      and after[before.size].result == ""
+    :note_result(number, text) => after.size == before.size and any at in 0..before.size {
+      before[at].number == number
+        and after[at] == Trial { ..before[at], result: text }
+        and after == before.with_item_at(at, after[at])
+    }
+    :reopen(number) => after == before.filter(trial => trial.number != number)
+    else => after == before
+  }
+}
+
 fn apply(edit study: Study, change: Change) {
   claim keeps_completed((old study).completed, study.completed, change)
+  claim if succeeds { records((old study).completed, study.completed, change) }
 
   match change {
     :retitle(title) => study.title = title

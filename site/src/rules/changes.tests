@@ -31,6 +31,27 @@ test "once work has begun, trials keep their numbers, and a number isn't used ag
   expect numbers(changed(study, :remove_clause(1)).listed) == [2, 3, 5]
 }
 
+test "a result outlasts the edits that aren't about its trial" {
+  var study = changed(changed(started([2, 2]), :complete([10, 21])), :note_result(2, "62%"))
+  changes: List<Change> = [
+    :add_clause(forbid(1, [[10]], [21])),
+    :replace_clause(forbid(1, [], [10])),
+    :remove_clause(1),
+    :complete([11, 21]),
+    :note_result(4, "tar"),
+    :reopen(4),
+    :add_factor(factors_of([2, 2, 2])[2]),
+    :replace_factor(factors_of([3])[0]),
+    :remove_factor(3),
+    :retitle("Renamed"),
+    :shorten,
+  ]
+  for change in changes {
+    study = changed(study, change)
+    expect study.completed[0] == Trial { number: 2, settings: [10, 21], result: "62%" }
+  }
+}
+
 test "a trial can't be recorded twice" {
   study = changed(started([2, 2]), :complete([10, 21]))
   expect changed(study, :complete([10, 21])) fails Problem {
