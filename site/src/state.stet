@@ -91,7 +91,9 @@ fn restore(version: Study, way_back: Str) {
   @saved.set(version)
   if lost > 0 {
     what = lost.with_noun("completed trial", "completed trials")
-    toasts.show("That took back {what}. {way_back} restores {if lost == 1 { "it" } else { "them" }}.")
+    toasts.show(
+      "That took back {what}. {way_back} restores {if lost == 1 { "it" } else { "them" }}."
+    )
   }
 }
 

@@ -1,5 +1,5 @@
 // Every way that a study can be edited, and what each does to its trial list.
-import ./checks { Problem, check_study }
+import ./checks { Problem, check_study, is_well_formed }
 import ./clauses { Clause, permitted_combinations }
 import ./factors { Combination, Factor, Id }
 import ./greedy { mended_list, short_list }
@@ -38,12 +38,17 @@ pub fn changed(study: Study, change: Change) -> Study fails Problem {
     }
   }
 
+  claim if succeeds { is_well_formed(result) }
+
   before = study.plan()
   var next = copy study
   next.list(before.proposed)
   apply(edit next, change)
   check_study(next)
   update_list(edit next, before.permitted, change is :shorten)
+
+  // The new list is saved too, and a study that fails this check couldn't be opened again.
+  check_study(next)
   next
 }
 

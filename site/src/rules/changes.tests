@@ -75,6 +75,14 @@ test "something that another tab has removed can't be edited" {
   }
 }
 
+test "an edit is refused if its new trials' numbers would make the study unreadable" {
+  study = Study { ..changed(started([2, 2]), :complete([10, 20])), numbers_used: 1_000_000_000 }
+  expect check_study(study) succeeds
+  expect changed(study, :replace_factor(factors_of([3])[0])) fails Problem {
+    message: "Its numbering is damaged.",
+  }
+}
+
 type Step = add(Sketch) | remove(u8) | run(u8) | shorten
 
 test "the count of pairs run never falls, and the saved list is the one shown" (steps: [Step; 6]) {

@@ -1,8 +1,8 @@
 // What makes a study well formed. Every edit, and every study that's read, has to pass this.
 import json
 import unicode
-import ./clauses { Clause, Condition }
-import ./factors { Factor, Id }
+import ./clauses { Clause, Condition, are_about, is_among }
+import ./factors { Factor, Id, are_disjoint, are_well_formed }
 import ./study { Study }
 
 // The page goes through the whole grid at each edit, and draws every pair.
@@ -15,7 +15,18 @@ const highest_number = 1_000_000_000
 
 pub data Problem { message: Text }
 
+// What the other proofs rely on.
+pub spec fn is_well_formed(study: Study) -> Bool {
+  are_well_formed(study.factors)
+    and are_about(study.clauses, study.factors)
+    and study.clauses.all_distinct(clause => clause.number)
+    and (study.completed + study.listed).all_distinct(trial => trial.number)
+    and (study.completed + study.listed).all_distinct(trial => trial.settings)
+}
+
 pub fn read_study(text: Str) -> Study fails Problem {
+  claim if succeeds { is_well_formed(result) }
+
   study = json.try_decode<Study>(text)
     else fail Problem { message: "It isn't a study that this page saved." }
   check_study(study)
@@ -23,6 +34,7 @@ pub fn read_study(text: Str) -> Study fails Problem {
 }
 
 pub fn check_study(study: Study) fails Problem {
+  claim if succeeds { is_well_formed(study) }
   claim if succeeds {
     every trial in study.completed {
       every id in trial.settings {
@@ -48,9 +60,13 @@ pub fn check_study(study: Study) fails Problem {
 }
 
 fn check_factors(factors: [Factor]) {
+  claim if succeeds { are_well_formed(factors) }
+
   insist(factors.size <= most_factors, "A study can have up to {most_factors} factors.")
   var combinations = 1
-  for factor in factors {
+  for at, factor in factors {
+    invariant every earlier in factors[..at] { earlier.settings.size > 0 }
+
     insist(not factor.settings.is_empty(), "A factor needs at least one setting.")
     insist(
       factor.settings.size <= most_settings,
@@ -62,11 +78,33 @@ fn check_factors(factors: [Factor]) {
 
   check_names(factors.map(factor => factor.name), "factor")
   check_numbers(factors.map(factor => factor.id))
-  check_numbers(factors.flat_map(factor => factor.ids()))
+  check_numbers(factors.flat_map(factor => factor.settings).map(setting => setting.id))
+  proof ids_are_apart(factors)
   insist(
     combinations <= most_combinations,
     "That makes {combinations.with_commas()} combinations, and the most is {most_combinations.with_commas()}.",
   )
+}
+
+// If no id is repeated in the whole study, none is within a factor or between two.
+proof fn ids_are_apart(factors: [Factor]) {
+  require factors.flat_map(factor => factor.settings).all_distinct(setting => setting.id)
+  claim are_disjoint(factors)
+  claim every factor in factors { factor.settings.all_distinct(setting => setting.id) }
+
+  last = factors.last() else return
+  earlier = factors[..factors.size - 1]
+  before = earlier.flat_map(factor => factor.settings)
+  all = factors.flat_map(factor => factor.settings)
+  prove all == before + last.settings
+  prove every at, setting in before { all[at] == setting }
+  prove every at, setting in last.settings { all[before.size + at] == setting }
+  ids_are_apart(earlier)
+  prove last.settings.all_distinct(setting => setting.id)
+  prove every setting in before { not last.has(setting.id) }
+  prove every factor in earlier {
+    every setting in factor.settings { before.has(setting) }
+  }
 }
 
 // Case matters to a chemist, for whom Co is a metal and CO is a gas.
@@ -86,6 +124,10 @@ fn check_numbers(numbers: [Int]) {
 }
 
 fn check_clause(clause: Clause, factors: [Factor]) {
+  claim if succeeds {
+    is_among(clause.then, factors) and every side in clause.when { is_among(side, factors) }
+  }
+
   conditions = clause.conditions()
   insist(are_distinct(conditions.map(side => side.factor)), "A clause names a factor twice.")
   insist(

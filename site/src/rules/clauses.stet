@@ -17,6 +17,19 @@ pub data Clause {
   is_on: Bool = true,
 }
 
+// Each side of each clause names one of the factors, and only settings of that factor.
+pub spec fn are_about(clauses: [Clause], factors: [Factor]) -> Bool {
+  every clause in clauses {
+    is_among(clause.then, factors) and every side in clause.when { is_among(side, factors) }
+  }
+}
+
+pub spec fn is_among(condition: Condition, factors: [Factor]) -> Bool {
+  any factor in factors {
+    factor.id == condition.factor and every id in condition.settings { factor.has(id) }
+  }
+}
+
 pub fn Condition.is_met_by(self, ids: [Id]) -> Bool { @settings.any(id => ids.has(id)) }
 
 pub fn Clause.is_broken_by(self, ids: [Id]) -> Bool {

@@ -26,6 +26,21 @@ pub fn Factor.name_in(self, ids: [Id]) -> Text? {
   (try @settings.first_where(setting => ids.has(setting.id))).name
 }
 
+// Every factor has a setting, and an id names just one factor, or just one setting.
+pub spec fn are_well_formed(factors: [Factor]) -> Bool {
+  factors.all_distinct(factor => factor.id) and are_disjoint(factors) and every factor in factors {
+    factor.settings.size > 0 and factor.settings.all_distinct(setting => setting.id)
+  }
+}
+
+pub spec fn are_disjoint(factors: [Factor]) -> Bool {
+  every i, factor in factors {
+    every j, other in factors {
+      i == j or every setting in factor.settings { not other.has(setting.id) }
+    }
+  }
+}
+
 pub spec fn is_combination(factors: [Factor], ids: [Id]) -> Bool {
   ids.size == factors.size and every at in 0..ids.size { factors[at].has(ids[at]) }
 }

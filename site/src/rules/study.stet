@@ -70,7 +70,9 @@ pub fn Study.last_trial_number(self) -> Int {
 // Counts the completed trials that would be lost if `other` took this study's place.
 pub fn Study.completed_missing_from(self, other: Study) -> Int {
   claim (result > 0) == any trial in @completed {
-    every kept in other.completed { kept.number != trial.number or kept.settings != trial.settings }
+    every kept in other.completed {
+      kept.number != trial.number or kept.settings != trial.settings
+    }
   }
 
   @completed.count(trial => {
