@@ -7,7 +7,7 @@ import ./rules/blame { Blame, blame }
 import ./rules/changes { Change, changed }
 import ./rules/checks { Problem, read_study }
 import ./rules/coverage { Coverage }
-import ./rules/factors { Id, all_combinations, all_pairs }
+import ./rules/factors { Id, all_combinations }
 import ./rules/marks { standings }
 import ./rules/study { Study }
 
@@ -35,7 +35,7 @@ pub live grid = all_combinations(@factors)
 pub live plan = @study.plan()
 pub live to_run = @study.numbered(@plan.proposed)
 pub live trials = @completed + @to_run
-pub live coverage = Coverage(all_pairs(@factors), @plan)
+pub live coverage = Coverage(@factors, @plan)
 pub live standing_of = standings(@factors, @clauses, @coverage)
 
 live setting_names =

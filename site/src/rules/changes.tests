@@ -1,5 +1,4 @@
 import ./coverage { Coverage }
-import ./factors { all_pairs }
 import ./samples { Sketch, clauses_of, factors_of, forbid }
 
 fn started(sizes: [Int]) -> Study {
@@ -8,7 +7,7 @@ fn started(sizes: [Int]) -> Study {
 
 fn numbers(trials: [Trial]) -> List<Int> { trials.map(trial => trial.number) }
 
-fn pairs_run(study: Study) -> Int { Coverage(all_pairs(study.factors), study.plan()).run.size }
+fn pairs_run(study: Study) -> Int { Coverage(study.factors, study.plan()).run.size }
 
 test "before any trial is run, a new clause gets a list that's numbered from 1" {
   study = changed(started([2, 2]), :add_clause(forbid(7, [[10]], [20])))

@@ -1,5 +1,5 @@
 // Sorts the pairs by whether they've been run, are still to run, or can't be run.
-import ./factors { Factor, Id, Pair }
+import ./factors { Factor, Id, Pair, all_pairs, are_well_formed, has_no_repeats, is_pair }
 import ./plan { Plan, has_pair, pairs_in }
 
 // A pair that was run before a clause ruled it out is in both `run` and `ruled_out`.
@@ -9,15 +9,33 @@ pub type Coverage {
   pub readonly ruled_out: List<Pair>,
 }
 
-pub fn Coverage.new(pairs: [Pair], plan: Plan) -> Coverage {
+pub fn Coverage.new(factors: [Factor], plan: Plan) -> Coverage {
   // The clauses have no say in what counts as run.
-  claim result.run == pairs.filter(pair => has_pair(plan.completed, pair.0, pair.1))
-  claim result.to_run == pairs.filter(
+  claim result.run == all_pairs(factors).filter(pair => has_pair(plan.completed, pair.0, pair.1))
+  claim result.to_run == all_pairs(factors).filter(
     pair => has_pair(plan.permitted, pair.0, pair.1)
       and not has_pair(plan.completed, pair.0, pair.1)
   )
-  claim result.ruled_out == pairs.filter(pair => not has_pair(plan.permitted, pair.0, pair.1))
+  claim result.ruled_out
+    == all_pairs(factors).filter(pair => not has_pair(plan.permitted, pair.0, pair.1))
 
+  // Nothing is counted that isn't a pair, and no pair is counted twice.
+  claim every pair: Pair {
+    result.run.has(pair) == (is_pair(factors, pair) and has_pair(plan.completed, pair.0, pair.1))
+  }
+
+  claim if are_well_formed(factors) {
+    has_no_repeats(result.run)
+      and has_no_repeats(result.to_run)
+      and has_no_repeats(result.ruled_out)
+  }
+
+  // The goal is the number of pairs that have been run or can be.
+  claim result.goal() == all_pairs(factors).count(
+    pair => has_pair(plan.completed, pair.0, pair.1) or has_pair(plan.permitted, pair.0, pair.1)
+  )
+
+  pairs = all_pairs(factors)
   run = pairs_in(plan.completed)
   possible = pairs_in(plan.permitted)
   Coverage {

@@ -1,10 +1,9 @@
-import ./factors { all_pairs }
 import ./samples { factors_of, forbid }
 
 test "a pair that was run stays counted once a clause rules it out" {
   factors = factors_of([2, 2])
   clauses = [forbid(1, [[10]], [20]), forbid(2, [[11]], [21])]
-  coverage = Coverage(all_pairs(factors), Plan(factors, clauses, [[10, 20]], []))
+  coverage = Coverage(factors, Plan(factors, clauses, [[10, 20]], []))
   expect coverage.run == [(10, 20)]
   expect coverage.to_run == [(10, 21), (11, 20)]
   expect coverage.ruled_out == [(10, 20), (11, 21)]
@@ -14,7 +13,7 @@ test "a pair that was run stays counted once a clause rules it out" {
 test "the two factors with the most pairs left set the fewest trials" {
   factors = factors_of([3, 2, 4])
   plan = Plan(factors, [forbid(1, [[10]], [30, 31])], [[12, 20, 33]], [])
-  expect Coverage(all_pairs(factors), plan).fewest_trials(factors) == 3 * 4 - 2 - 1
+  expect Coverage(factors, plan).fewest_trials(factors) == 3 * 4 - 2 - 1
 }
 
 test "a pair is new only in the first trial that has it" {

@@ -86,6 +86,17 @@ fn extended(starts: [Combination], factor: Factor) -> List<Combination> {
   longer
 }
 
+pub spec fn is_pair(factors: [Factor], pair: Pair) -> Bool {
+  any later in 0..factors.size {
+    any earlier in 0..later { factors[earlier].has(pair.0) and factors[later].has(pair.1) }
+  }
+}
+
+// No pair is there twice, either way round.
+pub spec fn has_no_repeats(pairs: [Pair]) -> Bool {
+  pairs.all_distinct(pair => pair) and every pair in pairs { not pairs.has((pair.1, pair.0)) }
+}
+
 pub fn all_pairs(factors: [Factor]) -> List<Pair> {
   claim every later in 0..factors.size {
     every earlier in 0..later {
@@ -95,10 +106,30 @@ pub fn all_pairs(factors: [Factor]) -> List<Pair> {
     }
   }
 
+  claim every pair in result { is_pair(factors, pair) }
+  claim if are_well_formed(factors) { has_no_repeats(result) }
+
   var pairs = List<Pair>()
   for later in 0..factors.size {
+    invariant if are_well_formed(factors) { pairs.all_distinct(pair => pair) }
+    invariant every pair in pairs {
+      is_pair(factors, pair) and any at in 0..later { factors[at].has(pair.1) }
+    }
+
     for earlier in 0..later {
-      pairs.append(pairs_between(factors[earlier], factors[later]))
+      invariant if are_well_formed(factors) { pairs.all_distinct(pair => pair) }
+      invariant every pair in pairs { is_pair(factors, pair) }
+      invariant every pair in pairs {
+        (any at in 0..later { factors[at].has(pair.1) })
+          or (factors[later].has(pair.1) and any at in 0..earlier { factors[at].has(pair.0) })
+      }
+
+      block = pairs_between(factors[earlier], factors[later])
+      prove if are_well_formed(factors) {
+        every pair in block { not pairs.has(pair) }
+      }
+
+      pairs.append(block)
     }
   }
 
@@ -110,9 +141,27 @@ fn pairs_between(first: Factor, second: Factor) -> List<Pair> {
     every b in second.settings { result.has((a.id, b.id)) }
   }
 
+  claim every pair in result { first.has(pair.0) and second.has(pair.1) }
+  spec has_distinct_ids =
+    first.settings.all_distinct(a => a.id) and second.settings.all_distinct(b => b.id)
+  claim if has_distinct_ids { result.all_distinct(pair => pair) }
+
   var pairs = List<Pair>()
-  for a in first.settings {
-    for b in second.settings { pairs.push((a.id, b.id)) }
+  for i, a in first.settings {
+    invariant if has_distinct_ids { pairs.all_distinct(pair => pair) }
+    invariant every pair in pairs {
+      any done in first.settings[..i] { done.id == pair.0 }
+    }
+
+    for j, b in second.settings {
+      invariant if has_distinct_ids { pairs.all_distinct(pair => pair) }
+      invariant every pair in pairs {
+        (any done in first.settings[..i] { done.id == pair.0 })
+          or (pair.0 == a.id and any done in second.settings[..j] { done.id == pair.1 })
+      }
+
+      pairs.push((a.id, b.id))
+    }
   }
 
   pairs
