@@ -1,5 +1,8 @@
 // Sorts the pairs by whether they've been run, are still to run, or can't be run.
-import ./factors { Factor, Id, Pair, all_pairs, are_well_formed, has_no_repeats, is_pair }
+import ./factors {
+  Combination, Factor, Id, Pair, all_pairs, are_well_formed, has_no_repeats, is_combination,
+  is_pair,
+}
 import ./plan { Plan, has_pair, pairs_in }
 
 // A pair that was run before a clause ruled it out is in both `run` and `ruled_out`.
@@ -50,14 +53,81 @@ pub fn Coverage.goal(self) -> Int { @run.size + @to_run.size }
 
 // A trial has just one pair for any two factors, so no list can be shorter than this.
 pub fn Coverage.fewest_trials(self, factors: [Factor]) -> Int {
+  claim if are_well_formed(factors) and has_no_repeats(@to_run) {
+    every trials: List<Combination> {
+      if covers(trials, factors, @to_run) { trials.size >= result }
+    }
+  }
+
+  // Zero would meet that, so the bound is also the most pairs that any two factors have left.
+  claim every later in 0..factors.size {
+    every earlier in 0..later {
+      result >= between(@to_run, factors[earlier], factors[later]).size
+    }
+  }
+
   var fewest = 0
   for later, second in factors {
-    for first in factors[..later] {
+    invariant if are_well_formed(factors) and has_no_repeats(@to_run) {
+      every trials: List<Combination> {
+        if covers(trials, factors, @to_run) { trials.size >= fewest }
+      }
+    }
+
+    for earlier, first in factors[..later] {
+      invariant if are_well_formed(factors) and has_no_repeats(@to_run) {
+        every trials: List<Combination> {
+          if covers(trials, factors, @to_run) { trials.size >= fewest }
+        }
+      }
+
+      prove every trials: List<Combination> {
+        if are_well_formed(factors)
+            and has_no_repeats(@to_run)
+            and covers(trials, factors, @to_run) {
+          trials.size >= between(@to_run, first, second).size
+        }
+      } by {
+        takes_a_trial_each(trials, factors, @to_run, earlier, later)
+      }
+
       fewest = max(fewest, @to_run.count(((a, b)) => first.has(a) and second.has(b)))
     }
   }
 
   fewest
+}
+
+// Whether these are whole trials, permitted or not, that have all of the pairs among them.
+pub spec fn covers(trials: [Combination], factors: [Factor], pairs: [Pair]) -> Bool {
+  (every trial in trials { is_combination(factors, trial) })
+    and every pair in pairs { has_pair(trials, pair.0, pair.1) }
+}
+
+spec fn between(pairs: [Pair], first: Factor, second: Factor) -> [Pair] {
+  pairs.filter(pair => first.has(pair.0) and second.has(pair.1))
+}
+
+proof fn takes_a_trial_each(
+  trials: [Combination],
+  factors: [Factor],
+  pairs: [Pair],
+  earlier: Int,
+  later: Int,
+) {
+  require are_well_formed(factors), has_no_repeats(pairs), covers(trials, factors, pairs)
+  require 0 <= earlier < later < factors.size
+  claim trials.size >= between(pairs, factors[earlier], factors[later]).size
+
+  block = between(pairs, factors[earlier], factors[later])
+  tried = trials.map(trial => (trial[earlier], trial[later]))
+  prove every pair in block {
+    every trial in trials {
+      if trial.has(pair.0) and trial.has(pair.1) { (trial[earlier], trial[later]) == pair }
+    }
+  }
+
+  pigeonhole(block, pair => pair, tried)
 }
 
 // Returns how many pairs each trial has that none before it does.

@@ -16,6 +16,19 @@ test "the two factors with the most pairs left set the fewest trials" {
   expect Coverage(factors, plan).fewest_trials(factors) == 3 * 4 - 2 - 1
 }
 
+test "any two of up to six factors can set the fewest trials" {
+  for count in 2..=6 {
+    for later in 0..count {
+      for earlier in 0..later {
+        var sizes = List.filled(count, 2)
+        (sizes[earlier], sizes[later]) = (3, 4)
+        factors = factors_of(sizes)
+        expect Coverage(factors, Plan(factors, [], [], [])).fewest_trials(factors) == 12
+      }
+    }
+  }
+}
+
 test "a pair is new only in the first trial that has it" {
   expect new_pair_counts([[10, 20, 30], [10, 20, 31], [30, 10], [11, 21, 31]]) == [3, 2, 0, 3]
 }
