@@ -2,7 +2,7 @@
 import json
 import unicode
 import ./clauses { Clause, Condition, are_about, is_among }
-import ./factors { Factor, Id, are_disjoint, are_well_formed }
+import ./factors { Factor, Id, are_disjoint, are_well_formed, is_partial_trial }
 import ./study { Study }
 
 // The page goes through the whole grid at each edit, and draws every pair.
@@ -22,6 +22,7 @@ pub spec fn is_well_formed(study: Study) -> Bool {
     and study.clauses.all_distinct(clause => clause.number)
     and (study.completed + study.listed).all_distinct(trial => trial.number)
     and (study.completed + study.listed).all_distinct(trial => trial.settings)
+    and every trial in study.completed { is_partial_trial(study.factors, trial.settings) }
 }
 
 pub fn read_study(text: Str) -> Study fails Problem {
@@ -143,6 +144,8 @@ fn is_known(condition: Condition, factors: [Factor]) -> Bool {
 
 // Whether each of these is a setting, and no two are from one factor.
 fn fits(ids: [Id], factors: [Factor]) -> Bool {
+  claim if result { is_partial_trial(factors, ids) }
+
   ids.all(id => factors.any(factor => factor.has(id)))
     and factors.all(factor => ids.count(id => factor.has(id)) <= 1)
 }

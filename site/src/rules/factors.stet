@@ -92,6 +92,18 @@ pub spec fn is_pair(factors: [Factor], pair: Pair) -> Bool {
   }
 }
 
+// Each of these is a setting, and no two are from one factor. They may be only part of a trial.
+pub spec fn is_partial_trial(factors: [Factor], ids: [Id]) -> Bool {
+  (every id in ids {
+    any factor in factors { factor.has(id) }
+  })
+    and every factor in factors {
+      every a in ids {
+        every b in ids { a == b or not (factor.has(a) and factor.has(b)) }
+      }
+    }
+}
+
 // No pair is there twice, either way round.
 pub spec fn has_no_repeats(pairs: [Pair]) -> Bool {
   pairs.all_distinct(pair => pair) and every pair in pairs { not pairs.has((pair.1, pair.0)) }

@@ -1,0 +1,76 @@
+// What the page's figures mean for a whole study. Each promise joins the claims of several files,
+// and is about the same calls that state.stet makes. Nothing here runs.
+import ./changes { Change, changed }
+import ./checks { is_well_formed }
+import ./clauses { is_permitted }
+import ./coverage { Coverage }
+import ./factors { Combination, Pair, has_no_repeats, is_combination, is_pair }
+import ./plan { has_every_pair, has_pair }
+import ./study { Study, settings_of }
+
+fn coverage_of(study: Study) -> Coverage { Coverage(study.factors, study.plan()) }
+
+// Every two settings of a completed trial are in the count of pairs covered.
+pub proof fn completed_trials_are_counted(study: Study) {
+  require is_well_formed(study)
+  claim if coverage_of(study) returns coverage {
+    every trial in study.completed {
+      every a in trial.settings {
+        every b in trial.settings { a == b or has_either_way(coverage.run, (a, b)) }
+      }
+    }
+  }
+}
+
+// A pair that counted before an edit counts after it, so the count never falls, unless the edit
+// marks a trial as not run.
+pub proof fn edits_keep_pairs_counted(study: Study, change: Change) {
+  require is_well_formed(study), change is not :reopen(_)
+  claim if changed(study, change) returns next
+      and coverage_of(study) returns before
+      and coverage_of(next) returns after {
+    (every pair in before.run { has_either_way(after.run, pair) })
+      and after.run.size >= before.run.size
+  }
+
+  if changed(study, change) returns next
+      and coverage_of(study) returns before
+      and coverage_of(next) returns after {
+    completed_trials_are_counted(next)
+    prove every pair in before.run { pair.0 != pair.1 }
+    prove every pair in before.run {
+      any trial in study.completed { trial.settings.has(pair.0) and trial.settings.has(pair.1) }
+    }
+
+    prove every pair in before.run {
+      any trial in next.completed { trial.settings.has(pair.0) and trial.settings.has(pair.1) }
+    }
+
+    are_no_fewer(before.run, after.run)
+  }
+}
+
+// Any list that would finish the study has at least as many trials as the page says.
+pub proof fn no_list_is_shorter(study: Study, trials: List<Combination>) {
+  require is_well_formed(study), every trial in trials { is_combination(study.factors, trial) }
+  require every ids: Combination {
+    if is_combination(study.factors, ids) and is_permitted(study.clauses, ids) {
+      has_every_pair(study.completed.map(trial => trial.settings), trials, ids)
+    }
+  }
+
+  claim if coverage_of(study) returns coverage {
+    trials.size >= coverage.fewest_trials(study.factors)
+  }
+}
+
+spec fn has_either_way(pairs: [Pair], pair: Pair) -> Bool {
+  pairs.has(pair) or pairs.has((pair.1, pair.0))
+}
+
+proof fn are_no_fewer(before: [Pair], after: [Pair]) {
+  require has_no_repeats(before), every pair in before { has_either_way(after, pair) }
+  claim after.size >= before.size
+
+  pigeonhole(before, pair => if after.has(pair) { pair } else { (pair.1, pair.0) }, after)
+}
