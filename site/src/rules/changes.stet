@@ -38,6 +38,9 @@ pub fn changed(study: Study, change: Change) -> Study fails Problem {
     }
   }
 
+  // Work begins with the first completed trial, and no edit takes that back.
+  claim if succeeds and (study.has_begun() or result.completed.size > 0) { result.has_begun() }
+
   claim if succeeds { is_well_formed(result) }
 
   before = study.plan()
@@ -131,6 +134,7 @@ fn reopen(edit study: Study, number: Int) {
   trial =
     copy (study.completed.first_where(other => other.number == number) else fail gone("trial"))
   study.completed.retain(other => other.number != number)
+  study.has_reopened = true
   study.listed.push(trial)
   study.listed.sort_by(other => other.number)
 }
@@ -142,7 +146,7 @@ fn update_list(edit study: Study, was_permitted: [Combination], shortens: Bool) 
 
   permitted = permitted_combinations(study.factors, study.clauses)
   (completed, current) = (settings_of(study.completed), settings_of(study.listed))
-  is_fresh = completed.is_empty() and (shortens or permitted != was_permitted)
+  is_fresh = not study.has_begun() and (shortens or permitted != was_permitted)
   if is_fresh {
     study.listed.clear()
     study.numbers_used = 0

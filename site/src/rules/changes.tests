@@ -20,7 +20,7 @@ test "completing a trial and reopening it leaves the others as they were" {
   done = changed(study, :complete(study.listed[4].settings))
   expect done.completed == [study.listed[4]]
   expect done.listed == study.listed[..4] + study.listed[5..]
-  expect changed(done, :reopen(5)) == study
+  expect changed(done, :reopen(5)) == Study { ..study, has_reopened: true }
 }
 
 test "once work has begun, trials keep their numbers, and a number isn't used again" {
@@ -28,6 +28,13 @@ test "once work has begun, trials keep their numbers, and a number isn't used ag
   study = changed(study, :add_clause(forbid(1, [[11]], [21])))
   expect numbers(study.listed) == [2, 3]
   expect numbers(changed(study, :remove_clause(1)).listed) == [2, 3, 5]
+}
+
+test "marking the only completed trial as not run doesn't free the numbers" {
+  var study = changed(changed(started([2, 2]), :complete([10, 20])), :reopen(1))
+  study = changed(study, :add_clause(forbid(1, [[10]], [20])))
+  expect numbers(study.listed) == [2, 3, 4]
+  expect numbers(changed(study, :shorten).listed) == [2, 3, 4]
 }
 
 test "a result outlasts the edits that aren't about its trial" {

@@ -19,6 +19,14 @@ fn problem_after(damage: fn(edit Study)) -> Text {
 
 test "a saved study reads back the same" { expect read_study(json.encode(sample())) == sample() }
 
+test "a file from before has_reopened was saved still opens, with its work begun" {
+  study = read_study(
+    `{"title": "Old", "factors": [{"id": 1, "name": "Metal", "settings": [{"id": 1, "name": "Pd"}]}],`
+      + `"completed": [{"number": 1, "settings": [1], "result": "62%"}], "numbers_used": 1}`
+  )
+  expect study.has_begun() and study.completed[0].result == "62%"
+}
+
 test "other JSON isn't taken for an empty study" {
   expect read_study(`{"title": "A shopping list"}`) fails Problem { .. }
 }

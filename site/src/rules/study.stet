@@ -9,6 +9,7 @@ pub data Trial { key number: Int, settings: List<Id>, result: Text = "" }
 
 // `listed` remembers the trials to run and their numbers. It's only shown by way of `plan`.
 // `numbers_used` keeps the number of a trial that was dropped from going to a different one.
+// `has_reopened` remembers that work began, even if every trial has since been marked as not run.
 pub data Study {
   title: Text,
   factors: List<Factor>,
@@ -16,11 +17,15 @@ pub data Study {
   completed: List<Trial> = [],
   listed: List<Trial> = [],
   numbers_used: Int = 0,
+  has_reopened: Bool = false,
 }
 
 pub Study is Json
 
 pub fn Study.blank() -> Study { Study { title: "Untitled study", factors: [] } }
+
+// Whether a trial has ever been completed.
+pub fn Study.has_begun(self) -> Bool { @has_reopened or not @completed.is_empty() }
 
 pub fn Study.plan(self) -> Plan {
   claim result.completed == @completed.map(trial => trial.settings)
