@@ -41,6 +41,19 @@ pub fn changed(study: Study, change: Change) -> Study fails Problem {
   // Work begins with the first completed trial, and no edit takes that back.
   claim if succeeds and (study.has_begun() or result.completed.size > 0) { result.has_begun() }
 
+  // From then on, the number of each trial that has been shown is kept for that trial alone.
+  claim if succeeds and result.has_begun() {
+    every label: Trial {
+      if study.reserves(label) { result.reserves(label) }
+    }
+  }
+
+  claim if succeeds and result.has_begun() and is_well_formed(study) {
+    every shown in study.completed + study.numbered(study.plan().proposed) {
+      result.reserves(shown)
+    }
+  }
+
   claim if succeeds { is_well_formed(result) }
 
   before = study.plan()
@@ -91,6 +104,11 @@ spec fn records(before: [Trial], after: [Trial], change: Change) -> Bool {
 fn apply(edit study: Study, change: Change) {
   claim keeps_completed((old study).completed, study.completed, change)
   claim if succeeds { records((old study).completed, study.completed, change) }
+  claim if succeeds {
+    every label: Trial {
+      if (old study).reserves(label) { study.reserves(label) }
+    }
+  }
 
   match change {
     :retitle(title) => study.title = title
@@ -143,6 +161,11 @@ fn reopen(edit study: Study, number: Int) {
 // there may be labeled vials on the bench, so the list is only mended, unless the team asks.
 fn update_list(edit study: Study, was_permitted: [Combination], shortens: Bool) {
   claim study.completed == (old study).completed and study.factors == (old study).factors
+  claim if study.has_begun() {
+    every label: Trial {
+      if (old study).reserves(label) { study.reserves(label) }
+    }
+  }
 
   permitted = permitted_combinations(study.factors, study.clauses)
   (completed, current) = (settings_of(study.completed), settings_of(study.listed))

@@ -44,13 +44,46 @@ pub fn Study.plan(self) -> Plan {
 
 pub fn settings_of(trials: [Trial]) -> List<List<Id>> { trials.map(trial => trial.settings) }
 
+// Whether a vial with this label is safe: its number isn't free for a new trial to take, and no
+// other trial has it.
+pub spec fn Study.reserves(self, label: Trial) -> Bool {
+  is_taken = label.number <= @numbers_used
+    or any trial in @completed + @listed { label.number <= trial.number }
+  is_taken and agree_with(@completed, label) and agree_with(@listed, label)
+}
+
+pub spec fn agree_with(trials: [Trial], label: Trial) -> Bool {
+  every trial in trials {
+    trial.number != label.number or trial.settings == label.settings
+  }
+}
+
 // A trial that's listed keeps its number, and any other gets a new one.
 pub fn Study.numbered(self, proposed: [Combination]) -> List<Trial> {
   claim result.map(trial => trial.settings) == proposed
+  claim every label: Trial {
+    if @reserves(label) { agree_with(result, label) }
+  }
+
+  claim if (@completed + @listed).all_distinct(trial => trial.number) {
+    every trial in result { agree_with(result, trial) and agree_with(@completed, trial) }
+  }
 
   var last = @last_trial_number()
   var trials = List<Trial>()
   for settings in proposed {
+    invariant last >= @last_trial_number()
+    invariant every trial in trials {
+      trial.number <= last
+        and (trial.number > @last_trial_number() or any listed in @listed {
+          listed.number == trial.number and listed.settings == trial.settings
+        })
+    }
+
+    invariant every trial in trials {
+      trial.number <= @last_trial_number() or agree_with(trials, trial)
+    }
+
     known = @listed_number(settings)
     if known is none { last += 1 }
     trials.push(Trial { number: known else last, settings })
@@ -60,8 +93,18 @@ pub fn Study.numbered(self, proposed: [Combination]) -> List<Trial> {
 }
 
 pub fn Study.list(edit self, proposed: [Combination]) {
+  claim self
+    == Study { ..old self, listed: (old self).numbered(proposed), numbers_used: @numbers_used }
+  claim every label: Trial {
+    if (old self).reserves(label) { @reserves(label) }
+  }
+
+  claim every trial in @completed + @listed { trial.number <= @numbers_used }
+
+  // A file that was edited by hand may list a number above its `numbers_used`.
+  last = @last_trial_number()
   @listed = @numbered(proposed)
-  @numbers_used = @last_trial_number()
+  @numbers_used = max(last, @last_trial_number())
 }
 
 pub fn Study.listed_number(self, settings: [Id]) -> Int? {
@@ -69,6 +112,9 @@ pub fn Study.listed_number(self, settings: [Id]) -> Int? {
 }
 
 pub fn Study.last_trial_number(self) -> Int {
+  claim result >= @numbers_used
+  claim every trial in @completed + @listed { trial.number <= result }
+
   max(@numbers_used, (@completed + @listed).map(trial => trial.number).max() else 0)
 }
 
