@@ -1,5 +1,5 @@
 import json
-import test_tabs { css, open_tab }
+import test_tabs { BrowserTab, css, open_tab }
 import ./rules/samples { factors_of, forbid }
 import ./rules/study { Study, Trial }
 import ./reading { add_factor, click_each, figures, pairs_among, trials_shown }
@@ -56,6 +56,39 @@ test "undo says so even if it brings back as many completed trials as it takes" 
   tab.type(css("#study-file"), "other.json")
   click_each(tab, ["Replace", "Undo"])
   expect tab.is_visible("That took back 2 completed trials. Redo restores them.")
+}
+
+fn numbers_shown(tab: BrowserTab) -> List<Text> { tab.texts(css(".trials .tick")) }
+
+// Each of its clauses keeps one more trial off the list.
+fn begun_study() -> Study {
+  Study {
+    title: "Begun",
+    factors: factors_of([2, 2]),
+    clauses: [forbid(1, [[11]], [20]), forbid(2, [[11]], [21])],
+    completed: [Trial { number: 1, settings: [10, 20] }],
+  }
+}
+
+test "undo doesn't free a trial's number for a different trial" {
+  tab = open_tab("/")
+  tab.store(:unsent, "study", json.encode(begun_study()))
+  tab.click("Apply C1")
+  expect numbers_shown(tab) == ["1", "2", "3"]
+  click_each(tab, ["Undo", "Redo"])
+  expect numbers_shown(tab) == ["1", "2", "3"]
+  tab.click("Undo")
+  tab.reload()
+  tab.click("Apply C2")
+  expect numbers_shown(tab) == ["1", "2", "4"]
+}
+
+test "a look at another study uses up none of this one's numbers" {
+  tab = open_tab("/")
+  tab.store(:unsent, "study", json.encode(begun_study()))
+  click_each(tab, ["Study", "Load the example", "Replace", "Trial 1 completed", "Undo", "Undo"])
+  tab.click("Apply C2")
+  expect numbers_shown(tab) == ["1", "2", "3"]
 }
 
 test "work isn't replaced without asking, and can be brought back" {

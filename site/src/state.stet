@@ -11,7 +11,12 @@ import ./rules/factors { Id, all_combinations }
 import ./rules/marks { standings }
 import ./rules/study { Study }
 
-var history = undo.History<Study>.new(max_steps: 200)
+// `opening` goes up each time that a study is replaced, so it tells versions of one study from
+// those of another.
+data Version { study: Study, opening: Int }
+
+var opening = 0
+var history = undo.History<Version>.new(max_steps: 200)
 
 // Undo would erase what another tab has done, so a change from there clears the history.
 live saved = storage.slot(
@@ -63,7 +68,9 @@ pub fn try_change(change: Change) fails Problem {
     replace(edit it, next)
   })
 
-  if before != @study { @history.record(before) }
+  if before != @study {
+    @history.record(Version { study: before, opening: @opening })
+  }
 }
 
 pub fn make_change(change: Change) {
@@ -71,24 +78,29 @@ pub fn make_change(change: Change) {
 }
 
 pub fn replace_study(next: Study) {
-  @history.record(@study)
+  @history.record(current_version())
+  @opening += 1
   @saved.set(next)
 }
 
 pub fn undo_change() {
-  var earlier = copy @study
+  var earlier = current_version()
   if @history.undo(edit earlier) { restore(earlier, "Redo") }
 }
 
 pub fn redo_change() {
-  var later = copy @study
+  var later = current_version()
   if @history.redo(edit later) { restore(later, "Undo") }
 }
 
+fn current_version() -> Version { Version { study: @study, opening: @opening } }
+
 // `way_back` names the button that reverses this step.
-fn restore(version: Study, way_back: Str) {
-  lost = @study.completed_missing_from(version)
-  @saved.set(version)
+fn restore(version: Version, way_back: Str) {
+  lost = @study.completed_missing_from(version.study)
+  is_same_study = version.opening == @opening
+  @saved.set(if is_same_study { version.study.restored_over(@study) } else { version.study })
+  @opening = version.opening
   if lost > 0 {
     what = lost.with_noun("completed trial", "completed trials")
     toasts.show(

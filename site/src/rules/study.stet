@@ -47,9 +47,11 @@ pub fn settings_of(trials: [Trial]) -> List<List<Id>> { trials.map(trial => tria
 // Whether a vial with this label is safe: its number isn't free for a new trial to take, and no
 // other trial has it.
 pub spec fn Study.reserves(self, label: Trial) -> Bool {
-  is_taken = label.number <= @numbers_used
-    or any trial in @completed + @listed { label.number <= trial.number }
-  is_taken and agree_with(@completed, label) and agree_with(@listed, label)
+  @has_used(label.number) and agree_with(@completed, label) and agree_with(@listed, label)
+}
+
+pub spec fn Study.has_used(self, number: Int) -> Bool {
+  number <= @numbers_used or any trial in @completed + @listed { number <= trial.number }
 }
 
 pub spec fn agree_with(trials: [Trial], label: Trial) -> Bool {
@@ -116,6 +118,30 @@ pub fn Study.last_trial_number(self) -> Int {
   claim every trial in @completed + @listed { trial.number <= result }
 
   max(@numbers_used, (@completed + @listed).map(trial => trial.number).max() else 0)
+}
+
+// Returns this version of a study as undo or redo brings it back. The numbers that were given out
+// in the version that it replaces may be on vials, so they stay used.
+pub fn Study.restored_over(self, replaced: Study) -> Study {
+  claim result == Study { ..self, listed: result.listed, numbers_used: result.numbers_used }
+  claim every label: Trial {
+    if @reserves(label) { result.reserves(label) }
+  }
+
+  claim if replaced.has_begun() {
+    every number: Int {
+      if number > 0 and replaced.has_used(number) { result.has_used(number) }
+    }
+  }
+
+  last = replaced.last_trial_number()
+  if not replaced.has_begun() or last <= @last_trial_number() { return self }
+
+  // Trials that were shown without being saved keep the numbers that they were shown with.
+  var restored = copy self
+  restored.list(@plan().proposed)
+  restored.numbers_used = max(restored.numbers_used, last)
+  restored
 }
 
 // Counts the completed trials that would be lost if `other` took this study's place.
