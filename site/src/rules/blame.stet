@@ -1,14 +1,79 @@
 // Explains why some settings can't be in any trial together. They're usually a pair, but one
 // setting can be ruled out alone. To explain clauses that permit no trial at all, pass no settings.
-import ./clauses { Clause, Condition, is_permitted }
-import ./factors { Combination, Factor, Id }
+import ./clauses { Clause, Condition, are_about, is_among, is_permitted }
+import ./factors {
+  Combination, Factor, Id, are_well_formed, finishes, is_combination, is_partial_trial,
+}
+
+part proofs/blame
+
+// What the claims here take for granted. The checks on a study see to the first two.
+pub spec fn is_fair_question(factors: [Factor], clauses: [Clause], ids: [Id]) -> Bool {
+  are_well_formed(factors) and are_about(clauses, factors) and is_partial_trial(factors, ids)
+}
+
+// No trial that has these settings is permitted.
+pub spec fn is_ruled_out(factors: [Factor], clauses: [Clause], ids: [Id]) -> Bool {
+  every trial: Combination {
+    if finishes(trial, factors, ids) { not is_permitted(clauses, trial) }
+  }
+}
+
+// One clause forbids all of those trials, and mentions no factor that the settings leave open.
+pub spec fn is_ruled_out_directly(factors: [Factor], clauses: [Clause], ids: [Id]) -> Bool {
+  any clause in clauses {
+    is_settled(clause, factors, ids) and forbids_all(clause, factors, ids)
+  }
+}
+
+pub spec fn is_settled(clause: Clause, factors: [Factor], ids: [Id]) -> Bool {
+  every factor in factors {
+    if mentions(clause, factor) { factor.is_set_by(ids) }
+  }
+}
+
+pub spec fn mentions(clause: Clause, factor: Factor) -> Bool {
+  clause.then.factor == factor.id or any side in clause.when { side.factor == factor.id }
+}
+
+pub spec fn forbids_all(clause: Clause, factors: [Factor], ids: [Id]) -> Bool {
+  every trial: Combination {
+    if finishes(trial, factors, ids) { clause.is_broken_by(trial) }
+  }
+}
 
 // It's direct if one clause says so outright, without any other factor coming into it.
 pub data Blame { clauses: List<Clause>, is_direct: Bool }
 
 // `grid` has every combination, permitted or not.
 pub fn blame(factors: [Factor], grid: [Combination], clauses: [Clause], ids: [Id]) -> Blame {
+  spec is_owed = is_fair_question(factors, clauses, ids)
+    and is_ruled_out(factors, clauses, ids)
+    and every trial: Combination { grid.has(trial) == is_combination(factors, trial) }
+  claim every clause in result.clauses { clauses.has(clause) }
+  claim if is_owed {
+    result.is_direct == is_ruled_out_directly(factors, clauses, ids)
+  }
+
+  // They're enough.
+  claim if is_owed { is_ruled_out(factors, result.clauses, ids) }
+
+  // None is blamed for nothing.
+  claim if is_owed {
+    every clause in result.clauses {
+      any trial: Combination {
+        finishes(trial, factors, ids) and breaks_only(trial, clause, result.clauses)
+      }
+    }
+  }
+
   if direct_clause(factors, clauses, ids) is some(clause) {
+    prove if is_owed {
+      any trial: Combination { finishes(trial, factors, ids) }
+    } by {
+      can_be_finished(factors, ids)
+    }
+
     return Blame { clauses: [clause], is_direct: true }
   }
 
@@ -18,6 +83,23 @@ pub fn blame(factors: [Factor], grid: [Combination], clauses: [Clause], ids: [Id
 
 // Returns a clause that these settings break however the other factors are set.
 pub fn direct_clause(factors: [Factor], clauses: [Clause], ids: [Id]) -> Clause? {
+  claim if result is some(clause) { clauses.has(clause) }
+  claim if is_fair_question(factors, clauses, ids) {
+    match result {
+      some(clause) => is_settled(clause, factors, ids) and forbids_all(clause, factors, ids)
+      none => not is_ruled_out_directly(factors, clauses, ids)
+    }
+  }
+
+  prove every clause in clauses {
+    if is_fair_question(factors, clauses, ids) {
+      clause.rejects(factors, ids)
+        == (is_settled(clause, factors, ids) and forbids_all(clause, factors, ids))
+    }
+  } by {
+    rejects_just_outright(factors, clauses, clause, ids)
+  }
+
   clauses.first_where(clause => clause.rejects(factors, ids))
 }
 
@@ -58,7 +140,7 @@ fn needed_clauses(clauses: [Clause], candidates: [Combination]) -> List<Clause> 
   needed
 }
 
-spec fn breaks_only(ids: [Id], clause: Clause, among: [Clause]) -> Bool {
+pub spec fn breaks_only(ids: [Id], clause: Clause, among: [Clause]) -> Bool {
   clause.is_broken_by(ids)
     and every other in among { other == clause or not other.is_broken_by(ids) }
 }

@@ -45,6 +45,11 @@ pub spec fn is_combination(factors: [Factor], ids: [Id]) -> Bool {
   ids.size == factors.size and every at in 0..ids.size { factors[at].has(ids[at]) }
 }
 
+// Whether this is a whole trial that has all of these settings.
+pub spec fn finishes(trial: [Id], factors: [Factor], ids: [Id]) -> Bool {
+  is_combination(factors, trial) and every id in ids { trial.has(id) }
+}
+
 pub fn all_combinations(factors: [Factor]) -> List<Combination> {
   claim every ids in result { is_combination(factors, ids) }
   claim every ids: Combination {
