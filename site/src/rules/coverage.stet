@@ -11,6 +11,7 @@ pub type Coverage {
   pub readonly to_run: List<Pair>,
   pub readonly ruled_out: List<Pair>,
 }
+  claim every pair in @to_run { not @run.has(pair) and not @ruled_out.has(pair) }
 
 pub fn Coverage.new(factors: [Factor], plan: Plan) -> Coverage {
   // The clauses have no say in what counts as run.
@@ -25,6 +26,11 @@ pub fn Coverage.new(factors: [Factor], plan: Plan) -> Coverage {
   // Nothing is counted that isn't a pair, and no pair is counted twice.
   claim every pair: Pair {
     result.run.has(pair) == (is_pair(factors, pair) and has_pair(plan.completed, pair.0, pair.1))
+  }
+
+  claim every pair: Pair {
+    result.ruled_out.has(pair)
+      == (is_pair(factors, pair) and not has_pair(plan.permitted, pair.0, pair.1))
   }
 
   claim if are_well_formed(factors) {

@@ -1,12 +1,14 @@
 // What the page's figures mean for a whole study. Each promise joins the claims of several files,
 // and is about the same calls that state.stet makes. Nothing here runs.
+import ./blame { is_fair_question, is_ruled_out, is_ruled_out_directly }
 import ./changes { Change, changed }
 import ./checks { is_well_formed }
 import ./clauses { is_permitted }
 import ./coverage { Coverage }
-import ./factors { Combination, Pair, has_no_repeats, is_combination, is_pair }
+import ./factors { Combination, Pair, finishes, has_no_repeats, is_combination, is_pair }
+import ./marks { Standing, indirect_pairs, standings }
 import ./plan { has_every_pair, has_pair }
-import ./study { Study, settings_of }
+import ./study { Study }
 
 fn coverage_of(study: Study) -> Coverage { Coverage(study.factors, study.plan()) }
 
@@ -61,6 +63,33 @@ pub proof fn no_list_is_shorter(study: Study, trials: List<Combination>) {
 
   claim if coverage_of(study) returns coverage {
     trials.size >= coverage.fewest_trials(study.factors)
+  }
+}
+
+// A pair is among the findings just when it's ruled out indirectly. The map marks it so too, unless
+// it has been run.
+pub proof fn indirect_pairs_are_revealed(study: Study, pair: Pair) {
+  require is_well_formed(study), is_pair(study.factors, pair)
+
+  spec is_indirect = is_ruled_out(study.factors, study.clauses, [pair.0, pair.1])
+    and not is_ruled_out_directly(study.factors, study.clauses, [pair.0, pair.1])
+  claim if coverage_of(study) returns coverage
+      and indirect_pairs(study.factors, study.clauses, coverage) returns listed {
+    listed.has(pair) == is_indirect
+  }
+
+  claim if coverage_of(study) returns coverage
+      and standings(study.factors, study.clauses, coverage) returns marks {
+    (marks.get(pair) == Standing.indirect) == (is_indirect and not coverage.run.has(pair))
+  }
+
+  // So blame's claims apply to it.
+  claim is_fair_question(study.factors, study.clauses, [pair.0, pair.1])
+
+  prove is_fair_question(study.factors, study.clauses, [pair.0, pair.1])
+  prove if study.plan() returns plan {
+    has_pair(plan.permitted, pair.0, pair.1)
+      == not is_ruled_out(study.factors, study.clauses, [pair.0, pair.1])
   }
 }
 

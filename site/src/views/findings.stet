@@ -1,7 +1,7 @@
 // What the clauses rule out without saying so.
 import icons { Icon }
-import ../rules/blame { direct_clause }
-import ../rules/factors { Id, Pair }
+import ../rules/factors { Pair }
+import ../rules/marks { indirect_pairs, unusable_settings }
 import ../state
 import ./explanation { Explanation, gist }
 import ./selection
@@ -12,7 +12,7 @@ const pairs_at_a_time = 6
 
 pub view Findings() {
   <h3>"Ruled out indirectly"</h3>
-  for id in unusable_settings() key id {
+  for id in unusable_settings(state.factors, state.clauses, state.plan.permitted) key id {
     <details class="unusable">
       <summary><span>"No trial can use " <SettingTag id={id}/></span></summary>
       <Explanation ids={[id]}/>
@@ -23,7 +23,7 @@ pub view Findings() {
 
 view HiddenPairs() {
   var shown = pairs_at_a_time
-  live hidden = state.coverage.ruled_out.filter(((a, b)) => not is_direct([a, b]))
+  live hidden = indirect_pairs(state.factors, state.clauses, state.coverage)
 
   if @hidden.is_empty() {
     <p class="muted">
@@ -54,13 +54,4 @@ view Finding(pair: Pair) {
     </span>
     <small>{gist(@blamed, [pair.0, pair.1])} <Icon name={icons.chevron_right}/></small>
   </button>
-}
-
-fn is_direct(ids: [Id]) -> Bool { direct_clause(state.factors, state.clauses, ids) is not none }
-
-// A setting that one clause forbids outright is no news, and is left out.
-fn unusable_settings() -> List<Id> {
-  state.factors.flat_map(factor => factor.ids()).filter(id => {
-    not state.plan.permitted.any(ids => ids.has(id)) and not is_direct([id])
-  })
 }
