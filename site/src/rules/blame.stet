@@ -7,9 +7,14 @@ import ./factors {
 
 part proofs/blame
 
-// What the claims here take for granted. The checks on a study see to the first two.
+// What the claims here take for granted. The checks on a study see to all but the last.
 pub spec fn is_fair_question(factors: [Factor], clauses: [Clause], ids: [Id]) -> Bool {
-  are_well_formed(factors) and are_about(clauses, factors) and is_partial_trial(factors, ids)
+  are_well_formed(factors)
+    and are_about(clauses, factors)
+    and (every a in clauses {
+      every b in clauses { a.number != b.number or a == b }
+    })
+    and is_partial_trial(factors, ids)
 }
 
 // No trial that has these settings is permitted.
@@ -148,26 +153,128 @@ pub spec fn breaks_only(ids: [Id], clause: Clause, among: [Clause]) -> Bool {
 // A way to go on from some settings, and the number of the clause that it runs into.
 pub data DeadEnd { choices: List<Condition>, clause: Int }
 
-// Goes through the ways to finish a trial that has these settings, which the clauses must rule out.
-pub fn dead_ends(factors: [Factor], clauses: [Clause], ids: [Id]) -> List<DeadEnd> {
+pub spec fn DeadEnd.is_reached_by(self, trial: [Id]) -> Bool {
+  every choice in @choices { choice.is_met_by(trial) }
+}
+
+// Its clause is broken by every trial that makes its choices, and has those of the settings that
+// the clause looks at.
+pub spec fn DeadEnd.is_true(self, factors: [Factor], clauses: [Clause], ids: [Id]) -> Bool {
+  (any clause in clauses { clause.number == @clause }) and every clause in clauses {
+    every trial: Combination {
+      if clause.number == @clause
+          and @is_reached_by(trial)
+          and looks_alike(clause, factors, ids, trial) {
+        clause.is_broken_by(trial)
+      }
+    }
+  }
+}
+
+pub spec fn looks_alike(clause: Clause, factors: [Factor], ids: [Id], trial: [Id]) -> Bool {
+  is_combination(factors, trial) and every factor in factors {
+    every id in ids {
+      if mentions(clause, factor) and factor.has(id) { trial.has(id) }
+    }
+  }
+}
+
+// Goes through the ways to finish a trial that has these settings. Returns none if one of them
+// gets past the clauses.
+pub fn dead_ends(factors: [Factor], clauses: [Clause], ids: [Id]) -> List<DeadEnd>? {
+  spec is_fair = is_fair_question(factors, clauses, ids)
+  claim if is_fair and is_ruled_out(factors, clauses, ids) { result is not none }
+
+  // Each case is true, and no trial is left out of them.
+  claim if is_fair and result is some(found) {
+    every end in found { end.is_true(factors, clauses, ids) }
+  }
+
+  claim if is_fair and result is some(found) { leave_no_way_out(found, factors, ids) }
+  claim never panics except ["deep recursion"]
+  claim terminates
+  decreases factors.count(factor => not factor.is_set_by(ids))
+
   if direct_clause(factors, clauses, ids) is some(clause) {
+    prove if is_fair {
+      DeadEnd { choices: [], clause: clause.number }.is_true(factors, clauses, ids)
+    } by {
+      outright_end_is_true(factors, clauses, clause, ids)
+    }
+
     return [DeadEnd { choices: [], clause: clause.number }]
   }
 
-  factor = most_telling_factor(factors, clauses, ids)
+  factor = most_telling_factor(factors, clauses, ids) else {
+    prove if is_fair { not is_ruled_out(factors, clauses, ids) } by {
+      gets_through(factors, clauses, ids)
+    }
+
+    return none
+  }
+
   var settings_by_outcome = Map<List<DeadEnd>, List<Id>>()
-  for setting in factor.settings {
-    outcome = dead_ends(factors, clauses, ids + [setting.id])
+  for at, setting in factor.settings {
+    invariant if is_fair {
+      are_outcomes(settings_by_outcome, factors, clauses, ids, factor)
+    }
+
+    invariant every done in factor.settings[..at] {
+      any _, settings in settings_by_outcome { settings.has(done.id) }
+    }
+
+    further = ids + [setting.id]
+    proof leaves_fewer_open(factors, factor, ids, further)
+    prove if is_fair { is_fair_question(factors, clauses, further) }
+    prove if is_ruled_out(factors, clauses, ids) { is_ruled_out(factors, clauses, further) }
+    outcome = try dead_ends(factors, clauses, further)
     settings_by_outcome.get_or_insert(outcome, []).push(setting.id)
+  }
+
+  ends = joined(settings_by_outcome, factor, clauses)
+  prove if is_fair {
+    leave_no_way_out(ends, factors, ids)
+      and every end in ends { end.is_true(factors, clauses, ids) }
+  } by {
+    joined_ends_hold(ends, settings_by_outcome, factors, clauses, ids, factor)
+  }
+
+  ends
+}
+
+pub spec fn leave_no_way_out(ends: [DeadEnd], factors: [Factor], ids: [Id]) -> Bool {
+  every trial: Combination {
+    if finishes(trial, factors, ids) {
+      any end in ends { end.is_reached_by(trial) }
+    }
+  }
+}
+
+// Puts the choice of this factor's settings in front of each dead end that they lead to.
+fn joined(
+  settings_by_outcome: Map<List<DeadEnd>, List<Id>>,
+  factor: Factor,
+  clauses: [Clause],
+) -> List<DeadEnd> {
+  claim every longer in result { comes_from(longer, settings_by_outcome, factor, clauses) }
+  claim every outcome, settings in settings_by_outcome {
+    are_continued(outcome, result, settings, factor, clauses)
   }
 
   var ends = List<DeadEnd>()
   for outcome, settings in settings_by_outcome {
-    choice = Condition { factor: factor.id, settings }
-    for end in outcome {
-      // A choice that the clause doesn't look at would only get in the reader's way.
-      matters = clauses.any(clause => clause.number == end.clause and clause.is_about(factor.id))
-      longer = if matters { DeadEnd { ..end, choices: [copy choice] + end.choices } } else { end }
+    invariant every longer in ends { comes_from(longer, settings_by_outcome, factor, clauses) }
+    invariant every done, chosen in settings_by_outcome {
+      _rest.has(done) or are_continued(done, ends, chosen, factor, clauses)
+    }
+
+    spec before = ends
+    for at, end in outcome {
+      invariant every longer in ends { comes_from(longer, settings_by_outcome, factor, clauses) }
+      invariant every longer in before { ends.has(longer) }
+      invariant are_continued(outcome[..at], ends, settings, factor, clauses)
+
+      longer = end.after(settings, factor, clauses)
       if not ends.has(longer) { ends.push(longer) }
     }
   }
@@ -175,8 +282,22 @@ pub fn dead_ends(factors: [Factor], clauses: [Clause], ids: [Id]) -> List<DeadEn
   ends
 }
 
+fn DeadEnd.after(self, settings: List<Id>, factor: Factor, clauses: [Clause]) -> DeadEnd {
+  claim continues(result, self, settings, factor, clauses)
+
+  // A choice that the clause doesn't look at would only get in the reader's way.
+  matters = clauses.any(clause => clause.number == @clause and clause.is_about(factor.id))
+  if not matters { return self }
+  DeadEnd { ..self, choices: [Condition { factor: factor.id, settings }] + @choices }
+}
+
 // The factor that leaves the fewest settings open makes for the shortest explanation.
-fn most_telling_factor(factors: [Factor], clauses: [Clause], ids: [Id]) -> Factor {
+fn most_telling_factor(factors: [Factor], clauses: [Clause], ids: [Id]) -> Factor? {
+  claim match result {
+    some(factor) => factors.has(factor) and not factor.is_set_by(ids)
+    none => every clause in clauses { is_settled(clause, factors, ids) }
+  }
+
   open = factors.filter(
     factor => not factor.is_set_by(ids) and clauses.any(clause => clause.is_about(factor.id))
   )
@@ -184,5 +305,5 @@ fn most_telling_factor(factors: [Factor], clauses: [Clause], ids: [Id]) -> Facto
     factor => factor.settings.count(
       setting => direct_clause(factors, clauses, ids + [setting.id]) is none
     )
-  ) else panic("the clauses permit these settings")
+  )
 }

@@ -23,6 +23,10 @@ test "two clauses can rule a pair out through a third factor, and a bystander is
   ]
 }
 
+test "settings that can be finished have no dead ends to list" {
+  expect dead_ends(factors_of([2, 2, 3]), [need(1, [[10]], [32])], [10, 20]) is none
+}
+
 test "a contradiction is blamed on the clauses that make it" {
   clauses = [need(1, [], [10]), forbid(2, [[11]], [20]), forbid(3, [[10]], [20, 21])]
   expect blamed([2, 2], clauses, []) == ([1, 3], false)
@@ -36,6 +40,7 @@ test "the dead ends are true, and leave no way out" (sketches: List<Sketch>) {
   if candidates.any(ids => is_permitted(clauses, ids)) { return }
 
   ends = dead_ends(factors, blame(factors, grid, clauses, [10, 31]).clauses, [10, 31])
+    else panic("there is a way out")
   for ids in candidates {
     reached = ends.filter(end => end.choices.all(choice => choice.is_met_by(ids)))
     expect not reached.is_empty()

@@ -57,6 +57,8 @@ pub fn Clause.rejects(self, factors: [Factor], ids: [Id]) -> Bool {
 pub fn Clause.conditions(self) -> List<Condition> { @when + [@then] }
 
 pub fn Clause.is_about(self, factor: Id) -> Bool {
+  claim result == (@then.factor == factor or any side in @when { side.factor == factor })
+
   @conditions().any(condition => condition.factor == factor)
 }
 

@@ -1,11 +1,14 @@
 // What the page's figures mean for a whole study. Each promise joins the claims of several files,
 // and is about the same calls that state.stet makes. Nothing here runs.
-import ./blame { is_fair_question, is_ruled_out, is_ruled_out_directly }
+import ./blame { blame, dead_ends, is_fair_question, is_ruled_out, is_ruled_out_directly }
 import ./changes { Change, changed }
 import ./checks { is_well_formed }
 import ./clauses { is_permitted }
 import ./coverage { Coverage }
-import ./factors { Combination, Pair, finishes, has_no_repeats, is_combination, is_pair }
+import ./factors {
+  Combination, Id, Pair, all_combinations, has_no_repeats, is_combination, is_pair,
+  is_partial_trial,
+}
 import ./marks { Standing, indirect_pairs, standings }
 import ./plan { has_every_pair, has_pair }
 import ./study { Study }
@@ -90,6 +93,18 @@ pub proof fn indirect_pairs_are_revealed(study: Study, pair: Pair) {
   prove if study.plan() returns plan {
     has_pair(plan.permitted, pair.0, pair.1)
       == not is_ruled_out(study.factors, study.clauses, [pair.0, pair.1])
+  }
+}
+
+// The page explains a pair, one setting or none, when no permitted trial has them. It then always
+// has clauses to blame and cases to list, so the panic in explanation.stet isn't reached.
+pub proof fn exclusions_are_explained(study: Study, ids: List<Id>) {
+  require is_well_formed(study), is_partial_trial(study.factors, ids)
+  require is_ruled_out(study.factors, study.clauses, ids)
+  claim if all_combinations(study.factors) returns grid
+      and blame(study.factors, grid, study.clauses, ids) returns blamed
+      and dead_ends(study.factors, blamed.clauses, ids) returns ends {
+    is_ruled_out(study.factors, blamed.clauses, ids) and ends is not none
   }
 }
 

@@ -21,10 +21,12 @@ pub view Explanation(ids: List<Id>) {
       }
     </ul>
     if not @blame.is_direct {
+      ends = dead_ends(state.factors, @blame.clauses, ids)
+        else panic("the clauses permit these settings")
       <div class="cases">
         <b>{gist(@blame.clauses, ids)}</b>
         <ul>
-          for at, end in dead_ends(state.factors, @blame.clauses, ids) key at { <Case end={end}/> }
+          for at, end in ends key at { <Case end={end}/> }
         </ul>
       </div>
     }
