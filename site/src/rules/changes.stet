@@ -38,6 +38,10 @@ pub fn changed(study: Study, change: Change) -> Study fails Problem {
     }
   }
 
+  // The clauses and the factors are the ones that the team entered.
+  claim if succeeds { edits_clauses(study.clauses, result.clauses, change) }
+  claim if succeeds { edits_factors(study.factors, result.factors, change) }
+
   // Work begins with the first completed trial, and no edit takes that back.
   claim if succeeds and (study.has_begun() or result.completed.size > 0) { result.has_begun() }
 
@@ -101,7 +105,32 @@ spec fn records(before: [Trial], after: [Trial], change: Change) -> Bool {
   }
 }
 
+spec fn edits_clauses(before: [Clause], after: [Clause], change: Change) -> Bool {
+  match change {
+    :add_clause(clause) => after.size == before.size + 1
+      and after == before + [Clause { ..clause, number: after[before.size].number }]
+    :replace_clause(clause) => any at, other in before {
+      other.number == clause.number and after == before.with_item_at(at, clause)
+    }
+    :remove_clause(number) => after == before.filter(clause => clause.number != number)
+    else => after == before
+  }
+}
+
+spec fn edits_factors(before: [Factor], after: [Factor], change: Change) -> Bool {
+  match change {
+    :add_factor(factor) => after == before + [factor]
+    :replace_factor(factor) => any at, other in before {
+      other.id == factor.id and after == before.with_item_at(at, factor)
+    }
+    :remove_factor(id) => after == before.filter(factor => factor.id != id)
+    else => after == before
+  }
+}
+
 fn apply(edit study: Study, change: Change) {
+  claim if succeeds { edits_clauses((old study).clauses, study.clauses, change) }
+  claim if succeeds { edits_factors((old study).factors, study.factors, change) }
   claim keeps_completed((old study).completed, study.completed, change)
   claim if succeeds { records((old study).completed, study.completed, change) }
   claim if succeeds {
@@ -160,7 +189,7 @@ fn reopen(edit study: Study, number: Int) {
 // Until a trial has been run, each new grid gets a fresh list that's numbered from 1. After that
 // there may be labeled vials on the bench, so the list is only mended, unless the team asks.
 fn update_list(edit study: Study, was_permitted: [Combination], shortens: Bool) {
-  claim study.completed == (old study).completed and study.factors == (old study).factors
+  claim study == Study { ..old study, listed: study.listed, numbers_used: study.numbers_used }
   claim if study.has_begun() {
     every label: Trial {
       if (old study).reserves(label) { study.reserves(label) }
