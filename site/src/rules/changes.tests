@@ -79,6 +79,16 @@ test "something that another tab has removed can't be edited" {
   expect changed(started([2, 2]), :replace_clause(forbid(1, [], [10]))) fails Problem {
     message: "That clause is no longer there.",
   }
+
+  expect changed(started([2, 2]), :replace_factor(factors_of([2, 2, 2])[2])) fails Problem {
+    message: "That factor is no longer there.",
+  }
+
+  for change in [Change.note_result(1, "62%"), :reopen(1)] {
+    expect changed(started([2, 2]), change) fails Problem {
+      message: "That trial is no longer there.",
+    }
+  }
 }
 
 test "an edit is refused if its new trials' numbers would make the study unreadable" {

@@ -1,0 +1,193 @@
+// Makes every kind of edit at random, in studies of up to six factors, and compares the study with
+// a notebook that's kept by hand. Unlike the proofs, this shows that fair edits are accepted.
+import json
+import random
+import ./checks { read_study }
+import ./clauses { Clause }
+import ./factors { Factor, Setting }
+import ./samples { factors_of, forbid, need }
+import ./study { Trial }
+
+type Step =
+  | tick
+  | record
+  | note
+  | reopen
+  | shorten
+  | retitle
+  | add_clause
+  | switch_clause
+  | remove_clause
+  | add_factor
+  | remove_factor
+  | add_setting
+  | remove_setting
+  | reorder_settings
+  | undo
+
+type FactorCount = Int where 2 <= it <= 6
+
+// `labels` has the settings behind each number that has been shown since work began.
+data Notebook {
+  completed: List<Trial> = [],
+  has_begun: Bool = false,
+  labels: Map<Int, List<Id>> = Map(),
+}
+
+test "edits agree with a notebook" (count: FactorCount, steps: [Step; 16], seed: u32) {
+  set_time_limit(3m)
+  var rng = random.new(seed), notebook = Notebook {}, versions = List<(Study, Notebook)>()
+  var study = Study { title: "Sample", factors: factors_of(List.filled(count, 2)) }
+  for step in [Step.add_clause, :tick].list() + steps.list() {
+    if step == :undo {
+      (version, page) = versions.pop() else continue
+      study = version.restored_over(study)
+
+      // Undo doesn't peel the labels off the vials, unless it goes back to before work began.
+      notebook = if page.has_begun { Notebook { ..page, labels: notebook.labels } } else { page }
+    } else {
+      change = change_for(step, study, edit rng) else continue
+      if removes_what_is_needed(study, change) {
+        expect changed(study, change) fails _
+        continue
+      }
+
+      next = changed(study, change)
+      expect_continuity(study, next, change)
+      versions.push((study, notebook))
+      notebook.write(change, next)
+      study = next
+    }
+
+    expect study.completed == notebook.completed
+    expect read_study(json.encode(study)) == study
+    expect_figures(study)
+    if not notebook.has_begun { continue }
+    for trial in shown(study) {
+      expect notebook.labels.get_or_insert(trial.number, trial.settings) == trial.settings
+    }
+  }
+}
+
+fn Notebook.write(edit self, change: Change, next: Study) {
+  match change {
+    :complete(settings) => {
+      @completed.push(Trial { number: next.completed[@completed.size].number, settings })
+      @has_begun = true
+    }
+    :note_result(number, text) => for edit trial in @completed {
+      if trial.number == number { trial.result = text }
+    }
+    :reopen(number) => @completed.retain(trial => trial.number != number)
+    else => {}
+  }
+}
+
+fn shown(study: Study) -> List<Trial> { study.completed + study.numbered(study.plan().proposed) }
+
+fn expect_continuity(study: Study, next: Study, change: Change) {
+  expect shown(next) == next.completed + next.listed
+  if study.completed.is_empty() { return }
+  for trial in shown(study) {
+    same = (next.completed + next.listed).first_where(other => other.settings == trial.settings)
+      else continue
+    expect same.number == trial.number
+  }
+
+  if change is :reopen(_) { return }
+  counted = coverage_of(next).run
+  expect coverage_of(study).run.all(pair => counted.has(pair))
+}
+
+fn expect_figures(study: Study) {
+  permitted = all_combinations(study.factors).filter(ids => is_permitted(study.clauses, ids))
+  completed = study.completed.map(trial => trial.settings)
+  coverage = coverage_of(study)
+  expect coverage.run.size == pair_count(completed)
+  expect coverage.goal() == pair_count(completed + permitted)
+  expect coverage.goal() == pair_count(shown(study).map(trial => trial.settings))
+  expect coverage.fewest_trials(study.factors) <= study.plan().proposed.size
+}
+
+fn pair_count(trials: [List<Id>]) -> Int {
+  var pairs = Set<Pair>()
+  for trial in trials {
+    for a in trial {
+      for b in trial {
+        if a < b { pairs.add((a, b)) }
+      }
+    }
+  }
+
+  pairs.size
+}
+
+// Of the edits that are made here, these are the only ones to refuse.
+fn removes_what_is_needed(study: Study, change: Change) -> Bool {
+  needed = study.completed.flat_map(trial => trial.settings) + study.clauses.flat_map(
+    clause => clause.then.settings + clause.when.flat_map(side => side.settings)
+  )
+  match change {
+    :remove_factor(factor) => needed.any(id => id / 10 == factor)
+    :replace_factor(factor) =>
+      factor.settings.is_empty() or needed.any(id => id / 10 == factor.id and not factor.has(id))
+    else => false
+  }
+}
+
+// Returns none if the study has nothing to take this step on.
+fn change_for(step: Step, study: Study, edit rng: random.Rng) -> Change? {
+  var factor = try pick(study.factors, edit rng)
+  match step {
+    :tick => :complete(try pick(study.plan().proposed, edit rng))
+    :record => {
+      settings = try pick(all_combinations(study.factors), edit rng)
+      if study.completed.any(trial => trial.settings == settings) { return none }
+      :complete(settings)
+    }
+    :note => :note_result((try pick(study.completed, edit rng)).number, "{rng.below(100)}%")
+    :reopen => :reopen((try pick(study.completed, edit rng)).number)
+    :shorten => :shorten
+    :undo => none
+    :retitle => :retitle("Screen {rng.below(100)}")
+    :add_clause => :add_clause(random_clause(study.factors, edit rng))
+    :switch_clause => {
+      clause = try pick(study.clauses, edit rng)
+      :replace_clause(Clause { ..clause, is_on: not clause.is_on })
+    }
+    :remove_clause => :remove_clause((try pick(study.clauses, edit rng)).number)
+    :add_factor => :add_factor(
+      try factors_of([2; 6]).first_where(new => study.factors.all(other => other.id != new.id))
+    )
+    :remove_factor => :remove_factor(factor.id)
+    :add_setting => {
+      id = factor.id * 10 + rng.below(4)
+      if factor.has(id) { return none }
+      factor.settings.push(Setting { id, name: "S{id}" })
+      :replace_factor(factor)
+    }
+    :remove_setting => {
+      factor.settings.remove(rng.below(factor.settings.size))
+      :replace_factor(factor)
+    }
+    :reorder_settings => {
+      factor.settings.reverse()
+      :replace_factor(factor)
+    }
+  }
+}
+
+fn random_clause(factors: [Factor], edit rng: random.Rng) -> Clause {
+  var sides = List<List<Id>>()
+  for factor in factors {
+    sides.push([factor.settings[rng.below(factor.settings.size)].id])
+  }
+
+  rng.shuffle(edit sides)
+  sides.truncate(1 + rng.below(3))
+  if rng.below(2) == 0 { need(1, sides[1..], sides[0]) } else { forbid(1, sides[1..], sides[0]) }
+}
+
+fn pick<T: Copy + Owned>(items: [T], edit rng: random.Rng) -> T? {
+  if items.is_empty() { none } else { items[rng.below(items.size)] }
+}
