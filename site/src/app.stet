@@ -14,6 +14,14 @@ import ./views/trial_list { TrialList }
 
 const config = site.Config { base: "./" }
 
+// No handler marks a trial as not run, which erases its result, without asking first.
+claim before state.try_change(change) {
+  if change is :reopen(_) { dialog.confirm returned true }
+}
+
+// Nor does any go around `changed`, apart from undo, redo and opening another study.
+claim never uses Storage.set except [state.try_change, state.restore, state.replace_study]
+
 type Shortcut = undo | redo
 
 const commands = [
