@@ -108,6 +108,15 @@ test "undo can't erase a trial that another tab completed" {
   expect first.is_disabled("Undo")
 }
 
+test "nor can undo or redo erase one that this tab hasn't heard of yet" {
+  tab = open_tab("/")
+  click_each(tab, ["Apply C4", "Apply C3", "Undo"])
+  theirs = json.encode(begun_study())
+  tab.store(:unsent, "study", theirs, is_heard: false)
+  tab.click(each("Undo", "Redo"))
+  expect tab.stored(:unsent, "study") == theirs and tab.is_checked("Trial 1 completed")
+}
+
 test "the title can be changed, but not left blank" {
   tab = open_tab("/")
   for title in ["Coupling screen", " "] {

@@ -83,12 +83,15 @@ pub fn replace_study(next: Study) {
   @saved.set(next)
 }
 
+// Undo and redo first look for a change that this tab hasn't heard of yet.
 pub fn undo_change() {
+  @saved.read_again()
   var earlier = current_version()
   if @history.undo(edit earlier) { restore(earlier, "Redo") }
 }
 
 pub fn redo_change() {
+  @saved.read_again()
   var later = current_version()
   if @history.redo(edit later) { restore(later, "Undo") }
 }
