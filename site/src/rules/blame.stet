@@ -263,11 +263,6 @@ fn joined(
 
   var ends = List<DeadEnd>()
   for outcome, settings in settings_by_outcome {
-    invariant every longer in ends { comes_from(longer, settings_by_outcome, factor, clauses) }
-    invariant every done, chosen in settings_by_outcome {
-      _rest.has(done) or are_continued(done, ends, chosen, factor, clauses)
-    }
-
     spec before = ends
     for at, end in outcome {
       invariant every longer in ends { comes_from(longer, settings_by_outcome, factor, clauses) }

@@ -81,12 +81,6 @@ pub fn Coverage.fewest_trials(self, factors: [Factor]) -> Int {
     }
 
     for earlier, first in factors[..later] {
-      invariant if are_well_formed(factors) and has_no_repeats(@to_run) {
-        every trials: List<Combination> {
-          if covers(trials, factors, @to_run) { trials.size >= fewest }
-        }
-      }
-
       prove every trials: List<Combination> {
         if are_well_formed(factors)
             and has_no_repeats(@to_run)

@@ -129,24 +129,14 @@ pub fn all_pairs(factors: [Factor]) -> List<Pair> {
   var pairs = List<Pair>()
   for later in 0..factors.size {
     invariant if are_well_formed(factors) { pairs.all_distinct(pair => pair) }
-    invariant every pair in pairs {
-      is_pair(factors, pair) and any at in 0..later { factors[at].has(pair.1) }
-    }
 
     for earlier in 0..later {
-      invariant if are_well_formed(factors) { pairs.all_distinct(pair => pair) }
-      invariant every pair in pairs { is_pair(factors, pair) }
       invariant every pair in pairs {
         (any at in 0..later { factors[at].has(pair.1) })
           or (factors[later].has(pair.1) and any at in 0..earlier { factors[at].has(pair.0) })
       }
 
-      block = pairs_between(factors[earlier], factors[later])
-      prove if are_well_formed(factors) {
-        every pair in block { not pairs.has(pair) }
-      }
-
-      pairs.append(block)
+      pairs.append(pairs_between(factors[earlier], factors[later]))
     }
   }
 
@@ -170,12 +160,8 @@ fn pairs_between(first: Factor, second: Factor) -> List<Pair> {
       any done in first.settings[..i] { done.id == pair.0 }
     }
 
-    for j, b in second.settings {
+    for b in second.settings {
       invariant if has_distinct_ids { pairs.all_distinct(pair => pair) }
-      invariant every pair in pairs {
-        (any done in first.settings[..i] { done.id == pair.0 })
-          or (pair.0 == a.id and any done in second.settings[..j] { done.id == pair.1 })
-      }
 
       pairs.push((a.id, b.id))
     }

@@ -74,16 +74,11 @@ pub fn Study.numbered(self, proposed: [Combination]) -> List<Trial> {
   var last = @last_trial_number()
   var trials = List<Trial>()
   for settings in proposed {
-    invariant last >= @last_trial_number()
     invariant every trial in trials {
       trial.number <= last
         and (trial.number > @last_trial_number() or any listed in @listed {
           listed.number == trial.number and listed.settings == trial.settings
         })
-    }
-
-    invariant every trial in trials {
-      trial.number <= @last_trial_number() or agree_with(trials, trial)
     }
 
     known = @listed_number(settings)

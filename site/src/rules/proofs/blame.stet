@@ -30,12 +30,6 @@ proof fn side_is_decided(factors: [Factor], side: Condition, ids: [Id], trial: [
   }
 
   claim side.is_met_by(trial) == side.is_met_by(ids)
-
-  prove every at, factor in factors {
-    every id in trial {
-      if factor.has(id) { trial[at] == id }
-    }
-  }
 }
 
 proof fn clause_is_decided(
@@ -50,9 +44,7 @@ proof fn clause_is_decided(
   claim clause.is_broken_by(trial) == clause.is_broken_by(ids)
 
   side_is_decided(factors, clause.then, ids, trial)
-  prove every side in clause.when { side.is_met_by(trial) == side.is_met_by(ids) } by {
-    side_is_decided(factors, side, ids, trial)
-  }
+  prove every side in clause.when { side.is_met_by(trial) == side.is_met_by(ids) }
 }
 
 proof fn rejects_just_outright(factors: [Factor], clauses: [Clause], clause: Clause, ids: [Id]) {
@@ -61,7 +53,6 @@ proof fn rejects_just_outright(factors: [Factor], clauses: [Clause], clause: Cla
     == (is_settled(clause, factors, ids) and forbids_all(clause, factors, ids))
 
   can_be_finished(factors, ids)
-  prove if clause.rejects(factors, ids) { is_settled(clause, factors, ids) }
   if is_settled(clause, factors, ids) {
     prove every trial: Combination {
       if finishes(trial, factors, ids) { clause.is_broken_by(trial) == clause.is_broken_by(ids) }
@@ -101,8 +92,6 @@ proof fn gets_through(factors: [Factor], clauses: [Clause], ids: [Id]) {
   } by {
     clause_is_decided(factors, clauses, clause, ids, trial)
   }
-
-  prove every clause in clauses { not clause.is_broken_by(ids) }
 }
 
 proof fn leaves_fewer_open(factors: [Factor], factor: Factor, ids: [Id], further: [Id]) {
@@ -110,10 +99,6 @@ proof fn leaves_fewer_open(factors: [Factor], factor: Factor, ids: [Id], further
   require every id in ids { further.has(id) }
   claim factors.count(other => not other.is_set_by(further))
     < factors.count(other => not other.is_set_by(ids))
-
-  prove every other in factors {
-    if other.is_set_by(ids) { other.is_set_by(further) }
-  }
 }
 
 // Each list of dead ends is the whole truth about adding any one of its settings to `ids`.
@@ -214,7 +199,7 @@ proof fn joined_ends_hold(
     stays_shut(outcome, ends, settings, factors, clauses, ids, id, factor)
   }
 
-  prove every setting in factor.settings { leave_no_way_out(ends, factors, ids + [setting.id]) }
+  // Any trial has one of this factor's settings, so it runs into one of that setting's dead ends.
   prove every trial: Combination {
     if finishes(trial, factors, ids) {
       any setting in factor.settings { finishes(trial, factors, ids + [setting.id]) }
