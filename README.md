@@ -32,30 +32,61 @@ Ctrl+Shift+Z undo and redo, until the page is reloaded or another tab changes th
 
 ## The rules that it keeps
 
-These are proved for every study. The claims are in site/src/rules.
+### Proved
+
+The claims are in site/src/rules, where promises.stet states several of them for a whole study. Many
+are about a well-formed study, in which no id is repeated and clauses name real settings. That's
+checked at run time whenever a study is edited or read, and passing the check is proved to be enough
+(`check_study`).
 
 - **No proposed trial breaks a clause** that's switched on, and each has one setting from every
   factor. That holds even if the saved list was edited by hand (`Plan.new`, `Clause.is_broken_by`).
 - **Every pair of settings in any permitted combination is in a trial,** either a completed one or a
   proposed one (`Plan.new`).
+- **An edit that's accepted does what you asked.** Ticking a trial records it, and a result goes to
+  its own trial. No edit loses or alters a completed trial, a result, a clause or a factor, other
+  than the one that it names (`changed`).
 - **Completed trials are never dropped from the coverage count.** A pair counts as covered just when
-  a completed trial has it, whatever the clauses now say (`Coverage.new`). No edit removes a
-  completed trial or changes which settings it has, apart from marking that very trial as not run
-  (`changed`). Every edit is also checked, and refused if it would remove one of those settings.
-  Undo, redo and opening another study replace the whole study, and aren't covered by this.
-- **The clauses named for an indirect exclusion are enough, and none is spare.** Together they
-  forbid each of the pair's combinations, and without any one of them, one would get through
-  (`needed_clauses`). Gathering those combinations is only tested. If several sets of clauses would
-  do, the page names one.
+  a completed trial has it, whatever the clauses now say. A pair that counted before an edit counts
+  after it, unless the edit marks a trial as not run (promises.stet).
+- **"12 of 78" counts each real pair once.** The 78 are the pairs that have been run or still can be
+  (`all_pairs`, `Coverage.new`).
+- **"Any list needs at least N" is true,** and so a list of N trials can't be made shorter
+  (`no_list_is_shorter`). There may be no list as short as N.
+- **The findings are exactly the pairs that are ruled out indirectly,** and those that haven't been
+  run are exactly the ones marked so for the map (`indirect_pairs_are_revealed`). An exclusion is
+  direct if one clause makes it without mentioning a third factor.
+- **The clauses named for an exclusion are enough, and none is spare.** Together they forbid each of
+  the pair's combinations, and without any one of them, one would get through (`blame`). If several
+  sets of clauses would do, the page names one.
+- **Every exclusion has a case-by-case explanation.** Each case does break the clause that it names,
+  and no way of finishing the trial is left out. The search ends, and can't panic unless it runs out
+  of stack (`dead_ends`, `exclusions_are_explained`).
+- **Once work has begun, no edit gives a trial's number to a different trial,** even after the first
+  has left the list (`changed`, `Study.numbered`). Renaming a setting doesn't make a trial different.
+- **The page marks a trial as not run only after a yes in a dialog,** and it saves only by way of an
+  edit, undo, redo or opening another study. These two claims are in site/src/app.stet, and rest on
+  Stet's experimental model of a page.
 
-These are only tested:
+### Where the proofs stop
 
+- Undo, redo and opening another study replace the whole study, so the rules about edits don't cover
+  them. Two of their parts are proved: telling whether a completed trial would be lost
+  (`completed_missing_from`), and keeping used numbers used (`restored_over`).
+- No proof says that an edit is accepted, or, apart from `dead_ends`, that a call doesn't panic.
+- No proof says that state.stet and the views pass these functions the right values, or draw their
+  answers. The view of an explanation checks at run time that it was given one.
+
+### Only tested
+
+- Which edits are accepted, that a trial which stays on the list keeps its number, and that numbers
+  aren't reused across undo. promises.tests makes every kind of edit at random, on up to six factors,
+  and compares the study with a notebook.
 - That the list is short. The search is greedy, with several seeded attempts, and needn't find the
-  shortest list. The lower bound that the page shows is tested too, and can't always be reached.
-- Telling direct exclusions from indirect ones, the case-by-case explanations, the forecast in the
-  clause dialog, and turning your picks into a clause.
-- That no pair is counted twice, trial numbers, which edits are accepted, saving, files, undo, two
-  tabs at once, and all that the page draws.
+  shortest list.
+- The forecast in the clause dialog, turning your picks into a clause, what each clause is said to
+  forbid, and the "New pairs" column.
+- Saving, files, the CSV, undo and redo, two tabs at once, and all that the page draws.
 
 The print styles haven't been tested.
 
@@ -69,6 +100,10 @@ The print styles haven't been tested.
 - Until a trial is completed, a change to what's permitted gets a fresh list, numbered from 1. After
   that the list is only mended: trials keep their numbers, and new ones get unused numbers. If a
   fresh list would be shorter, the page offers it.
+- Marking every trial as not run doesn't free the numbers, and nor does undoing an edit. Only undoing
+  the first completed trial goes back to fresh lists. A file that's opened brings its own numbers,
+  so an older copy of a study doesn't know of those that were given out since.
+- Undo and redo say so when they take back a completed trial.
 - A combination can be recorded once, so replicates go in its result.
 - Names that differ only in case are different, as Co and CO are.
 - A study has at most 6 factors, 10 settings in each, and 5,000 combinations.
@@ -76,6 +111,7 @@ The print styles haven't been tested.
 ## The code
 
 - site/src/rules has no vars or views. greedy.stet suggests trials, and plan.stet has the last word.
+  Its folder proofs has blame.stet's lemmas.
 - site/src/state.stet holds the open study, and site/src/views draws it.
 
 The page uses Stet's look, data table, sortable list, undo history, dialogs, menus, toasts, tooltips,
