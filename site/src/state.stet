@@ -4,8 +4,9 @@ import extra/undo
 import widgets/toasts
 import ./example { example_study }
 import ./rules/blame { Blame, blame }
-import ./rules/changes { Change, changed }
+import ./rules/changes { Change }
 import ./rules/checks { Problem, read_study }
+import ./rules/conflicts { changed_as_seen }
 import ./rules/coverage { Coverage }
 import ./rules/factors { Id, all_combinations }
 import ./rules/marks { standings }
@@ -63,8 +64,9 @@ pub fn broken_clauses(ids: [Id]) -> Text? {
 
 // Fails if the change is refused, for a form that shows the reason itself.
 pub fn try_change(change: Change) fails Problem {
+  seen = @study
   before = @saved.change(it => {
-    next = changed(it, change)
+    next = changed_as_seen(it, change, seen)
     replace(edit it, next)
   })
 

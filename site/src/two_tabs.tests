@@ -1,9 +1,9 @@
 // Two tabs share one saved study. Either may have a dialog open, or be frozen, while the other
 // saves.
 import json
-import test_tabs { css, open_tab }
+import test_tabs { BrowserTab, css, open_tab }
 import ./reading { click_each, figures }
-import ./rules/samples { factors_of }
+import ./rules/samples { factors_of, forbid }
 import ./rules/study { Study, Trial }
 
 with test_tabs
@@ -57,4 +57,95 @@ test "nor is that study replaced without asking" {
   expect tab.value("Study title") == "Other" and figures(tab)[3] == "6 of 96"
   click_each(tab, ["Study", "New blank study", "Replace"])
   expect tab.value("Study title") == "Untitled study"
+}
+
+// Each way to alter something that's already in the study, and what it's about.
+table Edit       | subject: Str {
+  retitle        | "title"
+  rename_setting | "factor"
+  delete_factor  | "factor"
+  switch_clause  | "clause"
+  save_clause    | "clause"
+  delete_clause  | "clause"
+  note_result    | "trial"
+  reopen         | "trial"
+  replace        | "study"
+}
+
+// Takes every step but the one that saves, and returns the control for that step.
+fn begin(tab: BrowserTab, kind: Edit, text: Str) -> Text {
+  match kind {
+    :retitle => typed_in(tab, "Study title", text)
+    :note_result => typed_in(tab, "Result of trial 1", text)
+    :rename_setting | :delete_factor => {
+      tab.click("Edit F3")
+      tab.type("Setting 1", text)
+      if kind == :delete_factor { "Delete factor" } else { "Save factor" }
+    }
+    :switch_clause => "Apply C1"
+    :save_clause | :delete_clause => {
+      tab.click("Edit C1")
+      tab.type("Reason (optional)", text)
+      if kind == :delete_clause { "Delete clause" } else { "Save clause" }
+    }
+    :reopen => {
+      tab.click("Trial 1 completed")
+      "Mark as not run"
+    }
+    :replace => {
+      click_each(tab, ["Study", "New blank study"])
+      "Replace"
+    }
+  }
+}
+
+fn typed_in(tab: BrowserTab, field: Str, text: Str) -> Text {
+  tab.type(field, text)
+  field
+}
+
+fn finish(tab: BrowserTab, kind: Edit, control: Str) {
+  if kind is :retitle | :note_result { tab.press_in(control, "enter") } else { tab.click(control) }
+}
+
+fn open_shared(browser: Str) -> BrowserTab {
+  study = Study {
+    title: "Shared",
+    factors: factors_of([2, 2, 2]),
+    clauses: [forbid(1, [[11]], [21])],
+    completed: [Trial { number: 1, settings: [10, 20] }],
+  }
+
+  tab = open_tab("/", browser: browser)
+  tab.store(:unsent, "study", json.encode(study))
+  tab
+}
+
+fn entered(tab: BrowserTab) -> Study {
+  study = json.decode<Study>(tab.stored(:unsent, "study") else panic("nothing is saved"))
+  Study { ..study, listed: [], numbers_used: 0 }
+}
+
+test "of two overlapping edits, the later is saved just if it's about something else" {
+  set_time_limit(3m)
+  (mine, theirs, is_heard) = (each(Edit.all), each(Edit.all), each(true, false))
+
+  // A switch takes one step, so it overlaps only with what this tab hasn't heard of.
+  if theirs == :replace or (mine == :switch_clause and is_heard) { return }
+  (tab, other) = (open_shared("mine"), open_shared("theirs"))
+  control = begin(tab, mine, "Mine")
+  finish(other, theirs, begin(other, theirs, "Theirs"))
+  tab.store(:unsent, "study", other.stored(:unsent, "study"), is_heard: is_heard)
+
+  // A trial's result field goes when the trial is marked as not run.
+  if (mine, theirs, is_heard) != (:note_result, :reopen, true) { finish(tab, mine, control) }
+  their_work = entered(other)
+  if mine != :replace and mine.subject != theirs.subject {
+    finish(other, mine, begin(other, mine, "Mine"))
+  }
+
+  expect entered(tab) == entered(other)
+  tab.press("escape")
+  while tab.is_enabled("Undo") { tab.click("Undo") }
+  expect entered(tab) == their_work
 }
