@@ -15,7 +15,7 @@ import ./views/trial_list { TrialList }
 const config = site.Config { base: "./" }
 
 // No handler marks a trial as not run, which erases its result, without asking first.
-claim before state.try_change(change) {
+claim before state.try_change(change, _) {
   if change is :reopen(_) { dialog.confirm returned true }
 }
 

@@ -62,9 +62,11 @@ pub fn broken_clauses(ids: [Id]) -> Text? {
   if names.is_empty() { none } else { names.join(", ") }
 }
 
-// Fails if the change is refused, for a form that shows the reason itself.
-pub fn try_change(change: Change) fails Problem {
-  seen = @study
+// Fails if the change is refused, for a form that shows the reason itself. `seen` is what the
+// person was looking at when they began the change.
+pub fn try_change(change: Change, seen: Study) fails Problem {
+  // They should see the newest study even if the change is refused.
+  @saved.read_again()
   before = @saved.change(it => {
     next = changed_as_seen(it, change, seen)
     replace(edit it, next)
@@ -75,11 +77,16 @@ pub fn try_change(change: Change) fails Problem {
   }
 }
 
-pub fn make_change(change: Change) {
-  try_change(change) catch problem { toasts.show(problem.message, kind: :warning) }
+pub fn make_change(change: Change, seen: Study) {
+  try_change(change, seen) catch problem { toasts.show(problem.message, kind: :warning) }
 }
 
-pub fn replace_study(next: Study) {
+pub fn replace_study(next: Study, seen: Study) {
+  @saved.read_again()
+  if @study != seen {
+    return toasts.show("Another tab has changed the study, so it wasn't replaced.", kind: :warning)
+  }
+
   @history.record(current_version())
   @opening += 1
   @saved.set(next)

@@ -108,17 +108,13 @@ fn finish(tab: BrowserTab, kind: Edit, control: Str) {
   if kind is :retitle | :note_result { tab.press_in(control, "enter") } else { tab.click(control) }
 }
 
-fn open_shared(browser: Str) -> BrowserTab {
-  study = Study {
+fn shared_study() -> Study {
+  Study {
     title: "Shared",
     factors: factors_of([2, 2, 2]),
     clauses: [forbid(1, [[11]], [21])],
     completed: [Trial { number: 1, settings: [10, 20] }],
   }
-
-  tab = open_tab("/", browser: browser)
-  tab.store(:unsent, "study", json.encode(study))
-  tab
 }
 
 fn entered(tab: BrowserTab) -> Study {
@@ -126,26 +122,30 @@ fn entered(tab: BrowserTab) -> Study {
   Study { ..study, listed: [], numbers_used: 0 }
 }
 
+// The other tab has a browser of its own, so that the test decides whether its save is heard.
 test "of two overlapping edits, the later is saved just if it's about something else" {
   set_time_limit(3m)
-  (mine, theirs, is_heard) = (each(Edit.all), each(Edit.all), each(true, false))
+  (tab, other) = (open_tab("/"), open_tab("/", browser: "other"))
+  (mine, is_heard) = (each(Edit.all), each(true, false))
 
   // A switch takes one step, so it overlaps only with what this tab hasn't heard of.
-  if theirs == :replace or (mine == :switch_clause and is_heard) { return }
-  (tab, other) = (open_shared("mine"), open_shared("theirs"))
-  control = begin(tab, mine, "Mine")
-  finish(other, theirs, begin(other, theirs, "Theirs"))
-  tab.store(:unsent, "study", other.stored(:unsent, "study"), is_heard: is_heard)
+  if mine == :switch_clause and is_heard { return }
+  for theirs in Edit.all.filter(kind => kind != :replace) {
+    for either in [tab, other] { either.store(:unsent, "study", json.encode(shared_study())) }
+    control = begin(tab, mine, "Mine")
+    finish(other, theirs, begin(other, theirs, "Theirs"))
+    their_work = entered(other)
+    tab.store(:unsent, "study", other.stored(:unsent, "study"), is_heard: is_heard)
 
-  // A trial's result field goes when the trial is marked as not run.
-  if (mine, theirs, is_heard) != (:note_result, :reopen, true) { finish(tab, mine, control) }
-  their_work = entered(other)
-  if mine != :replace and mine.subject != theirs.subject {
-    finish(other, mine, begin(other, mine, "Mine"))
+    // A trial's result field goes when the trial is marked as not run.
+    if (mine, theirs, is_heard) != (:note_result, :reopen, true) { finish(tab, mine, control) }
+    if mine != :replace and mine.subject != theirs.subject {
+      finish(other, mine, begin(other, mine, "Mine"))
+    }
+
+    expect entered(tab) == entered(other)
+    tab.press("escape")
+    while tab.is_enabled("Undo") { tab.click("Undo") }
+    expect entered(tab) == their_work
   }
-
-  expect entered(tab) == entered(other)
-  tab.press("escape")
-  while tab.is_enabled("Undo") { tab.click("Undo") }
-  expect entered(tab) == their_work
 }

@@ -2,7 +2,8 @@
 // another tab has saved in between, and then a number or an id may stand for something else.
 import ./changes { Change, changed }
 import ./checks { Problem }
-import ./factors { Id }
+import ./clauses { Clause }
+import ./factors { Factor, Id }
 import ./study { Study }
 
 // Makes the change to `newest`, unless it would touch something that isn't as it was in `seen`.
@@ -33,7 +34,45 @@ pub fn changed_as_seen(newest: Study, change: Change, seen: Study) -> Study fail
     }
   }
 
+  match change {
+    :retitle(_) => if newest.title != seen.title { fail overtaken("the title") }
+    :replace_factor(Factor { id, .. }) | :remove_factor(id) => {
+      if newest.factors.any(factor => factor.id == id and not seen.factors.has(factor)) {
+        fail Problem { message: "Another tab has changed this factor. Cancel, and open it again." }
+      }
+    }
+    :replace_clause(Clause { number, .. }) | :remove_clause(number) => {
+      if newest.clauses.any(clause => clause.number == number and not seen.clauses.has(clause)) {
+        fail overtaken("C{number}")
+      }
+    }
+    :note_result(number, _) | :reopen(number) => {
+      if newest.completed.any(trial => trial.number == number and not seen.completed.has(trial)) {
+        fail overtaken("trial {number}")
+      }
+    }
+    :add_factor(_) | :add_clause(_) | :complete(_) | :shorten => {}
+  }
+
+  if not means_the_same(change, newest, seen) { fail overtaken("one of its settings") }
   changed(newest, change)
+}
+
+fn overtaken(what: Str) -> Problem {
+  Problem { message: "Another tab has changed {what}. Take another look at it first." }
+}
+
+// Another study may use the same ids for different settings.
+fn means_the_same(change: Change, newest: Study, seen: Study) -> Bool {
+  match change {
+    :complete(settings) => are_named_alike(settings, newest, seen)
+    :note_result(number, _) | :reopen(number) => newest.completed.all(
+      trial => trial.number != number or are_named_alike(trial.settings, newest, seen)
+    )
+    :add_clause(clause) | :replace_clause(clause) =>
+      clause.conditions().all(side => are_named_alike(side.settings, newest, seen))
+    else => true
+  }
 }
 
 fn are_named_alike(ids: [Id], newest: Study, seen: Study) -> Bool {

@@ -4,6 +4,7 @@ import ../rules/changes { Change }
 import ../rules/clause_draft { ClauseDraft }
 import ../rules/clauses { Clause }
 import ../rules/effects { forecast }
+import ../rules/study { Study }
 import ../state
 import ./tags { ClauseSentence, PairTags, SettingPicker }
 
@@ -11,12 +12,14 @@ const most_pairs_shown = 8
 
 pub view ClauseEditor(start: ClauseDraft, on.close) {
   var draft = start
+  var clauses_seen = state.clauses
   var problem = ""
   live clause = @draft.clause(state.factors, state.study.next_clause_number())
   live title = if @draft.number is some(number) { "Edit clause C{number}" } else { "New clause" }
 
   fn commit(change: Change) {
-    state.try_change(change) catch refusal {
+    // The dialog draws the settings as they are now, but its clause as it was when it opened.
+    state.try_change(change, Study { ..state.study, clauses: @clauses_seen }) catch refusal {
       @problem = refusal.message
       return
     }

@@ -51,7 +51,10 @@ view ClauseRow(clause: Clause, on.edit) {
         aria-label="Apply C{clause.number}"
         data-tip="Switch this clause on or off"
         checked={clause.is_on}
-        on.change={state.make_change(:replace_clause(Clause { ..clause, is_on: checked }))}
+        on.change={state.make_change(
+          :replace_clause(Clause { ..clause, is_on: checked }),
+          state.study,
+        )}
       />
       <button
         class="ghost icon small"

@@ -10,11 +10,12 @@ import ../state
 // `start` is none for a new factor.
 pub view FactorEditor(start: Factor?, on.close) {
   var draft = start else new_factor()
+  var seen = state.study
   var problem = ""
   live title = if start is some(factor) { "Edit {factor.name}" } else { "New factor" }
 
   fn commit(change: Change) {
-    state.try_change(change) catch refusal {
+    state.try_change(change, @seen) catch refusal {
       @problem = refusal.message
       return
     }
@@ -23,11 +24,6 @@ pub view FactorEditor(start: Factor?, on.close) {
   }
 
   fn save() {
-    if start is some(seen) and not state.factors.has(seen) {
-      @problem = "Another tab has changed this factor. Cancel, and open it again."
-      return
-    }
-
     factor = tidied(@draft, start?.ids() else [])
     commit(if start is none { :add_factor(factor) } else { :replace_factor(factor) })
   }

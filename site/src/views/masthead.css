@@ -22,7 +22,7 @@ h1 {
   text-transform: uppercase;
 }
 
-input {
+.names :global(input) {
   width: 100%;
   height: auto;
   margin-inline-start: -0.3rem;
@@ -34,7 +34,7 @@ input {
   text-overflow: ellipsis;
 }
 
-input:hover { border-color: var(--input); }
+.names :global(input:hover) { border-color: var(--input); }
 
 .pitch { max-width: 21rem; margin: 0 1rem; color: var(--muted-foreground); font-size: 0.85rem; }
 .tools { --gap: 0.25rem; margin-inline-start: auto; }

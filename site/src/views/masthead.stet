@@ -1,6 +1,7 @@
 // The top of the page, with the study's title and what can be done to the study as a whole.
 import icons { Icon }
 import ../state
+import ./study_field { StudyField }
 import ./study_menu { StudyMenu }
 
 pub view Masthead() {
@@ -8,11 +9,11 @@ pub view Masthead() {
     <div class="logo"><Icon name={icons.flask_conical}/></div>
     <div class="names">
       <h1>"Catalyst Trial Constraint Builder"</h1>
-      <input
+      <StudyField
         aria-label="Study title"
         maxlength="80"
-        value={state.study.title}
-        on.change={state.make_change(:retitle(value.trim()))}
+        saved={state.study.title}
+        change_for={text => :retitle(text.trim())}
       />
     </div>
     <p class="pitch">

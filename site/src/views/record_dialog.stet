@@ -17,7 +17,7 @@ pub view RecordDialog(on.close) {
   }
 
   fn save() {
-    state.try_change(:complete(@settings)) catch refusal {
+    state.try_change(:complete(@settings), state.study) catch refusal {
       @problem = refusal.message
       return
     }

@@ -54,9 +54,10 @@ fn save() {
 action start(next: Study) {
   skip if running
 
-  if state.study != Study.blank() and state.study != example_study() {
+  seen = copy state.study
+  if seen != Study.blank() and seen != example_study() {
     is_sure = await dialog.confirm(
-      "Replace “{state.study.title}”?",
+      "Replace “{seen.title}”?",
       detail: "This browser keeps one study at a time. To keep this one too, save it to a file first.",
       accept: "Replace",
       is_destructive: true,
@@ -65,5 +66,5 @@ action start(next: Study) {
   }
 
   selection.choose(none)
-  state.replace_study(next)
+  state.replace_study(next, seen)
 }

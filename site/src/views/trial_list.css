@@ -27,7 +27,7 @@
   opacity: 0.7;
 }
 
-.result { flex: 1; width: 8rem; min-width: 8rem; height: 1.8rem; min-height: 0; }
+.outcome :global(input) { flex: 1; width: 8rem; min-width: 8rem; height: 1.8rem; min-height: 0; }
 .outcome { display: flex; flex-wrap: wrap; align-items: center; gap: 0.25rem 0.5rem; }
 
 .offer { margin-top: 0.75rem; padding: 0.5rem 0.75rem; border-radius: 8px; background: var(--planned-faint); }

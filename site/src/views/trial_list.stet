@@ -8,6 +8,7 @@ import ../rules/sheet { trial_sheet }
 import ../state
 import ./record_dialog { RecordDialog }
 import ./selection
+import ./study_field { StudyField }
 import ./tags { SettingTag }
 import ./trial_rows { TrialRow, trial_columns, trial_rows }
 
@@ -58,7 +59,7 @@ view ShorterOffer() {
       <span>
         "A fresh list would save {@saving.with_noun("trial", "trials")}, but those still to run would change."
       </span>
-      <button class="small end" on.click={state.make_change(:shorten)}>
+      <button class="small end" on.click={state.make_change(:shorten, state.study)}>
         "Use the shorter list"
       </button>
     </div>
@@ -112,12 +113,11 @@ view TrialCell(row: TrialRow, field: Str) {
 
 view Outcome(row: TrialRow) {
   <div class="outcome">
-    <input
-      class="result"
+    <StudyField
       aria-label="Result of trial {row.number}"
       placeholder="Add a result"
-      value={row.result}
-      on.change={state.make_change(:note_result(row.number, value))}
+      saved={row.result}
+      change_for={text => :note_result(row.number, text)}
     />
     if state.broken_clauses(row.settings) is some(names) {
       <span class="badge warning">"Breaks {names}"</span>
@@ -128,12 +128,13 @@ view Outcome(row: TrialRow) {
 action set_completed(row: TrialRow, is_done: Bool) {
   queue if running
 
-  if is_done { return state.make_change(:complete(row.settings)) }
+  seen = copy state.study
+  if is_done { return state.make_change(:complete(row.settings), seen) }
   is_sure = await dialog.confirm(
     "Mark trial {row.number} as not run?",
     detail: "It will stop counting toward the pairs covered, and any result will be erased.",
     accept: "Mark as not run",
     is_destructive: true,
   )
-  if is_sure { state.make_change(:reopen(row.number)) }
+  if is_sure { state.make_change(:reopen(row.number), seen) }
 }

@@ -1,0 +1,29 @@
+// A field for a piece of the study's text, which is saved as one edit when the typing ends.
+import widgets/toasts
+import ../rules/changes { Change }
+import ../rules/study { Study }
+import ../state
+
+// `seen` is the study as it was at the first key.
+data Typing { text: Text, seen: Study }
+
+pub view StudyField(saved: Str, change_for: fn(Text) -> Change, ...input) {
+  var typing: Typing? = none
+
+  fn save() {
+    Typing { text, seen } = @typing.take() else return
+    state.try_change(change_for(text), seen) catch problem {
+      // The field goes back to what's saved, so this notice has the only copy of what was typed.
+      if text.is_blank() { return toasts.show(problem.message, kind: :warning) }
+      toasts.show("“{text}” wasn't saved. {problem.message}", kind: :warning, duration: 0s)
+    }
+  }
+
+  <input
+    ...
+    value={@typing?.text else saved}
+    on.input={@typing = Typing { text: value, seen: @typing?.seen else state.study }}
+    on.change={save()}
+    on.blur={save()}
+  />
+}
