@@ -2,7 +2,7 @@
 // saves.
 import json
 import test_tabs { BrowserTab, css, open_tab }
-import ./reading { click_each, figures }
+import ./reading { add_factor, click_each, figures }
 import ./rules/samples { factors_of, forbid }
 import ./rules/study { Study, Trial }
 
@@ -148,4 +148,15 @@ test "of two overlapping edits, the later is saved just if it's about something 
     while tab.is_enabled("Undo") { tab.click("Undo") }
     expect entered(tab) == their_work
   }
+}
+
+test "two tabs can each add a factor" {
+  (first, second) = (open_tab("/"), open_tab("/"))
+  first.click("Add factor")
+  first.type("Factor name", "Base")
+  first.type("Setting 1", "KOH")
+  add_factor(second, "Pressure", ["5 bar"])
+  first.click("Save factor")
+  expect first.texts(css("dialog .alert")) == []
+  expect second.texts(css(".factors .tag"))[16..] == ["5 bar", "KOH"]
 }
