@@ -59,7 +59,7 @@ test "nor is that study replaced without asking" {
   expect tab.value("Study title") == "Untitled study"
 }
 
-// Each way to alter something that's already in the study, and what it's about.
+// Each way to add to the study or alter it, and what it's about.
 table Edit       | subject: Str {
   retitle        | "title"
   rename_setting | "factor"
@@ -70,6 +70,9 @@ table Edit       | subject: Str {
   note_result    | "trial"
   reopen         | "trial"
   replace        | "study"
+  add_factor     | "something new"
+  add_setting    | "second factor"
+  add_clause     | "something new"
 }
 
 // Takes every step but the one that saves, and returns the control for that step.
@@ -96,6 +99,20 @@ fn begin(tab: BrowserTab, kind: Edit, text: Str) -> Text {
       click_each(tab, ["Study", "New blank study"])
       "Replace"
     }
+    :add_factor => {
+      tab.click("Add factor")
+      for field in ["Factor name", "Setting 1"] { tab.type(field, text) }
+      "Save factor"
+    }
+    :add_setting => {
+      click_each(tab, ["Edit F2", "Add setting"])
+      tab.type("Setting 3", text)
+      "Save factor"
+    }
+    :add_clause => {
+      click_each(tab, ["Add clause", "If F1 is S10", "Then F2 S21"])
+      "Save clause"
+    }
   }
 }
 
@@ -117,8 +134,14 @@ fn shared_study() -> Study {
   }
 }
 
+// The saved study, without the list and the ids, which are the page's to choose.
 fn entered(tab: BrowserTab) -> Study {
-  study = json.decode<Study>(tab.stored(:unsent, "study") else panic("nothing is saved"))
+  var study = json.decode<Study>(tab.stored(:unsent, "study") else panic("nothing is saved"))
+  for edit factor in study.factors {
+    factor.id = 0
+    for edit setting in factor.settings { setting.id = 0 }
+  }
+
   Study { ..study, listed: [], numbers_used: 0 }
 }
 
@@ -139,9 +162,8 @@ test "of two overlapping edits, the later is saved just if it's about something 
 
     // A trial's result field goes when the trial is marked as not run.
     if (mine, theirs, is_heard) != (:note_result, :reopen, true) { finish(tab, mine, control) }
-    if mine != :replace and mine.subject != theirs.subject {
-      finish(other, mine, begin(other, mine, "Mine"))
-    }
+    is_apart = mine.subject != theirs.subject or mine.subject == "something new"
+    if mine != :replace and is_apart { finish(other, mine, begin(other, mine, "Mine")) }
 
     expect entered(tab) == entered(other)
     tab.press("escape")
