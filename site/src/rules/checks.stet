@@ -10,8 +10,8 @@ pub const most_factors = 6
 pub const most_settings = 10
 const most_combinations = 5000
 
-// Far above any real id or number, and low enough that counting on from one can't overflow.
-const highest_number = 1_000_000_000
+// High enough that random ids hardly ever meet, and low enough that counting on can't overflow.
+pub const highest_number = 1_000_000_000
 
 pub data Problem { message: Text }
 

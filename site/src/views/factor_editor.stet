@@ -3,7 +3,7 @@ import icons { Icon }
 import extra/sortable { Sortable }
 import widgets/dialog
 import ../rules/changes { Change }
-import ../rules/checks { most_settings }
+import ../rules/checks { highest_number, most_settings }
 import ../rules/factors { Factor, Id, Setting }
 import ../state
 
@@ -72,7 +72,7 @@ pub view FactorEditor(start: Factor?, on.close) {
 view SettingFields(edit settings: List<Setting>, on.remove: Setting) {
   fn add() {
     if @settings.size >= most_settings { return }
-    id = next_setting_id(@settings)
+    id = new_id()
     @settings.push(Setting { id, name: "" })
     Window.focus("setting-{id}")
   }
@@ -119,14 +119,11 @@ view SettingFields(edit settings: List<Setting>, on.remove: Setting) {
 }
 
 fn new_factor() -> Factor {
-  id = (state.factors.map(factor => factor.id).max() else 0) + 1
-  Factor { id, name: "", settings: [Setting { id: next_setting_id([]), name: "" }] }
+  Factor { id: new_id(), name: "", settings: [Setting { id: new_id(), name: "" }] }
 }
 
-fn next_setting_id(drafted: [Setting]) -> Id {
-  taken = state.factors.flat_map(factor => factor.ids()) + drafted.map(setting => setting.id)
-  (taken.max() else 0) + 1
-}
+// Counting on from the highest id would give the same one to two tabs that are both adding.
+fn new_id() -> Id { 1 + Random.below(highest_number) }
 
 // A new row that was left blank is dropped. A saved setting is kept, to be refused for having no
 // name.
