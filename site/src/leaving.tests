@@ -1,5 +1,8 @@
 // What happens to work in hand when the tab is reloaded or closed.
-import test_tabs { open_tab }
+import json
+import test_tabs { BrowserTab, open_tab }
+import ./edits { Edit, begin, entered, finish, shared_study }
+import ./reading { click_each }
 
 with test_tabs
 
@@ -17,4 +20,47 @@ test "the browser asks before it drops a completed trial that it couldn't store"
   tab.click("Trial 1 completed")
   tab.reload()
   expect tab.browser_messages() == ["Leave site?"]
+}
+
+fn open_shared(browser: Str) -> BrowserTab {
+  tab = open_tab("/", browser: browser)
+  tab.store(:unsent, "study", json.encode(shared_study()))
+  tab
+}
+
+type Stage = unfinished | unstored | saved
+
+test "a reload asks first just if it would lose an edit" {
+  set_time_limit(2m)
+  (kind, stage) = (each(Edit.all), each(Stage.all))
+
+  // Nothing is entered before the last step of these.
+  if stage == :unfinished and kind is :switch_clause | :reopen | :replace { return }
+  (tab, undisturbed) = (open_shared("tab"), open_shared("undisturbed"))
+  finish(undisturbed, kind, begin(undisturbed, kind, "Mine"))
+  tab.set_storage_full(stage == :unstored)
+  control = begin(tab, kind, "Mine")
+  if stage != :unfinished { finish(tab, kind, control) }
+  tab.reload()
+  expect tab.browser_messages().has("Leave site?") == (entered(tab) != entered(undisturbed))
+}
+
+test "a dialog holds up a reload only once something has been picked in it" {
+  tab = open_tab("/")
+  for opener in ["Add factor", "Edit Metal", "Add clause", "Edit C1", "Record a trial"] {
+    tab.click(opener)
+    tab.reload()
+  }
+
+  expect tab.browser_messages() == []
+  click_each(tab, ["Record a trial", "Metal was Pd"])
+  tab.reload()
+  expect tab.browser_messages() == ["Leave site?"]
+}
+
+test "typing is saved when the tab is hidden, since a phone may then discard it" {
+  tab = open_shared("tab")
+  tab.type("Result of trial 1", "71%")
+  tab.hide()
+  expect entered(tab).completed[0].result == "71%"
 }

@@ -1,0 +1,92 @@
+// Helpers for the page tests that interrupt each kind of edit before its last step.
+import json
+import test_tabs { BrowserTab }
+import ./reading { click_each }
+import ./rules/samples { factors_of, forbid }
+import ./rules/study { Study, Trial }
+
+// Each way to add to the study or alter it, and what it's about.
+pub table Edit   | subject: Str {
+  retitle        | "title"
+  rename_setting | "factor"
+  delete_factor  | "factor"
+  switch_clause  | "clause"
+  save_clause    | "clause"
+  delete_clause  | "clause"
+  note_result    | "trial"
+  reopen         | "trial"
+  replace        | "study"
+  add_factor     | "something new"
+  add_setting    | "second factor"
+  add_clause     | "something new"
+}
+
+// Takes every step but the one that saves, and returns the control for that step.
+pub fn begin(tab: BrowserTab, kind: Edit, text: Str) -> Text {
+  match kind {
+    :retitle => typed_in(tab, "Study title", text)
+    :note_result => typed_in(tab, "Result of trial 1", text)
+    :rename_setting | :delete_factor => {
+      tab.click("Edit F3")
+      tab.type("Setting 1", text)
+      if kind == :delete_factor { "Delete factor" } else { "Save factor" }
+    }
+    :switch_clause => "Apply C1"
+    :save_clause | :delete_clause => {
+      tab.click("Edit C1")
+      tab.type("Reason (optional)", text)
+      if kind == :delete_clause { "Delete clause" } else { "Save clause" }
+    }
+    :reopen => {
+      tab.click("Trial 1 completed")
+      "Mark as not run"
+    }
+    :replace => {
+      click_each(tab, ["Study", "New blank study"])
+      "Replace"
+    }
+    :add_factor => {
+      tab.click("Add factor")
+      for field in ["Factor name", "Setting 1"] { tab.type(field, text) }
+      "Save factor"
+    }
+    :add_setting => {
+      click_each(tab, ["Edit F2", "Add setting"])
+      tab.type("Setting 3", text)
+      "Save factor"
+    }
+    :add_clause => {
+      click_each(tab, ["Add clause", "If F1 is S10", "Then F2 S21"])
+      "Save clause"
+    }
+  }
+}
+
+fn typed_in(tab: BrowserTab, field: Str, text: Str) -> Text {
+  tab.type(field, text)
+  field
+}
+
+pub fn finish(tab: BrowserTab, kind: Edit, control: Str) {
+  if kind is :retitle | :note_result { tab.press_in(control, "enter") } else { tab.click(control) }
+}
+
+pub fn shared_study() -> Study {
+  Study {
+    title: "Shared",
+    factors: factors_of([2, 2, 2]),
+    clauses: [forbid(1, [[11]], [21])],
+    completed: [Trial { number: 1, settings: [10, 20] }],
+  }
+}
+
+// The saved study, without the list and the ids, which are the page's to choose.
+pub fn entered(tab: BrowserTab) -> Study {
+  var study = json.decode<Study>(tab.stored(:unsent, "study") else panic("nothing is saved"))
+  for edit factor in study.factors {
+    factor.id = 0
+    for edit setting in factor.settings { setting.id = 0 }
+  }
+
+  Study { ..study, listed: [], numbers_used: 0 }
+}
