@@ -11,6 +11,7 @@ import ./views/masthead { Masthead }
 import ./views/pairs_panel { PairsPanel }
 import ./views/summary { Summary }
 import ./views/trial_list { TrialList }
+import ./views/unsaved { Unsaved }
 
 const config = site.Config { base: "./" }
 
@@ -63,6 +64,7 @@ view Page() {
         }
       </div>
     </div>
+    if state.is_unstored { <Unsaved/> }
     <dialog.ConfirmDialog/>
     <toasts.ToastList/>
     <tooltips.Tooltips/>

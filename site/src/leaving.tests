@@ -30,7 +30,7 @@ fn open_shared(browser: Str) -> BrowserTab {
 
 type Stage = unfinished | unstored | saved
 
-test "a reload asks first just if it would lose an edit" {
+test "a reload asks first just if an edit isn't saved yet" {
   set_time_limit(2m)
   (kind, stage) = (each(Edit.all), each(Stage.all))
 
@@ -42,7 +42,9 @@ test "a reload asks first just if it would lose an edit" {
   control = begin(tab, kind, "Mine")
   if stage != :unfinished { finish(tab, kind, control) }
   tab.reload()
-  expect tab.browser_messages().has("Leave site?") == (entered(tab) != entered(undisturbed))
+  expect tab.browser_messages().has("Leave site?") == (stage != :saved)
+  is_kept = stage == :saved or (stage == :unfinished and kind is :retitle | :note_result)
+  expect (entered(tab) == entered(undisturbed)) == is_kept
 }
 
 test "a dialog holds up a reload only once something has been picked in it" {
@@ -63,4 +65,17 @@ test "typing is saved when the tab is hidden, since a phone may then discard it"
   tab.type("Result of trial 1", "71%")
   tab.hide()
   expect entered(tab).completed[0].result == "71%"
+}
+
+test "the browser asks if typing can't be saved on the way out" {
+  (tab, other) = (open_shared("tab"), open_tab("/"))
+  tab.type("Result of trial 1", "71%")
+  if each(true, false) {
+    tab.set_storage_full(true)
+  } else {
+    finish(other, :note_result, begin(other, :note_result, "tar"))
+  }
+
+  tab.reload()
+  expect tab.browser_messages() == ["Leave site?"]
 }

@@ -7,6 +7,7 @@ import ../rules/effects { forecast }
 import ../rules/study { Study }
 import ../state
 import ./tags { ClauseSentence, PairTags, SettingPicker }
+import ./unsaved { Unsaved }
 
 const most_pairs_shown = 8
 
@@ -62,6 +63,7 @@ pub view ClauseEditor(start: ClauseDraft, on.close) {
       </footer>
     </form>
   </dialog.AlertDialog>
+  if @draft != start { <Unsaved/> }
 }
 
 view Sides(edit draft: ClauseDraft) {

@@ -6,10 +6,12 @@ import ../rules/changes { Change }
 import ../rules/checks { highest_number, most_settings }
 import ../rules/factors { Factor, Id, Setting }
 import ../state
+import ./unsaved { Unsaved }
 
 // `start` is none for a new factor.
 pub view FactorEditor(start: Factor?, on.close) {
-  var draft = start else new_factor()
+  var first_draft = start else new_factor()
+  var draft = @first_draft
   var seen = state.study
   var problem = ""
   live title = if start is some(factor) { "Edit {factor.name}" } else { "New factor" }
@@ -67,6 +69,7 @@ pub view FactorEditor(start: Factor?, on.close) {
       </footer>
     </form>
   </dialog.AlertDialog>
+  if @draft != @first_draft { <Unsaved/> }
 }
 
 view SettingFields(edit settings: List<Setting>, on.remove: Setting) {

@@ -4,6 +4,7 @@ import widgets/toasts
 import ../rules/factors { Id }
 import ../state
 import ./tags { SettingPicker }
+import ./unsaved { Unsaved }
 
 pub view RecordDialog(on.close) {
   var picks_by_factor = Map<Id, Id>()
@@ -51,4 +52,5 @@ pub view RecordDialog(on.close) {
       </footer>
     </form>
   </dialog.AlertDialog>
+  if not @settings.is_empty() { <Unsaved/> }
 }

@@ -3,6 +3,7 @@ import widgets/toasts
 import ../rules/changes { Change }
 import ../rules/study { Study }
 import ../state
+import ./unsaved { Unsaved }
 
 // `seen` is the study as it was at the first key.
 data Typing { text: Text, seen: Study }
@@ -19,6 +20,14 @@ pub view StudyField(saved: Str, change_for: fn(Text) -> Change, ...input) {
     }
   }
 
+  // A field gets no change event when its tab is closed or reloaded.
+  task save_on_leaving {
+    run while @typing is not none
+
+    await Window.wait_for(["pagehide", "visibilitychange"])
+    save()
+  }
+
   <input
     ...
     value={@typing?.text else saved}
@@ -26,4 +35,6 @@ pub view StudyField(saved: Str, change_for: fn(Text) -> Change, ...input) {
     on.change={save()}
     on.blur={save()}
   />
+  // A save on the way out can fail, and it's then too late to ask.
+  if @typing is not none { <Unsaved/> }
 }
