@@ -1,6 +1,6 @@
 import csv
 import test_tabs { css, open_tab }
-import ../reading { click_each, figures, trials_shown }
+import ../reading { add_factor, click_each, figures, trials_shown }
 
 with test_tabs
 
@@ -32,4 +32,13 @@ test "the spreadsheet has the trials that the page shows" {
   expect rows[1..].map(row => row[1..5].list()) == trials_shown(tab)
   expect rows[1][5..] == ["to run", ""]
   expect rows[2][0] == "2" and rows[2][5..] == ["completed", "40%, with tar"]
+}
+
+test "a ratio is marked as text, so that a spreadsheet doesn't take it for a time" {
+  tab = open_tab("/")
+  add_factor(tab, "Ratio", ["3:1"])
+  tab.click("Trial 1 completed")
+  tab.type("Result of trial 1", "95:5")
+  tab.click("Download CSV")
+  expect csv.rows(tab.downloads()[0].text(), ',')[1][5..] == ["'3:1", "completed", "'95:5"]
 }
