@@ -1,0 +1,19 @@
+import ./factors { Setting }
+
+// Puts the text in each place where a person's words go, and returns those cells.
+fn cells_for(text: Str) -> List<Text> {
+  factor = Factor { id: 1, name: text, settings: [Setting { id: 1, name: text }] }
+  rows =
+    csv.rows(trial_sheet([factor], [Trial { number: 1, settings: [1], result: text }], []), ',')
+  [rows[0][1], rows[1][1], rows[1][3]]
+}
+
+test "ratios, ranges and codes are marked as text" (a: u8, b: u8) {
+  text = each("{a}:{b}", "{a}-{b}", "{a}/{b}", "{a}E{b}", "0{a}", "{a}.{b}.{a}", "={a}+{b}")
+  expect cells_for(text) == List.filled(3, "'{text}")
+}
+
+test "numbers stay numbers, and words are left alone" (a: u8, b: u8) {
+  text = each("{a}", "-{a}", "{a}.{b}", "{a},{b}", "{a}%", "-{a}.{b}%", "{a} °C", "{a},{b}-dioxane")
+  expect cells_for(text) == List.filled(3, text)
+}
