@@ -4,21 +4,32 @@ import ./factors { Factor }
 import ./study { Trial }
 
 pub fn trial_sheet(factors: [Factor], completed: [Trial], to_run: [Trial]) -> Text {
-  var sheet = csv.Writer.for_people(',')
-  sheet.write_cell("Trial")
-  for factor in factors { sheet.write_cell(factor.name) }
-  sheet.write_cell("Status")
-  sheet.write_cell("Result")
-  sheet.end_row()
-
+  // Without this mark, Excel would garble "°C".
+  var sheet = "\u{feff}"
+  sheet.add(row_of(["Trial"] + factors.map(factor => factor.name) + ["Status", "Result"]))
   for trial in (completed + to_run).sorted_by(trial => trial.number) {
-    sheet.write_cell("{trial.number}")
-    for factor in factors { sheet.write_cell(factor.name_in(trial.settings) else "") }
-    sheet.write_cell(if completed.has(trial) { "completed" } else { "to run" })
-    sheet.write_cell(trial.result)
-    sheet.end_row()
+    settings: List<Text> = factors.map(factor => factor.name_in(trial.settings) else "")
+    status = if completed.has(trial) { "completed" } else { "to run" }
+    sheet.add(row_of(["{trial.number}"] + settings + [status, trial.result]))
   }
 
-  // Without this mark, Excel would garble "°C".
-  "\u{feff}{sheet.take_text()}"
+  sheet
+}
+
+// A spreadsheet would take 3:1 for a time and 3-4 for a date, unless they're written as words. One
+// column can have both words and numbers, so each row has a writer of its own.
+fn row_of(cells: List<Text>) -> Text {
+  columns = cells.map(cell => if is_number(cell) { csv.ColumnFormat.general } else { :words })
+  var row = csv.Writer.for_people(',', columns: columns)
+  row.write_row(cells)
+  row.take_text()
+}
+
+// Accepts -78, 0.5, 0,5 and 71%, but not a code such as 007 or 1E5.
+fn is_number(cell: Str) -> Bool {
+  unsigned = cell.strip_prefix("-") else cell
+  digits = (unsigned.strip_suffix("%") else unsigned).replace(",", ".")
+  (whole, fraction) = digits.cut('.')
+  [whole, fraction else ""].all(part => part.bytes.all(byte => byte.is_digit()))
+    and (whole == "0" or not whole.starts_with("0"))
 }
