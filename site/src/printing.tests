@@ -1,5 +1,8 @@
+import json
 import test_tabs { BrowserTab, css, open_tab }
 import ./reading { add_factor }
+import ./rules/samples { factors_of }
+import ./rules/study { Study, Trial }
 
 with test_tabs
 
@@ -18,4 +21,23 @@ test "a study with six factors prints within the paper, and its words stay whole
   print(tab)
   expect tab.bounding_boxes(css(".trials .tag", text: "Triethylamine")).all(box => box.height < 30)
   expect not tab.overflows_horizontally(css("html"))
+}
+
+// Paper can't be scrolled. The last of these has the widest map that's allowed.
+test "nothing is cut off on paper, whatever the study's shape" {
+  set_time_limit(2m)
+  shapes: List<List<Int>> = [[2, 2], [4, 4, 4, 4], [2, 2, 2, 2, 2, 2], [1, 10, 10, 10, 5, 1]]
+  (title, result) =
+    ("Furfural ".repeat(8) + "screen", "71% yield, with some tar. ".repeat(4) + "Redo")
+  study = Study {
+    title,
+    factors: factors_of(each(shapes)),
+    completed: [Trial { number: 100, settings: [10, 20], result }],
+  }
+
+  tab = open_tab("/")
+  tab.store(:unsent, "study", json.encode(study))
+  print(tab)
+  expect not tab.overflows_horizontally(css("html, .panel, .map, .square, input, td"))
+  expect tab.is_visible(title) and tab.is_visible(result)
 }
