@@ -18,6 +18,7 @@ test "a study with six factors prints within the paper, and its words stay whole
   add_factor(tab, "Pressure", ["5 bar"])
   add_factor(tab, "Base", ["Triethylamine"])
   tab.click("Trial 1 completed")
+  tab.type("Result of trial 1", "71% yield, 93% selectivity, some tar on the walls")
   print(tab)
   expect tab.bounding_boxes(css(".trials .tag", text: "Triethylamine")).all(box => box.height < 30)
   expect not tab.overflows_horizontally(css("html"))

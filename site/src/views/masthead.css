@@ -35,6 +35,7 @@ h1 {
 }
 
 .names :global(input:hover) { border-color: var(--input); }
+.names :global(.printed) { font: 600 1.35rem / 1.25 var(--font-heading); }
 
 .pitch { max-width: 21rem; margin: 0 1rem; color: var(--muted-foreground); font-size: 0.85rem; }
 .tools { --gap: 0.25rem; margin-inline-start: auto; }

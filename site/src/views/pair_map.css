@@ -70,3 +70,9 @@ button.square[aria-pressed="true"] { z-index: 1; box-shadow: 0 0 0 1px var(--car
   .map { gap: 0.25rem; }
   .labels { gap: 0; font-size: 0.7rem; }
 }
+
+/* Paper can't scroll, so the squares shrink to fit beside their labels. */
+@media print {
+  .map { --square: min(1.55rem, (100vw - 14rem) / var(--squares) - 2px); }
+  .map :is(.square, span) { font-size: min(0.72rem, var(--square) / 2); }
+}

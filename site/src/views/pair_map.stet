@@ -14,7 +14,13 @@ live tab_stop: Pair? = if selection.pair is none { corner() } else { selection.p
 
 pub view PairMap() {
   <div class="map-and-key">
-    <div class="map" role="group" aria-label="Pair map" style.--columns="{@across.size + 1}">
+    <div
+      class="map"
+      role="group"
+      aria-label="Pair map"
+      style.--columns="{@across.size + 1}"
+      style.--squares="{@across.sum(factor => factor.settings.size)}"
+    >
       <div></div>
       for factor in @across { <Labels factor={factor} is_across={true}/> }
       for row, first in @down {

@@ -10,6 +10,7 @@ data Typing { text: Text, seen: Study }
 
 pub view StudyField(saved: Str, change_for: fn(Text) -> Change, ...input) {
   var typing: Typing? = none
+  live shown: Text = @typing?.text else saved
 
   fn save() {
     Typing { text, seen } = @typing.take() else return
@@ -30,11 +31,12 @@ pub view StudyField(saved: Str, change_for: fn(Text) -> Change, ...input) {
 
   <input
     ...
-    value={@typing?.text else saved}
+    value={@shown}
     on.input={@typing = Typing { text: value, seen: @typing?.seen else state.study }}
     on.change={save()}
     on.blur={save()}
   />
+  <span class="printed">{@shown}</span>
   // A save on the way out can fail, and it's then too late to ask.
   if @typing is not none { <Unsaved/> }
 }

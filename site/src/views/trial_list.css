@@ -37,3 +37,12 @@
   .trials :global(:is(th, td)) { font-size: 0.78rem; }
   .trials :global(:is(th, td):not(:first-child)) { padding-inline: 0.15rem; }
 }
+
+@media print {
+  .trials :global(:is(th, td)) { font-size: 0.72rem; }
+  .trials :global(:is(th, td):not(:first-child)) { padding-inline: 0.2rem; }
+  .gain::before { display: none; }
+
+  /* A long result wraps, and doesn't squeeze the settings. */
+  .outcome :global(.printed) { flex: 1; min-width: 5rem; contain: inline-size; }
+}
