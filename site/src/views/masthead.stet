@@ -13,7 +13,7 @@ pub view Masthead() {
         aria-label="Study title"
         maxlength="80"
         saved={state.study.title}
-        change_for={text => :retitle(text.trim())}
+        subject={:title}
       />
     </div>
     <p class="pitch">

@@ -8,13 +8,22 @@ import ./unsaved { Unsaved }
 // `seen` is the study as it was at the first key.
 data Typing { text: Text, seen: Study }
 
-pub view StudyField(saved: Str, change_for: fn(Text) -> Change, ...input) {
+pub type Subject = title | result(trial: Int)
+
+fn Subject.change_to(self, text: Str) -> Change {
+  match self {
+    :title => :retitle(text.trim())
+    :result(trial) => :note_result(trial, text)
+  }
+}
+
+pub view StudyField(subject: Subject, saved: Str, ...input) {
   var typing: Typing? = none
   live shown: Text = @typing?.text else saved
 
   fn save() {
     Typing { text, seen } = @typing.take() else return
-    state.try_change(change_for(text), seen) catch problem {
+    state.try_change(subject.change_to(text), seen) catch problem {
       // The field goes back to what's saved, so this notice has the only copy of what was typed.
       if text.is_blank() { return toasts.show(problem.message, kind: :warning) }
       toasts.show("“{text}” wasn't saved. {problem.message}", kind: :warning, duration: 0s)

@@ -117,7 +117,7 @@ view Outcome(row: TrialRow) {
       aria-label="Result of trial {row.number}"
       placeholder="Add a result"
       saved={row.result}
-      change_for={text => :note_result(row.number, text)}
+      subject={:result(row.number)}
     />
     if state.broken_clauses(row.settings) is some(names) {
       <span class="badge warning">"Breaks {names}"</span>
