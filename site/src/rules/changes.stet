@@ -38,7 +38,19 @@ pub fn changed(study: Study, change: Change) -> Study fails Problem {
     }
   }
 
-  // The clauses and the factors are the ones that the team entered.
+  // A trial that's ticked is recorded under the number that it was shown with.
+  claim if succeeds and change is :complete(settings) {
+    if study.numbered(study.plan().proposed).first_where(trial => trial.settings == settings)
+        is some(shown) {
+      result.completed[study.completed.size].number == shown.number
+    }
+  }
+
+  // The title, the clauses and the factors are the ones that the team entered.
+  claim if succeeds {
+    result.title == if change is :retitle(title) { title } else { study.title }
+  }
+
   claim if succeeds { edits_clauses(study.clauses, result.clauses, change) }
   claim if succeeds { edits_factors(study.factors, result.factors, change) }
 

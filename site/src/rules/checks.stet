@@ -28,6 +28,9 @@ pub spec fn is_well_formed(study: Study) -> Bool {
 pub fn read_study(text: Str) -> Study fails Problem {
   claim if succeeds { is_well_formed(result) }
 
+  // Nothing is dropped or mended to make it so.
+  claim if succeeds { json.try_decode<Study>(text) == result }
+
   study = json.try_decode<Study>(text)
     else fail Problem { message: "It isn't a study that this page saved." }
   check_study(study)
