@@ -12,6 +12,26 @@ been tried only in Chromium.
     stet test           # runs its tests, some of them in Chromium
     stet release        # writes the site to site/dist
 
+## Open questions for the owner
+
+The brief doesn't settle these, and each can cost a team something.
+
+1. **Should a download or a printout fix the trial numbers?** Only the first tick does. Until then,
+   switching a clause off and on again can replace the whole list, so the sheet's trial 3 isn't the
+   page's. Fixing them sooner would leave gaps in the numbers while a study is being drafted.
+2. **Should a permitted trial ever leave the list unasked?** It does when other trials cover its
+   pairs, though it may be in the reactor. In the example, tick trial 1 and switch C6 off and on, and
+   trial 17 has gone. Undo brings it back. Keeping such trials would make lists longer.
+3. **Should opening an older copy of a study keep the work done since?** It replaces the study after
+   one general question. Later completed trials go, and their numbers can be given to different
+   trials. To merge or warn, a study would need an identity of its own.
+4. **Should a setting that has been run be renamed without asking?** Typing Co over Ni makes the
+   completed nickel trials count for cobalt. The page can't tell that from mending a typo.
+5. **Should the page offer a saved study that it can't read as a download?** It warns, and shows the
+   example. The next edit moves the text to the storage key "study.unread", which no control reaches.
+6. **Should a factor's column sort in the team's order?** It sorts by name, so -20 °C comes before
+   -78 °C, and 0.5 bar before 0.25 bar.
+
 ## Using it
 
 The page opens on an example, whose chemistry is only an illustration. **Study → New blank study**
@@ -37,15 +57,18 @@ Ctrl+Shift+Z undo and redo, until the page is reloaded or another tab changes th
 The claims are in site/src/rules, where promises.stet states several of them for a whole study. Many
 are about a well-formed study, in which no id is repeated and clauses name real settings. That's
 checked at run time whenever a study is edited or read, and passing the check is proved to be enough
-(`check_study`).
+(`check_study`). A study that's read has all that its JSON decodes to (`read_study`).
 
 - **No proposed trial breaks a clause** that's switched on, and each has one setting from every
   factor. That holds even if the saved list was edited by hand (`Plan.new`, `Clause.is_broken_by`).
 - **Every pair of settings in any permitted combination is in a trial,** either a completed one or a
   proposed one (`Plan.new`).
-- **An edit that's accepted does what you asked.** Ticking a trial records it, and a result goes to
-  its own trial. No edit loses or alters a completed trial, a result, a clause or a factor, other
-  than the one that it names (`changed`).
+- **An edit that's accepted does what you asked.** Ticking a trial records it under the number
+  that it had on the list, and a result goes to its own trial. No edit loses or alters the title, a
+  completed trial, a result, a clause or a factor, other than the one that it names (`changed`).
+- **No edit loses or alters one of those that another tab has changed since you saw it.** Nor does
+  it record, alter or take back a trial whose settings now have other names (`changed_as_seen`).
+  That each dialog and field says truly what you saw is only tested.
 - **Completed trials are never dropped from the coverage count.** A pair counts as covered just when
   a completed trial has it, whatever the clauses now say. A pair that counted before an edit counts
   after it, unless the edit marks a trial as not run (promises.stet).
@@ -86,9 +109,11 @@ checked at run time whenever a study is edited or read, and passing the check is
   shortest list.
 - The forecast in the clause dialog, turning your picks into a clause, what each clause is said to
   forbid, and the "New pairs" column.
-- Saving, files, the CSV, undo and redo, two tabs at once, and all that the page draws.
-
-The print styles haven't been tested.
+- That two tabs' edits to different things are both saved, that a clause is refused if its settings
+  were renamed unseen, and that a study isn't replaced if another tab has changed it meanwhile.
+- Saving, leaving with work in hand, files, the CSV, undo and redo, and all that the page draws.
+- That the page fits the width of the paper. Page breaks aren't tested, and the CSV hasn't been tried
+  in a spreadsheet.
 
 ## Decisions where the brief is silent
 
@@ -101,17 +126,23 @@ The print styles haven't been tested.
   that the list is only mended: trials keep their numbers, and new ones get unused numbers. If a
   fresh list would be shorter, the page offers it.
 - Marking every trial as not run doesn't free the numbers, and nor does undoing an edit. Only undoing
-  the first completed trial goes back to fresh lists. A file that's opened brings its own numbers,
-  so an older copy of a study doesn't know of those that were given out since.
+  the first completed trial goes back to fresh lists. A file that's opened brings its own numbers.
 - Undo and redo say so when they take back a completed trial.
-- A combination can be recorded once, so replicates go in its result.
+- If two tabs edit the same thing, the first to save wins, and the other is told. A title or a result
+  that's refused is quoted in a notice, which stays until it's dismissed.
+- A title or a result is saved at Enter, or when you leave its field or the tab. The browser asks
+  before you leave with typing in hand, a dialog partly filled in, or changes that it couldn't store.
+- In the CSV, text such as 3:1, 3-4 or 007 has a ' in front, so that a spreadsheet doesn't turn it
+  into a time, a date or a number. Excel shows the '. Plain numbers and percentages have none.
+- A combination can be recorded once, so replicates go in its result. A file that was edited by hand
+  can get around that by listing the settings in another order, but its pairs still count once.
 - Names that differ only in case are different, as Co and CO are.
 - A study has at most 6 factors, 10 settings in each, and 5,000 combinations.
 
 ## The code
 
 - site/src/rules has no vars or views. greedy.stet suggests trials, and plan.stet has the last word.
-  Its folder proofs has blame.stet's lemmas.
+  conflicts.stet decides between two tabs. The folder proofs has blame.stet's lemmas.
 - site/src/state.stet holds the open study, and site/src/views draws it.
 
 The page uses Stet's look, data table, sortable list, undo history, dialogs, menus, toasts, tooltips,
