@@ -79,3 +79,14 @@ test "the browser asks if typing can't be saved on the way out" {
   tab.reload()
   expect tab.browser_messages() == ["Leave site?"]
 }
+
+test "changes that couldn't be stored add up, and are stored once there's room" {
+  tab = open_tab("/")
+  tab.click("Trial 1 completed")
+  tab.set_storage_full(true)
+  click_each(tab, ["Trial 2 completed", "Trial 3 completed"])
+  tab.set_storage_full(false)
+  tab.click("Trial 4 completed")
+  tab.reload()
+  expect entered(tab).completed.size == 4 and tab.browser_messages() == []
+}
