@@ -12,26 +12,6 @@ been tried only in Chromium.
     stet test           # runs its tests, some of them in Chromium
     stet release        # writes the site to site/dist
 
-## Open questions for the owner
-
-The brief doesn't settle these, and each can cost a team something.
-
-1. **Should a download or a printout fix the trial numbers?** Only the first tick does. Until then,
-   switching a clause off and on again can replace the whole list, so the sheet's trial 3 isn't the
-   page's. Fixing them sooner would leave gaps in the numbers while a study is being drafted.
-2. **Should a permitted trial ever leave the list unasked?** It does when other trials cover its
-   pairs, though it may be in the reactor. In the example, tick trial 1 and switch C6 off and on, and
-   trial 17 has gone. Undo brings it back. Keeping such trials would make lists longer.
-3. **Should opening an older copy of a study keep the work done since?** It replaces the study after
-   one general question. Later completed trials go, and their numbers can be given to different
-   trials. To merge or warn, a study would need an identity of its own.
-4. **Should a setting that has been run be renamed without asking?** Typing Co over Ni makes the
-   completed nickel trials count for cobalt. The page can't tell that from mending a typo.
-5. **Should the page offer a saved study that it can't read as a download?** It warns, and shows the
-   example. The next edit moves the text to the storage key "study.unread", which no control reaches.
-6. **Should a factor's column sort in the team's order?** It sorts by name, so -20 °C comes before
-   -78 °C, and 0.5 bar before 0.25 bar.
-
 ## Using it
 
 The page opens on an example, whose chemistry is only an illustration. **Study → New blank study**
@@ -49,6 +29,36 @@ starts your own.
 
 The browser keeps one study, and the Study menu saves it to a file or opens another. Ctrl+Z and
 Ctrl+Shift+Z undo and redo, until the page is reloaded or another tab changes the study.
+
+### The bench sheet
+
+- **Work begins** when a trial is first completed, the CSV is downloaded or the page is printed. Until
+  then, a change to what's permitted gets a fresh list, numbered from 1. After that, trials keep their
+  numbers and new ones get unused numbers, through reloads and in a saved file.
+- **A number that has been on a sheet never goes to a different trial,** unless you open another
+  study or copy, which brings its own numbers. So undo doesn't go back past a study's first sheet.
+  Marking every trial as not run leaves work begun. Only undoing the first completed trial, in a study
+  that has had no sheet, goes back to fresh lists.
+- **Once work has begun, a permitted trial stays on the list,** even if others cover its pairs. It
+  leaves if a clause forbids it, it no longer fits the factors, or you undo or choose the shorter
+  list, which is offered whenever one is found. A trial is added only for a pair that no listed or
+  completed trial has. When every possible pair has been run, any trials left are called optional.
+- **A factor's column sorts in the order that you gave its settings,** followed by "not recorded".
+  Ties go by trial number.
+- **The CSV puts a ' before names such as -20 °C and E1,** and text such as 3:1, 3-4 or 007, so that
+  a spreadsheet doesn't turn them into formulas, times, dates or numbers. Excel shows the '. Plain
+  numbers and percentages have none.
+
+### Before work is lost
+
+- **Replacing a study** with a file, a blank study or the example merges nothing. The question counts
+  the completed trials and results that the incoming study lacks. It lacks a trial unless it has a
+  completed one with the same number and setting names, and a result unless that trial has the same
+  text. Blank results don't count.
+- **Renaming a setting that a completed trial uses** asks first, since those trials will count for
+  the new name. A different substance should be added as a new setting.
+- **A saved study that can't be read** is offered as a download, with its text unchanged, until you
+  dismiss it.
 
 ## The rules that it keeps
 
@@ -122,20 +132,13 @@ checked at run time whenever a study is edited or read, and passing the check is
 - A setting that a clause or a completed trial uses can be renamed, but not removed. To stop using
   it, forbid it with a clause that has no *If*.
 - A trial that was completed before a factor was added keeps the pairs that it had.
-- Until a trial is completed, a change to what's permitted gets a fresh list, numbered from 1. After
-  that the list is only mended: trials keep their numbers, and new ones get unused numbers. If a
-  fresh list would be shorter, the page offers it.
-- Marking every trial as not run doesn't free the numbers, and nor does undoing an edit. Only undoing
-  the first completed trial goes back to fresh lists. A file that's opened brings its own numbers.
 - Undo and redo say so when they take back a completed trial.
 - If two tabs edit the same thing, the first to save wins, and the other is told. A title or a result
   that's refused is quoted in a notice, which stays until it's dismissed.
 - A title or a result is saved at Enter, or when you leave its field or the tab. The browser asks
   before you leave with typing in hand, a dialog partly filled in, or changes that it couldn't store.
-- In the CSV, text such as 3:1, 3-4 or 007 has a ' in front, so that a spreadsheet doesn't turn it
-  into a time, a date or a number. Excel shows the '. Plain numbers and percentages have none.
-- A combination can be recorded once, so replicates go in its result. A file that was edited by hand
-  can get around that by listing the settings in another order, but its pairs still count once.
+- A combination can be recorded once, so replicates go in its result. The order in which a file lists
+  a trial's settings never makes it a different trial.
 - Names that differ only in case are different, as Co and CO are.
 - A study has at most 6 factors, 10 settings in each, and 5,000 combinations.
 
