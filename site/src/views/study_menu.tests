@@ -1,5 +1,5 @@
 import csv
-import test_tabs { css, open_tab }
+import test_tabs { BrowserTab, css, open_tab }
 import ../reading { add_factor, click_each, figures, trials_shown }
 
 with test_tabs
@@ -20,6 +20,31 @@ test "a file that isn't a study is refused" {
   tab.type(css("#study-file"), "notes.json")
   expect tab.is_visible("That file couldn't be opened. It isn't a study that this page saved.")
   expect figures(tab)[0] == "256"
+}
+
+// Pd is 1 and Carbon is 3.
+fn open_with_completed(tab: BrowserTab, trials: Str) {
+  metal =
+    `{"id": 1, "name": "Metal", "settings": [{"id": 1, "name": "Pd"}, {"id": 2, "name": "Pt"}]}`
+  support = `{"id": 2, "name": "Support", "settings": [{"id": 3, "name": "Carbon"}, {"id": 4, "name": "Resin"}]}`
+  text =
+    `{"title": "By hand", "factors": [` + "{metal}, {support}" + `], "completed": [` + trials + "]}"
+  tab.add_file("study.json", "application/json", text)
+  tab.type(css("#study-file"), "study.json")
+}
+
+test "a file that has a trial twice, in two orders, is refused" {
+  tab = open_tab("/")
+  open_with_completed(tab, `{"number": 1, "settings": [1, 3]}, {"number": 2, "settings": [3, 1]}`)
+  expect tab.is_visible("That file couldn't be opened. A trial is listed twice.")
+  expect figures(tab)[0] == "256"
+}
+
+test "a trial that a file has in another order can't be recorded again" {
+  tab = open_tab("/")
+  open_with_completed(tab, `{"number": 1, "settings": [3, 1]}`)
+  click_each(tab, ["Record a trial", "Metal was Pd", "Support was Carbon", "Record it"])
+  expect tab.is_visible("That's already recorded as trial 1.")
 }
 
 test "the spreadsheet has the trials that the page shows" {
