@@ -21,7 +21,7 @@ pub spec fn is_well_formed(study: Study) -> Bool {
     and are_about(study.clauses, study.factors)
     and study.clauses.all_distinct(clause => clause.number)
     and (study.completed + study.listed).all_distinct(trial => trial.number)
-    and (study.completed + study.listed).all_distinct(trial => trial.settings)
+    and (study.completed + study.listed).all_distinct(trial => trial.settings.sorted())
     and every trial in study.completed { is_partial_trial(study.factors, trial.settings) }
 }
 

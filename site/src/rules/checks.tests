@@ -1,3 +1,6 @@
+import random
+import ./changes { changed }
+import ./factors { all_combinations }
 import ./samples { factors_of, forbid }
 import ./study { Trial }
 
@@ -69,4 +72,35 @@ test "nothing can be numbered or listed twice" {
   expect problem_after(it => it.listed = [Trial { number: 1, settings: [10, 21] }]) == damaged
   expect problem_after(it => it.listed = [Trial { number: 2, settings: [11, 21] }])
     == "A trial is listed twice."
+}
+
+// Four trials are enough to repeat one fairly often, in a grid of eight.
+test "the order of a trial's settings in a file makes no difference" (
+  picks: [u8; 4],
+  completed: u8,
+  seed: u32,
+) {
+  // The ids fall from one factor to the next, as random ones may.
+  factors = factors_of([2, 2, 2]).reversed()
+  grid = all_combinations(factors)
+  trials = List.filled_by(4, at => Trial { number: at + 1, settings: grid[picks[at] % 8] })
+  split = Int(completed % 5)
+  tidy = Study { title: "Sample", factors, completed: trials[..split], listed: trials[split..] }
+  var shuffled = copy tidy, rng = random.new(seed)
+  for edit trial in shuffled.completed { rng.shuffle(edit trial.settings) }
+  for edit trial in shuffled.listed { rng.shuffle(edit trial.settings) }
+
+  if Set.of(picks.map(pick => pick % 8)).size < 4 {
+    expect read_study(json.encode(shuffled)) fails Problem { message: "A trial is listed twice." }
+    return
+  }
+
+  study = read_study(json.encode(shuffled))
+  expect study.numbered(study.plan().proposed) == tidy.numbered(tidy.plan().proposed)
+  expect study.completed_missing_from(tidy) == 0
+  for trial in tidy.completed {
+    expect changed(study, :complete(trial.settings)) fails Problem {
+      message: "That's already recorded as trial {trial.number}.",
+    }
+  }
 }
