@@ -180,7 +180,8 @@ fn gone(noun: Str) -> Problem { Problem { message: "That {noun} is no longer the
 
 // Any trial can be recorded, even one that breaks a clause, since it has already happened.
 fn complete(edit study: Study, settings: Combination) {
-  if study.completed.first_where(trial => trial.settings == settings) is some(same) {
+  if study.completed.first_where(trial => trial.settings.sorted() == settings.sorted())
+      is some(same) {
     fail Problem { message: "That's already recorded as trial {same.number}." }
   }
 

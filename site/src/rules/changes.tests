@@ -58,9 +58,9 @@ test "a result outlasts the edits that aren't about its trial" {
   }
 }
 
-test "a trial can't be recorded twice" {
+test "a trial can't be recorded twice, in either order" {
   study = changed(started([2, 2]), :complete([10, 21]))
-  expect changed(study, :complete([10, 21])) fails Problem {
+  expect changed(study, :complete(each([10, 21], [21, 10]))) fails Problem {
     message: "That's already recorded as trial 2.",
   }
 }

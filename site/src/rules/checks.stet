@@ -3,7 +3,7 @@ import json
 import unicode
 import ./clauses { Clause, Condition, are_about, is_among }
 import ./factors { Factor, Id, are_disjoint, are_well_formed, is_partial_trial }
-import ./study { Study }
+import ./study { Study, Trial }
 
 // The page goes through the whole grid at each edit, and draws every pair.
 pub const most_factors = 6
@@ -29,12 +29,40 @@ pub fn read_study(text: Str) -> Study fails Problem {
   claim if succeeds { is_well_formed(result) }
 
   // Nothing is dropped or mended to make it so.
-  claim if succeeds { json.try_decode<Study>(text) == result }
+  claim if succeeds {
+    json.try_decode<Study>(text) is some(written)
+      and result == Study { ..written, completed: result.completed, listed: result.listed }
+      and are_reordered(result.completed, written.completed)
+      and are_reordered(result.listed, written.listed)
+  }
 
-  study = json.try_decode<Study>(text)
+  var study = json.try_decode<Study>(text)
     else fail Problem { message: "It isn't a study that this page saved." }
+  study.completed = in_factor_order(study.completed, study.factors)
+  study.listed = in_factor_order(study.listed, study.factors)
   check_study(study)
   study
+}
+
+// A file may have a trial's settings in any order. With just one order, trials compare as lists.
+fn in_factor_order(trials: [Trial], factors: [Factor]) -> List<Trial> {
+  claim are_reordered(result, trials)
+
+  trials.map(trial => Trial {
+    ..trial,
+    settings: trial.settings.sorted_by(
+      id => factors.find_where(factor => factor.has(id)) else factors.size
+    ),
+  })
+}
+
+// Whether these are the same trials, apart from the order of the settings in each.
+spec fn are_reordered(trials: [Trial], written: [Trial]) -> Bool {
+  trials.size == written.size and every at, trial in trials {
+    trial.number == written[at].number
+      and trial.result == written[at].result
+      and is_permutation(trial.settings, written[at].settings)
+  }
 }
 
 pub fn check_study(study: Study) fails Problem {
@@ -54,7 +82,7 @@ pub fn check_study(study: Study) fails Problem {
   check_numbers((study.completed + study.listed).map(trial => trial.number))
   if study.numbers_used != 0 { check_numbers([study.numbers_used]) }
   insist(
-    are_distinct((study.completed + study.listed).map(trial => trial.settings)),
+    are_distinct((study.completed + study.listed).map(trial => trial.settings.sorted())),
     "A trial is listed twice.",
   )
   insist(

@@ -2,7 +2,6 @@ import random
 import ./changes { changed }
 import ./factors { all_combinations }
 import ./samples { factors_of, forbid }
-import ./study { Trial }
 
 fn sample() -> Study {
   Study {
