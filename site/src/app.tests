@@ -1,8 +1,8 @@
 import json
-import test_tabs { BrowserTab, css, open_tab }
+import test_tabs { css, open_tab }
 import ./rules/samples { factors_of, forbid }
 import ./rules/study { Study, Trial }
-import ./reading { add_factor, click_each, figures, pairs_among, trials_shown }
+import ./reading { add_factor, click_each, figures, numbers_shown, pairs_among, trials_shown }
 
 with test_tabs
 
@@ -58,8 +58,6 @@ test "undo says so even if it brings back as many completed trials as it takes" 
   expect tab.is_visible("That took back 2 completed trials. Redo restores them.")
 }
 
-fn numbers_shown(tab: BrowserTab) -> List<Text> { tab.texts(css(".trials .tick")) }
-
 // Each of its clauses keeps one more trial off the list.
 fn begun_study() -> Study {
   Study {
@@ -74,13 +72,13 @@ test "undo doesn't free a trial's number for a different trial" {
   tab = open_tab("/")
   tab.store(:unsent, "study", json.encode(begun_study()))
   tab.click("Apply C1")
-  expect numbers_shown(tab) == ["1", "2", "3"]
+  expect numbers_shown(tab) == [1, 2, 3]
   click_each(tab, ["Undo", "Redo"])
-  expect numbers_shown(tab) == ["1", "2", "3"]
+  expect numbers_shown(tab) == [1, 2, 3]
   tab.click("Undo")
   tab.reload()
   tab.click("Apply C2")
-  expect numbers_shown(tab) == ["1", "2", "4"]
+  expect numbers_shown(tab) == [1, 2, 4]
 }
 
 test "a look at another study uses up none of this one's numbers" {
@@ -88,7 +86,7 @@ test "a look at another study uses up none of this one's numbers" {
   tab.store(:unsent, "study", json.encode(begun_study()))
   click_each(tab, ["Study", "Load the example", "Replace", "Trial 1 completed", "Undo", "Undo"])
   tab.click("Apply C2")
-  expect numbers_shown(tab) == ["1", "2", "3"]
+  expect numbers_shown(tab) == [1, 2, 3]
 }
 
 test "work isn't replaced without asking, and can be brought back" {

@@ -10,6 +10,16 @@ pub fn trials_shown(tab: BrowserTab, factors: Int = 4) -> List<List<Text>> {
   List.filled_by(names.size / factors, row => names[row * factors..(row + 1) * factors].list())
 }
 
+pub fn numbers_shown(tab: BrowserTab) -> List<Int> {
+  tab.texts(css(".trials .tick")).map(text => text.to_int() else panic("{text} isn't a number"))
+}
+
+// Each row of the example's trial list as it would go on a vial, as in "2 Pd Resin 100 °C THF".
+pub fn labels_shown(tab: BrowserTab) -> List<Text> {
+  (numbers, trials) = (numbers_shown(tab), trials_shown(tab))
+  List.filled_by(numbers.size, at => "{numbers[at]} {trials[at].join(" ")}")
+}
+
 pub fn pairs_among(trials: [List<Text>]) -> Set<(Text, Text)> {
   var pairs = Set<(Text, Text)>()
   for trial in trials {
@@ -34,4 +44,11 @@ pub fn add_factor(tab: BrowserTab, name: Str, settings: [Str]) {
   }
 
   tab.click("Save factor")
+}
+
+pub fn fill_in_trial(tab: BrowserTab, settings: [Str]) {
+  tab.click("Record a trial")
+  for at, factor in ["Metal", "Support", "Temperature", "Solvent"] {
+    tab.click("{factor} was {settings[at]}")
+  }
 }

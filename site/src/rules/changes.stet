@@ -2,7 +2,7 @@
 import ./checks { Problem, check_study, is_well_formed }
 import ./clauses { Clause, permitted_combinations }
 import ./factors { Combination, Factor, Id }
-import ./greedy { mended_list, short_list }
+import ./greedy { gap_fillers, short_list }
 import ./study { Study, Trial, settings_of }
 
 pub type Change =
@@ -217,11 +217,9 @@ fn update_list(edit study: Study, was_permitted: [Combination], shortens: Bool) 
     study.numbers_used = 0
   }
 
-  study.list(
-    if is_fresh or shortens {
-      short_list(permitted, completed, current)
-    } else {
-      mended_list(permitted, completed, current)
-    }
-  )
+  if is_fresh or shortens { return study.list(short_list(permitted, completed, current)) }
+
+  // A trial may be in the reactor, so it stays even if others have all of its pairs.
+  kept = current.filter(trial => permitted.has(trial))
+  study.list(kept + gap_fillers(permitted, completed + kept))
 }

@@ -29,15 +29,10 @@ pub fn short_list(
   best.map(at => permitted[at])
 }
 
-// Keeps those of the `current` trials that are still permitted and useful, and fills the gaps.
-pub fn mended_list(
-  permitted: [Combination],
-  completed: [List<Id>],
-  current: [Combination],
-) -> List<Combination> {
-  kept = current.filter_map(trial => permitted.find(trial))
+// Returns trials for the pairs that none of the `others` has.
+pub fn gap_fillers(permitted: [Combination], others: [List<Id>]) -> List<Combination> {
   order = List.filled_by(permitted.size, at => at)
-  Search(permitted, completed).attempt(kept, order).map(at => permitted[at])
+  Search(permitted, others).attempt([], order).map(at => permitted[at])
 }
 
 // A candidate is a position in the permitted grid, and the pairs still to cover are numbered

@@ -6,7 +6,7 @@ import ./checks { read_study }
 import ./clauses { Clause }
 import ./factors { Factor, Setting }
 import ./samples { factors_of, forbid, need }
-import ./study { Trial }
+import ./study { Trial, settings_of }
 
 type Step =
   | tick
@@ -54,6 +54,10 @@ test "edits agree with a notebook" (count: FactorCount, steps: [Step; 16], seed:
 
       next = changed(study, change)
       expect_continuity(study, next, change)
+      if (notebook.has_begun or change is :complete(_)) and change != :shorten {
+        expect_mended(study, next)
+      }
+
       versions.push((study, notebook))
       notebook.write(change, next)
       study = next
@@ -97,6 +101,23 @@ fn expect_continuity(study: Study, next: Study, change: Change) {
   if change is :reopen(_) { return }
   counted = coverage_of(next).run
   expect coverage_of(study).run.all(pair => counted.has(pair))
+}
+
+// What's still permitted stays, and each trial that's added has a pair that no other has.
+fn expect_mended(study: Study, next: Study) {
+  grid = all_combinations(next.factors)
+  (before, after) = (shown(study), shown(next))
+  for trial in before {
+    if grid.has(trial.settings) and is_permitted(next.clauses, trial.settings) {
+      expect after.any(other => other.number == trial.number and other.settings == trial.settings)
+    }
+  }
+
+  pairs = pair_count(settings_of(after))
+  for trial in next.listed {
+    if before.any(other => other.number == trial.number) { continue }
+    expect pair_count(settings_of(after.filter(other => other != trial))) < pairs
+  }
 }
 
 fn expect_figures(study: Study) {

@@ -1,18 +1,11 @@
-import test_tabs { BrowserTab, css, open_tab }
-import ../reading { click_each, figures, pairs_among, trials_shown }
+import test_tabs { css, open_tab }
+import ../reading { click_each, figures, fill_in_trial, pairs_among, trials_shown }
 
 with test_tabs
 
-fn fill_in(tab: BrowserTab, settings: [Str]) {
-  tab.click("Record a trial")
-  for at, factor in ["Metal", "Support", "Temperature", "Solvent"] {
-    tab.click("{factor} was {settings[at]}")
-  }
-}
-
 test "a trial that broke clauses is recorded, counted and flagged" {
   tab = open_tab("/")
-  fill_in(tab, ["Ni", "Resin", "180 °C", "THF"])
+  fill_in_trial(tab, ["Ni", "Resin", "180 °C", "THF"])
   expect tab.is_visible("This breaks C1, C3. If it was run anyway, it still counts.")
   tab.click("Record it")
   expect tab.is_visible("Recorded as trial 20.") and tab.is_checked("Trial 20 completed")
@@ -28,7 +21,7 @@ test "a trial needs every setting, and can't be recorded twice" {
   ])
   expect tab.is_disabled("Record it")
   click_each(tab, ["Temperature was 60 °C", "Record it"])
-  fill_in(tab, ["Pt", "Resin", "60 °C", "THF"])
+  fill_in_trial(tab, ["Pt", "Resin", "60 °C", "THF"])
   tab.click("Record it")
   expect tab.is_visible("That's already recorded as trial 20.")
 }

@@ -75,6 +75,10 @@ fn verdict() -> Text {
   left = state.to_run.size
   if state.plan.permitted.is_empty() { return "The clauses permit no trial." }
   if left == 0 { return "All done. Every possible pair has been run." }
+  if state.coverage.to_run.is_empty() {
+    rest = left.with_noun("remaining trial is", "remaining trials are")
+    return "Every possible pair has been run. The {rest} optional."
+  }
 
   fewest = state.coverage.fewest_trials(state.factors)
   pairs = state.coverage.to_run.size.with_noun("pair", "pairs")

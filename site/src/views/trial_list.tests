@@ -1,5 +1,7 @@
 import test_tabs { css, open_tab }
-import ../reading { figures, pairs_among, trials_shown }
+import ../reading {
+  click_each, figures, fill_in_trial, labels_shown, numbers_shown, pairs_among, trials_shown,
+}
 
 with test_tabs
 
@@ -58,6 +60,36 @@ test "running every trial covers every pair" {
   for number in 1..=trials_shown(tab).size { tab.click("Trial {number} completed") }
   expect figures(tab)[2..] == ["0", "83 of 83"]
   expect tab.is_visible("All done. Every possible pair has been run.")
+}
+
+test "once work has begun, a permitted trial stays even if others have its pairs" {
+  tab = open_tab("/")
+  labels = labels_shown(tab)
+  click_each(tab, ["Trial 1 completed", "Apply C6", "Apply C6"])
+  expect labels_shown(tab) == labels and labels.size == 19
+  expect labels[16] == "17 Ru Alumina 60 °C Ethanol"
+  fill_in_trial(tab, ["Pt", "Carbon", "140 °C", "Water"])
+  tab.click("Record it")
+  expect labels_shown(tab)[..19] == labels and tab.texts(css(".gain"))[17] == "+0"
+  expect figures(tab)[2..] == ["18", "11 of 83"]
+  tab.click("Use the shorter list")
+  expect not numbers_shown(tab).has(18)
+}
+
+test "trials that remain once every pair has been run are called optional" {
+  tab = open_tab("/")
+  for settings in [["Pt", "Carbon", "140 °C", "Water"], ["Ru", "Carbon", "60 °C", "Ethanol"]] {
+    fill_in_trial(tab, settings)
+    tab.click("Record it")
+  }
+
+  for number in 1..=16 { tab.click("Trial {number} completed") }
+  expect not tab.screen().contains("optional")
+  tab.click("Trial 19 completed")
+  expect figures(tab)[2..] == ["2", "83 of 83"]
+  expect tab.is_visible("Every possible pair has been run. The 2 remaining trials are optional.")
+  tab.click("Trial 17 completed")
+  expect tab.is_visible("Every possible pair has been run. The 1 remaining trial is optional.")
 }
 
 test "sorting by temperature goes from cool to hot" {
