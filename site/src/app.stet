@@ -42,6 +42,14 @@ view Page() {
     }
   }
 
+  // A printout is a sheet for the bench, as the CSV is.
+  task hear_printing {
+    loop {
+      await Window.wait_for(["beforeprint"])
+      state.make_change(:issue_sheet, state.study)
+    }
+  }
+
   <main class="bench" on.keydown={press(event)}>
     <Masthead/>
     if state.is_unreadable {

@@ -73,7 +73,10 @@ pub fn try_change(change: Change, seen: Study) fails Problem {
     replace(edit it, next)
   })
 
-  if before != @study {
+  if @study.has_sheet and not before.has_sheet {
+    // An earlier version may have other trials under the sheet's numbers, or be free to renumber.
+    @history.clear()
+  } else if before != @study {
     @history.record(Version { study: before, opening: @opening })
   }
 }

@@ -17,6 +17,7 @@ pub type Change =
   | note_result(number: Int, result: Text)
   | reopen(number: Int)
   | shorten
+  | issue_sheet
 
 // Returns the study with the change made, or fails with a sentence that says why it can't be.
 pub fn changed(study: Study, change: Change) -> Study fails Problem {
@@ -54,7 +55,8 @@ pub fn changed(study: Study, change: Change) -> Study fails Problem {
   claim if succeeds { edits_clauses(study.clauses, result.clauses, change) }
   claim if succeeds { edits_factors(study.factors, result.factors, change) }
 
-  // Work begins with the first completed trial, and no edit takes that back.
+  // Work begins with the first sheet or completed trial, and no edit takes that back.
+  claim if succeeds { result.has_sheet == (study.has_sheet or change == :issue_sheet) }
   claim if succeeds and (study.has_begun() or result.completed.size > 0) { result.has_begun() }
 
   // From then on, the number of each trial that has been shown is kept for that trial alone.
@@ -173,6 +175,7 @@ fn apply(edit study: Study, change: Change) {
     }
     :reopen(number) => reopen(edit study, number)
     :shorten => {}
+    :issue_sheet => study.has_sheet = true
   }
 }
 
@@ -199,7 +202,7 @@ fn reopen(edit study: Study, number: Int) {
   study.listed.sort_by(other => other.number)
 }
 
-// Until a trial has been run, each new grid gets a fresh list that's numbered from 1. After that
+// Until work has begun, each new grid gets a fresh list that's numbered from 1. After that
 // there may be labeled vials on the bench, so the list is only mended, unless the team asks.
 fn update_list(edit study: Study, was_permitted: [Combination], shortens: Bool) {
   claim study == Study { ..old study, listed: study.listed, numbers_used: study.numbers_used }

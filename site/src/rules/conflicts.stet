@@ -51,7 +51,7 @@ pub fn changed_as_seen(newest: Study, change: Change, seen: Study) -> Study fail
         fail overtaken("trial {number}")
       }
     }
-    :add_factor(_) | :add_clause(_) | :complete(_) | :shorten => {}
+    :add_factor(_) | :add_clause(_) | :complete(_) | :shorten | :issue_sheet => {}
   }
 
   if not means_the_same(change, newest, seen) { fail overtaken("one of its settings") }

@@ -14,6 +14,7 @@ type Step =
   | note
   | reopen
   | shorten
+  | issue_sheet
   | retitle
   | add_clause
   | switch_clause
@@ -31,6 +32,7 @@ type FactorCount = Int where 2 <= it <= 6
 data Notebook {
   completed: List<Trial> = [],
   has_begun: Bool = false,
+  has_sheet: Bool = false,
   labels: Map<Int, List<Id>> = Map(),
 }
 
@@ -38,7 +40,8 @@ test "edits agree with a notebook" (count: FactorCount, steps: [Step; 16], seed:
   set_time_limit(3m)
   var rng = random.new(seed), notebook = Notebook {}, versions = List<(Study, Notebook)>()
   var study = Study { title: "Sample", factors: factors_of(List.filled(count, 2)) }
-  for step in [Step.add_clause, :tick].list() + steps.list() {
+  for step in [Step.add_clause, if seed % 2 == 0 { :tick } else { :issue_sheet }].list()
+      + steps.list() {
     if step == :undo {
       (version, page) = versions.pop() else continue
       study = version.restored_over(study)
@@ -54,11 +57,14 @@ test "edits agree with a notebook" (count: FactorCount, steps: [Step; 16], seed:
 
       next = changed(study, change)
       expect_continuity(study, next, change)
-      if (notebook.has_begun or change is :complete(_)) and change != :shorten {
+      if (notebook.has_begun or change is :complete(_) | :issue_sheet) and change != :shorten {
         expect_mended(study, next)
       }
 
       versions.push((study, notebook))
+
+      // Undo doesn't go back past the first sheet.
+      if change == :issue_sheet and not notebook.has_sheet { versions.clear() }
       notebook.write(change, next)
       study = next
     }
@@ -79,6 +85,7 @@ fn Notebook.write(edit self, change: Change, next: Study) {
       @completed.push(Trial { number: next.completed[@completed.size].number, settings })
       @has_begun = true
     }
+    :issue_sheet => (@has_begun, @has_sheet) = (true, true)
     :note_result(number, text) => for edit trial in @completed {
       if trial.number == number { trial.result = text }
     }
@@ -91,7 +98,7 @@ fn shown(study: Study) -> List<Trial> { study.completed + study.numbered(study.p
 
 fn expect_continuity(study: Study, next: Study, change: Change) {
   expect shown(next) == next.completed + next.listed
-  if study.completed.is_empty() { return }
+  if not study.has_begun() { return }
   for trial in shown(study) {
     same = (next.completed + next.listed).first_where(other => other.settings == trial.settings)
       else continue
@@ -169,6 +176,7 @@ fn change_for(step: Step, study: Study, edit rng: random.Rng) -> Change? {
     :note => :note_result((try pick(study.completed, edit rng)).number, "{rng.below(100)}%")
     :reopen => :reopen((try pick(study.completed, edit rng)).number)
     :shorten => :shorten
+    :issue_sheet => :issue_sheet
     :undo => none
     :retitle => :retitle("Screen {rng.below(100)}")
     :add_clause => :add_clause(random_clause(study.factors, edit rng))

@@ -10,6 +10,7 @@ pub data Trial { key number: Int, settings: List<Id>, result: Text = "" }
 // `listed` remembers the trials to run and their numbers. It's only shown by way of `plan`.
 // `numbers_used` keeps the number of a trial that was dropped from going to a different one.
 // `has_reopened` remembers that work began, even if every trial has since been marked as not run.
+// `has_sheet` remembers that the list has been downloaded or printed.
 pub data Study {
   title: Text,
   factors: List<Factor>,
@@ -18,14 +19,15 @@ pub data Study {
   listed: List<Trial> = [],
   numbers_used: Int = 0,
   has_reopened: Bool = false,
+  has_sheet: Bool = false,
 }
 
 pub Study is Json
 
 pub fn Study.blank() -> Study { Study { title: "Untitled study", factors: [] } }
 
-// Whether a trial has ever been completed.
-pub fn Study.has_begun(self) -> Bool { @has_reopened or not @completed.is_empty() }
+// Whether there may be labeled vials, since there has been a sheet or a completed trial.
+pub fn Study.has_begun(self) -> Bool { @has_sheet or @has_reopened or not @completed.is_empty() }
 
 pub fn Study.plan(self) -> Plan {
   claim result.completed == @completed.map(trial => trial.settings)

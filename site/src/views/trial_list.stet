@@ -3,6 +3,7 @@ import browser
 import icons { Icon }
 import extra/data_table
 import widgets/dialog
+import widgets/toasts
 import ../rules/greedy { short_list }
 import ../rules/sheet { trial_sheet }
 import ../state
@@ -67,6 +68,10 @@ view ShorterOffer() {
 }
 
 fn download_sheet() {
+  state.try_change(:issue_sheet, state.study) catch problem {
+    return toasts.show(problem.message, kind: :warning)
+  }
+
   sheet = trial_sheet(state.factors, state.completed, state.to_run)
   Files.download(File([sheet], "{state.study.title}.csv"))
 }
