@@ -35,6 +35,11 @@ pub fn click_each(tab: BrowserTab, targets: [Str]) {
   for target in targets { tab.click(target) }
 }
 
+pub fn open_file(tab: BrowserTab, contents: [u8]) {
+  tab.add_file("study.json", "application/json", contents)
+  tab.type(css("#study-file"), "study.json")
+}
+
 pub fn add_factor(tab: BrowserTab, name: Str, settings: [Str]) {
   tab.click("Add factor")
   tab.type("Factor name", name)

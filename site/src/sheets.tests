@@ -1,9 +1,9 @@
 // Vials are labeled from a downloaded or printed sheet, so its numbers have to stay true.
 import csv
 import json
-import test_tabs { BrowserTab, css, open_tab }
+import test_tabs { BrowserTab, open_tab }
 import ./example { example_study }
-import ./reading { click_each, labels_shown, numbers_shown }
+import ./reading { click_each, labels_shown, numbers_shown, open_file }
 import ./rules/changes { changed }
 
 with test_tabs
@@ -49,8 +49,7 @@ test "a saved file keeps a sheet's numbers fixed" {
   (tab, other) = (open_tab("/"), open_tab("/", browser: "colleague"))
   sheet = take_sheet(tab, :download)
   click_each(tab, ["Study", "Save to a file"])
-  other.add_file("study.json", "application/json", tab.downloads()[1].body)
-  other.type(css("#study-file"), "study.json")
+  open_file(other, tab.downloads()[1].body)
   click_each(other, ["Apply C1", "Apply C1"])
   expect labels_shown(other) == sheet
 }

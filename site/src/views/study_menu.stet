@@ -7,6 +7,7 @@ import widgets/menus
 import widgets/toasts
 import ../rules/checks { read_study }
 import ../example { example_study }
+import ../rules/losses { Losses, losses }
 import ../rules/study { Study }
 import ../state
 import ./selection
@@ -58,7 +59,8 @@ action start(next: Study) {
   if seen != Study.blank() and seen != example_study() {
     is_sure = await dialog.confirm(
       "Replace “{seen.title}”?",
-      detail: "This browser keeps one study at a time. To keep this one too, save it to a file first.",
+      detail: loss_warning(losses(seen, next))
+        + "This browser keeps one study at a time. To keep this one too, save it to a file first.",
       accept: "Replace",
       is_destructive: true,
     )
@@ -67,4 +69,14 @@ action start(next: Study) {
 
   selection.choose(none)
   state.replace_study(next, seen)
+}
+
+fn loss_warning(lost: Losses) -> Text {
+  var parts = List<Text>()
+  if lost.trials > 0 {
+    parts.push(lost.trials.with_noun("completed trial", "completed trials"))
+  }
+
+  if lost.results > 0 { parts.push(lost.results.with_noun("result", "results")) }
+  if parts.is_empty() { "" } else { "{parts.join(" and ")} would be lost. " }
 }

@@ -1,6 +1,6 @@
 import csv
 import test_tabs { BrowserTab, css, open_tab }
-import ../reading { add_factor, click_each, figures, trials_shown }
+import ../reading { add_factor, click_each, figures, open_file, trials_shown }
 
 with test_tabs
 
@@ -22,6 +22,39 @@ test "a file that isn't a study is refused" {
   expect figures(tab)[0] == "256"
 }
 
+const advice =
+  "This browser keeps one study at a time. To keep this one too, save it to a file first."
+
+test "opening an older copy says what would be lost" {
+  tab = open_tab("/")
+  click_each(tab, [
+    "Trial 1 completed", "Study", "Save to a file", "Trial 2 completed", "Trial 3 completed",
+  ])
+  tab.type("Result of trial 1", "71%")
+  tab.press("enter")
+  open_file(tab, tab.downloads()[0].body)
+  expect tab.is_visible("2 completed trials and 1 result would be lost. {advice}")
+  tab.click("Cancel")
+  expect figures(tab)[3] == "18 of 83"
+  open_file(tab, tab.downloads()[0].body)
+  tab.click("Replace")
+  expect figures(tab)[3] == "6 of 83"
+}
+
+test "the question names only the kinds of loss that there would be" {
+  tab = open_tab("/")
+  click_each(tab, ["Trial 1 completed", "Study", "Save to a file"])
+  open_file(tab, tab.downloads()[0].body)
+  expect tab.is_visible(advice)
+  click_each(tab, ["Cancel", "Study", each("New blank study", "Load the example")])
+  expect tab.is_visible("1 completed trial would be lost. {advice}")
+  tab.click("Cancel")
+  tab.type("Result of trial 1", "71%")
+  tab.press("enter")
+  open_file(tab, tab.downloads()[0].body)
+  expect tab.is_visible("1 result would be lost. {advice}")
+}
+
 // Pd is 1 and Carbon is 3.
 fn open_with_completed(tab: BrowserTab, trials: Str) {
   metal =
@@ -29,8 +62,7 @@ fn open_with_completed(tab: BrowserTab, trials: Str) {
   support = `{"id": 2, "name": "Support", "settings": [{"id": 3, "name": "Carbon"}, {"id": 4, "name": "Resin"}]}`
   text =
     `{"title": "By hand", "factors": [` + "{metal}, {support}" + `], "completed": [` + trials + "]}"
-  tab.add_file("study.json", "application/json", text)
-  tab.type(css("#study-file"), "study.json")
+  open_file(tab, text)
 }
 
 test "a file that has a trial twice, in two orders, is refused" {

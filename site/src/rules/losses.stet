@@ -1,0 +1,52 @@
+// What a step would cost in work that has been done, so that the page can say so first.
+import unicode
+import ./factors { Factor }
+import ./study { Study, Trial }
+
+pub data Losses { trials: Int, results: Int }
+
+// Counts the completed trials and the results that `incoming` lacks.
+pub fn losses(study: Study, incoming: Study) -> Losses {
+  // No trial's number and no result goes without being mentioned.
+  claim every trial in study.completed {
+    result.trials > 0 or any kept in incoming.completed { kept.number == trial.number }
+  }
+
+  claim every trial in study.completed {
+    result.results > 0 or unicode.trim(trial.result).is_empty() or any kept in incoming.completed {
+      kept.number == trial.number and kept.result == trial.result
+    }
+  }
+
+  noted = study.completed.filter(trial => not unicode.trim(trial.result).is_empty())
+  Losses {
+    trials: study.completed.count(
+      trial => not incoming.completed.any(kept => is_copy(kept, incoming, trial, study))
+    ),
+    results: noted.count(
+      trial => not incoming.completed.any(
+        kept => is_copy(kept, incoming, trial, study) and kept.result == trial.result
+      )
+    ),
+  }
+}
+
+// Two studies may give one id to different settings, or different ids to one, so names decide.
+fn is_copy(kept: Trial, incoming: Study, trial: Trial, study: Study) -> Bool {
+  if kept.number != trial.number { return false }
+  (theirs, ours) = (names_in(kept, incoming.factors), names_in(trial, study.factors))
+
+  // Low heat with High pressure has the same names as High heat with Low pressure.
+  theirs.values().sorted() == ours.values().sorted()
+    and ours.all((factor, setting) => not theirs.has(factor) or theirs.get(factor) == setting)
+}
+
+// The names of a trial's settings, by the names of their factors.
+fn names_in(trial: Trial, factors: [Factor]) -> Map<Text, Text> {
+  var names = Map<Text, Text>()
+  for factor in factors {
+    if factor.name_in(trial.settings) is some(name) { names[factor.name] = name }
+  }
+
+  names
+}
