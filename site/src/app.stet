@@ -4,6 +4,7 @@ import widgets/dialog
 import widgets/shortcuts { Command }
 import widgets/toasts
 import widgets/tooltips
+import ./rules/losses { renames }
 import ./state
 import ./views/clause_list { ClauseList }
 import ./views/factor_list { FactorList }
@@ -18,6 +19,11 @@ const config = site.Config { base: "./" }
 // No handler marks a trial as not run, which erases its result, without asking first.
 claim before state.try_change(change, _) {
   if change is :reopen(_) { dialog.confirm returned true }
+}
+
+// Nor does any rename a setting that a completed trial uses.
+claim before state.try_change(change, seen) {
+  if change is :replace_factor(factor) and not renames(seen, factor).is_empty() { dialog.confirm returned true }
 }
 
 // Nor does any go around `changed`, apart from undo, redo and opening another study.

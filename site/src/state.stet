@@ -63,6 +63,9 @@ pub fn broken_clauses(ids: [Id]) -> Text? {
   if names.is_empty() { none } else { names.join(", ") }
 }
 
+// Takes in a save from another tab that this one hasn't heard of yet.
+pub fn catch_up() { @saved.read_again() }
+
 // Fails if the change is refused, for a form that shows the reason itself. `seen` is what the
 // person was looking at when they began the change.
 pub fn try_change(change: Change, seen: Study) fails Problem {

@@ -4,6 +4,7 @@ import ./changes { Change, changed }
 import ./checks { Problem }
 import ./clauses { Clause }
 import ./factors { Factor, Id }
+import ./losses { renames }
 import ./study { Study }
 
 // Makes the change to `newest`, unless it would touch something that isn't as it was in `seen`.
@@ -34,6 +35,11 @@ pub fn changed_as_seen(newest: Study, change: Change, seen: Study) -> Study fail
     }
   }
 
+  // A rename alters no more completed trials than they were told of.
+  claim if succeeds and change is :replace_factor(factor) {
+    renames(newest, factor) == renames(seen, factor)
+  }
+
   match change {
     :retitle(_) => if newest.title != seen.title { fail overtaken("the title") }
     :replace_factor(Factor { id, .. }) | :remove_factor(id) => {
@@ -55,6 +61,12 @@ pub fn changed_as_seen(newest: Study, change: Change, seen: Study) -> Study fail
   }
 
   if not means_the_same(change, newest, seen) { fail overtaken("one of its settings") }
+  if change is :replace_factor(factor) and renames(newest, factor) != renames(seen, factor) {
+    fail Problem {
+      message: "Another tab has changed which trials are completed. Save again to go on.",
+    }
+  }
+
   changed(newest, change)
 }
 

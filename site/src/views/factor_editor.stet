@@ -4,7 +4,10 @@ import extra/sortable { Sortable }
 import widgets/dialog
 import ../rules/changes { Change }
 import ../rules/checks { highest_number, most_settings }
+import ../rules/conflicts { changed_as_seen }
 import ../rules/factors { Factor, Id, Setting }
+import ../rules/losses { Rename, renames }
+import ../rules/study { Study }
 import ../state
 import ./unsaved { Unsaved }
 
@@ -12,12 +15,16 @@ import ./unsaved { Unsaved }
 pub view FactorEditor(start: Factor?, on.close) {
   var first_draft = start else new_factor()
   var draft = @first_draft
-  var seen = state.study
+  var factors_seen = state.factors
   var problem = ""
   live title = if start is some(factor) { "Edit {factor.name}" } else { "New factor" }
 
-  fn commit(change: Change) {
-    state.try_change(change, @seen) catch refusal {
+  // The dialog draws its factor as it was when it opened, but asks about the trials as they are
+  // now.
+  live seen = Study { ..state.study, factors: @factors_seen }
+
+  fn commit(change: Change, seen_study: Study) {
+    state.try_change(change, seen_study) catch refusal {
       @problem = refusal.message
       return
     }
@@ -25,9 +32,30 @@ pub view FactorEditor(start: Factor?, on.close) {
     on.close()
   }
 
-  fn save() {
-    factor = tidied(@draft, start?.ids() else [])
-    commit(if start is none { :add_factor(factor) } else { :replace_factor(factor) })
+  action save() {
+    skip if running
+
+    state.catch_up()
+    (factor, asked_about) = (tidied(@draft, start?.ids() else []), copy @seen)
+    change: Change = if start is none { :add_factor(factor) } else { :replace_factor(factor) }
+    renamed = renames(asked_about, factor)
+    if not renamed.is_empty() {
+      // There's no use in asking about an edit that would be refused.
+      _ = changed_as_seen(state.study, change, asked_about) catch refusal {
+        @problem = refusal.message
+        return
+      }
+
+      is_sure = await dialog.confirm(
+        "Rename what has been run?",
+        detail: rename_warning(renamed),
+        accept: "Rename",
+        is_destructive: true,
+      )
+      if not is_sure { return }
+    }
+
+    commit(change, asked_about)
   }
 
   // If a clause or a completed trial needs any of these settings, this says so and returns true.
@@ -49,7 +77,7 @@ pub view FactorEditor(start: Factor?, on.close) {
   }
 
   fn delete(factor: Factor) {
-    if not is_needed(factor.name, factor.ids()) { commit(:remove_factor(factor.id)) }
+    if not is_needed(factor.name, factor.ids()) { commit(:remove_factor(factor.id), @seen) }
   }
 
   <dialog.AlertDialog aria-label="Factor" on.close={on.close()}>
@@ -119,6 +147,15 @@ view SettingFields(edit settings: List<Setting>, on.remove: Setting) {
       <Icon name={icons.plus}/>"Add setting"
     </button>
   </div>
+}
+
+fn rename_warning(renamed: [Rename]) -> Text {
+  sentences: List<Text> = renamed.map(rename => {
+    trials = rename.trials.with_noun("completed trial", "completed trials")
+    "“{rename.from}” would become “{rename.to}” in {trials}."
+  })
+
+  "{sentences.join(" ")} A different substance should be added as a new setting."
 }
 
 fn new_factor() -> Factor {

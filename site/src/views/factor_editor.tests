@@ -1,5 +1,8 @@
-import test_tabs { css, open_tab }
+import json
+import test_tabs { BrowserTab, css, open_tab }
+import ../example { example_study }
 import ../reading { add_factor, click_each, figures, pairs_among, trials_shown }
+import ../rules/changes { changed }
 
 with test_tabs
 
@@ -23,8 +26,69 @@ test "renaming a setting keeps its clauses and its trials" {
   expect trials_shown(tab) == trials.map(trial => trial.map(name => name.replace("Ni", "Raney")))
 }
 
-test "settings can be put in another order" {
+const advice = "A different substance should be added as a new setting."
+
+// Returns the metals of trials 1 and 6, which are both Ni in the example.
+fn metals(tab: BrowserTab) -> List<Text> { [0, 5].map(row => trials_shown(tab)[row][0]) }
+
+test "renaming a setting that has been run asks first" {
   tab = open_tab("/")
+  click_each(tab, ["Trial 1 completed", "Trial 6 completed", "Edit Metal"])
+  saved = tab.stored(:unsent, "study")
+  tab.type("Setting 4", "Co")
+  tab.click("Save factor")
+  expect tab.is_visible("“Ni” would become “Co” in 2 completed trials. {advice}")
+  if each(true, false) { tab.click("Cancel") } else { tab.press("escape") }
+  expect metals(tab) == ["Ni", "Ni"] and tab.stored(:unsent, "study") == saved
+  expect tab.value("Setting 4") == "Co"
+  click_each(tab, ["Save factor", "Rename"])
+  expect metals(tab) == ["Co", "Co"] and figures(tab)[3] == "12 of 83"
+  tab.click("Edit Metal")
+  tab.type("Factor name", "Catalyst")
+  tab.type("Setting 2", "Platinum")
+  tab.click("Save factor")
+  expect tab.texts(css(".factors .tag"))[..4] == ["Pd", "Platinum", "Ru", "Co"]
+}
+
+test "one question has each rename that matters, even if two names are swapped" {
+  tab = open_tab("/")
+  click_each(tab, ["Trial 1 completed", "Trial 2 completed", "Trial 6 completed", "Edit Metal"])
+  for at, name in ["Ni", "Platinum", "Ru ", "Pd"] { tab.type("Setting {at + 1}", name) }
+  tab.click("Save factor")
+  expect tab.is_visible(
+    "“Pd” would become “Ni” in 1 completed trial. “Ni” would become “Pd” in 2 completed trials. {advice}"
+  )
+}
+
+test "a rename that would be refused isn't asked about" {
+  tab = open_tab("/")
+  click_each(tab, ["Trial 1 completed", "Edit Metal"])
+  tab.type("Setting 4", "Pd")
+  tab.click("Save factor")
+  expect tab.is_visible("There are two settings called “Pd”.") and not tab.is_visible("Rename")
+}
+
+test "the question counts trials that another tab completes, up to the moment of saving" {
+  tab = open_tab("/")
+  tab.click("Edit Metal")
+  tab.type("Setting 4", "Co")
+  (example, is_heard) = (example_study(), each(true, false))
+  one = changed(example, :complete(example.listed[0].settings))
+  tab.store(:unsent, "study", json.encode(one), is_heard: is_heard)
+  tab.click("Save factor")
+  expect tab.is_visible("“Ni” would become “Co” in 1 completed trial. {advice}")
+  two = changed(one, :complete(example.listed[5].settings))
+  tab.store(:unsent, "study", json.encode(two), is_heard: is_heard)
+  tab.click("Rename")
+  expect tab.has_text(css("dialog .alert"), "Another tab has changed")
+    and metals(tab) == ["Ni", "Ni"]
+  tab.click("Save factor")
+  expect tab.is_visible("“Ni” would become “Co” in 2 completed trials. {advice}")
+}
+
+test "settings can be put in another order, with no question even if they've been run" {
+  tab = open_tab("/")
+  if each(true, false) { tab.click("Trial 2 completed") }
   tab.click("Edit Metal")
   tab.focus(css("dialog li:first-child button:not(.ghost)"))
   for key in ["space", "down", "space"] { tab.press(key) }
