@@ -6,12 +6,14 @@ import widgets/toasts
 import widgets/tooltips
 import ./rules/losses { renames }
 import ./state
+import ./unread
 import ./views/clause_list { ClauseList }
 import ./views/factor_list { FactorList }
 import ./views/masthead { Masthead }
 import ./views/pairs_panel { PairsPanel }
 import ./views/summary { Summary }
 import ./views/trial_list { TrialList }
+import ./views/unread_offers { UnreadOffers }
 import ./views/unsaved { Unsaved }
 
 const config = site.Config { base: "./" }
@@ -23,11 +25,19 @@ claim before state.try_change(change, _) {
 
 // Nor does any rename a setting that a completed trial uses.
 claim before state.try_change(change, seen) {
-  if change is :replace_factor(factor) and not renames(seen, factor).is_empty() { dialog.confirm returned true }
+  if change is :replace_factor(factor) and not renames(seen, factor).is_empty() {
+    dialog.confirm returned true
+  }
 }
 
-// Nor does any go around `changed`, apart from undo, redo and opening another study.
-claim never uses Storage.set except [state.try_change, state.restore, state.replace_study]
+// Nor does any go around `changed`, apart from undo, redo, opening another study and dismissing one
+// that couldn't be read.
+claim never uses Storage.set except [
+  state.try_change,
+  state.restore,
+  state.replace_study,
+  unread.dismiss,
+]
 
 type Shortcut = undo | redo
 
@@ -58,11 +68,7 @@ view Page() {
 
   <main class="bench" on.keydown={press(event)}>
     <Masthead/>
-    if state.is_unreadable {
-      <p class="alert warning" role="alert">
-        "The study saved in this browser couldn't be read, so this is the example."
-      </p>
-    }
+    <UnreadOffers/>
     if @has_pairs { <Summary/> }
     <div class="workspace">
       <div class="column">

@@ -16,12 +16,14 @@ import ./rules/study { Study }
 // those of another.
 data Version { study: Study, opening: Int }
 
+pub const study_key = "study"
+
 var opening = 0
 var history = undo.History<Version>.new(max_steps: 200)
 
 // Undo would erase what another tab has done, so a change from there clears the history.
 live saved = storage.slot(
-  "study",
+  study_key,
   example_study(),
   from_text: readable,
   area: :unsent,
@@ -97,6 +99,16 @@ pub fn replace_study(next: Study, seen: Study) {
   @history.record(current_version())
   @opening += 1
   @saved.set(next)
+}
+
+// Saves the open study in place of this text, if it's still there. Removing the text first keeps
+// the slot from setting it aside.
+pub fn discard_unreadable(text: Str) {
+  @saved.read_again()
+  if not @is_unreadable or Storage.get(:unsent, study_key) != text { return }
+  open = copy @study
+  _ = Storage.set(:unsent, study_key, none)
+  @saved.set(open)
 }
 
 // Undo and redo first look for a change that this tab hasn't heard of yet.

@@ -56,7 +56,10 @@ pub fn changed(study: Study, change: Change) -> Study fails Problem {
   claim if succeeds { edits_factors(study.factors, result.factors, change) }
 
   // Work begins with the first sheet or completed trial, and no edit takes that back.
-  claim if succeeds { result.has_sheet == (study.has_sheet or change == :issue_sheet) }
+  claim if succeeds {
+    result.has_sheet == (study.has_sheet or change == :issue_sheet)
+  }
+
   claim if succeeds and (study.has_begun() or result.completed.size > 0) { result.has_begun() }
 
   // From then on, the number of each trial that has been shown is kept for that trial alone.

@@ -58,7 +58,9 @@ pub fn renames(study: Study, edited: Factor) -> List<Rename> {
   claim result.is_empty() == every factor in study.factors {
     every setting in factor.settings {
       every renamed in edited.settings {
-        renamed.id != setting.id or renamed.name == setting.name or every trial in study.completed { not trial.settings.has(setting.id) }
+        renamed.id != setting.id
+          or renamed.name == setting.name
+          or every trial in study.completed { not trial.settings.has(setting.id) }
       }
     }
   }
@@ -66,9 +68,13 @@ pub fn renames(study: Study, edited: Factor) -> List<Rename> {
   var found = List<Rename>()
   for factor in study.factors {
     for setting in factor.settings {
-      renamed = edited.settings.first_where(other => other.id == setting.id and other.name != setting.name) else continue
+      renamed = edited.settings.first_where(
+        other => other.id == setting.id and other.name != setting.name
+      ) else continue
       trials = study.completed.count(trial => trial.settings.has(setting.id))
-      if trials > 0 { found.push(Rename { from: setting.name, to: renamed.name, trials }) }
+      if trials > 0 {
+        found.push(Rename { from: setting.name, to: renamed.name, trials })
+      }
     }
   }
 
