@@ -1,7 +1,10 @@
+import json
 import test_tabs { css, open_tab }
 import ../reading {
   click_each, figures, fill_in_trial, labels_shown, numbers_shown, pairs_among, trials_shown,
 }
+import ../rules/samples { factors_of }
+import ../rules/study { Study, Trial }
 
 with test_tabs
 
@@ -97,6 +100,35 @@ test "sorting by temperature goes from cool to hot" {
   tab.click(css(".trials th button", text: "Temperature"))
   degrees = trials_shown(tab).filter_map(trial => trial[2].cut(' ').0.to_int())
   expect degrees.first() == 60 and degrees == degrees.sorted()
+}
+
+test "a factor's column sorts in the team's order, and ties go by trial number" {
+  var factors = factors_of([2, 3])
+  for at, name in ["-78 °C", "-20 °C", "0 °C"] { factors[1].settings[at].name = name }
+  factors[1].settings[0].id = 99
+  study = Study {
+    title: "Cold",
+    factors,
+    completed: [
+      Trial { number: 7, settings: [10, 21] },
+      Trial { number: 8, settings: [11] },
+      Trial { number: 1, settings: [10] },
+    ],
+    listed: [
+      Trial { number: 6, settings: [10, 99] },
+      Trial { number: 2, settings: [10, 22] },
+      Trial { number: 3, settings: [11, 21] },
+      Trial { number: 4, settings: [11, 99] },
+      Trial { number: 5, settings: [11, 22] },
+    ],
+  }
+
+  tab = open_tab("/")
+  tab.store(:unsent, "study", json.encode(study))
+  tab.click(css(".trials th button", text: "F2"))
+  expect numbers_shown(tab) == [4, 6, 3, 7, 2, 5, 1, 8]
+  tab.click(css(".trials th button", text: "F2"))
+  expect numbers_shown(tab) == [1, 8, 2, 5, 3, 7, 4, 6]
 }
 
 test "two tabs can each complete a trial" {

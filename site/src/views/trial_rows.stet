@@ -6,19 +6,19 @@ import ../rules/factors { Factor, Id }
 import ../rules/study { Trial }
 
 // A table sorts only by the fields of its rows, so there's one for each factor that a study can
-// have.
+// have. It holds the setting's place in the team's order.
 pub data TrialRow {
   number: Int,
   is_done: Bool,
   settings: List<Id>,
   new_pairs: Int,
   result: Text,
-  factor_0: Text,
-  factor_1: Text,
-  factor_2: Text,
-  factor_3: Text,
-  factor_4: Text,
-  factor_5: Text,
+  factor_0: Int,
+  factor_1: Int,
+  factor_2: Int,
+  factor_3: Int,
+  factor_4: Int,
+  factor_5: Int,
 }
 
 pub TrialRow is fields.Fields
@@ -27,7 +27,7 @@ pub TrialRow is fields.Fields
 pub fn trial_rows(factors: [Factor], completed: [Trial], to_run: [Trial]) -> List<TrialRow> {
   trials = completed + to_run
   counts = new_pair_counts(trials.map(trial => trial.settings))
-  List.filled_by(trials.size, at => {
+  rows = List.filled_by(trials.size, at => {
     trial = trials[at]
     TrialRow {
       number: trial.number,
@@ -35,19 +35,23 @@ pub fn trial_rows(factors: [Factor], completed: [Trial], to_run: [Trial]) -> Lis
       settings: trial.settings,
       new_pairs: counts[at],
       result: trial.result,
-      factor_0: setting_name(factors, 0, trial.settings),
-      factor_1: setting_name(factors, 1, trial.settings),
-      factor_2: setting_name(factors, 2, trial.settings),
-      factor_3: setting_name(factors, 3, trial.settings),
-      factor_4: setting_name(factors, 4, trial.settings),
-      factor_5: setting_name(factors, 5, trial.settings),
+      factor_0: setting_place(factors, 0, trial.settings),
+      factor_1: setting_place(factors, 1, trial.settings),
+      factor_2: setting_place(factors, 2, trial.settings),
+      factor_3: setting_place(factors, 3, trial.settings),
+      factor_4: setting_place(factors, 4, trial.settings),
+      factor_5: setting_place(factors, 5, trial.settings),
     }
   })
+
+  // The table leaves rows that tie in this order.
+  rows.sorted_by(row => row.number)
 }
 
-fn setting_name(factors: [Factor], at: Int, ids: [Id]) -> Text {
-  factor = factors.get(at) else return ""
-  factor.name_in(ids) else ""
+// A setting that wasn't recorded follows the last.
+fn setting_place(factors: [Factor], at: Int, ids: [Id]) -> Int {
+  factor = factors.get(at) else return 0
+  factor.settings.find_where(setting => ids.has(setting.id)) else factor.settings.size
 }
 
 pub fn trial_columns(factors: [Factor]) -> List<Column> {
