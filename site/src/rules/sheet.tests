@@ -13,6 +13,11 @@ test "ratios, ranges and codes are marked as text" (a: u8, b: u8) {
   expect cells_for(text) == List.filled(3, "'{text}")
 }
 
+test "so are names that look like a formula or part of a number" {
+  text = each("-20 °C", "E1")
+  expect cells_for(text) == List.filled(3, "'{text}")
+}
+
 test "numbers stay numbers, and words are left alone" (a: u8, b: u8) {
   text = each("{a}", "-{a}", "{a}.{b}", "{a},{b}", "{a}%", "-{a}.{b}%", "{a} °C", "{a},{b}-dioxane")
   expect cells_for(text) == List.filled(3, text)
