@@ -62,6 +62,18 @@ pub fn begin(tab: BrowserTab, kind: Edit, text: Str) -> Text {
   }
 }
 
+// The field that `begin` types in, for an edit that has one.
+pub fn field_of(kind: Edit) -> Text? {
+  match kind {
+    :retitle => "Study title"
+    :note_result => "Result of trial 1"
+    :rename_setting | :delete_factor | :add_factor => "Setting 1"
+    :add_setting => "Setting 3"
+    :save_clause | :delete_clause => "Reason (optional)"
+    :switch_clause | :reopen | :replace | :add_clause => none
+  }
+}
+
 fn typed_in(tab: BrowserTab, field: Str, text: Str) -> Text {
   tab.type(field, text)
   field

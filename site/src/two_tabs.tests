@@ -2,7 +2,7 @@
 // saves.
 import json
 import test_tabs { css, open_tab }
-import ./edits { Edit, begin, entered, finish, shared_study }
+import ./edits { Edit, begin, entered, field_of, finish, shared_study }
 import ./reading { add_factor, click_each, figures }
 import ./rules/samples { factors_of }
 import ./rules/study { Study, Trial }
@@ -30,12 +30,47 @@ test "a yes doesn't erase a result that was noted after the question" {
 test "a result isn't typed over another tab's, and neither one is lost" {
   (first, second) = (open_tab("/"), open_tab("/"))
   first.click("Trial 5 completed")
-  first.type("Result of trial 5", "71%")
+  goes_on = each(true, false)
+  first.type("Result of trial 5", if goes_on { "7" } else { "71%" })
   second.type("Result of trial 5", "tar")
   second.press("enter")
+  if goes_on { first.type("Result of trial 5", "71%") }
   first.press("enter")
   expect [first, second].all(tab => tab.value("Result of trial 5") == "tar")
   expect first.screen().contains("“71%” wasn't saved. Another tab has changed trial 5.")
+}
+
+test "typing that goes on after another tab's save doesn't overwrite it, in any field" {
+  set_time_limit(3m)
+  kind = each(Edit.all.filter(edit_kind => edit_kind.subject != "something new"))
+  field = field_of(kind) else return
+  (tab, other) = (open_tab("/"), open_tab("/"))
+  tab.store(:unsent, "study", json.encode(shared_study()))
+  other.reload()
+  control = begin(tab, kind, "M")
+  theirs = match kind {
+    :delete_factor => Edit.rename_setting
+    :delete_clause => :save_clause
+    else => kind
+  }
+
+  finish(other, theirs, begin(other, theirs, "Theirs"))
+  their_work = entered(other)
+  tab.type(field, "Mine")
+  finish(tab, kind, control)
+  expect entered(tab) == their_work and tab.screen().contains("Another tab has changed")
+}
+
+test "typing replaces what another tab saved before the first key" {
+  (tab, other) = (open_tab("/"), open_tab("/"))
+  tab.click("Trial 1 completed")
+  field = each("Study title", "Result of trial 1")
+  tab.focus(field)
+  for (typist, text) in [(other, "Theirs"), (tab, "Mine"), (other, "Theirs again")] {
+    typist.type(field, text)
+    typist.press("enter")
+    expect tab.value(field) == text and other.value(field) == text
+  }
 }
 
 // It has the example's ids, for different settings.
