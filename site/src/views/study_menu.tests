@@ -55,6 +55,22 @@ test "the question names only the kinds of loss that there would be" {
   expect tab.is_visible("1 result would be lost. {advice}")
 }
 
+test "the question waits for its answer, however the file is chosen and however often" {
+  tab = open_tab("/")
+  click_each(tab, ["Study", "Save to a file", "Trial 1 completed"])
+  saved = tab.downloads()[0].body
+  tab.reload()
+  by_menu = each(false, true)
+  for answer in ["Cancel", "Replace"] {
+    if by_menu { click_each(tab, ["Study", "Open a file"]) }
+    open_file(tab, saved)
+    expect tab.is_visible("1 completed trial would be lost. {advice}")
+    tab.click(answer)
+  }
+
+  expect figures(tab)[3] == "0 of 83"
+}
+
 // Pd is 1 and Carbon is 3.
 fn open_with_completed(tab: BrowserTab, trials: Str) {
   metal =
