@@ -19,14 +19,10 @@ pub view StudyMenu() {
   action open(file: File) {
     queue if running
 
-    text = await Files.read_text(file)
-    @files_read += 1
-    study = read_study(text else "") catch problem {
-      toasts.show("That file couldn't be opened. {problem.message}", kind: :error)
-      return
-    }
+    await open_study(file)
 
-    start(study)
+    // Replacing the field any sooner would take away the question that it led to.
+    @files_read += 1
   }
 
   <menus.Menu>
@@ -52,9 +48,23 @@ fn save() {
   Files.download(File([json.encode(state.study)], "{state.study.title}.json"))
 }
 
+fn open_study(file: File) {
+  text = await Files.read_text(file)
+  study = read_study(text else "") catch problem {
+    toasts.show("That file couldn't be opened. {problem.message}", kind: :error)
+    return
+  }
+
+  await ask_to_replace(study)
+}
+
 action start(next: Study) {
   skip if running
 
+  await ask_to_replace(next)
+}
+
+fn ask_to_replace(next: Study) {
   seen = copy state.study
   if seen != Study.blank() and seen != example_study() {
     is_sure = await dialog.confirm(
