@@ -5,6 +5,7 @@ import widgets/shortcuts { Command }
 import widgets/toasts
 import widgets/tooltips
 import ./rules/losses { renames }
+import ./rules/sheet { trial_sheet }
 import ./state
 import ./unread
 import ./views/clause_list { ClauseList }
@@ -30,7 +31,10 @@ claim before state.try_change(change, seen) {
   }
 }
 
-// Nor does any go around `changed`, apart from undo, redo, opening another study and dismissing one
+// No CSV is made until its numbers have been fixed.
+claim before trial_sheet(_, _, _) { state.try_change(change: :issue_sheet) returned _ }
+
+// No handler goes around `changed`, apart from undo, redo, opening another study and dismissing one
 // that couldn't be read.
 claim never uses Storage.set except [
   state.try_change,

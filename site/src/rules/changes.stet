@@ -1,9 +1,9 @@
 // Every way that a study can be edited, and what each does to its trial list.
 import ./checks { Problem, check_study, is_well_formed }
-import ./clauses { Clause, permitted_combinations }
-import ./factors { Combination, Factor, Id }
+import ./clauses { Clause, is_permitted, permitted_combinations }
+import ./factors { Combination, Factor, Id, is_combination }
 import ./greedy { gap_fillers, short_list }
-import ./study { Study, Trial, settings_of }
+import ./study { Study, Trial, agree_with, has_label, settings_of }
 
 pub type Change =
   | retitle(Text)
@@ -75,13 +75,35 @@ pub fn changed(study: Study, change: Change) -> Study fails Problem {
     }
   }
 
+  // And one that's still permitted stays under its number, unless the team chose a shorter list.
+  claim if succeeds and result.has_begun() and change != :shorten and is_well_formed(study) {
+    every shown in study.numbered(study.plan().proposed) {
+      if is_combination(result.factors, shown.settings)
+          and is_permitted(result.clauses, shown.settings) {
+        has_label(result.completed, shown) or has_label(result.listed, shown)
+      }
+    }
+  }
+
   claim if succeeds { is_well_formed(result) }
 
   before = study.plan()
   var next = copy study
   next.list(before.proposed)
+  spec shown = next.listed
+  prove if is_well_formed(study) {
+    every trial in shown { agree_with(shown, trial) }
+  }
+
   apply(edit next, change)
   check_study(next)
+  prove if is_well_formed(study) {
+    every trial in shown {
+      has_label(next.completed, trial) or has_label(next.listed, trial)
+    }
+  }
+
+  prove next.listed.all_distinct(trial => trial.settings)
   update_list(edit next, before.permitted, change is :shorten)
 
   // The new list is saved too, and a study that fails this check couldn't be opened again.
@@ -156,6 +178,13 @@ fn apply(edit study: Study, change: Change) {
     }
   }
 
+  claim if succeeds
+      and (every trial in (old study).listed { agree_with((old study).listed, trial) }) {
+    every trial in (old study).listed {
+      has_label(study.completed, trial) or has_label(study.listed, trial)
+    }
+  }
+
   match change {
     :retitle(title) => study.title = title
     :add_factor(factor) => study.factors.push(factor)
@@ -212,6 +241,17 @@ fn update_list(edit study: Study, was_permitted: [Combination], shortens: Bool) 
   claim if study.has_begun() {
     every label: Trial {
       if (old study).reserves(label) { study.reserves(label) }
+    }
+  }
+
+  claim if study.has_begun()
+      and not shortens
+      and (old study).listed.all_distinct(trial => trial.settings) {
+    every trial in (old study).listed {
+      if is_combination(study.factors, trial.settings)
+          and is_permitted(study.clauses, trial.settings) {
+        has_label(study.listed, trial)
+      }
     }
   }
 

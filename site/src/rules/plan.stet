@@ -27,6 +27,13 @@ pub fn Plan.new(
     }
   }
 
+  // No suggestion is dropped if it's permitted.
+  claim every trial in suggested {
+    if is_combination(factors, trial) and is_permitted(clauses, trial) {
+      result.proposed.has(trial)
+    }
+  }
+
   // No completed trial is dropped, whatever the clauses say of it now.
   claim result.completed == completed
   claim every ids: Combination {
@@ -60,6 +67,7 @@ fn topped_up(
   permitted: [Combination],
 ) -> List<Combination> {
   claim every trial in result { accepted.has(trial) or permitted.has(trial) }
+  claim every trial in accepted { result.has(trial) }
   claim every ids in permitted { has_every_pair(completed, result, ids) }
 
   run = pairs_in(completed)

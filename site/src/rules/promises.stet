@@ -11,7 +11,7 @@ import ./factors {
 }
 import ./marks { Standing, indirect_pairs, standings }
 import ./plan { has_every_pair, has_pair }
-import ./study { Study }
+import ./study { Study, has_label }
 
 fn coverage_of(study: Study) -> Coverage { Coverage(study.factors, study.plan()) }
 
@@ -52,6 +52,55 @@ pub proof fn edits_keep_pairs_counted(study: Study, change: Change) {
     }
 
     are_no_fewer(before.run, after.run)
+  }
+}
+
+// Once work has begun, each trial to run that an edit leaves permitted is still shown, under the
+// same number, unless the edit is to choose the shorter list.
+pub proof fn permitted_trials_stay(study: Study, change: Change) {
+  require is_well_formed(study), change != :shorten
+  claim if changed(study, change) returns next
+      and next.has_begun()
+      and study.plan() returns plan
+      and study.numbered(plan.proposed) returns before
+      and next.plan() returns next_plan
+      and next.numbered(next_plan.proposed) returns after {
+    every trial in before {
+      if is_combination(next.factors, trial.settings)
+          and is_permitted(next.clauses, trial.settings) {
+        has_label(next.completed, trial) or has_label(after, trial)
+      }
+    }
+  }
+
+  if changed(study, change) returns next { listed_trials_are_shown(next) }
+}
+
+proof fn listed_trials_are_shown(study: Study) {
+  require is_well_formed(study)
+  claim if study.plan() returns plan and study.numbered(plan.proposed) returns shown {
+    every trial in study.listed {
+      if is_combination(study.factors, trial.settings)
+          and is_permitted(study.clauses, trial.settings) {
+        has_label(shown, trial)
+      }
+    }
+  }
+
+  prove study.listed.all_distinct(trial => trial.settings)
+  prove every trial in study.listed { study.listed_number(trial.settings) == trial.number }
+
+  if study.plan() returns plan and study.numbered(plan.proposed) returns shown {
+    prove every trial in study.listed {
+      if is_combination(study.factors, trial.settings)
+          and is_permitted(study.clauses, trial.settings) {
+        plan.proposed.has(trial.settings)
+      }
+    }
+
+    prove every ids in plan.proposed {
+      any trial in shown { trial.settings == ids }
+    }
   }
 }
 

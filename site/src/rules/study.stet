@@ -62,6 +62,12 @@ pub spec fn agree_with(trials: [Trial], label: Trial) -> Bool {
   }
 }
 
+pub spec fn has_label(trials: [Trial], label: Trial) -> Bool {
+  any trial in trials {
+    trial.number == label.number and trial.settings == label.settings
+  }
+}
+
 // A trial that's listed keeps its number, and any other gets a new one.
 pub fn Study.numbered(self, proposed: [Combination]) -> List<Trial> {
   claim result.map(trial => trial.settings) == proposed
@@ -71,6 +77,10 @@ pub fn Study.numbered(self, proposed: [Combination]) -> List<Trial> {
 
   claim if (@completed + @listed).all_distinct(trial => trial.number) {
     every trial in result { agree_with(result, trial) and agree_with(@completed, trial) }
+  }
+
+  claim every trial in result {
+    if @listed_number(trial.settings) is some(number) { trial.number == number }
   }
 
   var last = @last_trial_number()
