@@ -6,19 +6,20 @@ import ../rules/factors { Factor, Id }
 import ../rules/study { Trial }
 
 // A table sorts only by the fields of its rows, so there's one for each factor that a study can
-// have. It holds the setting's place in the team's order.
+// have. It holds the setting's place in the team's order, as text, since a column of numbers
+// would be aligned to the right.
 pub data TrialRow {
   number: Int,
   is_done: Bool,
   settings: List<Id>,
   new_pairs: Int,
   result: Text,
-  factor_0: Int,
-  factor_1: Int,
-  factor_2: Int,
-  factor_3: Int,
-  factor_4: Int,
-  factor_5: Int,
+  factor_0: Text,
+  factor_1: Text,
+  factor_2: Text,
+  factor_3: Text,
+  factor_4: Text,
+  factor_5: Text,
 }
 
 pub TrialRow is fields.Fields
@@ -49,9 +50,10 @@ pub fn trial_rows(factors: [Factor], completed: [Trial], to_run: [Trial]) -> Lis
 }
 
 // A setting that wasn't recorded follows the last.
-fn setting_place(factors: [Factor], at: Int, ids: [Id]) -> Int {
-  factor = factors.get(at) else return 0
-  factor.settings.find_where(setting => ids.has(setting.id)) else factor.settings.size
+fn setting_place(factors: [Factor], at: Int, ids: [Id]) -> Text {
+  factor = factors.get(at) else return ""
+  place = factor.settings.find_where(setting => ids.has(setting.id)) else factor.settings.size
+  place.zero_pad(2)
 }
 
 pub fn trial_columns(factors: [Factor]) -> List<Column> {
