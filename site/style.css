@@ -114,6 +114,6 @@ html, body { background: var(--paper); }
 @media print {
   html, body { background: none; print-color-adjust: exact; }
   .panel { break-inside: avoid; }
-  button.small, .masthead .tools, .offer.row { display: none; }
+  button.small, .masthead .tools, .offer.row, .unread.row { display: none; }
   ::placeholder { color: transparent; }
 }

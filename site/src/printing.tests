@@ -42,3 +42,12 @@ test "nothing is cut off on paper, whatever the study's shape" {
   expect not tab.overflows_horizontally(css("html, .panel, .map, .square, input, td"))
   expect tab.is_visible(title) and tab.is_visible(result)
 }
+
+test "the offer of an unreadable study stays off the bench sheet" {
+  tab = open_tab("/")
+  tab.store(:unsent, "study", "[1, 2")
+  print(tab)
+  expect not tab.is_visible(css(".unread"))
+  tab.set_printing(false)
+  expect tab.is_visible(css(".unread"))
+}
