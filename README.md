@@ -28,7 +28,8 @@ starts your own.
    that wasn't on the list. **Download CSV** gives a sheet for the bench.
 
 The browser keeps one study, and the Study menu saves it to a file or opens another. Ctrl+Z and
-Ctrl+Shift+Z undo and redo, until the page is reloaded or another tab changes the study.
+Ctrl+Shift+Z undo and redo, until the page is reloaded, another tab changes the study, or its first
+sheet is downloaded or printed.
 
 ### The bench sheet
 
@@ -67,7 +68,8 @@ Ctrl+Shift+Z undo and redo, until the page is reloaded or another tab changes th
 The claims are in site/src/rules, where promises.stet states several of them for a whole study. Many
 are about a well-formed study, in which no id is repeated and clauses name real settings. That's
 checked at run time whenever a study is edited or read, and passing the check is proved to be enough
-(`check_study`). A study that's read has all that its JSON decodes to (`read_study`).
+(`check_study`). No trial is in such a study twice, in any order. A study that's read has all that its
+JSON decodes to, though a trial's settings may be put in another order (`read_study`).
 
 - **No proposed trial breaks a clause** that's switched on, and each has one setting from every
   factor. That holds even if the saved list was edited by hand (`Plan.new`, `Clause.is_broken_by`).
@@ -97,9 +99,18 @@ checked at run time whenever a study is edited or read, and passing the check is
   of stack (`dead_ends`, `exclusions_are_explained`).
 - **Once work has begun, no edit gives a trial's number to a different trial,** even after the first
   has left the list (`changed`, `Study.numbered`). Renaming a setting doesn't make a trial different.
-- **The page marks a trial as not run only after a yes in a dialog,** and it saves only by way of an
-  edit, undo, redo or opening another study. These two claims are in site/src/app.stet, and rest on
-  Stet's experimental model of a page.
+- **Once work has begun, no edit takes a permitted trial off the list or changes its number,** apart
+  from choosing the shorter list (`permitted_trials_stay`). Recording a sheet begins the work, and
+  no edit takes that back (`changed`).
+- **If replacing a study names no lost trial,** the incoming one has a completed trial under each of
+  this one's numbers. If it names no lost result, each is there under its number (`losses`). The
+  counts, and comparing the settings' names, are only tested.
+- **The page marks a trial as not run, or renames a setting that a completed trial uses, only after a
+  yes in a dialog.** A rename is refused if the number of such trials has changed since the question
+  (`renames`, `changed_as_seen`).
+- **The page makes a CSV only after it has recorded a sheet,** and it saves only by way of an edit,
+  undo, redo, opening another study or dismissing one that couldn't be read. These claims, and those
+  about a yes, are in site/src/app.stet, and rest on Stet's experimental model of a page.
 
 ### Where the proofs stop
 
@@ -112,16 +123,20 @@ checked at run time whenever a study is edited or read, and passing the check is
 
 ### Only tested
 
-- Which edits are accepted, that a trial which stays on the list keeps its number, and that numbers
-  aren't reused across undo. promises.tests makes every kind of edit at random, on up to six factors,
-  and compares the study with a notebook.
+- Which edits are accepted, that a trial which stays on the shorter list keeps its number, that each
+  added trial has a pair of its own, and that numbers aren't reused across undo. promises.tests makes
+  every kind of edit at random, on up to six factors, and compares the study with a notebook.
+- That printing records a sheet, that undo stops at the first one, and that a look at another study
+  uses up none of this one's numbers.
+- That a trial keeps its number if a file has its settings in another order.
 - That the list is short. The search is greedy, with several seeded attempts, and needn't find the
   shortest list.
 - The forecast in the clause dialog, turning your picks into a clause, what each clause is said to
   forbid, and the "New pairs" column.
 - That two tabs' edits to different things are both saved, that a clause is refused if its settings
   were renamed unseen, and that a study isn't replaced if another tab has changed it meanwhile.
-- Saving, leaving with work in hand, files, the CSV, undo and redo, and all that the page draws.
+- Saving, leaving with work in hand, files, the CSV, undo and redo, the offer of an unreadable study,
+  the words of each question, sorting, and all that the page draws.
 - That the page fits the width of the paper. Page breaks aren't tested, and the CSV hasn't been tried
   in a spreadsheet.
 
@@ -132,6 +147,12 @@ checked at run time whenever a study is edited or read, and passing the check is
 - A setting that a clause or a completed trial uses can be renamed, but not removed. To stop using
   it, forbid it with a clause that has no *If*.
 - A trial that was completed before a factor was added keeps the pairs that it had.
+- Opening the print preview counts as printing, since a page can't tell whether paper came out.
+- Renaming a setting that no completed trial uses asks nothing, even if it's on a sheet.
+- When a study is replaced, Low heat with High pressure isn't taken for High heat with Low pressure,
+  though their settings have the same names. A factor that's only been renamed loses nothing.
+- Each unreadable text has an offer of its own, and dismissing it deletes that text.
+- A column that's sorted backward begins with "not recorded", and its ties still go by rising number.
 - Undo and redo say so when they take back a completed trial.
 - If two tabs edit the same thing, the first to save wins, and the other is told. A title or a result
   that's refused is quoted in a notice, which stays until it's dismissed.
@@ -145,8 +166,10 @@ checked at run time whenever a study is edited or read, and passing the check is
 ## The code
 
 - site/src/rules has no vars or views. greedy.stet suggests trials, and plan.stet has the last word.
-  conflicts.stet decides between two tabs. The folder proofs has blame.stet's lemmas.
-- site/src/state.stet holds the open study, and site/src/views draws it.
+  conflicts.stet decides between two tabs, and losses.stet finds what to warn of. The folder proofs
+  has blame.stet's lemmas.
+- site/src/state.stet holds the open study, unread.stet looks after those that couldn't be read, and
+  site/src/views draws them.
 
 The page uses Stet's look, data table, sortable list, undo history, dialogs, menus, toasts, tooltips,
 shortcuts and icons. It leaves these:
