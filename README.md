@@ -25,7 +25,10 @@ starts your own.
    square is ruled out indirectly. Pick it to see the clauses involved, and which of them each way
    of finishing the trial would break.
 4. **Trials.** Tick trials off in any order, and note their results. **Record a trial** takes one
-   that wasn't on the list. **Download CSV** gives a sheet for the bench.
+   that wasn't on the list. **Download CSV** gives a sheet for the bench. Each trial is shown whole,
+   with all of its result, at any width.
+5. **Batches.** If you run several vials at once, set up the **Reactor**. The trials are then planned
+   in batches, which you start and finish under the list.
 
 The browser keeps one study, and the Study menu saves it to a file or opens another. Ctrl+Z and
 Ctrl+Shift+Z undo and redo, until the page is reloaded, another tab changes the study, or its first
@@ -33,31 +36,56 @@ sheet is downloaded or printed.
 
 ### The bench sheet
 
-- **Work begins** when a trial is first completed, the CSV is downloaded or the page is printed. Until
-  then, a change to what's permitted gets a fresh list, numbered from 1. After that, trials keep their
-  numbers and new ones get unused numbers, through reloads and in a saved file.
+- **Work begins** when a trial is first completed, a batch is started, the CSV is downloaded or the
+  page is printed. Until then, a change to what's permitted or to the reactor gets a fresh list,
+  numbered from 1. After that, trials keep their numbers and new ones get unused numbers, through
+  reloads and in a saved file.
 - **A number that has been on a sheet never goes to a different trial,** unless you open another
   study or copy, which brings its own numbers. So undo doesn't go back past a study's first sheet.
-  Marking every trial as not run leaves work begun. Only undoing the first completed trial, in a study
-  that has had no sheet, goes back to fresh lists.
+  Marking every trial as not run leaves work begun. Only undoing the first completed trial or batch,
+  in a study that has had no sheet, goes back to fresh lists.
 - **Once work has begun, a permitted trial stays on the list,** even if others cover its pairs. It
   leaves if a clause forbids it, it no longer fits the factors, or you undo or choose the shorter
-  list, which is offered whenever one is found. A trial is added only for a pair that no listed or
-  completed trial has. When every possible pair has been run, any trials left are called optional.
+  list, which is offered whenever one is found. A trial is added only for a pair that no listed,
+  running or completed trial has. When every possible pair has been run or is running, any trials left
+  are called optional.
 - **A factor's column sorts in the order that you gave its settings,** followed by "not recorded".
   Ties go by trial number.
 - **The CSV puts a ' before names such as -20 °C and E1,** and text such as 3:1, 3-4 or 007, so that
   a spreadsheet doesn't turn them into formulas, times, dates or numbers. Excel shows the '. Plain
   numbers and percentages have none.
 
+### The reactor
+
+- **A study may have a reactor,** with 2 to 96 vials and the factors that all vials in a batch share,
+  which may be none. It's saved with the study, and a deleted factor stops being shared. Once work has
+  begun, changing it only regroups the list.
+- **Trials to run that agree on the shared factors fill planned batches** in number order. Batches go
+  in your order of settings, by the first shared factor and then the next.
+- **A fresh list aims for the fewest batches, and then the fewest trials.** The shorter list is offered
+  when it saves batches, or saves trials in as many batches, and the offer gives both differences.
+- **Starting a batch** names it B1, B2 and so on, and its trials are then running. Several may run at
+  once. If another tab has changed which trials are in it, nothing starts.
+- **A running trial** isn't counted as to run or as covered, but no trial is added for its pairs. It
+  keeps its number, settings and batch until you finish or complete it, undo, or open another study.
+  If a clause now forbids it, it gets the "Breaks" badge. Edits to factors treat it as completed.
+- **Finishing a batch** asks which vials failed, and completes the rest. A failed trial goes back to
+  the list under its number, if it's still permitted and fits the factors. Otherwise it leaves, and
+  trials are added for its pairs. Ticking or recording a running trial completes it alone. A completed
+  trial shows its batch until it's marked as not run. Starting and finishing are one undo step each.
+- **The CSV has a last column, Batch,** if there's a reactor or a batch has been started. It holds "B1"
+  or "planned 1" and so on, and a status may be "running".
+
 ### Before work is lost
 
 - **Replacing a study** with a file, a blank study or the example merges nothing. The question counts
   the completed trials and results that the incoming study lacks. It lacks a trial unless it has a
   completed one with the same number and setting names, and a result unless that trial has the same
-  text. Blank results don't count.
-- **Renaming a setting that a completed trial uses** asks first, since those trials will count for
-  the new name. A different substance should be added as a new setting.
+  text. Blank results don't count. It also counts the running trials that the incoming study has
+  neither running nor completed.
+- **Renaming a setting that a completed or running trial uses** asks first, since those trials will
+  count for the new name. Once there has been a sheet, so does renaming one that a trial to run uses.
+  A different substance should be added as a new setting.
 - **A saved study that can't be read** is offered as a download, with its text unchanged, until you
   dismiss it.
 
@@ -144,11 +172,10 @@ JSON decodes to, though a trial's settings may be put in another order (`read_st
 
 - A completed trial that a later clause forbids stays on the list with a "Breaks C7" badge. Its pairs
   stay in both halves of "12 of 78", so that total can be more than the pairs still possible.
-- A setting that a clause or a completed trial uses can be renamed, but not removed. To stop using
-  it, forbid it with a clause that has no *If*.
+- A setting that a clause or a completed or running trial uses can be renamed, but not removed. To
+  stop using it, forbid it with a clause that has no *If*.
 - A trial that was completed before a factor was added keeps the pairs that it had.
 - Opening the print preview counts as printing, since a page can't tell whether paper came out.
-- Renaming a setting that no completed trial uses asks nothing, even if it's on a sheet.
 - When a study is replaced, Low heat with High pressure isn't taken for High heat with Low pressure,
   though their settings have the same names. A factor that's only been renamed loses nothing.
 - Each unreadable text has an offer of its own, and dismissing it deletes that text.
