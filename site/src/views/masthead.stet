@@ -9,12 +9,7 @@ pub view Masthead() {
     <div class="logo"><Icon name={icons.flask_conical}/></div>
     <div class="names">
       <h1>"Catalyst Trial Constraint Builder"</h1>
-      <StudyField
-        aria-label="Study title"
-        maxlength="80"
-        saved={state.study.title}
-        subject={:title}
-      />
+      <StudyField saved={state.study.title} subject={:title}/>
     </div>
     <p class="pitch">
       "Say which settings may go together, and get a short list of trials that has every pair still possible."

@@ -1,7 +1,9 @@
-/* A field shows only as much as fits on a line, so paper gets its text instead. */
+textarea { max-height: none; resize: none; overflow-wrap: anywhere; }
+
+/* A field can cut its text off, so paper gets the text instead. */
 .printed { display: none; }
 
 @media print {
-  input { display: none; }
+  input, textarea { display: none; }
   .printed { display: block; white-space: normal; overflow-wrap: anywhere; }
 }

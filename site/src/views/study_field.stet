@@ -13,13 +13,15 @@ pub type Subject = title | result(trial: Int)
 fn Subject.change_to(self, text: Str) -> Change {
   match self {
     :title => :retitle(text.trim())
-    :result(trial) => :note_result(trial, text)
+    :result(trial) => :note_result(trial, text.replace("\n", " "))
   }
 }
 
-pub view StudyField(subject: Subject, saved: Str, ...input) {
+pub view StudyField(subject: Subject, saved: Str) {
   var typing: Typing? = none
   live shown: Text = @typing?.text else saved
+
+  fn note_typing(text: Str) { @typing = Typing { text, seen: @typing?.seen else state.study } }
 
   fn save() {
     Typing { text, seen } = @typing.take() else return
@@ -38,13 +40,26 @@ pub view StudyField(subject: Subject, saved: Str, ...input) {
     save()
   }
 
-  <input
-    ...
-    value={@shown}
-    on.input={@typing = Typing { text: value, seen: @typing?.seen else state.study }}
-    on.change={save()}
-    on.blur={save()}
-  />
+  match subject {
+    :title => <input
+      aria-label="Study title"
+      maxlength="80"
+      value={@shown}
+      on.input={note_typing(value)}
+      on.change={save()}
+      on.blur={save()}
+    />
+    // A result is one paragraph, in a field that grows to show all of it.
+    :result(trial) => <textarea
+      aria-label="Result of trial {trial}"
+      placeholder="Add a result"
+      enterkeyhint="done"
+      value={@shown}
+      on.input={note_typing(value)}
+      on.keydown.enter.prevent={save()}
+      on.blur={save()}
+    ></textarea>
+  }
   <span class="printed">{@shown}</span>
   // A save on the way out can fail, and it's then too late to ask.
   if @typing is not none { <Unsaved/> }

@@ -1,11 +1,37 @@
-.trials :global(td) { height: auto; padding-block: 0.3rem; }
-.trials :global(:is(th, td):first-child) { text-align: start; }
-.trials :global(:is(th, td):not(:first-child)) { padding-inline: 0.5rem; }
-.trials :global(.tag) { max-width: none; }
+.trials { container: trials / inline-size; }
+
+/* A grid shares out its width so that short names stay whole, and only the longest wrap. */
+.trials :global(table) {
+  display: grid;
+  grid-template-columns: max-content repeat(var(--factors), minmax(0, max-content)) max-content minmax(10rem, 1fr);
+}
+
+.trials :global(:is(thead, tbody, tr)) { display: grid; grid-column: 1 / -1; grid-template-columns: subgrid; }
+.trials :global(tr) { align-items: start; border-bottom: 1px solid var(--border); background: var(--row-background); }
+
+.trials :global(:is(th, td)) {
+  min-width: 0;
+  height: auto;
+  padding: 0.3rem 0.5rem;
+  border: 0;
+  background: none;
+  box-shadow: none;
+  line-height: 1.8rem;
+  white-space: normal;
+  overflow-wrap: anywhere;
+}
+
+.trials :global(th button) { height: auto; line-height: 1.3; text-align: inherit; white-space: normal; }
+.trials :global(:is(th, td):first-child) { text-align: start; white-space: nowrap; }
+.trials :global(td:last-child:not(:has(*))) { padding-block: 0; }
 .trials :global(tr) { --row-background: var(--card); }
-.trials :global(th) { background: var(--card); }
 .trials :global(tr:has(.is-done)) { --row-background: var(--planned-faint); }
 .trials :global(tr:has(.has-chosen)) { --row-background: var(--indirect-faint); }
+
+/* The number stays in sight beside a result that's taller than the window. */
+.trials :global(td:first-child) { position: sticky; top: 0; }
+.trials :global(:is(thead, th)) { position: static; }
+.trials .unscrolled { overflow: visible; }
 
 .tick {
   display: flex;
@@ -27,20 +53,39 @@
   opacity: 0.7;
 }
 
-.outcome :global(input) { flex: 1; width: 8rem; min-width: 8rem; height: 1.8rem; min-height: 0; }
-.outcome { display: flex; flex-wrap: wrap; align-items: center; gap: 0.25rem 0.5rem; }
+.outcome :global(textarea) { flex: 1 1 8rem; width: 0; min-height: 0; padding: 0.15rem 0.5rem; }
+.outcome .badge { max-width: 100%; height: auto; white-space: normal; }
+.outcome { display: flex; flex-wrap: wrap; align-items: center; gap: 0.25rem 0.5rem; min-height: 1.8rem; line-height: 1.4; }
 
 .offer { margin-top: 0.75rem; padding: 0.5rem 0.75rem; border-radius: 8px; background: var(--planned-faint); }
 
-/* Four factors just fit across a phone, and the rest of the row scrolls into view. */
-@media (max-width: 30rem) {
-  .trials :global(:is(th, td)) { font-size: 0.78rem; }
-  .trials :global(:is(th, td):not(:first-child)) { padding-inline: 0.15rem; }
+/* Long names get the whole row, and the result goes under them. */
+.is-crowded :global(table) { grid-template-columns: max-content repeat(var(--factors), minmax(0, auto)) max-content; }
+.is-crowded :global(td:first-child) { grid-row: span 2; }
+.is-crowded :global(:is(th, td):last-child) { grid-column: 2 / -1; padding-top: 0; }
+
+/* Where there's no room for columns, the settings run on beside the number like words. */
+@media screen {
+  @container trials (max-width: 44rem) {
+    .trials :global(:is(table, thead, tbody)) { display: block; }
+    .trials :global(tr) { display: flex; flex-wrap: wrap; column-gap: 0.3rem; padding: 0.3rem; }
+    .trials :global(:is(th, td)) { max-width: 100%; padding: 0; font-size: 0.82rem; }
+    .trials :global(th) { padding-inline-end: 0.5rem; }
+    .trials :global(tbody tr) { padding-inline-start: 3.9rem; }
+    .trials :global(td:first-child) { min-width: 3.3rem; margin-inline-start: -3.6rem; }
+    .trials :global(td:last-child) { flex-basis: 100%; }
+    .outcome { margin-block: 0.15rem; }
+    .gain::before { display: none; }
+  }
 }
 
 @media print {
+  /* A real table repeats its heading on each sheet. */
+  .trials:not(.is-crowded) :global(:is(table, thead, tbody, tr)) { display: revert; }
+  .trials:not(.is-crowded) :global(:is(th, td)) { border-bottom: 1px solid var(--border); }
   .trials :global(:is(th, td)) { font-size: 0.72rem; }
   .trials :global(:is(th, td):not(:first-child)) { padding-inline: 0.2rem; }
+  .trials :global(:is(th, td):last-child) { padding-inline-start: 0.5rem; }
   .gain::before { display: none; }
 
   /* A long result wraps, and doesn't squeeze the settings. */

@@ -11,7 +11,7 @@ import ./record_dialog { RecordDialog }
 import ./selection
 import ./study_field { StudyField }
 import ./tags { SettingTag }
-import ./trial_rows { TrialRow, trial_columns, trial_rows }
+import ./trial_rows { TrialRow, is_crowded, trial_columns, trial_rows }
 
 pub view TrialList() {
   var is_recording = false
@@ -30,7 +30,12 @@ pub view TrialList() {
     on.query: @query = value,
   )
 
-  <section class="panel trials" aria-label="Trials">
+  <section
+    class="panel trials"
+    class.is-crowded={is_crowded(state.factors)}
+    style.--factors="{state.factors.size}"
+    aria-label="Trials"
+  >
     <header>
       <hgroup><h2>"Trials"</h2><p class="verdict">{verdict()}</p></hgroup>
       <div class="row">
@@ -42,7 +47,7 @@ pub view TrialList() {
         </button>
       </div>
     </header>
-    <data_table.Table table={@table} label="Trial list" empty="There are no trials." cards={false}>
+    <data_table.Table table={@table} label="Trial list" empty="There are no trials." cards={false} class="unscrolled">
       view cell(row, field) { <TrialCell row={row} field={field}/> }
     </data_table.Table>
     // A tick can make this come or go, so it's below the rows, where it can't move them.
@@ -122,12 +127,7 @@ view TrialCell(row: TrialRow, field: Str) {
 
 view Outcome(row: TrialRow) {
   <div class="outcome">
-    <StudyField
-      aria-label="Result of trial {row.number}"
-      placeholder="Add a result"
-      saved={row.result}
-      subject={:result(row.number)}
-    />
+    <StudyField saved={row.result} subject={:result(row.number)}/>
     if state.broken_clauses(row.settings) is some(names) {
       <span class="badge warning">"Breaks {names}"</span>
     }

@@ -62,6 +62,20 @@ pub fn trial_columns(factors: [Factor]) -> List<Column> {
   columns + [column("new_pairs", "New pairs"), column("result", "Result")]
 }
 
+// About how many letters the factors' columns have room for, with a result beside them.
+const letters_across = 56
+const letters_of_padding = 4
+
+// Whether the names need the row's whole width, so that a result goes on a line of its own.
+pub fn is_crowded(factors: [Factor]) -> Bool {
+  letters = factors.sum(factor => {
+    longest = factor.settings.map(setting => setting.name.char_count()).max() else 0
+    max(longest, factor.name.char_count()) + letters_of_padding
+  })
+
+  letters > letters_across
+}
+
 // Returns the setting that a row has in one of the factors' columns.
 pub fn TrialRow.setting_in(self, field: Str, factors: [Factor]) -> Id? {
   factor = try factors.get(try (try field.strip_prefix("factor_")).to_int())

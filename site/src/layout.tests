@@ -1,0 +1,84 @@
+// Each trial can be read whole, whatever its names and the window's width.
+import json
+import test_tabs { BrowserTab, css, open_tab }
+import ./reading { click_each }
+import ./rules/samples { factors_of, forbid }
+import ./rules/study { Study, Trial }
+
+with test_tabs
+
+const result = "71% conversion, 93% selectivity, some tar on the wall"
+
+fn rename_setting(tab: BrowserTab, factor: Str, field: Str, name: Str) {
+  tab.click("Edit {factor}")
+  tab.type(field, name)
+  tab.click("Save factor")
+}
+
+fn expect_nothing_cut_off(tab: BrowserTab) {
+  expect not tab.overflows_horizontally(
+    css("html, .trials, .trials :is(table, td, .tag, textarea)")
+  )
+  panel = tab.bounding_box(css(".trials"))
+  for box in tab.bounding_boxes(css(".trials :is(th button, .tick, .tag, textarea, .badge)")) {
+    expect panel.x < box.x and box.x + box.width < panel.x + panel.width
+  }
+}
+
+test "a trial with long names shows whole, and its number stays in sight as a result is typed" {
+  set_time_limit(3m)
+  tab = open_tab("/")
+  width = each(1280, 390)
+  tab.resize(width, 800)
+  rename_setting(tab, "Support", "Setting 1", "Activated carbon (Norit SX Ultra)")
+  rename_setting(tab, "Solvent", "Setting 4", "2-methyltetrahydrofuran")
+  tab.click("Trial 1 completed")
+  tab.type("Result of trial 1", result)
+  number = tab.bounding_box(css(".tick.is-done"))
+  expect number.x > 0 and 0 <= number.y < 800 - number.height
+  click_each(tab, ["Add clause", "Then Metal Ni", "Save clause"])
+  expect tab.texts(css(".trials tr:has(.is-done) :is(.tag, .badge)"))
+    == ["Ni", "Activated carbon (Norit SX Ultra)", "140 °C", "Toluene", "Breaks C7"]
+  expect tab.value("Result of trial 1") == result
+  expect_nothing_cut_off(tab)
+  expect tab.bounding_boxes(css(".trials .tag", text: "2-methyltetrahydrofuran"))
+    .all(box => box.height < 30)
+}
+
+test "so does one with the longest names, in any number of factors" {
+  set_time_limit(3m)
+  var factors = factors_of(List.filled(each(2, 6), 2))
+  for edit factor in factors {
+    factor.name = factor.name.pad_end(40, fill: 'W')
+    for edit setting in factor.settings { setting.name = setting.name.pad_end(40, fill: 'W') }
+  }
+
+  study = Study {
+    title: "Long",
+    factors,
+    clauses: List.filled_by(12, at => forbid(at + 1, [[10]], [20])),
+    completed: [Trial { number: 1000, settings: [10, 20], result: "W".repeat(200) }],
+  }
+
+  tab = open_tab("/")
+  tab.store(:unsent, "study", json.encode(study))
+  for width in [1280, 1024, 800, 390] {
+    tab.resize(width, 800)
+    expect_nothing_cut_off(tab)
+  }
+}
+
+test "a result's field grows with its text, which stays one paragraph" {
+  set_time_limit(2m)
+  tab = open_tab("/")
+  tab.resize(390, 800)
+  tab.click("Trial 1 completed")
+  line = tab.bounding_box("Result of trial 1").height
+  tab.type("Result of trial 1", "{result}\n".repeat(30))
+  expect tab.bounding_box("Result of trial 1").height > 15 * line
+  tab.hover("Trial 2 completed")
+  expect tab.bounding_box("Result of trial 1").y < 0 <= tab.bounding_box(css(".tick.is-done")).y
+  tab.press("enter")
+  tab.reload()
+  expect tab.value("Result of trial 1") == "{result} ".repeat(30)
+}
