@@ -35,7 +35,7 @@ pub fn changed_as_seen(newest: Study, change: Change, seen: Study) -> Study fail
     }
   }
 
-  // A rename alters no more completed trials than they were told of.
+  // A rename alters no more trials than they were told of.
   claim if succeeds and change is :replace_factor(factor) {
     renames(newest, factor) == renames(seen, factor)
   }
@@ -63,7 +63,7 @@ pub fn changed_as_seen(newest: Study, change: Change, seen: Study) -> Study fail
   if not means_the_same(change, newest, seen) { fail overtaken("one of its settings") }
   if change is :replace_factor(factor) and renames(newest, factor) != renames(seen, factor) {
     fail Problem {
-      message: "Another tab has changed which trials are completed. Save again to go on.",
+      message: "Another tab has changed the trials that this renames. Save again to go on.",
     }
   }
 

@@ -1,6 +1,6 @@
 // What a step would cost in work that has been done, so that the page can say so first.
 import unicode
-import ./factors { Factor }
+import ./factors { Factor, Id }
 import ./study { Study, Trial }
 
 pub data Losses { trials: Int, results: Int }
@@ -51,16 +51,18 @@ fn names_in(trial: Trial, factors: [Factor]) -> Map<Text, Text> {
   names
 }
 
-pub data Rename { from: Text, to: Text, trials: Int }
+// The numbers count the trials that use the setting. Those to run count once there has been a sheet.
+pub data Rename { from: Text, to: Text, completed: Int, to_run: Int }
 
-// Lists the settings that completed trials use, and that `edited` gives another name.
+// Lists the settings that have been run or may be on a sheet, and that `edited` gives another name.
 pub fn renames(study: Study, edited: Factor) -> List<Rename> {
   claim result.is_empty() == every factor in study.factors {
     every setting in factor.settings {
       every renamed in edited.settings {
         renamed.id != setting.id
           or renamed.name == setting.name
-          or every trial in study.completed { not trial.settings.has(setting.id) }
+          or ((every trial in study.completed { not trial.settings.has(setting.id) })
+            and every trial in study.listed { not (study.has_sheet and trial.settings.has(setting.id)) })
       }
     }
   }
@@ -71,12 +73,15 @@ pub fn renames(study: Study, edited: Factor) -> List<Rename> {
       renamed = edited.settings.first_where(
         other => other.id == setting.id and other.name != setting.name
       ) else continue
-      trials = study.completed.count(trial => trial.settings.has(setting.id))
-      if trials > 0 {
-        found.push(Rename { from: setting.name, to: renamed.name, trials })
+      completed = uses_of(setting.id, study.completed)
+      to_run = if study.has_sheet { uses_of(setting.id, study.listed) } else { 0 }
+      if completed > 0 or to_run > 0 {
+        found.push(Rename { from: setting.name, to: renamed.name, completed, to_run })
       }
     }
   }
 
   found
 }
+
+fn uses_of(setting: Id, trials: [Trial]) -> Int { trials.count(trial => trial.settings.has(setting)) }

@@ -10,6 +10,7 @@ import ../rules/losses { Rename, renames }
 import ../rules/study { Study }
 import ../state
 import ./unsaved { Unsaved }
+import ./wording { counted }
 
 // `start` is none for a new factor.
 pub view FactorEditor(start: Factor?, on.close) {
@@ -46,8 +47,9 @@ pub view FactorEditor(start: Factor?, on.close) {
         return
       }
 
+      has_been_run = renamed.any(rename => rename.completed > 0)
       is_sure = await dialog.confirm(
-        "Rename what has been run?",
+        if has_been_run { "Rename what has been run?" } else { "Rename what's on the sheet?" },
         detail: rename_warning(renamed),
         accept: "Rename",
         is_destructive: true,
@@ -151,7 +153,10 @@ view SettingFields(edit settings: List<Setting>, on.remove: Setting) {
 
 fn rename_warning(renamed: [Rename]) -> Text {
   sentences: List<Text> = renamed.map(rename => {
-    trials = rename.trials.with_noun("completed trial", "completed trials")
+    trials = counted([
+      (rename.completed, "completed trial", "completed trials"),
+      (rename.to_run, "trial to run", "trials to run"),
+    ])
     "“{rename.from}” would become “{rename.to}” in {trials}."
   })
 

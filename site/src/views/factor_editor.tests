@@ -50,6 +50,30 @@ test "renaming a setting that has been run asks first" {
   expect tab.texts(css(".factors .tag"))[..4] == ["Pd", "Platinum", "Ru", "Co"]
 }
 
+test "once there has been a sheet, renaming a setting that a trial to run uses asks too" {
+  tab = open_tab("/")
+  click_each(tab, ["Download CSV", "Edit Metal"])
+  tab.type("Setting 4", "Co")
+  tab.click("Save factor")
+  expect tab.is_visible("“Ni” would become “Co” in 3 trials to run. {advice}")
+  tab.click("Cancel")
+  expect metals(tab) == ["Ni", "Ni"]
+  click_each(tab, ["Cancel", "Trial 1 completed", "Edit Metal"])
+  tab.type("Setting 4", "Co")
+  tab.click("Save factor")
+  expect tab.is_visible("“Ni” would become “Co” in 1 completed trial and 2 trials to run. {advice}")
+  tab.click("Rename")
+  expect metals(tab) == ["Co", "Co"]
+}
+
+test "a sheet doesn't hold up renaming a setting that no trial uses" {
+  tab = open_tab("/")
+  click_each(tab, ["Download CSV", "Add clause", "Then Metal Ni", "Save clause", "Edit Metal"])
+  tab.type("Setting 4", "Co")
+  tab.click("Save factor")
+  expect tab.texts(css(".factors .tag"))[3] == "Co"
+}
+
 test "one question has each rename that matters, even if two names are swapped" {
   tab = open_tab("/")
   click_each(tab, ["Trial 1 completed", "Trial 2 completed", "Trial 6 completed", "Edit Metal"])

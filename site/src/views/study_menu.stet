@@ -11,6 +11,7 @@ import ../rules/losses { Losses, losses }
 import ../rules/study { Study }
 import ../state
 import ./selection
+import ./wording { counted }
 
 pub view StudyMenu() {
   // A new key replaces the field, so that the same file can be chosen again.
@@ -82,11 +83,9 @@ fn ask_to_replace(next: Study) {
 }
 
 fn loss_warning(lost: Losses) -> Text {
-  var parts = List<Text>()
-  if lost.trials > 0 {
-    parts.push(lost.trials.with_noun("completed trial", "completed trials"))
-  }
-
-  if lost.results > 0 { parts.push(lost.results.with_noun("result", "results")) }
-  if parts.is_empty() { "" } else { "{parts.join(" and ")} would be lost. " }
+  what = counted([
+    (lost.trials, "completed trial", "completed trials"),
+    (lost.results, "result", "results"),
+  ])
+  if what.is_empty() { "" } else { "{what} would be lost. " }
 }
