@@ -12,6 +12,7 @@ import ./views/clause_list { ClauseList }
 import ./views/factor_list { FactorList }
 import ./views/masthead { Masthead }
 import ./views/pairs_panel { PairsPanel }
+import ./views/reactor_panel { ReactorPanel }
 import ./views/summary { Summary }
 import ./views/trial_list { TrialList }
 import ./views/unread_offers { UnreadOffers }
@@ -78,6 +79,7 @@ view Page() {
       <div class="column">
         <FactorList/>
         <ClauseList/>
+        if @has_pairs { <ReactorPanel/> }
       </div>
       <div class="column">
         if @has_pairs {

@@ -1,6 +1,6 @@
 // Helpers for the page tests that interrupt each kind of edit before its last step.
 import json
-import test_tabs { BrowserTab }
+import test_tabs { BrowserTab, css }
 import ./reading { click_each }
 import ./rules/samples { factors_of, forbid }
 import ./rules/study { Study, Trial }
@@ -19,6 +19,7 @@ pub table Edit   | subject: Str {
   add_factor     | "something new"
   add_setting    | "second factor"
   add_clause     | "something new"
+  save_reactor   | "reactor"
 }
 
 // Takes every step but the one that saves, and returns the control for that step.
@@ -59,10 +60,15 @@ pub fn begin(tab: BrowserTab, kind: Edit, text: Str) -> Text {
       click_each(tab, ["Add clause", "If F1 is S10", "Then F2 S21"])
       "Save clause"
     }
+    :save_reactor => {
+      tab.click(css(".reactor header button"))
+      tab.type("Vials", "{text.size + 1}")
+      "Save reactor"
+    }
   }
 }
 
-// The field that `begin` types in, for an edit that has one.
+// The field that `begin` types in, for an edit that takes any text.
 pub fn field_of(kind: Edit) -> Text? {
   match kind {
     :retitle => "Study title"
@@ -70,7 +76,7 @@ pub fn field_of(kind: Edit) -> Text? {
     :rename_setting | :delete_factor | :add_factor => "Setting 1"
     :add_setting => "Setting 3"
     :save_clause | :delete_clause => "Reason (optional)"
-    :switch_clause | :reopen | :replace | :add_clause => none
+    :switch_clause | :reopen | :replace | :add_clause | :save_reactor => none
   }
 }
 

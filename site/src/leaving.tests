@@ -49,7 +49,9 @@ test "a reload asks first just if an edit isn't saved yet" {
 
 test "a dialog holds up a reload only once something has been picked in it" {
   tab = open_tab("/")
-  for opener in ["Add factor", "Edit Metal", "Add clause", "Edit C1", "Record a trial"] {
+  for opener in [
+    "Add factor", "Edit Metal", "Add clause", "Edit C1", "Record a trial", "Add reactor",
+  ] {
     tab.click(opener)
     tab.reload()
   }

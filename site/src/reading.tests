@@ -57,3 +57,19 @@ pub fn fill_in_trial(tab: BrowserTab, settings: [Str]) {
     tab.click("{factor} was {settings[at]}")
   }
 }
+
+pub fn set_reactor(tab: BrowserTab, vials: Str, shared: [Str]) {
+  tab.click(css(".reactor header button"))
+  tab.type("Vials", vials)
+  for factor in tab.texts(css("dialog fieldset label")) {
+    if tab.is_checked("Share {factor}") != shared.has(factor) { tab.click("Share {factor}") }
+  }
+
+  tab.click("Save reactor")
+}
+
+// The example with its numbers fixed by a sheet, and then a reactor.
+pub fn fix_list(tab: BrowserTab) {
+  tab.click("Download CSV")
+  set_reactor(tab, "4", ["Temperature"])
+}

@@ -39,6 +39,7 @@ pub live study = @saved.value
 pub live factors = @study.factors
 pub live clauses = @study.clauses
 pub live completed = @study.completed
+pub live reactor = @study.reactor
 
 pub live grid = all_combinations(@factors)
 pub live plan = @study.plan()

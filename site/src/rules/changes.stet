@@ -3,6 +3,7 @@ import ./checks { Problem, check_study, is_well_formed }
 import ./clauses { Clause, is_permitted, permitted_combinations }
 import ./factors { Combination, Factor, Id, is_combination }
 import ./greedy { gap_fillers, short_list }
+import ./reactor { Reactor }
 import ./study { Study, Trial, agree_with, has_label, settings_of }
 
 pub type Change =
@@ -18,6 +19,7 @@ pub type Change =
   | reopen(number: Int)
   | shorten
   | issue_sheet
+  | set_reactor(Reactor?)
 
 // Returns the study with the change made, or fails with a sentence that says why it can't be.
 pub fn changed(study: Study, change: Change) -> Study fails Problem {
@@ -47,13 +49,14 @@ pub fn changed(study: Study, change: Change) -> Study fails Problem {
     }
   }
 
-  // The title, the clauses and the factors are the ones that the team entered.
+  // The title, the clauses, the factors and the reactor are the ones that the team entered.
   claim if succeeds {
     result.title == if change is :retitle(title) { title } else { study.title }
   }
 
   claim if succeeds { edits_clauses(study.clauses, result.clauses, change) }
   claim if succeeds { edits_factors(study.factors, result.factors, change) }
+  claim if succeeds { edits_reactor(study.reactor, result.reactor, change) }
 
   // Work begins with the first sheet or completed trial, and no edit takes that back.
   claim if succeeds {
@@ -104,7 +107,8 @@ pub fn changed(study: Study, change: Change) -> Study fails Problem {
   }
 
   prove next.listed.all_distinct(trial => trial.settings)
-  update_list(edit next, before.permitted, change is :shorten)
+  has_new_reactor = next.reactor != study.reactor
+  update_list(edit next, before.permitted, has_new_reactor, change is :shorten)
 
   // The new list is saved too, and a study that fails this check couldn't be opened again.
   check_study(next)
@@ -167,9 +171,20 @@ spec fn edits_factors(before: [Factor], after: [Factor], change: Change) -> Bool
   }
 }
 
+spec fn edits_reactor(before: Reactor?, after: Reactor?, change: Change) -> Bool {
+  match (change, before) {
+    (:set_reactor(reactor), _) => after == reactor
+    (:remove_factor(factor), some(had)) => after is some(has)
+      and has.vials == had.vials
+      and has.shared == had.shared.filter(id => id != factor)
+    else => after == before
+  }
+}
+
 fn apply(edit study: Study, change: Change) {
   claim if succeeds { edits_clauses((old study).clauses, study.clauses, change) }
   claim if succeeds { edits_factors((old study).factors, study.factors, change) }
+  claim if succeeds { edits_reactor((old study).reactor, study.reactor, change) }
   claim keeps_completed((old study).completed, study.completed, change)
   claim if succeeds { records((old study).completed, study.completed, change) }
   claim if succeeds {
@@ -192,7 +207,10 @@ fn apply(edit study: Study, change: Change) {
       at = study.factors.find_where(other => other.id == factor.id) else fail gone("factor")
       study.factors[at] = factor
     }
-    :remove_factor(id) => study.factors.retain(factor => factor.id != id)
+    :remove_factor(id) => {
+      study.factors.retain(factor => factor.id != id)
+      if edit study.reactor is some(reactor) { reactor.shared.retain(other => other != id) }
+    }
     :add_clause(clause) =>
       study.clauses.push(Clause { ..clause, number: study.next_clause_number() })
     :replace_clause(clause) => {
@@ -208,6 +226,7 @@ fn apply(edit study: Study, change: Change) {
     :reopen(number) => reopen(edit study, number)
     :shorten => {}
     :issue_sheet => study.has_sheet = true
+    :set_reactor(reactor) => study.reactor = reactor
   }
 }
 
@@ -234,9 +253,14 @@ fn reopen(edit study: Study, number: Int) {
   study.listed.sort_by(other => other.number)
 }
 
-// Until work has begun, each new grid gets a fresh list that's numbered from 1. After that
-// there may be labeled vials on the bench, so the list is only mended, unless the team asks.
-fn update_list(edit study: Study, was_permitted: [Combination], shortens: Bool) {
+// Until work has begun, each new grid or reactor gets a fresh list that's numbered from 1. After
+// that there may be labeled vials on the bench, so the list is only mended, unless the team asks.
+fn update_list(
+  edit study: Study,
+  was_permitted: [Combination],
+  has_new_reactor: Bool,
+  shortens: Bool,
+) {
   claim study == Study { ..old study, listed: study.listed, numbers_used: study.numbers_used }
   claim if study.has_begun() {
     every label: Trial {
@@ -257,7 +281,7 @@ fn update_list(edit study: Study, was_permitted: [Combination], shortens: Bool) 
 
   permitted = permitted_combinations(study.factors, study.clauses)
   (completed, current) = (settings_of(study.completed), settings_of(study.listed))
-  is_fresh = not study.has_begun() and (shortens or permitted != was_permitted)
+  is_fresh = not study.has_begun() and (shortens or has_new_reactor or permitted != was_permitted)
   if is_fresh {
     study.listed.clear()
     study.numbers_used = 0

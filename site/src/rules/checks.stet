@@ -77,6 +77,13 @@ pub fn check_study(study: Study) fails Problem {
 
   insist(not unicode.trim(study.title).is_empty(), "The study needs a title.")
   check_factors(study.factors)
+  if study.reactor is some(reactor) {
+    insist(
+      reactor.shared.all(id => study.factors.any(factor => factor.id == id)),
+      "The reactor shares a factor that isn't in the study.",
+    )
+  }
+
   check_numbers(study.clauses.map(clause => clause.number))
   for clause in study.clauses { check_clause(clause, study.factors) }
   check_numbers((study.completed + study.listed).map(trial => trial.number))

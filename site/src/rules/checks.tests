@@ -1,6 +1,7 @@
 import random
 import ./changes { changed }
 import ./factors { all_combinations }
+import ./reactor { Reactor }
 import ./samples { factors_of, forbid }
 
 fn sample() -> Study {
@@ -27,6 +28,14 @@ test "a file from before has_reopened was saved still opens, with its work begun
       + `"completed": [{"number": 1, "settings": [1], "result": "62%"}], "numbers_used": 1}`
   )
   expect study.has_begun() and study.completed[0].result == "62%"
+}
+
+test "a reactor has to be one that the page could have saved" {
+  expect problem_after(it => it.reactor = Reactor { vials: 4, shared: [2] }) == "none"
+  expect problem_after(it => it.reactor = Reactor { vials: 4, shared: [3] })
+    == "The reactor shares a factor that isn't in the study."
+  text = json.encode(Study { ..sample(), reactor: Reactor { vials: 96 } })
+  expect read_study(text.replace("96", each("0", "1", "97", "4.5"))) fails Problem { .. }
 }
 
 test "other JSON isn't taken for an empty study" {

@@ -27,6 +27,8 @@ pub fn changed_as_seen(newest: Study, change: Change, seen: Study) -> Study fail
       }
   }
 
+  claim if succeeds and change is :set_reactor(_) { newest.reactor == seen.reactor }
+
   // A trial that's recorded, altered or taken back has the settings that they took it to have.
   claim if succeeds {
     every trial in newest.completed + result.completed {
@@ -57,6 +59,9 @@ pub fn changed_as_seen(newest: Study, change: Change, seen: Study) -> Study fail
         fail overtaken("trial {number}")
       }
     }
+    :set_reactor(_) => if newest.reactor != seen.reactor {
+      fail Problem { message: "Another tab has changed the reactor. Cancel, and open it again." }
+    }
     :add_factor(_) | :add_clause(_) | :complete(_) | :shorten | :issue_sheet => {}
   }
 
@@ -83,6 +88,10 @@ fn means_the_same(change: Change, newest: Study, seen: Study) -> Bool {
     )
     :add_clause(clause) | :replace_clause(clause) =>
       clause.conditions().all(side => are_named_alike(side.settings, newest, seen))
+    :set_reactor(some(reactor)) => newest.factors.all(factor => {
+      not reactor.shared.has(factor.id)
+        or seen.factors.any(other => other.id == factor.id and other.name == factor.name)
+    })
     else => true
   }
 }

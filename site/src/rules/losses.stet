@@ -51,7 +51,8 @@ fn names_in(trial: Trial, factors: [Factor]) -> Map<Text, Text> {
   names
 }
 
-// The numbers count the trials that use the setting. Those to run count once there has been a sheet.
+// The numbers count the trials that use the setting. Those to run count once there has been a
+// sheet.
 pub data Rename { from: Text, to: Text, completed: Int, to_run: Int }
 
 // Lists the settings that have been run or may be on a sheet, and that `edited` gives another name.
@@ -62,7 +63,9 @@ pub fn renames(study: Study, edited: Factor) -> List<Rename> {
         renamed.id != setting.id
           or renamed.name == setting.name
           or ((every trial in study.completed { not trial.settings.has(setting.id) })
-            and every trial in study.listed { not (study.has_sheet and trial.settings.has(setting.id)) })
+            and every trial in study.listed {
+              not (study.has_sheet and trial.settings.has(setting.id))
+            })
       }
     }
   }
@@ -84,4 +87,6 @@ pub fn renames(study: Study, edited: Factor) -> List<Rename> {
   found
 }
 
-fn uses_of(setting: Id, trials: [Trial]) -> Int { trials.count(trial => trial.settings.has(setting)) }
+fn uses_of(setting: Id, trials: [Trial]) -> Int {
+  trials.count(trial => trial.settings.has(setting))
+}

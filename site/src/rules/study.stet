@@ -3,6 +3,7 @@ import json { Json }
 import ./clauses { Clause, is_permitted }
 import ./factors { Combination, Factor, Id, is_combination }
 import ./plan { Plan, has_every_pair }
+import ./reactor { Reactor }
 
 // A trial that was run before a factor was added has no setting for that factor.
 pub data Trial { key number: Int, settings: List<Id>, result: Text = "" }
@@ -20,6 +21,7 @@ pub data Study {
   numbers_used: Int = 0,
   has_reopened: Bool = false,
   has_sheet: Bool = false,
+  reactor: Reactor? = none,
 }
 
 pub Study is Json

@@ -21,7 +21,9 @@ pub view StudyField(subject: Subject, saved: Str) {
   var typing: Typing? = none
   live shown: Text = @typing?.text else saved
 
-  fn note_typing(text: Str) { @typing = Typing { text, seen: @typing?.seen else state.study } }
+  fn note_typing(text: Str) {
+    @typing = Typing { text, seen: @typing?.seen else state.study }
+  }
 
   fn save() {
     Typing { text, seen } = @typing.take() else return
@@ -61,6 +63,7 @@ pub view StudyField(subject: Subject, saved: Str) {
     ></textarea>
   }
   <span class="printed">{@shown}</span>
+
   // A save on the way out can fail, and it's then too late to ask.
   if @typing is not none { <Unsaved/> }
 }

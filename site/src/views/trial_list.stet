@@ -47,7 +47,13 @@ pub view TrialList() {
         </button>
       </div>
     </header>
-    <data_table.Table table={@table} label="Trial list" empty="There are no trials." cards={false} class="unscrolled">
+    <data_table.Table
+      table={@table}
+      label="Trial list"
+      empty="There are no trials."
+      cards={false}
+      class="unscrolled"
+    >
       view cell(row, field) { <TrialCell row={row} field={field}/> }
     </data_table.Table>
     // A tick can make this come or go, so it's below the rows, where it can't move them.

@@ -1,10 +1,14 @@
-// Phrases that several questions share.
+// Phrases that several parts of the page share.
 
-// Returns "2 completed trials, 1 running trial and 3 results", leaving out any count of zero. Each
-// count comes with its noun's singular and plural.
+// Returns "Metal, Support and Solvent".
+pub fn joined(parts: [Text]) -> Text {
+  last = parts.last() else return ""
+  if parts.size == 1 { last } else { "{parts[..parts.size - 1].join(", ")} and {last}" }
+}
+
+// Returns "2 completed trials and 1 result", leaving out any count of zero. Each count comes with
+// its noun's singular and plural.
 pub fn counted(counts: [(Int, Str, Str)]) -> Text {
-  var parts: List<Text> =
-    counts.filter(((count, _, _)) => count > 0).map(((count, one, many)) => count.with_noun(one, many))
-  last = parts.pop() else return ""
-  if parts.is_empty() { last } else { "{parts.join(", ")} and {last}" }
+  nonzero = counts.filter(((count, _, _)) => count > 0)
+  joined(nonzero.map(((count, one, many)) => count.with_noun(one, many)))
 }

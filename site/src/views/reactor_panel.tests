@@ -1,0 +1,66 @@
+import json
+import test_tabs { BrowserTab, css, open_tab }
+import ../example { example_study }
+import ../reading { add_factor, click_each, fix_list, labels_shown, open_file, set_reactor }
+
+with test_tabs
+
+fn described(tab: BrowserTab) -> List<Text> { tab.texts(css(".reactor .description")) }
+
+test "a reactor can be added, changed and removed, and leaves a sheet's list alone" {
+  tab = open_tab("/")
+  labels = labels_shown(tab)
+  expect described(tab) == []
+  fix_list(tab)
+  expect described(tab) == ["4 vials that share Temperature."] and labels_shown(tab) == labels
+  set_reactor(tab, "96", ["Solvent", "Metal"])
+  expect described(tab) == ["96 vials that share Metal and Solvent."]
+  set_reactor(tab, " 2 ", [])
+  expect described(tab) == ["2 vials that share nothing."]
+  click_each(tab, ["Edit reactor", "Remove reactor"])
+  expect described(tab) == [] and labels_shown(tab) == labels
+  tab.click("Undo")
+  expect described(tab) == ["2 vials that share nothing."]
+}
+
+test "it lasts through a reload, and goes with a saved file" {
+  (tab, other) = (open_tab("/"), open_tab("/", browser: "colleague"))
+  fix_list(tab)
+  tab.reload()
+  click_each(tab, ["Study", "Save to a file"])
+  open_file(other, tab.downloads()[1].body)
+  expect [tab, other].all(either => described(either) == ["4 vials that share Temperature."])
+}
+
+test "a wrong number of vials is refused with a reason" {
+  tab = open_tab("/")
+  for vials in ["1", "97", "4.5", "", "four", "-4"] {
+    set_reactor(tab, vials, [])
+    expect tab.is_visible("A reactor has a whole number of vials, from 2 to 96.")
+    tab.click("Cancel")
+    expect described(tab) == []
+  }
+}
+
+test "a deleted factor stops being shared" {
+  tab = open_tab("/")
+  add_factor(tab, "Pressure", ["5 bar"])
+  set_reactor(tab, "4", ["Temperature", "Pressure"])
+  click_each(tab, ["Edit Pressure", "Delete factor"])
+  tab.reload()
+  expect described(tab) == ["4 vials that share Temperature."]
+}
+
+test "a factor isn't shared if another tab has renamed or deleted it" {
+  tab = open_tab("/")
+  var theirs = example_study()
+  theirs.factors[2].name = "Pressure"
+  if each(true, false) {
+    theirs.factors.remove(2)
+    theirs.clauses.clear()
+  }
+
+  tab.store(:unsent, "study", json.encode(theirs), is_heard: false)
+  set_reactor(tab, "4", ["Temperature"])
+  expect tab.count(css("dialog .alert")) == 1 and described(tab) == []
+}
