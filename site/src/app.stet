@@ -8,6 +8,7 @@ import ./rules/losses { renames }
 import ./rules/sheet { trial_sheet }
 import ./state
 import ./unread
+import ./views/batch_list { BatchList }
 import ./views/clause_list { ClauseList }
 import ./views/factor_list { FactorList }
 import ./views/masthead { Masthead }
@@ -85,6 +86,8 @@ view Page() {
         if @has_pairs {
           <PairsPanel/>
           <TrialList/>
+          // A tick regroups the batches, so they're below the list, where they can't move it.
+          if state.reactor is not none { <BatchList/> }
         } else {
           <NoPairs/>
         }

@@ -1,7 +1,8 @@
 // Each trial can be read whole, whatever its names and the window's width.
 import json
 import test_tabs { BrowserTab, css, open_tab }
-import ./reading { click_each }
+import ./reading { click_each, set_reactor }
+import ./rules/reactor { Reactor }
 import ./rules/samples { factors_of, forbid }
 import ./rules/study { Study, Trial }
 
@@ -17,7 +18,7 @@ fn rename_setting(tab: BrowserTab, factor: Str, field: Str, name: Str) {
 
 fn expect_nothing_cut_off(tab: BrowserTab) {
   expect not tab.overflows_horizontally(
-    css("html, .trials, .trials :is(table, td, .tag, textarea)")
+    css("html, .batch, .trials, .trials :is(table, td, .tag, textarea)")
   )
   panel = tab.bounding_box(css(".trials"))
   for box in tab.bounding_boxes(css(".trials :is(th button, .tick, .tag, textarea, .badge)")) {
@@ -28,11 +29,11 @@ fn expect_nothing_cut_off(tab: BrowserTab) {
 test "a trial with long names shows whole, and its number stays in sight as a result is typed" {
   set_time_limit(3m)
   tab = open_tab("/")
-  width = each(1280, 390)
-  tab.resize(width, 800)
+  tab.resize(each(1280, 390), 800)
   rename_setting(tab, "Support", "Setting 1", "Activated carbon (Norit SX Ultra)")
   rename_setting(tab, "Solvent", "Setting 4", "2-methyltetrahydrofuran")
   tab.click("Trial 1 completed")
+  if each(true, false) { set_reactor(tab, "4", ["Temperature"]) }
   tab.type("Result of trial 1", result)
   number = tab.bounding_box(css(".tick.is-done"))
   expect number.x > 0 and 0 <= number.y < 800 - number.height
@@ -55,6 +56,7 @@ test "so does one with the longest names, in any number of factors" {
 
   study = Study {
     title: "Long",
+    reactor: Reactor { vials: 96, shared: [1] },
     factors,
     clauses: List.filled_by(12, at => forbid(at + 1, [[10]], [20])),
     completed: [Trial { number: 1000, settings: [10, 20], result: "W".repeat(200) }],

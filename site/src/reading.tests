@@ -73,3 +73,14 @@ pub fn fix_list(tab: BrowserTab) {
   tab.click("Download CSV")
   set_reactor(tab, "4", ["Temperature"])
 }
+
+// Each planned batch's shared settings and trials, as in "60 °C: 4 10 12 17".
+pub fn planned_shown(tab: BrowserTab) -> List<Text> { batches_shown(tab, ".is-planned") }
+
+fn batches_shown(tab: BrowserTab, kind: Str) -> List<Text> {
+  List.filled_by(tab.count(css(".batch{kind}")), at => {
+    card = ".batch:nth-child({at + 1} of {kind})"
+    shared = tab.texts(css("{card} header .tag")).join(" ")
+    "{shared}: {tab.texts(css("{card} b")).join(" ")}"
+  })
+}

@@ -3,6 +3,7 @@ import storage
 import extra/undo
 import widgets/toasts
 import ./example { example_study }
+import ./rules/batches { batches_for }
 import ./rules/blame { Blame, blame }
 import ./rules/changes { Change }
 import ./rules/checks { Problem, read_study }
@@ -44,6 +45,7 @@ pub live reactor = @study.reactor
 pub live grid = all_combinations(@factors)
 pub live plan = @study.plan()
 pub live to_run = @study.numbered(@plan.proposed)
+pub live planned = batches_for(@study, @to_run)
 pub live trials = @completed + @to_run
 pub live coverage = Coverage(@factors, @plan)
 pub live standing_of = standings(@factors, @clauses, @coverage)

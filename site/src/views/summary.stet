@@ -14,6 +14,9 @@ pub view Summary() {
       "after {state.clauses.count(clause => clause.is_on).with_noun("clause", "clauses")}"
     </Figure>
     <Figure name="Trials to run" figure={state.to_run.size}>
+      if not state.planned.is_empty() {
+        "in {state.planned.size.with_noun("planned batch", "planned batches")}, "
+      }
       "{state.completed.size} completed"
     </Figure>
     <div class="progress">
