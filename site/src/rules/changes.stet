@@ -287,7 +287,11 @@ fn update_list(
     study.numbers_used = 0
   }
 
-  if is_fresh or shortens { return study.list(short_list(permitted, completed, current)) }
+  if is_fresh or shortens {
+    found =
+      short_list(permitted, completed, current, factors: study.factors, reactor: study.reactor)
+    return study.list(found)
+  }
 
   // A trial may be in the reactor, so it stays even if others have all of its pairs.
   kept = current.filter(trial => permitted.has(trial))

@@ -4,6 +4,7 @@ import icons { Icon }
 import extra/data_table
 import widgets/dialog
 import widgets/toasts
+import ../rules/batches { batches_for }
 import ../rules/greedy { short_list }
 import ../rules/sheet { trial_sheet }
 import ../state
@@ -63,19 +64,36 @@ pub view TrialList() {
 }
 
 view ShorterOffer() {
-  live shortest = short_list(state.plan.permitted, state.plan.completed, state.plan.proposed)
-  live saving = state.to_run.size - @shortest.size
+  live shortest = short_list(
+    state.plan.permitted,
+    state.plan.completed,
+    state.plan.proposed,
+    factors: state.factors,
+    reactor: state.reactor,
+  )
+  live batches = state.planned.size - batches_for(state.study, state.study.numbered(@shortest)).size
+  live trials = state.to_run.size - @shortest.size
 
-  if @saving > 0 {
+  if (@batches, @trials) > (0, 0) {
     <div class="offer row">
       <span>
-        "A fresh list would save {@saving.with_noun("trial", "trials")}, but those still to run would change."
+        "A fresh list would save {saving(@batches, @trials)}, but those still to run would change."
       </span>
       <button class="small end" on.click={state.make_change(:shorten, state.study)}>
         "Use the shorter list"
       </button>
     </div>
   }
+}
+
+// Saving a batch can take more trials.
+fn saving(batches: Int, trials: Int) -> Text {
+  (of_batches, of_trials) =
+    (batches.with_noun("batch", "batches"), trials.abs().with_noun("trial", "trials"))
+  if state.reactor is none { return of_trials }
+  if batches == 0 { return "{of_trials} with the same number of batches" }
+  if trials == 0 { return "{of_batches} with the same number of trials" }
+  if trials > 0 { "{of_batches} and {of_trials}" } else { "{of_batches} and add {of_trials}" }
 }
 
 fn download_sheet() {
