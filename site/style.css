@@ -87,6 +87,8 @@ html, body { background: var(--paper); }
   white-space: nowrap;
 }
 
+.badge.warning { max-width: 100%; height: auto; white-space: normal; }
+
 .sentence { line-height: 1.8; }
 
 .tags { display: flex; flex-wrap: wrap; gap: 0.3rem; }

@@ -77,6 +77,17 @@ pub fn fix_list(tab: BrowserTab) {
 // Each planned batch's shared settings and trials, as in "60 °C: 4 10 12 17".
 pub fn planned_shown(tab: BrowserTab) -> List<Text> { batches_shown(tab, ".is-planned") }
 
+pub fn running_shown(tab: BrowserTab) -> List<Text> {
+  names = tab.texts(css(".is-running h3"))
+  batches = batches_shown(tab, ".is-running")
+  List.filled_by(names.size, at => "{names[at]} {batches[at]}")
+}
+
+// The badges in one trial's row.
+pub fn badges_of(tab: BrowserTab, trial: Int) -> List<Text> {
+  tab.texts(css(`.trials tr:has([aria-label="Trial ` + "{trial}" + ` completed"]) .badge`))
+}
+
 fn batches_shown(tab: BrowserTab, kind: Str) -> List<Text> {
   List.filled_by(tab.count(css(".batch{kind}")), at => {
     card = ".batch:nth-child({at + 1} of {kind})"

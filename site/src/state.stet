@@ -3,7 +3,7 @@ import storage
 import extra/undo
 import widgets/toasts
 import ./example { example_study }
-import ./rules/batches { batches_for }
+import ./rules/batches { batches_for, running_batches }
 import ./rules/blame { Blame, blame }
 import ./rules/changes { Change }
 import ./rules/checks { Problem, read_study }
@@ -40,13 +40,15 @@ pub live study = @saved.value
 pub live factors = @study.factors
 pub live clauses = @study.clauses
 pub live completed = @study.completed
+pub live running = @study.running
 pub live reactor = @study.reactor
 
 pub live grid = all_combinations(@factors)
 pub live plan = @study.plan()
 pub live to_run = @study.numbered(@plan.proposed)
 pub live planned = batches_for(@study, @to_run)
-pub live trials = @completed + @to_run
+pub live under_way = running_batches(@running)
+pub live trials = @completed + @running + @to_run
 pub live coverage = Coverage(@factors, @plan)
 pub live standing_of = standings(@factors, @clauses, @coverage)
 

@@ -1,4 +1,4 @@
-// Groups the trials to run into batches. These are worked out afresh, and never saved.
+// Groups the trials into batches. Planned ones are worked out afresh, and never saved.
 import ./factors { Factor }
 import ./reactor { Reactor }
 import ./study { Study, Trial }
@@ -43,6 +43,16 @@ pub spec fn can_run_together(factors: [Factor], reactor: Reactor, batch: [Trial]
       }
     }
   }
+}
+
+pub data RunningBatch { key number: Int, trials: List<Trial> }
+
+pub fn running_batches(running: [Trial]) -> List<RunningBatch> {
+  numbers = Set.of(running.filter_map(trial => trial.batch)).keys().sorted()
+  numbers.map(number => RunningBatch {
+    number,
+    trials: running.filter(trial => trial.batch == number),
+  })
 }
 
 // A study with no reactor has no planned batches.

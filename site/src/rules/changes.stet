@@ -1,4 +1,5 @@
 // Every way that a study can be edited, and what each does to its trial list.
+import ./batches { batches_for }
 import ./checks { Problem, check_study, is_well_formed }
 import ./clauses { Clause, is_permitted, permitted_combinations }
 import ./factors { Combination, Factor, Id, is_combination }
@@ -20,6 +21,7 @@ pub type Change =
   | shorten
   | issue_sheet
   | set_reactor(Reactor?)
+  | start_batch(List<Trial>)
 
 // Returns the study with the change made, or fails with a sentence that says why it can't be.
 pub fn changed(study: Study, change: Change) -> Study fails Problem {
@@ -31,6 +33,18 @@ pub fn changed(study: Study, change: Change) -> Study fails Problem {
 
   // What the team says it has run is recorded, and nothing else is.
   claim if succeeds { records(study.completed, result.completed, change) }
+
+  // A running trial keeps its number, settings and batch, unless this change completes it.
+  claim if succeeds { edits_running(study, result, change) }
+
+  // A batch starts only as it's planned, and under a name that no other has had.
+  claim if succeeds and change is :start_batch(trials) {
+    batches_for(study, study.numbered(study.plan().proposed)).has(trials)
+  }
+
+  claim if succeeds {
+    result.batches_started == study.batches_started + if change is :start_batch(_) { 1 } else { 0 }
+  }
 
   // A completed trial's settings stay in the study too, so its pairs are still there to be counted.
   claim if succeeds {
@@ -58,12 +72,15 @@ pub fn changed(study: Study, change: Change) -> Study fails Problem {
   claim if succeeds { edits_factors(study.factors, result.factors, change) }
   claim if succeeds { edits_reactor(study.reactor, result.reactor, change) }
 
-  // Work begins with the first sheet or completed trial, and no edit takes that back.
+  // Work begins with the first sheet, batch or completed trial, and no edit takes that back.
   claim if succeeds {
     result.has_sheet == (study.has_sheet or change == :issue_sheet)
   }
 
-  claim if succeeds and (study.has_begun() or result.completed.size > 0) { result.has_begun() }
+  claim if succeeds
+      and (study.has_begun() or result.completed.size > 0 or result.running.size > 0) {
+    result.has_begun()
+  }
 
   // From then on, the number of each trial that has been shown is kept for that trial alone.
   claim if succeeds and result.has_begun() {
@@ -73,7 +90,7 @@ pub fn changed(study: Study, change: Change) -> Study fails Problem {
   }
 
   claim if succeeds and result.has_begun() and is_well_formed(study) {
-    every shown in study.completed + study.numbered(study.plan().proposed) {
+    every shown in study.completed + study.running + study.numbered(study.plan().proposed) {
       result.reserves(shown)
     }
   }
@@ -83,7 +100,7 @@ pub fn changed(study: Study, change: Change) -> Study fails Problem {
     every shown in study.numbered(study.plan().proposed) {
       if is_combination(result.factors, shown.settings)
           and is_permitted(result.clauses, shown.settings) {
-        has_label(result.completed, shown) or has_label(result.listed, shown)
+        result.has_labeled(shown)
       }
     }
   }
@@ -101,9 +118,7 @@ pub fn changed(study: Study, change: Change) -> Study fails Problem {
   apply(edit next, change)
   check_study(next)
   prove if is_well_formed(study) {
-    every trial in shown {
-      has_label(next.completed, trial) or has_label(next.listed, trial)
-    }
+    every trial in shown { next.has_labeled(trial) }
   }
 
   prove next.listed.all_distinct(trial => trial.settings)
@@ -118,7 +133,7 @@ pub fn changed(study: Study, change: Change) -> Study fails Problem {
 spec fn keeps_completed(before: [Trial], after: [Trial], change: Change) -> Bool {
   every trial in before {
     change == :reopen(trial.number) or any kept in after {
-      kept.number == trial.number and kept.settings == trial.settings
+      kept.number == trial.number and kept.settings == trial.settings and kept.batch == trial.batch
     }
   }
 }
@@ -145,6 +160,16 @@ spec fn records(before: [Trial], after: [Trial], change: Change) -> Bool {
     }
     :reopen(number) => after == before.filter(trial => trial.number != number)
     else => after == before
+  }
+}
+
+spec fn edits_running(before: Study, after: Study, change: Change) -> Bool {
+  match change {
+    :start_batch(trials) => after.running
+      == before.running + trials.map(trial => Trial { ..trial, batch: after.batches_started })
+    :complete(settings) =>
+      after.running == before.running.filter(trial => trial.settings != settings)
+    else => after.running == before.running
   }
 }
 
@@ -185,6 +210,7 @@ fn apply(edit study: Study, change: Change) {
   claim if succeeds { edits_clauses((old study).clauses, study.clauses, change) }
   claim if succeeds { edits_factors((old study).factors, study.factors, change) }
   claim if succeeds { edits_reactor((old study).reactor, study.reactor, change) }
+  claim if succeeds { edits_running(old study, study, change) }
   claim keeps_completed((old study).completed, study.completed, change)
   claim if succeeds { records((old study).completed, study.completed, change) }
   claim if succeeds {
@@ -195,9 +221,7 @@ fn apply(edit study: Study, change: Change) {
 
   claim if succeeds
       and (every trial in (old study).listed { agree_with((old study).listed, trial) }) {
-    every trial in (old study).listed {
-      has_label(study.completed, trial) or has_label(study.listed, trial)
-    }
+    every trial in (old study).listed { study.has_labeled(trial) }
   }
 
   match change {
@@ -227,6 +251,7 @@ fn apply(edit study: Study, change: Change) {
     :shorten => {}
     :issue_sheet => study.has_sheet = true
     :set_reactor(reactor) => study.reactor = reactor
+    :start_batch(trials) => start_batch(edit study, trials)
   }
 }
 
@@ -239,9 +264,23 @@ fn complete(edit study: Study, settings: Combination) {
     fail Problem { message: "That's already recorded as trial {same.number}." }
   }
 
+  if study.running.first_where(trial => trial.settings == settings) is some(running) {
+    study.completed.push(Trial { number: running.number, settings, batch: running.batch })
+    study.running.retain(trial => trial.settings != settings)
+    return
+  }
+
   number = study.listed_number(settings) else (study.last_trial_number() + 1)
   study.completed.push(Trial { number, settings })
   study.listed.retain(trial => trial.number != number)
+}
+
+fn start_batch(edit study: Study, trials: [Trial]) {
+  if not batches_for(study, study.listed).has(trials) { fail gone("batch") }
+  batch = study.batches_started + 1
+  study.batches_started = batch
+  study.running.append(trials.map(trial => Trial { ..trial, batch }))
+  study.listed.retain(trial => not trials.has(trial))
 }
 
 fn reopen(edit study: Study, number: Int) {
@@ -280,7 +319,7 @@ fn update_list(
   }
 
   permitted = permitted_combinations(study.factors, study.clauses)
-  (completed, current) = (settings_of(study.completed), settings_of(study.listed))
+  (started, current) = (settings_of(study.completed + study.running), settings_of(study.listed))
   is_fresh = not study.has_begun() and (shortens or has_new_reactor or permitted != was_permitted)
   if is_fresh {
     study.listed.clear()
@@ -288,12 +327,11 @@ fn update_list(
   }
 
   if is_fresh or shortens {
-    found =
-      short_list(permitted, completed, current, factors: study.factors, reactor: study.reactor)
+    found = short_list(permitted, started, current, factors: study.factors, reactor: study.reactor)
     return study.list(found)
   }
 
-  // A trial may be in the reactor, so it stays even if others have all of its pairs.
+  // A trial may have a labeled vial, so it stays even if others have all of its pairs.
   kept = current.filter(trial => permitted.has(trial))
-  study.list(kept + gap_fillers(permitted, completed + kept))
+  study.list(kept + gap_fillers(permitted, started + kept))
 }

@@ -20,9 +20,14 @@ pub spec fn is_well_formed(study: Study) -> Bool {
   are_well_formed(study.factors)
     and are_about(study.clauses, study.factors)
     and study.clauses.all_distinct(clause => clause.number)
-    and (study.completed + study.listed).all_distinct(trial => trial.number)
-    and (study.completed + study.listed).all_distinct(trial => trial.settings.sorted())
-    and every trial in study.completed { is_partial_trial(study.factors, trial.settings) }
+    and (study.completed + study.running + study.listed).all_distinct(trial => trial.number)
+    and (study.completed + study.running + study.listed).all_distinct(
+      trial => trial.settings.sorted()
+    )
+    and (every trial in study.completed { is_partial_trial(study.factors, trial.settings) })
+    and every trial in study.running {
+      is_partial_trial(study.factors, trial.settings) and is_in_a_batch(trial, study)
+    }
 }
 
 pub fn read_study(text: Str) -> Study fails Problem {
@@ -31,14 +36,21 @@ pub fn read_study(text: Str) -> Study fails Problem {
   // Nothing is dropped or mended to make it so.
   claim if succeeds {
     json.try_decode<Study>(text) is some(written)
-      and result == Study { ..written, completed: result.completed, listed: result.listed }
+      and result == Study {
+        ..written,
+        completed: result.completed,
+        running: result.running,
+        listed: result.listed,
+      }
       and are_reordered(result.completed, written.completed)
+      and are_reordered(result.running, written.running)
       and are_reordered(result.listed, written.listed)
   }
 
   var study = json.try_decode<Study>(text)
     else fail Problem { message: "It isn't a study that this page saved." }
   study.completed = in_factor_order(study.completed, study.factors)
+  study.running = in_factor_order(study.running, study.factors)
   study.listed = in_factor_order(study.listed, study.factors)
   check_study(study)
   study
@@ -61,6 +73,7 @@ spec fn are_reordered(trials: [Trial], written: [Trial]) -> Bool {
   trials.size == written.size and every at, trial in trials {
     trial.number == written[at].number
       and trial.result == written[at].result
+      and trial.batch == written[at].batch
       and is_permutation(trial.settings, written[at].settings)
   }
 }
@@ -86,16 +99,32 @@ pub fn check_study(study: Study) fails Problem {
 
   check_numbers(study.clauses.map(clause => clause.number))
   for clause in study.clauses { check_clause(clause, study.factors) }
-  check_numbers((study.completed + study.listed).map(trial => trial.number))
+  check_numbers((study.completed + study.running + study.listed).map(trial => trial.number))
   if study.numbers_used != 0 { check_numbers([study.numbers_used]) }
+  if study.batches_started != 0 { check_numbers([study.batches_started]) }
   insist(
-    are_distinct((study.completed + study.listed).map(trial => trial.settings.sorted())),
+    study.running.all(trial => is_in_a_batch(trial, study))
+      and study.completed.all(trial => trial.batch is none or is_in_a_batch(trial, study)),
+    "A trial is in a batch that was never started.",
+  )
+  insist(
+    are_distinct(
+      (study.completed + study.running + study.listed).map(trial => trial.settings.sorted())
+    ),
     "A trial is listed twice.",
   )
   insist(
     study.completed.all(trial => fits(trial.settings, study.factors)),
     "A completed trial uses a setting that wouldn't be in the study.",
   )
+  insist(
+    study.running.all(trial => fits(trial.settings, study.factors)),
+    "A running trial uses a setting that wouldn't be in the study.",
+  )
+}
+
+fn is_in_a_batch(trial: Trial, study: Study) -> Bool {
+  trial.batch is some(batch) and 1 <= batch <= study.batches_started
 }
 
 fn check_factors(factors: [Factor]) {

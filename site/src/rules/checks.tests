@@ -38,6 +38,26 @@ test "a reactor has to be one that the page could have saved" {
   expect read_study(text.replace("96", each("0", "1", "97", "4.5"))) fails Problem { .. }
 }
 
+fn start(edit study: Study, number: Int, settings: List<Id>, batch: Int?) {
+  study.batches_started = 1
+  study.running.push(Trial { number, settings, batch })
+}
+
+test "a running trial is checked as a completed one is, and has to be in a batch" {
+  expect problem_after(it => start(edit it, 2, [21, 10], 1)) == "none"
+  expect problem_after(it => start(edit it, 1, [10, 21], 1)) == "Its numbering is damaged."
+  expect problem_after(it => start(edit it, 2, [21, 11], 1)) == "A trial is listed twice."
+  expect problem_after(it => start(edit it, 2, [10, 22], 1))
+    == "A running trial uses a setting that wouldn't be in the study."
+  unstarted = "A trial is in a batch that was never started."
+  for batch in [none, some(0), some(2)] {
+    expect problem_after(it => start(edit it, 2, [10, 21], batch)) == unstarted
+  }
+
+  expect problem_after(it => it.completed[0].batch = 1) == unstarted
+  expect problem_after(it => it.batches_started = Int.max_value()) == "Its numbering is damaged."
+}
+
 test "other JSON isn't taken for an empty study" {
   expect read_study(`{"title": "A shopping list"}`) fails Problem { .. }
 }

@@ -1,5 +1,6 @@
 // An edit is chosen by looking at one version of a study, and made to the newest. The two differ if
 // another tab has saved in between, and then a number or an id may stand for something else.
+import ./batches { batches_for }
 import ./changes { Change, changed }
 import ./checks { Problem }
 import ./clauses { Clause }
@@ -37,6 +38,11 @@ pub fn changed_as_seen(newest: Study, change: Change, seen: Study) -> Study fail
     }
   }
 
+  // So does each trial in a batch that's started.
+  claim if succeeds and change is :start_batch(trials) {
+    every trial in trials { are_named_alike(trial.settings, newest, seen) }
+  }
+
   // A rename alters no more trials than they were told of.
   claim if succeeds and change is :replace_factor(factor) {
     renames(newest, factor) == renames(seen, factor)
@@ -61,6 +67,12 @@ pub fn changed_as_seen(newest: Study, change: Change, seen: Study) -> Study fail
     }
     :set_reactor(_) => if newest.reactor != seen.reactor {
       fail Problem { message: "Another tab has changed the reactor. Cancel, and open it again." }
+    }
+    :start_batch(trials) => if newest != seen
+        and not batches_for(newest, newest.numbered(newest.plan().proposed)).has(trials) {
+      fail Problem {
+        message: "Another tab has changed that batch, so it wasn't started. Take another look at it first.",
+      }
     }
     :add_factor(_) | :add_clause(_) | :complete(_) | :shorten | :issue_sheet => {}
   }
@@ -88,6 +100,7 @@ fn means_the_same(change: Change, newest: Study, seen: Study) -> Bool {
     )
     :add_clause(clause) | :replace_clause(clause) =>
       clause.conditions().all(side => are_named_alike(side.settings, newest, seen))
+    :start_batch(trials) => trials.all(trial => are_named_alike(trial.settings, newest, seen))
     :set_reactor(some(reactor)) => newest.factors.all(factor => {
       not reactor.shared.has(factor.id)
         or seen.factors.any(other => other.id == factor.id and other.name == factor.name)

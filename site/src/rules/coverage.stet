@@ -5,10 +5,12 @@ import ./factors {
 }
 import ./plan { Plan, has_pair, pairs_in }
 
-// A pair that was run before a clause ruled it out is in both `run` and `ruled_out`.
+// A pair that was run before a clause ruled it out is in both `run` and `ruled_out`. `unstarted`
+// has those of `to_run` that aren't in a running trial.
 pub type Coverage {
   pub readonly run: List<Pair>,
   pub readonly to_run: List<Pair>,
+  pub readonly unstarted: List<Pair>,
   pub readonly ruled_out: List<Pair>,
 }
   claim every pair in @to_run { not @run.has(pair) and not @ruled_out.has(pair) }
@@ -20,6 +22,7 @@ pub fn Coverage.new(factors: [Factor], plan: Plan) -> Coverage {
     pair => has_pair(plan.permitted, pair.0, pair.1)
       and not has_pair(plan.completed, pair.0, pair.1)
   )
+  claim result.unstarted == result.to_run.filter(pair => not has_pair(plan.running, pair.0, pair.1))
   claim result.ruled_out
     == all_pairs(factors).filter(pair => not has_pair(plan.permitted, pair.0, pair.1))
 
@@ -36,6 +39,7 @@ pub fn Coverage.new(factors: [Factor], plan: Plan) -> Coverage {
   claim if are_well_formed(factors) {
     has_no_repeats(result.run)
       and has_no_repeats(result.to_run)
+      and has_no_repeats(result.unstarted)
       and has_no_repeats(result.ruled_out)
   }
 
@@ -47,9 +51,12 @@ pub fn Coverage.new(factors: [Factor], plan: Plan) -> Coverage {
   pairs = all_pairs(factors)
   run = pairs_in(plan.completed)
   possible = pairs_in(plan.permitted)
+  running = pairs_in(plan.running)
+  to_run = pairs.filter(pair => possible.has(pair) and not run.has(pair))
   Coverage {
     run: pairs.filter(pair => run.has(pair)),
-    to_run: pairs.filter(pair => possible.has(pair) and not run.has(pair)),
+    to_run,
+    unstarted: to_run.filter(pair => not running.has(pair)),
     ruled_out: pairs.filter(pair => not possible.has(pair)),
   }
 }
@@ -59,39 +66,39 @@ pub fn Coverage.goal(self) -> Int { @run.size + @to_run.size }
 
 // A trial has just one pair for any two factors, so no list can be shorter than this.
 pub fn Coverage.fewest_trials(self, factors: [Factor]) -> Int {
-  claim if are_well_formed(factors) and has_no_repeats(@to_run) {
+  claim if are_well_formed(factors) and has_no_repeats(@unstarted) {
     every trials: List<Combination> {
-      if covers(trials, factors, @to_run) { trials.size >= result }
+      if covers(trials, factors, @unstarted) { trials.size >= result }
     }
   }
 
   // Zero would meet that, so the bound is also the most pairs that any two factors have left.
   claim every later in 0..factors.size {
     every earlier in 0..later {
-      result >= between(@to_run, factors[earlier], factors[later]).size
+      result >= between(@unstarted, factors[earlier], factors[later]).size
     }
   }
 
   var fewest = 0
   for later, second in factors {
-    invariant if are_well_formed(factors) and has_no_repeats(@to_run) {
+    invariant if are_well_formed(factors) and has_no_repeats(@unstarted) {
       every trials: List<Combination> {
-        if covers(trials, factors, @to_run) { trials.size >= fewest }
+        if covers(trials, factors, @unstarted) { trials.size >= fewest }
       }
     }
 
     for earlier, first in factors[..later] {
       prove every trials: List<Combination> {
         if are_well_formed(factors)
-            and has_no_repeats(@to_run)
-            and covers(trials, factors, @to_run) {
-          trials.size >= between(@to_run, first, second).size
+            and has_no_repeats(@unstarted)
+            and covers(trials, factors, @unstarted) {
+          trials.size >= between(@unstarted, first, second).size
         }
       } by {
-        takes_a_trial_each(trials, factors, @to_run, earlier, later)
+        takes_a_trial_each(trials, factors, @unstarted, earlier, later)
       }
 
-      fewest = max(fewest, @to_run.count(((a, b)) => first.has(a) and second.has(b)))
+      fewest = max(fewest, @unstarted.count(((a, b)) => first.has(a) and second.has(b)))
     }
   }
 

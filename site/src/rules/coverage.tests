@@ -3,7 +3,7 @@ import ./samples { factors_of, forbid }
 test "a pair that was run stays counted once a clause rules it out" {
   factors = factors_of([2, 2])
   clauses = [forbid(1, [[10]], [20]), forbid(2, [[11]], [21])]
-  coverage = Coverage(factors, Plan(factors, clauses, [[10, 20]], []))
+  coverage = Coverage(factors, Plan(factors, clauses, [[10, 20]], [], []))
   expect coverage.run == [(10, 20)]
   expect coverage.to_run == [(10, 21), (11, 20)]
   expect coverage.ruled_out == [(10, 20), (11, 21)]
@@ -12,7 +12,7 @@ test "a pair that was run stays counted once a clause rules it out" {
 
 test "the two factors with the most pairs left set the fewest trials" {
   factors = factors_of([3, 2, 4])
-  plan = Plan(factors, [forbid(1, [[10]], [30, 31])], [[12, 20, 33]], [])
+  plan = Plan(factors, [forbid(1, [[10]], [30, 31])], [[12, 20, 33]], [], [])
   expect Coverage(factors, plan).fewest_trials(factors) == 3 * 4 - 2 - 1
 }
 
@@ -23,7 +23,7 @@ test "any two of up to six factors can set the fewest trials" {
         var sizes = List.filled(count, 2)
         (sizes[earlier], sizes[later]) = (3, 4)
         factors = factors_of(sizes)
-        expect Coverage(factors, Plan(factors, [], [], [])).fewest_trials(factors) == 12
+        expect Coverage(factors, Plan(factors, [], [], [], [])).fewest_trials(factors) == 12
       }
     }
   }

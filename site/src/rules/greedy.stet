@@ -10,15 +10,15 @@ const most_attempts = 120
 
 // Returns the list with the fewest batches that it finds, and then the fewest trials. The first
 // attempt builds on the `current` list and wins any tie, so that a team's list changes no more than
-// it has to, unless that saves them something.
+// it has to, unless that saves them something. The `started` trials are completed or running.
 pub fn short_list(
   permitted: [Combination],
-  completed: [List<Id>],
+  started: [List<Id>],
   current: [Combination],
   factors: [Factor] = [],
   reactor: Reactor? = none,
 ) -> List<Combination> {
-  search = Search(permitted, completed, factors, reactor)
+  search = Search(permitted, started, factors, reactor)
   var order = List.filled_by(permitted.size, at => at)
   var best = search.attempt(current.filter_map(trial => permitted.find(trial)), order)
 
@@ -63,11 +63,11 @@ type Search {
 
 fn Search.new(
   permitted: [Combination],
-  completed: [List<Id>],
+  started: [List<Id>],
   factors: [Factor],
   reactor: Reactor?,
 ) -> Search {
-  run = pairs_in(completed)
+  run = pairs_in(started)
   var search = Search { vials: reactor?.vials else 1 }
   var numbers = Map<Pair, Int>(), groups = Map<List<Id>, Int>()
   for candidate, ids in permitted {

@@ -28,7 +28,7 @@ test "the search leaves nothing for the plan to add, and no trial to spare" (
   (factors, clauses) = (factors_of([3, 3, 3, 3]), clauses_of(sketches))
   completed: List<Combination> = [[10, 21, 32, 40]]
   found = short_list(permitted_combinations(factors, clauses), completed, [[11, 21, 31, 41]])
-  expect Plan(factors, clauses, completed, found).proposed == found
+  expect Plan(factors, clauses, completed, [], found).proposed == found
   for trial in found {
     others = completed + found.filter(other => other != trial)
     expect trial.any(a => trial.any(b => not others.any(other => other.has(a) and other.has(b))))
@@ -65,7 +65,7 @@ test "a list for a reactor is complete, is no worse than one that ignores it, an
   reactor = Reactor { vials, shared: [1, 2, 3, 4].filter(id => shares[id - 1]) }
   permitted = permitted_combinations(factors, clauses)
   found = short_list(permitted, [], [], factors: factors, reactor: reactor)
-  expect Plan(factors, clauses, [], found).proposed == found
+  expect Plan(factors, clauses, [], [], found).proposed == found
   expect cost_of(found, factors, reactor)
     <= cost_of(short_list(permitted, [], []), factors, reactor)
   expect short_list(permitted, [], found, factors: factors, reactor: reactor) == found

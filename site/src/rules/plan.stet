@@ -6,6 +6,7 @@ import ./factors { Combination, Factor, Id, is_combination }
 pub type Plan {
   pub readonly permitted: List<Combination>,
   pub readonly completed: List<List<Id>>,
+  pub readonly running: List<List<Id>>,
   pub readonly proposed: List<Combination>,
 }
 
@@ -13,6 +14,7 @@ pub fn Plan.new(
   factors: [Factor],
   clauses: [Clause],
   completed: [List<Id>],
+  running: [List<Id>],
   suggested: [Combination],
 ) -> Plan {
   // No proposed trial breaks a clause.
@@ -23,7 +25,7 @@ pub fn Plan.new(
   // Every pair of settings in any permitted combination is in a trial.
   claim every ids: Combination {
     if is_combination(factors, ids) and is_permitted(clauses, ids) {
-      has_every_pair(result.completed, result.proposed, ids)
+      has_every_pair(result.completed + result.running, result.proposed, ids)
     }
   }
 
@@ -34,8 +36,8 @@ pub fn Plan.new(
     }
   }
 
-  // No completed trial is dropped, whatever the clauses say of it now.
-  claim result.completed == completed
+  // No completed or running trial is dropped, whatever the clauses say of it now.
+  claim result.completed == completed and result.running == running
   claim every ids: Combination {
     result.permitted.has(ids) == (is_combination(factors, ids) and is_permitted(clauses, ids))
   }
@@ -44,18 +46,18 @@ pub fn Plan.new(
 
   permitted = permitted_combinations(factors, clauses)
   accepted = suggested.filter(trial => permitted.has(trial))
-  proposed = topped_up(accepted, completed, permitted)
-  Plan { permitted, completed, proposed }
+  proposed = topped_up(accepted, completed + running, permitted)
+  Plan { permitted, completed, running, proposed }
 }
 
 pub spec fn has_pair(trials: [List<Id>], a: Id, b: Id) -> Bool {
   any trial in trials { trial.has(a) and trial.has(b) }
 }
 
-pub spec fn has_every_pair(completed: [List<Id>], proposed: [Combination], ids: [Id]) -> Bool {
+pub spec fn has_every_pair(started: [List<Id>], proposed: [Combination], ids: [Id]) -> Bool {
   every a in ids {
     every b in ids {
-      a == b or has_pair(completed, a, b) or has_pair(proposed, a, b)
+      a == b or has_pair(started, a, b) or has_pair(proposed, a, b)
     }
   }
 }
@@ -63,14 +65,14 @@ pub spec fn has_every_pair(completed: [List<Id>], proposed: [Combination], ids: 
 // Adds each permitted combination that has a pair which no trial has yet.
 fn topped_up(
   accepted: [Combination],
-  completed: [List<Id>],
+  started: [List<Id>],
   permitted: [Combination],
 ) -> List<Combination> {
   claim every trial in result { accepted.has(trial) or permitted.has(trial) }
   claim every trial in accepted { result.has(trial) }
-  claim every ids in permitted { has_every_pair(completed, result, ids) }
+  claim every ids in permitted { has_every_pair(started, result, ids) }
 
-  run = pairs_in(completed)
+  run = pairs_in(started)
   var proposed: List<Combination> = accepted
   var planned = pairs_in(accepted)
   for at, ids in permitted {
@@ -78,7 +80,7 @@ fn topped_up(
       every b: Id { planned.has((a, b)) == has_pair(proposed, a, b) }
     }
 
-    invariant every earlier in permitted[..at] { has_every_pair(completed, proposed, earlier) }
+    invariant every earlier in permitted[..at] { has_every_pair(started, proposed, earlier) }
 
     if ids.all(a => ids.all(b => a == b or planned.has((a, b)) or run.has((a, b)))) { continue }
     proposed.push(ids)

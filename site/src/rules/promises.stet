@@ -68,7 +68,9 @@ pub proof fn permitted_trials_stay(study: Study, change: Change) {
     every trial in before {
       if is_combination(next.factors, trial.settings)
           and is_permitted(next.clauses, trial.settings) {
-        has_label(next.completed, trial) or has_label(after, trial)
+        has_label(next.completed, trial)
+          or has_label(next.running, trial)
+          or has_label(after, trial)
       }
     }
   }
@@ -109,7 +111,11 @@ pub proof fn no_list_is_shorter(study: Study, trials: List<Combination>) {
   require is_well_formed(study), every trial in trials { is_combination(study.factors, trial) }
   require every ids: Combination {
     if is_combination(study.factors, ids) and is_permitted(study.clauses, ids) {
-      has_every_pair(study.completed.map(trial => trial.settings), trials, ids)
+      has_every_pair(
+        study.completed.map(trial => trial.settings) + study.running.map(trial => trial.settings),
+        trials,
+        ids,
+      )
     }
   }
 

@@ -5,8 +5,9 @@ import ./factors { Combination, Factor, Id, is_combination }
 import ./plan { Plan, has_every_pair }
 import ./reactor { Reactor }
 
-// A trial that was run before a factor was added has no setting for that factor.
-pub data Trial { key number: Int, settings: List<Id>, result: Text = "" }
+// A trial that was run before a factor was added has no setting for that factor. `batch` is 1
+// for a trial that's running in B1, or was completed in it.
+pub data Trial { key number: Int, settings: List<Id>, result: Text = "", batch: Int? = none }
 
 // `listed` remembers the trials to run and their numbers. It's only shown by way of `plan`.
 // `numbers_used` keeps the number of a trial that was dropped from going to a different one.
@@ -22,28 +23,33 @@ pub data Study {
   has_reopened: Bool = false,
   has_sheet: Bool = false,
   reactor: Reactor? = none,
+  running: List<Trial> = [],
+  batches_started: Int = 0,
 }
 
 pub Study is Json
 
 pub fn Study.blank() -> Study { Study { title: "Untitled study", factors: [] } }
 
-// Whether there may be labeled vials, since there has been a sheet or a completed trial.
-pub fn Study.has_begun(self) -> Bool { @has_sheet or @has_reopened or not @completed.is_empty() }
+// Whether there may be labeled vials, since there has been a sheet, a batch or a completed trial.
+pub fn Study.has_begun(self) -> Bool {
+  @has_sheet or @has_reopened or @batches_started > 0 or not @completed.is_empty()
+}
 
 pub fn Study.plan(self) -> Plan {
   claim result.completed == @completed.map(trial => trial.settings)
+  claim result.running == @running.map(trial => trial.settings)
   claim every trial in result.proposed {
     every clause in @clauses { not clause.is_broken_by(trial) }
   }
 
   claim every ids: Combination {
     if is_combination(@factors, ids) and is_permitted(@clauses, ids) {
-      has_every_pair(result.completed, result.proposed, ids)
+      has_every_pair(result.completed + result.running, result.proposed, ids)
     }
   }
 
-  Plan(@factors, @clauses, settings_of(@completed), settings_of(@listed))
+  Plan(@factors, @clauses, settings_of(@completed), settings_of(@running), settings_of(@listed))
 }
 
 pub fn settings_of(trials: [Trial]) -> List<List<Id>> { trials.map(trial => trial.settings) }
@@ -51,11 +57,14 @@ pub fn settings_of(trials: [Trial]) -> List<List<Id>> { trials.map(trial => tria
 // Whether a vial with this label is safe: its number isn't free for a new trial to take, and no
 // other trial has it.
 pub spec fn Study.reserves(self, label: Trial) -> Bool {
-  @has_used(label.number) and agree_with(@completed, label) and agree_with(@listed, label)
+  @has_used(label.number)
+    and agree_with(@completed, label)
+    and agree_with(@running, label)
+    and agree_with(@listed, label)
 }
 
 pub spec fn Study.has_used(self, number: Int) -> Bool {
-  number <= @numbers_used or any trial in @completed + @listed { number <= trial.number }
+  number <= @numbers_used or any trial in @completed + @running + @listed { number <= trial.number }
 }
 
 pub spec fn agree_with(trials: [Trial], label: Trial) -> Bool {
@@ -70,6 +79,11 @@ pub spec fn has_label(trials: [Trial], label: Trial) -> Bool {
   }
 }
 
+// Whether the study has this trial under this number, at any stage.
+pub spec fn Study.has_labeled(self, label: Trial) -> Bool {
+  has_label(@completed, label) or has_label(@running, label) or has_label(@listed, label)
+}
+
 // A trial that's listed keeps its number, and any other gets a new one.
 pub fn Study.numbered(self, proposed: [Combination]) -> List<Trial> {
   claim result.map(trial => trial.settings) == proposed
@@ -77,8 +91,10 @@ pub fn Study.numbered(self, proposed: [Combination]) -> List<Trial> {
     if @reserves(label) { agree_with(result, label) }
   }
 
-  claim if (@completed + @listed).all_distinct(trial => trial.number) {
-    every trial in result { agree_with(result, trial) and agree_with(@completed, trial) }
+  claim if (@completed + @running + @listed).all_distinct(trial => trial.number) {
+    every trial in result {
+      agree_with(result, trial) and agree_with(@completed, trial) and agree_with(@running, trial)
+    }
   }
 
   claim every trial in result {
@@ -110,7 +126,7 @@ pub fn Study.list(edit self, proposed: [Combination]) {
     if (old self).reserves(label) { @reserves(label) }
   }
 
-  claim every trial in @completed + @listed { trial.number <= @numbers_used }
+  claim every trial in @completed + @running + @listed { trial.number <= @numbers_used }
 
   // A file that was edited by hand may list a number above its `numbers_used`.
   last = @last_trial_number()
@@ -124,9 +140,9 @@ pub fn Study.listed_number(self, settings: [Id]) -> Int? {
 
 pub fn Study.last_trial_number(self) -> Int {
   claim result >= @numbers_used
-  claim every trial in @completed + @listed { trial.number <= result }
+  claim every trial in @completed + @running + @listed { trial.number <= result }
 
-  max(@numbers_used, (@completed + @listed).map(trial => trial.number).max() else 0)
+  max(@numbers_used, (@completed + @running + @listed).map(trial => trial.number).max() else 0)
 }
 
 // Returns this version of a study as undo or redo brings it back. The numbers that were given out

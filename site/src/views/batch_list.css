@@ -18,6 +18,9 @@ li { margin: 0; }
 .batch > :is(header, footer) { display: flex; flex-wrap: wrap; align-items: center; gap: 0.3rem 0.5rem; }
 .batch > footer { margin-top: auto; color: var(--muted-foreground); }
 
+.batch button { margin-inline-start: auto; }
+.is-running { border-color: var(--run); background: var(--planned-faint); }
+
 h3 { margin: 0; font-size: 0.95rem; }
 progress { width: 2.5rem; }
 

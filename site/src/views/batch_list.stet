@@ -1,26 +1,61 @@
 // The trials as they go into the reactor.
+import icons { Icon }
+import ../rules/batches { RunningBatch }
 import ../rules/factors { Id }
 import ../rules/reactor { Reactor }
 import ../rules/study { Trial }
 import ../state
-import ./tags { SettingTag }
+import ./tags { BreaksBadge, SettingTag }
 
 pub view BatchList() {
   <section class="panel batches" aria-label="Batches">
     <header>
       <hgroup>
         <h2>"Batches"</h2>
-        <p class="tally">"{state.planned.size.with_noun("planned batch", "planned batches")}."</p>
+        <p class="tally">{tally()}</p>
       </hgroup>
     </header>
     <ul class="cards" tabindex="-1">
+      for batch in state.under_way { <StartedBatch batch={batch}/> }
       if state.reactor is some(reactor) {
+        // With this key, a second click or Enter can't start the batch that takes another's place.
         for at, trials in state.planned key trials.map(trial => trial.number) {
           <PlannedBatch place={at + 1} trials={trials} reactor={reactor}/>
         }
       }
     </ul>
   </section>
+}
+
+fn tally() -> Text {
+  var sentences = List<Text>()
+  if not state.under_way.is_empty() {
+    sentences.push("{state.under_way.size.with_noun("batch is", "batches are")} running.")
+  }
+
+  if state.reactor is not none {
+    sentences.push("{state.planned.size.with_noun("planned batch", "planned batches")}.")
+  }
+
+  sentences.join(" ")
+}
+
+view StartedBatch(batch: RunningBatch) {
+  // The reactor may have been changed or removed since the batch was started.
+  live shared = (state.reactor?.shared_in(state.factors, batch.trials[0].settings) else []).filter(
+    id => batch.trials.all(trial => trial.settings.has(id))
+  )
+
+  <li class="batch is-running">
+    <header>
+      <h3>"B{batch.number}"</h3>
+      for id in @shared key id { <SettingTag id={id}/> }
+    </header>
+    <Vials trials={batch.trials} shared={@shared}/>
+    <footer>
+      <span class="status primary">"{batch.trials.size.with_noun("trial", "trials")} running"</span>
+    </footer>
+  </li>
 }
 
 view PlannedBatch(place: Int, trials: [Trial], reactor: Reactor) {
@@ -35,6 +70,13 @@ view PlannedBatch(place: Int, trials: [Trial], reactor: Reactor) {
     <footer>
       <progress aria-hidden="true" max={reactor.vials} value={trials.size}></progress>
       <span class="fill">"{trials.size} of {reactor.vials} vials"</span>
+      <button
+        class="small"
+        aria-label="Start planned batch {place}"
+        on.click={state.make_change(:start_batch(trials), state.study)}
+      >
+        <Icon name={icons.play}/>"Start"
+      </button>
     </footer>
   </li>
 }
@@ -49,6 +91,7 @@ view Vials(trials: [Trial], shared: [Id]) {
           for id in trial.settings key id {
             if not shared.has(id) { <SettingTag id={id}/> }
           }
+          <BreaksBadge settings={trial.settings}/>
         </span>
       </li>
     }

@@ -28,6 +28,7 @@ pub view PairDetail(pair: Pair) {
   <p class="standing">
     <b>"{standing.label}."</b>
     {mention("It was run in", trials_with(pair, state.completed))}
+    {mention("It's running in", trials_with(pair, state.running))}
     {mention("It's coming up in", trials_with(pair, state.to_run))}
     if standing == :run_but_ruled_out { " It still counts as covered." }
   </p>

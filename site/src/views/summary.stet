@@ -17,6 +17,7 @@ pub view Summary() {
       if not state.planned.is_empty() {
         "in {state.planned.size.with_noun("planned batch", "planned batches")}, "
       }
+      if not state.running.is_empty() { "{state.running.size} running, " }
       "{state.completed.size} completed"
     </Figure>
     <div class="progress">

@@ -16,6 +16,13 @@ pub view ClauseTag(number: Int) {
   <span class="clause-tag">"C{number}"</span>
 }
 
+// Draws nothing for a trial that breaks no clause.
+pub view BreaksBadge(settings: [Id]) {
+  if state.broken_clauses(settings) is some(names) {
+    <span class="badge warning">"Breaks {names}"</span>
+  }
+}
+
 // Draws "Pd, Pt or Ru".
 pub view Alternatives(ids: [Id]) {
   for at, id in ids key id {

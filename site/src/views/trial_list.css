@@ -54,7 +54,6 @@
 }
 
 .outcome :global(textarea) { flex: 1 1 8rem; width: 0; min-height: 0; padding: 0.15rem 0.5rem; }
-.outcome .badge { max-width: 100%; height: auto; white-space: normal; }
 .outcome { display: flex; flex-wrap: wrap; align-items: center; gap: 0.25rem 0.5rem; min-height: 1.8rem; line-height: 1.4; }
 
 .offer { margin-top: 0.75rem; padding: 0.5rem 0.75rem; border-radius: 8px; background: var(--planned-faint); }

@@ -11,7 +11,7 @@ import ../state
 import ./record_dialog { RecordDialog }
 import ./selection
 import ./study_field { StudyField }
-import ./tags { SettingTag }
+import ./tags { BreaksBadge, SettingTag }
 import ./trial_rows { TrialRow, is_crowded, trial_columns, trial_rows }
 
 pub view TrialList() {
@@ -20,7 +20,7 @@ pub view TrialList() {
   // All the trials go on one page, since the columns of a table without pages don't fit their
   // cells.
   var query = data_table.Query { page_size: 100_000 }
-  live rows = trial_rows(state.factors, state.completed, state.to_run)
+  live rows = trial_rows(state.factors, state.completed, state.running, state.to_run)
   live columns = trial_columns(state.factors)
   live table = data_table.table(
     @rows,
@@ -66,7 +66,7 @@ pub view TrialList() {
 view ShorterOffer() {
   live shortest = short_list(
     state.plan.permitted,
-    state.plan.completed,
+    state.plan.completed + state.plan.running,
     state.plan.proposed,
     factors: state.factors,
     reactor: state.reactor,
@@ -108,14 +108,20 @@ fn download_sheet() {
 fn verdict() -> Text {
   left = state.to_run.size
   if state.plan.permitted.is_empty() { return "The clauses permit no trial." }
-  if left == 0 { return "All done. Every possible pair has been run." }
-  if state.coverage.to_run.is_empty() {
+  if state.coverage.unstarted.is_empty() {
+    so_far = if state.coverage.to_run.is_empty() {
+      "has been run"
+    } else {
+      "has been run or is running"
+    }
+
     rest = left.with_noun("remaining trial is", "remaining trials are")
-    return "Every possible pair has been run. The {rest} optional."
+    if left > 0 { return "Every possible pair {so_far}. The {rest} optional." }
+    return "{if state.running.is_empty() { "All done." } else { "Nothing is left to start." }} Every possible pair {so_far}."
   }
 
   fewest = state.coverage.fewest_trials(state.factors)
-  pairs = state.coverage.to_run.size.with_noun("pair", "pairs")
+  pairs = state.coverage.unstarted.size.with_noun("pair", "pairs")
   covers = "{left.with_noun("trial covers", "trials cover")} the {pairs} still to run."
   if left == fewest {
     "{covers} No list could be shorter."
@@ -140,7 +146,7 @@ view TrialCell(row: TrialRow, field: Str) {
       "{row.number}"
     </label>
     "new_pairs" => <span class="gain" style.--pips="{row.new_pairs}">"+{row.new_pairs}"</span>
-    "result" => if row.is_done { <Outcome row={row}/> }
+    "result" => if row.is_done or row.batch is not none { <Outcome row={row}/> }
     else => if row.setting_in(field, state.factors) is some(id) {
       <SettingTag id={id}/>
     } else {
@@ -151,10 +157,15 @@ view TrialCell(row: TrialRow, field: Str) {
 
 view Outcome(row: TrialRow) {
   <div class="outcome">
-    <StudyField saved={row.result} subject={:result(row.number)}/>
-    if state.broken_clauses(row.settings) is some(names) {
-      <span class="badge warning">"Breaks {names}"</span>
+    if row.is_done {
+      <StudyField saved={row.result} subject={:result(row.number)}/>
     }
+    if row.batch is some(batch) {
+      <span class="badge" class.primary={not row.is_done}>
+        if row.is_done { "B{batch}" } else { "Running in B{batch}" }
+      </span>
+    }
+    <BreaksBadge settings={row.settings}/>
   </div>
 }
 

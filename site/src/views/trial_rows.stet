@@ -11,6 +11,7 @@ import ../rules/study { Trial }
 pub data TrialRow {
   number: Int,
   is_done: Bool,
+  batch: Int?,
   settings: List<Id>,
   new_pairs: Int,
   result: Text,
@@ -24,15 +25,21 @@ pub data TrialRow {
 
 pub TrialRow is fields.Fields
 
-// The completed trials come first, so a pair that has been run is never new in a trial to run.
-pub fn trial_rows(factors: [Factor], completed: [Trial], to_run: [Trial]) -> List<TrialRow> {
-  trials = completed + to_run
+// The completed and running trials come first, so their pairs are never new in a trial to run.
+pub fn trial_rows(
+  factors: [Factor],
+  completed: [Trial],
+  running: [Trial],
+  to_run: [Trial],
+) -> List<TrialRow> {
+  trials = completed + running + to_run
   counts = new_pair_counts(trials.map(trial => trial.settings))
   rows = List.filled_by(trials.size, at => {
     trial = trials[at]
     TrialRow {
       number: trial.number,
       is_done: at < completed.size,
+      batch: trial.batch,
       settings: trial.settings,
       new_pairs: counts[at],
       result: trial.result,

@@ -1,0 +1,108 @@
+// A batch from its start to its finish. On the fixed list, planned batch 5 is the one at 140 °C.
+import json
+import test_tabs { BrowserTab, css, open_tab }
+import ./reading {
+  badges_of, click_each, figures, fill_in_trial, fix_list, labels_shown, numbers_shown,
+  planned_shown, running_shown, set_reactor,
+}
+import ./rules/study { Study }
+
+with test_tabs
+
+const b1 = "B1 140 °C: 1 9 11 18"
+
+fn open_with_b1() -> BrowserTab {
+  tab = open_tab("/")
+  fix_list(tab)
+  tab.click("Start planned batch 5")
+  tab
+}
+
+test "a started batch is running, and counts neither as to run nor as covered" {
+  tab = open_with_b1()
+  expect running_shown(tab) == [b1] and planned_shown(tab).size == 6
+  expect figures(tab)[2..] == ["15", "0 of 83"] and numbers_shown(tab).size == 19
+  expect tab.texts(css(".summary .detail"))[2] == "in 6 planned batches, 4 running, 0 completed"
+  expect tab.is_visible("1 batch is running. 6 planned batches.")
+  expect tab.is_visible("15 trials cover the 62 pairs still to run. Any list needs at least 11.")
+  expect badges_of(tab, 9) == ["Running in B1"] and not tab.is_checked("Trial 9 completed")
+  expect tab.texts("Ru + 140 °C") == ["9"]
+  tab.click("Ru + Alumina")
+  expect tab.texts(css(".standing"))
+    == ["Planned. It's running in trial 9. It's coming up in trial 17."]
+}
+
+test "several batches run at once, and each start is one undo step" {
+  tab = open_with_b1()
+  tab.click("Start planned batch 2")
+  expect running_shown(tab) == [b1, "B2 60 °C: 19"]
+  tab.click("Undo")
+  expect running_shown(tab) == [b1] and planned_shown(tab)[1] == "60 °C: 19"
+  for _ in 0..6 { tab.click("Start planned batch 1") }
+  expect running_shown(tab).last() == "B7 180 °C: 15" and figures(tab)[2..] == ["0", "0 of 83"]
+  expect tab.is_visible("Nothing is left to start. Every possible pair has been run or is running.")
+}
+
+test "starting a batch begins the work" {
+  tab = open_tab("/")
+  set_reactor(tab, "4", ["Temperature"])
+  labels = labels_shown(tab)
+  click_each(tab, ["Start planned batch 1", "Apply C1", "Apply C1"])
+  set_reactor(tab, "5", ["Metal"])
+  expect labels_shown(tab) == labels
+}
+
+test "a double click starts one batch" {
+  set_time_limit(2m)
+  tab = open_tab("/")
+  tab.resize(1280, 800)
+  fix_list(tab)
+  tab.double_click("Start planned batch 3")
+  expect running_shown(tab) == ["B1 100 °C: 2 3 5 13"]
+}
+
+test "ticking or recording a running trial completes it alone" {
+  tab = open_with_b1()
+  tab.click("Trial 11 completed")
+  fill_in_trial(tab, ["Ru", "Alumina", "140 °C", "Ethanol"])
+  tab.click("Record it")
+  expect tab.is_visible("Recorded as trial 9.")
+  expect running_shown(tab) == ["B1 140 °C: 1 18"] and figures(tab)[2..] == ["15", "12 of 83"]
+  expect badges_of(tab, 9) == ["B1"] and badges_of(tab, 11) == ["B1"]
+  click_each(tab, ["Trial 9 completed", "Mark as not run"])
+  expect badges_of(tab, 9) == [] and planned_shown(tab)[4] == "140 °C: 9"
+  tab.click("Trial 9 completed")
+  expect badges_of(tab, 9) == [] and running_shown(tab) == ["B1 140 °C: 1 18"]
+}
+
+// The second tab has a browser of its own, so that the first doesn't hear of its save.
+test "a batch that another tab has changed doesn't start" {
+  (first, second) = (open_tab("/"), open_tab("/", browser: "second"))
+  for tab in [first, second] { fix_list(tab) }
+  second.click("Trial 4 completed")
+  first.store(:unsent, "study", second.stored(:unsent, "study"), is_heard: false)
+  first.click("Start planned batch 1")
+  expect first.screen().contains("Another tab has changed that batch, so it wasn't started.")
+  expect running_shown(first) == [] and planned_shown(first)[0] == "60 °C: 10 12 17 19"
+}
+
+test "two tabs can each start a batch, but not the same one" {
+  (first, second) = (open_tab("/"), open_tab("/", browser: "second"))
+  for tab in [first, second] { fix_list(tab) }
+  second.click("Start planned batch 5")
+  first.store(:unsent, "study", second.stored(:unsent, "study"), is_heard: false)
+  is_same = each(true, false)
+  first.click("Start planned batch {if is_same { 5 } else { 7 }}")
+  expect running_shown(first).join("; ") == if is_same { b1 } else { "{b1}; B2 180 °C: 15" }
+}
+
+test "nor does a batch start if one of its settings was renamed unseen" {
+  tab = open_tab("/")
+  fix_list(tab)
+  var theirs = json.decode<Study>(tab.stored(:unsent, "study") else panic("nothing is saved"))
+  theirs.factors[0].settings[3].name = "Co"
+  tab.store(:unsent, "study", json.encode(theirs), is_heard: false)
+  tab.click("Start planned batch 5")
+  expect tab.screen().contains("Another tab has changed one of its settings.")
+  expect running_shown(tab) == []
+}
