@@ -87,7 +87,7 @@ view Page() {
           <PairsPanel/>
           <TrialList/>
           // A tick regroups the batches, so they're below the list, where they can't move it.
-          if state.reactor is not none or not state.running.is_empty() { <BatchList/> }
+          <BatchList/>
         } else {
           <NoPairs/>
         }

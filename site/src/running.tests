@@ -3,7 +3,7 @@ import json
 import test_tabs { BrowserTab, css, open_tab }
 import ./reading {
   badges_of, click_each, figures, fill_in_trial, fix_list, labels_shown, numbers_shown,
-  planned_shown, running_shown, set_reactor,
+  planned_shown, running_shown, pairs_among, set_reactor, trials_shown,
 }
 import ./rules/study { Study }
 
@@ -105,4 +105,121 @@ test "nor does a batch start if one of its settings was renamed unseen" {
   tab.click("Start planned batch 5")
   expect tab.screen().contains("Another tab has changed one of its settings.")
   expect running_shown(tab) == []
+}
+
+test "finishing completes the trials that didn't fail, in one undo step" {
+  tab = open_with_b1()
+  labels = labels_shown(tab)
+  click_each(tab, ["Finish B1", "Trial 1 failed", "Trial 9 failed", "Trial 1 failed"])
+  expect tab.is_visible("3 completed, 1 failed.")
+  tab.click("Finish batch")
+  for trial in [1, 11, 18] {
+    expect tab.is_checked("Trial {trial} completed") and badges_of(tab, trial) == ["B1"]
+  }
+
+  expect figures(tab)[2..] == ["16", "15 of 83"] and labels_shown(tab) == labels
+  expect running_shown(tab) == []
+    and planned_shown(tab)[4] == "140 °C: 9"
+    and badges_of(tab, 9) == []
+  tab.click("Undo")
+  expect running_shown(tab) == [b1] and figures(tab)[2..] == ["15", "0 of 83"]
+  click_each(tab, ["Redo", "Start planned batch 5"])
+  expect running_shown(tab) == ["B2 140 °C: 9"]
+}
+
+test "a batch's name stays used, and work stays begun, even if every vial fails" {
+  tab = open_tab("/")
+  set_reactor(tab, "2", [])
+  labels = labels_shown(tab)
+  click_each(tab, [
+    "Start planned batch 1",
+    "Finish B1",
+    "Trial 1 failed",
+    "Trial 2 failed",
+    "Finish batch",
+  ])
+  tab.reload()
+  click_each(tab, ["Apply C1", "Apply C1", "Start planned batch 1"])
+  expect labels_shown(tab) == labels and running_shown(tab) == ["B2 : 1 2"]
+}
+
+fn open_with_trial_8_forbidden() -> BrowserTab {
+  tab = open_tab("/")
+  fix_list(tab)
+  click_each(tab, [
+    "Start planned batch 6",
+    "Add clause",
+    "If Metal is Pd",
+    "Then Temperature 180 °C",
+    "Save clause",
+  ])
+  tab
+}
+
+test "a running trial that a clause forbids keeps running, and counts once it's completed" {
+  tab = open_with_trial_8_forbidden()
+  expect running_shown(tab) == ["B1 180 °C: 6 7 8 14"]
+  expect badges_of(tab, 8) == ["Running in B1", "Breaks C7"]
+  expect numbers_shown(tab).size == 19 and figures(tab)[3] == "0 of 82"
+  click_each(tab, ["Finish B1", "Finish batch"])
+  expect figures(tab)[3] == "22 of 83" and badges_of(tab, 8) == ["B1", "Breaks C7"]
+}
+
+test "if it fails it leaves, and trials are added for its pairs" {
+  tab = open_with_trial_8_forbidden()
+  click_each(tab, ["Finish B1", "Trial 8 failed", "Finish batch"])
+  numbers = numbers_shown(tab)
+  expect figures(tab)[3] == "16 of 82" and not numbers.has(8) and numbers[17..19] == [19, 20]
+  added = pairs_among(trials_shown(tab)[18..])
+  for (a, b) in [
+    ("Pd", "Alumina"), ("Pd", "Toluene"), ("Alumina", "Toluene"), ("180 °C", "Toluene"),
+  ] {
+    expect added.has((a, b))
+  }
+}
+
+test "a running batch outlasts the reactor and the shorter list" {
+  tab = open_with_b1()
+  labels = [0, 8, 10, 17].map(row => labels_shown(tab)[row])
+  set_reactor(tab, "2", ["Temperature"])
+  expect running_shown(tab) == [b1]
+  set_reactor(tab, "4", ["Temperature"])
+  tab.click("Use the shorter list")
+  set_reactor(tab, "2", ["Metal"])
+  expect running_shown(tab) == ["B1 : 1 9 11 18"]
+  click_each(tab, ["Edit reactor", "Remove reactor"])
+  tab.reload()
+  expect running_shown(tab) == ["B1 : 1 9 11 18"] and tab.is_visible("1 batch is running.")
+  expect labels.all(label => labels_shown(tab).has(label))
+  click_each(tab, ["Finish B1", "Finish batch"])
+  expect figures(tab)[3] == "21 of 83" and not tab.is_visible(css(".batches"))
+}
+
+test "a batch isn't finished if another tab has changed it since the question" {
+  (tab, other) = (open_with_b1(), open_tab("/"))
+  click_each(tab, ["Finish B1", "Trial 9 failed"])
+  steps: List<List<Str>> = [["Trial 9 completed"], ["Finish B1", "Trial 1 failed", "Finish batch"]]
+  click_each(other, each(steps))
+  theirs = other.stored(:unsent, "study")
+  tab.click("Finish batch")
+  expect tab.is_visible("Another tab has changed B1. Cancel, and take another look at it.")
+  expect tab.stored(:unsent, "study") == theirs
+}
+
+test "but it is if that tab has only worked on other batches" {
+  (tab, other) = (open_with_b1(), open_tab("/"))
+  tab.click("Finish B1")
+  click_each(other, ["Start planned batch 2", "Trial 2 completed"])
+  tab.click("Finish batch")
+  expect running_shown(other) == ["B2 60 °C: 19"] and figures(other)[3] == "27 of 83"
+}
+
+test "the browser asks before a reload loses which vials failed" {
+  tab = open_with_b1()
+  tab.click("Finish B1")
+  tab.reload()
+  expect tab.browser_messages() == []
+  click_each(tab, ["Finish B1", "Trial 9 failed"])
+  tab.reload()
+  expect tab.browser_messages() == ["Leave site?"]
 }

@@ -49,10 +49,11 @@ pub data RunningBatch { key number: Int, trials: List<Trial> }
 
 pub fn running_batches(running: [Trial]) -> List<RunningBatch> {
   numbers = Set.of(running.filter_map(trial => trial.batch)).keys().sorted()
-  numbers.map(number => RunningBatch {
-    number,
-    trials: running.filter(trial => trial.batch == number),
-  })
+  numbers.map(number => RunningBatch { number, trials: trials_in(number, running) })
+}
+
+pub fn trials_in(batch: Int, running: [Trial]) -> List<Trial> {
+  running.filter(trial => trial.batch == batch)
 }
 
 // A study with no reactor has no planned batches.

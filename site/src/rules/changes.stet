@@ -22,6 +22,7 @@ pub type Change =
   | issue_sheet
   | set_reactor(Reactor?)
   | start_batch(List<Trial>)
+  | finish_batch(batch: Int, failed: List<Int>)
 
 // Returns the study with the change made, or fails with a sentence that says why it can't be.
 pub fn changed(study: Study, change: Change) -> Study fails Problem {
@@ -32,9 +33,12 @@ pub fn changed(study: Study, change: Change) -> Study fails Problem {
   claim if succeeds { keeps_results(study.completed, result.completed, change) }
 
   // What the team says it has run is recorded, and nothing else is.
-  claim if succeeds { records(study.completed, result.completed, change) }
+  claim if succeeds {
+    records(study.completed, result.completed, study.running, change)
+  }
 
-  // A running trial keeps its number, settings and batch, unless this change completes it.
+  // A running trial keeps its number, settings and batch, unless this change completes it or
+  // finishes its batch.
   claim if succeeds { edits_running(study, result, change) }
 
   // A batch starts only as it's planned, and under a name that no other has had.
@@ -105,6 +109,19 @@ pub fn changed(study: Study, change: Change) -> Study fails Problem {
     }
   }
 
+  // That goes for a trial whose vial failed, too.
+  claim if succeeds and change is :finish_batch(batch, failed) {
+    every trial in study.running {
+      if trial.batch == batch
+          and failed.has(trial.number)
+          and is_combination(result.factors, trial.settings)
+          and is_permitted(result.clauses, trial.settings)
+          and is_well_formed(study) {
+        has_label(result.listed, trial)
+      }
+    }
+  }
+
   claim if succeeds { is_well_formed(result) }
 
   before = study.plan()
@@ -147,12 +164,19 @@ spec fn keeps_results(before: [Trial], after: [Trial], change: Change) -> Bool {
   }
 }
 
-spec fn records(before: [Trial], after: [Trial], change: Change) -> Bool {
+spec fn records(before: [Trial], after: [Trial], running: [Trial], change: Change) -> Bool {
   match change {
     :complete(settings) => after.size == before.size + 1
       and after[..before.size] == before
       and after[before.size].settings == settings
       and after[before.size].result == ""
+      and if running.first_where(trial => trial.settings == settings) is some(ran) {
+        after[before.size].number == ran.number and after[before.size].batch == ran.batch
+      } else {
+        after[before.size].batch is none
+      }
+    :finish_batch(batch, failed) => after
+      == before + running.filter(trial => trial.batch == batch and not failed.has(trial.number))
     :note_result(number, text) => after.size == before.size and any at in 0..before.size {
       before[at].number == number
         and after[at] == Trial { ..before[at], result: text }
@@ -169,6 +193,7 @@ spec fn edits_running(before: Study, after: Study, change: Change) -> Bool {
       == before.running + trials.map(trial => Trial { ..trial, batch: after.batches_started })
     :complete(settings) =>
       after.running == before.running.filter(trial => trial.settings != settings)
+    :finish_batch(batch, _) => after.running == before.running.filter(trial => trial.batch != batch)
     else => after.running == before.running
   }
 }
@@ -212,7 +237,10 @@ fn apply(edit study: Study, change: Change) {
   claim if succeeds { edits_reactor((old study).reactor, study.reactor, change) }
   claim if succeeds { edits_running(old study, study, change) }
   claim keeps_completed((old study).completed, study.completed, change)
-  claim if succeeds { records((old study).completed, study.completed, change) }
+  claim if succeeds {
+    records((old study).completed, study.completed, (old study).running, change)
+  }
+
   claim if succeeds {
     every label: Trial {
       if (old study).reserves(label) { study.reserves(label) }
@@ -252,6 +280,7 @@ fn apply(edit study: Study, change: Change) {
     :issue_sheet => study.has_sheet = true
     :set_reactor(reactor) => study.reactor = reactor
     :start_batch(trials) => start_batch(edit study, trials)
+    :finish_batch(batch, failed) => finish_batch(edit study, batch, failed)
   }
 }
 
@@ -281,6 +310,19 @@ fn start_batch(edit study: Study, trials: [Trial]) {
   study.batches_started = batch
   study.running.append(trials.map(trial => Trial { ..trial, batch }))
   study.listed.retain(trial => not trials.has(trial))
+}
+
+// A failed trial goes back to the list, where `update_list` decides whether it can stay.
+fn finish_batch(edit study: Study, batch: Int, failed: [Int]) {
+  if not study.running.any(trial => trial.batch == batch) { fail gone("batch") }
+  study.completed.append(
+    study.running.filter(trial => trial.batch == batch and not failed.has(trial.number))
+  )
+  study.listed.append(
+    study.running.filter(trial => trial.batch == batch and failed.has(trial.number))
+  )
+  study.running.retain(trial => trial.batch != batch)
+  study.listed.sort_by(trial => trial.number)
 }
 
 fn reopen(edit study: Study, number: Int) {

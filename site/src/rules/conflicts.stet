@@ -1,6 +1,6 @@
 // An edit is chosen by looking at one version of a study, and made to the newest. The two differ if
 // another tab has saved in between, and then a number or an id may stand for something else.
-import ./batches { batches_for }
+import ./batches { batches_for, trials_in }
 import ./changes { Change, changed }
 import ./checks { Problem }
 import ./clauses { Clause }
@@ -43,6 +43,12 @@ pub fn changed_as_seen(newest: Study, change: Change, seen: Study) -> Study fail
     every trial in trials { are_named_alike(trial.settings, newest, seen) }
   }
 
+  // A batch is finished only with the trials that they were asked about.
+  claim if succeeds and change is :finish_batch(batch, _) {
+    newest.running.filter(trial => trial.batch == batch)
+      == seen.running.filter(trial => trial.batch == batch)
+  }
+
   // A rename alters no more trials than they were told of.
   claim if succeeds and change is :replace_factor(factor) {
     renames(newest, factor) == renames(seen, factor)
@@ -74,6 +80,12 @@ pub fn changed_as_seen(newest: Study, change: Change, seen: Study) -> Study fail
         message: "Another tab has changed that batch, so it wasn't started. Take another look at it first.",
       }
     }
+    :finish_batch(batch, _) => if trials_in(batch, newest.running)
+        != trials_in(batch, seen.running) {
+      fail Problem {
+        message: "Another tab has changed B{batch}. Cancel, and take another look at it.",
+      }
+    }
     :add_factor(_) | :add_clause(_) | :complete(_) | :shorten | :issue_sheet => {}
   }
 
@@ -101,6 +113,9 @@ fn means_the_same(change: Change, newest: Study, seen: Study) -> Bool {
     :add_clause(clause) | :replace_clause(clause) =>
       clause.conditions().all(side => are_named_alike(side.settings, newest, seen))
     :start_batch(trials) => trials.all(trial => are_named_alike(trial.settings, newest, seen))
+    :finish_batch(batch, _) => newest.running.all(
+      trial => trial.batch != batch or are_named_alike(trial.settings, newest, seen)
+    )
     :set_reactor(some(reactor)) => newest.factors.all(factor => {
       not reactor.shared.has(factor.id)
         or seen.factors.any(other => other.id == factor.id and other.name == factor.name)

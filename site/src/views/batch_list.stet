@@ -5,26 +5,33 @@ import ../rules/factors { Id }
 import ../rules/reactor { Reactor }
 import ../rules/study { Trial }
 import ../state
+import ./finish_dialog { FinishDialog }
 import ./tags { BreaksBadge, SettingTag }
 
 pub view BatchList() {
-  <section class="panel batches" aria-label="Batches">
-    <header>
-      <hgroup>
-        <h2>"Batches"</h2>
-        <p class="tally">{tally()}</p>
-      </hgroup>
-    </header>
-    <ul class="cards" tabindex="-1">
-      for batch in state.under_way { <StartedBatch batch={batch}/> }
-      if state.reactor is some(reactor) {
-        // With this key, a second click or Enter can't start the batch that takes another's place.
-        for at, trials in state.planned key trials.map(trial => trial.number) {
-          <PlannedBatch place={at + 1} trials={trials} reactor={reactor}/>
+  // The dialog keeps the batch as it was, and stays open even if another tab finishes it.
+  var finishing: RunningBatch? = none
+
+  if state.reactor is not none or not state.running.is_empty() {
+    <section class="panel batches" aria-label="Batches">
+      <header><hgroup><h2>"Batches"</h2><p class="tally">{tally()}</p></hgroup></header>
+      <ul class="cards" tabindex="-1">
+        for batch in state.under_way {
+          <StartedBatch batch={batch} on.finish={@finishing = batch}/>
         }
-      }
-    </ul>
-  </section>
+        if state.reactor is some(reactor) {
+          // With this key, a second click or Enter can't start the batch that takes another's
+          // place.
+          for at, trials in state.planned key trials.map(trial => trial.number) {
+            <PlannedBatch place={at + 1} trials={trials} reactor={reactor}/>
+          }
+        }
+      </ul>
+    </section>
+  }
+  if @finishing is some(batch) {
+    <FinishDialog key={batch.number} batch={batch} on.close={@finishing = none}/>
+  }
 }
 
 fn tally() -> Text {
@@ -40,7 +47,7 @@ fn tally() -> Text {
   sentences.join(" ")
 }
 
-view StartedBatch(batch: RunningBatch) {
+view StartedBatch(batch: RunningBatch, on.finish) {
   // The reactor may have been changed or removed since the batch was started.
   live shared = (state.reactor?.shared_in(state.factors, batch.trials[0].settings) else []).filter(
     id => batch.trials.all(trial => trial.settings.has(id))
@@ -54,6 +61,9 @@ view StartedBatch(batch: RunningBatch) {
     <Vials trials={batch.trials} shared={@shared}/>
     <footer>
       <span class="status primary">"{batch.trials.size.with_noun("trial", "trials")} running"</span>
+      <button class="small" aria-label="Finish B{batch.number}" on.click={on.finish()}>
+        <Icon name={icons.check}/>"Finish"
+      </button>
     </footer>
   </li>
 }

@@ -1,0 +1,2 @@
+b { min-width: 1.5rem; }
+.tags { align-items: baseline; min-width: 0; }
