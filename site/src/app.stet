@@ -26,7 +26,7 @@ claim before state.try_change(change, _) {
   if change is :reopen(_) { dialog.confirm returned true }
 }
 
-// Nor does any rename a setting that has been run or may be on a sheet.
+// Nor does any rename a setting that has been run, is running or may be on a sheet.
 claim before state.try_change(change, seen) {
   if change is :replace_factor(factor) and not renames(seen, factor).is_empty() {
     dialog.confirm returned true

@@ -2,7 +2,7 @@
 import json
 import test_tabs { BrowserTab, css, open_tab }
 import ./reading {
-  badges_of, click_each, figures, fill_in_trial, fix_list, labels_shown, numbers_shown,
+  add_factor, badges_of, click_each, figures, fill_in_trial, fix_list, labels_shown, numbers_shown,
   planned_shown, running_shown, pairs_among, set_reactor, trials_shown,
 }
 import ./rules/study { Study }
@@ -181,10 +181,10 @@ test "if it fails it leaves, and trials are added for its pairs" {
 test "a running batch outlasts the reactor and the shorter list" {
   tab = open_with_b1()
   labels = [0, 8, 10, 17].map(row => labels_shown(tab)[row])
-  set_reactor(tab, "2", ["Temperature"])
+  vials = each("2", "4")
+  set_reactor(tab, vials, ["Temperature"])
+  if vials == "4" or tab.is_visible("Use the shorter list") { tab.click("Use the shorter list") }
   expect running_shown(tab) == [b1]
-  set_reactor(tab, "4", ["Temperature"])
-  tab.click("Use the shorter list")
   set_reactor(tab, "2", ["Metal"])
   expect running_shown(tab) == ["B1 : 1 9 11 18"]
   click_each(tab, ["Edit reactor", "Remove reactor"])
@@ -222,4 +222,49 @@ test "the browser asks before a reload loses which vials failed" {
   click_each(tab, ["Finish B1", "Trial 9 failed"])
   tab.reload()
   expect tab.browser_messages() == ["Leave site?"]
+}
+
+test "a running trial's setting can't be removed, and renaming it asks" {
+  tab = open_with_b1()
+  click_each(tab, ["Edit Support", "Remove setting 3"])
+  expect tab.has_text(
+    css("dialog .alert"),
+    "Titania can't be removed, since it's used by: 1 running trial.",
+  )
+  tab.type("Setting 3", "Silica")
+  tab.click("Save factor")
+  expect tab.screen()
+    .contains("“Titania” would become “Silica” in 1 running trial and 5 trials to run.")
+}
+
+test "it asks even if there has been no sheet" {
+  tab = open_tab("/")
+  set_reactor(tab, "2", ["Metal"])
+  click_each(tab, ["Start planned batch 1", "Edit Metal"])
+  tab.type("Setting 1", "Co")
+  tab.click("Save factor")
+  expect tab.screen().contains("“Pd” would become “Co” in 2 running trials.")
+}
+
+test "running trials outlast a new factor, though one that then fails leaves" {
+  tab = open_with_b1()
+  add_factor(tab, "Base", ["KOH", "None"])
+  set_reactor(tab, "4", ["Temperature", "Base"])
+  expect running_shown(tab) == [b1]
+  expect tab.texts(css(".trials tr:has(.badge) .muted")) == List.filled(4, "not recorded")
+  click_each(tab, ["Trial 11 completed", "Finish B1", "Trial 9 failed", "Finish batch"])
+  expect figures(tab)[3] == "15 of 115" and not numbers_shown(tab).has(9)
+  expect badges_of(tab, 11) == ["B1"]
+}
+
+test "replacing the study says how many running trials would be lost" {
+  tab = open_with_b1()
+  click_each(tab, ["Study", "New blank study"])
+  expect tab.screen().contains("4 running trials would be lost.")
+  click_each(tab, ["Cancel", "Trial 1 completed"])
+  tab.type("Result of trial 1", "71%")
+  click_each(tab, ["Study", "New blank study"])
+  expect tab.screen().contains("1 completed trial, 3 running trials and 1 result would be lost.")
+  click_each(tab, ["Replace", "Undo"])
+  expect running_shown(tab) == ["B1 140 °C: 9 11 18"]
 }

@@ -3,9 +3,9 @@ import unicode
 import ./factors { Factor, Id }
 import ./study { Study, Trial }
 
-pub data Losses { trials: Int, results: Int }
+pub data Losses { trials: Int, results: Int, running: Int = 0 }
 
-// Counts the completed trials and the results that `incoming` lacks.
+// Counts the completed trials, the results and the running trials that `incoming` lacks.
 pub fn losses(study: Study, incoming: Study) -> Losses {
   // No trial's number and no result goes without being mentioned.
   claim every trial in study.completed {
@@ -18,6 +18,12 @@ pub fn losses(study: Study, incoming: Study) -> Losses {
     }
   }
 
+  claim every trial in study.running {
+    result.running > 0
+      or any kept in incoming.completed + incoming.running { kept.number == trial.number }
+  }
+
+  started = incoming.completed + incoming.running
   noted = study.completed.filter(trial => not unicode.trim(trial.result).is_empty())
   Losses {
     trials: study.completed.count(
@@ -27,6 +33,9 @@ pub fn losses(study: Study, incoming: Study) -> Losses {
       trial => not incoming.completed.any(
         kept => is_copy(kept, incoming, trial, study) and kept.result == trial.result
       )
+    ),
+    running: study.running.count(
+      trial => not started.any(kept => is_copy(kept, incoming, trial, study))
     ),
   }
 }
@@ -53,9 +62,10 @@ fn names_in(trial: Trial, factors: [Factor]) -> Map<Text, Text> {
 
 // The numbers count the trials that use the setting. Those to run count once there has been a
 // sheet.
-pub data Rename { from: Text, to: Text, completed: Int, to_run: Int }
+pub data Rename { from: Text, to: Text, completed: Int, running: Int, to_run: Int }
 
-// Lists the settings that have been run or may be on a sheet, and that `edited` gives another name.
+// Lists the settings that have been run, are running or may be on a sheet, and that `edited` gives
+// another name.
 pub fn renames(study: Study, edited: Factor) -> List<Rename> {
   claim result.is_empty() == every factor in study.factors {
     every setting in factor.settings {
@@ -63,6 +73,7 @@ pub fn renames(study: Study, edited: Factor) -> List<Rename> {
         renamed.id != setting.id
           or renamed.name == setting.name
           or ((every trial in study.completed { not trial.settings.has(setting.id) })
+            and (every trial in study.running { not trial.settings.has(setting.id) })
             and every trial in study.listed {
               not (study.has_sheet and trial.settings.has(setting.id))
             })
@@ -77,9 +88,10 @@ pub fn renames(study: Study, edited: Factor) -> List<Rename> {
         other => other.id == setting.id and other.name != setting.name
       ) else continue
       completed = uses_of(setting.id, study.completed)
+      running = uses_of(setting.id, study.running)
       to_run = if study.has_sheet { uses_of(setting.id, study.listed) } else { 0 }
-      if completed > 0 or to_run > 0 {
-        found.push(Rename { from: setting.name, to: renamed.name, completed, to_run })
+      if completed > 0 or running > 0 or to_run > 0 {
+        found.push(Rename { from: setting.name, to: renamed.name, completed, running, to_run })
       }
     }
   }

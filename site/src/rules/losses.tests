@@ -54,3 +54,18 @@ test "two factors whose settings have the same names aren't mixed up" {
   incoming.completed[1].settings = [11, 20]
   expect losses(study, incoming) == Losses { trials: 1, results: 0 }
 }
+
+test "a running trial is lost unless it's running or completed in the incoming study" {
+  var study = sample()
+  study.running = [Trial { number: 4, settings: [11, 20], batch: 1 }]
+  expect losses(study, study) == Losses { trials: 0, results: 0, running: 0 }
+  expect losses(study, Study { ..sample(), listed: study.running }).running == 1
+  expect losses(study, Study { ..sample(), completed: study.running }).running == 0
+  var renamed = copy study
+  renamed.factors[0].settings[1].name = "Co"
+  expect losses(study, renamed).running == 1
+
+  // A completed trial that would go back to running is lost too.
+  expect losses(sample(), Study { ..sample(), completed: [], running: sample().completed }).trials
+    == 3
+}

@@ -191,9 +191,14 @@ pub fn Study.users_of(self, ids: [Id]) -> List<Text> {
   var users = @clauses
     .filter(clause => clause.conditions().any(side => side.is_met_by(ids)))
     .map(clause => "C{clause.number}")
-  trials = @completed.count(trial => trial.settings.any(id => ids.has(id)))
-  if trials > 0 {
-    users.push(trials.with_noun("completed trial", "completed trials"))
+  completed = @completed.count(trial => trial.settings.any(id => ids.has(id)))
+  if completed > 0 {
+    users.push(completed.with_noun("completed trial", "completed trials"))
+  }
+
+  running = @running.count(trial => trial.settings.any(id => ids.has(id)))
+  if running > 0 {
+    users.push(running.with_noun("running trial", "running trials"))
   }
 
   users

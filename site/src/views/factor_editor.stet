@@ -47,7 +47,7 @@ pub view FactorEditor(start: Factor?, on.close) {
         return
       }
 
-      has_been_run = renamed.any(rename => rename.completed > 0)
+      has_been_run = renamed.any(rename => rename.completed > 0 or rename.running > 0)
       is_sure = await dialog.confirm(
         if has_been_run { "Rename what has been run?" } else { "Rename what's on the sheet?" },
         detail: rename_warning(renamed),
@@ -60,7 +60,7 @@ pub view FactorEditor(start: Factor?, on.close) {
     commit(change, asked_about)
   }
 
-  // If a clause or a completed trial needs any of these settings, this says so and returns true.
+  // If a clause or a started trial needs any of these settings, this says so and returns true.
   fn is_needed(name: Str, ids: [Id]) -> Bool {
     users = state.study.users_of(ids)
     @problem = if users.is_empty() {
@@ -155,6 +155,7 @@ fn rename_warning(renamed: [Rename]) -> Text {
   sentences: List<Text> = renamed.map(rename => {
     trials = counted([
       (rename.completed, "completed trial", "completed trials"),
+      (rename.running, "running trial", "running trials"),
       (rename.to_run, "trial to run", "trials to run"),
     ])
     "“{rename.from}” would become “{rename.to}” in {trials}."

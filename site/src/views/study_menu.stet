@@ -85,6 +85,7 @@ fn ask_to_replace(next: Study) {
 fn loss_warning(lost: Losses) -> Text {
   what = counted([
     (lost.trials, "completed trial", "completed trials"),
+    (lost.running, "running trial", "running trials"),
     (lost.results, "result", "results"),
   ])
   if what.is_empty() { "" } else { "{what} would be lost. " }
