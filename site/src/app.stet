@@ -34,7 +34,7 @@ claim before state.try_change(change, seen) {
 }
 
 // No CSV is made until its numbers have been fixed.
-claim before trial_sheet(_, _, _) { state.try_change(change: :issue_sheet) returned _ }
+claim before trial_sheet(_, _) { state.try_change(change: :issue_sheet) returned _ }
 
 // No handler goes around `changed`, apart from undo, redo, opening another study and dismissing one
 // that couldn't be read.

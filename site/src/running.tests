@@ -1,4 +1,5 @@
 // A batch from its start to its finish. On the fixed list, planned batch 5 is the one at 140 °C.
+import csv
 import json
 import test_tabs { BrowserTab, css, open_tab }
 import ./reading {
@@ -267,4 +268,31 @@ test "replacing the study says how many running trials would be lost" {
   expect tab.screen().contains("1 completed trial, 3 running trials and 1 result would be lost.")
   click_each(tab, ["Replace", "Undo"])
   expect running_shown(tab) == ["B1 140 °C: 9 11 18"]
+}
+
+// Each row's status, result and batch, under their headings, so that trial 1 is at 1.
+fn download_statuses(tab: BrowserTab) -> List<Text> {
+  tab.click("Download CSV")
+  file = tab.downloads().last() else panic("nothing was downloaded")
+  csv.rows(file.text(), ',').map(row => row[5..].join("|"))
+}
+
+test "the CSV gives each trial's batch, if there's a reactor or a batch has been started" {
+  tab = open_with_b1()
+  var rows = download_statuses(tab)
+  expect rows.size == 20 and rows[0] == "Status|Result|Batch"
+  expect [9, 19, 15].map(trial => rows[trial])
+    == ["running||B1", "to run||planned 2", "to run||planned 6"]
+  click_each(tab, ["Trial 2 completed", "Finish B1", "Trial 9 failed", "Finish batch"])
+  click_each(tab, ["Edit reactor", "Remove reactor"])
+  rows = download_statuses(tab)
+  expect [1, 2, 9].map(trial => rows[trial]) == ["completed||B1", "completed||", "to run||"]
+}
+
+test "with neither, it has no such column" {
+  tab = open_tab("/")
+  fix_list(tab)
+  expect download_statuses(tab)[..2] == ["Status|Result|Batch", "to run||planned 5"]
+  click_each(tab, ["Edit reactor", "Remove reactor"])
+  expect download_statuses(tab)[..2] == ["Status|Result", "to run|"]
 }

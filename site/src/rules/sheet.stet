@@ -1,19 +1,37 @@
 // The trials as a spreadsheet, to take to the bench.
 import csv
-import ./factors { Factor }
-import ./study { Trial }
+import ./batches { batches_for }
+import ./study { Study, Trial }
 
-pub fn trial_sheet(factors: [Factor], completed: [Trial], to_run: [Trial]) -> Text {
+pub fn trial_sheet(study: Study, to_run: [Trial]) -> Text {
+  has_batches = study.reactor is not none or study.batches_started > 0
+  planned = batches_for(study, to_run)
+  var heading: List<Text> =
+    ["Trial"] + study.factors.map(factor => factor.name) + ["Status", "Result"]
+  if has_batches { heading.push("Batch") }
+
   // Without this mark, Excel would garble "°C".
   var sheet = "\u{feff}"
-  sheet.add(row_of(["Trial"] + factors.map(factor => factor.name) + ["Status", "Result"]))
-  for trial in (completed + to_run).sorted_by(trial => trial.number) {
-    settings: List<Text> = factors.map(factor => factor.name_in(trial.settings) else "")
-    status = if completed.has(trial) { "completed" } else { "to run" }
-    sheet.add(row_of(["{trial.number}"] + settings + [status, trial.result]))
+  sheet.add(row_of(heading))
+  for trial in (study.completed + study.running + to_run).sorted_by(trial => trial.number) {
+    settings: List<Text> = study.factors.map(factor => factor.name_in(trial.settings) else "")
+    var cells: List<Text> = ["{trial.number}"] + settings + [status_of(trial, study), trial.result]
+    if has_batches { cells.push(batch_of(trial, planned)) }
+    sheet.add(row_of(cells))
   }
 
   sheet
+}
+
+fn status_of(trial: Trial, study: Study) -> Text {
+  if study.completed.has(trial) { return "completed" }
+  if study.running.has(trial) { "running" } else { "to run" }
+}
+
+fn batch_of(trial: Trial, planned: [List<Trial>]) -> Text {
+  if trial.batch is some(batch) { return "B{batch}" }
+  at = planned.find_where(batch => batch.has(trial)) else return ""
+  "planned {at + 1}"
 }
 
 // A spreadsheet would take 3:1 for a time and 3-4 for a date, unless they're written as words. One

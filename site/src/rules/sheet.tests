@@ -1,10 +1,10 @@
-import ./factors { Setting }
+import ./factors { Factor, Setting }
 
 // Puts the text in each place where a person's words go, and returns those cells.
 fn cells_for(text: Str) -> List<Text> {
   factor = Factor { id: 1, name: text, settings: [Setting { id: 1, name: text }] }
-  rows =
-    csv.rows(trial_sheet([factor], [Trial { number: 1, settings: [1], result: text }], []), ',')
+  completed: List<Trial> = [Trial { number: 1, settings: [1], result: text }]
+  rows = csv.rows(trial_sheet(Study { title: "Sample", factors: [factor], completed }, []), ',')
   [rows[0][1], rows[1][1], rows[1][3]]
 }
 

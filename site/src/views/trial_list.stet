@@ -101,7 +101,7 @@ fn download_sheet() {
     return toasts.show(problem.message, kind: :warning)
   }
 
-  sheet = trial_sheet(state.factors, state.completed, state.to_run)
+  sheet = trial_sheet(state.study, state.to_run)
   Files.download(File([sheet], "{state.study.title}.csv"))
 }
 
