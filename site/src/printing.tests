@@ -43,6 +43,18 @@ test "nothing is cut off on paper, whatever the study's shape" {
   expect tab.is_visible(title) and tab.is_visible(result)
 }
 
+test "each number prints beside its trial, however far the page was scrolled" {
+  tab = open_tab("/")
+  print(tab)
+  tab.resize(715, 300)
+  tab.hover("Trial 19 completed")
+  metals = tab.bounding_boxes(css(".trials td:nth-child(2)"))
+  expect metals[0].y < 0
+  for at, number in tab.bounding_boxes(css(".trials td:first-child")) {
+    expect (number.y - metals[at].y).abs() < 1
+  }
+}
+
 test "the offer of an unreadable study stays off the bench sheet" {
   tab = open_tab("/")
   tab.store(:unsent, "study", "[1, 2")

@@ -29,7 +29,7 @@
 .trials :global(tr:has(.has-chosen)) { --row-background: var(--indirect-faint); }
 
 /* The number stays in sight beside a result that's taller than the window. */
-.trials :global(td:first-child) { position: sticky; top: 0; }
+@media screen { .trials :global(td:first-child) { position: sticky; top: 0; } }
 .trials :global(:is(thead, th)) { position: static; }
 .trials .unscrolled { overflow: visible; }
 
