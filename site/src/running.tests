@@ -23,7 +23,7 @@ test "a started batch is running, and counts neither as to run nor as covered" {
   tab = open_with_b1()
   expect running_shown(tab) == [b1] and planned_shown(tab).size == 6
   expect figures(tab)[2..] == ["15", "0 of 83"] and numbers_shown(tab).size == 19
-  expect tab.texts(css(".summary .detail"))[2] == "in 6 planned batches, 4 running, 0 completed"
+  expect tab.is_visible("in 6 planned batches") and tab.is_visible("4 running, 0 completed")
   expect tab.is_visible("1 batch is running. 6 planned batches.")
   expect tab.is_visible("15 trials cover the 62 pairs still to run. Any list needs at least 11.")
   expect badges_of(tab, 9) == ["Running in B1"] and not tab.is_checked("Trial 9 completed")

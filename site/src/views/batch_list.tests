@@ -22,7 +22,7 @@ test "the fixed list takes 7 batches, after a reload and in a saved file too" {
   fix_list(tab)
   expect planned_shown(tab) == fixed_batches and labels_shown(tab) == labels
   expect tab.texts(css(".tally")) == ["7 planned batches."]
-  expect tab.texts(css(".summary .detail"))[2] == "in 7 planned batches, 0 completed"
+  expect tab.is_visible("in 7 planned batches") and tab.is_visible("0 completed")
   expect tab.texts(css(".fill")) == [4, 1, 4, 1, 4, 4, 1].map(full => "{full} of 4 vials")
   expect tab.texts(css(".batch:nth-child(2) .vials .tag")) == ["Pd", "Titania", "THF"]
   tab.reload()

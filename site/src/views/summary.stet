@@ -15,10 +15,12 @@ pub view Summary() {
     </Figure>
     <Figure name="Trials to run" figure={state.to_run.size}>
       if not state.planned.is_empty() {
-        "in {state.planned.size.with_noun("planned batch", "planned batches")}, "
+        <div>"in {state.planned.size.with_noun("planned batch", "planned batches")}"</div>
       }
-      if not state.running.is_empty() { "{state.running.size} running, " }
-      "{state.completed.size} completed"
+      <div>
+        if not state.running.is_empty() { "{state.running.size} running, " }
+        "{state.completed.size} completed"
+      </div>
     </Figure>
     <div class="progress">
       <dt>"Pairs covered by completed trials"</dt>
