@@ -3,7 +3,7 @@ import test_tabs { BrowserTab, css, open_tab }
 import ./rules/samples { factors_of, forbid }
 import ./rules/study { Study, Trial }
 import ./reading {
-  add_factor, click_each, figures, labels_shown, numbers_shown, open_file, pairs_among,
+  add_factor, click_each, figures, labels_shown, numbers_shown, open_file, pairs_among, set_reactor,
   trials_shown,
 }
 
@@ -211,6 +211,18 @@ test "the largest grid gets a list with every pair, and can't be made larger" {
   expect tab.is_visible("That makes 10,000 combinations, and the most is 5,000.")
 }
 
+test "the largest grid can be run in the largest reactor, or the smallest" {
+  set_time_limit(3m)
+  tab = open_tab("/")
+  study = Study { title: "Large", factors: factors_of([10, 10, 10, 5]) }
+  tab.store(:unsent, "study", json.encode(study))
+  (vials, shared, batches) = each(("96", "F4", 5), ("2", "F1", 60))
+  set_reactor(tab, vials, [shared])
+  expect pairs_among(trials_shown(tab)).size == 450 and tab.count(css(".is-planned")) <= batches
+  click_each(tab, ["Start planned batch 1", "Finish B1", "Finish batch"])
+  expect not figures(tab)[3].starts_with("0 ")
+}
+
 test "a saved list that breaks a clause isn't shown" {
   tab = open_tab("/")
   study = Study {
@@ -227,4 +239,12 @@ test "a saved list that breaks a clause isn't shown" {
 test "clicking and typing at random breaks nothing" {
   set_time_limit(3m)
   open_tab("/").run_random_steps(120)
+}
+
+test "nor does it with a batch running" {
+  set_time_limit(3m)
+  tab = open_tab("/")
+  set_reactor(tab, "4", ["Temperature"])
+  tab.click("Start planned batch 1")
+  tab.run_random_steps(120)
 }

@@ -99,6 +99,21 @@ test "an edit is refused if its new trials' numbers would make the study unreada
   }
 }
 
+test "only a planned batch can be started, and only a running one finished" {
+  study = changed(started([2, 2]), :set_reactor(Reactor { vials: 2, shared: [1] }))
+  [a, b, c, _] = study.listed else panic("there are four trials")
+  unplanned: List<List<Trial>> = [[], [a], [a, c], [a, b, c], [a, Trial { ..b, number: 9 }]]
+  expect changed(study, :start_batch(each(unplanned))) fails Problem {
+    message: "That batch is no longer there.",
+  }
+
+  running = changed(study, :start_batch([a, b]))
+  expect numbers(running.running) == [1, 2] and numbers(running.listed) == [3, 4]
+  expect changed(running, :start_batch([a, b])) fails Problem { .. }
+  expect changed(running, :finish_batch(2, [])) fails Problem { .. }
+  expect changed(running, :replace_factor(factors_of([2, 1])[1])) fails Problem { .. }
+}
+
 type Step = add(Sketch) | remove(u8) | run(u8) | shorten
 
 test "the count of pairs run never falls, and the saved list is the one shown" (steps: [Step; 6]) {

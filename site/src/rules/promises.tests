@@ -2,9 +2,11 @@
 // a notebook that's kept by hand. Unlike the proofs, this shows that fair edits are accepted.
 import json
 import random
+import ./batches { batches_for }
 import ./checks { read_study }
 import ./clauses { Clause }
 import ./factors { Factor, Setting }
+import ./reactor { Reactor }
 import ./samples { factors_of, forbid, need }
 import ./study { Trial, settings_of }
 
@@ -25,23 +27,34 @@ type Step =
   | remove_setting
   | reorder_settings
   | undo
+  | set_reactor
+  | start_batch
+  | finish_batch
+  | tick_running
 
 type FactorCount = Int where 2 <= it <= 6
 
 // `labels` has the settings behind each number that has been shown since work began.
 data Notebook {
   completed: List<Trial> = [],
+  running: List<Trial> = [],
+  batches: Int = 0,
   has_begun: Bool = false,
   has_sheet: Bool = false,
   labels: Map<Int, List<Id>> = Map(),
 }
 
-test "edits agree with a notebook" (count: FactorCount, steps: [Step; 16], seed: u32) {
+test "edits agree with a notebook" (count: FactorCount, steps: [Step; 20], seed: u32) {
   set_time_limit(3m)
   var rng = random.new(seed), notebook = Notebook {}, versions = List<(Study, Notebook)>()
   var study = Study { title: "Sample", factors: factors_of(List.filled(count, 2)) }
-  for step in [Step.add_clause, if seed % 2 == 0 { :tick } else { :issue_sheet }].list()
-      + steps.list() {
+  openings: List<List<Step>> = [
+    [:add_clause, :tick],
+    [:add_clause, :issue_sheet],
+    [:add_clause, :set_reactor, :start_batch],
+    [:set_reactor, :start_batch, :start_batch, :add_clause],
+  ]
+  for step in openings[seed % 4] + steps.list() {
     if step == :undo {
       (version, page) = versions.pop() else continue
       study = version.restored_over(study)
@@ -57,7 +70,8 @@ test "edits agree with a notebook" (count: FactorCount, steps: [Step; 16], seed:
 
       next = changed(study, change)
       expect_continuity(study, next, change)
-      if (notebook.has_begun or change is :complete(_) | :issue_sheet) and change != :shorten {
+      if (notebook.has_begun or change is :complete(_) | :issue_sheet | :start_batch(_))
+          and change != :shorten {
         expect_mended(study, next)
       }
 
@@ -69,7 +83,8 @@ test "edits agree with a notebook" (count: FactorCount, steps: [Step; 16], seed:
       study = next
     }
 
-    expect study.completed == notebook.completed
+    expect study.completed == notebook.completed and study.running == notebook.running
+    expect_batches(study)
     expect read_study(json.encode(study)) == study
     expect_figures(study)
     if not notebook.has_begun { continue }
@@ -82,8 +97,22 @@ test "edits agree with a notebook" (count: FactorCount, steps: [Step; 16], seed:
 fn Notebook.write(edit self, change: Change, next: Study) {
   match change {
     :complete(settings) => {
-      @completed.push(Trial { number: next.completed[@completed.size].number, settings })
+      unplanned = Trial { number: next.completed[@completed.size].number, settings }
+      @completed.push(@running.first_where(trial => trial.settings == settings) else unplanned)
+      @running.retain(trial => trial.settings != settings)
       @has_begun = true
+    }
+    :start_batch(trials) => {
+      @batches += 1
+      for trial in trials { @running.push(Trial { ..trial, batch: @batches }) }
+      @has_begun = true
+    }
+    :finish_batch(batch, failed) => for trial in replace(edit @running, []) {
+      if trial.batch != batch {
+        @running.push(trial)
+      } else if not failed.has(trial.number) {
+        @completed.push(trial)
+      }
     }
     :issue_sheet => (@has_begun, @has_sheet) = (true, true)
     :note_result(number, text) => for edit trial in @completed {
@@ -94,14 +123,31 @@ fn Notebook.write(edit self, change: Change, next: Study) {
   }
 }
 
-fn shown(study: Study) -> List<Trial> { study.completed + study.numbered(study.plan().proposed) }
+fn shown(study: Study) -> List<Trial> { study.completed + study.running + to_run(study) }
+
+fn to_run(study: Study) -> List<Trial> { study.numbered(study.plan().proposed) }
+
+// A setting's id tells its factor.
+fn expect_batches(study: Study) {
+  reactor = study.reactor else return
+  trials = to_run(study)
+  batches = batches_for(study, trials)
+  expect trials.all(trial => batches.count(batch => batch.has(trial)) == 1)
+  expect batches.sum(batch => batch.size) == trials.size
+  for batch in batches {
+    shared = batch.map(trial => trial.settings.filter(id => reactor.shared.has(id / 10)))
+    expect batch.size <= reactor.vials and Set.of(shared).size == 1
+    expect shared[0].size == reactor.shared.size
+  }
+}
 
 fn expect_continuity(study: Study, next: Study, change: Change) {
-  expect shown(next) == next.completed + next.listed
+  expect shown(next) == next.completed + next.running + next.listed
   if not study.has_begun() { return }
   for trial in shown(study) {
-    same = (next.completed + next.listed).first_where(other => other.settings == trial.settings)
-      else continue
+    same = (next.completed + next.running + next.listed).first_where(
+      other => other.settings == trial.settings
+    ) else continue
     expect same.number == trial.number
   }
 
@@ -133,7 +179,13 @@ fn expect_figures(study: Study) {
   coverage = coverage_of(study)
   expect coverage.run.size == pair_count(completed)
   expect coverage.goal() == pair_count(completed + permitted)
-  expect coverage.goal() == pair_count(shown(study).map(trial => trial.settings))
+
+  // A running trial may have pairs that are now ruled out, and those don't count yet.
+  running = settings_of(study.running)
+  expect pair_count(completed + running + permitted) == pair_count(settings_of(shown(study)))
+  expect coverage.unstarted.size
+    == pair_count(settings_of(shown(study))) - pair_count(completed + running)
+  expect to_run(study).all(trial => permitted.has(trial.settings))
   expect coverage.fewest_trials(study.factors) <= study.plan().proposed.size
 }
 
@@ -152,9 +204,10 @@ fn pair_count(trials: [List<Id>]) -> Int {
 
 // Of the edits that are made here, these are the only ones to refuse.
 fn removes_what_is_needed(study: Study, change: Change) -> Bool {
-  needed = study.completed.flat_map(trial => trial.settings) + study.clauses.flat_map(
-    clause => clause.then.settings + clause.when.flat_map(side => side.settings)
-  )
+  needed = (study.completed + study.running).flat_map(trial => trial.settings)
+    + study.clauses.flat_map(
+      clause => clause.then.settings + clause.when.flat_map(side => side.settings)
+    )
   match change {
     :remove_factor(factor) => needed.any(id => id / 10 == factor)
     :replace_factor(factor) =>
@@ -178,6 +231,18 @@ fn change_for(step: Step, study: Study, edit rng: random.Rng) -> Change? {
     :shorten => :shorten
     :issue_sheet => :issue_sheet
     :undo => none
+    :set_reactor => {
+      if study.reactor is not none and rng.below(3) == 0 { return :set_reactor(none) }
+      shared = study.factors.map(other => other.id).filter(_ => rng.below(3) == 0)
+      :set_reactor(Reactor { vials: 2 + rng.below(3), shared })
+    }
+    :start_batch => :start_batch(try pick(batches_for(study, to_run(study)), edit rng))
+    :finish_batch => {
+      batch = try (try pick(study.running, edit rng)).batch
+      failed = study.running.filter(trial => trial.batch == batch and rng.below(2) == 0)
+      :finish_batch(batch, failed.map(trial => trial.number))
+    }
+    :tick_running => :complete((try pick(study.running, edit rng)).settings)
     :retitle => :retitle("Screen {rng.below(100)}")
     :add_clause => :add_clause(random_clause(study.factors, edit rng))
     :switch_clause => {
