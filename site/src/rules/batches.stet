@@ -17,7 +17,11 @@ pub fn planned_batches(factors: [Factor], reactor: Reactor, to_run: [Trial]) -> 
   })
 
   var batches = List<List<Trial>>(), batch = List<Trial>()
-  for trial in queue {
+  for at, trial in queue {
+    invariant batches.flat_map(full => full) + batch == queue[..at]
+    invariant every full in batches { can_run_together(factors, reactor, full) }
+    invariant batch.is_empty() or can_run_together(factors, reactor, batch)
+
     if batch.first() is some(first)
         and (batch.size == reactor.vials
           or reactor.shared_in(factors, first.settings)
@@ -29,6 +33,7 @@ pub fn planned_batches(factors: [Factor], reactor: Reactor, to_run: [Trial]) -> 
   }
 
   if not batch.is_empty() { batches.push(batch) }
+  prove batches.flat_map(full => full) == queue
   batches
 }
 

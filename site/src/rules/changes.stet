@@ -1,6 +1,8 @@
 // Every way that a study can be edited, and what each does to its trial list.
 import ./batches { batches_for }
-import ./checks { Problem, check_study, is_well_formed }
+import ./checks {
+  Problem, check_study, is_in_a_batch, is_well_formed, listed_trials_are_not_started,
+}
 import ./clauses { Clause, is_permitted, permitted_combinations }
 import ./factors { Combination, Factor, Id, is_combination }
 import ./greedy { gap_fillers, short_list }
@@ -138,6 +140,28 @@ pub fn changed(study: Study, change: Change) -> Study fails Problem {
     every trial in shown { next.has_labeled(trial) }
   }
 
+  prove if next.running.size > 0 { is_in_a_batch(next.running[0], next) }
+  prove if study.has_begun() or next.running.size > 0 { next.has_begun() }
+
+  // A running trial is never listed too, so ticking a listed one doesn't complete that.
+  prove if change is :complete(settings) {
+    next.completed[study.completed.size].settings == settings
+      and every trial in next.listed { trial.settings != settings }
+  } by {
+    if change is :complete(_) { listed_trials_are_not_started(next) }
+  }
+
+  prove if change is :complete(settings)
+      and shown.first_where(trial => trial.settings == settings) is some(ticked) {
+    next.completed[study.completed.size].number == ticked.number
+  }
+
+  prove if change is :finish_batch(batch, failed) {
+    every trial in study.running {
+      if trial.batch == batch and failed.has(trial.number) { next.listed.has(trial) }
+    }
+  }
+
   prove next.listed.all_distinct(trial => trial.settings)
   has_new_reactor = next.reactor != study.reactor
   update_list(edit next, before.permitted, has_new_reactor, change is :shorten)
@@ -191,8 +215,9 @@ spec fn edits_running(before: Study, after: Study, change: Change) -> Bool {
   match change {
     :start_batch(trials) => after.running
       == before.running + trials.map(trial => Trial { ..trial, batch: after.batches_started })
-    :complete(settings) =>
-      after.running == before.running.filter(trial => trial.settings != settings)
+    :complete(settings)
+      if before.running.first_where(trial => trial.settings == settings) is some(ran) =>
+        after.running == before.running.filter(trial => trial != ran)
     :finish_batch(batch, _) => after.running == before.running.filter(trial => trial.batch != batch)
     else => after.running == before.running
   }
@@ -236,6 +261,25 @@ fn apply(edit study: Study, change: Change) {
   claim if succeeds { edits_factors((old study).factors, study.factors, change) }
   claim if succeeds { edits_reactor((old study).reactor, study.reactor, change) }
   claim if succeeds { edits_running(old study, study, change) }
+  claim if succeeds {
+    study.title == if change is :retitle(title) { title } else { (old study).title }
+  }
+
+  claim if succeeds and change is :complete(settings) {
+    if (old study).running.any(trial => trial.settings == settings) {
+      study.listed == (old study).listed
+    } else if (old study).listed_number(settings) is some(number) {
+      study.completed[(old study).completed.size].number == number
+    }
+  }
+
+  claim if succeeds and change is :finish_batch(batch, failed) {
+    every trial in (old study).running {
+      if trial.batch == batch and failed.has(trial.number) { study.listed.has(trial) }
+    }
+  }
+
+  claim if succeeds and (old study).has_begun() { study.has_begun() }
   claim keeps_completed((old study).completed, study.completed, change)
   claim if succeeds {
     records((old study).completed, study.completed, (old study).running, change)
@@ -293,9 +337,9 @@ fn complete(edit study: Study, settings: Combination) {
     fail Problem { message: "That's already recorded as trial {same.number}." }
   }
 
-  if study.running.first_where(trial => trial.settings == settings) is some(running) {
-    study.completed.push(Trial { number: running.number, settings, batch: running.batch })
-    study.running.retain(trial => trial.settings != settings)
+  if study.running.first_where(trial => trial.settings == settings) is some(ran) {
+    study.completed.push(Trial { number: ran.number, settings, batch: ran.batch })
+    study.running = study.running.filter(trial => trial != ran)
     return
   }
 

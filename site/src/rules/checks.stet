@@ -30,6 +30,21 @@ pub spec fn is_well_formed(study: Study) -> Bool {
     }
 }
 
+pub proof fn listed_trials_are_not_started(study: Study) {
+  require is_well_formed(study)
+  claim every trial in study.listed {
+    (every done in study.completed { done.settings != trial.settings })
+      and every running in study.running { running.settings != trial.settings }
+  }
+
+  all = study.completed + study.running + study.listed
+  prove every at, done in study.completed { all[at] == done }
+  prove every at, running in study.running { all[study.completed.size + at] == running }
+  prove every at, trial in study.listed {
+    all[study.completed.size + study.running.size + at] == trial
+  }
+}
+
 pub fn read_study(text: Str) -> Study fails Problem {
   claim if succeeds { is_well_formed(result) }
 
@@ -123,7 +138,7 @@ pub fn check_study(study: Study) fails Problem {
   )
 }
 
-fn is_in_a_batch(trial: Trial, study: Study) -> Bool {
+pub fn is_in_a_batch(trial: Trial, study: Study) -> Bool {
   trial.batch is some(batch) and 1 <= batch <= study.batches_started
 }
 

@@ -36,6 +36,11 @@ pub fn Plan.new(
     }
   }
 
+  // No trial is added that has already been started.
+  claim every trial in result.proposed {
+    suggested.has(trial) or not (completed.has(trial) or running.has(trial))
+  }
+
   // No completed or running trial is dropped, whatever the clauses say of it now.
   claim result.completed == completed and result.running == running
   claim every ids: Combination {
@@ -69,6 +74,7 @@ fn topped_up(
   permitted: [Combination],
 ) -> List<Combination> {
   claim every trial in result { accepted.has(trial) or permitted.has(trial) }
+  claim every trial in result { accepted.has(trial) or not started.has(trial) }
   claim every trial in accepted { result.has(trial) }
   claim every ids in permitted { has_every_pair(started, result, ids) }
 

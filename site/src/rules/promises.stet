@@ -1,8 +1,9 @@
 // What the page's figures mean for a whole study. Each promise joins the claims of several files,
 // and is about the same calls that state.stet makes. Nothing here runs.
+import ./batches { batches_for, can_run_together }
 import ./blame { blame, dead_ends, is_fair_question, is_ruled_out, is_ruled_out_directly }
 import ./changes { Change, changed }
-import ./checks { is_well_formed }
+import ./checks { is_well_formed, listed_trials_are_not_started }
 import ./clauses { is_permitted }
 import ./coverage { Coverage }
 import ./factors {
@@ -11,7 +12,7 @@ import ./factors {
 }
 import ./marks { Standing, indirect_pairs, standings }
 import ./plan { has_every_pair, has_pair }
-import ./study { Study, has_label }
+import ./study { Study, Trial, has_label }
 
 fn coverage_of(study: Study) -> Coverage { Coverage(study.factors, study.plan()) }
 
@@ -106,6 +107,43 @@ proof fn listed_trials_are_shown(study: Study) {
   }
 }
 
+// With a reactor, the planned batches share out the trials to run, and each batch can be run.
+pub proof fn trials_are_in_one_batch_each(study: Study) {
+  claim if study.reactor is some(reactor)
+      and study.plan() returns plan
+      and study.numbered(plan.proposed) returns to_run
+      and batches_for(study, to_run) returns batches {
+    is_permutation(batches.flat_map(batch => batch), to_run)
+      and every batch in batches { can_run_together(study.factors, reactor, batch) }
+  }
+}
+
+// The team is never told to run what's already in the reactor, or has been run.
+pub proof fn started_trials_are_not_proposed(study: Study) {
+  require is_well_formed(study)
+  claim if study.plan() returns plan {
+    every trial in study.completed + study.running { not plan.proposed.has(trial.settings) }
+  }
+
+  listed_trials_are_not_started(study)
+}
+
+// No edit loses track of a vial. A running trial stays just as it is, unless it's ticked or its
+// batch is finished. It's then completed in that batch, unless the team says that it failed.
+pub proof fn running_trials_stay(study: Study, change: Change) {
+  claim if changed(study, change) returns next {
+    every trial in study.running {
+      next.running.has(trial) or match change {
+        :complete(settings) =>
+          settings == trial.settings and next.completed.has(Trial { ..trial, result: "" })
+        :finish_batch(batch, failed) =>
+          trial.batch == batch and (failed.has(trial.number) or next.completed.has(trial))
+        else => false
+      }
+    }
+  }
+}
+
 // Any list that would finish the study has at least as many trials as the page says.
 pub proof fn no_list_is_shorter(study: Study, trials: List<Combination>) {
   require is_well_formed(study), every trial in trials { is_combination(study.factors, trial) }
@@ -121,6 +159,22 @@ pub proof fn no_list_is_shorter(study: Study, trials: List<Combination>) {
 
   claim if coverage_of(study) returns coverage {
     trials.size >= coverage.fewest_trials(study.factors)
+  }
+
+  if study.plan() returns plan and coverage_of(study) returns coverage {
+    prove every pair in coverage.unstarted {
+      pair.0 != pair.1
+        and has_pair(plan.permitted, pair.0, pair.1)
+        and not has_pair(plan.completed, pair.0, pair.1)
+        and not has_pair(plan.running, pair.0, pair.1)
+    }
+
+    prove every pair in coverage.unstarted {
+      not has_pair(plan.completed + plan.running, pair.0, pair.1)
+    }
+
+    prove every ids in plan.permitted { has_every_pair(plan.completed + plan.running, trials, ids) }
+    prove every pair in coverage.unstarted { has_pair(trials, pair.0, pair.1) }
   }
 }
 

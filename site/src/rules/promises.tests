@@ -2,13 +2,12 @@
 // a notebook that's kept by hand. Unlike the proofs, this shows that fair edits are accepted.
 import json
 import random
-import ./batches { batches_for }
 import ./checks { read_study }
 import ./clauses { Clause }
 import ./factors { Factor, Setting }
 import ./reactor { Reactor }
 import ./samples { factors_of, forbid, need }
-import ./study { Trial, settings_of }
+import ./study { settings_of }
 
 type Step =
   | tick

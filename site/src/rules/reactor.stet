@@ -15,5 +15,11 @@ pub fn Reactor.shares(self, factors: [Factor], setting: Id) -> Bool {
 
 // Returns those of a trial's settings that its whole batch has to have.
 pub fn Reactor.shared_in(self, factors: [Factor], settings: [Id]) -> List<Id> {
+  claim every factor in factors {
+    every setting in factor.settings {
+      if @shared.has(factor.id) { result.has(setting.id) == settings.has(setting.id) }
+    }
+  }
+
   settings.filter(id => @shares(factors, id))
 }
