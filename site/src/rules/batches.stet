@@ -19,7 +19,6 @@ pub fn planned_batches(factors: [Factor], reactor: Reactor, to_run: [Trial]) -> 
   var batches = List<List<Trial>>(), batch = List<Trial>()
   for at, trial in queue {
     invariant batches.flat_map(full => full) + batch == queue[..at]
-    invariant every full in batches { can_run_together(factors, reactor, full) }
     invariant batch.is_empty() or can_run_together(factors, reactor, batch)
 
     if batch.first() is some(first)

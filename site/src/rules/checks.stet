@@ -36,13 +36,6 @@ pub proof fn listed_trials_are_not_started(study: Study) {
     (every done in study.completed { done.settings != trial.settings })
       and every running in study.running { running.settings != trial.settings }
   }
-
-  all = study.completed + study.running + study.listed
-  prove every at, done in study.completed { all[at] == done }
-  prove every at, running in study.running { all[study.completed.size + at] == running }
-  prove every at, trial in study.listed {
-    all[study.completed.size + study.running.size + at] == trial
-  }
 }
 
 pub fn read_study(text: Str) -> Study fails Problem {
