@@ -1,7 +1,7 @@
 // Each trial can be read whole, whatever its names and the window's width.
 import json
 import test_tabs { BrowserTab, css, open_tab }
-import ./reading { click_each, set_reactor }
+import ./reading { add_factor, click_each, set_reactor }
 import ./rules/reactor { Reactor }
 import ./rules/samples { factors_of, forbid }
 import ./rules/study { Study, Trial }
@@ -18,10 +18,10 @@ fn rename_setting(tab: BrowserTab, factor: Str, field: Str, name: Str) {
 
 fn expect_nothing_cut_off(tab: BrowserTab) {
   expect not tab.overflows_horizontally(
-    css("html, .batch, .trials, .trials :is(table, td, .tag, textarea)")
+    css("html, .batch, .trials, .trials :is(table, th, td, .tag, textarea)")
   )
   panel = tab.bounding_box(css(".trials"))
-  for box in tab.bounding_boxes(css(".trials :is(th button, .tick, .tag, textarea, .badge)")) {
+  for box in tab.bounding_boxes(css(".trials :is(th, .tick, .tag, textarea, .badge)")) {
     expect panel.x < box.x and box.x + box.width < panel.x + panel.width
   }
 }
@@ -68,6 +68,10 @@ test "so does one with the longest names, in any number of factors" {
     tab.resize(width, 800)
     expect_nothing_cut_off(tab)
   }
+
+  tab.resize(715, 1000)
+  tab.set_printing(true)
+  expect_nothing_cut_off(tab)
 }
 
 test "a result's field grows with its text, which stays one paragraph" {
@@ -83,4 +87,15 @@ test "a result's field grows with its text, which stays one paragraph" {
   tab.press("enter")
   tab.reload()
   expect tab.value("Result of trial 1") == "{result} ".repeat(30)
+}
+
+test "a phone has no columns, so it says which factor wasn't recorded" {
+  tab = open_tab("/")
+  tab.resize(1280, 800)
+  tab.click("Trial 1 completed")
+  add_factor(tab, "Base", ["KOH"])
+  expect_nothing_cut_off(tab)
+  expect tab.is_visible("not recorded") and not tab.is_visible("Base:")
+  tab.resize(390, 800)
+  expect tab.is_visible("not recorded") and tab.is_visible("Base:")
 }

@@ -1,6 +1,6 @@
 import json
 import test_tabs { BrowserTab, css, open_tab }
-import ./reading { add_factor }
+import ./reading { add_factor, fix_list }
 import ./rules/samples { factors_of }
 import ./rules/study { Study, Trial }
 
@@ -15,12 +15,17 @@ fn print(tab: BrowserTab) {
 test "a study with six factors prints within the paper, and its words stay whole" {
   set_time_limit(2m)
   tab = open_tab("/")
+  if each(true, false) {
+    fix_list(tab)
+    tab.click("Start planned batch 5")
+  }
+
   add_factor(tab, "Pressure", ["5 bar"])
   add_factor(tab, "Base", ["Triethylamine"])
   tab.click("Trial 1 completed")
   tab.type("Result of trial 1", "71% yield, 93% selectivity, some tar on the walls")
   print(tab)
-  expect tab.bounding_boxes(css(".trials .tag", text: "Triethylamine")).all(box => box.height < 30)
+  expect tab.bounding_boxes(css(".trials .tag")).all(box => box.height < 30)
   expect not tab.overflows_horizontally(css("html"))
 }
 

@@ -18,6 +18,7 @@
   box-shadow: none;
   line-height: 1.8rem;
   white-space: normal;
+  overflow: visible;
   overflow-wrap: anywhere;
 }
 
@@ -42,6 +43,8 @@
   cursor: pointer;
 }
 
+.column-name { display: none; }
+
 .gain { display: inline-flex; align-items: center; gap: 0.5rem; }
 
 /* There's one pip for each new pair. */
@@ -60,6 +63,7 @@
 
 /* Long names get the whole row, and the result goes under them. */
 .is-crowded :global(table) { grid-template-columns: max-content repeat(var(--factors), minmax(0, auto)) max-content; }
+.is-crowded .gain::before { display: none; }
 .is-crowded :global(td:first-child) { grid-row: span 2; }
 .is-crowded :global(:is(th, td):last-child) { grid-column: 2 / -1; padding-top: 0; }
 
@@ -73,6 +77,7 @@
     .trials :global(tbody tr) { padding-inline-start: 3.9rem; }
     .trials :global(td:first-child) { min-width: 3.3rem; margin-inline-start: -3.6rem; }
     .trials :global(td:last-child) { flex-basis: 100%; }
+    .column-name { display: inline; }
     .outcome { margin-block: 0.15rem; }
     .gain::before { display: none; }
   }
@@ -80,8 +85,11 @@
 
 @media print {
   /* A real table repeats its heading on each sheet. */
-  .trials:not(.is-crowded) :global(:is(table, thead, tbody, tr)) { display: revert; }
-  .trials:not(.is-crowded) :global(:is(th, td)) { border-bottom: 1px solid var(--border); }
+  .trials.fits-paper :global(:is(table, thead, tbody, tr)) { display: revert; }
+  .trials.fits-paper :global(:is(th, td)) { border-bottom: 1px solid var(--border); line-height: 1.4; overflow-wrap: normal; }
+  .trials.fits-paper :global(:is(th, th button, .tag)) { white-space: nowrap; }
+  .trials.fits-paper :global(:is(th, td):last-child) { padding-top: 0.3rem; }
+  .outcome :global(.badge) { font-size: inherit; white-space: normal; }
   .trials :global(:is(th, td)) { font-size: 0.72rem; }
   .trials :global(:is(th, td):not(:first-child)) { padding-inline: 0.2rem; }
   .trials :global(:is(th, td):last-child) { padding-inline-start: 0.5rem; }

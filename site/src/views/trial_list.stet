@@ -12,7 +12,11 @@ import ./record_dialog { RecordDialog }
 import ./selection
 import ./study_field { StudyField }
 import ./tags { BreaksBadge, SettingTag }
-import ./trial_rows { TrialRow, is_crowded, trial_columns, trial_rows }
+import ./trial_rows { TrialRow, letters_across, trial_columns, trial_rows }
+
+// With more letters than this across its settings, a trial's result goes on a line of its own.
+const letters_on_screen = 50
+const letters_on_paper = 75
 
 pub view TrialList() {
   var is_recording = false
@@ -21,6 +25,7 @@ pub view TrialList() {
   // cells.
   var query = data_table.Query { page_size: 100_000 }
   live rows = trial_rows(state.factors, state.completed, state.running, state.to_run)
+  live letters = letters_across(state.factors)
   live columns = trial_columns(state.factors)
   live table = data_table.table(
     @rows,
@@ -33,7 +38,8 @@ pub view TrialList() {
 
   <section
     class="panel trials"
-    class.is-crowded={is_crowded(state.factors)}
+    class.is-crowded={@letters > letters_on_screen}
+    class.fits-paper={@letters <= letters_on_paper}
     style.--factors="{state.factors.size}"
     aria-label="Trials"
   >
@@ -150,9 +156,14 @@ view TrialCell(row: TrialRow, field: Str) {
     else => if row.setting_in(field, state.factors) is some(id) {
       <SettingTag id={id}/>
     } else {
+      <span class="column-name">"{column_name(field)}: "</span>
       <span class="muted">"not recorded"</span>
     }
   }
+}
+
+fn column_name(field: Str) -> Text {
+  trial_columns(state.factors).first_where(column => column.field == field)?.label else ""
 }
 
 view Outcome(row: TrialRow) {

@@ -69,18 +69,12 @@ pub fn trial_columns(factors: [Factor]) -> List<Column> {
   columns + [column("new_pairs", "New pairs"), column("result", "Result")]
 }
 
-// About how many letters the factors' columns have room for, with a result beside them.
-const letters_across = 56
-const letters_of_padding = 4
-
-// Whether the names need the row's whole width, so that a result goes on a line of its own.
-pub fn is_crowded(factors: [Factor]) -> Bool {
-  letters = factors.sum(factor => {
+// About how many letters wide the factors' columns are, with their padding, if no name wraps.
+pub fn letters_across(factors: [Factor]) -> Int {
+  factors.sum(factor => {
     longest = factor.settings.map(setting => setting.name.char_count()).max() else 0
-    max(longest, factor.name.char_count()) + letters_of_padding
+    max(longest, factor.name.char_count()) + 4
   })
-
-  letters > letters_across
 }
 
 // Returns the setting that a row has in one of the factors' columns.
