@@ -101,21 +101,34 @@ JSON decodes to, though a trial's settings may be put in another order (`read_st
 
 - **No proposed trial breaks a clause** that's switched on, and each has one setting from every
   factor. That holds even if the saved list was edited by hand (`Plan.new`, `Clause.is_broken_by`).
-- **Every pair of settings in any permitted combination is in a trial,** either a completed one or a
-  proposed one (`Plan.new`).
+- **Every pair of settings in any permitted combination is in a trial,** whether completed, running
+  or proposed (`Plan.new`). No trial is proposed that's running or completed
+  (`started_trials_are_not_proposed`).
+- **With a reactor, every trial to run is in exactly one planned batch,** which isn't empty, fits the
+  reactor and agrees on the shared factors (`trials_are_in_one_batch_each`). The batches' order, and
+  that each is filled before the next, are only tested.
+- **No edit changes a running trial's number, settings or batch,** other than ticking or recording it,
+  or finishing its batch. It's then completed in that batch, unless you said that it failed
+  (`running_trials_stay`). A failed one is listed under its number if it's still permitted and fits
+  the factors (`changed`).
+- **A batch starts only if the trials that you chose are exactly a planned batch** of the newest saved
+  study, and their settings have the names that you saw. It gets the next name. A batch is finished
+  only if it has the trials that you were asked about (`changed`, `changed_as_seen`).
 - **An edit that's accepted does what you asked.** Ticking a trial records it under the number
   that it had on the list, and a result goes to its own trial. No edit loses or alters the title, a
-  completed trial, a result, a clause or a factor, other than the one that it names (`changed`).
-- **No edit loses or alters one of those that another tab has changed since you saw it.** Nor does
-  it record, alter or take back a trial whose settings now have other names (`changed_as_seen`).
-  That each dialog and field says truly what you saw is only tested.
+  completed trial, a result, a clause, a factor or the reactor, other than the one that it names.
+  Deleting a factor also stops it being shared (`changed`).
+- **No edit loses or alters one of those that another tab has changed since you saw it,** apart from
+  unsharing a deleted factor. Nor does it record, alter or take back a trial whose settings now have
+  other names (`changed_as_seen`). That each dialog and field says truly what you saw is only tested.
 - **Completed trials are never dropped from the coverage count.** A pair counts as covered just when
   a completed trial has it, whatever the clauses now say. A pair that counted before an edit counts
   after it, unless the edit marks a trial as not run (promises.stet).
 - **"12 of 78" counts each real pair once.** The 78 are the pairs that have been run or still can be
   (`all_pairs`, `Coverage.new`).
 - **"Any list needs at least N" is true,** and so a list of N trials can't be made shorter
-  (`no_list_is_shorter`). There may be no list as short as N.
+  (`no_list_is_shorter`). That's about trials and not batches, and takes it that no running trial
+  fails. There may be no list as short as N.
 - **The findings are exactly the pairs that are ruled out indirectly,** and those that haven't been
   run are exactly the ones marked so for the map (`indirect_pairs_are_revealed`). An exclusion is
   direct if one clause makes it without mentioning a third factor.
@@ -128,14 +141,16 @@ JSON decodes to, though a trial's settings may be put in another order (`read_st
 - **Once work has begun, no edit gives a trial's number to a different trial,** even after the first
   has left the list (`changed`, `Study.numbered`). Renaming a setting doesn't make a trial different.
 - **Once work has begun, no edit takes a permitted trial off the list or changes its number,** apart
-  from choosing the shorter list (`permitted_trials_stay`). Recording a sheet begins the work, and
-  no edit takes that back (`changed`).
+  from choosing the shorter list (`permitted_trials_stay`). Recording a sheet or starting a batch
+  begins the work, and no edit takes that back (`changed`).
 - **If replacing a study names no lost trial,** the incoming one has a completed trial under each of
-  this one's numbers. If it names no lost result, each is there under its number (`losses`). The
-  counts, and comparing the settings' names, are only tested.
-- **The page marks a trial as not run, or renames a setting that a completed trial uses, only after a
-  yes in a dialog.** A rename is refused if the number of such trials has changed since the question
-  (`renames`, `changed_as_seen`).
+  this one's numbers. If it names no lost result, each is there under its number. If it names no lost
+  running trial, each of their numbers is running or completed there (`losses`). The counts, and
+  comparing the settings' names, are only tested.
+- **The page marks a trial as not run, or renames a setting that a completed or running trial uses,
+  only after a yes in a dialog.** Once there has been a sheet, the same goes for a setting in the saved
+  list of trials to run. A rename is refused if the number of such trials has changed since the
+  question (`renames`, `changed_as_seen`).
 - **The page makes a CSV only after it has recorded a sheet,** and it saves only by way of an edit,
   undo, redo, opening another study or dismissing one that couldn't be read. These claims, and those
   about a yes, are in site/src/app.stet, and rest on Stet's experimental model of a page.
@@ -157,14 +172,15 @@ JSON decodes to, though a trial's settings may be put in another order (`read_st
 - That printing records a sheet, that undo stops at the first one, and that a look at another study
   uses up none of this one's numbers.
 - That a trial keeps its number if a file has its settings in another order.
-- That the list is short. The search is greedy, with several seeded attempts, and needn't find the
-  shortest list.
+- That the list is short, and takes few batches. The search is greedy, with several seeded attempts,
+  and needn't find the best list. When the shorter list is offered, and what it's said to save.
 - The forecast in the clause dialog, turning your picks into a clause, what each clause is said to
   forbid, and the "New pairs" column.
 - That two tabs' edits to different things are both saved, that a clause is refused if its settings
   were renamed unseen, and that a study isn't replaced if another tab has changed it meanwhile.
 - Saving, leaving with work in hand, files, the CSV, undo and redo, the offer of an unreadable study,
-  the words of each question, sorting, and all that the page draws.
+  the words of each question, sorting, and all that the page draws, including that each trial shows
+  whole. A result's field grows by `field-sizing`, so in an older browser it scrolls down instead.
 - That the page fits the width of the paper. Page breaks aren't tested, and the CSV hasn't been tried
   in a spreadsheet.
 
@@ -175,6 +191,15 @@ JSON decodes to, though a trial's settings may be put in another order (`read_st
 - A setting that a clause or a completed or running trial uses can be renamed, but not removed. To
   stop using it, forbid it with a clause that has no *If*.
 - A trial that was completed before a factor was added keeps the pairs that it had.
+- Undoing a start frees the batch's name, unlike a trial's number. A batch that has been finished keeps
+  its name used, even if every vial failed.
+- Once work has begun, trials that are added for missing pairs take no account of the reactor. If a
+  fresh list would then save batches, it's offered.
+- A running trial's pairs stay "planned" on the map, and aren't among the pairs "still to run" above
+  the list. One that a clause now rules out joins "12 of 78" only if the trial is completed.
+- A running batch is headed by the settings that its trials have in common, among the factors that
+  the reactor shares now.
+- A batch isn't finished if another tab has completed one of its trials since the question.
 - Opening the print preview counts as printing, since a page can't tell whether paper came out.
 - When a study is replaced, Low heat with High pressure isn't taken for High heat with Low pressure,
   though their settings have the same names. A factor that's only been renamed loses nothing.
@@ -193,8 +218,8 @@ JSON decodes to, though a trial's settings may be put in another order (`read_st
 ## The code
 
 - site/src/rules has no vars or views. greedy.stet suggests trials, and plan.stet has the last word.
-  conflicts.stet decides between two tabs, and losses.stet finds what to warn of. The folder proofs
-  has blame.stet's lemmas.
+  batches.stet groups them, conflicts.stet decides between two tabs, and losses.stet finds what to
+  warn of. The folder proofs has blame.stet's lemmas.
 - site/src/state.stet holds the open study, unread.stet looks after those that couldn't be read, and
   site/src/views draws them.
 
@@ -202,6 +227,9 @@ The page uses Stet's look, data table, sortable list, undo history, dialogs, men
 shortcuts and icons. It leaves these:
 
 - **The data table, for the pair map,** which is a staircase of blocks with no rows to sort or filter.
+- **The data table's cards, and its groups for the batches.** A card gives each setting a line, so a
+  phone shows under three trials at once, and the rows are restyled instead. A batch has buttons and
+  nothing to sort, and a grouped table draws only the rows in view.
 - **MultiSelect.** A comma ends each entry there, and chemists write "1,4-dioxane". A clause has so
   few settings to pick from that they all fit as buttons.
 - **Tabs and panes,** since a clause and what it does to the map should be seen together, on a page
