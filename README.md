@@ -26,7 +26,7 @@ starts your own.
    of finishing the trial would break.
 4. **Trials.** Tick trials off in any order, and note their results. **Record a trial** takes one
    that wasn't on the list. **Download CSV** gives a sheet for the bench. Each trial is shown whole,
-   with all of its result, at any width.
+   with all of its result, at any width. **Skip** sets aside one that you'd rather not run.
 5. **Batches.** If you run several vials at once, set up the **Reactor**. The trials are then planned
    in batches, which you start and finish under the list.
 
@@ -36,24 +36,42 @@ sheet is downloaded or printed.
 
 ### The bench sheet
 
-- **Work begins** when a trial is first completed, a batch is started, the CSV is downloaded or the
-  page is printed. Until then, a change to what's permitted or to the reactor gets a fresh list,
-  numbered from 1. After that, trials keep their numbers and new ones get unused numbers, through
-  reloads and in a saved file.
+- **Work begins** when a trial is first completed or skipped, a batch is started, the CSV is
+  downloaded or the page is printed. Until then, a change to what's permitted or to the reactor gets a
+  fresh list, numbered from 1. After that, trials keep their numbers and new ones get unused numbers,
+  through reloads and in a saved file.
 - **A number that has been on a sheet never goes to a different trial,** unless you open another
   study or copy, which brings its own numbers. So undo doesn't go back past a study's first sheet.
-  Marking every trial as not run leaves work begun. Only undoing the first completed trial or batch,
-  in a study that has had no sheet, goes back to fresh lists.
+  Marking every trial as not run, or restoring every skipped one, leaves work begun. Only undoing the
+  first completed trial, skip or batch, in a study that has had no sheet, goes back to fresh lists.
 - **Once work has begun, a permitted trial stays on the list,** even if others cover its pairs. It
-  leaves if a clause forbids it, it no longer fits the factors, or you undo or choose the shorter
-  list, which is offered whenever one is found. A trial is added only for a pair that no listed,
-  running or completed trial has. When every possible pair has been run or is running, any trials left
-  are called optional.
+  leaves if a clause forbids it, it no longer fits the factors, or you skip it, undo or choose the
+  shorter list, which is offered whenever one is found. A trial is added only for a pair that no
+  listed, running or completed trial has. When every possible pair has been run or is running, any
+  trials left are called optional.
 - **A factor's column sorts in the order that you gave its settings,** followed by "not recorded".
   Ties go by trial number.
 - **The CSV puts a ' before names such as -20 °C and E1,** and text such as 3:1, 3-4 or 007, so that
   a spreadsheet doesn't turn them into formulas, times, dates or numbers. Excel shows the '. Plain
   numbers and percentages have none.
+
+### Skipping a trial
+
+- **Skip** takes a trial to run off the list and out of its planned batch, and the page plans around
+  it, in the shorter list too. A running or completed trial can't be skipped. A skip isn't a clause,
+  so what's permitted and what's ruled out stay as they are.
+- **Skipped trials are shown under the list,** on paper too, and count neither as to run nor as
+  covered. The CSV gives them the status "skipped" and no batch. They're saved with the study.
+- **Restore** puts one back on the list under its number. If a clause now forbids it, it has the
+  "Breaks" badge, and Restore only forgets the skip. A skip is also forgotten when its trial no longer
+  fits the factors. Recording a skipped trial completes it under its number.
+- **Skipping and restoring are one undo step each,** and never change a completed or running trial.
+  A skipped trial's number never goes to a different trial.
+- **Every possible pair still has to be in a trial, and that outranks a skip.** Skip is refused, with
+  the pair named, if the trial has a pair that no completed or running trial has, nor any other
+  permitted combination that isn't skipped. So in a study with two factors, it's always refused. If a
+  later edit, such as a new clause, leaves a pair to skipped trials alone, one of them goes back on the
+  list under its number, and a notice says so until it's dismissed.
 
 ### The reactor
 
@@ -61,7 +79,8 @@ sheet is downloaded or printed.
   which may be none. It's saved with the study, and a deleted factor stops being shared. Once work has
   begun, changing it only regroups the list.
 - **Trials to run that agree on the shared factors fill planned batches** in number order. Batches go
-  in your order of settings, by the first shared factor and then the next.
+  in your order of settings, by the first shared factor and then the next. A line parts each vial from
+  the next, on paper too.
 - **A fresh list aims for the fewest batches, and then the fewest trials.** The shorter list is offered
   when it saves batches, or saves trials in as many batches, and the offer gives both differences.
 - **Starting a batch** names it B1, B2 and so on, and its trials are then running. Several may run at
@@ -84,8 +103,8 @@ sheet is downloaded or printed.
   text. Blank results don't count. It also counts the running trials that the incoming study has
   neither running nor completed.
 - **Renaming a setting that a completed or running trial uses** asks first, since those trials will
-  count for the new name. Once there has been a sheet, so does renaming one that a trial to run uses.
-  A different substance should be added as a new setting.
+  count for the new name. Once there has been a sheet, so does renaming one that a trial to run or
+  a skipped trial uses. A different substance should be added as a new setting.
 - **A saved study that can't be read** is offered as a download, with its text unchanged, until you
   dismiss it.
 
