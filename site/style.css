@@ -8,6 +8,7 @@
   --run: light-dark(#0f766e, #3cc4b2);
   --planned: light-dark(#d5ece7, #1c3a36);
   --planned-faint: light-dark(#eef8f5, #182724);
+  --rule: light-dark(#b9b3a8, #5a554f);
   --direct: light-dark(#e9e5dd, #2e2b28);
   --indirect: light-dark(#f6b73c, #e8a62a);
   --indirect-faint: light-dark(#fdf4de, #33280f);

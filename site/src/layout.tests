@@ -1,7 +1,7 @@
 // Each trial can be read whole, whatever its names and the window's width.
 import json
-import test_tabs { BrowserTab, css, open_tab }
-import ./reading { add_factor, click_each, set_reactor }
+import test_tabs { BrowserTab, css, open_tab, wait }
+import ./reading { add_factor, click_each, fix_list, set_reactor }
 import ./rules/reactor { Reactor }
 import ./rules/samples { factors_of, forbid }
 import ./rules/study { Study, Trial }
@@ -16,6 +16,14 @@ fn rename_setting(tab: BrowserTab, factor: Str, field: Str, name: Str) {
   tab.click("Save factor")
 }
 
+fn open_with_long_names(width: Int) -> BrowserTab {
+  tab = open_tab("/")
+  tab.resize(width, 800)
+  rename_setting(tab, "Support", "Setting 1", "Activated carbon (Norit SX Ultra)")
+  rename_setting(tab, "Solvent", "Setting 4", "2-methyltetrahydrofuran")
+  tab
+}
+
 fn expect_nothing_cut_off(tab: BrowserTab) {
   expect not tab.overflows_horizontally(
     css("html, .batch, .trials, .trials :is(table, th, td, .tag, textarea)")
@@ -28,10 +36,7 @@ fn expect_nothing_cut_off(tab: BrowserTab) {
 
 test "a trial with long names shows whole, and its number stays in sight as a result is typed" {
   set_time_limit(3m)
-  tab = open_tab("/")
-  tab.resize(each(1280, 390), 800)
-  rename_setting(tab, "Support", "Setting 1", "Activated carbon (Norit SX Ultra)")
-  rename_setting(tab, "Solvent", "Setting 4", "2-methyltetrahydrofuran")
+  tab = open_with_long_names(each(1280, 390))
   tab.click("Trial 1 completed")
   if each(true, false) { set_reactor(tab, "4", ["Temperature"]) }
   tab.type("Result of trial 1", result)
@@ -98,4 +103,27 @@ test "a phone has no columns, so it says which factor wasn't recorded" {
   expect tab.is_visible("not recorded") and not tab.is_visible("Base:")
   tab.resize(390, 800)
   expect tab.is_visible("not recorded") and tab.is_visible("Base:")
+}
+
+// The lines of one vial's settings are 5 px apart, and two vials are well over twice as far.
+fn expect_set_apart(tab: BrowserTab, vial: Str) {
+  settings = tab.bounding_boxes(css("{vial} .tags"))
+  expect settings.size == 4
+  for at in 1..4 {
+    expect settings[at].y - (settings[at - 1].y + settings[at - 1].height) > 12
+  }
+}
+
+test "each vial's settings are set apart from the next one's, on paper too" {
+  set_time_limit(3m)
+  (width, is_paper) = each((1280, false), (390, false), (715, true))
+  tab = open_with_long_names(width)
+  fix_list(tab)
+  tab.set_printing(is_paper)
+  expect tab.texts(css(".batch:nth-child(3) b")) == ["2", "3", "5", "13"]
+  expect_set_apart(tab, ".batch:nth-child(3) li")
+  tab.set_printing(false)
+  click_each(tab, ["Start planned batch 3", "Finish B1"])
+  wait(1s)
+  expect_set_apart(tab, "dialog label")
 }
