@@ -6,6 +6,7 @@ import ./checks {
 import ./clauses { Clause, is_permitted, permitted_combinations }
 import ./factors { Combination, Factor, Id, is_combination }
 import ./greedy { gap_fillers, short_list }
+import ./plan { pair_outside, pairs_in, without }
 import ./reactor { Reactor }
 import ./study { Study, Trial, agree_with, has_label, settings_of }
 
@@ -268,7 +269,7 @@ fn apply(edit study: Study, change: Change) {
   claim if succeeds and change is :complete(settings) {
     if (old study).running.any(trial => trial.settings == settings) {
       study.listed == (old study).listed
-    } else if (old study).listed_number(settings) is some(number) {
+    } else if (old study).known_number(settings) is some(number) {
       study.completed[(old study).completed.size].number == number
     }
   }
@@ -343,9 +344,10 @@ fn complete(edit study: Study, settings: Combination) {
     return
   }
 
-  number = study.listed_number(settings) else (study.last_trial_number() + 1)
+  number = study.known_number(settings) else (study.last_trial_number() + 1)
   study.completed.push(Trial { number, settings })
   study.listed.retain(trial => trial.number != number)
+  study.skipped.retain(trial => trial.number != number)
 }
 
 fn start_batch(edit study: Study, trials: [Trial]) {
@@ -386,7 +388,13 @@ fn update_list(
   has_new_reactor: Bool,
   shortens: Bool,
 ) {
-  claim study == Study { ..old study, listed: study.listed, numbers_used: study.numbers_used }
+  claim study == Study {
+    ..old study,
+    listed: study.listed,
+    skipped: study.skipped,
+    numbers_used: study.numbers_used,
+  }
+
   claim if study.has_begun() {
     every label: Trial {
       if (old study).reserves(label) { study.reserves(label) }
@@ -412,12 +420,27 @@ fn update_list(
     study.numbers_used = 0
   }
 
+  candidates = candidates_among(permitted, started, settings_of(study.skipped))
   if is_fresh or shortens {
-    found = short_list(permitted, started, current, factors: study.factors, reactor: study.reactor)
+    found = short_list(candidates, started, current, factors: study.factors, reactor: study.reactor)
     return study.list(found)
   }
 
   // A trial may have a labeled vial, so it stays even if others have all of its pairs.
   kept = current.filter(trial => permitted.has(trial))
-  study.list(kept + gap_fillers(permitted, started + kept))
+  study.list(kept + gap_fillers(candidates, started + kept))
+}
+
+// Returns the trials that a list may have. Every possible pair has to be in a trial, so if a clause
+// or another edit has left some to skipped trials alone, enough of those are let back in.
+fn candidates_among(
+  permitted: [Combination],
+  started: [List<Id>],
+  skipped: [Combination],
+) -> List<Combination> {
+  if skipped.is_empty() { return permitted }
+  wanted = without(permitted, skipped)
+  pairs = pairs_in(started + wanted)
+  needed = permitted.filter(trial => skipped.has(trial) and pair_outside(pairs, trial) is not none)
+  if needed.is_empty() { wanted } else { wanted + gap_fillers(needed, started + wanted) }
 }

@@ -114,6 +114,61 @@ test "only a planned batch can be started, and only a running one finished" {
   expect changed(running, :replace_factor(factors_of([2, 1])[1])) fails Problem { .. }
 }
 
+const awkward = Trial { number: 7, settings: [10, 20, 30] }
+
+fn with_skips(sizes: [Int], skipped: List<Trial>) -> Study {
+  changed(
+    Study { title: "Sample", factors: factors_of(sizes), skipped, has_skipped: true },
+    :shorten,
+  )
+}
+
+test "the list is planned around a skipped trial, which keeps its number if it's recorded" {
+  study = with_skips([2, 2, 2], [awkward])
+  expect study.skipped == [awkward] and not settings_of(study.listed).has(awkward.settings)
+  expect numbers(study.listed).all(number => number > 7)
+  done = changed(study, :complete(awkward.settings))
+  expect done.completed == [awkward] and done.skipped.is_empty() and done.listed == study.listed
+}
+
+test "a skip outlasts a clause that forbids its trial, but not the trial's settings" {
+  study = with_skips([2, 2, 2], [awkward])
+  expect changed(study, :add_clause(forbid(1, [[10]], [20]))).skipped == [awkward]
+  var narrower = copy study.factors[0]
+  narrower.settings.remove(0)
+  for change in [
+    Change.add_factor(factors_of([2; 4])[3]),
+    :remove_factor(3),
+    :replace_factor(narrower),
+  ] {
+    expect changed(study, change).skipped.is_empty()
+  }
+}
+
+test "a skipped trial comes back under its number if a clause leaves a pair to it alone" {
+  study = changed(with_skips([2, 2, 2], [awkward]), :add_clause(forbid(1, [[10], [20]], [31])))
+  expect study.skipped.is_empty() and study.listed.has(awkward)
+}
+
+test "if two skipped trials could cover such a pair, only one comes back" {
+  other = Trial { number: 8, settings: [10, 20, 31] }
+  study =
+    changed(with_skips([2, 2, 3], [awkward, other]), :add_clause(forbid(1, [[10], [20]], [32])))
+  expect study.skipped == [other] and study.listed.has(awkward)
+}
+
+test "so does one in a file that was edited by hand" {
+  study = Study {
+    title: "Sample",
+    factors: factors_of([1, 1, 1]),
+    skipped: [awkward],
+    has_skipped: true,
+  }
+
+  proposed = study.plan().proposed
+  expect study.numbered(proposed) == [awkward] and study.still_skipped(proposed).is_empty()
+}
+
 type Step = add(Sketch) | remove(u8) | run(u8) | shorten
 
 test "the count of pairs run never falls, and the saved list is the one shown" (steps: [Step; 6]) {

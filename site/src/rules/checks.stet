@@ -20,10 +20,13 @@ pub spec fn is_well_formed(study: Study) -> Bool {
   are_well_formed(study.factors)
     and are_about(study.clauses, study.factors)
     and study.clauses.all_distinct(clause => clause.number)
-    and (study.completed + study.running + study.listed).all_distinct(trial => trial.number)
-    and (study.completed + study.running + study.listed).all_distinct(
+    and (study.completed + study.running + study.listed + study.skipped).all_distinct(
+      trial => trial.number
+    )
+    and (study.completed + study.running + study.listed + study.skipped).all_distinct(
       trial => trial.settings.sorted()
     )
+    and (study.skipped.is_empty() or study.has_skipped)
     and (every trial in study.completed { is_partial_trial(study.factors, trial.settings) })
     and every trial in study.running {
       is_partial_trial(study.factors, trial.settings) and is_in_a_batch(trial, study)
@@ -49,10 +52,12 @@ pub fn read_study(text: Str) -> Study fails Problem {
         completed: result.completed,
         running: result.running,
         listed: result.listed,
+        skipped: result.skipped,
       }
       and are_reordered(result.completed, written.completed)
       and are_reordered(result.running, written.running)
       and are_reordered(result.listed, written.listed)
+      and are_reordered(result.skipped, written.skipped)
   }
 
   var study = json.try_decode<Study>(text)
@@ -60,6 +65,7 @@ pub fn read_study(text: Str) -> Study fails Problem {
   study.completed = in_factor_order(study.completed, study.factors)
   study.running = in_factor_order(study.running, study.factors)
   study.listed = in_factor_order(study.listed, study.factors)
+  study.skipped = in_factor_order(study.skipped, study.factors)
   check_study(study)
   study
 }
@@ -107,7 +113,9 @@ pub fn check_study(study: Study) fails Problem {
 
   check_numbers(study.clauses.map(clause => clause.number))
   for clause in study.clauses { check_clause(clause, study.factors) }
-  check_numbers((study.completed + study.running + study.listed).map(trial => trial.number))
+  check_numbers(
+    (study.completed + study.running + study.listed + study.skipped).map(trial => trial.number)
+  )
   if study.numbers_used != 0 { check_numbers([study.numbers_used]) }
   if study.batches_started != 0 { check_numbers([study.batches_started]) }
   insist(
@@ -116,8 +124,14 @@ pub fn check_study(study: Study) fails Problem {
     "A trial is in a batch that was never started.",
   )
   insist(
+    study.skipped.all(trial => study.has_skipped and trial.batch is none),
+    "Its skipped trials are damaged.",
+  )
+  insist(
     are_distinct(
-      (study.completed + study.running + study.listed).map(trial => trial.settings.sorted())
+      (study.completed + study.running + study.listed + study.skipped).map(
+        trial => trial.settings.sorted()
+      )
     ),
     "A trial is listed twice.",
   )

@@ -28,6 +28,7 @@ test "a file from before has_reopened was saved still opens, with its work begun
       + `"completed": [{"number": 1, "settings": [1], "result": "62%"}], "numbers_used": 1}`
   )
   expect study.has_begun() and study.completed[0].result == "62%"
+  expect study.skipped.is_empty()
 }
 
 test "a reactor has to be one that the page could have saved" {
@@ -56,6 +57,24 @@ test "a running trial is checked as a completed one is, and has to be in a batch
 
   expect problem_after(it => it.completed[0].batch = 1) == unstarted
   expect problem_after(it => it.batches_started = Int.max_value()) == "Its numbering is damaged."
+}
+
+fn skip(edit study: Study, number: Int, settings: List<Id>, batch: Int? = none) {
+  study.has_skipped = true
+  study.skipped.push(Trial { number, settings, batch })
+}
+
+test "a skipped trial has a number and settings of its own, and no batch" {
+  expect problem_after(it => skip(edit it, 2, [10, 21])) == "none"
+  expect problem_after(it => skip(edit it, 1, [10, 21])) == "Its numbering is damaged."
+  expect problem_after(it => skip(edit it, 2, [21, 11])) == "A trial is listed twice."
+  expect problem_after(it => skip(edit it, 2, [10, 21], batch: 1))
+    == "Its skipped trials are damaged."
+  expect problem_after(it => it.skipped = [Trial { number: 2, settings: [10, 21] }])
+    == "Its skipped trials are damaged."
+  var study = sample()
+  skip(edit study, 2, [21, 10])
+  expect read_study(json.encode(study)).skipped[0].settings == [10, 21]
 }
 
 test "other JSON isn't taken for an empty study" {

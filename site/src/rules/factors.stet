@@ -45,6 +45,17 @@ pub spec fn is_combination(factors: [Factor], ids: [Id]) -> Bool {
   ids.size == factors.size and every at in 0..ids.size { factors[at].has(ids[at]) }
 }
 
+pub fn is_in_grid(factors: [Factor], ids: [Id]) -> Bool {
+  claim result == is_combination(factors, ids)
+
+  if ids.size != factors.size { return false }
+  for at, id in ids {
+    if not factors[at].has(id) { return false }
+  }
+
+  true
+}
+
 // Whether this is a whole trial that has all of these settings.
 pub spec fn finishes(trial: [Id], factors: [Factor], ids: [Id]) -> Bool {
   is_combination(factors, trial) and every id in ids { trial.has(id) }

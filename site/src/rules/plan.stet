@@ -1,7 +1,7 @@
 // The trial list that the page shows. A search or a saved file only suggests trials, and this file
 // has the last word on them, so the list keeps its rules wherever the suggestions came from.
 import ./clauses { Clause, is_permitted, permitted_combinations }
-import ./factors { Combination, Factor, Id, is_combination }
+import ./factors { Combination, Factor, Id, Pair, is_combination }
 
 pub type Plan {
   pub readonly permitted: List<Combination>,
@@ -16,6 +16,7 @@ pub fn Plan.new(
   completed: [List<Id>],
   running: [List<Id>],
   suggested: [Combination],
+  skipped: [Combination] = [],
 ) -> Plan {
   // No proposed trial breaks a clause.
   claim every trial in result.proposed {
@@ -41,6 +42,13 @@ pub fn Plan.new(
     suggested.has(trial) or not (completed.has(trial) or running.has(trial))
   }
 
+  // A skipped trial is added only for a pair that nothing else could cover.
+  claim every trial in result.proposed {
+    suggested.has(trial)
+      or not skipped.has(trial)
+      or is_needed(trial, completed + running, result.permitted, skipped)
+  }
+
   // No completed or running trial is dropped, whatever the clauses say of it now.
   claim result.completed == completed and result.running == running
   claim every ids: Combination {
@@ -51,8 +59,45 @@ pub fn Plan.new(
 
   permitted = permitted_combinations(factors, clauses)
   accepted = suggested.filter(trial => permitted.has(trial))
-  proposed = topped_up(accepted, completed + running, permitted)
+  started = completed + running
+  around_skips = topped_up(accepted, started, without(permitted, skipped))
+  proposed = topped_up(around_skips, started, permitted.filter(trial => skipped.has(trial)))
   Plan { permitted, completed, running, proposed }
+}
+
+pub fn without(trials: [Combination], skipped: [Combination]) -> List<Combination> {
+  trials.filter(trial => not skipped.has(trial))
+}
+
+// Whether a trial has a pair that no started trial has, nor any permitted one that isn't skipped.
+pub spec fn is_needed(
+  trial: [Id],
+  started: [List<Id>],
+  permitted: [Combination],
+  skipped: [Combination],
+) -> Bool {
+  any a in trial {
+    any b in trial {
+      a != b
+        and not has_pair(started, a, b)
+        and every other in permitted { skipped.has(other) or not (other.has(a) and other.has(b)) }
+    }
+  }
+}
+
+// Returns one of a trial's pairs that isn't among these.
+pub fn pair_outside(pairs: Set<Pair>, trial: [Id]) -> Pair? {
+  claim (result is none) == every a in trial {
+    every b in trial { a == b or pairs.has((a, b)) }
+  }
+
+  for a in trial {
+    for b in trial {
+      if a != b and not pairs.has((a, b)) { return (a, b) }
+    }
+  }
+
+  none
 }
 
 pub spec fn has_pair(trials: [List<Id>], a: Id, b: Id) -> Bool {
@@ -75,6 +120,10 @@ fn topped_up(
 ) -> List<Combination> {
   claim every trial in result { accepted.has(trial) or permitted.has(trial) }
   claim every trial in result { accepted.has(trial) or not started.has(trial) }
+  claim every trial in result {
+    accepted.has(trial) or not has_every_pair(started, accepted, trial)
+  }
+
   claim every trial in accepted { result.has(trial) }
   claim every ids in permitted { has_every_pair(started, result, ids) }
 

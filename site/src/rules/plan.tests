@@ -33,3 +33,13 @@ test "nothing is proposed when there are no pairs to cover" {
   expect Plan(factors_of([3]), [], [], [], []).proposed.is_empty()
   expect Plan(factors_of([1, 2]), [forbid(1, [], [10])], [], [], []).proposed.is_empty()
 }
+
+test "a skipped trial is added only for a pair that nothing else could cover" {
+  skipped: List<Combination> = [[10, 20, 30]]
+  plan = Plan(factors_of([2, 2, 2]), [], [], [], [], skipped: skipped)
+  expect plan.permitted.size == 8 and not plan.proposed.has([10, 20, 30])
+  expect Plan(factors_of([1, 1, 2]), [], [], [], [], skipped: skipped).proposed
+    == [[10, 20, 31], [10, 20, 30]]
+  expect Plan(factors_of([1, 1, 2]), [], [[10, 30], [20, 30]], [], [], skipped: skipped).proposed
+    == [[10, 20, 31]]
+}

@@ -91,7 +91,7 @@ proof fn listed_trials_are_shown(study: Study) {
   }
 
   prove study.listed.all_distinct(trial => trial.settings)
-  prove every trial in study.listed { study.listed_number(trial.settings) == trial.number }
+  prove every trial in study.listed { study.known_number(trial.settings) == trial.number }
 
   if study.plan() returns plan and study.numbered(plan.proposed) returns shown {
     prove every trial in study.listed {

@@ -1,7 +1,7 @@
 // All that a team has entered, as it's saved in the browser or in a file.
 import json { Json }
 import ./clauses { Clause, is_permitted }
-import ./factors { Combination, Factor, Id, is_combination }
+import ./factors { Combination, Factor, Id, is_combination, is_in_grid }
 import ./plan { Plan, has_every_pair }
 import ./reactor { Reactor }
 
@@ -13,6 +13,8 @@ pub data Trial { key number: Int, settings: List<Id>, result: Text = "", batch: 
 // `numbers_used` keeps the number of a trial that was dropped from going to a different one.
 // `has_reopened` remembers that work began, even if every trial has since been marked as not run.
 // `has_sheet` remembers that the list has been downloaded or printed.
+// `skipped` has the trials that the team would rather not run. It's only shown by way of
+// `still_skipped`, and `has_skipped` remembers that work began, even if they've all been restored.
 pub data Study {
   title: Text,
   factors: List<Factor>,
@@ -25,15 +27,18 @@ pub data Study {
   reactor: Reactor? = none,
   running: List<Trial> = [],
   batches_started: Int = 0,
+  skipped: List<Trial> = [],
+  has_skipped: Bool = false,
 }
 
 pub Study is Json
 
 pub fn Study.blank() -> Study { Study { title: "Untitled study", factors: [] } }
 
-// Whether there may be labeled vials, since there has been a sheet, a batch or a completed trial.
+// Whether the numbers are fixed, since there has been a sheet, a batch, a completed trial or a
+// skip.
 pub fn Study.has_begun(self) -> Bool {
-  @has_sheet or @has_reopened or @batches_started > 0 or not @completed.is_empty()
+  @has_sheet or @has_reopened or @has_skipped or @batches_started > 0 or not @completed.is_empty()
 }
 
 pub fn Study.plan(self) -> Plan {
@@ -49,7 +54,21 @@ pub fn Study.plan(self) -> Plan {
     }
   }
 
-  Plan(@factors, @clauses, settings_of(@completed), settings_of(@running), settings_of(@listed))
+  Plan(
+    @factors,
+    @clauses,
+    settings_of(@completed),
+    settings_of(@running),
+    settings_of(@listed),
+    skipped: settings_of(@skipped),
+  )
+}
+
+// A skip ends when its trial no longer fits the factors, or the plan can't do without it.
+pub fn Study.still_skipped(self, proposed: [Combination]) -> List<Trial> {
+  @skipped.filter(
+    trial => is_in_grid(@factors, trial.settings) and not proposed.has(trial.settings)
+  )
 }
 
 pub fn settings_of(trials: [Trial]) -> List<List<Id>> { trials.map(trial => trial.settings) }
@@ -61,10 +80,12 @@ pub spec fn Study.reserves(self, label: Trial) -> Bool {
     and agree_with(@completed, label)
     and agree_with(@running, label)
     and agree_with(@listed, label)
+    and agree_with(@skipped, label)
 }
 
 pub spec fn Study.has_used(self, number: Int) -> Bool {
-  number <= @numbers_used or any trial in @completed + @running + @listed { number <= trial.number }
+  number <= @numbers_used
+    or any trial in @completed + @running + @listed + @skipped { number <= trial.number }
 }
 
 pub spec fn agree_with(trials: [Trial], label: Trial) -> Bool {
@@ -81,24 +102,30 @@ pub spec fn has_label(trials: [Trial], label: Trial) -> Bool {
 
 // Whether the study has this trial under this number, at any stage.
 pub spec fn Study.has_labeled(self, label: Trial) -> Bool {
-  has_label(@completed, label) or has_label(@running, label) or has_label(@listed, label)
+  has_label(@completed, label)
+    or has_label(@running, label)
+    or has_label(@listed, label)
+    or has_label(@skipped, label)
 }
 
-// A trial that's listed keeps its number, and any other gets a new one.
+// A trial that's listed or skipped keeps its number, and any other gets a new one.
 pub fn Study.numbered(self, proposed: [Combination]) -> List<Trial> {
   claim result.map(trial => trial.settings) == proposed
   claim every label: Trial {
     if @reserves(label) { agree_with(result, label) }
   }
 
-  claim if (@completed + @running + @listed).all_distinct(trial => trial.number) {
+  claim if (@completed + @running + @listed + @skipped).all_distinct(trial => trial.number) {
     every trial in result {
-      agree_with(result, trial) and agree_with(@completed, trial) and agree_with(@running, trial)
+      agree_with(result, trial)
+        and agree_with(@completed, trial)
+        and agree_with(@running, trial)
+        and agree_with(@skipped, trial)
     }
   }
 
   claim every trial in result {
-    if @listed_number(trial.settings) is some(number) { trial.number == number }
+    if @known_number(trial.settings) is some(number) { trial.number == number }
   }
 
   var last = @last_trial_number()
@@ -106,12 +133,12 @@ pub fn Study.numbered(self, proposed: [Combination]) -> List<Trial> {
   for settings in proposed {
     invariant every trial in trials {
       trial.number <= last
-        and (trial.number > @last_trial_number() or any listed in @listed {
-          listed.number == trial.number and listed.settings == trial.settings
-        })
+        and (trial.number > @last_trial_number()
+          or has_label(@listed, trial)
+          or has_label(@skipped, trial))
     }
 
-    known = @listed_number(settings)
+    known = @known_number(settings)
     if known is none { last += 1 }
     trials.push(Trial { number: known else last, settings })
   }
@@ -120,35 +147,56 @@ pub fn Study.numbered(self, proposed: [Combination]) -> List<Trial> {
 }
 
 pub fn Study.list(edit self, proposed: [Combination]) {
-  claim self
-    == Study { ..old self, listed: (old self).numbered(proposed), numbers_used: @numbers_used }
+  claim self == Study {
+    ..old self,
+    listed: (old self).numbered(proposed),
+    skipped: (old self).still_skipped(proposed),
+    numbers_used: @numbers_used,
+  }
+
   claim every label: Trial {
     if (old self).reserves(label) { @reserves(label) }
   }
 
-  claim every trial in @completed + @running + @listed { trial.number <= @numbers_used }
+  claim every trial in @completed + @running + @listed + @skipped { trial.number <= @numbers_used }
 
   // A file that was edited by hand may list a number above its `numbers_used`.
   last = @last_trial_number()
   @listed = @numbered(proposed)
+  @skipped = @still_skipped(proposed)
   @numbers_used = max(last, @last_trial_number())
 }
 
-pub fn Study.listed_number(self, settings: [Id]) -> Int? {
-  (try @listed.first_where(trial => trial.settings == settings)).number
+// Returns the number of the listed or skipped trial that has these settings.
+pub fn Study.known_number(self, settings: [Id]) -> Int? {
+  if @listed.first_where(trial => trial.settings == settings) is some(listed) {
+    return listed.number
+  }
+
+  (try @skipped.first_where(trial => trial.settings == settings)).number
 }
 
 pub fn Study.last_trial_number(self) -> Int {
   claim result >= @numbers_used
-  claim every trial in @completed + @running + @listed { trial.number <= result }
+  claim every trial in @completed + @running + @listed + @skipped { trial.number <= result }
 
-  max(@numbers_used, (@completed + @running + @listed).map(trial => trial.number).max() else 0)
+  max(
+    @numbers_used,
+    (@completed + @running + @listed + @skipped).map(trial => trial.number).max() else 0,
+  )
 }
 
 // Returns this version of a study as undo or redo brings it back. The numbers that were given out
 // in the version that it replaces may be on vials, so they stay used.
 pub fn Study.restored_over(self, replaced: Study) -> Study {
-  claim result == Study { ..self, listed: result.listed, numbers_used: result.numbers_used }
+  claim result == Study {
+    ..self,
+    listed: result.listed,
+    skipped: result.skipped,
+    numbers_used: result.numbers_used,
+  }
+
+  claim result.skipped == @skipped or result.skipped == @still_skipped(@plan().proposed)
   claim every label: Trial {
     if @reserves(label) { result.reserves(label) }
   }
