@@ -26,6 +26,8 @@ pub type Change =
   | set_reactor(Reactor?)
   | start_batch(List<Trial>)
   | finish_batch(batch: Int, failed: List<Int>)
+  | skip(Trial)
+  | restore(Trial)
 
 // Returns the study with the change made, or fails with a sentence that says why it can't be.
 pub fn changed(study: Study, change: Change) -> Study fails Problem {
@@ -326,6 +328,8 @@ fn apply(edit study: Study, change: Change) {
     :set_reactor(reactor) => study.reactor = reactor
     :start_batch(trials) => start_batch(edit study, trials)
     :finish_batch(batch, failed) => finish_batch(edit study, batch, failed)
+    :skip(trial) => skip(edit study, trial)
+    :restore(trial) => restore(edit study, trial)
   }
 }
 
@@ -376,6 +380,48 @@ fn reopen(edit study: Study, number: Int) {
     copy (study.completed.first_where(other => other.number == number) else fail gone("trial"))
   study.completed.retain(other => other.number != number)
   study.has_reopened = true
+  study.listed.push(trial)
+  study.listed.sort_by(other => other.number)
+}
+
+fn skip(edit study: Study, trial: Trial) {
+  if not study.listed.has(trial) { fail Problem { message: why_not_listed(study, trial) } }
+
+  // Every possible pair has to be in a trial, and that outranks a skip.
+  permitted = permitted_combinations(study.factors, study.clauses)
+  wanted = without(permitted, settings_of(study.skipped + [trial]))
+  pairs = pairs_in(settings_of(study.completed + study.running) + wanted)
+  if pair_outside(pairs, trial.settings) is some((a, b)) {
+    names = study.factors.filter_map(factor => factor.name_in([a, b])).join(" + ")
+    fail Problem {
+      message: "Trial {trial.number} can't be skipped, since it's the only trial left that can cover {names}. To leave that pair out, forbid it with a clause.",
+    }
+  }
+
+  study.has_skipped = true
+  study.listed.retain(other => other != trial)
+  study.skipped.push(trial)
+}
+
+fn why_not_listed(study: Study, trial: Trial) -> Text {
+  started = (study.completed + study.running).first_where(
+    other => other.number == trial.number and other.settings == trial.settings
+  )
+    else return "Trial {trial.number} has changed, so it wasn't skipped. Take another look at it first."
+  if study.running.has(started) and started.batch is some(batch) {
+    return "Trial {trial.number} is running in B{batch}, so it can't be skipped."
+  }
+
+  "Trial {trial.number} is completed, so it can't be skipped."
+}
+
+// As with a failed trial, `update_list` decides whether it can stay on the list.
+fn restore(edit study: Study, trial: Trial) {
+  if not study.skipped.has(trial) {
+    fail Problem { message: "Trial {trial.number} is no longer skipped." }
+  }
+
+  study.skipped.retain(other => other != trial)
   study.listed.push(trial)
   study.listed.sort_by(other => other.number)
 }

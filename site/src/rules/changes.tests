@@ -169,6 +169,50 @@ test "so does one in a file that was edited by hand" {
   expect study.numbered(proposed) == [awkward] and study.still_skipped(proposed).is_empty()
 }
 
+test "only a trial to run can be skipped, and only a skipped one restored" {
+  var study = changed(started([2, 2, 2]), :set_reactor(Reactor { vials: 2 }))
+  [a, b, c, d] = copy study.listed else panic("there are four trials")
+  for change in [Change.start_batch([a, b]), :complete(b.settings), :skip(c)] {
+    study = changed(study, change)
+  }
+
+  expect study.skipped == [c]
+  expect changed(study, :skip(a)) fails Problem {
+    message: "Trial 1 is running in B1, so it can't be skipped.",
+  }
+
+  expect changed(study, :skip(b)) fails Problem {
+    message: "Trial 2 is completed, so it can't be skipped.",
+  }
+
+  expect changed(study, :skip(each(c, Trial { ..d, number: 3 }))) fails Problem {
+    message: "Trial 3 has changed, so it wasn't skipped. Take another look at it first.",
+  }
+
+  expect changed(study, :restore(d)) fails Problem { message: "Trial 4 is no longer skipped." }
+}
+
+test "a skip is refused if it would leave a pair with no trial" {
+  study = started([2, 2])
+  expect changed(study, :skip(study.listed[1])) fails Problem {
+    message: "Trial 2 can't be skipped, since it's the only trial left that can cover S10 + S21. To leave that pair out, forbid it with a clause.",
+  }
+}
+
+test "a skipped trial comes back if the vial that had its pair fails" {
+  vial = Trial { number: 1, settings: [10, 20, 31], batch: 1 }
+  study = Study {
+    ..with_skips([2, 2, 2], [awkward]),
+    clauses: [forbid(1, [[10], [20]], [31])],
+    listed: [],
+    running: [vial],
+    batches_started: 1,
+  }
+
+  expect changed(study, :finish_batch(1, [])).skipped == [awkward]
+  expect changed(study, :finish_batch(1, [1])).listed.has(awkward)
+}
+
 type Step = add(Sketch) | remove(u8) | run(u8) | shorten
 
 test "the count of pairs run never falls, and the saved list is the one shown" (steps: [Step; 6]) {

@@ -86,7 +86,13 @@ pub fn changed_as_seen(newest: Study, change: Change, seen: Study) -> Study fail
         message: "Another tab has changed B{batch}. Cancel, and take another look at it.",
       }
     }
-    :add_factor(_) | :add_clause(_) | :complete(_) | :shorten | :issue_sheet => {}
+    :add_factor(_)
+      | :add_clause(_)
+      | :complete(_)
+      | :shorten
+      | :issue_sheet
+      | :skip(_)
+      | :restore(_) => {}
   }
 
   if not means_the_same(change, newest, seen) { fail overtaken("one of its settings") }
@@ -107,6 +113,7 @@ fn overtaken(what: Str) -> Problem {
 fn means_the_same(change: Change, newest: Study, seen: Study) -> Bool {
   match change {
     :complete(settings) => are_named_alike(settings, newest, seen)
+    :skip(trial) | :restore(trial) => are_named_alike(trial.settings, newest, seen)
     :note_result(number, _) | :reopen(number) => newest.completed.all(
       trial => trial.number != number or are_named_alike(trial.settings, newest, seen)
     )

@@ -30,6 +30,9 @@ type Step =
   | start_batch
   | finish_batch
   | tick_running
+  | skip
+  | restore
+  | record_skipped
 
 type FactorCount = Int where 2 <= it <= 6
 
@@ -37,6 +40,7 @@ type FactorCount = Int where 2 <= it <= 6
 data Notebook {
   completed: List<Trial> = [],
   running: List<Trial> = [],
+  skipped: List<Trial> = [],
   batches: Int = 0,
   has_begun: Bool = false,
   has_sheet: Bool = false,
@@ -52,8 +56,9 @@ test "edits agree with a notebook" (count: FactorCount, steps: [Step; 20], seed:
     [:add_clause, :issue_sheet],
     [:add_clause, :set_reactor, :start_batch],
     [:set_reactor, :start_batch, :start_batch, :add_clause],
+    [:skip, :skip, :add_clause, :skip],
   ]
-  for step in openings[seed % 4] + steps.list() {
+  for step in openings[seed % 5] + steps.list() {
     if step == :undo {
       (version, page) = versions.pop() else continue
       study = version.restored_over(study)
@@ -69,9 +74,9 @@ test "edits agree with a notebook" (count: FactorCount, steps: [Step; 20], seed:
 
       next = changed(study, change)
       expect_continuity(study, next, change)
-      if (notebook.has_begun or change is :complete(_) | :issue_sheet | :start_batch(_))
+      if (notebook.has_begun or change is :complete(_) | :issue_sheet | :start_batch(_) | :skip(_))
           and change != :shorten {
-        expect_mended(study, next)
+        expect_mended(study, next, change)
       }
 
       versions.push((study, notebook))
@@ -79,15 +84,18 @@ test "edits agree with a notebook" (count: FactorCount, steps: [Step; 20], seed:
       // Undo doesn't go back past the first sheet.
       if change == :issue_sheet and not notebook.has_sheet { versions.clear() }
       notebook.write(change, next)
+      notebook.review_skips(next)
       study = next
     }
 
     expect study.completed == notebook.completed and study.running == notebook.running
+    expect study.skipped == notebook.skipped
+    expect not notebook.skipped.any(trial => study.plan().proposed.has(trial.settings))
     expect_batches(study)
     expect read_study(json.encode(study)) == study
     expect_figures(study)
     if not notebook.has_begun { continue }
-    for trial in shown(study) {
+    for trial in shown(study) + study.skipped {
       expect notebook.labels.get_or_insert(trial.number, trial.settings) == trial.settings
     }
   }
@@ -99,6 +107,7 @@ fn Notebook.write(edit self, change: Change, next: Study) {
       unplanned = Trial { number: next.completed[@completed.size].number, settings }
       @completed.push(@running.first_where(trial => trial.settings == settings) else unplanned)
       @running.retain(trial => trial.settings != settings)
+      @skipped.retain(trial => trial.settings != settings)
       @has_begun = true
     }
     :start_batch(trials) => {
@@ -113,6 +122,11 @@ fn Notebook.write(edit self, change: Change, next: Study) {
         @completed.push(trial)
       }
     }
+    :skip(trial) => {
+      @skipped.push(trial)
+      @has_begun = true
+    }
+    :restore(trial) => @skipped.retain(other => other != trial)
     :issue_sheet => (@has_begun, @has_sheet) = (true, true)
     :note_result(number, text) => for edit trial in @completed {
       if trial.number == number { trial.result = text }
@@ -120,6 +134,26 @@ fn Notebook.write(edit self, change: Change, next: Study) {
     :reopen(number) => @completed.retain(trial => trial.number != number)
     else => {}
   }
+}
+
+// A skip is forgotten if its trial no longer fits. One gives way only if a pair would otherwise
+// have no trial, even with the others that gave way.
+fn Notebook.review_skips(edit self, next: Study) {
+  grid = all_combinations(next.factors)
+  @skipped.retain(trial => grid.has(trial.settings))
+  returned = @skipped.filter(trial => next.listed.has(trial))
+  @skipped.retain(trial => not returned.has(trial))
+  for trial in returned {
+    expect costs_a_pair(Study { ..next, skipped: @skipped }, trial)
+  }
+}
+
+// Whether fewer pairs could ever be run if this trial were skipped too.
+fn costs_a_pair(study: Study, trial: Trial) -> Bool {
+  open = all_combinations(study.factors)
+    .filter(ids => is_permitted(study.clauses, ids) and not settings_of(study.skipped).has(ids))
+  within_reach = settings_of(study.completed + study.running) + open
+  pair_count(within_reach.filter(ids => ids != trial.settings)) < pair_count(within_reach)
 }
 
 fn shown(study: Study) -> List<Trial> { study.completed + study.running + to_run(study) }
@@ -143,8 +177,8 @@ fn expect_batches(study: Study) {
 fn expect_continuity(study: Study, next: Study, change: Change) {
   expect shown(next) == next.completed + next.running + next.listed
   if not study.has_begun() { return }
-  for trial in shown(study) {
-    same = (next.completed + next.running + next.listed).first_where(
+  for trial in shown(study) + study.skipped {
+    same = (next.completed + next.running + next.listed + next.skipped).first_where(
       other => other.settings == trial.settings
     ) else continue
     expect same.number == trial.number
@@ -156,9 +190,11 @@ fn expect_continuity(study: Study, next: Study, change: Change) {
 }
 
 // What's still permitted stays, and each trial that's added has a pair that no other has.
-fn expect_mended(study: Study, next: Study) {
+fn expect_mended(study: Study, next: Study, change: Change) {
   grid = all_combinations(next.factors)
-  (before, after) = (shown(study), shown(next))
+  var before = shown(study).filter(trial => change != :skip(trial))
+  if change is :restore(trial) { before.push(trial) }
+  after = shown(next)
   for trial in before {
     if grid.has(trial.settings) and is_permitted(next.clauses, trial.settings) {
       expect after.any(other => other.number == trial.number and other.settings == trial.settings)
@@ -208,6 +244,7 @@ fn removes_what_is_needed(study: Study, change: Change) -> Bool {
       clause => clause.then.settings + clause.when.flat_map(side => side.settings)
     )
   match change {
+    :skip(trial) => costs_a_pair(study, trial)
     :remove_factor(factor) => needed.any(id => id / 10 == factor)
     :replace_factor(factor) =>
       factor.settings.is_empty() or needed.any(id => id / 10 == factor.id and not factor.has(id))
@@ -242,6 +279,9 @@ fn change_for(step: Step, study: Study, edit rng: random.Rng) -> Change? {
       :finish_batch(batch, failed.map(trial => trial.number))
     }
     :tick_running => :complete((try pick(study.running, edit rng)).settings)
+    :skip => :skip(try pick(to_run(study), edit rng))
+    :restore => :restore(try pick(study.skipped, edit rng))
+    :record_skipped => :complete((try pick(study.skipped, edit rng)).settings)
     :retitle => :retitle("Screen {rng.below(100)}")
     :add_clause => :add_clause(random_clause(study.factors, edit rng))
     :switch_clause => {
