@@ -1,7 +1,7 @@
 // Each trial can be read whole, whatever its names and the window's width.
 import json
 import test_tabs { BrowserTab, css, open_tab, wait }
-import ./reading { add_factor, click_each, fix_list, set_reactor }
+import ./reading { add_factor, click_each, fix_list, set_reactor, skipped_shown }
 import ./rules/reactor { Reactor }
 import ./rules/samples { factors_of, forbid }
 import ./rules/study { Study, Trial }
@@ -26,7 +26,7 @@ fn open_with_long_names(width: Int) -> BrowserTab {
 
 fn expect_nothing_cut_off(tab: BrowserTab) {
   expect not tab.overflows_horizontally(
-    css("html, .batch, .trials, .trials :is(table, th, td, .tag, textarea)")
+    css("html, .batch, .skipped, .trials, .trials :is(table, th, td, .tag, textarea)")
   )
   panel = tab.bounding_box(css(".trials"))
   for box in tab.bounding_boxes(css(".trials :is(th, .tick, .tag, textarea, .badge)")) {
@@ -126,4 +126,22 @@ test "each vial's settings are set apart from the next one's, on paper too" {
   click_each(tab, ["Start planned batch 3", "Finish B1"])
   wait(1s)
   expect_set_apart(tab, "dialog label")
+}
+
+test "Skip, Restore and a skipped trial need no sideways scrolling, and only the trial is printed" {
+  set_time_limit(3m)
+  width = each(1280, 390)
+  tab = open_with_long_names(width)
+  fix_list(tab)
+  tab.click("Skip trial 18")
+  skipped: List<Text> = ["18 Pt Activated carbon (Norit SX Ultra) 140 °C Toluene"]
+  expect skipped_shown(tab) == skipped and tab.is_visible("Restore trial 18")
+  buttons = tab.bounding_boxes(css(".skip, .skipped button"))
+  expect buttons.size == 19 + 1 and buttons.all(box => 0 < box.x and box.x + box.width < F64(width))
+  expect_nothing_cut_off(tab)
+  tab.resize(715, 1000)
+  tab.set_printing(true)
+  expect skipped_shown(tab) == skipped
+  expect not tab.is_visible("Restore trial 18") and not tab.is_visible("Skip trial 1")
+  expect_nothing_cut_off(tab)
 }

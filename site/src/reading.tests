@@ -95,3 +95,10 @@ fn batches_shown(tab: BrowserTab, kind: Str) -> List<Text> {
     "{shared}: {tab.texts(css("{card} b")).join(" ")}"
   })
 }
+
+// Each skipped trial with any badge, as in "8 Pd Alumina 180 °C Toluene Breaks C7".
+pub fn skipped_shown(tab: BrowserTab) -> List<Text> {
+  List.filled_by(tab.count(css(".skipped li")), at => {
+    tab.texts(css(".skipped li:nth-child({at + 1}) :is(b, .tag, .badge)")).join(" ")
+  })
+}

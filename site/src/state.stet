@@ -46,6 +46,7 @@ pub live reactor = @study.reactor
 pub live grid = all_combinations(@factors)
 pub live plan = @study.plan()
 pub live to_run = @study.numbered(@plan.proposed)
+pub live skipped = @study.still_skipped(@plan.proposed).sorted_by(trial => trial.number)
 pub live planned = batches_for(@study, @to_run)
 pub live under_way = running_batches(@running)
 pub live trials = @completed + @running + @to_run

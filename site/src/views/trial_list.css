@@ -1,4 +1,4 @@
-.trials { container: trials / inline-size; }
+.trials { container: trials / inline-size; outline: none; }
 
 /* A grid shares out its width so that short names stay whole, and only the longest wrap. */
 .trials :global(table) {
@@ -24,7 +24,6 @@
 
 .trials :global(th button) { height: auto; line-height: 1.3; text-align: inherit; white-space: normal; }
 .trials :global(:is(th, td):first-child) { text-align: start; white-space: nowrap; }
-.trials :global(td:last-child:not(:has(*))) { padding-block: 0; }
 .trials :global(tr) { --row-background: var(--card); }
 .trials :global(tr:has(.is-done)) { --row-background: var(--planned-faint); }
 .trials :global(tr:has(.has-chosen)) { --row-background: var(--indirect-faint); }
@@ -59,13 +58,16 @@
 .outcome :global(textarea) { flex: 1 1 8rem; width: 0; min-height: 0; padding: 0.15rem 0.5rem; }
 .outcome { display: flex; flex-wrap: wrap; align-items: center; gap: 0.25rem 0.5rem; min-height: 1.8rem; line-height: 1.4; }
 
+@media screen { .skip { display: flex; height: 1.6rem; min-height: 0; margin: 0.1rem 0 0 auto; padding-inline: 0.45rem; } }
+
 .offer { margin-top: 0.75rem; padding: 0.5rem 0.75rem; border-radius: 8px; background: var(--planned-faint); }
 
-/* Long names get the whole row, and the result goes under them. */
-.is-crowded :global(table) { grid-template-columns: max-content repeat(var(--factors), minmax(0, auto)) max-content; }
+/* Long names get the whole row, and the result goes under them. Skip stays beside them. */
+.is-crowded :global(table) { grid-template-columns: max-content repeat(var(--factors), minmax(0, auto)) 4.2rem max-content; }
 .is-crowded .gain::before { display: none; }
 .is-crowded :global(td:first-child) { grid-row: span 2; }
 .is-crowded :global(:is(th, td):last-child) { grid-column: 2 / -1; padding-top: 0; }
+.is-crowded :global(td:last-child):has(.skip) { grid-column: -2; padding: 0.3rem 0; }
 
 /* Where there's no room for columns, the settings run on beside the number like words. */
 @media screen {
@@ -77,6 +79,7 @@
     .trials :global(tbody tr) { padding-inline-start: 3.9rem; }
     .trials :global(td:first-child) { min-width: 3.3rem; margin-inline-start: -3.6rem; }
     .trials :global(td:last-child) { flex-basis: 100%; }
+    .trials :global(td:last-child):has(.skip) { flex: 1 0 auto; padding: 0; }
     .column-name { display: inline; }
     .outcome { margin-block: 0.15rem; }
     .gain::before { display: none; }

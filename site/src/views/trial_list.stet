@@ -6,10 +6,13 @@ import widgets/dialog
 import widgets/toasts
 import ../rules/batches { batches_for }
 import ../rules/greedy { short_list }
+import ../rules/plan { without }
 import ../rules/sheet { trial_sheet }
+import ../rules/study { Trial, settings_of }
 import ../state
 import ./record_dialog { RecordDialog }
 import ./selection
+import ./skipped_list { SkippedList }
 import ./study_field { StudyField }
 import ./tags { BreaksBadge, SettingTag }
 import ./trial_rows { TrialRow, letters_across, trial_columns, trial_rows }
@@ -42,6 +45,7 @@ pub view TrialList() {
     class.fits-paper={@letters <= letters_on_paper}
     style.--factors="{state.factors.size}"
     aria-label="Trials"
+    tabindex="-1"
   >
     <header>
       <hgroup><h2>"Trials"</h2><p class="verdict">{verdict()}</p></hgroup>
@@ -63,6 +67,7 @@ pub view TrialList() {
     >
       view cell(row, field) { <TrialCell row={row} field={field}/> }
     </data_table.Table>
+    <SkippedList/>
     // A tick can make this come or go, so it's below the rows, where it can't move them.
     <ShorterOffer/>
   </section>
@@ -71,7 +76,7 @@ pub view TrialList() {
 
 view ShorterOffer() {
   live shortest = short_list(
-    state.plan.permitted,
+    without(state.plan.permitted, settings_of(state.skipped)),
     state.plan.completed + state.plan.running,
     state.plan.proposed,
     factors: state.factors,
@@ -152,7 +157,11 @@ view TrialCell(row: TrialRow, field: Str) {
       "{row.number}"
     </label>
     "new_pairs" => <span class="gain" style.--pips="{row.new_pairs}">"+{row.new_pairs}"</span>
-    "result" => if row.is_done or row.batch is not none { <Outcome row={row}/> }
+    "result" => if row.is_done or row.batch is not none {
+      <Outcome row={row}/>
+    } else {
+      <SkipButton row={row}/>
+    }
     else => if row.setting_in(field, state.factors) is some(id) {
       <SettingTag id={id}/>
     } else {
@@ -178,6 +187,19 @@ view Outcome(row: TrialRow) {
     }
     <BreaksBadge settings={row.settings}/>
   </div>
+}
+
+view SkipButton(row: TrialRow) {
+  <button
+    class="small skip"
+    aria-label="Skip trial {row.number}"
+    on.click={state.make_change(
+      :skip(Trial { number: row.number, settings: row.settings }),
+      state.study,
+    )}
+  >
+    "Skip"
+  </button>
 }
 
 action set_completed(row: TrialRow, is_done: Bool) {

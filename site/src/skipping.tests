@@ -1,0 +1,142 @@
+// Skipping a trial and restoring it, from the example.
+import json
+import test_tabs { BrowserTab, css, open_tab }
+import ./reading {
+  add_factor, badges_of, click_each, figures, fill_in_trial, fix_list, labels_shown, numbers_shown,
+  open_file, pairs_among, planned_shown, running_shown, set_reactor, skipped_shown, trials_shown,
+}
+import ./rules/study { Study }
+
+with test_tabs
+
+const trial_8 = "8 Pd Alumina 180 °C Toluene"
+const trial_18 = "18 Pt Carbon 140 °C Toluene"
+
+test "a skipped trial is planned around, in one undo step, and is saved with the study" {
+  (tab, other) = (open_tab("/"), open_tab("/", browser: "colleague"))
+  (labels, findings) = (labels_shown(tab), tab.texts(css("#pair-notes")))
+  tab.click("Skip trial 18")
+  after = labels_shown(tab)
+  expect after[..18] == labels[..17] + [labels[18]] and after.size == 19
+  expect after[18].starts_with("20 Pt ") and after[18].contains("140 °C")
+  expect figures(tab) == ["256", "126", "19", "0 of 83"] and skipped_shown(tab) == [trial_18]
+  expect pairs_among(trials_shown(tab)).size == 83 and tab.texts(css("#pair-notes")) == findings
+  tab.click("Undo")
+  expect labels_shown(tab) == labels and not tab.is_visible(css(".skipped"))
+  tab.click("Redo")
+  tab.reload()
+  click_each(tab, ["Study", "Save to a file"])
+  open_file(other, tab.downloads()[0].body)
+  for copied in [tab, other] {
+    expect labels_shown(copied) == after and skipped_shown(copied) == [trial_18]
+  }
+}
+
+test "restoring puts it back under its number, in one undo step, and leaves work begun" {
+  tab = open_tab("/")
+  click_each(tab, ["Skip trial 18", "Restore trial 18"])
+  labels = labels_shown(tab)
+  expect numbers_shown(tab) == List.filled_by(20, at => at + 1) and labels[17] == trial_18
+  expect figures(tab)[2] == "20" and skipped_shown(tab) == []
+  tab.click("Undo")
+  expect skipped_shown(tab) == [trial_18]
+  tab.click("Redo")
+  set_reactor(tab, "4", ["Temperature"])
+  expect labels_shown(tab) == labels
+}
+
+test "a skipped trial leaves its batch, and a running or completed one has no Skip" {
+  tab = open_tab("/")
+  fix_list(tab)
+  tab.click("Skip trial 18")
+  expect planned_shown(tab)[4] == "140 °C: 1 9 11 20"
+  click_each(tab, ["Start planned batch 5", "Trial 2 completed"])
+  expect numbers_shown(tab).filter(trial => not tab.is_visible("Skip trial {trial}"))
+    == [1, 2, 9, 11, 20]
+}
+
+test "the shorter list leaves out skipped trials too" {
+  tab = open_tab("/")
+  click_each(tab, ["Skip trial 15", "Skip trial 1"])
+  set_reactor(tab, "4", ["Temperature"])
+  tab.click("Use the shorter list")
+  skipped: List<Text> = ["Ni Carbon 140 °C Toluene", "Ni Alumina 180 °C Ethanol"]
+  expect not trials_shown(tab).any(trial => skipped.has(trial.join(" ")))
+  expect skipped_shown(tab) == ["1 {skipped[0]}", "15 {skipped[1]}"]
+  expect pairs_among(trials_shown(tab)).size == 83 and not tab.is_visible("Use the shorter list")
+}
+
+test "recording a skipped trial completes it under its number" {
+  tab = open_tab("/")
+  tab.click("Skip trial 8")
+  fill_in_trial(tab, ["Pd", "Alumina", "180 °C", "Toluene"])
+  tab.click("Record it")
+  expect tab.is_visible("Recorded as trial 8.") and tab.is_checked("Trial 8 completed")
+  expect skipped_shown(tab) == [] and figures(tab)[3] == "6 of 83"
+}
+
+test "a skip outlasts a clause that forbids its trial, until it's restored or no longer fits" {
+  tab = open_tab("/")
+  click_each(tab, [
+    "Skip trial 8",
+    "Add clause",
+    "If Metal is Pd",
+    "Then Temperature 180 °C",
+    "Save clause",
+  ])
+  expect skipped_shown(tab) == ["{trial_8} Breaks C7"]
+  tab.click("Apply C7")
+  expect skipped_shown(tab) == [trial_8]
+  click_each(tab, ["Apply C7", "Restore trial 8"])
+  expect skipped_shown(tab) == [] and not numbers_shown(tab).has(8)
+  tab.click("Skip trial 18")
+  expect skipped_shown(tab) == [trial_18]
+  add_factor(tab, "Base", ["KOH", "None"])
+  expect skipped_shown(tab) == [] and numbers_shown(tab).all(number => number > 19)
+}
+
+// The second tab has a browser of its own, so that the first doesn't hear of its save.
+fn after_unheard(step: Str) -> BrowserTab {
+  (first, second) = (open_tab("/"), open_tab("/", browser: "second"))
+  for tab in [first, second] { fix_list(tab) }
+  second.click(step)
+  first.store(:unsent, "study", second.stored(:unsent, "study"), is_heard: false)
+  first
+}
+
+test "a trial that another tab has started isn't skipped" {
+  tab = after_unheard("Start planned batch 5")
+  tab.click("Skip trial 18")
+  expect tab.screen().contains("Trial 18 is running in B1, so it can't be skipped.")
+  expect skipped_shown(tab) == [] and badges_of(tab, 18) == ["Running in B1"]
+}
+
+test "nor is a trial started that another tab has skipped, and both tabs' skips are kept" {
+  tab = after_unheard("Skip trial 18")
+  if each(true, false) {
+    tab.click("Start planned batch 5")
+    expect running_shown(tab) == [] and skipped_shown(tab) == [trial_18]
+  } else {
+    tab.click("Skip trial 8")
+    expect skipped_shown(tab) == [trial_8, trial_18]
+  }
+}
+
+test "a trial isn't skipped if one of its settings was renamed unseen" {
+  tab = open_tab("/")
+  fix_list(tab)
+  var theirs = json.decode<Study>(tab.stored(:unsent, "study") else panic("nothing is saved"))
+  theirs.factors[0].settings[1].name = "Co"
+  tab.store(:unsent, "study", json.encode(theirs), is_heard: false)
+  tab.click("Skip trial 18")
+  expect tab.screen().contains("Another tab has changed one of its settings.")
+  expect skipped_shown(tab) == []
+}
+
+test "a double click skips one trial" {
+  set_time_limit(2m)
+  tab = open_tab("/")
+  tab.resize(1280, 800)
+  tab.double_click("Skip trial 8")
+  expect skipped_shown(tab) == [trial_8]
+}
