@@ -1,6 +1,6 @@
 // Skipping a trial and restoring it, from the example.
 import json
-import test_tabs { BrowserTab, css, open_tab }
+import test_tabs { BrowserTab, css, open_tab, wait }
 import ./reading {
   add_factor, badges_of, click_each, figures, fill_in_trial, fix_list, labels_shown, numbers_shown,
   open_file, pairs_among, planned_shown, running_shown, set_reactor, skipped_shown, trials_shown,
@@ -93,6 +93,34 @@ test "a skip outlasts a clause that forbids its trial, until it's restored or no
   expect skipped_shown(tab) == [trial_18]
   add_factor(tab, "Base", ["KOH", "None"])
   expect skipped_shown(tab) == [] and numbers_shown(tab).all(number => number > 19)
+}
+
+// Ni + Alumina needs 140 °C or 180 °C, and Ethanol or Toluene.
+test "the last trial that could cover a pair can't be skipped" {
+  tab = open_tab("/")
+  for _ in 0..4 { tab.click("Skip trial {tab.texts("Ni + Alumina")[0]}") }
+
+  last = tab.texts("Ni + Alumina")[0]
+  expect tab.screen().contains(
+    "Trial {last} can't be skipped, since it's the only trial left that can cover Ni + Alumina."
+  )
+  expect skipped_shown(tab).size == 3 and pairs_among(trials_shown(tab)).size == 83
+}
+
+test "if a clause leaves a pair to a skipped trial alone, it's back on the list, and the page says so" {
+  tab = open_tab("/")
+  notice = "Trial 18 was skipped, but is back on the list."
+  click_each(tab, ["Skip trial 18", "Restore trial 18", "Skip trial 18"])
+  click_each(tab, ["Add clause", "If Metal is Pt", "If Temperature is 140 °C"])
+  click_each(tab, ["Require one of", "Then Support Carbon", "Save clause"])
+  expect skipped_shown(tab) == [trial_18] and not tab.screen().contains(notice)
+  click_each(tab, ["Add clause", "If Metal is Pt", "If Temperature is 140 °C"])
+  click_each(tab, ["Require one of", "Then Solvent Toluene", "Save clause"])
+  wait(1m)
+  expect skipped_shown(tab) == [] and labels_shown(tab).has(trial_18)
+  expect tab.screen().contains(notice) and pairs_among(trials_shown(tab)).size == 83
+  tab.click("Undo")
+  expect skipped_shown(tab) == [trial_18]
 }
 
 // The second tab has a browser of its own, so that the first doesn't hear of its save.

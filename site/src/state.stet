@@ -90,6 +90,17 @@ pub fn try_change(change: Change, seen: Study) fails Problem {
   } else if before != @study {
     @history.record(Version { study: before, opening: @opening })
   }
+
+  // There was a reason for the skip, so this notice stays until it's dismissed.
+  for trial in before.skipped {
+    if @study.listed.has(trial) and change != :restore(trial) {
+      toasts.show(
+        "Trial {trial.number} was skipped, but is back on the list. Only a skipped trial could still cover one of its pairs.",
+        kind: :warning,
+        duration: 0s,
+      )
+    }
+  }
 }
 
 pub fn make_change(change: Change, seen: Study) {
