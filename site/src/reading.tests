@@ -1,4 +1,5 @@
 // Helpers for the page tests, which mostly read figures and lists back from the page.
+import csv
 import test_tabs { BrowserTab, css }
 
 // The combinations, those permitted, the trials to run and the pairs covered.
@@ -101,4 +102,11 @@ pub fn skipped_shown(tab: BrowserTab) -> List<Text> {
   List.filled_by(tab.count(css(".skipped li")), at => {
     tab.texts(css(".skipped li:nth-child({at + 1}) :is(b, .tag, .badge)")).join(" ")
   })
+}
+
+// Each row's status, result and batch, under their headings, so that trial 1 is at 1.
+pub fn download_statuses(tab: BrowserTab) -> List<Text> {
+  tab.click("Download CSV")
+  file = tab.downloads().last() else panic("nothing was downloaded")
+  csv.rows(file.text(), ',').map(row => row[5..].join("|"))
 }

@@ -1,10 +1,9 @@
 // A batch from its start to its finish. On the fixed list, planned batch 5 is the one at 140 °C.
-import csv
 import json
 import test_tabs { BrowserTab, css, open_tab }
 import ./reading {
-  add_factor, badges_of, click_each, figures, fill_in_trial, fix_list, labels_shown, numbers_shown,
-  planned_shown, running_shown, pairs_among, set_reactor, trials_shown,
+  add_factor, badges_of, click_each, download_statuses, figures, fill_in_trial, fix_list,
+  labels_shown, numbers_shown, planned_shown, running_shown, pairs_among, set_reactor, trials_shown,
 }
 import ./rules/study { Study }
 
@@ -268,13 +267,6 @@ test "replacing the study says how many running trials would be lost" {
   expect tab.screen().contains("1 completed trial, 3 running trials and 1 result would be lost.")
   click_each(tab, ["Replace", "Undo"])
   expect running_shown(tab) == ["B1 140 °C: 9 11 18"]
-}
-
-// Each row's status, result and batch, under their headings, so that trial 1 is at 1.
-fn download_statuses(tab: BrowserTab) -> List<Text> {
-  tab.click("Download CSV")
-  file = tab.downloads().last() else panic("nothing was downloaded")
-  csv.rows(file.text(), ',').map(row => row[5..].join("|"))
 }
 
 test "the CSV gives each trial's batch, if there's a reactor or a batch has been started" {

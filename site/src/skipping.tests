@@ -2,8 +2,9 @@
 import json
 import test_tabs { BrowserTab, css, open_tab, wait }
 import ./reading {
-  add_factor, badges_of, click_each, figures, fill_in_trial, fix_list, labels_shown, numbers_shown,
-  open_file, pairs_among, planned_shown, running_shown, set_reactor, skipped_shown, trials_shown,
+  add_factor, badges_of, click_each, download_statuses, figures, fill_in_trial, fix_list,
+  labels_shown, numbers_shown, open_file, pairs_among, planned_shown, running_shown, set_reactor,
+  skipped_shown, trials_shown,
 }
 import ./rules/study { Study }
 
@@ -53,6 +54,14 @@ test "a skipped trial leaves its batch, and a running or completed one has no Sk
   click_each(tab, ["Start planned batch 5", "Trial 2 completed"])
   expect numbers_shown(tab).filter(trial => not tab.is_visible("Skip trial {trial}"))
     == [1, 2, 9, 11, 20]
+}
+
+test "the CSV gives a skipped trial its status, and no batch" {
+  tab = open_tab("/")
+  fix_list(tab)
+  click_each(tab, ["Skip trial 18", "Start planned batch 5"])
+  expect download_statuses(tab)[18..] == ["skipped||", "to run||planned 2", "running||B1"]
+  expect tab.downloads()[1].text().contains("\n18,Pt,Carbon,140 °C,Toluene,skipped,,")
 }
 
 test "the shorter list leaves out skipped trials too" {
