@@ -104,6 +104,17 @@ test "a skip outlasts a clause that forbids its trial, until it's restored or no
   expect skipped_shown(tab) == [] and numbers_shown(tab).all(number => number > 19)
 }
 
+test "a skipped trial may be on a sheet, so renaming its setting then asks" {
+  tab = open_tab("/")
+  click_each(tab, ["Skip trial 1", "Add clause", "Then Metal Ni", "Save clause"])
+  has_sheet = each(true, false)
+  if has_sheet { tab.click("Download CSV") }
+  tab.click("Edit Metal")
+  tab.type("Setting 4", "Co")
+  tab.click("Save factor")
+  expect tab.screen().contains("“Ni” would become “Co” in 1 skipped trial.") == has_sheet
+}
+
 // Ni + Alumina needs 140 °C or 180 °C, and Ethanol or Toluene.
 test "the last trial that could cover a pair can't be skipped" {
   tab = open_tab("/")

@@ -60,9 +60,9 @@ fn names_in(trial: Trial, factors: [Factor]) -> Map<Text, Text> {
   names
 }
 
-// The numbers count the trials that use the setting. Those to run count once there has been a
-// sheet.
-pub data Rename { from: Text, to: Text, completed: Int, running: Int, to_run: Int }
+// The numbers count the trials that use the setting. Those to run or skipped count once there has
+// been a sheet.
+pub data Rename { from: Text, to: Text, completed: Int, running: Int, to_run: Int, skipped: Int }
 
 // Lists the settings that have been run, are running or may be on a sheet, and that `edited` gives
 // another name.
@@ -74,7 +74,10 @@ pub fn renames(study: Study, edited: Factor) -> List<Rename> {
           or renamed.name == setting.name
           or ((every trial in study.completed { not trial.settings.has(setting.id) })
             and (every trial in study.running { not trial.settings.has(setting.id) })
-            and every trial in study.listed {
+            and (every trial in study.listed {
+              not (study.has_sheet and trial.settings.has(setting.id))
+            })
+            and every trial in study.skipped {
               not (study.has_sheet and trial.settings.has(setting.id))
             })
       }
@@ -90,8 +93,9 @@ pub fn renames(study: Study, edited: Factor) -> List<Rename> {
       completed = uses_of(setting.id, study.completed)
       running = uses_of(setting.id, study.running)
       to_run = if study.has_sheet { uses_of(setting.id, study.listed) } else { 0 }
-      if completed > 0 or running > 0 or to_run > 0 {
-        found.push(Rename { from: setting.name, to: renamed.name, completed, running, to_run })
+      skipped = if study.has_sheet { uses_of(setting.id, study.skipped) } else { 0 }
+      if completed > 0 or running > 0 or to_run > 0 or skipped > 0 {
+        found.push(Rename { from: setting.name, to: renamed.name, completed, running, to_run, skipped })
       }
     }
   }

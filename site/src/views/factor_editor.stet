@@ -157,6 +157,7 @@ fn rename_warning(renamed: [Rename]) -> Text {
       (rename.completed, "completed trial", "completed trials"),
       (rename.running, "running trial", "running trials"),
       (rename.to_run, "trial to run", "trials to run"),
+      (rename.skipped, "skipped trial", "skipped trials"),
     ])
     "“{rename.from}” would become “{rename.to}” in {trials}."
   })
