@@ -4,7 +4,7 @@ import ./rules/samples { factors_of, forbid }
 import ./rules/study { Study, Trial }
 import ./reading {
   add_factor, click_each, figures, labels_shown, numbers_shown, open_file, pairs_among, set_reactor,
-  trials_shown,
+  skipped_shown, trials_shown,
 }
 
 with test_tabs
@@ -223,6 +223,17 @@ test "the largest grid can be run in the largest reactor, or the smallest" {
   expect not figures(tab)[3].starts_with("0 ")
 }
 
+test "a trial can be skipped and restored in the largest grid" {
+  set_time_limit(3m)
+  tab = open_tab("/")
+  study = Study { title: "Large", factors: factors_of([10, 10, 10, 5]) }
+  tab.store(:unsent, "study", json.encode(study))
+  click_each(tab, ["Skip trial 1", "Use the shorter list"])
+  expect skipped_shown(tab) == ["1 S10 S20 S30 S40"] and pairs_among(trials_shown(tab)).size == 450
+  tab.click("Restore trial 1")
+  expect labels_shown(tab)[0] == "1 S10 S20 S30 S40"
+}
+
 test "a saved list that breaks a clause isn't shown" {
   tab = open_tab("/")
   study = Study {
@@ -241,10 +252,10 @@ test "clicking and typing at random breaks nothing" {
   open_tab("/").run_random_steps(120)
 }
 
-test "nor does it with a batch running" {
+test "nor does it with a batch running and a trial skipped" {
   set_time_limit(3m)
   tab = open_tab("/")
   set_reactor(tab, "4", ["Temperature"])
-  tab.click("Start planned batch 1")
+  click_each(tab, ["Skip trial 1", "Start planned batch 1"])
   tab.run_random_steps(120)
 }

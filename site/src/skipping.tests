@@ -46,6 +46,20 @@ test "restoring puts it back under its number, in one undo step, and leaves work
   expect labels_shown(tab) == labels
 }
 
+test "undo and redo give no number to a different trial, once work has begun" {
+  tab = open_tab("/")
+  click_each(tab, ["Trial 1 completed", "Skip trial 18", "Skip trial 20", "Undo", "Undo"])
+  tab.click("Skip trial 8")
+  expect numbers_shown(tab)[16..19] == [18, 19, 22] and labels_shown(tab)[16] == trial_18
+}
+
+test "undoing the first skip, with no sheet, goes back to fresh lists" {
+  tab = open_tab("/")
+  click_each(tab, ["Skip trial 18", "Undo"])
+  set_reactor(tab, "4", ["Temperature"])
+  expect numbers_shown(tab) == List.filled_by(19, at => at + 1) and planned_shown(tab).size == 6
+}
+
 test "a skipped trial leaves its batch, and a running or completed one has no Skip" {
   tab = open_tab("/")
   fix_list(tab)
