@@ -2,11 +2,12 @@
 import ./batches { batches_for }
 import ./checks {
   Problem, check_study, is_in_a_batch, is_well_formed, listed_trials_are_not_started,
+  skipped_trials_are_nowhere_else,
 }
 import ./clauses { Clause, is_permitted, permitted_combinations }
 import ./factors { Combination, Factor, Id, is_combination }
 import ./greedy { gap_fillers, short_list }
-import ./plan { pair_outside, pairs_in, without }
+import ./plan { is_needed, pair_outside, pairs_in, was_needed_before, without }
 import ./reactor { Reactor }
 import ./study { Study, Trial, agree_with, has_label, settings_of }
 
@@ -72,6 +73,50 @@ pub fn changed(study: Study, change: Change) -> Study fails Problem {
     }
   }
 
+  // So is one that was skipped.
+  claim if succeeds and change is :complete(settings) and is_well_formed(study) {
+    every trial in study.still_skipped(study.plan().proposed) {
+      if trial.settings == settings {
+        result.completed[study.completed.size].number == trial.number
+      }
+    }
+  }
+
+  // Only a trial to run is skipped, and only when the team asks.
+  claim if succeeds and change is :skip(trial) {
+    study.numbered(study.plan().proposed).has(trial) and result.skipped.has(trial)
+  }
+
+  claim if succeeds {
+    every trial in result.skipped {
+      (study.skipped.has(trial) or change == :skip(trial))
+        and is_combination(result.factors, trial.settings)
+    }
+  }
+
+  // It stays skipped until it's restored, recorded or no longer fits, or a pair can't do without
+  // it.
+  claim if succeeds and is_well_formed(study) {
+    every trial in study.still_skipped(study.plan().proposed) {
+      result.skipped.has(trial)
+        or change == :restore(trial)
+        or change == :complete(trial.settings)
+        or not is_combination(result.factors, trial.settings)
+        or is_needed(
+          trial.settings,
+          (result.completed + result.running).map(started => started.settings),
+          permitted_combinations(result.factors, result.clauses),
+          settings_of(study.skipped),
+        )
+    }
+  }
+
+  // A restored trial is back on the list under its number, if it's still permitted.
+  claim if succeeds and change is :restore(trial) and is_well_formed(study) {
+    not result.skipped.has(trial)
+      and if is_permitted(result.clauses, trial.settings) { has_label(result.listed, trial) }
+  }
+
   // The title, the clauses, the factors and the reactor are the ones that the team entered.
   claim if succeeds {
     result.title == if change is :retitle(title) { title } else { study.title }
@@ -81,13 +126,16 @@ pub fn changed(study: Study, change: Change) -> Study fails Problem {
   claim if succeeds { edits_factors(study.factors, result.factors, change) }
   claim if succeeds { edits_reactor(study.reactor, result.reactor, change) }
 
-  // Work begins with the first sheet, batch or completed trial, and no edit takes that back.
+  // Work begins with the first sheet, batch, completed trial or skip, and no edit takes that back.
   claim if succeeds {
     result.has_sheet == (study.has_sheet or change == :issue_sheet)
   }
 
   claim if succeeds
-      and (study.has_begun() or result.completed.size > 0 or result.running.size > 0) {
+      and (study.has_begun()
+        or result.completed.size > 0
+        or result.running.size > 0
+        or result.skipped.size > 0) {
     result.has_begun()
   }
 
@@ -104,6 +152,10 @@ pub fn changed(study: Study, change: Change) -> Study fails Problem {
     }
   }
 
+  claim if succeeds and is_well_formed(study) {
+    every skipped in study.skipped { result.reserves(skipped) }
+  }
+
   // And one that's still permitted stays under its number, unless the team chose a shorter list.
   claim if succeeds and result.has_begun() and change != :shorten and is_well_formed(study) {
     every shown in study.numbered(study.plan().proposed) {
@@ -114,7 +166,14 @@ pub fn changed(study: Study, change: Change) -> Study fails Problem {
     }
   }
 
-  // That goes for a trial whose vial failed, too.
+  // It's among the skipped trials only if this change skips it.
+  claim if succeeds {
+    every shown in study.numbered(study.plan().proposed) {
+      every trial in result.skipped { trial.settings != shown.settings or change == :skip(trial) }
+    }
+  }
+
+  // A trial whose vial failed stays under its number too.
   claim if succeeds and change is :finish_batch(batch, failed) {
     every trial in study.running {
       if trial.batch == batch
@@ -137,8 +196,52 @@ pub fn changed(study: Study, change: Change) -> Study fails Problem {
     every trial in shown { agree_with(shown, trial) }
   }
 
+  spec (ready, set_aside) = (next, next.skipped)
+  prove set_aside == study.still_skipped(before.proposed)
+  prove if is_well_formed(study) {
+    every trial in study.completed + study.running + shown + study.skipped { next.reserves(trial) }
+  }
+
+  prove if is_well_formed(study) {
+    every trial in set_aside {
+      next.known_number(trial.settings) == trial.number
+        and not study.running.any(ran => ran.settings == trial.settings)
+    }
+  } by {
+    if is_well_formed(study) {
+      skipped_trials_are_nowhere_else(study)
+      prove study.skipped.all_distinct(trial => trial.settings)
+      prove every trial in set_aside {
+        every other in shown { other.settings != trial.settings }
+      }
+    }
+  }
+
   apply(edit next, change)
+  prove if change is :start_batch(trials) { batches_for(ready, shown).has(trials) }
+  prove if change is :start_batch(trials) { batches_for(study, shown).has(trials) }
+  prove every trial in shown { before.proposed.has(trial.settings) }
+  prove every trial in set_aside { not before.proposed.has(trial.settings) }
+  prove every trial in next.skipped { set_aside.has(trial) or change == :skip(trial) }
+  prove every trial in next.skipped { study.skipped.has(trial) or change == :skip(trial) }
   check_study(next)
+  proof skipped_trials_are_nowhere_else(next)
+  prove if change is :skip(_) | :restore(_) { next.factors == study.factors }
+  prove if change is :skip(trial) {
+    next.skipped.has(trial) and is_combination(next.factors, trial.settings)
+  }
+
+  prove if change is :restore(trial) {
+    next.listed.has(trial)
+      and is_combination(next.factors, trial.settings)
+      and not next.skipped.has(trial)
+  }
+
+  prove every trial in next.skipped { not settings_of(next.listed).has(trial.settings) }
+  prove if is_well_formed(study) {
+    every trial in study.completed + study.running + shown + study.skipped { next.reserves(trial) }
+  }
+
   prove if is_well_formed(study) {
     every trial in shown { next.has_labeled(trial) }
   }
@@ -167,7 +270,45 @@ pub fn changed(study: Study, change: Change) -> Study fails Problem {
 
   prove next.listed.all_distinct(trial => trial.settings)
   has_new_reactor = next.reactor != study.reactor
+  spec applied = next
   update_list(edit next, before.permitted, has_new_reactor, change is :shorten)
+  prove if change is :skip(trial) { next.skipped.has(trial) }
+  prove if is_well_formed(study) and change is not :skip(_) {
+    every trial in shown { not has_label(applied.skipped, trial) }
+  }
+
+  spec started = (next.completed + next.running).map(trial => trial.settings)
+  spec permitted = permitted_combinations(next.factors, next.clauses)
+  prove every trial in set_aside {
+    applied.skipped.has(trial) or change == :restore(trial) or change == :complete(trial.settings)
+  }
+
+  prove if change is :skip(trial) {
+    not is_needed(trial.settings, started, permitted, settings_of(applied.skipped))
+  }
+
+  prove every trial in applied.skipped {
+    settings_of(study.skipped).has(trial.settings) or change == :skip(trial)
+  }
+
+  prove every other in settings_of(applied.skipped) {
+    settings_of(study.skipped).has(other)
+      or not is_needed(other, started, permitted, settings_of(applied.skipped))
+  }
+
+  prove every trial in applied.skipped {
+    next.skipped.has(trial)
+      or not is_combination(next.factors, trial.settings)
+      or is_needed(trial.settings, started, permitted, settings_of(study.skipped))
+  } by {
+    was_needed_before(
+      trial.settings,
+      started,
+      permitted,
+      settings_of(applied.skipped),
+      settings_of(study.skipped),
+    )
+  }
 
   // The new list is saved too, and a study that fails this check couldn't be opened again.
   check_study(next)
@@ -226,6 +367,18 @@ spec fn edits_running(before: Study, after: Study, change: Change) -> Bool {
   }
 }
 
+spec fn edits_skipped(before: Study, after: Study, change: Change) -> Bool {
+  match change {
+    :skip(trial) => before.listed.has(trial) and after.skipped == before.skipped + [trial]
+    :restore(trial) => before.skipped.has(trial)
+      and after.listed.has(trial)
+      and after.skipped == before.skipped.filter(other => other != trial)
+    :complete(settings) => (every trial in after.skipped { before.skipped.has(trial) })
+      and every trial in before.skipped { after.skipped.has(trial) or trial.settings == settings }
+    else => after.skipped == before.skipped
+  }
+}
+
 spec fn edits_clauses(before: [Clause], after: [Clause], change: Change) -> Bool {
   match change {
     :add_clause(clause) => after.size == before.size + 1
@@ -280,6 +433,24 @@ fn apply(edit study: Study, change: Change) {
     every trial in (old study).running {
       if trial.batch == batch and failed.has(trial.number) { study.listed.has(trial) }
     }
+  }
+
+  claim if succeeds and change is :start_batch(trials) {
+    batches_for(old study, (old study).listed).has(trials)
+  }
+
+  claim if succeeds { edits_skipped(old study, study, change) }
+  claim if succeeds and change is :skip(trial) {
+    not is_needed(
+      trial.settings,
+      (study.completed + study.running).map(started => started.settings),
+      permitted_combinations(study.factors, study.clauses),
+      settings_of(study.skipped),
+    )
+  }
+
+  claim if succeeds {
+    study.has_sheet == ((old study).has_sheet or change == :issue_sheet)
   }
 
   claim if succeeds and (old study).has_begun() { study.has_begun() }
@@ -349,10 +520,13 @@ fn complete(edit study: Study, settings: Combination) {
   }
 
   number = study.known_number(settings) else (study.last_trial_number() + 1)
-  study.completed.push(Trial { number, settings })
-  study.listed.retain(trial => trial.number != number)
-  study.skipped.retain(trial => trial.number != number)
+  done = Trial { number, settings }
+  study.completed.push(done)
+  study.listed.retain(trial => not is_same_trial(trial, done))
+  study.skipped.retain(trial => not is_same_trial(trial, done))
 }
+
+fn is_same_trial(a: Trial, b: Trial) -> Bool { a.number == b.number and a.settings == b.settings }
 
 fn start_batch(edit study: Study, trials: [Trial]) {
   if not batches_for(study, study.listed).has(trials) { fail gone("batch") }
@@ -404,9 +578,7 @@ fn skip(edit study: Study, trial: Trial) {
 }
 
 fn why_not_listed(study: Study, trial: Trial) -> Text {
-  started = (study.completed + study.running).first_where(
-    other => other.number == trial.number and other.settings == trial.settings
-  )
+  started = (study.completed + study.running).first_where(other => is_same_trial(other, trial))
     else return "Trial {trial.number} has changed, so it wasn't skipped. Take another look at it first."
   if study.running.has(started) and started.batch is some(batch) {
     return "Trial {trial.number} is running in B{batch}, so it can't be skipped."
@@ -458,6 +630,22 @@ fn update_list(
     }
   }
 
+  claim every trial in study.skipped {
+    (old study).skipped.has(trial) and is_combination(study.factors, trial.settings)
+  }
+
+  claim every trial in (old study).skipped {
+    study.skipped.has(trial)
+      or settings_of((old study).listed).has(trial.settings)
+      or not is_combination(study.factors, trial.settings)
+      or is_needed(
+        trial.settings,
+        (study.completed + study.running).map(started => started.settings),
+        permitted_combinations(study.factors, study.clauses),
+        settings_of((old study).skipped),
+      )
+  }
+
   permitted = permitted_combinations(study.factors, study.clauses)
   (started, current) = (settings_of(study.completed + study.running), settings_of(study.listed))
   is_fresh = not study.has_begun() and (shortens or has_new_reactor or permitted != was_permitted)
@@ -484,6 +672,10 @@ fn candidates_among(
   started: [List<Id>],
   skipped: [Combination],
 ) -> List<Combination> {
+  claim every trial in result {
+    not skipped.has(trial) or is_needed(trial, started, permitted, skipped)
+  }
+
   if skipped.is_empty() { return permitted }
   wanted = without(permitted, skipped)
   pairs = pairs_in(started + wanted)

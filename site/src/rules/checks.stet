@@ -41,6 +41,15 @@ pub proof fn listed_trials_are_not_started(study: Study) {
   }
 }
 
+pub proof fn skipped_trials_are_nowhere_else(study: Study) {
+  require is_well_formed(study)
+  claim every trial in study.skipped {
+    every other in study.completed + study.running + study.listed {
+      other.settings != trial.settings and other.number != trial.number
+    }
+  }
+}
+
 pub fn read_study(text: Str) -> Study fails Problem {
   claim if succeeds { is_well_formed(result) }
 

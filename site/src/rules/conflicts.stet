@@ -43,6 +43,11 @@ pub fn changed_as_seen(newest: Study, change: Change, seen: Study) -> Study fail
     every trial in trials { are_named_alike(trial.settings, newest, seen) }
   }
 
+  // And one that's skipped or restored.
+  claim if succeeds and change is :skip(trial) | :restore(trial) {
+    are_named_alike(trial.settings, newest, seen)
+  }
+
   // A batch is finished only with the trials that they were asked about.
   claim if succeeds and change is :finish_batch(batch, _) {
     newest.running.filter(trial => trial.batch == batch)

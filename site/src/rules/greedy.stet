@@ -1,4 +1,5 @@
-// Looks for a short trial list. Nothing here is proved, since Plan vets whatever it suggests.
+// Looks for a short trial list. Plan vets whatever it suggests, so all that's proved here is that
+// it picks from the trials that it's given.
 import random
 import ./factors { Combination, Factor, Id, Pair }
 import ./plan { pairs_in }
@@ -18,6 +19,8 @@ pub fn short_list(
   factors: [Factor] = [],
   reactor: Reactor? = none,
 ) -> List<Combination> {
+  claim every trial in result { permitted.has(trial) }
+
   search = Search(permitted, started, factors, reactor)
   var order = List.filled_by(permitted.size, at => at)
   var best = search.attempt(current.filter_map(trial => permitted.find(trial)), order)
@@ -46,6 +49,8 @@ pub fn short_list(
 
 // Returns trials for the pairs that none of the `others` has.
 pub fn gap_fillers(permitted: [Combination], others: [List<Id>]) -> List<Combination> {
+  claim every trial in result { permitted.has(trial) }
+
   order = List.filled_by(permitted.size, at => at)
   Search(permitted, others, [], none).attempt([], order).map(at => permitted[at])
 }

@@ -95,7 +95,14 @@ pub fn renames(study: Study, edited: Factor) -> List<Rename> {
       to_run = if study.has_sheet { uses_of(setting.id, study.listed) } else { 0 }
       skipped = if study.has_sheet { uses_of(setting.id, study.skipped) } else { 0 }
       if completed > 0 or running > 0 or to_run > 0 or skipped > 0 {
-        found.push(Rename { from: setting.name, to: renamed.name, completed, running, to_run, skipped })
+        found.push(Rename {
+          from: setting.name,
+          to: renamed.name,
+          completed,
+          running,
+          to_run,
+          skipped,
+        })
       }
     }
   }

@@ -62,6 +62,21 @@ pub fn Plan.new(
   started = completed + running
   around_skips = topped_up(accepted, started, without(permitted, skipped))
   proposed = topped_up(around_skips, started, permitted.filter(trial => skipped.has(trial)))
+  prove every ids in permitted {
+    skipped.has(ids) or has_every_pair(started, around_skips, ids)
+  }
+
+  prove every a: Id {
+    every b: Id {
+      if has_pair(around_skips, a, b) { has_pair(proposed, a, b) }
+    }
+  }
+
+  prove every ids in permitted { has_every_pair(started, proposed, ids) }
+  prove every trial in proposed {
+    around_skips.has(trial) or is_needed(trial, started, permitted, skipped)
+  }
+
   Plan { permitted, completed, running, proposed }
 }
 
@@ -82,6 +97,23 @@ pub spec fn is_needed(
         and not has_pair(started, a, b)
         and every other in permitted { skipped.has(other) or not (other.has(a) and other.has(b)) }
     }
+  }
+}
+
+// Skipping trials that aren't needed makes no other trial needed.
+pub proof fn was_needed_before(
+  trial: [Id],
+  started: [List<Id>],
+  permitted: [Combination],
+  skipped: [Combination],
+  skipped_before: [Combination],
+) {
+  require every other in skipped {
+    skipped_before.has(other) or not is_needed(other, started, permitted, skipped)
+  }
+
+  claim if is_needed(trial, started, permitted, skipped) {
+    is_needed(trial, started, permitted, skipped_before)
   }
 }
 

@@ -3,7 +3,7 @@
 import ./batches { batches_for, can_run_together }
 import ./blame { blame, dead_ends, is_fair_question, is_ruled_out, is_ruled_out_directly }
 import ./changes { Change, changed }
-import ./checks { is_well_formed, listed_trials_are_not_started }
+import ./checks { is_well_formed, listed_trials_are_not_started, skipped_trials_are_nowhere_else }
 import ./clauses { is_permitted }
 import ./coverage { Coverage }
 import ./factors {
@@ -11,8 +11,8 @@ import ./factors {
   is_partial_trial,
 }
 import ./marks { Standing, indirect_pairs, standings }
-import ./plan { has_every_pair, has_pair }
-import ./study { Study, Trial, has_label }
+import ./plan { has_every_pair, has_pair, is_needed }
+import ./study { Study, Trial, has_label, settings_of }
 
 fn coverage_of(study: Study) -> Coverage { Coverage(study.factors, study.plan()) }
 
@@ -57,7 +57,7 @@ pub proof fn edits_keep_pairs_counted(study: Study, change: Change) {
 }
 
 // Once work has begun, each trial to run that an edit leaves permitted is still shown, under the
-// same number, unless the edit is to choose the shorter list.
+// same number, unless the edit is to skip it or to choose the shorter list.
 pub proof fn permitted_trials_stay(study: Study, change: Change) {
   require is_well_formed(study), change != :shorten
   claim if changed(study, change) returns next
@@ -72,6 +72,9 @@ pub proof fn permitted_trials_stay(study: Study, change: Change) {
         has_label(next.completed, trial)
           or has_label(next.running, trial)
           or has_label(after, trial)
+          or (change is :skip(skipped)
+            and skipped.number == trial.number
+            and skipped.settings == trial.settings)
       }
     }
   }
@@ -126,6 +129,36 @@ pub proof fn started_trials_are_not_proposed(study: Study) {
   }
 
   listed_trials_are_not_started(study)
+}
+
+// Nor is it told to run what it has skipped, unless a pair would have no trial otherwise.
+pub proof fn skipped_trials_are_not_proposed(study: Study) {
+  require is_well_formed(study)
+  claim if study.plan() returns plan {
+    every trial in study.skipped {
+      not plan.proposed.has(trial.settings)
+        or is_needed(
+          trial.settings,
+          plan.completed + plan.running,
+          plan.permitted,
+          settings_of(study.skipped),
+        )
+    }
+  }
+
+  skipped_trials_are_nowhere_else(study)
+}
+
+// Skipping or restoring a trial leaves the completed and running trials as they were, and the
+// factors and clauses too, which alone say what's permitted and what's ruled out.
+pub proof fn skips_change_nothing_else(study: Study, change: Change) {
+  require change is :skip(_) | :restore(_)
+  claim if changed(study, change) returns next {
+    next.completed == study.completed
+      and next.running == study.running
+      and next.factors == study.factors
+      and next.clauses == study.clauses
+  }
 }
 
 // No edit loses track of a vial. A running trial stays just as it is, unless it's ticked or its

@@ -13,7 +13,9 @@ pub fn trial_sheet(study: Study, to_run: [Trial]) -> Text {
   // Without this mark, Excel would garble "°C".
   var sheet = "\u{feff}"
   sheet.add(row_of(heading))
-  for trial in (study.completed + study.running + to_run + study.skipped).sorted_by(trial => trial.number) {
+  for trial in (study.completed + study.running + to_run + study.skipped).sorted_by(
+    trial => trial.number
+  ) {
     settings: List<Text> = study.factors.map(factor => factor.name_in(trial.settings) else "")
     var cells: List<Text> = ["{trial.number}"] + settings + [status_of(trial, study), trial.result]
     if has_batches { cells.push(batch_of(trial, planned)) }
