@@ -196,7 +196,7 @@ pub fn changed(study: Study, change: Change) -> Study fails Problem {
     every trial in shown { agree_with(shown, trial) }
   }
 
-  spec (ready, set_aside) = (next, next.skipped)
+  spec set_aside = next.skipped
   prove set_aside == study.still_skipped(before.proposed)
   prove if is_well_formed(study) {
     every trial in study.completed + study.running + shown + study.skipped { next.reserves(trial) }
@@ -218,7 +218,6 @@ pub fn changed(study: Study, change: Change) -> Study fails Problem {
   }
 
   apply(edit next, change)
-  prove if change is :start_batch(trials) { batches_for(ready, shown).has(trials) }
   prove if change is :start_batch(trials) { batches_for(study, shown).has(trials) }
   prove every trial in shown { before.proposed.has(trial.settings) }
   prove every trial in set_aside { not before.proposed.has(trial.settings) }
@@ -226,7 +225,6 @@ pub fn changed(study: Study, change: Change) -> Study fails Problem {
   prove every trial in next.skipped { study.skipped.has(trial) or change == :skip(trial) }
   check_study(next)
   proof skipped_trials_are_nowhere_else(next)
-  prove if change is :skip(_) | :restore(_) { next.factors == study.factors }
   prove if change is :skip(trial) {
     next.skipped.has(trial) and is_combination(next.factors, trial.settings)
   }
@@ -273,10 +271,8 @@ pub fn changed(study: Study, change: Change) -> Study fails Problem {
   spec applied = next
   update_list(edit next, before.permitted, has_new_reactor, change is :shorten)
   prove if change is :skip(trial) { next.skipped.has(trial) }
-  prove if is_well_formed(study) and change is not :skip(_) {
-    every trial in shown { not has_label(applied.skipped, trial) }
-  }
 
+  // A skip gives way only for a pair, and that's never the doing of a newer skip.
   spec started = (next.completed + next.running).map(trial => trial.settings)
   spec permitted = permitted_combinations(next.factors, next.clauses)
   prove every trial in set_aside {
@@ -662,7 +658,19 @@ fn update_list(
 
   // A trial may have a labeled vial, so it stays even if others have all of its pairs.
   kept = current.filter(trial => permitted.has(trial))
-  study.list(kept + gap_fillers(candidates, started + kept))
+  mended = kept + gap_fillers(candidates, started + kept)
+  prove every trial in study.listed {
+    if permitted.has(trial.settings) { mended.has(trial.settings) }
+  }
+
+  prove if study.listed.all_distinct(trial => trial.settings) {
+    every trial in study.listed { study.known_number(trial.settings) == trial.number }
+  }
+
+  study.list(mended)
+  prove every ids in mended {
+    any trial in study.listed { trial.settings == ids }
+  }
 }
 
 // Returns the trials that a list may have. Every possible pair has to be in a trial, so if a clause

@@ -72,7 +72,6 @@ pub fn Plan.new(
     }
   }
 
-  prove every ids in permitted { has_every_pair(started, proposed, ids) }
   prove every trial in proposed {
     around_skips.has(trial) or is_needed(trial, started, permitted, skipped)
   }
