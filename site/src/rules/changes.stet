@@ -651,6 +651,12 @@ fn update_list(
   }
 
   candidates = candidates_among(permitted, started, settings_of(study.skipped))
+  prove started == (study.completed + study.running).map(trial => trial.settings)
+  prove every trial in study.skipped {
+    not candidates.has(trial.settings)
+      or is_needed(trial.settings, started, permitted, settings_of(study.skipped))
+  }
+
   if is_fresh or shortens {
     found = short_list(candidates, started, current, factors: study.factors, reactor: study.reactor)
     return study.list(found)
@@ -667,6 +673,7 @@ fn update_list(
     every trial in study.listed { study.known_number(trial.settings) == trial.number }
   }
 
+  prove every ids in mended { current.has(ids) or candidates.has(ids) }
   study.list(mended)
   prove every ids in mended {
     any trial in study.listed { trial.settings == ids }
