@@ -12,6 +12,12 @@ been tried only in Chromium.
     stet test           # runs its tests, some of them in Chromium
     stet release        # writes the site to site/dist
 
+## An open question
+
+Should a skip be allowed to leave a possible pair with no trial? The brief says that every such pair is
+in a trial, and the request for Skip doesn't say otherwise, so for now the pair wins. See the end of
+"Skipping a trial".
+
 ## Using it
 
 The page opens on an example, whose chemistry is only an illustration. **Study → New blank study**
@@ -133,13 +139,25 @@ JSON decodes to, though a trial's settings may be put in another order (`read_st
 - **A batch starts only if the trials that you chose are exactly a planned batch** of the newest saved
   study, and their settings have the names that you saw. It gets the next name. A batch is finished
   only if it has the trials that you were asked about (`changed`, `changed_as_seen`).
+- **Skipping or restoring changes no completed or running trial,** nor any factor or clause
+  (`skips_change_nothing_else`). Only a trial to run is skipped, and only when you ask. A restored one
+  is listed under its number if it's still permitted, and a recorded one is completed under it
+  (`changed`).
+- **No edit gives a skipped trial's number to a different trial,** even after the skip has ended
+  (`changed`).
+- **A skipped trial is proposed only if it has a pair that nothing else could cover:** no completed or
+  running trial, and no permitted combination that isn't skipped (`skipped_trials_are_not_proposed`).
+  An edit ends a skip only for that reason, or because it restores or records the trial, or the trial
+  no longer fits the factors (`changed`). That no more come back than have to, and the notice, are only
+  tested.
 - **An edit that's accepted does what you asked.** Ticking a trial records it under the number
   that it had on the list, and a result goes to its own trial. No edit loses or alters the title, a
   completed trial, a result, a clause, a factor or the reactor, other than the one that it names.
   Deleting a factor also stops it being shared (`changed`).
 - **No edit loses or alters one of those that another tab has changed since you saw it,** apart from
-  unsharing a deleted factor. Nor does it record, alter or take back a trial whose settings now have
-  other names (`changed_as_seen`). That each dialog and field says truly what you saw is only tested.
+  unsharing a deleted factor. Nor does it record, alter, take back, skip or restore a trial whose
+  settings now have other names (`changed_as_seen`). That each dialog and field says truly what you
+  saw is only tested.
 - **Completed trials are never dropped from the coverage count.** A pair counts as covered just when
   a completed trial has it, whatever the clauses now say. A pair that counted before an edit counts
   after it, unless the edit marks a trial as not run (promises.stet).
@@ -160,15 +178,15 @@ JSON decodes to, though a trial's settings may be put in another order (`read_st
 - **Once work has begun, no edit gives a trial's number to a different trial,** even after the first
   has left the list (`changed`, `Study.numbered`). Renaming a setting doesn't make a trial different.
 - **Once work has begun, no edit takes a permitted trial off the list or changes its number,** apart
-  from choosing the shorter list (`permitted_trials_stay`). Recording a sheet or starting a batch
-  begins the work, and no edit takes that back (`changed`).
+  from skipping that trial or choosing the shorter list (`permitted_trials_stay`). Recording a sheet,
+  starting a batch or skipping a trial begins the work, and no edit takes that back (`changed`).
 - **If replacing a study names no lost trial,** the incoming one has a completed trial under each of
   this one's numbers. If it names no lost result, each is there under its number. If it names no lost
   running trial, each of their numbers is running or completed there (`losses`). The counts, and
   comparing the settings' names, are only tested.
 - **The page marks a trial as not run, or renames a setting that a completed or running trial uses,
   only after a yes in a dialog.** Once there has been a sheet, the same goes for a setting in the saved
-  list of trials to run. A rename is refused if the number of such trials has changed since the
+  trials to run or skipped. A rename is refused if the number of such trials has changed since the
   question (`renames`, `changed_as_seen`).
 - **The page makes a CSV only after it has recorded a sheet,** and it saves only by way of an edit,
   undo, redo, opening another study or dismissing one that couldn't be read. These claims, and those
@@ -199,7 +217,8 @@ JSON decodes to, though a trial's settings may be put in another order (`read_st
   were renamed unseen, and that a study isn't replaced if another tab has changed it meanwhile.
 - Saving, leaving with work in hand, files, the CSV, undo and redo, the offer of an unreadable study,
   the words of each question, sorting, and all that the page draws, including that each trial shows
-  whole. A result's field grows by `field-sizing`, so in an older browser it scrolls down instead.
+  whole. The room between two vials is tested, but the line there has only been looked at. A result's
+  field grows by `field-sizing`, so in an older browser it scrolls down instead.
 - That the page fits the width of the paper. Page breaks aren't tested, and the CSV hasn't been tried
   in a spreadsheet.
 
@@ -219,6 +238,13 @@ JSON decodes to, though a trial's settings may be put in another order (`read_st
 - A running batch is headed by the settings that its trials have in common, among the factors that
   the reactor shares now.
 - A batch isn't finished if another tab has completed one of its trials since the question.
+- Undoing a study's first skip takes back the start of work too, as undoing its first tick does. If
+  there has been no sheet, the list may then be numbered afresh.
+- Restoring a trial leaves on the list any that were added in its place. The shorter list is offered
+  if a trial is then spare.
+- A skipped trial that has had to go back on the list is like any other. It isn't skipped again if the
+  clause is then switched off, though undo does bring the skip back.
+- Skipped trials aren't counted in the question before a study is replaced.
 - Opening the print preview counts as printing, since a page can't tell whether paper came out.
 - When a study is replaced, Low heat with High pressure isn't taken for High heat with Low pressure,
   though their settings have the same names. A factor that's only been renamed loses nothing.
@@ -249,6 +275,8 @@ shortcuts and icons. It leaves these:
 - **The data table's cards, and its groups for the batches.** A card gives each setting a line, so a
   phone shows under three trials at once, and the rows are restyled instead. A batch has buttons and
   nothing to sort, and a grouped table draws only the rows in view.
+- **The data table, for skipped trials,** which are few and have nothing to sort. They're drawn as a
+  batch's vials are.
 - **MultiSelect.** A comma ends each entry there, and chemists write "1,4-dioxane". A clause has so
   few settings to pick from that they all fit as buttons.
 - **Tabs and panes,** since a clause and what it does to the map should be seen together, on a page
