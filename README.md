@@ -72,12 +72,12 @@ sheet is downloaded or printed.
   "Breaks" badge, and Restore only forgets the skip. A skip is also forgotten when its trial no longer
   fits the factors. Recording a skipped trial completes it under its number.
 - **Skipping and restoring are one undo step each,** and never change a completed or running trial.
-  A skipped trial's number never goes to a different trial.
+  A skipped trial's number never goes to a different trial, unless you undo back to before work began.
 - **Every possible pair still has to be in a trial, and that outranks a skip.** Skip is refused, with
   the pair named, if the trial has a pair that no completed or running trial has, nor any other
   permitted combination that isn't skipped. So in a study with two factors, it's always refused. If a
   later edit, such as a new clause, leaves a pair to skipped trials alone, one of them goes back on the
-  list under its number, and a notice says so until it's dismissed.
+  list under its number, and a notice in that tab says so until it's dismissed or you reload.
 
 ### The reactor
 
@@ -118,11 +118,13 @@ sheet is downloaded or printed.
 
 ### Proved
 
-The claims are in site/src/rules, where promises.stet states several of them for a whole study. Many
-are about a well-formed study, in which no id is repeated and clauses name real settings. That's
-checked at run time whenever a study is edited or read, and passing the check is proved to be enough
-(`check_study`). No trial is in such a study twice, in any order. A study that's read has all that its
-JSON decodes to, though a trial's settings may be put in another order (`read_study`).
+An *edit* here is any change to a study, apart from undo, redo and opening another study. The names in
+parentheses lead to the claims, in site/src/rules.
+
+Many of the rules need a well-formed study: no id is repeated, no trial is there twice, and clauses name
+real settings. That's checked whenever a study is edited or read, and the check is proved to be enough
+(`check_study`). Once a file's JSON is decoded, nothing in it is dropped or mended, though a trial's
+settings may be put in another order (`read_study`).
 
 - **No proposed trial breaks a clause** that's switched on, and each has one setting from every
   factor. That holds even if the saved list was edited by hand (`Plan.new`, `Clause.is_broken_by`).
@@ -147,17 +149,18 @@ JSON decodes to, though a trial's settings may be put in another order (`read_st
   (`changed`).
 - **A skipped trial is proposed only if it has a pair that nothing else could cover:** no completed or
   running trial, and no permitted combination that isn't skipped (`skipped_trials_are_not_proposed`).
-  An edit ends a skip only for that reason, or because it restores or records the trial, or the trial
-  no longer fits the factors (`changed`). That no more come back than have to, and the notice, are only
-  tested.
-- **An edit that's accepted does what you asked.** Ticking a trial records it under the number
-  that it had on the list, and a result goes to its own trial. No edit loses or alters the title, a
-  completed trial, a result, a clause, a factor or the reactor, other than the one that it names.
-  Deleting a factor also stops it being shared (`changed`).
-- **No edit loses or alters one of those that another tab has changed since you saw it,** apart from
-  unsharing a deleted factor. Nor does it record, alter, take back, skip or restore a trial whose
-  settings now have other names (`changed_as_seen`). That each dialog and field says truly what you
-  saw is only tested.
+  It's only tested that it then keeps its number, that a notice says so, and that no more come back
+  than have to.
+- **A permitted trial stays skipped** until you restore or record it, it no longer fits the factors, or
+  it has such a pair (`changed`). That a skip outlasts a clause which forbids its trial is only tested.
+- **What you enter is what the study holds.** Ticking a trial records it under the number that it had
+  on the list, and a result goes to its own trial. No edit loses or alters the title, a completed
+  trial, a result, a clause, a factor or the reactor, other than the one that it names. Deleting a
+  factor also stops it being shared (`changed`).
+- **No edit overwrites what another tab has changed since you saw it,** whether that's the title, a
+  completed trial, a result, a clause, a factor or the reactor. Deleting a factor still stops it being
+  shared. Nor does an edit record, alter, take back, skip or restore a trial whose settings now have
+  other names (`changed_as_seen`). That each dialog and field passes on what you saw is only tested.
 - **Completed trials are never dropped from the coverage count.** A pair counts as covered just when
   a completed trial has it, whatever the clauses now say. A pair that counted before an edit counts
   after it, unless the edit marks a trial as not run (promises.stet).
@@ -177,15 +180,17 @@ JSON decodes to, though a trial's settings may be put in another order (`read_st
   of stack (`dead_ends`, `exclusions_are_explained`).
 - **Once work has begun, no edit gives a trial's number to a different trial,** even after the first
   has left the list (`changed`, `Study.numbered`). Renaming a setting doesn't make a trial different.
-- **Once work has begun, no edit takes a permitted trial off the list or changes its number,** apart
-  from skipping that trial or choosing the shorter list (`permitted_trials_stay`). Recording a sheet,
-  starting a batch or skipping a trial begins the work, and no edit takes that back (`changed`).
-- **If replacing a study names no lost trial,** the incoming one has a completed trial under each of
-  this one's numbers. If it names no lost result, each is there under its number. If it names no lost
-  running trial, each of their numbers is running or completed there (`losses`). The counts, and
-  comparing the settings' names, are only tested.
-- **The page marks a trial as not run, or renames a setting that a completed or running trial uses,
-  only after a yes in a dialog.** Once there has been a sheet, the same goes for a setting in the saved
+- **Once work has begun, no edit drops or renumbers a trial to run that's still permitted,** apart from
+  skipping that trial or choosing the shorter list (`permitted_trials_stay`). That a trial which you
+  mark as not run goes back on the list under its number is only tested.
+- **Starting a batch, or completing or skipping a trial, begins the work,** and no edit takes that back.
+  Nor does any forget that there has been a sheet (`changed`).
+- **Before a study is replaced, lost work is noticed by its trial number.** That's a completed trial
+  whose number isn't completed in the incoming study, a running one whose number is neither running nor
+  completed there, or a result that isn't there under its number (`losses`). The counts in the question
+  are only tested.
+- **An edit marks a trial as not run, or renames a setting that a completed or running trial uses, only
+  after a yes in a dialog.** Once there has been a sheet, the same goes for a setting in the saved
   trials to run or skipped. A rename is refused if the number of such trials has changed since the
   question (`renames`, `changed_as_seen`).
 - **The page makes a CSV only after it has recorded a sheet,** and it saves only by way of an edit,
@@ -195,8 +200,11 @@ JSON decodes to, though a trial's settings may be put in another order (`read_st
 ### Where the proofs stop
 
 - Undo, redo and opening another study replace the whole study, so the rules about edits don't cover
-  them. Two of their parts are proved: telling whether a completed trial would be lost
-  (`completed_missing_from`), and keeping used numbers used (`restored_over`).
+  them. Undo can take back a completed trial without asking. Undoing back to before work began frees
+  every number, even a skipped trial's. Two parts of undo are proved: telling whether a completed trial
+  would be lost (`completed_missing_from`), and keeping used numbers used (`restored_over`).
+- Comparing settings by name, between two tabs or two studies, is only tested (`are_named_alike`,
+  `is_copy`). So is counting a sheet as the start of work (`Study.has_begun`).
 - No proof says that an edit is accepted, or, apart from `dead_ends`, that a call doesn't panic.
 - No proof says that state.stet and the views pass these functions the right values, or draw their
   answers. The view of an explanation checks at run time that it was given one.
