@@ -53,3 +53,57 @@ I saw each of these. README.md names or implies them, so I don't count them as b
 6. **A trial that has left the list is recorded under a new number.** Download the CSV, forbid 180 °C if
    Metal is Pd, and record the sheet's trial 8, which had already been run. It's completed as trial 22,
    so its result and its vial have different numbers.
+
+## 2027-01-08, a second review of the same code
+
+I looked where the review above didn't, on the released page in Chromium. I tried keys in fields and
+dialogs, held keys, double taps on a phone, typing results in a sorted list, the Back button, a browser
+restart and a crash, files in other encodings, odd names in the CSV, and printing in dark mode. With 101
+clauses that leave none of 5,000 combinations, or with 1,200 completed trials, an edit took about half a
+second at most. On 150 random studies, a separate model agreed with the map, 395 explanations, the clause
+dialog's forecast, what each clause forbids, "New pairs", the shorter list's savings and the CSV.
+
+The printing bug above is still open, and I didn't try it again.
+
+### Bug: after Ctrl+Z in a dialog, a trial shows and prints a result that the study doesn't have
+
+**Input.** Start from the example, in a new browser. Have a saved file of the example in which trial 1
+is completed with the result "12% yield".
+
+1. Tick trial 1, type "71% yield" as its result, and press Enter.
+2. Click Add clause, pick Pt under If, and press Ctrl+Z, as if to take that pick back. Nothing seems to
+   happen. Click Cancel.
+3. Open the file, and click Replace.
+
+**Right answer.** Trial 1 shows "12% yield", as it does if the Ctrl+Z is left out. README.md says that
+replacing a study merges nothing.
+
+**What it did.** Trial 1 shows "71% yield", on screen and on paper, with no notice. The saved study and
+the CSV have "12% yield". Pressing Ctrl+Z once too often in the dialog's Reason field does the same. If
+the title was the last thing typed, the old title stays over the new study instead.
+
+It needs no file. In place of step 3, click Undo. The result should go, and it does go from the saved
+study and the CSV, but the page still shows "71% yield" until a reload. Type "17% yield" over it and
+press Enter, and that's refused with "Another tab has changed trial 1", though there's no other tab.
+
+### For the owner to decide
+
+I saw each of these too, and don't count them as bugs.
+
+1. **Ctrl+Z in one result can erase another trial's.** Tick trials 1 and 2, and enter a result for
+   trial 1. Type one character in trial 2's field, and press Ctrl+Z twice. Trial 1's result is emptied
+   and the cursor moves there, so what's typed next is saved as trial 1's result. That's the browser's
+   own undo for text, and the page gives no notice.
+2. **Under Then, a pick from a second factor drops the first.** If Pt, require 60 °C and then Water, and
+   the clause is saved as requiring Water alone. The dialog's sentence shows that, and a test expects it.
+   But README.md says that picks from several factors mean "and", without limiting that to If.
+3. **Settings with the same name are told apart only by color,** in the findings, the batches and the
+   skipped trials. With Low and High for Temperature, Pressure and Loading, a finding reads "High + High",
+   and a batch that shares Pressure is headed "Planned 2 High", with the vial "7 High Low". In black and
+   white, nothing there names the factors. The map also cuts "Activated carbon (Norit)" and "Activated
+   carbon (Darco)" to the same label.
+4. **A completed trial can't be given a setting for a new factor.** Complete all 19 trials, and add
+   Pressure with the one setting that they all had, 10 bar. "All done" becomes 83 of 99, with four more
+   trials to run.
+5. **The CSV leaves some names unmarked that a spreadsheet may alter.** "Mar-1", "Sep 2" and "5 AM" get
+   no ', and nor do the two different settings "1.1" and "1.10". I had no spreadsheet to open it in.
