@@ -2,8 +2,9 @@
 import json
 import test_tabs { BrowserTab, css, open_tab }
 import ./example { example_study }
-import ./reading { click_each, download_statuses, open_file }
+import ./reading { click_each, download_statuses, fix_list, open_file }
 import ./rules/changes { changed }
+import ./rules/study { Study }
 
 with test_tabs
 
@@ -77,4 +78,124 @@ test "so does the title" {
   expect tab.value("Study title") == "Run A"
   tab.click("Undo")
   expect tab.value("Study title") == "Furfural hydrogenation screen"
+}
+
+const study_fields: List<Text> = ["Study title", "Result of trial 1", "Result of trial 2"]
+
+fn saved_study(tab: BrowserTab) -> Study {
+  json.decode<Study>(tab.stored(:unsent, "study") else panic("nothing is saved"))
+}
+
+fn with_every_field_typed_in() -> BrowserTab {
+  tab = open_in_chromium()
+  click_each(tab, ["Trial 1 completed", "Trial 2 completed"])
+  for at, field in study_fields { enter(tab, field, "Text {at}") }
+  tab
+}
+
+// Goes through the whole of the browser's history each way, from wherever the cursor is.
+fn expect_keys_stay_put(tab: BrowserTab, fields: [Text]) {
+  cursor = fields.first_where(field => tab.is_focused(field))
+  others = fields.filter(field => cursor != field)
+  (texts, study) = (others.map(field => tab.value(field)), saved_study(tab))
+  for key in ["ctrl+z", "ctrl+shift+z", "ctrl+z", "ctrl+y"] {
+    for _ in fields { tab.press(key) }
+    expect fields.first_where(field => tab.is_focused(field)) == cursor
+    expect others.map(field => tab.value(field)) == texts and saved_study(tab) == study
+  }
+}
+
+// A field that wrongly thinks it's being typed in shows that only when the study changes.
+fn expect_fields_follow_study(tab: BrowserTab) {
+  tab.focus("Add clause")
+  var study = saved_study(tab)
+  study.title = "Theirs"
+  for edit trial in study.completed { trial.result = "{trial.number}%" }
+  tab.store(:unsent, "study", json.encode(study))
+  expect study_fields.map(field => tab.value(field)) == ["Theirs", "1%", "2%"]
+  tab.set_printing(true)
+  expect tab.texts(css(".printed")) == ["Theirs", "1%", "2%"]
+}
+
+test "in any field, undo and redo change that field's text at most" {
+  set_time_limit(2m)
+  tab = with_every_field_typed_in()
+  field = each(study_fields)
+  tab.focus(field)
+  if each(true, false) {
+    before = tab.value(field)
+    tab.press("x")
+    tab.press("ctrl+z")
+    expect tab.value(field) == before
+    tab.press("ctrl+shift+z")
+    expect tab.value(field).replace("x", "") == before.replace("x", "")
+      and tab.value(field) != before
+  }
+
+  expect_keys_stay_put(tab, study_fields)
+  expect_fields_follow_study(tab)
+}
+
+test "in any dialog, they change nothing behind it, wherever the cursor is" {
+  set_time_limit(3m)
+  dialogs: List<(Str, List<Text>)> = [
+    ("Edit Metal", ["Factor name", "Setting 1", "Setting 2"]),
+    ("Add clause", ["Reason (optional)"]),
+    ("Edit reactor", ["Vials"]),
+    ("Record a trial", []),
+    ("Finish B1", []),
+    ("Trial 1 completed", []),
+  ]
+  (opener, fields) = each(dialogs)
+  tab = with_every_field_typed_in()
+  fix_list(tab)
+  click_each(tab, ["Start planned batch 1", opener])
+  for field in fields { tab.type(field, "8") }
+  for control in fields + ["Cancel"] {
+    tab.focus(control)
+    expect_keys_stay_put(tab, study_fields + fields)
+  }
+
+  tab.click(css("dialog h2"))
+  expect_keys_stay_put(tab, study_fields + fields)
+  tab.click("Cancel")
+  expect_fields_follow_study(tab)
+}
+
+test "nor do they when the control that had the cursor has gone" {
+  set_time_limit(2m)
+  tab = with_every_field_typed_in()
+  click_each(tab, ["Edit Metal", "Add setting", "Remove setting 5"])
+  expect_keys_stay_put(tab, study_fields)
+  for _ in 0..6 { tab.click("Add setting") }
+  expect_keys_stay_put(tab, study_fields)
+  tab.click("Cancel")
+  expect_fields_follow_study(tab)
+}
+
+// The browser takes a drag from one field to another for a single step.
+test "nor after text has been dragged from one field to another" {
+  set_time_limit(2m)
+  tab = with_every_field_typed_in()
+  (from, to) = each(
+    ("Result of trial 1", "Result of trial 2"),
+    ("Setting 1", "Factor name"),
+    ("Factor name", "Setting 1"),
+  )
+  is_in_dialog = not study_fields.has(from)
+  if is_in_dialog { tab.click("Edit Metal") }
+  tab.type(from, "Dragged")
+  tab.press("ctrl+a")
+  tab.point_at(from, 25.0, 12.0)
+  tab.pointer_down()
+  for x in [100.0, 110.0] { tab.point_at(to, x, 12.0) }
+  tab.pointer_up()
+  expect tab.value(from) == "" and tab.value(to).ends_with("Dragged")
+  for field in [from, to] {
+    tab.focus(field)
+    expect_keys_stay_put(tab, [from, to])
+  }
+
+  if is_in_dialog { tab.click("Cancel") }
+  expect_fields_follow_study(tab)
 }
