@@ -38,7 +38,9 @@ starts your own.
 
 The browser keeps one study, and the Study menu saves it to a file or opens another. Ctrl+Z and
 Ctrl+Shift+Z undo and redo, until the page is reloaded, another tab changes the study, or its first
-sheet is downloaded or printed.
+sheet is downloaded or printed. In a field, those keys change that field's text at most, and leave the
+cursor there. In a dialog, they change nothing behind it. Apart from text that you're still typing, the
+title and the results on screen and on paper are the study's.
 
 ### The bench sheet
 
@@ -223,6 +225,8 @@ settings may be put in another order (`read_study`).
   forbid, and the "New pairs" column.
 - That two tabs' edits to different things are both saved, that a clause is refused if its settings
   were renamed unseen, and that a study isn't replaced if another tab has changed it meanwhile.
+- That the undo keys in one field never change another, or anything behind a dialog, and that the title
+  and the results on show are the study's.
 - Saving, leaving with work in hand, files, the CSV, undo and redo, the offer of an unreadable study,
   the words of each question, sorting, and all that the page draws, including that each trial shows
   whole. The room between two vials is tested, but the line there has only been looked at. A result's
@@ -263,6 +267,8 @@ settings may be put in another order (`read_study`).
   that's refused is quoted in a notice, which stays until it's dismissed.
 - A title or a result is saved at Enter, or when you leave its field or the tab. The browser asks
   before you leave with typing in hand, a dialog partly filled in, or changes that it couldn't store.
+- Chromium keeps one history of typing for the whole page. So Ctrl+Z in a field goes back only as far as
+  the latest typing in another field, and then does nothing.
 - A combination can be recorded once, so replicates go in its result. The order in which a file lists
   a trial's settings never makes it a different trial.
 - Names that differ only in case are different, as Co and CO are.

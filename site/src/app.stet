@@ -15,6 +15,7 @@ import ./views/masthead { Masthead }
 import ./views/pairs_panel { PairsPanel }
 import ./views/reactor_panel { ReactorPanel }
 import ./views/summary { Summary }
+import ./views/text_undo { is_stray_undo }
 import ./views/trial_list { TrialList }
 import ./views/unread_offers { UnreadOffers }
 import ./views/unsaved { Unsaved }
@@ -72,7 +73,11 @@ view Page() {
     }
   }
 
-  <main class="bench" on.keydown={press(event)}>
+  <main
+    class="bench"
+    on.keydown={press(event)}
+    on.beforeinput={if is_stray_undo(event) { event.prevent_default() }}
+  >
     <Masthead/>
     <UnreadOffers/>
     if @has_pairs { <Summary/> }

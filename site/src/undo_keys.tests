@@ -173,6 +173,17 @@ test "nor do they when the control that had the cursor has gone" {
   expect_fields_follow_study(tab)
 }
 
+test "the cursor stays put when the latest typing was in a field that has gone" {
+  set_time_limit(2m)
+  tab = with_every_field_typed_in()
+  tab.click("Add clause")
+  tab.type("Reason (optional)", "x")
+  tab.click("Cancel")
+  tab.focus(each("Study title", "Result of trial 2"))
+  expect_keys_stay_put(tab, study_fields)
+  expect_fields_follow_study(tab)
+}
+
 // The browser takes a drag from one field to another for a single step.
 test "nor after text has been dragged from one field to another" {
   set_time_limit(2m)

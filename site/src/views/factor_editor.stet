@@ -9,6 +9,7 @@ import ../rules/factors { Factor, Id, Setting }
 import ../rules/losses { Rename, renames }
 import ../rules/study { Study }
 import ../state
+import ./text_undo { is_stray_undo }
 import ./unsaved { Unsaved }
 import ./wording { counted }
 
@@ -85,7 +86,15 @@ pub view FactorEditor(start: Factor?, on.close) {
   <dialog.AlertDialog aria-label="Factor" on.close={on.close()}>
     <form on.submit={save()} on.input={@problem = ""}>
       <h2>{@title}</h2>
-      <label>"Factor name" <input autofocus maxlength="40" value={edit @draft.name}/></label>
+      <label>
+        "Factor name"
+        <input
+          autofocus
+          maxlength="40"
+          value={@draft.name}
+          on.input={if not is_stray_undo(event) { @draft.name = value }}
+        />
+      </label>
       <SettingFields settings={edit @draft.settings} on.remove={remove(value)}/>
       if not @problem.is_empty() { <p class="alert danger" role="alert">{@problem}</p> }
       <footer>
@@ -131,7 +140,8 @@ view SettingFields(edit settings: List<Setting>, on.remove: Setting) {
             id="setting-{setting.id}"
             aria-label="Setting {at + 1}"
             maxlength="40"
-            value={edit @settings[at].name}
+            value={@settings[at].name}
+            on.input={if not is_stray_undo(event) { @settings[at].name = value }}
             on.keydown.enter.prevent={go_to_next(at)}
           />
           <button

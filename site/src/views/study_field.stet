@@ -3,6 +3,7 @@ import widgets/toasts
 import ../rules/changes { Change }
 import ../rules/study { Study }
 import ../state
+import ./text_undo { is_stray_undo }
 import ./unsaved { Unsaved }
 
 // `seen` is the study as it was at the first key.
@@ -21,7 +22,8 @@ pub view StudyField(subject: Subject, saved: Str) {
   var typing: Typing? = none
   live shown: Text = @typing?.text else saved
 
-  fn note_typing(text: Str) {
+  fn note_typing(text: Str, event: TextEvent) {
+    if is_stray_undo(event) { return }
     @typing = Typing { text, seen: @typing?.seen else state.study }
   }
 
@@ -47,7 +49,7 @@ pub view StudyField(subject: Subject, saved: Str) {
       aria-label="Study title"
       maxlength="80"
       value={@shown}
-      on.input={note_typing(value)}
+      on.input={note_typing(value, event)}
       on.change={save()}
       on.blur={save()}
     />
@@ -57,7 +59,7 @@ pub view StudyField(subject: Subject, saved: Str) {
       placeholder="Add a result"
       enterkeyhint="done"
       value={@shown}
-      on.input={note_typing(value)}
+      on.input={note_typing(value, event)}
       on.keydown.enter.prevent={save()}
       on.blur={save()}
     ></textarea>
