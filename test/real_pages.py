@@ -1,6 +1,11 @@
 #!/usr/bin/env python3
-"""Prints the built site to PDF. A page test can't, since it never splits the page into sheets."""
+"""Prints the built site to PDF. A page test can't, since it never splits the page into sheets.
+
+To draw more studies, give their number, as in `SITE=site/tmp/site test/real_pages.py 100`.
+"""
+import collections
 import os
+import random
 import sys
 
 sys.dont_write_bytecode = True
@@ -8,6 +13,7 @@ from paper.chromium import open_tab
 from paper.pdf import read_runs
 
 A4, LETTER = (8.27, 11.69), (8.5, 11)
+STUDIES = int(sys.argv[1]) if sys.argv[1:] else 6
 RESULT = "71% yield, 93% selectivity, some tar on the walls. Repeat with a slower ramp."
 
 
@@ -19,16 +25,22 @@ def study_of(sizes, name="S"):
     return {"title": "Sample", "factors": [factor(at + 1, size) for at, size in enumerate(sizes)]}
 
 
+def set_reactor(tab, vials, *shared):
+    tab.click("Add reactor")
+    tab.type("Vials", vials)
+    tab.click(*(f"Share {factor}" for factor in shared), "Save reactor")
+
+
 def run_batches(tab, count):
     for batch in range(1, count + 1):
         tab.click("Start planned batch 1", f"Finish B{batch}", "Finish batch")
 
 
-def printed(tab, paper):
+def printed(tab, paper, case):
     """Returns the pieces of text from the trial list on, once it has seen that none is covered."""
     runs = read_runs(tab.pdf(paper))
     hidden = [f"{run.text!r} on sheet {run.sheet}" for run in runs if run.is_hidden]
-    assert not hidden, f"covered or cut off: {', '.join(hidden[:8])}"
+    assert not hidden, f"{case}: covered or cut off: {', '.join(hidden[:8])}"
     texts = [run.text.strip() for run in runs]
     return texts[texts.index("Trials") :]
 
@@ -41,13 +53,13 @@ def expect_in_order(texts, expected):
 
 def skipped_trial_shows_above_the_batches(tab):
     tab.start()
-    tab.click("Download CSV", "Add reactor")
-    tab.type("Vials", "4")
-    tab.click("Share Temperature", "Save reactor", "Skip trial 18")
+    tab.click("Download CSV")
+    set_reactor(tab, "4", "Temperature")
+    tab.click("Skip trial 18")
     run_batches(tab, 5)
     for trial in [1, 2, 3, 4, 5, 9, 10, 11, 12, 13, 16, 17, 19, 20]:
         tab.type(f"Result of trial {trial}", RESULT)
-    texts = printed(tab, A4)
+    texts = printed(tab, A4, "case 5")
     expect_in_order(texts, [*range(1, 18), 19, 20, "Skipped", 18, "Batches", "Planned 1", 6, 7, 8, 14])
     expect_in_order(texts, ["Batches", "Planned 2", 15])
     assert {"Pt", "Carbon", "140 °C", "Toluene"} <= set(texts[texts.index("Skipped") : texts.index("Batches")])
@@ -55,15 +67,64 @@ def skipped_trial_shows_above_the_batches(tab):
 
 def last_batch_shows_below_a_hundred_rows(tab):
     tab.start(study_of([10, 10, 4, 4]))
-    tab.click("Add reactor")
-    tab.type("Vials", "24")
-    tab.click("Save reactor")
+    set_reactor(tab, "24")
     run_batches(tab, 4)
-    expect_in_order(printed(tab, LETTER), [*range(1, 101), "Batches", "Planned 1", 97, 98, 99, 100])
+    texts = printed(tab, LETTER, "case 6")
+    expect_in_order(texts, [*range(1, 101), "Batches", "Planned 1", 97, 98, 99, 100])
+
+
+def letters_in(texts):
+    return collections.Counter("".join("".join(texts).split()))
+
+
+def expect_printed_whole(tab, paper, case):
+    """All of the list is above the heading of the batches, and all of the batches are below it."""
+    texts = printed(tab, paper, case)
+    tab.call("Emulation.setEmulatedMedia", media="print")
+    trials, batches = (tab.run(f"document.querySelector('{it}').innerText") for it in [".trials", ".batches"])
+    tab.call("Emulation.setEmulatedMedia", media="")
+    at = texts.index("Batches")
+
+    # The list's column headings may be repeated.
+    assert letters_in(texts[:at]) >= letters_in([trials]), f"{case}: some of the list is missing"
+    assert letters_in(texts[at:]) == letters_in([batches]), f"{case}: the batches aren't as they should be"
+
+
+def any_study_prints_whole(tab):
+    for seed in range(STUDIES):
+        draw = random.Random(seed)
+        sizes = draw.choice([[4, 4, 4], [6, 5, 4, 3], [10, 10, 4, 4], [5, 4, 3, 3, 2, 2], [10, 10, 10, 5]])
+
+        # With long names, the list is laid out in another way.
+        study = study_of(sizes, name="Activated carbon, washed with acid " if seed % 2 else "S")
+        study["reactor"] = {"vials": draw.choice([2, 5, 24, 96]), "shared": draw.choice([[], [3]])}
+        tab.start(study)
+        run_batches(tab, 1)
+        for _ in range(draw.randrange(4)):
+            tab.run("document.querySelector('.skip')?.click()")
+
+        # The longest of these results is taller than a sheet.
+        for label in tab.run("[...document.querySelectorAll('textarea')].map(it => it.ariaLabel)")[:6]:
+            tab.type(label, " ".join([RESULT] * draw.choice([1, 1, 2, 4, 30, 150])))
+        tab.run("document.querySelector('.is-planned button')?.click()")
+        expect_printed_whole(tab, draw.choice([A4, LETTER, A4[::-1]]), f"study {seed}")
+
+
+def a_notice_a_menu_or_a_dialog_covers_nothing(tab):
+    for steps in [["Trial 1 completed", "Undo"], ["Study"], ["Add clause"], ["Trial 1 completed"] * 2]:
+        tab.start()
+        set_reactor(tab, "4")
+        tab.click(*steps)
+        expect_printed_whole(tab, A4, f"after {steps}")
 
 
 def main():
-    tests = [skipped_trial_shows_above_the_batches, last_batch_shows_below_a_hundred_rows]
+    tests = [
+        skipped_trial_shows_above_the_batches,
+        last_batch_shows_below_a_hundred_rows,
+        any_study_prints_whole,
+        a_notice_a_menu_or_a_dialog_covers_nothing,
+    ]
     failed = 0
     with open_tab(os.environ["SITE"]) as tab:
         for test in tests:

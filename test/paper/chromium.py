@@ -109,5 +109,6 @@ class Tab:
         self.run("document.activeElement.blur()")
 
     def pdf(self, inches):
-        reply = self.call("Page.printToPDF", paperWidth=inches[0], paperHeight=inches[1])
+        width, height = inches
+        reply = self.call("Page.printToPDF", paperWidth=width, paperHeight=height, generateTaggedPDF=False)
         return base64.b64decode(reply["data"])

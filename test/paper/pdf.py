@@ -30,7 +30,8 @@ def linked(body, key, objects):
 
 
 def stream_of(body):
-    return zlib.decompressobj().decompress(body.split("stream\n", 1)[1].encode("latin-1")).decode()
+    head, stream = body.removesuffix("\nendstream").split("stream\n", 1)
+    return zlib.decompress(stream.encode("latin-1")).decode() if "/FlateDecode" in head else stream
 
 
 def letters_of(font, objects):
@@ -52,7 +53,8 @@ def runs_on(number, sheet, objects):
 
     def cover(box):
         for earlier in runs:
-            earlier.is_hidden |= any(all(has(it, point) for it in [box, *clips]) for point in earlier.points)
+            if box[1] <= earlier.points[0][1] <= box[3]:
+                earlier.is_hidden |= any(is_within([box, *clips], point) for point in earlier.points)
 
     for word in re.sub(r"<<.*?>>", "", stream_of(linked(sheet, "Contents", objects)), flags=re.S).split():
         if not word[0].isalpha():
@@ -89,7 +91,7 @@ def runs_on(number, sheet, objects):
                 run.text += "".join(letters[int(code, 16)] for code in re.findall(r"\w{4}", args[0]))
                 run.points.append(placed(pen, size * 0.1, size * 0.3))
             case "ET" if run.text.strip():
-                run.is_hidden = not all(has(clip, point) for clip in clips for point in run.points)
+                run.is_hidden = not all(is_within(clips, point) for point in run.points)
                 (left, y, right, _), reach = box_of(run.points), size * abs(pen[3]) * 0.6
                 cover((left, y - reach, right + reach / 4, y + reach))
                 runs.append(run)
@@ -113,5 +115,6 @@ def box_of(points):
     return (min(xs), min(ys), max(xs), max(ys))
 
 
-def has(box, point):
-    return box[0] <= point[0] <= box[2] and box[1] <= point[1] <= box[3]
+def is_within(boxes, point):
+    x, y = point
+    return all(left <= x <= right and foot <= y <= top for left, foot, right, top in boxes)
