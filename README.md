@@ -10,6 +10,7 @@ been tried only in Chromium.
     stet run --watch    # serves it
     stet prove          # proves its claims
     stet test           # runs its tests, some of them in Chromium
+    stet test --scripts # also prints real pages, which takes Python 3.10 or later
     stet release        # writes the site to site/dist
 
 ## An open question
@@ -57,6 +58,8 @@ title and the results on screen and on paper are the study's.
   shorter list, which is offered whenever one is found. A trial is added only for a pair that no
   listed, running or completed trial has. When every possible pair has been run or is running, any
   trials left are called optional.
+- **On paper, nothing covers anything else,** however many pages the list takes. Its column headings
+  are repeated on each, and an open dialog isn't printed.
 - **A factor's column sorts in the order that you gave its settings,** followed by "not recorded".
   Ties go by trial number.
 - **The CSV puts a ' before names such as -20 °C and E1,** and text such as 3:1, 3-4 or 007, so that
@@ -231,8 +234,9 @@ settings may be put in another order (`read_study`).
   the words of each question, sorting, and all that the page draws, including that each trial shows
   whole. The room between two vials is tested, but the line there has only been looked at. A result's
   field grows by `field-sizing`, so in an older browser it scrolls down instead.
-- That the page fits the width of the paper. Page breaks aren't tested, and the CSV hasn't been tried
-  in a spreadsheet.
+- That the page fits the width of the paper, and that no text is covered on real pages, which
+  test/real_pages.py reads back from Chromium's PDFs. It doesn't read the map's turned labels. The CSV
+  hasn't been tried in a spreadsheet.
 
 ## Decisions where the brief is silent
 

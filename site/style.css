@@ -116,7 +116,10 @@ html, body { background: var(--paper); }
 
 @media print {
   html, body { background: none; print-color-adjust: exact; }
-  .panel { break-inside: avoid; }
-  button.small, .masthead .tools, .offer.row, .unread.row { display: none; }
+
+  /* A grid's row doesn't grow with what page breaks add to it, so the next row would cover its end. */
+  .bench, .workspace, .column { display: block; }
+  .panel { margin-top: 1rem; break-inside: avoid; }
+  dialog, button.small, .masthead .tools, .offer.row, .unread.row { display: none; }
   ::placeholder { color: transparent; }
 }

@@ -27,6 +27,8 @@ dd { margin: 0; }
 
 progress { width: 100%; }
 
+@media print { .step::after { display: none; } }
+
 @media (max-width: 46rem) {
   .summary { grid-template-columns: repeat(3, 1fr); gap: 1rem; }
   .step::after { display: none; }

@@ -87,8 +87,21 @@
 }
 
 @media print {
-  /* A real table repeats its heading on each sheet. */
-  .trials.fits-paper :global(:is(table, thead, tbody, tr)) { display: revert; }
+  /* A real table repeats its heading on each sheet, and its rows make room for a page break. */
+  .trials :global(:is(table, thead, tbody)), .trials.fits-paper :global(tr) { display: revert; }
+
+  /* With long names, each row is a grid of its own, and the same widths keep the rows in line. */
+  .trials:not(.fits-paper) :global(table) { table-layout: fixed; width: 100%; }
+  .trials:not(.fits-paper) :global(:is(th, td):nth-last-child(2)) { grid-column: -2; }
+
+  .trials:not(.fits-paper) :global(tr) {
+    grid-template-columns:
+      4.2rem minmax(0, var(--width-0)) minmax(0, var(--width-1)) minmax(0, var(--width-2))
+      minmax(0, var(--width-3)) minmax(0, var(--width-4)) minmax(0, var(--width-5)) minmax(4.2rem, 1fr);
+    font-size: 0.72rem;
+    break-inside: avoid;
+  }
+
   .trials.fits-paper :global(:is(th, td)) { border-bottom: 1px solid var(--border); line-height: 1.4; overflow-wrap: normal; }
   .trials.fits-paper :global(:is(th, th button, .tag)) { white-space: nowrap; }
   .trials.fits-paper :global(:is(th, td):last-child) { padding-top: 0.3rem; }

@@ -15,7 +15,7 @@ import ./selection
 import ./skipped_list { SkippedList }
 import ./study_field { StudyField }
 import ./tags { BreaksBadge, SettingTag }
-import ./trial_rows { TrialRow, letters_across, trial_columns, trial_rows }
+import ./trial_rows { TrialRow, column_letters, trial_columns, trial_rows }
 
 // With more letters than this across its settings, a trial's result goes on a line of its own.
 const letters_on_screen = 50
@@ -28,7 +28,8 @@ pub view TrialList() {
   // cells.
   var query = data_table.Query { page_size: 100_000 }
   live rows = trial_rows(state.factors, state.completed, state.running, state.to_run)
-  live letters = letters_across(state.factors)
+  live widths = column_letters(state.factors)
+  live letters = @widths.sum()
   live columns = trial_columns(state.factors)
   live table = data_table.table(
     @rows,
@@ -44,6 +45,12 @@ pub view TrialList() {
     class.is-crowded={@letters > letters_on_screen}
     class.fits-paper={@letters <= letters_on_paper}
     style.--factors="{state.factors.size}"
+    style.--width-0="{@widths.get(0) else 0}ch"
+    style.--width-1="{@widths.get(1) else 0}ch"
+    style.--width-2="{@widths.get(2) else 0}ch"
+    style.--width-3="{@widths.get(3) else 0}ch"
+    style.--width-4="{@widths.get(4) else 0}ch"
+    style.--width-5="{@widths.get(5) else 0}ch"
     aria-label="Trials"
     tabindex="-1"
   >

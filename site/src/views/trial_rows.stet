@@ -69,9 +69,9 @@ pub fn trial_columns(factors: [Factor]) -> List<Column> {
   columns + [column("new_pairs", "New pairs"), column("result", "Result")]
 }
 
-// About how many letters wide the factors' columns are, with their padding, if no name wraps.
-pub fn letters_across(factors: [Factor]) -> Int {
-  factors.sum(factor => {
+// About how many letters wide each factor's column is, with its padding, if no name wraps.
+pub fn column_letters(factors: [Factor]) -> List<Int> {
+  factors.map(factor => {
     longest = factor.settings.map(setting => setting.name.char_count()).max() else 0
     max(longest, factor.name.char_count()) + 4
   })
