@@ -157,6 +157,63 @@ test "if a clause leaves a pair to a skipped trial alone, it's back on the list,
   expect skipped_shown(tab) == [trial_18]
 }
 
+// These two clauses leave Pt + 140 °C to trial 18 alone.
+fn bring_back_18(tab: BrowserTab) {
+  fix_list(tab)
+  tab.click("Skip trial 18")
+  for required in ["Then Support Carbon", "Then Solvent Toluene"] {
+    click_each(tab, ["Add clause", "If Metal is Pt", "If Temperature is 140 °C"])
+    click_each(tab, ["Require one of", required, "Save clause"])
+  }
+}
+
+// The trials that say "Was skipped" in the list, and those that do in a batch.
+fn marks_shown(tab: BrowserTab) -> (List<Text>, List<Text>) {
+  (marks_in(tab, ".trials tbody tr"), marks_in(tab, ".batch li"))
+}
+
+fn marks_in(tab: BrowserTab, rows: Str) -> List<Text> {
+  tab.texts(css(rows, showing: "Was skipped")).map(text => text.cut(' ').0)
+}
+
+test "a skipped trial that has to go back is marked, wherever the study is read" {
+  set_time_limit(3m)
+  tab = open_tab("/")
+  bring_back_18(tab)
+  expect figures(tab)[1..3] == ["119", "19"] and skipped_shown(tab) == []
+  expect marks_shown(tab) == (["18"], ["18"]) and planned_shown(tab)[4] == "140 °C: 1 9 11 18"
+  tab.click("Undo")
+  expect skipped_shown(tab) == [trial_18] and marks_shown(tab) == ([], [])
+  tab.click("Redo")
+  expect marks_shown(tab) == (["18"], ["18"])
+  tab.reload()
+  click_each(tab, ["Study", "Save to a file"])
+  colleague = open_tab("/", browser: "colleague")
+  open_file(colleague, tab.downloads()[1].body)
+  for reader in [tab, open_tab("/"), colleague] { expect marks_shown(reader) == (["18"], ["18"]) }
+  statuses = download_statuses(tab)
+  expect statuses[18] == "to run (was skipped)||planned 5"
+  expect statuses.count(status => status.contains("skipped")) == 1
+  tab.set_printing(true)
+  expect marks_shown(tab) == (["18"], ["18"])
+}
+
+test "the mark lasts through a failed vial, and goes if the trial is skipped again and restored" {
+  set_time_limit(2m)
+  tab = open_tab("/")
+  bring_back_18(tab)
+  tab.click("Start planned batch 5")
+  expect marks_shown(tab) == (["18"], ["18"])
+    and download_statuses(tab)[18] == "running (was skipped)||B1"
+  click_each(tab, ["Finish B1", "Trial 18 failed", "Finish batch", "Apply C8"])
+  expect marks_shown(tab) == (["18"], ["18"])
+    and download_statuses(tab)[18].starts_with("to run (was skipped)|")
+  tab.click("Skip trial 18")
+  expect skipped_shown(tab) == [trial_18] and download_statuses(tab)[18] == "skipped||"
+  tab.click("Restore trial 18")
+  expect marks_shown(tab) == ([], []) and download_statuses(tab)[18].starts_with("to run|")
+}
+
 // The second tab has a browser of its own, so that the first doesn't hear of its save.
 fn after_unheard(step: Str) -> BrowserTab {
   (first, second) = (open_tab("/"), open_tab("/", browser: "second"))
