@@ -111,6 +111,35 @@ pub fn changed(study: Study, change: Change) -> Study fails Problem {
     }
   }
 
+  // If it has to go back, it's listed under its number, and marked.
+  claim if succeeds and is_well_formed(study) {
+    every trial in study.still_skipped(study.plan().proposed) {
+      result.skipped.has(trial)
+        or change == :restore(trial)
+        or change == :complete(trial.settings)
+        or not is_combination(result.factors, trial.settings)
+        or (has_label(result.listed, trial) and result.was_skipped.has(trial.number))
+    }
+  }
+
+  // The mark lasts for as long as the trial is to run or running.
+  claim if succeeds {
+    every trial in study.running + study.numbered(study.plan().proposed) {
+      if study.is_marked(trial) and has_label(result.running + result.listed, trial) {
+        result.was_skipped.has(trial.number)
+      }
+    }
+  }
+
+  // It lasts no longer, and no other trial gets one.
+  claim if succeeds and is_well_formed(study) {
+    every number in result.was_skipped {
+      (any trial in result.running + result.listed { trial.number == number })
+        and (study.was_skipped.has(number)
+          or any trial in study.skipped { trial.number == number and change != :restore(trial) })
+    }
+  }
+
   // A restored trial is back on the list under its number, if it's still permitted.
   claim if succeeds and change is :restore(trial) and is_well_formed(study) {
     not result.skipped.has(trial)

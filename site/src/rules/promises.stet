@@ -149,6 +149,27 @@ pub proof fn skipped_trials_are_not_proposed(study: Study) {
   skipped_trials_are_nowhere_else(study)
 }
 
+// No edit but Restore shows a skipped trial as one to run, under any number, without its mark.
+pub proof fn skipped_trials_come_back_marked(study: Study, change: Change) {
+  require is_well_formed(study)
+  claim if study.plan() returns plan
+      and changed(study, change) returns next
+      and next.plan() returns next_plan
+      and next.numbered(next_plan.proposed) returns to_run {
+    every skipped in study.still_skipped(plan.proposed) {
+      every trial in to_run {
+        trial.settings != skipped.settings or next.is_marked(trial) or change == :restore(skipped)
+      }
+    }
+  }
+
+  if changed(study, change) returns next {
+    started_trials_are_not_proposed(next)
+    prove next.listed.all_distinct(trial => trial.settings)
+    prove every trial in next.listed { next.known_number(trial.settings) == trial.number }
+  }
+}
+
 // Skipping or restoring a trial leaves the completed and running trials as they were, and the
 // factors and clauses too, which alone say what's permitted and what's ruled out.
 pub proof fn skips_change_nothing_else(study: Study, change: Change) {

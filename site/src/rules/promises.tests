@@ -33,6 +33,7 @@ type Step =
   | skip
   | restore
   | record_skipped
+  | corner_skipped
 
 type FactorCount = Int where 2 <= it <= 6
 
@@ -41,6 +42,7 @@ data Notebook {
   completed: List<Trial> = [],
   running: List<Trial> = [],
   skipped: List<Trial> = [],
+  marked: List<Int> = [],
   batches: Int = 0,
   has_begun: Bool = false,
   has_sheet: Bool = false,
@@ -57,8 +59,9 @@ test "edits agree with a notebook" (count: FactorCount, steps: [Step; 20], seed:
     [:add_clause, :set_reactor, :start_batch],
     [:set_reactor, :start_batch, :start_batch, :add_clause],
     [:skip, :skip, :add_clause, :skip],
+    [:set_reactor, :skip] + List.filled(count - 2, Step.corner_skipped),
   ]
-  for step in openings[seed % 5] + steps.list() {
+  for step in openings[seed % 6] + steps.list() {
     if step == :undo {
       (version, page) = versions.pop() else continue
       study = version.restored_over(study)
@@ -90,6 +93,11 @@ test "edits agree with a notebook" (count: FactorCount, steps: [Step; 20], seed:
 
     expect study.completed == notebook.completed and study.running == notebook.running
     expect study.skipped == notebook.skipped
+    expect study.was_skipped.sorted() == notebook.marked.sorted()
+    for trial in study.running + to_run(study) {
+      expect study.is_marked(trial) == notebook.marked.has(trial.number)
+    }
+
     expect not notebook.skipped.any(trial => study.plan().proposed.has(trial.settings))
     expect_batches(study)
     expect read_study(json.encode(study)) == study
@@ -137,7 +145,8 @@ fn Notebook.write(edit self, change: Change, next: Study) {
 }
 
 // A skip is forgotten if its trial no longer fits. One gives way only if a pair would otherwise
-// have no trial, even with the others that gave way.
+// have no trial, even with the others that gave way. Its trial is then marked, until it's neither
+// to run nor running.
 fn Notebook.review_skips(edit self, next: Study) {
   grid = all_combinations(next.factors)
   @skipped.retain(trial => grid.has(trial.settings))
@@ -145,7 +154,10 @@ fn Notebook.review_skips(edit self, next: Study) {
   @skipped.retain(trial => not returned.has(trial))
   for trial in returned {
     expect costs_a_pair(Study { ..next, skipped: @skipped }, trial)
+    @marked.push(trial.number)
   }
+
+  @marked.retain(number => (next.running + next.listed).any(trial => trial.number == number))
 }
 
 // Whether fewer pairs could ever be run if this trial were skipped too.
@@ -282,6 +294,16 @@ fn change_for(step: Step, study: Study, edit rng: random.Rng) -> Change? {
     :skip => :skip(try pick(to_run(study), edit rng))
     :restore => :restore(try pick(study.skipped, edit rng))
     :record_skipped => :complete((try pick(study.skipped, edit rng)).settings)
+    :corner_skipped => {
+      // Once there's such a clause for each later factor, only this trial has its first pair.
+      ids = (try study.skipped.first()).settings
+      needs = ids[min(2, ids.size)..].map(id => need(1, [[ids[0]], [ids[1]]], [id]))
+      :add_clause(
+        try needs.first_where(
+          new => not study.clauses.any(had => Clause { ..had, number: 1 } == new)
+        )
+      )
+    }
     :retitle => :retitle("Screen {rng.below(100)}")
     :add_clause => :add_clause(random_clause(study.factors, edit rng))
     :switch_clause => {

@@ -15,6 +15,8 @@ pub data Trial { key number: Int, settings: List<Id>, result: Text = "", batch: 
 // `has_sheet` remembers that the list has been downloaded or printed.
 // `skipped` has the trials that the team would rather not run. It's only shown by way of
 // `still_skipped`, and `has_skipped` remembers that work began, even if they've all been restored.
+// `was_skipped` has the numbers of the listed and running trials whose skips had to give way. It's
+// only shown by way of `is_marked`.
 pub data Study {
   title: Text,
   factors: List<Factor>,
@@ -29,6 +31,7 @@ pub data Study {
   batches_started: Int = 0,
   skipped: List<Trial> = [],
   has_skipped: Bool = false,
+  was_skipped: List<Int> = [],
 }
 
 pub Study is Json
@@ -69,6 +72,12 @@ pub fn Study.still_skipped(self, proposed: [Combination]) -> List<Trial> {
   @skipped.filter(
     trial => is_in_grid(@factors, trial.settings) and not proposed.has(trial.settings)
   )
+}
+
+// Whether a trial that's to run or running is marked "Was skipped". In a file that was edited by
+// hand, it may still be among the skipped trials.
+pub fn Study.is_marked(self, trial: Trial) -> Bool {
+  @was_skipped.has(trial.number) or @skipped.any(other => other.settings == trial.settings)
 }
 
 pub fn settings_of(trials: [Trial]) -> List<List<Id>> { trials.map(trial => trial.settings) }
