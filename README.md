@@ -13,12 +13,6 @@ been tried only in Chromium.
     stet test --scripts # also prints real pages, which takes Python 3.10 or later
     stet release        # writes the site to site/dist
 
-## An open question
-
-Should a skip be allowed to leave a possible pair with no trial? The brief says that every such pair is
-in a trial, and the request for Skip doesn't say otherwise, so for now the pair wins. See the end of
-"Skipping a trial".
-
 ## Using it
 
 The page opens on an example, whose chemistry is only an illustration. **Study → New blank study**
@@ -83,6 +77,10 @@ title and the results on screen and on paper are the study's.
   permitted combination that isn't skipped. So in a study with two factors, it's always refused. If a
   later edit, such as a new clause, leaves a pair to skipped trials alone, one of them goes back on the
   list under its number, and a notice in that tab says so until it's dismissed or you reload.
+- **A skipped trial that has had to go back is marked "Was skipped",** in the list and in its batch, on
+  paper too. Its status in the CSV is "to run (was skipped)" or "running (was skipped)". The mark is
+  saved with the study, and lasts until the trial is completed, skipped again or otherwise dropped, so
+  a failed vial keeps it. Restore gives no mark, and older files have none.
 
 ### The reactor
 
@@ -258,8 +256,11 @@ settings may be put in another order (`read_study`).
   there has been no sheet, the list may then be numbered afresh.
 - Restoring a trial leaves on the list any that were added in its place. The shorter list is offered
   if a trial is then spare.
-- A skipped trial that has had to go back on the list is like any other. It isn't skipped again if the
-  clause is then switched off, though undo does bring the skip back.
+- A skipped trial that has had to go back on the list isn't skipped again if the clause is then switched
+  off, though undo does bring the skip back.
+- Once a skip or a mark has ended, nothing remembers it. So a skipped trial has no mark if it's recorded
+  and then marked as not run. Nor has one that stopped fitting the factors, or a marked one that left
+  the list, if its settings are later proposed under a new number.
 - Skipped trials aren't counted in the question before a study is replaced.
 - Opening the print preview counts as printing, since a page can't tell whether paper came out.
 - When a study is replaced, Low heat with High pressure isn't taken for High heat with Low pressure,

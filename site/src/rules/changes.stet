@@ -465,6 +465,7 @@ fn apply(edit study: Study, change: Change) {
   }
 
   claim if succeeds { edits_skipped(old study, study, change) }
+  claim study.was_skipped == (old study).was_skipped
   claim if succeeds and change is :skip(trial) {
     not is_needed(
       trial.settings,
@@ -635,7 +636,25 @@ fn update_list(
     ..old study,
     listed: study.listed,
     skipped: study.skipped,
+    was_skipped: study.was_skipped,
     numbers_used: study.numbers_used,
+  }
+
+  claim every number: Int {
+    study.was_skipped.has(number) == any trial in study.running + study.listed {
+      trial.number == number and (old study).is_marked(trial)
+    }
+  }
+
+  claim if study.has_begun() {
+    every trial in (old study).skipped {
+      study.skipped.has(trial)
+        or not is_combination(study.factors, trial.settings)
+        or any listed in study.listed {
+          listed.settings == trial.settings
+            and (old study).known_number(trial.settings) == listed.number
+        }
+    }
   }
 
   claim if study.has_begun() {

@@ -147,7 +147,18 @@ test "a skip outlasts a clause that forbids its trial, but not the trial's setti
 
 test "a skipped trial comes back under its number if a clause leaves a pair to it alone" {
   study = changed(with_skips([2, 2, 2], [awkward]), :add_clause(forbid(1, [[10], [20]], [31])))
-  expect study.skipped.is_empty() and study.listed.has(awkward)
+  expect study.skipped.is_empty() and study.listed.has(awkward) and study.was_skipped == [7]
+}
+
+test "its mark goes when it's completed or dropped, and doesn't come back" {
+  study = changed(with_skips([2, 2, 2], [awkward]), :add_clause(forbid(1, [[10], [20]], [31])))
+  expect changed(study, :shorten).was_skipped == [7]
+  (there, back) = each(
+    (Change.complete(awkward.settings), Change.reopen(7)),
+    (Change.add_clause(forbid(2, [[10]], [20])), Change.remove_clause(2)),
+  )
+  without_mark = changed(study, there)
+  expect without_mark.was_skipped == [] and changed(without_mark, back).was_skipped == []
 }
 
 test "if two skipped trials could cover such a pair, only one comes back" {
@@ -167,6 +178,7 @@ test "so does one in a file that was edited by hand" {
 
   proposed = study.plan().proposed
   expect study.numbered(proposed) == [awkward] and study.still_skipped(proposed).is_empty()
+  expect study.is_marked(awkward) and changed(study, :issue_sheet).was_skipped == [7]
 }
 
 test "only a trial to run can be skipped, and only a skipped one restored" {
@@ -211,6 +223,7 @@ test "a skipped trial comes back if the vial that had its pair fails" {
 
   expect changed(study, :finish_batch(1, [])).skipped == [awkward]
   expect changed(study, :finish_batch(1, [1])).listed.has(awkward)
+  expect changed(study, :finish_batch(1, [1])).was_skipped == [7]
 }
 
 type Step = add(Sketch) | remove(u8) | run(u8) | shorten

@@ -133,7 +133,8 @@ pub fn check_study(study: Study) fails Problem {
     "A trial is in a batch that was never started.",
   )
   insist(
-    study.skipped.all(trial => study.has_skipped and trial.batch is none),
+    study.skipped.all(trial => study.has_skipped and trial.batch is none)
+      and (study.has_skipped or study.was_skipped.is_empty()),
     "Its skipped trials are damaged.",
   )
   insist(

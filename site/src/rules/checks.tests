@@ -28,7 +28,7 @@ test "a file from before has_reopened was saved still opens, with its work begun
       + `"completed": [{"number": 1, "settings": [1], "result": "62%"}], "numbers_used": 1}`
   )
   expect study.has_begun() and study.completed[0].result == "62%"
-  expect study.skipped.is_empty()
+  expect study.skipped.is_empty() and study.was_skipped.is_empty()
 }
 
 test "a reactor has to be one that the page could have saved" {
@@ -72,6 +72,7 @@ test "a skipped trial has a number and settings of its own, and no batch" {
     == "Its skipped trials are damaged."
   expect problem_after(it => it.skipped = [Trial { number: 2, settings: [10, 21] }])
     == "Its skipped trials are damaged."
+  expect problem_after(it => it.was_skipped = [2]) == "Its skipped trials are damaged."
   var study = sample()
   skip(edit study, 2, [21, 10])
   expect read_study(json.encode(study)).skipped[0].settings == [10, 21]

@@ -28,7 +28,8 @@ pub fn trial_sheet(study: Study, to_run: [Trial]) -> Text {
 fn status_of(trial: Trial, study: Study) -> Text {
   if study.completed.has(trial) { return "completed" }
   if study.skipped.has(trial) { return "skipped" }
-  if study.running.has(trial) { "running" } else { "to run" }
+  stage = if study.running.has(trial) { "running" } else { "to run" }
+  if study.is_marked(trial) { "{stage} (was skipped)" } else { stage }
 }
 
 fn batch_of(trial: Trial, planned: [List<Trial>]) -> Text {

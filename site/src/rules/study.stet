@@ -160,7 +160,14 @@ pub fn Study.list(edit self, proposed: [Combination]) {
     ..old self,
     listed: (old self).numbered(proposed),
     skipped: (old self).still_skipped(proposed),
+    was_skipped: @was_skipped,
     numbers_used: @numbers_used,
+  }
+
+  claim every number: Int {
+    @was_skipped.has(number) == any trial in @running + @listed {
+      trial.number == number and (old self).is_marked(trial)
+    }
   }
 
   claim every label: Trial {
@@ -172,6 +179,7 @@ pub fn Study.list(edit self, proposed: [Combination]) {
   // A file that was edited by hand may list a number above its `numbers_used`.
   last = @last_trial_number()
   @listed = @numbered(proposed)
+  @was_skipped = (@running + @listed).filter(trial => @is_marked(trial)).map(trial => trial.number)
   @skipped = @still_skipped(proposed)
   @numbers_used = max(last, @last_trial_number())
 }
@@ -202,6 +210,7 @@ pub fn Study.restored_over(self, replaced: Study) -> Study {
     ..self,
     listed: result.listed,
     skipped: result.skipped,
+    was_skipped: result.was_skipped,
     numbers_used: result.numbers_used,
   }
 

@@ -6,7 +6,7 @@ import ../rules/reactor { Reactor }
 import ../rules/study { Trial }
 import ../state
 import ./finish_dialog { FinishDialog }
-import ./tags { BreaksBadge, SettingTag }
+import ./tags { BreaksBadge, SettingTag, WasSkippedBadge }
 
 pub view BatchList() {
   // The dialog keeps the batch as it was, and stays open even if another tab finishes it.
@@ -101,6 +101,7 @@ view Vials(trials: [Trial], shared: [Id]) {
           for id in trial.settings key id {
             if not shared.has(id) { <SettingTag id={id}/> }
           }
+          <WasSkippedBadge trial={trial}/>
           <BreaksBadge settings={trial.settings}/>
         </span>
       </li>

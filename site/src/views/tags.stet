@@ -1,6 +1,7 @@
 // The small labels that stand for a setting or a clause all over the page.
 import ../rules/clauses { Clause }
 import ../rules/factors { Factor, Id, Pair }
+import ../rules/study { Trial }
 import ../state
 
 // Each factor has a color of its own, by its place in the study.
@@ -21,6 +22,11 @@ pub view BreaksBadge(settings: [Id]) {
   if state.broken_clauses(settings) is some(names) {
     <span class="badge warning">"Breaks {names}"</span>
   }
+}
+
+// For a trial that's to run or running. Draws nothing unless a skip of it has had to give way.
+pub view WasSkippedBadge(trial: Trial) {
+  if state.study.is_marked(trial) { <span class="badge warning">"Was skipped"</span> }
 }
 
 // Draws "Pd, Pt or Ru".

@@ -67,7 +67,7 @@
 .is-crowded .gain::before { display: none; }
 .is-crowded :global(td:first-child) { grid-row: span 2; }
 .is-crowded :global(:is(th, td):last-child) { grid-column: 2 / -1; padding-top: 0; }
-.is-crowded :global(td:last-child):has(.skip) { grid-column: -2; padding: 0.3rem 0; }
+.is-crowded :global(td:last-child):has(.skip):not(:has(.outcome)) { grid-column: -2; padding: 0.3rem 0; }
 
 /* Where there's no room for columns, the settings run on beside the number like words. */
 @media screen {
@@ -79,7 +79,7 @@
     .trials :global(tbody tr) { padding-inline-start: 3.9rem; }
     .trials :global(td:first-child) { min-width: 3.3rem; margin-inline-start: -3.6rem; }
     .trials :global(td:last-child) { flex-basis: 100%; }
-    .trials :global(td:last-child):has(.skip) { flex: 1 0 auto; padding: 0; }
+    .trials :global(td:last-child):has(.skip):not(:has(.outcome)) { flex: 1 0 auto; padding: 0; }
     .column-name { display: inline; }
     .outcome { margin-block: 0.15rem; }
     .gain::before { display: none; }

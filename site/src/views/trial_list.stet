@@ -8,13 +8,13 @@ import ../rules/batches { batches_for }
 import ../rules/greedy { short_list }
 import ../rules/plan { without }
 import ../rules/sheet { trial_sheet }
-import ../rules/study { Trial, settings_of }
+import ../rules/study { settings_of }
 import ../state
 import ./record_dialog { RecordDialog }
 import ./selection
 import ./skipped_list { SkippedList }
 import ./study_field { StudyField }
-import ./tags { BreaksBadge, SettingTag }
+import ./tags { BreaksBadge, SettingTag, WasSkippedBadge }
 import ./trial_rows { TrialRow, column_letters, trial_columns, trial_rows }
 
 // With more letters than this across its settings, a trial's result goes on a line of its own.
@@ -164,7 +164,7 @@ view TrialCell(row: TrialRow, field: Str) {
       "{row.number}"
     </label>
     "new_pairs" => <span class="gain" style.--pips="{row.new_pairs}">"+{row.new_pairs}"</span>
-    "result" => if row.is_done or row.batch is not none {
+    "result" => if row.is_done or row.batch is not none or state.study.is_marked(row.trial()) {
       <Outcome row={row}/>
     } else {
       <SkipButton row={row}/>
@@ -192,7 +192,9 @@ view Outcome(row: TrialRow) {
         if row.is_done { "B{batch}" } else { "Running in B{batch}" }
       </span>
     }
+    if not row.is_done { <WasSkippedBadge trial={row.trial()}/> }
     <BreaksBadge settings={row.settings}/>
+    if not row.is_done and row.batch is none { <SkipButton row={row}/> }
   </div>
 }
 
@@ -200,10 +202,7 @@ view SkipButton(row: TrialRow) {
   <button
     class="small skip"
     aria-label="Skip trial {row.number}"
-    on.click={state.make_change(
-      :skip(Trial { number: row.number, settings: row.settings }),
-      state.study,
-    )}
+    on.click={state.make_change(:skip(row.trial()), state.study)}
   >
     "Skip"
   </button>

@@ -77,6 +77,9 @@ pub fn column_letters(factors: [Factor]) -> List<Int> {
   })
 }
 
+// The trial as it would be on the list of those to run.
+pub fn TrialRow.trial(self) -> Trial { Trial { number: @number, settings: @settings } }
+
 // Returns the setting that a row has in one of the factors' columns.
 pub fn TrialRow.setting_in(self, field: Str, factors: [Factor]) -> Id? {
   factor = try factors.get(try (try field.strip_prefix("factor_")).to_int())
