@@ -1,6 +1,10 @@
 // Settings that have the same name in two factors.
+import json
 import test_tabs { BrowserTab, css, open_tab }
 import ./reading { add_factor, click_each, numbers_shown, set_reactor, trials_shown }
+import ./rules/reactor { Reactor }
+import ./rules/samples { factors_of, forbid, need }
+import ./rules/study { Study }
 
 with test_tabs
 
@@ -35,4 +39,88 @@ test "a finding, a batch, a refusal and a skipped trial say which High or Low th
   expect tab.downloads()[0].text().contains(",Low,Low,Low,to run,")
   click_each(tab, ["Apply C1", "Apply C2", skip])
   expect tab.texts(css(".skipped .tag")) == ["Temperature Low", "Pressure Low", "Loading Low"]
+}
+
+// What the settings of F1, F2 and F3 have to be called where nothing else names their factor.
+const namings: List<List<List<Text>>> = [
+  [["F1 Low", "F1 High", "F1 Top"], ["F2 Low", "F2 High"], ["F3 High", "F3 Top"]],
+  [["F1 Low", "Hot", "Top"], ["F2 Low", "F2 High"], ["F3 High", "LOW"]],
+]
+
+// The parts of the page where a heading or a sentence names the factor.
+const headed = ".choice, .sentence, .labels"
+
+fn name_in(label: Str) -> Text { label.cut(' ').1 else label }
+
+// Its clauses leave a finding, a setting that no trial can use, and a trial that can't be skipped.
+fn study_named(labels: [List<Text>]) -> Study {
+  var factors = factors_of([3, 2, 2])
+  for at, names in labels {
+    for place, label in names { factors[at].settings[place].name = name_in(label) }
+  }
+
+  clauses = [need(1, [[11, 12]], [21]), forbid(2, [[21]], [31]), need(3, [[12]], [31])].list()
+  Study { title: "Sample", factors, clauses, reactor: Reactor { vials: 4, shared: [2] } }
+}
+
+// Counts the uses of a shared name that don't have a factor in front.
+fn bare_names(texts: [Text], labels: [List<Text>]) -> Int {
+  shared = labels.flat_map(names => names).filter(label => label.has(' '))
+  var text = texts.join("|")
+  for label in shared { text = text.replace(label, "") }
+  Set.of(shared.map(label => name_in(label)))
+    .keys()
+    .sum(name => text.split_text(name).list().size - 1)
+}
+
+fn expect_told_apart(tab: BrowserTab, labels: [List<Text>], named: Str) {
+  expect bare_names(tab.texts(css("main")), labels) == bare_names(tab.texts(css(named)), labels)
+  for at, names in labels {
+    tags = ".tag.tint-{at}"
+    expect tab.texts(css("{tags}:not(:is({named}) *)")).all(text => names.has(text))
+    expect tab.texts(css(":is({named}) {tags}"))
+      .all(text => names.any(label => name_in(label) == text))
+  }
+}
+
+test "a shared name has its factor in front just where nothing else names it, all over the page" {
+  set_time_limit(3m)
+  labels = each(namings)
+  tab = open_tab("/")
+  tab.store(:unsent, "study", json.encode(study_named(labels)))
+  named = "{headed}, .trials tbody"
+  tour: List<List<Text>> = [
+    [css(".unusable summary")],
+    ["{labels[0][1]} + {labels[2][1]}"],
+    ["Edit C1"],
+    ["Cancel", "Record a trial"],
+    ["Cancel", "Skip trial 1"],
+    ["Apply C1", "Apply C2", "Apply C3", "Skip trial 1", "Start planned batch 1"],
+    ["Finish B1"],
+    ["Finish batch"],
+  ]
+  for steps in tour {
+    for step in steps { tab.click(step) }
+    expect_told_apart(tab, labels, named)
+  }
+
+  expect tab.screen().contains("can't be skipped") and tab.is_visible(css(".skipped"))
+
+  // A phone's list has no columns, and paper's has.
+  tab.resize(390, 800)
+  expect_told_apart(tab, labels, headed)
+  expect not tab.overflows_horizontally(css("html"))
+  tab.set_printing(true)
+  expect_told_apart(tab, labels, named)
+}
+
+test "so does the question before a rename, for the old name and the new" {
+  tab = open_tab("/")
+  tab.store(:unsent, "study", json.encode(study_named(namings[1])))
+  click_each(tab, ["Download CSV", "Edit F1"])
+  tab.type("Setting 1", "Cold")
+  tab.type("Setting 2", "High")
+  tab.click("Save factor")
+  expect tab.screen().contains("“F1 Low” would become “Cold” in")
+  expect tab.screen().contains("“Hot” would become “F1 High” in")
 }
