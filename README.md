@@ -20,8 +20,9 @@ starts your own.
 
 1. **Settings.** Add factors such as Metal, each with settings such as Pd and Pt.
 2. **Clauses.** Pick settings under *If*, and those to forbid or require under *Then*. Several picks
-   from one factor mean "or", and picks from several factors mean "and". The dialog shows what the
-   clause would rule out before you save it. Switch a clause off to see what it costs you.
+   from one factor mean "or". Under *If*, picks from several factors mean "and". *Then* takes settings
+   from one factor only, so a pick from another replaces them. The dialog shows what the clause would
+   rule out before you save it. Switch a clause off to see what it costs you.
 3. **Pairs.** The map has a square for each pair, with the number of a trial that has it. An amber
    square is ruled out indirectly. Pick it to see the clauses involved, and which of them each way
    of finishing the trial would break.
@@ -36,6 +37,10 @@ Ctrl+Shift+Z undo and redo, until the page is reloaded, another tab changes the 
 sheet is downloaded or printed. In a field, those keys change that field's text at most, and leave the
 cursor there. In a dialog, they change nothing behind it. Apart from text that you're still typing, the
 title and the results on screen and on paper are the study's.
+
+Where two factors have a setting of the same name, the factor comes first, as in "Pressure High",
+wherever no heading or sentence already names it. That includes notices, dialogs, and the list when the
+window is too narrow for columns. The CSV has the names alone.
 
 ### The bench sheet
 
@@ -276,7 +281,7 @@ settings may be put in another order (`read_study`).
   the latest typing in another field, and then does nothing.
 - A combination can be recorded once, so replicates go in its result. The order in which a file lists
   a trial's settings never makes it a different trial.
-- Names that differ only in case are different, as Co and CO are.
+- Names that differ only in case are different, as Co and CO are, so neither gets its factor in front.
 - A study has at most 6 factors, 10 settings in each, and 5,000 combinations.
 
 ## The code

@@ -1,4 +1,5 @@
 // The things that a team can vary, and the grid of all their combinations.
+import unicode
 
 // Clauses and trials name a setting by its id, so that it can be renamed or moved.
 pub type Id = Int
@@ -24,6 +25,21 @@ pub fn Factor.is_set_by(self, ids: [Id]) -> Bool { ids.any(id => @has(id)) }
 // Returns the name of the setting that a trial has for this factor.
 pub fn Factor.name_in(self, ids: [Id]) -> Text? {
   (try @settings.first_where(setting => ids.has(setting.id))).name
+}
+
+// What to call one of this factor's settings where nothing else names the factor. That's
+// "Pressure High" if another factor has a High too, and otherwise just "High".
+pub fn Factor.label(self, name: Str, factors: [Factor]) -> Text {
+  @prefix_for(name, factors) + name
+}
+
+pub fn Factor.prefix_for(self, name: Str, factors: [Factor]) -> Text {
+  is_shared = factors.any(other => {
+    other.id != @id
+      and other.settings.any(setting => unicode.trim(setting.name) == unicode.trim(name))
+  })
+
+  if is_shared { "{@name} " } else { "" }
 }
 
 // Every factor has a setting, and an id names just one factor, or just one setting.

@@ -165,9 +165,8 @@ pub fn Study.list(edit self, proposed: [Combination]) {
   }
 
   claim every number: Int {
-    @was_skipped.has(number) == any trial in @running + @listed {
-      trial.number == number and (old self).is_marked(trial)
-    }
+    @was_skipped.has(number)
+      == any trial in @running + @listed { trial.number == number and (old self).is_marked(trial) }
   }
 
   claim every label: Trial {

@@ -51,7 +51,7 @@ pub view FactorEditor(start: Factor?, on.close) {
       has_been_run = renamed.any(rename => rename.completed > 0 or rename.running > 0)
       is_sure = await dialog.confirm(
         if has_been_run { "Rename what has been run?" } else { "Rename what's on the sheet?" },
-        detail: rename_warning(renamed),
+        detail: rename_warning(renamed, start else factor, factor),
         accept: "Rename",
         is_destructive: true,
       )
@@ -161,7 +161,7 @@ view SettingFields(edit settings: List<Setting>, on.remove: Setting) {
   </div>
 }
 
-fn rename_warning(renamed: [Rename]) -> Text {
+fn rename_warning(renamed: [Rename], before: Factor, after: Factor) -> Text {
   sentences: List<Text> = renamed.map(rename => {
     trials = counted([
       (rename.completed, "completed trial", "completed trials"),
@@ -169,7 +169,8 @@ fn rename_warning(renamed: [Rename]) -> Text {
       (rename.to_run, "trial to run", "trials to run"),
       (rename.skipped, "skipped trial", "skipped trials"),
     ])
-    "“{rename.from}” would become “{rename.to}” in {trials}."
+    (from, to) = (before.label(rename.from, state.factors), after.label(rename.to, state.factors))
+    "“{from}” would become “{to}” in {trials}."
   })
 
   "{sentences.join(" ")} A different substance should be added as a new setting."

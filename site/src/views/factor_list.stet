@@ -28,7 +28,7 @@ pub view FactorList() {
           <div class="choice">
             <span>{factor.name}</span>
             <div class="tags">
-              for setting in factor.settings { <SettingTag id={setting.id}/> }
+              for setting in factor.settings { <SettingTag id={setting.id} is_bare={true}/> }
             </div>
           </div>
           <button

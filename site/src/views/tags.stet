@@ -9,8 +9,14 @@ pub fn tint_of(setting: Id) -> Int {
   state.factors.find_where(factor => factor.has(setting)) else 0
 }
 
-pub view SettingTag(id: Id) {
-  <span class="tag tint-{tint_of(id)}">{state.name_of(id)}</span>
+// `is_bare` leaves out the factor, where a heading or a sentence already names it.
+pub view SettingTag(id: Id, is_bare: Bool = false) {
+  prefix = state.prefix_of(id)
+
+  <span class="tag tint-{tint_of(id)}">
+    if not is_bare and not prefix.is_empty() { <span class="tag-factor">{prefix}</span> }
+    {state.name_of(id)}
+  </span>
 }
 
 pub view ClauseTag(number: Int) {
@@ -30,12 +36,12 @@ pub view WasSkippedBadge(trial: Trial) {
 }
 
 // Draws "Pd, Pt or Ru".
-pub view Alternatives(ids: [Id]) {
+pub view Alternatives(ids: [Id], is_bare: Bool = false) {
   for at, id in ids key id {
     if at > 0 {
       if at == ids.size - 1 { " or " } else { ", " }
     }
-    <SettingTag id={id}/>
+    <SettingTag id={id} is_bare={is_bare}/>
   }
 }
 
@@ -43,7 +49,8 @@ pub view ClauseSentence(clause: Clause) {
   <span class="sentence">
     for at, condition in clause.when {
       if at == 0 { "If " } else { " and " }
-      "{state.factor_name(condition.factor)} is " <Alternatives ids={condition.settings}/>
+      "{state.factor_name(condition.factor)} is "
+      <Alternatives ids={condition.settings} is_bare={true}/>
     }
     if not clause.when.is_empty() { ", " }
     {state.factor_name(clause.then.factor)}
@@ -51,7 +58,7 @@ pub view ClauseSentence(clause: Clause) {
       :forbids => " must not be "
       :requires => " must be "
     }
-    <Alternatives ids={clause.then.settings}/>
+    <Alternatives ids={clause.then.settings} is_bare={true}/>
   </span>
 }
 
