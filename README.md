@@ -157,8 +157,11 @@ settings may be put in another order (`read_study`).
   (`changed`).
 - **A skipped trial is proposed only if it has a pair that nothing else could cover:** no completed or
   running trial, and no permitted combination that isn't skipped (`skipped_trials_are_not_proposed`).
-  It's only tested that it then keeps its number, that a notice says so, and that no more come back
-  than have to.
+  It's only tested that a notice then says so, and that no more come back than have to.
+- **No edit but Restore puts a skipped trial back on the list without its mark**
+  (`skipped_trials_come_back_marked`). It keeps its number, the mark lasts just as long as the trial is
+  listed or running, and no other trial gets one (`changed`). That the list, the batches and the CSV
+  show the mark is only tested.
 - **A permitted trial stays skipped** until you restore or record it, it no longer fits the factors, or
   it has such a pair (`changed`). That a skip outlasts a clause which forbids its trial is only tested.
 - **What you enter is what the study holds.** Ticking a trial records it under the number that it had
@@ -227,6 +230,7 @@ settings may be put in another order (`read_study`).
 - That a trial keeps its number if a file has its settings in another order.
 - That the list is short, and takes few batches. The search is greedy, with several seeded attempts,
   and needn't find the best list. When the shorter list is offered, and what it's said to save.
+- That a setting has its factor in front just where its name is shared and nothing else names the factor.
 - The forecast in the clause dialog, turning your picks into a clause, what each clause is said to
   forbid, and the "New pairs" column.
 - That two tabs' edits to different things are both saved, that a clause is refused if its settings
@@ -291,6 +295,7 @@ settings may be put in another order (`read_study`).
   warn of. The folder proofs has blame.stet's lemmas.
 - site/src/state.stet holds the open study, unread.stet looks after those that couldn't be read, and
   site/src/views draws them.
+- test/real_pages.py prints the built site, with test/paper to drive Chromium and read its PDFs.
 
 The page uses Stet's look, data table, sortable list, undo history, dialogs, menus, toasts, tooltips,
 shortcuts and icons. It leaves these:

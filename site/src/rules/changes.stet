@@ -9,7 +9,7 @@ import ./factors { Combination, Factor, Id, is_combination }
 import ./greedy { gap_fillers, short_list }
 import ./plan { is_needed, pair_outside, pairs_in, was_needed_before, without }
 import ./reactor { Reactor }
-import ./study { Study, Trial, agree_with, has_label, settings_of }
+import ./study { Study, Trial, agree_with, carries_marks, has_label, settings_of }
 
 pub type Change =
   | retitle(Text)
@@ -225,6 +225,12 @@ pub fn changed(study: Study, change: Change) -> Study fails Problem {
     every trial in shown { agree_with(shown, trial) }
   }
 
+  proof if is_well_formed(study) { skipped_trials_are_nowhere_else(study) }
+  spec marks = next.was_skipped
+  prove every trial in study.running + shown {
+    if study.is_marked(trial) { marks.has(trial.number) }
+  }
+
   spec set_aside = next.skipped
   prove set_aside == study.still_skipped(before.proposed)
   prove if is_well_formed(study) {
@@ -298,6 +304,7 @@ pub fn changed(study: Study, change: Change) -> Study fails Problem {
   prove next.listed.all_distinct(trial => trial.settings)
   has_new_reactor = next.reactor != study.reactor
   spec applied = next
+  prove applied.has_skips_apart()
   update_list(edit next, before.permitted, has_new_reactor, change is :shorten)
   prove if change is :skip(trial) { next.skipped.has(trial) }
 
@@ -642,23 +649,7 @@ fn update_list(
     numbers_used: study.numbers_used,
   }
 
-  claim every number: Int {
-    study.was_skipped.has(number) == any trial in study.running + study.listed {
-      trial.number == number and (old study).is_marked(trial)
-    }
-  }
-
-  claim if study.has_begun() {
-    every trial in (old study).skipped {
-      study.skipped.has(trial)
-        or not is_combination(study.factors, trial.settings)
-        or any listed in study.listed {
-          listed.settings == trial.settings
-            and (old study).known_number(trial.settings) == listed.number
-        }
-    }
-  }
-
+  claim if (old study).has_skips_apart() { carries_marks(old study, study) }
   claim if study.has_begun() {
     every label: Trial {
       if (old study).reserves(label) { study.reserves(label) }

@@ -48,6 +48,8 @@ pub proof fn skipped_trials_are_nowhere_else(study: Study) {
       other.settings != trial.settings and other.number != trial.number
     }
   }
+
+  claim study.has_skips_apart()
 }
 
 pub fn read_study(text: Str) -> Study fails Problem {

@@ -117,6 +117,32 @@ pub spec fn Study.has_labeled(self, label: Trial) -> Bool {
     or has_label(@skipped, label)
 }
 
+// Whether no other trial that's skipped, listed or running has a skipped trial's settings.
+pub spec fn Study.has_skips_apart(self) -> Bool {
+  @skipped.all_distinct(trial => trial.settings) and every trial in @skipped {
+    (every other in @running { other.settings != trial.settings })
+      and every other in @listed { other.settings != trial.settings }
+  }
+}
+
+// Whether a new list marks just the trials that were marked, and those whose skips it ended.
+pub spec fn carries_marks(before: Study, after: Study) -> Bool {
+  (every trial in before.skipped {
+    after.skipped.has(trial)
+      or not is_combination(after.factors, trial.settings)
+      or (has_label(after.listed, trial) and after.was_skipped.has(trial.number))
+  })
+    and (every trial in after.running + after.listed {
+      if before.was_skipped.has(trial.number) { after.was_skipped.has(trial.number) }
+    })
+    and every number in after.was_skipped {
+      (any trial in after.running + after.listed { trial.number == number })
+        and (before.was_skipped.has(number) or any trial in before.skipped {
+          trial.number == number and not after.skipped.has(trial)
+        })
+    }
+}
+
 // A trial that's listed or skipped keeps its number, and any other gets a new one.
 pub fn Study.numbered(self, proposed: [Combination]) -> List<Trial> {
   claim result.map(trial => trial.settings) == proposed
@@ -164,20 +190,28 @@ pub fn Study.list(edit self, proposed: [Combination]) {
     numbers_used: @numbers_used,
   }
 
-  claim every number: Int {
-    @was_skipped.has(number)
-      == any trial in @running + @listed { trial.number == number and (old self).is_marked(trial) }
+  claim every trial in @running + @listed {
+    if (old self).is_marked(trial) { @was_skipped.has(trial.number) }
   }
 
+  claim if (old self).has_skips_apart() { carries_marks(old self, self) }
   claim every label: Trial {
     if (old self).reserves(label) { @reserves(label) }
   }
 
   claim every trial in @completed + @running + @listed + @skipped { trial.number <= @numbers_used }
 
+  prove if @has_skips_apart() {
+    every trial in @skipped { @known_number(trial.settings) == trial.number }
+  }
+
   // A file that was edited by hand may list a number above its `numbers_used`.
   last = @last_trial_number()
   @listed = @numbered(proposed)
+  prove every ids in proposed {
+    any trial in @listed { trial.settings == ids }
+  }
+
   @was_skipped = (@running + @listed).filter(trial => @is_marked(trial)).map(trial => trial.number)
   @skipped = @still_skipped(proposed)
   @numbers_used = max(last, @last_trial_number())
