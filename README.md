@@ -212,8 +212,9 @@ settings may be put in another order (`read_study`).
 
 - Undo, redo and opening another study replace the whole study, so the rules about edits don't cover
   them. Undo can take back a completed trial without asking. Undoing back to before work began frees
-  every number, even a skipped trial's. Two parts of undo are proved: telling whether a completed trial
-  would be lost (`completed_missing_from`), and keeping used numbers used (`restored_over`).
+  every number, even a skipped trial's. Some parts of undo are proved: telling whether a completed trial
+  would be lost (`completed_missing_from`), keeping used numbers used, and keeping the marks of the
+  version that it brings back (`restored_over`).
 - Comparing settings by name, between two tabs or two studies, is only tested (`are_named_alike`,
   `is_copy`). So is counting a sheet as the start of work (`Study.has_begun`).
 - No proof says that an edit is accepted, or, apart from `dead_ends`, that a call doesn't panic.

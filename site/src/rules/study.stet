@@ -248,6 +248,10 @@ pub fn Study.restored_over(self, replaced: Study) -> Study {
   }
 
   claim result.skipped == @skipped or result.skipped == @still_skipped(@plan().proposed)
+  claim every trial in result.running + result.listed {
+    if @is_marked(trial) { result.is_marked(trial) }
+  }
+
   claim every label: Trial {
     if @reserves(label) { result.reserves(label) }
   }
