@@ -1,11 +1,11 @@
 import json
 import test_tabs { BrowserTab, css, open_tab }
+import ./helpers/acting { add_factor, click_each, enter, open_file, set_reactor }
+import ./helpers/reading {
+  figures, labels_shown, numbers_shown, pairs_among, skipped_shown, trials_shown,
+}
 import ./rules/samples { factors_of, forbid }
 import ./rules/study { Study, Trial }
-import ./reading {
-  add_factor, click_each, figures, labels_shown, numbers_shown, open_file, pairs_among, set_reactor,
-  skipped_shown, trials_shown,
-}
 
 with test_tabs
 
@@ -55,8 +55,7 @@ test "undo says so even if it brings back as many completed trials as it takes" 
     completed: [Trial { number: 1, settings: [10, 20] }, Trial { number: 2, settings: [11, 21] }],
   }
 
-  tab.add_file("other.json", "application/json", json.encode(other))
-  tab.type(css("#study-file"), "other.json")
+  open_file(tab, json.encode(other))
   click_each(tab, ["Replace", "Undo"])
   expect tab.is_visible("That took back 2 completed trials. Redo restores them.")
 }
@@ -170,10 +169,7 @@ test "nor can undo or redo erase one that this tab hasn't heard of yet" {
 
 test "the title can be changed, but not left blank" {
   tab = open_tab("/")
-  for title in ["Coupling screen", " "] {
-    tab.type("Study title", title)
-    tab.press("enter")
-  }
+  for title in ["Coupling screen", " "] { enter(tab, "Study title", title) }
 
   expect tab.is_visible("The study needs a title.")
   expect tab.value("Study title") == "Coupling screen"

@@ -1,7 +1,8 @@
 // Each trial can be read whole, whatever its names and the window's width.
 import json
 import test_tabs { BrowserTab, css, open_tab, wait }
-import ./reading { add_factor, click_each, fix_list, set_reactor, skipped_shown }
+import ./helpers/acting { add_factor, click_each, fix_list, print, set_reactor }
+import ./helpers/reading { skipped_shown }
 import ./rules/reactor { Reactor }
 import ./rules/samples { factors_of, forbid }
 import ./rules/study { Study, Trial }
@@ -74,8 +75,7 @@ test "so does one with the longest names, in any number of factors" {
     expect_nothing_cut_off(tab)
   }
 
-  tab.resize(715, 1000)
-  tab.set_printing(true)
+  print(tab)
   expect_nothing_cut_off(tab)
 }
 
@@ -139,8 +139,7 @@ test "Skip, Restore and a skipped trial need no sideways scrolling, and only the
   buttons = tab.bounding_boxes(css(".skip, .skipped button"))
   expect buttons.size == 19 + 1 and buttons.all(box => 0 < box.x and box.x + box.width < F64(width))
   expect_nothing_cut_off(tab)
-  tab.resize(715, 1000)
-  tab.set_printing(true)
+  print(tab)
   expect skipped_shown(tab) == skipped
   expect not tab.is_visible("Restore trial 18") and not tab.is_visible("Skip trial 1")
   expect_nothing_cut_off(tab)

@@ -1,8 +1,8 @@
 // What happens to work in hand when the tab is reloaded or closed.
 import json
 import test_tabs { BrowserTab, open_tab }
-import ./edits { Edit, begin, entered, finish, shared_study }
-import ./reading { click_each }
+import ./helpers/acting { click_each }
+import ./helpers/edit_kinds { Edit, begin, entered, finish, shared_study }
 
 with test_tabs
 

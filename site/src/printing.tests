@@ -1,16 +1,10 @@
 import json
-import test_tabs { BrowserTab, css, open_tab }
-import ./reading { add_factor, fix_list }
+import test_tabs { css, open_tab }
+import ./helpers/acting { add_factor, fix_list, print }
 import ./rules/samples { factors_of }
 import ./rules/study { Study, Trial }
 
 with test_tabs
-
-// This is about the width of A4 or Letter, inside the margins.
-fn print(tab: BrowserTab) {
-  tab.resize(715, 1000)
-  tab.set_printing(true)
-}
 
 test "a study with six factors prints within the paper, and its words stay whole" {
   set_time_limit(2m)

@@ -1,9 +1,12 @@
 // A batch from its start to its finish. On the fixed list, planned batch 5 is the one at 140 °C.
 import json
 import test_tabs { BrowserTab, css, open_tab }
-import ./reading {
-  add_factor, badges_of, click_each, download_statuses, figures, fill_in_trial, fix_list,
-  labels_shown, numbers_shown, planned_shown, running_shown, pairs_among, set_reactor, trials_shown,
+import ./helpers/acting {
+  add_factor, click_each, download_statuses, fill_in_trial, fix_list, set_reactor,
+}
+import ./helpers/reading {
+  badges_of, figures, labels_shown, numbers_shown, pairs_among, planned_shown, running_shown,
+  trials_shown,
 }
 import ./rules/study { Study }
 

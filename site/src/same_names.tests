@@ -1,7 +1,8 @@
 // Settings that have the same name in two factors.
 import json
 import test_tabs { BrowserTab, css, open_tab }
-import ./reading { add_factor, click_each, numbers_shown, set_reactor, trials_shown }
+import ./helpers/acting { add_factor, click_each, set_reactor }
+import ./helpers/reading { numbers_shown, trials_shown }
 import ./rules/reactor { Reactor }
 import ./rules/samples { factors_of, forbid, need }
 import ./rules/study { Study }

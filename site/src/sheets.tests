@@ -3,7 +3,8 @@ import csv
 import json
 import test_tabs { BrowserTab, open_tab }
 import ./example { example_study }
-import ./reading { click_each, labels_shown, numbers_shown, open_file }
+import ./helpers/acting { click_each, open_file }
+import ./helpers/reading { labels_shown, numbers_shown }
 import ./rules/changes { changed }
 
 with test_tabs

@@ -1,9 +1,12 @@
 // Skipping a trial and restoring it, from the example.
 import json
 import test_tabs { BrowserTab, css, open_tab, wait }
-import ./reading {
-  add_factor, badges_of, click_each, download_statuses, figures, fill_in_trial, fix_list,
-  labels_shown, numbers_shown, open_file, pairs_among, planned_shown, running_shown, set_reactor,
+import ./helpers/acting {
+  add_factor, bring_back_18, click_each, download_statuses, fill_in_trial, fix_list, open_file,
+  require_of_pt_at_140, set_reactor,
+}
+import ./helpers/reading {
+  badges_of, figures, labels_shown, numbers_shown, pairs_among, planned_shown, running_shown,
   skipped_shown, trials_shown,
 }
 import ./rules/study { Study }
@@ -145,26 +148,14 @@ test "if a clause leaves a pair to a skipped trial alone, it's back on the list,
   tab = open_tab("/")
   notice = "Trial 18 was skipped, but is back on the list."
   click_each(tab, ["Skip trial 18", "Restore trial 18", "Skip trial 18"])
-  click_each(tab, ["Add clause", "If Metal is Pt", "If Temperature is 140 °C"])
-  click_each(tab, ["Require one of", "Then Support Carbon", "Save clause"])
+  require_of_pt_at_140(tab, "Support Carbon")
   expect skipped_shown(tab) == [trial_18] and not tab.screen().contains(notice)
-  click_each(tab, ["Add clause", "If Metal is Pt", "If Temperature is 140 °C"])
-  click_each(tab, ["Require one of", "Then Solvent Toluene", "Save clause"])
+  require_of_pt_at_140(tab, "Solvent Toluene")
   wait(1m)
   expect skipped_shown(tab) == [] and labels_shown(tab).has(trial_18)
   expect tab.screen().contains(notice) and pairs_among(trials_shown(tab)).size == 83
   tab.click("Undo")
   expect skipped_shown(tab) == [trial_18]
-}
-
-// These two clauses leave Pt + 140 °C to trial 18 alone.
-fn bring_back_18(tab: BrowserTab) {
-  fix_list(tab)
-  tab.click("Skip trial 18")
-  for required in ["Then Support Carbon", "Then Solvent Toluene"] {
-    click_each(tab, ["Add clause", "If Metal is Pt", "If Temperature is 140 °C"])
-    click_each(tab, ["Require one of", required, "Save clause"])
-  }
 }
 
 // The trials that say "Was skipped" in the list, and those that do in a batch.
@@ -179,6 +170,7 @@ fn marks_in(tab: BrowserTab, rows: Str) -> List<Text> {
 test "a skipped trial that has to go back is marked, wherever the study is read" {
   set_time_limit(3m)
   tab = open_tab("/")
+  fix_list(tab)
   bring_back_18(tab)
   expect figures(tab)[1..3] == ["119", "19"] and skipped_shown(tab) == []
   expect marks_shown(tab) == (["18"], ["18"]) and planned_shown(tab)[4] == "140 °C: 1 9 11 18"
@@ -201,6 +193,7 @@ test "a skipped trial that has to go back is marked, wherever the study is read"
 test "the mark lasts through a failed vial, and goes if the trial is skipped again and restored" {
   set_time_limit(2m)
   tab = open_tab("/")
+  fix_list(tab)
   bring_back_18(tab)
   tab.click("Start planned batch 5")
   expect marks_shown(tab) == (["18"], ["18"])

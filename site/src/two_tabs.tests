@@ -2,8 +2,9 @@
 // saves.
 import json
 import test_tabs { css, open_tab }
-import ./edits { Edit, begin, entered, field_of, finish, shared_study }
-import ./reading { add_factor, click_each, figures }
+import ./helpers/acting { add_factor, click_each, enter }
+import ./helpers/edit_kinds { Edit, begin, entered, field_of, finish, shared_study }
+import ./helpers/reading { figures }
 import ./rules/samples { factors_of }
 import ./rules/study { Study, Trial }
 
@@ -21,8 +22,7 @@ test "a clause isn't saved over a different one that has taken its number" {
 test "a yes doesn't erase a result that was noted after the question" {
   (first, second) = (open_tab("/"), open_tab("/"))
   click_each(first, ["Trial 1 completed", "Trial 1 completed"])
-  second.type("Result of trial 1", "71%")
-  second.press("enter")
+  enter(second, "Result of trial 1", "71%")
   first.click("Mark as not run")
   expect figures(second)[3] == "6 of 83" and second.value("Result of trial 1") == "71%"
 }
@@ -32,8 +32,7 @@ test "a result isn't typed over another tab's, and neither one is lost" {
   first.click("Trial 5 completed")
   goes_on = each(true, false)
   first.type("Result of trial 5", if goes_on { "7" } else { "71%" })
-  second.type("Result of trial 5", "tar")
-  second.press("enter")
+  enter(second, "Result of trial 5", "tar")
   if goes_on { first.type("Result of trial 5", "71%") }
   first.press("enter")
   expect [first, second].all(tab => tab.value("Result of trial 5") == "tar")
@@ -67,8 +66,7 @@ test "typing replaces what another tab saved before the first key" {
   field = each("Study title", "Result of trial 1")
   tab.focus(field)
   for (typist, text) in [(other, "Theirs"), (tab, "Mine"), (other, "Theirs again")] {
-    typist.type(field, text)
-    typist.press("enter")
+    enter(typist, field, text)
     expect tab.value(field) == text and other.value(field) == text
   }
 }

@@ -2,7 +2,7 @@
 import json
 import test_tabs { BrowserTab, css, open_tab }
 import ./example { example_study }
-import ./reading { click_each, download_statuses, fix_list, open_file }
+import ./helpers/acting { click_each, download_statuses, enter, fix_list, open_file }
 import ./rules/changes { changed }
 import ./rules/study { Study }
 
@@ -13,11 +13,6 @@ fn open_in_chromium() -> BrowserTab {
   tab = open_tab("/")
   _ = tab.bounding_box("Study title")
   tab
-}
-
-fn enter(tab: BrowserTab, field: Str, text: Str) {
-  tab.type(field, text)
-  tab.press("enter")
 }
 
 test "Ctrl+Z in one trial's result leaves another's alone, and the cursor stays" {

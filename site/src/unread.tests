@@ -1,6 +1,6 @@
 import json
 import test_tabs { BrowserTab, css, open_tab }
-import ./edits { shared_study }
+import ./helpers/edit_kinds { shared_study }
 
 with test_tabs
 

@@ -1,9 +1,7 @@
 import json
 import test_tabs { css, open_tab }
-import ../reading {
-  click_each, fill_in_trial, fix_list, labels_shown, numbers_shown, open_file, pairs_among,
-  planned_shown, set_reactor, trials_shown,
-}
+import ../helpers/acting { click_each, fill_in_trial, fix_list, open_file, print, set_reactor }
+import ../helpers/reading { labels_shown, numbers_shown, pairs_among, planned_shown, trials_shown }
 import ../rules/changes { changed }
 import ../rules/samples { factors_of }
 import ../rules/study { Study }
@@ -48,8 +46,7 @@ test "the batches are on paper too" {
   set_time_limit(2m)
   tab = open_tab("/")
   fix_list(tab)
-  tab.resize(715, 1000)
-  tab.set_printing(true)
+  print(tab)
   expect planned_shown(tab) == fixed_batches and tab.count(css(".fill")) == 7
   expect tab.is_visible("7 planned batches.")
   expect not tab.overflows_horizontally(css("html, .panel, .batch"))

@@ -1,5 +1,6 @@
 import test_tabs { css, open_tab }
-import ../reading { click_each, figures, trials_shown }
+import ../helpers/acting { click_each }
+import ../helpers/reading { figures, trials_shown }
 
 with test_tabs
 

@@ -1,5 +1,5 @@
 import test_tabs { css, open_tab }
-import ../reading { figures }
+import ../helpers/reading { figures }
 
 with test_tabs
 

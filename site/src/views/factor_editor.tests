@@ -1,7 +1,8 @@
 import json
 import test_tabs { BrowserTab, css, open_tab }
 import ../example { example_study }
-import ../reading { add_factor, click_each, figures, pairs_among, trials_shown }
+import ../helpers/acting { add_factor, click_each }
+import ../helpers/reading { figures, pairs_among, trials_shown }
 import ../rules/changes { changed }
 
 with test_tabs

@@ -1,7 +1,8 @@
 import json
 import test_tabs { BrowserTab, css, open_tab }
 import ../example { example_study }
-import ../reading { add_factor, click_each, fix_list, labels_shown, open_file, set_reactor }
+import ../helpers/acting { add_factor, click_each, fix_list, open_file, set_reactor }
+import ../helpers/reading { labels_shown }
 
 with test_tabs
 

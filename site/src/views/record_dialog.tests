@@ -1,5 +1,6 @@
 import test_tabs { css, open_tab }
-import ../reading { click_each, figures, fill_in_trial, pairs_among, trials_shown }
+import ../helpers/acting { click_each, fill_in_trial }
+import ../helpers/reading { figures, pairs_among, trials_shown }
 
 with test_tabs
 

@@ -1,6 +1,7 @@
 import csv
-import test_tabs { BrowserTab, css, open_tab }
-import ../reading { add_factor, click_each, figures, open_file, trials_shown }
+import test_tabs { BrowserTab, open_tab }
+import ../helpers/acting { add_factor, click_each, enter, open_file }
+import ../helpers/reading { figures, trials_shown }
 
 with test_tabs
 
@@ -8,16 +9,14 @@ test "a saved file brings the whole study to another browser" {
   tab = open_tab("/")
   click_each(tab, ["Apply C4", "Trial 5 completed", "Study", "Save to a file"])
   other = open_tab("/", browser: "colleague")
-  other.add_file("study.json", "application/json", tab.downloads()[0].body)
-  other.type(css("#study-file"), "study.json")
+  open_file(other, tab.downloads()[0].body)
   expect trials_shown(other) == trials_shown(tab) and figures(other) == figures(tab)
   expect other.is_checked("Trial 5 completed")
 }
 
 test "a file that isn't a study is refused" {
   tab = open_tab("/")
-  tab.add_file("notes.json", "application/json", "[]".bytes)
-  tab.type(css("#study-file"), "notes.json")
+  open_file(tab, "[]")
   expect tab.is_visible("That file couldn't be opened. It isn't a study that this page saved.")
   expect figures(tab)[0] == "256"
 }
@@ -30,8 +29,7 @@ test "opening an older copy says what would be lost" {
   click_each(tab, [
     "Trial 1 completed", "Study", "Save to a file", "Trial 2 completed", "Trial 3 completed",
   ])
-  tab.type("Result of trial 1", "71%")
-  tab.press("enter")
+  enter(tab, "Result of trial 1", "71%")
   open_file(tab, tab.downloads()[0].body)
   expect tab.is_visible("2 completed trials and 1 result would be lost. {advice}")
   tab.click("Cancel")
@@ -49,8 +47,7 @@ test "the question names only the kinds of loss that there would be" {
   click_each(tab, ["Cancel", "Study", each("New blank study", "Load the example")])
   expect tab.is_visible("1 completed trial would be lost. {advice}")
   tab.click("Cancel")
-  tab.type("Result of trial 1", "71%")
-  tab.press("enter")
+  enter(tab, "Result of trial 1", "71%")
   open_file(tab, tab.downloads()[0].body)
   expect tab.is_visible("1 result would be lost. {advice}")
 }

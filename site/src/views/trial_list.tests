@@ -1,8 +1,7 @@
 import json
 import test_tabs { css, open_tab }
-import ../reading {
-  click_each, figures, fill_in_trial, labels_shown, numbers_shown, pairs_among, trials_shown,
-}
+import ../helpers/acting { click_each, enter, fill_in_trial }
+import ../helpers/reading { figures, labels_shown, numbers_shown, pairs_among, trials_shown }
 import ../rules/samples { factors_of }
 import ../rules/study { Study, Trial }
 
@@ -36,8 +35,7 @@ test "trials can be ticked in any order without the list moving, and last throug
   trials = trials_shown(tab)
   tab.click("Trial 12 completed")
   tab.click("Trial 3 completed")
-  tab.type("Result of trial 12", "71% yield")
-  tab.press("enter")
+  enter(tab, "Result of trial 12", "71% yield")
   tab.reload()
   expect trials_shown(tab) == trials
   expect figures(tab)[2..]

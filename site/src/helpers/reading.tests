@@ -1,5 +1,4 @@
-// Helpers for the page tests, which mostly read figures and lists back from the page.
-import csv
+// Helpers that read figures and lists back from the page, and change nothing.
 import test_tabs { BrowserTab, css }
 
 // The combinations, those permitted, the trials to run and the pairs covered.
@@ -32,49 +31,6 @@ pub fn pairs_among(trials: [List<Text>]) -> Set<(Text, Text)> {
   pairs
 }
 
-pub fn click_each(tab: BrowserTab, targets: [Str]) {
-  for target in targets { tab.click(target) }
-}
-
-pub fn open_file(tab: BrowserTab, contents: [u8]) {
-  tab.add_file("study.json", "application/json", contents)
-  tab.type(css("#study-file"), "study.json")
-}
-
-pub fn add_factor(tab: BrowserTab, name: Str, settings: [Str]) {
-  tab.click("Add factor")
-  tab.type("Factor name", name)
-  for at, setting in settings {
-    tab.type("Setting {at + 1}", setting)
-    tab.press("enter")
-  }
-
-  tab.click("Save factor")
-}
-
-pub fn fill_in_trial(tab: BrowserTab, settings: [Str]) {
-  tab.click("Record a trial")
-  for at, factor in ["Metal", "Support", "Temperature", "Solvent"] {
-    tab.click("{factor} was {settings[at]}")
-  }
-}
-
-pub fn set_reactor(tab: BrowserTab, vials: Str, shared: [Str]) {
-  tab.click(css(".reactor header button"))
-  tab.type("Vials", vials)
-  for factor in tab.texts(css("dialog fieldset label")) {
-    if tab.is_checked("Share {factor}") != shared.has(factor) { tab.click("Share {factor}") }
-  }
-
-  tab.click("Save reactor")
-}
-
-// The example with its numbers fixed by a sheet, and then a reactor.
-pub fn fix_list(tab: BrowserTab) {
-  tab.click("Download CSV")
-  set_reactor(tab, "4", ["Temperature"])
-}
-
 // Each planned batch's shared settings and trials, as in "60 °C: 4 10 12 17".
 pub fn planned_shown(tab: BrowserTab) -> List<Text> { batches_shown(tab, ".is-planned") }
 
@@ -102,11 +58,4 @@ pub fn skipped_shown(tab: BrowserTab) -> List<Text> {
   List.filled_by(tab.count(css(".skipped li")), at => {
     tab.texts(css(".skipped li:nth-child({at + 1}) :is(b, .tag, .badge)")).join(" ")
   })
-}
-
-// Each row's status, result and batch, under their headings, so that trial 1 is at 1.
-pub fn download_statuses(tab: BrowserTab) -> List<Text> {
-  tab.click("Download CSV")
-  file = tab.downloads().last() else panic("nothing was downloaded")
-  csv.rows(file.text(), ',').map(row => row[5..].join("|"))
 }

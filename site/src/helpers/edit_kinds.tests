@@ -1,9 +1,9 @@
-// Helpers for the page tests that interrupt each kind of edit before its last step.
+// Helpers that make each kind of edit in two halves, so that a test can interrupt it.
 import json
 import test_tabs { BrowserTab, css }
-import ./reading { click_each }
-import ./rules/samples { factors_of, forbid }
-import ./rules/study { Study, Trial }
+import ../rules/samples { factors_of, forbid }
+import ../rules/study { Study, Trial }
+import ./acting { add_factor, click_each }
 
 // Each way to add to the study or alter it, and what it's about.
 pub table Edit   | subject: Str {
