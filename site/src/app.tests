@@ -4,6 +4,7 @@ import ./helpers/acting { add_factor, click_each, enter, open_file, set_reactor 
 import ./helpers/reading {
   figures, labels_shown, numbers_shown, pairs_among, skipped_shown, trials_shown,
 }
+import ./helpers/storing { open_with_study, saved_text, store_study, store_text }
 import ./rules/samples { factors_of, forbid }
 import ./rules/study { Study, Trial }
 
@@ -71,8 +72,7 @@ fn begun_study() -> Study {
 }
 
 test "undo doesn't free a trial's number for a different trial" {
-  tab = open_tab("/")
-  tab.store(:unsent, "study", json.encode(begun_study()))
+  tab = open_with_study(begun_study())
   tab.click("Apply C1")
   expect numbers_shown(tab) == [1, 2, 3]
   click_each(tab, ["Undo", "Redo"])
@@ -84,8 +84,7 @@ test "undo doesn't free a trial's number for a different trial" {
 }
 
 test "a look at another study uses up none of this one's numbers" {
-  tab = open_tab("/")
-  tab.store(:unsent, "study", json.encode(begun_study()))
+  tab = open_with_study(begun_study())
   click_each(tab, ["Study", "Load the example", "Replace", "Trial 1 completed", "Undo", "Undo"])
   tab.click("Apply C2")
   expect numbers_shown(tab) == [1, 2, 3]
@@ -125,9 +124,7 @@ fn numbers_after_opening(tab: BrowserTab, incoming: Incoming, detour: [Str]) -> 
 test "a study uses up none of the other's numbers, however it was opened" {
   set_time_limit(2m)
   (tab, undisturbed) = (open_tab("/"), open_tab("/", browser: "undisturbed"))
-  for either in [tab, undisturbed] {
-    either.store(:unsent, "study", json.encode(study_with_trial_50()))
-  }
+  for either in [tab, undisturbed] { store_study(either, study_with_trial_50()) }
 
   incoming = each(Incoming.all)
   expect numbers_after_opening(tab, incoming, ["Undo", "Redo"])
@@ -135,8 +132,7 @@ test "a study uses up none of the other's numbers, however it was opened" {
 }
 
 test "after a look at another study, undo still doesn't free this one's numbers" {
-  tab = open_tab("/")
-  tab.store(:unsent, "study", json.encode(begun_study()))
+  tab = open_with_study(begun_study())
   click_each(tab, ["Apply C1", "Study", "Load the example", "Replace", "Undo", "Undo", "Apply C2"])
   expect numbers_shown(tab) == [1, 2, 4]
 }
@@ -161,10 +157,10 @@ test "undo can't erase a trial that another tab completed" {
 test "nor can undo or redo erase one that this tab hasn't heard of yet" {
   tab = open_tab("/")
   click_each(tab, ["Apply C4", "Apply C3", "Undo"])
-  theirs = json.encode(begun_study())
-  tab.store(:unsent, "study", theirs, is_heard: false)
+  store_study(tab, begun_study(), is_heard: false)
+  theirs = saved_text(tab)
   tab.click(each("Undo", "Redo"))
-  expect tab.stored(:unsent, "study") == theirs and tab.is_checked("Trial 1 completed")
+  expect saved_text(tab) == theirs and tab.is_checked("Trial 1 completed")
 }
 
 test "the title can be changed, but not left blank" {
@@ -177,7 +173,7 @@ test "the title can be changed, but not left blank" {
 
 test "damaged storage is reported" {
   tab = open_tab("/")
-  tab.store(:unsent, "study", "[1, 2")
+  store_text(tab, "[1, 2")
   expect tab.has_text(css(".alert"), "couldn't be read")
 }
 
@@ -197,9 +193,8 @@ test "the trial list fits a laptop, and the page and its dialogs fit a phone" {
 
 test "the largest grid gets a list with every pair, and can't be made larger" {
   set_time_limit(120s)
-  tab = open_tab("/")
   study = Study { title: "Large", factors: factors_of([10, 10, 10, 5]) }
-  tab.store(:unsent, "study", json.encode(study))
+  tab = open_with_study(study)
   tab.click("Use the shorter list")
   trials = trials_shown(tab)
   expect pairs_among(trials).size == 3 * 100 + 3 * 50 and trials.size <= 120
@@ -209,9 +204,8 @@ test "the largest grid gets a list with every pair, and can't be made larger" {
 
 test "the largest grid can be run in the largest reactor, or the smallest" {
   set_time_limit(3m)
-  tab = open_tab("/")
   study = Study { title: "Large", factors: factors_of([10, 10, 10, 5]) }
-  tab.store(:unsent, "study", json.encode(study))
+  tab = open_with_study(study)
   (vials, shared, batches) = each(("96", "F4", 5), ("2", "F1", 60))
   set_reactor(tab, vials, [shared])
   expect pairs_among(trials_shown(tab)).size == 450 and tab.count(css(".is-planned")) <= batches
@@ -221,9 +215,8 @@ test "the largest grid can be run in the largest reactor, or the smallest" {
 
 test "a trial can be skipped and restored in the largest grid" {
   set_time_limit(3m)
-  tab = open_tab("/")
   study = Study { title: "Large", factors: factors_of([10, 10, 10, 5]) }
-  tab.store(:unsent, "study", json.encode(study))
+  tab = open_with_study(study)
   click_each(tab, ["Skip trial 1", "Use the shorter list"])
   expect skipped_shown(tab) == ["1 S10 S20 S30 S40"] and pairs_among(trials_shown(tab)).size == 450
   tab.click("Restore trial 1")
@@ -239,7 +232,7 @@ test "a saved list that breaks a clause isn't shown" {
     listed: [Trial { number: 1, settings: [10, 20] }],
   }
 
-  tab.store(:unsent, "study", json.encode(study))
+  store_study(tab, study)
   expect trials_shown(tab, factors: 2) == [["S11", "S20"]]
 }
 

@@ -1,8 +1,8 @@
 // Each trial can be read whole, whatever its names and the window's width.
-import json
 import test_tabs { BrowserTab, css, open_tab, wait }
 import ./helpers/acting { add_factor, click_each, fix_list, print, set_reactor }
 import ./helpers/reading { skipped_shown }
+import ./helpers/storing { open_with_study }
 import ./rules/reactor { Reactor }
 import ./rules/samples { factors_of, forbid }
 import ./rules/study { Study, Trial }
@@ -68,8 +68,7 @@ test "so does one with the longest names, in any number of factors" {
     completed: [Trial { number: 1000, settings: [10, 20], result: "W".repeat(200) }],
   }
 
-  tab = open_tab("/")
-  tab.store(:unsent, "study", json.encode(study))
+  tab = open_with_study(study)
   for width in [1280, 1024, 800, 390] {
     tab.resize(width, 800)
     expect_nothing_cut_off(tab)

@@ -1,8 +1,8 @@
 // What happens to work in hand when the tab is reloaded or closed.
-import json
-import test_tabs { BrowserTab, open_tab }
+import test_tabs { open_tab }
 import ./helpers/acting { click_each }
 import ./helpers/edit_kinds { Edit, begin, entered, finish, shared_study }
+import ./helpers/storing { open_with_study }
 
 with test_tabs
 
@@ -22,12 +22,6 @@ test "the browser asks before it drops a completed trial that it couldn't store"
   expect tab.browser_messages() == ["Leave site?"]
 }
 
-fn open_shared(browser: Str) -> BrowserTab {
-  tab = open_tab("/", browser: browser)
-  tab.store(:unsent, "study", json.encode(shared_study()))
-  tab
-}
-
 type Stage = unfinished | unstored | saved
 
 test "a reload asks first just if an edit isn't saved yet" {
@@ -36,7 +30,8 @@ test "a reload asks first just if an edit isn't saved yet" {
 
   // Nothing is entered before the last step of these.
   if stage == :unfinished and kind is :switch_clause | :reopen | :replace { return }
-  (tab, undisturbed) = (open_shared("tab"), open_shared("undisturbed"))
+  (tab, undisturbed) =
+    (open_with_study(shared_study()), open_with_study(shared_study(), browser: "undisturbed"))
   finish(undisturbed, kind, begin(undisturbed, kind, "Mine"))
   tab.set_storage_full(stage == :unstored)
   control = begin(tab, kind, "Mine")
@@ -63,14 +58,14 @@ test "a dialog holds up a reload only once something has been picked in it" {
 }
 
 test "typing is saved when the tab is hidden, since a phone may then discard it" {
-  tab = open_shared("tab")
+  tab = open_with_study(shared_study())
   tab.type("Result of trial 1", "71%")
   tab.hide()
   expect entered(tab).completed[0].result == "71%"
 }
 
 test "the browser asks if typing can't be saved on the way out" {
-  (tab, other) = (open_shared("tab"), open_tab("/"))
+  (tab, other) = (open_with_study(shared_study()), open_tab("/"))
   tab.type("Result of trial 1", "71%")
   if each(true, false) {
     tab.set_storage_full(true)

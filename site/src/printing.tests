@@ -1,6 +1,6 @@
-import json
 import test_tabs { css, open_tab }
 import ./helpers/acting { add_factor, fix_list, print }
+import ./helpers/storing { open_with_study, store_text }
 import ./rules/samples { factors_of }
 import ./rules/study { Study, Trial }
 
@@ -35,8 +35,7 @@ test "nothing is cut off on paper, whatever the study's shape" {
     completed: [Trial { number: 100, settings: [10, 20], result }],
   }
 
-  tab = open_tab("/")
-  tab.store(:unsent, "study", json.encode(study))
+  tab = open_with_study(study)
   print(tab)
   expect not tab.overflows_horizontally(css("html, .panel, .map, .square, input, td"))
   expect tab.is_visible(title) and tab.is_visible(result)
@@ -56,7 +55,7 @@ test "each number prints beside its trial, however far the page was scrolled" {
 
 test "the offer of an unreadable study stays off the bench sheet" {
   tab = open_tab("/")
-  tab.store(:unsent, "study", "[1, 2")
+  store_text(tab, "[1, 2")
   print(tab)
   expect not tab.is_visible(css(".unread"))
   tab.set_printing(false)

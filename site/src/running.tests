@@ -1,5 +1,4 @@
 // A batch from its start to its finish. On the fixed list, planned batch 5 is the one at 140 °C.
-import json
 import test_tabs { BrowserTab, css, open_tab }
 import ./helpers/acting {
   add_factor, click_each, download_statuses, fill_in_trial, fix_list, set_reactor,
@@ -8,7 +7,7 @@ import ./helpers/reading {
   badges_of, figures, labels_shown, numbers_shown, pairs_among, planned_shown, running_shown,
   trials_shown,
 }
-import ./rules/study { Study }
+import ./helpers/storing { after_unheard, after_unheard_rename, saved_text }
 
 with test_tabs
 
@@ -78,33 +77,22 @@ test "ticking or recording a running trial completes it alone" {
   expect badges_of(tab, 9) == [] and running_shown(tab) == ["B1 140 °C: 1 18"]
 }
 
-// The second tab has a browser of its own, so that the first doesn't hear of its save.
 test "a batch that another tab has changed doesn't start" {
-  (first, second) = (open_tab("/"), open_tab("/", browser: "second"))
-  for tab in [first, second] { fix_list(tab) }
-  second.click("Trial 4 completed")
-  first.store(:unsent, "study", second.stored(:unsent, "study"), is_heard: false)
-  first.click("Start planned batch 1")
-  expect first.screen().contains("Another tab has changed that batch, so it wasn't started.")
-  expect running_shown(first) == [] and planned_shown(first)[0] == "60 °C: 10 12 17 19"
+  tab = after_unheard("Trial 4 completed")
+  tab.click("Start planned batch 1")
+  expect tab.screen().contains("Another tab has changed that batch, so it wasn't started.")
+  expect running_shown(tab) == [] and planned_shown(tab)[0] == "60 °C: 10 12 17 19"
 }
 
 test "two tabs can each start a batch, but not the same one" {
-  (first, second) = (open_tab("/"), open_tab("/", browser: "second"))
-  for tab in [first, second] { fix_list(tab) }
-  second.click("Start planned batch 5")
-  first.store(:unsent, "study", second.stored(:unsent, "study"), is_heard: false)
+  tab = after_unheard("Start planned batch 5")
   is_same = each(true, false)
-  first.click("Start planned batch {if is_same { 5 } else { 7 }}")
-  expect running_shown(first).join("; ") == if is_same { b1 } else { "{b1}; B2 180 °C: 15" }
+  tab.click("Start planned batch {if is_same { 5 } else { 7 }}")
+  expect running_shown(tab).join("; ") == if is_same { b1 } else { "{b1}; B2 180 °C: 15" }
 }
 
 test "nor does a batch start if one of its settings was renamed unseen" {
-  tab = open_tab("/")
-  fix_list(tab)
-  var theirs = json.decode<Study>(tab.stored(:unsent, "study") else panic("nothing is saved"))
-  theirs.factors[0].settings[3].name = "Co"
-  tab.store(:unsent, "study", json.encode(theirs), is_heard: false)
+  tab = after_unheard_rename("Ni")
   tab.click("Start planned batch 5")
   expect tab.screen().contains("Another tab has changed one of its settings.")
   expect running_shown(tab) == []
@@ -203,10 +191,10 @@ test "a batch isn't finished if another tab has changed it since the question" {
   click_each(tab, ["Finish B1", "Trial 9 failed"])
   steps: List<List<Str>> = [["Trial 9 completed"], ["Finish B1", "Trial 1 failed", "Finish batch"]]
   click_each(other, each(steps))
-  theirs = other.stored(:unsent, "study")
+  theirs = saved_text(other)
   tab.click("Finish batch")
   expect tab.is_visible("Another tab has changed B1. Cancel, and take another look at it.")
-  expect tab.stored(:unsent, "study") == theirs
+  expect saved_text(tab) == theirs
 }
 
 test "but it is if that tab has only worked on other batches" {

@@ -1,8 +1,8 @@
 // Settings that have the same name in two factors.
-import json
 import test_tabs { BrowserTab, css, open_tab }
 import ./helpers/acting { add_factor, click_each, set_reactor }
 import ./helpers/reading { numbers_shown, trials_shown }
+import ./helpers/storing { open_with_study }
 import ./rules/reactor { Reactor }
 import ./rules/samples { factors_of, forbid, need }
 import ./rules/study { Study }
@@ -87,8 +87,7 @@ fn expect_told_apart(tab: BrowserTab, labels: [List<Text>], named: Str) {
 test "a shared name has its factor in front just where nothing else names it, all over the page" {
   set_time_limit(3m)
   labels = each(namings)
-  tab = open_tab("/")
-  tab.store(:unsent, "study", json.encode(study_named(labels)))
+  tab = open_with_study(study_named(labels))
   named = "{headed}, .trials tbody"
   tour: List<List<Text>> = [
     [css(".unusable summary")],
@@ -116,8 +115,7 @@ test "a shared name has its factor in front just where nothing else names it, al
 }
 
 test "so does the question before a rename, for the old name and the new" {
-  tab = open_tab("/")
-  tab.store(:unsent, "study", json.encode(study_named(namings[1])))
+  tab = open_with_study(study_named(namings[1]))
   click_each(tab, ["Download CSV", "Edit F1"])
   tab.type("Setting 1", "Cold")
   tab.type("Setting 2", "High")

@@ -1,10 +1,10 @@
 // Vials are labeled from a downloaded or printed sheet, so its numbers have to stay true.
 import csv
-import json
 import test_tabs { BrowserTab, open_tab }
 import ./example { example_study }
 import ./helpers/acting { click_each, open_file }
 import ./helpers/reading { labels_shown, numbers_shown }
+import ./helpers/storing { store_study }
 import ./rules/changes { changed }
 
 with test_tabs
@@ -108,7 +108,7 @@ test "a sheet has the newest list, even if this tab hadn't heard of it" {
   tab = open_tab("/")
   stale = labels_shown(tab)
   theirs = changed(example_study(), :remove_clause(1))
-  tab.store(:unsent, "study", json.encode(theirs), is_heard: false)
+  store_study(tab, theirs, is_heard: false)
   sheet = take_sheet(tab, each(Medium.all))
   tab.reload()
   expect labels_shown(tab) == sheet and sheet != stale

@@ -1,5 +1,4 @@
 // Skipping a trial and restoring it, from the example.
-import json
 import test_tabs { BrowserTab, css, open_tab, wait }
 import ./helpers/acting {
   add_factor, bring_back_18, click_each, download_statuses, fill_in_trial, fix_list, open_file,
@@ -9,7 +8,7 @@ import ./helpers/reading {
   badges_of, figures, labels_shown, numbers_shown, pairs_among, planned_shown, running_shown,
   skipped_shown, trials_shown,
 }
-import ./rules/study { Study }
+import ./helpers/storing { after_unheard, after_unheard_rename }
 
 with test_tabs
 
@@ -207,15 +206,6 @@ test "the mark lasts through a failed vial, and goes if the trial is skipped aga
   expect marks_shown(tab) == ([], []) and download_statuses(tab)[18].starts_with("to run|")
 }
 
-// The second tab has a browser of its own, so that the first doesn't hear of its save.
-fn after_unheard(step: Str) -> BrowserTab {
-  (first, second) = (open_tab("/"), open_tab("/", browser: "second"))
-  for tab in [first, second] { fix_list(tab) }
-  second.click(step)
-  first.store(:unsent, "study", second.stored(:unsent, "study"), is_heard: false)
-  first
-}
-
 test "a trial that another tab has started isn't skipped" {
   tab = after_unheard("Start planned batch 5")
   tab.click("Skip trial 18")
@@ -235,11 +225,7 @@ test "nor is a trial started that another tab has skipped, and both tabs' skips 
 }
 
 test "a trial isn't skipped if one of its settings was renamed unseen" {
-  tab = open_tab("/")
-  fix_list(tab)
-  var theirs = json.decode<Study>(tab.stored(:unsent, "study") else panic("nothing is saved"))
-  theirs.factors[0].settings[1].name = "Co"
-  tab.store(:unsent, "study", json.encode(theirs), is_heard: false)
+  tab = after_unheard_rename("Pt")
   tab.click("Skip trial 18")
   expect tab.screen().contains("Another tab has changed one of its settings.")
   expect skipped_shown(tab) == []

@@ -1,10 +1,10 @@
 // Two tabs share one saved study. Either may have a dialog open, or be frozen, while the other
 // saves.
-import json
 import test_tabs { css, open_tab }
 import ./helpers/acting { add_factor, click_each, enter }
 import ./helpers/edit_kinds { Edit, begin, entered, field_of, finish, shared_study }
 import ./helpers/reading { figures }
+import ./helpers/storing { saved_study, saved_text, store_study, store_text }
 import ./rules/samples { factors_of }
 import ./rules/study { Study, Trial }
 
@@ -44,7 +44,7 @@ test "typing that goes on after another tab's save doesn't overwrite it, in any 
   kind = each(Edit.all.filter(edit_kind => edit_kind.subject != "something new"))
   field = field_of(kind) else return
   (tab, other) = (open_tab("/"), open_tab("/"))
-  tab.store(:unsent, "study", json.encode(shared_study()))
+  store_study(tab, shared_study())
   other.reload()
   control = begin(tab, kind, "M")
   theirs = match kind {
@@ -79,14 +79,14 @@ fn other_study() -> Study {
 
 test "a tick isn't recorded in a study that this tab hasn't heard of" {
   tab = open_tab("/")
-  tab.store(:unsent, "study", json.encode(other_study()), is_heard: false)
+  store_study(tab, other_study(), is_heard: false)
   tab.click("Trial 3 completed")
   expect tab.value("Study title") == "Other" and figures(tab)[3] == "6 of 96"
 }
 
 test "nor is that study replaced without asking" {
   tab = open_tab("/")
-  tab.store(:unsent, "study", json.encode(other_study()), is_heard: false)
+  store_study(tab, other_study(), is_heard: false)
   click_each(tab, ["Study", "New blank study"])
   expect tab.value("Study title") == "Other" and figures(tab)[3] == "6 of 96"
   click_each(tab, ["Study", "New blank study", "Replace"])
@@ -102,11 +102,11 @@ test "of two overlapping edits, the later is saved just if it's about something 
   // A switch takes one step, so it overlaps only with what this tab hasn't heard of.
   if mine == :switch_clause and is_heard { return }
   for theirs in Edit.all.filter(kind => kind != :replace) {
-    for either in [tab, other] { either.store(:unsent, "study", json.encode(shared_study())) }
+    for either in [tab, other] { store_study(either, shared_study()) }
     control = begin(tab, mine, "Mine")
     finish(other, theirs, begin(other, theirs, "Theirs"))
     their_work = entered(other)
-    tab.store(:unsent, "study", other.stored(:unsent, "study"), is_heard: is_heard)
+    store_text(tab, saved_text(other), is_heard: is_heard)
 
     // A trial's result field goes when the trial is marked as not run.
     if (mine, theirs, is_heard) != (:note_result, :reopen, true) { finish(tab, mine, control) }

@@ -3,8 +3,8 @@ import json
 import test_tabs { BrowserTab, css, open_tab }
 import ./example { example_study }
 import ./helpers/acting { click_each, download_statuses, enter, fix_list, open_file }
+import ./helpers/storing { saved_study, store_study }
 import ./rules/changes { changed }
-import ./rules/study { Study }
 
 with test_tabs
 
@@ -77,10 +77,6 @@ test "so does the title" {
 
 const study_fields: List<Text> = ["Study title", "Result of trial 1", "Result of trial 2"]
 
-fn saved_study(tab: BrowserTab) -> Study {
-  json.decode<Study>(tab.stored(:unsent, "study") else panic("nothing is saved"))
-}
-
 fn with_every_field_typed_in() -> BrowserTab {
   tab = open_in_chromium()
   click_each(tab, ["Trial 1 completed", "Trial 2 completed"])
@@ -106,7 +102,7 @@ fn expect_fields_follow_study(tab: BrowserTab) {
   var study = saved_study(tab)
   study.title = "Theirs"
   for edit trial in study.completed { trial.result = "{trial.number}%" }
-  tab.store(:unsent, "study", json.encode(study))
+  store_study(tab, study)
   expect study_fields.map(field => tab.value(field)) == ["Theirs", "1%", "2%"]
   tab.set_printing(true)
   expect tab.texts(css(".printed")) == ["Theirs", "1%", "2%"]

@@ -1,6 +1,6 @@
-import json
 import test_tabs { BrowserTab, css, open_tab }
 import ./helpers/edit_kinds { shared_study }
+import ./helpers/storing { store_study, store_text }
 
 with test_tabs
 
@@ -60,7 +60,7 @@ test "a text that an earlier version of the page set aside is offered too" {
 test "a second text doesn't replace the first, and each is dismissed by itself" {
   tab = open_with("study", damaged)
   tab.click("Trial 1 completed")
-  tab.store(:unsent, "study", "[1, 2", is_heard: each(true, false))
+  store_text(tab, "[1, 2", is_heard: each(true, false))
   tab.click("Apply C1")
   expect offered(tab) == [damaged, "[1, 2"]
   dismiss_first(tab)
@@ -70,7 +70,7 @@ test "a second text doesn't replace the first, and each is dismissed by itself" 
 
 test "dismissing doesn't erase a study that this tab hasn't heard of" {
   tab = open_with("study", damaged)
-  tab.store(:unsent, "study", json.encode(shared_study()), is_heard: false)
+  store_study(tab, shared_study(), is_heard: false)
   tab.click("Dismiss")
   tab.reload()
   expect tab.value("Study title") == "Shared" and offered(tab) == []

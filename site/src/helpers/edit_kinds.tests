@@ -1,9 +1,9 @@
 // Helpers that make each kind of edit in two halves, so that a test can interrupt it.
-import json
 import test_tabs { BrowserTab, css }
 import ../rules/samples { factors_of, forbid }
 import ../rules/study { Study, Trial }
 import ./acting { add_factor, click_each }
+import ./storing { saved_study }
 
 // Each way to add to the study or alter it, and what it's about.
 pub table Edit   | subject: Str {
@@ -100,7 +100,7 @@ pub fn shared_study() -> Study {
 
 // The saved study, without the list and the ids, which are the page's to choose.
 pub fn entered(tab: BrowserTab) -> Study {
-  var study = json.decode<Study>(tab.stored(:unsent, "study") else panic("nothing is saved"))
+  var study = saved_study(tab)
   for edit factor in study.factors {
     factor.id = 0
     for edit setting in factor.settings { setting.id = 0 }

@@ -1,7 +1,7 @@
-import json
 import test_tabs { css, open_tab }
 import ../helpers/acting { click_each, fill_in_trial, fix_list, open_file, print, set_reactor }
 import ../helpers/reading { labels_shown, numbers_shown, pairs_among, planned_shown, trials_shown }
+import ../helpers/storing { store_study }
 import ../rules/changes { changed }
 import ../rules/samples { factors_of }
 import ../rules/study { Study }
@@ -91,7 +91,7 @@ test "a list with more trials is offered if it has fewer batches, and not the ot
   set_time_limit(2m)
   tab = open_tab("/")
   study = changed(Study { title: "Five", factors: factors_of([3; 5]) }, :shorten)
-  tab.store(:unsent, "study", json.encode(changed(study, :issue_sheet)))
+  store_study(tab, changed(study, :issue_sheet))
   set_reactor(tab, "4", ["F2", "F3", "F4"])
   expect planned_shown(tab).size == 11 and numbers_shown(tab).size == 11
   expect tab.is_visible(offer("2 batches and add 2 trials"))

@@ -1,8 +1,8 @@
-import json
 import test_tabs { BrowserTab, css, open_tab }
 import ../example { example_study }
 import ../helpers/acting { add_factor, click_each }
 import ../helpers/reading { figures, pairs_among, trials_shown }
+import ../helpers/storing { saved_text, store_study }
 import ../rules/changes { changed }
 
 with test_tabs
@@ -35,12 +35,12 @@ fn metals(tab: BrowserTab) -> List<Text> { [0, 5].map(row => trials_shown(tab)[r
 test "renaming a setting that has been run asks first" {
   tab = open_tab("/")
   click_each(tab, ["Trial 1 completed", "Trial 6 completed", "Edit Metal"])
-  saved = tab.stored(:unsent, "study")
+  saved = saved_text(tab)
   tab.type("Setting 4", "Co")
   tab.click("Save factor")
   expect tab.is_visible("“Ni” would become “Co” in 2 completed trials. {advice}")
   if each(true, false) { tab.click("Cancel") } else { tab.press("escape") }
-  expect metals(tab) == ["Ni", "Ni"] and tab.stored(:unsent, "study") == saved
+  expect metals(tab) == ["Ni", "Ni"] and saved_text(tab) == saved
   expect tab.value("Setting 4") == "Co"
   click_each(tab, ["Save factor", "Rename"])
   expect metals(tab) == ["Co", "Co"] and figures(tab)[3] == "12 of 83"
@@ -99,11 +99,11 @@ test "the question counts trials that another tab completes, up to the moment of
   tab.type("Setting 4", "Co")
   (example, is_heard) = (example_study(), each(true, false))
   one = changed(example, :complete(example.listed[0].settings))
-  tab.store(:unsent, "study", json.encode(one), is_heard: is_heard)
+  store_study(tab, one, is_heard: is_heard)
   tab.click("Save factor")
   expect tab.is_visible("“Ni” would become “Co” in 1 completed trial. {advice}")
   two = changed(one, :complete(example.listed[5].settings))
-  tab.store(:unsent, "study", json.encode(two), is_heard: is_heard)
+  store_study(tab, two, is_heard: is_heard)
   tab.click("Rename")
   expect tab.has_text(css("dialog .alert"), "Another tab has changed")
     and metals(tab) == ["Ni", "Ni"]

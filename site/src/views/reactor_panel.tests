@@ -1,8 +1,8 @@
-import json
 import test_tabs { BrowserTab, css, open_tab }
 import ../example { example_study }
 import ../helpers/acting { add_factor, click_each, fix_list, open_file, set_reactor }
 import ../helpers/reading { labels_shown }
+import ../helpers/storing { store_study }
 
 with test_tabs
 
@@ -61,7 +61,7 @@ test "a factor isn't shared if another tab has renamed or deleted it" {
     theirs.clauses.clear()
   }
 
-  tab.store(:unsent, "study", json.encode(theirs), is_heard: false)
+  store_study(tab, theirs, is_heard: false)
   set_reactor(tab, "4", ["Temperature"])
   expect tab.count(css("dialog .alert")) == 1 and described(tab) == []
 }

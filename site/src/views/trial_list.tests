@@ -1,7 +1,7 @@
-import json
 import test_tabs { css, open_tab }
 import ../helpers/acting { click_each, enter, fill_in_trial }
 import ../helpers/reading { figures, labels_shown, numbers_shown, pairs_among, trials_shown }
+import ../helpers/storing { open_with_study }
 import ../rules/samples { factors_of }
 import ../rules/study { Study, Trial }
 
@@ -121,8 +121,7 @@ test "a factor's column sorts in the team's order, and ties go by trial number" 
     ],
   }
 
-  tab = open_tab("/")
-  tab.store(:unsent, "study", json.encode(study))
+  tab = open_with_study(study)
   tab.click(css(".trials th button", text: "F2"))
   expect numbers_shown(tab) == [4, 6, 3, 7, 2, 5, 1, 8]
   tab.click(css(".trials th button", text: "F2"))
