@@ -35,6 +35,20 @@ fn expect_nothing_cut_off(tab: BrowserTab) {
   }
 }
 
+test "the trial list fits a laptop, and the page and its dialogs fit a phone" {
+  tab = open_tab("/")
+  tab.resize(1280, 800)
+  tab.click("Trial 1 completed")
+  (field, panel) = (tab.bounding_box("Result of trial 1"), tab.bounding_box(css(".trials")))
+  expect field.x + field.width < panel.x + panel.width
+  solvents = tab.bounding_boxes(css(".trials td:nth-child(5) .tag"))
+  expect solvents.all(box => box.x == solvents[0].x)
+  tab.resize(390, 800)
+  expect not tab.overflows_horizontally(css("html")) and not tab.overflows_horizontally(css(".map"))
+  tab.click("Edit C4")
+  expect not tab.overflows_horizontally(css("dialog"))
+}
+
 test "a trial with long names shows whole, and its number stays in sight as a result is typed" {
   set_time_limit(3m)
   tab = open_with_long_names(each(1280, 390))

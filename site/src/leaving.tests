@@ -1,8 +1,9 @@
 // What happens to work in hand when the tab is reloaded or closed.
 import test_tabs { open_tab }
 import ./helpers/acting { click_each }
-import ./helpers/edit_kinds { Edit, begin, entered, finish, shared_study }
+import ./helpers/edit_kinds { Edit, begin, entered, finish }
 import ./helpers/storing { open_with_study }
+import ./helpers/studies { shared_study }
 
 with test_tabs
 

@@ -1,3 +1,4 @@
+// The page at the width of a sheet of paper. test/real_pages.py tests where the sheets break.
 import test_tabs { css, open_tab }
 import ./helpers/acting { add_factor, fix_list, print }
 import ./helpers/storing { open_with_study, store_text }

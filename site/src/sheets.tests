@@ -2,8 +2,8 @@
 import csv
 import test_tabs { BrowserTab, open_tab }
 import ./example { example_study }
-import ./helpers/acting { click_each, open_file }
-import ./helpers/reading { labels_shown, numbers_shown }
+import ./helpers/acting { add_factor, click_each, open_file }
+import ./helpers/reading { labels_shown, numbers_shown, trials_shown }
 import ./helpers/storing { store_study }
 import ./rules/changes { changed }
 
@@ -112,4 +112,25 @@ test "a sheet has the newest list, even if this tab hadn't heard of it" {
   sheet = take_sheet(tab, each(Medium.all))
   tab.reload()
   expect labels_shown(tab) == sheet and sheet != stale
+}
+
+test "the spreadsheet has the trials that the page shows" {
+  tab = open_tab("/")
+  tab.click("Trial 2 completed")
+  tab.type("Result of trial 2", "40%, with tar")
+  tab.click("Download CSV")
+  rows = csv.rows(tab.downloads()[0].text(), ',')
+  expect rows[0] == ["Trial", "Metal", "Support", "Temperature", "Solvent", "Status", "Result"]
+  expect rows[1..].map(row => row[1..5].list()) == trials_shown(tab)
+  expect rows[1][5..] == ["to run", ""]
+  expect rows[2][0] == "2" and rows[2][5..] == ["completed", "40%, with tar"]
+}
+
+test "a ratio is marked as text, so that a spreadsheet doesn't take it for a time" {
+  tab = open_tab("/")
+  add_factor(tab, "Ratio", ["3:1"])
+  tab.click("Trial 1 completed")
+  tab.type("Result of trial 1", "95:5")
+  tab.click("Download CSV")
+  expect csv.rows(tab.downloads()[0].text(), ',')[1][5..] == ["'3:1", "completed", "'95:5"]
 }

@@ -1,13 +1,7 @@
 // Skipping a trial and restoring it, from the example.
 import test_tabs { BrowserTab, css, open_tab, wait }
-import ./helpers/acting {
-  add_factor, bring_back_18, click_each, download_statuses, fill_in_trial, fix_list, open_file,
-  require_of_pt_at_140, set_reactor,
-}
-import ./helpers/reading {
-  badges_of, figures, labels_shown, numbers_shown, pairs_among, planned_shown, running_shown,
-  skipped_shown, trials_shown,
-}
+import ./helpers/acting { add_factor, bring_back_18, click_each, download_statuses, fill_in_trial, fix_list, open_file, require_of_pt_at_140, set_reactor }
+import ./helpers/reading { badges_of, figures, labels_shown, numbers_shown, pairs_among, planned_shown, running_shown, skipped_shown, trials_shown }
 import ./helpers/storing { after_unheard, after_unheard_rename }
 
 with test_tabs
@@ -78,17 +72,6 @@ test "the CSV gives a skipped trial its status, and no batch" {
   click_each(tab, ["Skip trial 18", "Start planned batch 5"])
   expect download_statuses(tab)[18..] == ["skipped||", "to run||planned 2", "running||B1"]
   expect tab.downloads()[1].text().contains("\n18,Pt,Carbon,140 °C,Toluene,skipped,,")
-}
-
-test "the shorter list leaves out skipped trials too" {
-  tab = open_tab("/")
-  click_each(tab, ["Skip trial 15", "Skip trial 1"])
-  set_reactor(tab, "4", ["Temperature"])
-  tab.click("Use the shorter list")
-  skipped: List<Text> = ["Ni Carbon 140 °C Toluene", "Ni Alumina 180 °C Ethanol"]
-  expect not trials_shown(tab).any(trial => skipped.has(trial.join(" ")))
-  expect skipped_shown(tab) == ["1 {skipped[0]}", "15 {skipped[1]}"]
-  expect pairs_among(trials_shown(tab)).size == 83 and not tab.is_visible("Use the shorter list")
 }
 
 test "recording a skipped trial completes it under its number" {

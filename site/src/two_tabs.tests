@@ -2,9 +2,10 @@
 // saves.
 import test_tabs { css, open_tab }
 import ./helpers/acting { add_factor, click_each, enter }
-import ./helpers/edit_kinds { Edit, begin, entered, field_of, finish, shared_study }
+import ./helpers/edit_kinds { Edit, begin, entered, field_of, finish }
 import ./helpers/reading { figures }
-import ./helpers/storing { saved_study, saved_text, store_study, store_text }
+import ./helpers/storing { saved_text, store_study, store_text }
+import ./helpers/studies { shared_study }
 import ./rules/samples { factors_of }
 import ./rules/study { Study, Trial }
 
@@ -129,4 +130,11 @@ test "two tabs can each add a factor" {
   first.click("Save factor")
   expect first.texts(css("dialog .alert")) == []
   expect second.texts(css(".factors .tag"))[16..] == ["5 bar", "KOH"]
+}
+
+test "two tabs can each complete a trial" {
+  (first, second) = (open_tab("/"), open_tab("/"))
+  first.click("Trial 1 completed")
+  second.click("Trial 2 completed")
+  expect first.is_checked("Trial 2 completed") and second.is_checked("Trial 1 completed")
 }

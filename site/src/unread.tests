@@ -1,6 +1,6 @@
 import test_tabs { BrowserTab, css, open_tab }
-import ./helpers/edit_kinds { shared_study }
 import ./helpers/storing { store_study, store_text }
+import ./helpers/studies { shared_study }
 
 with test_tabs
 
@@ -25,6 +25,12 @@ fn offered(tab: BrowserTab) -> List<Text> {
 
 fn dismiss_first(tab: BrowserTab) {
   tab.click(css(".unread:first-of-type button", text: "Dismiss"))
+}
+
+test "damaged storage is reported" {
+  tab = open_tab("/")
+  store_text(tab, "[1, 2")
+  expect tab.has_text(css(".alert"), "couldn't be read")
 }
 
 test "a study that can't be read is offered until it's dismissed" {

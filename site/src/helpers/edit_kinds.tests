@@ -1,7 +1,6 @@
 // Helpers that make each kind of edit in two halves, so that a test can interrupt it.
 import test_tabs { BrowserTab, css }
-import ../rules/samples { factors_of, forbid }
-import ../rules/study { Study, Trial }
+import ../rules/study { Study }
 import ./acting { add_factor, click_each }
 import ./storing { saved_study }
 
@@ -87,15 +86,6 @@ fn typed_in(tab: BrowserTab, field: Str, text: Str) -> Text {
 
 pub fn finish(tab: BrowserTab, kind: Edit, control: Str) {
   if kind is :retitle | :note_result { tab.press_in(control, "enter") } else { tab.click(control) }
-}
-
-pub fn shared_study() -> Study {
-  Study {
-    title: "Shared",
-    factors: factors_of([2, 2, 2]),
-    clauses: [forbid(1, [[11]], [21])],
-    completed: [Trial { number: 1, settings: [10, 20] }],
-  }
 }
 
 // The saved study, without the list and the ids, which are the page's to choose.

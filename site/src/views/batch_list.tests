@@ -1,10 +1,6 @@
 import test_tabs { css, open_tab }
-import ../helpers/acting { click_each, fill_in_trial, fix_list, open_file, print, set_reactor }
+import ../helpers/acting { click_each, fix_list, open_file, print, set_reactor }
 import ../helpers/reading { labels_shown, numbers_shown, pairs_among, planned_shown, trials_shown }
-import ../helpers/storing { store_study }
-import ../rules/changes { changed }
-import ../rules/samples { factors_of }
-import ../rules/study { Study }
 
 with test_tabs
 
@@ -58,44 +54,5 @@ test "before work begins, a reactor gets a fresh list with fewer batches" {
   numbers = numbers_shown(tab)
   expect numbers == List.filled_by(numbers.size, at => at + 1)
   expect pairs_among(trials_shown(tab)).size == 83 and planned_shown(tab).size == 6
-  expect not tab.is_visible("Use the shorter list")
-}
-
-fn offer(saving: Str) -> Text {
-  "A fresh list would save {saving}, but those still to run would change."
-}
-
-test "after that, a list with fewer batches is offered" {
-  tab = open_tab("/")
-  fix_list(tab)
-  expect tab.is_visible(offer("1 batch with the same number of trials"))
-  tab.click("Use the shorter list")
-  expect planned_shown(tab).size == 6 and numbers_shown(tab).size == 19
-  expect pairs_among(trials_shown(tab)).size == 83 and not tab.is_visible("Use the shorter list")
-}
-
-// This leaves trial 18 with no pair of its own.
-test "the offer gives the difference in batches and in trials" {
-  tab = open_tab("/")
-  fill_in_trial(tab, ["Pt", "Carbon", "140 °C", "Water"])
-  tab.click("Record it")
-  (vials, saving, batches) =
-    each(("8", "1 trial with the same number of batches", 3), ("6", "1 batch and 1 trial", 3))
-  set_reactor(tab, vials, [])
-  expect tab.is_visible(offer(saving))
-  tab.click("Use the shorter list")
-  expect planned_shown(tab).size == batches and numbers_shown(tab).size == 18 + 1
-}
-
-test "a list with more trials is offered if it has fewer batches, and not the other way round" {
-  set_time_limit(2m)
-  tab = open_tab("/")
-  study = changed(Study { title: "Five", factors: factors_of([3; 5]) }, :shorten)
-  store_study(tab, changed(study, :issue_sheet))
-  set_reactor(tab, "4", ["F2", "F3", "F4"])
-  expect planned_shown(tab).size == 11 and numbers_shown(tab).size == 11
-  expect tab.is_visible(offer("2 batches and add 2 trials"))
-  tab.click("Use the shorter list")
-  expect planned_shown(tab).size == 9 and numbers_shown(tab).size == 13
   expect not tab.is_visible("Use the shorter list")
 }

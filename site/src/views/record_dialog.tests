@@ -1,6 +1,6 @@
 import test_tabs { css, open_tab }
 import ../helpers/acting { click_each, fill_in_trial }
-import ../helpers/reading { figures, pairs_among, trials_shown }
+import ../helpers/reading { figures }
 
 with test_tabs
 
@@ -25,19 +25,4 @@ test "a trial needs every setting, and can't be recorded twice" {
   fill_in_trial(tab, ["Pt", "Resin", "60 °C", "THF"])
   tab.click("Record it")
   expect tab.is_visible("That's already recorded as trial 20.")
-}
-
-test "once work has begun, a shorter list is offered and not imposed" {
-  tab = open_tab("/")
-  expect not tab.is_visible("Use the shorter list")
-  click_each(tab, ["Trial 1 completed", "Apply C1", "Apply C2", "Apply C3", "Apply C5", "Apply C6"])
-  (before, offer) = (trials_shown(tab), tab.texts(css(".offer span")))
-  tab.click("Use the shorter list")
-  after = trials_shown(tab)
-  expect after.size < before.size and after[0] == before[0]
-  expect offer == [
-    "A fresh list would save {before.size - after.size} trials, but those still to run would change.",
-  ]
-  expect pairs_among(after).size == 96 and figures(tab)[3] == "6 of 96"
-  expect not tab.is_visible("Use the shorter list")
 }

@@ -1,6 +1,5 @@
-import csv
 import test_tabs { BrowserTab, open_tab }
-import ../helpers/acting { add_factor, click_each, enter, open_file }
+import ../helpers/acting { click_each, enter, open_file }
 import ../helpers/reading { figures, trials_shown }
 
 with test_tabs
@@ -90,25 +89,4 @@ test "a trial that a file has in another order can't be recorded again" {
   open_with_completed(tab, `{"number": 1, "settings": [3, 1]}`)
   click_each(tab, ["Record a trial", "Metal was Pd", "Support was Carbon", "Record it"])
   expect tab.is_visible("That's already recorded as trial 1.")
-}
-
-test "the spreadsheet has the trials that the page shows" {
-  tab = open_tab("/")
-  tab.click("Trial 2 completed")
-  tab.type("Result of trial 2", "40%, with tar")
-  tab.click("Download CSV")
-  rows = csv.rows(tab.downloads()[0].text(), ',')
-  expect rows[0] == ["Trial", "Metal", "Support", "Temperature", "Solvent", "Status", "Result"]
-  expect rows[1..].map(row => row[1..5].list()) == trials_shown(tab)
-  expect rows[1][5..] == ["to run", ""]
-  expect rows[2][0] == "2" and rows[2][5..] == ["completed", "40%, with tar"]
-}
-
-test "a ratio is marked as text, so that a spreadsheet doesn't take it for a time" {
-  tab = open_tab("/")
-  add_factor(tab, "Ratio", ["3:1"])
-  tab.click("Trial 1 completed")
-  tab.type("Result of trial 1", "95:5")
-  tab.click("Download CSV")
-  expect csv.rows(tab.downloads()[0].text(), ',')[1][5..] == ["'3:1", "completed", "'95:5"]
 }

@@ -1,8 +1,8 @@
 import test_tabs { css, open_tab }
 import ../helpers/acting { click_each, enter, fill_in_trial }
 import ../helpers/reading { figures, labels_shown, numbers_shown, pairs_among, trials_shown }
-import ../helpers/storing { open_with_study }
-import ../rules/samples { factors_of }
+import ../helpers/storing { open_with_study, store_study }
+import ../rules/samples { factors_of, forbid }
 import ../rules/study { Study, Trial }
 
 with test_tabs
@@ -128,9 +128,15 @@ test "a factor's column sorts in the team's order, and ties go by trial number" 
   expect numbers_shown(tab) == [1, 8, 2, 5, 3, 7, 4, 6]
 }
 
-test "two tabs can each complete a trial" {
-  (first, second) = (open_tab("/"), open_tab("/"))
-  first.click("Trial 1 completed")
-  second.click("Trial 2 completed")
-  expect first.is_checked("Trial 2 completed") and second.is_checked("Trial 1 completed")
+test "a saved list that breaks a clause isn't shown" {
+  tab = open_tab("/")
+  study = Study {
+    title: "Edited by hand",
+    factors: factors_of([2, 1]),
+    clauses: [forbid(1, [[10]], [20])],
+    listed: [Trial { number: 1, settings: [10, 20] }],
+  }
+
+  store_study(tab, study)
+  expect trials_shown(tab, factors: 2) == [["S11", "S20"]]
 }
