@@ -36,11 +36,11 @@ def run_batches(tab, count):
         tab.click("Start planned batch 1", f"Finish B{batch}", "Finish batch")
 
 
-def printed(tab, paper, case):
+def printed(tab, paper, what):
     """Returns the pieces of text from the trial list on, once it has seen that none is covered."""
     runs = read_runs(tab.pdf(paper))
     hidden = [f"{run.text!r} on sheet {run.sheet}" for run in runs if run.is_hidden]
-    assert not hidden, f"{case}: covered or cut off: {', '.join(hidden[:8])}"
+    assert not hidden, f"{what}: covered or cut off: {', '.join(hidden[:8])}"
     texts = [run.text.strip() for run in runs]
     return texts[texts.index("Trials") :]
 
@@ -59,7 +59,7 @@ def skipped_trial_shows_above_the_batches(tab):
     run_batches(tab, 5)
     for trial in [1, 2, 3, 4, 5, 9, 10, 11, 12, 13, 16, 17, 19, 20]:
         tab.type(f"Result of trial {trial}", RESULT)
-    texts = printed(tab, A4, "case 5")
+    texts = printed(tab, A4, "the example on A4, with long results and trial 18 skipped")
     expect_in_order(texts, [*range(1, 18), 19, 20, "Skipped", 18, "Batches", "Planned 1", 6, 7, 8, 14])
     expect_in_order(texts, ["Batches", "Planned 2", 15])
     assert {"Pt", "Carbon", "140 °C", "Toluene"} <= set(texts[texts.index("Skipped") : texts.index("Batches")])
@@ -69,7 +69,7 @@ def last_batch_shows_below_a_hundred_rows(tab):
     tab.start(study_of([10, 10, 4, 4]))
     set_reactor(tab, "24")
     run_batches(tab, 4)
-    texts = printed(tab, LETTER, "case 6")
+    texts = printed(tab, LETTER, "100 trials on Letter, with one batch left")
     expect_in_order(texts, [*range(1, 101), "Batches", "Planned 1", 97, 98, 99, 100])
 
 
@@ -77,17 +77,17 @@ def letters_in(texts):
     return collections.Counter("".join("".join(texts).split()))
 
 
-def expect_printed_whole(tab, paper, case):
+def expect_printed_whole(tab, paper, what):
     """All of the list is above the heading of the batches, and all of the batches are below it."""
-    texts = printed(tab, paper, case)
+    texts = printed(tab, paper, what)
     tab.call("Emulation.setEmulatedMedia", media="print")
     trials, batches = (tab.run(f"document.querySelector('{it}').innerText") for it in [".trials", ".batches"])
     tab.call("Emulation.setEmulatedMedia", media="")
     at = texts.index("Batches")
 
     # The list's column headings may be repeated.
-    assert letters_in(texts[:at]) >= letters_in([trials]), f"{case}: some of the list is missing"
-    assert letters_in(texts[at:]) == letters_in([batches]), f"{case}: the batches aren't as they should be"
+    assert letters_in(texts[:at]) >= letters_in([trials]), f"{what}: some of the list is missing"
+    assert letters_in(texts[at:]) == letters_in([batches]), f"{what}: the batches aren't as they should be"
 
 
 def any_study_prints_whole(tab):
@@ -107,7 +107,8 @@ def any_study_prints_whole(tab):
         for label in tab.run("[...document.querySelectorAll('textarea')].map(it => it.ariaLabel)")[:6]:
             tab.type(label, " ".join([RESULT] * draw.choice([1, 1, 2, 4, 30, 150])))
         tab.run("document.querySelector('.is-planned button')?.click()")
-        expect_printed_whole(tab, draw.choice([A4, LETTER, A4[::-1]]), f"study {seed}")
+        paper = draw.choice([A4, LETTER, A4[::-1]])
+        expect_printed_whole(tab, paper, f"seed {seed}, with {sizes} settings, on {paper} inches")
 
 
 def a_notice_a_menu_or_a_dialog_covers_nothing(tab):

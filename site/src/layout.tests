@@ -66,7 +66,7 @@ test "a trial with long names shows whole, and its number stays in sight as a re
     .all(box => box.height < 30)
 }
 
-test "so does one with the longest names, in any number of factors" {
+test "a trial with the longest names shows whole, in any number of factors" {
   set_time_limit(3m)
   var factors = factors_of(List.filled(each(2, 6), 2))
   for edit factor in factors {

@@ -30,7 +30,7 @@ fn study_with_trial_50() -> Study {
   Study { ..begun_study(), completed: [Trial { number: 50, settings: [10, 20] }] }
 }
 
-test "nor does a look at one whose numbers are higher" {
+test "a look at a study with higher numbers uses up none of this one's" {
   tab = open_tab("/")
   tab.click("Trial 1 completed")
   labels = labels_shown(tab)
@@ -57,7 +57,7 @@ fn numbers_after_opening(tab: BrowserTab, incoming: Incoming, detour: [Str]) -> 
   numbers_shown(tab)
 }
 
-test "a study uses up none of the other's numbers, however it was opened" {
+test "a study takes on none of the used numbers of the one it replaced, however it was opened" {
   set_time_limit(2m)
   (tab, undisturbed) = (open_tab("/"), open_tab("/", browser: "undisturbed"))
   for either in [tab, undisturbed] { store_study(either, study_with_trial_50()) }

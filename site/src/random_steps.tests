@@ -9,7 +9,7 @@ test "clicking and typing at random breaks nothing" {
   open_tab("/").run_random_steps(120)
 }
 
-test "nor does it with a batch running and a trial skipped" {
+test "random steps break nothing with a batch running and a trial skipped" {
   set_time_limit(3m)
   tab = open_tab("/")
   set_reactor(tab, "4", ["Temperature"])

@@ -1,7 +1,12 @@
 // A batch from its start to its finish. On the fixed list, planned batch 5 is the one at 140 °C.
 import test_tabs { BrowserTab, css, open_tab }
-import ./helpers/acting { add_factor, click_each, download_statuses, fill_in_trial, fix_list, set_reactor }
-import ./helpers/reading { badges_of, figures, labels_shown, numbers_shown, pairs_among, planned_shown, running_shown, trials_shown }
+import ./helpers/acting {
+  add_factor, click_each, download_statuses, fill_in_trial, fix_list, set_reactor,
+}
+import ./helpers/reading {
+  badges_of, figures, labels_shown, numbers_shown, pairs_among, planned_shown, running_shown,
+  trials_shown,
+}
 import ./helpers/storing { after_unheard, after_unheard_rename, saved_text }
 
 with test_tabs
@@ -86,14 +91,14 @@ test "two tabs can each start a batch, but not the same one" {
   expect running_shown(tab).join("; ") == if is_same { b1 } else { "{b1}; B2 180 °C: 15" }
 }
 
-test "nor does a batch start if one of its settings was renamed unseen" {
+test "a batch doesn't start if one of its settings was renamed unseen" {
   tab = after_unheard_rename("Ni")
   tab.click("Start planned batch 5")
   expect tab.screen().contains("Another tab has changed one of its settings.")
   expect running_shown(tab) == []
 }
 
-test "finishing completes the trials that didn't fail, in one undo step" {
+test "finishing a batch completes the trials that didn't fail, in one undo step" {
   tab = open_with_b1()
   labels = labels_shown(tab)
   click_each(tab, ["Finish B1", "Trial 1 failed", "Trial 9 failed", "Trial 1 failed"])
@@ -151,7 +156,7 @@ test "a running trial that a clause forbids keeps running, and counts once it's 
   expect figures(tab)[3] == "22 of 83" and badges_of(tab, 8) == ["B1", "Breaks C7"]
 }
 
-test "if it fails it leaves, and trials are added for its pairs" {
+test "a failed trial that a clause forbids leaves the list, and trials are added for its pairs" {
   tab = open_with_trial_8_forbidden()
   click_each(tab, ["Finish B1", "Trial 8 failed", "Finish batch"])
   numbers = numbers_shown(tab)
@@ -192,7 +197,7 @@ test "a batch isn't finished if another tab has changed it since the question" {
   expect saved_text(tab) == theirs
 }
 
-test "but it is if that tab has only worked on other batches" {
+test "a batch can be finished if another tab has only worked on other batches" {
   (tab, other) = (open_with_b1(), open_tab("/"))
   tab.click("Finish B1")
   click_each(other, ["Start planned batch 2", "Trial 2 completed"])
@@ -223,7 +228,7 @@ test "a running trial's setting can't be removed, and renaming it asks" {
     .contains("“Titania” would become “Silica” in 1 running trial and 5 trials to run.")
 }
 
-test "it asks even if there has been no sheet" {
+test "renaming a running trial's setting asks even if there has been no sheet" {
   tab = open_tab("/")
   set_reactor(tab, "2", ["Metal"])
   click_each(tab, ["Start planned batch 1", "Edit Metal"])
@@ -267,7 +272,7 @@ test "the CSV gives each trial's batch, if there's a reactor or a batch has been
   expect [1, 2, 9].map(trial => rows[trial]) == ["completed||B1", "completed||", "to run||"]
 }
 
-test "with neither, it has no such column" {
+test "the CSV has no Batch column if there's no reactor and no batch has been started" {
   tab = open_tab("/")
   fix_list(tab)
   expect download_statuses(tab)[..2] == ["Status|Result|Batch", "to run||planned 5"]

@@ -114,7 +114,7 @@ test "a shared name has its factor in front just where nothing else names it, al
   expect_told_apart(tab, labels, named)
 }
 
-test "so does the question before a rename, for the old name and the new" {
+test "the question before a rename puts the factor in front of a shared name, old or new" {
   tab = open_with_study(study_named(namings[1]))
   click_each(tab, ["Download CSV", "Edit F1"])
   tab.type("Setting 1", "Cold")

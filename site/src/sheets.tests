@@ -126,7 +126,7 @@ test "the spreadsheet has the trials that the page shows" {
   expect rows[2][0] == "2" and rows[2][5..] == ["completed", "40%, with tar"]
 }
 
-test "a ratio is marked as text, so that a spreadsheet doesn't take it for a time" {
+test "the CSV writes a ratio as text, so that a spreadsheet doesn't take it for a time" {
   tab = open_tab("/")
   add_factor(tab, "Ratio", ["3:1"])
   tab.click("Trial 1 completed")

@@ -1,7 +1,13 @@
 // Skipping a trial and restoring it, from the example.
 import test_tabs { BrowserTab, css, open_tab, wait }
-import ./helpers/acting { add_factor, bring_back_18, click_each, download_statuses, fill_in_trial, fix_list, open_file, require_of_pt_at_140, set_reactor }
-import ./helpers/reading { badges_of, figures, labels_shown, numbers_shown, pairs_among, planned_shown, running_shown, skipped_shown, trials_shown }
+import ./helpers/acting {
+  add_factor, bring_back_18, click_each, download_statuses, fill_in_trial, fix_list, open_file,
+  require_of_pt_at_140, set_reactor,
+}
+import ./helpers/reading {
+  badges_of, figures, labels_shown, numbers_shown, pairs_among, planned_shown, running_shown,
+  skipped_shown, trials_shown,
+}
 import ./helpers/storing { after_unheard, after_unheard_rename }
 
 with test_tabs
@@ -29,7 +35,7 @@ test "a skipped trial is planned around, in one undo step, and is saved with the
   }
 }
 
-test "restoring puts it back under its number, in one undo step, and leaves work begun" {
+test "a restored trial is back under its number, in one undo step, and work stays begun" {
   tab = open_tab("/")
   click_each(tab, ["Skip trial 18", "Restore trial 18"])
   labels = labels_shown(tab)
@@ -172,7 +178,7 @@ test "a skipped trial that has to go back is marked, wherever the study is read"
   expect marks_shown(tab) == (["18"], ["18"])
 }
 
-test "the mark lasts through a failed vial, and goes if the trial is skipped again and restored" {
+test "“Was skipped” lasts through a failed vial, and goes if the trial is skipped again and restored" {
   set_time_limit(2m)
   tab = open_tab("/")
   fix_list(tab)
@@ -196,7 +202,7 @@ test "a trial that another tab has started isn't skipped" {
   expect skipped_shown(tab) == [] and badges_of(tab, 18) == ["Running in B1"]
 }
 
-test "nor is a trial started that another tab has skipped, and both tabs' skips are kept" {
+test "a trial that another tab has skipped isn't started, and both tabs' skips are kept" {
   tab = after_unheard("Skip trial 18")
   if each(true, false) {
     tab.click("Start planned batch 5")

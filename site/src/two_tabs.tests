@@ -20,7 +20,7 @@ test "a clause isn't saved over a different one that has taken its number" {
   expect first.is_visible("Another tab has changed C6. Take another look at it first.")
 }
 
-test "a yes doesn't erase a result that was noted after the question" {
+test "marking a trial as not run doesn't erase a result that was noted after the question" {
   (first, second) = (open_tab("/"), open_tab("/"))
   click_each(first, ["Trial 1 completed", "Trial 1 completed"])
   enter(second, "Result of trial 1", "71%")
@@ -85,7 +85,7 @@ test "a tick isn't recorded in a study that this tab hasn't heard of" {
   expect tab.value("Study title") == "Other" and figures(tab)[3] == "6 of 96"
 }
 
-test "nor is that study replaced without asking" {
+test "a study that this tab hasn't heard of isn't replaced without asking" {
   tab = open_tab("/")
   store_study(tab, other_study(), is_heard: false)
   click_each(tab, ["Study", "New blank study"])

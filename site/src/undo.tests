@@ -26,7 +26,7 @@ test "undo says so when it takes back a completed trial" {
   expect tab.is_visible("That took back 1 completed trial. Redo restores it.")
 }
 
-test "redo says so too" {
+test "redo says so when it takes back a completed trial" {
   tab = open_tab("/")
   click_each(tab, ["Trial 1 completed", "Trial 1 completed", "Mark as not run", "Undo"])
   expect tab.is_checked("Trial 1 completed") and not tab.screen().contains("took back")
@@ -36,7 +36,7 @@ test "redo says so too" {
   expect figures(tab)[3] == "6 of 83"
 }
 
-test "undo says so even if it brings back as many completed trials as it takes" {
+test "undo says that it took back completed trials, even if it brings back as many others" {
   tab = open_tab("/")
   click_each(tab, ["Trial 1 completed", "Trial 2 completed"])
   other = Study {
@@ -69,7 +69,7 @@ test "undo can't erase a trial that another tab completed" {
   expect first.is_disabled("Undo")
 }
 
-test "nor can undo or redo erase one that this tab hasn't heard of yet" {
+test "undo and redo can't erase a completed trial that this tab hasn't heard of yet" {
   tab = open_tab("/")
   click_each(tab, ["Apply C4", "Apply C3", "Undo"])
   store_study(tab, begun_study(), is_heard: false)

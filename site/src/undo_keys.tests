@@ -52,7 +52,7 @@ test "after Ctrl+Z in a dialog, a result follows the file that's opened" {
   expect tab.texts(css(".trials .printed")) == ["12% yield"]
 }
 
-test "or it follows Undo, and can be corrected" {
+test "after Ctrl+Z in a dialog, a result follows Undo, and can be corrected" {
   set_time_limit(2m)
   tab = after_undo_in_dialog()
   tab.click("Undo")
@@ -62,7 +62,7 @@ test "or it follows Undo, and can be corrected" {
   expect download_statuses(tab)[1] == "completed|17% yield"
 }
 
-test "so does the title" {
+test "after Ctrl+Z in a dialog, the title follows Undo" {
   set_time_limit(2m)
   tab = open_in_chromium()
   enter(tab, "Study title", "Run A")
@@ -127,7 +127,7 @@ test "in any field, undo and redo change that field's text at most" {
   expect_fields_follow_study(tab)
 }
 
-test "in any dialog, they change nothing behind it, wherever the cursor is" {
+test "in any dialog, the undo keys change nothing behind it, wherever the cursor is" {
   set_time_limit(3m)
   dialogs: List<(Str, List<Text>)> = [
     ("Edit Metal", ["Factor name", "Setting 1", "Setting 2"]),
@@ -153,7 +153,7 @@ test "in any dialog, they change nothing behind it, wherever the cursor is" {
   expect_fields_follow_study(tab)
 }
 
-test "nor do they when the control that had the cursor has gone" {
+test "the undo keys change nothing behind a dialog when the control that had the cursor has gone" {
   set_time_limit(2m)
   tab = with_every_field_typed_in()
   click_each(tab, ["Edit Metal", "Add setting", "Remove setting 5"])
@@ -176,7 +176,7 @@ test "the cursor stays put when the latest typing was in a field that has gone" 
 }
 
 // The browser takes a drag from one field to another for a single step.
-test "nor after text has been dragged from one field to another" {
+test "the undo keys keep to one field after text has been dragged from one to another" {
   set_time_limit(2m)
   tab = with_every_field_typed_in()
   (from, to) = each(

@@ -47,7 +47,7 @@ test "a study that can't be read is offered until it's dismissed" {
   expect offered(tab) == [] and tab.is_checked("Trial 1 completed")
 }
 
-test "an offer that's dismissed, before an edit or after, doesn't come back, in any tab" {
+test "an unreadable study that's dismissed, before an edit or after, doesn't come back in any tab" {
   tab = open_with("study", damaged)
   other = open_tab("/")
   expect offered(other) == [damaged]
@@ -59,11 +59,11 @@ test "an offer that's dismissed, before an edit or after, doesn't come back, in 
   expect offered(tab) == [] and offered(other) == []
 }
 
-test "a text that an earlier version of the page set aside is offered too" {
+test "an unreadable study that an earlier version of the page set aside is offered" {
   expect offered(open_with("study.unread", damaged)) == [damaged]
 }
 
-test "a second text doesn't replace the first, and each is dismissed by itself" {
+test "a second unreadable study doesn't replace the first, and each is dismissed by itself" {
   tab = open_with("study", damaged)
   tab.click("Trial 1 completed")
   store_text(tab, "[1, 2", is_heard: each(true, false))
@@ -74,7 +74,7 @@ test "a second text doesn't replace the first, and each is dismissed by itself" 
   expect offered(tab) == ["[1, 2"]
 }
 
-test "dismissing doesn't erase a study that this tab hasn't heard of" {
+test "dismissing an unreadable study doesn't erase one that this tab hasn't heard of" {
   tab = open_with("study", damaged)
   store_study(tab, shared_study(), is_heard: false)
   tab.click("Dismiss")
@@ -82,7 +82,7 @@ test "dismissing doesn't erase a study that this tab hasn't heard of" {
   expect tab.value("Study title") == "Shared" and offered(tab) == []
 }
 
-test "while the storage is full, the text is offered, and dismissing it loses no work" {
+test "while the storage is full, an unreadable study is offered, and dismissing it loses no work" {
   tab = open_with("study", damaged)
   tab.set_storage_full(true)
   tab.click("Trial 1 completed")

@@ -150,7 +150,7 @@ test "a skipped trial comes back under its number if a clause leaves a pair to i
   expect study.skipped.is_empty() and study.listed.has(awkward) and study.was_skipped == [7]
 }
 
-test "its mark goes when it's completed or dropped, and doesn't come back" {
+test "a trial loses its “Was skipped” mark for good when it's completed or dropped" {
   study = changed(with_skips([2, 2, 2], [awkward]), :add_clause(forbid(1, [[10], [20]], [31])))
   expect changed(study, :shorten).was_skipped == [7]
   (there, back) = each(
@@ -161,14 +161,14 @@ test "its mark goes when it's completed or dropped, and doesn't come back" {
   expect without_mark.was_skipped == [] and changed(without_mark, back).was_skipped == []
 }
 
-test "if two skipped trials could cover such a pair, only one comes back" {
+test "if a clause leaves a pair to two skipped trials, only one comes back" {
   other = Trial { number: 8, settings: [10, 20, 31] }
   study =
     changed(with_skips([2, 2, 3], [awkward, other]), :add_clause(forbid(1, [[10], [20]], [32])))
   expect study.skipped == [other] and study.listed.has(awkward)
 }
 
-test "so does one in a file that was edited by hand" {
+test "a skipped trial that a pair needs comes back marked, even in a file that was edited by hand" {
   study = Study {
     title: "Sample",
     factors: factors_of([1, 1, 1]),

@@ -8,17 +8,17 @@ fn cells_for(text: Str) -> List<Text> {
   [rows[0][1], rows[1][1], rows[1][3]]
 }
 
-test "ratios, ranges and codes are marked as text" (a: u8, b: u8) {
+test "the CSV writes ratios, ranges and codes as text" (a: u8, b: u8) {
   text = each("{a}:{b}", "{a}-{b}", "{a}/{b}", "{a}E{b}", "0{a}", "{a}.{b}.{a}", "={a}+{b}")
   expect cells_for(text) == List.filled(3, "'{text}")
 }
 
-test "so are names that look like a formula or part of a number" {
+test "the CSV writes names that look like a formula or part of a number as text" {
   text = each("-20 °C", "E1")
   expect cells_for(text) == List.filled(3, "'{text}")
 }
 
-test "numbers stay numbers, and words are left alone" (a: u8, b: u8) {
+test "in the CSV, numbers stay numbers, and words are left alone" (a: u8, b: u8) {
   text = each("{a}", "-{a}", "{a}.{b}", "{a},{b}", "{a}%", "-{a}.{b}%", "{a} °C", "{a},{b}-dioxane")
   expect cells_for(text) == List.filled(3, text)
 }

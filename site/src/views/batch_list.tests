@@ -38,7 +38,7 @@ test "another reactor only regroups the fixed list" {
   expect labels_shown(tab) == labels
 }
 
-test "the batches are on paper too" {
+test "the planned batches are printed, and fit the paper" {
   set_time_limit(2m)
   tab = open_tab("/")
   fix_list(tab)

@@ -21,7 +21,7 @@ test "a new clause shows what it will rule out, and then does" {
   expect tab.is_visible("It's sluggish.") and tab.is_visible("Edit C7")
 }
 
-test "a factor is on only one side, and only one is forbidden" {
+test "a factor is on only one side of a clause, and Then takes only one factor" {
   tab = open_tab("/")
   click_each(tab, [
     "Add clause", "If Metal is Pt", "Then Solvent THF", "Then Metal Ni", "Then Metal Pd",

@@ -93,7 +93,7 @@ test "a rename that would be refused isn't asked about" {
   expect tab.is_visible("There are two settings called “Pd”.") and not tab.is_visible("Rename")
 }
 
-test "the question counts trials that another tab completes, up to the moment of saving" {
+test "the question before a rename counts trials that another tab completes, up to the save" {
   tab = open_tab("/")
   tab.click("Edit Metal")
   tab.type("Setting 4", "Co")

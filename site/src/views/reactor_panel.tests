@@ -24,7 +24,7 @@ test "a reactor can be added, changed and removed, and leaves a sheet's list alo
   expect described(tab) == ["2 vials that share nothing."]
 }
 
-test "it lasts through a reload, and goes with a saved file" {
+test "a reactor lasts through a reload, and goes with a saved file" {
   (tab, other) = (open_tab("/"), open_tab("/", browser: "colleague"))
   fix_list(tab)
   tab.reload()

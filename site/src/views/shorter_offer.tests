@@ -28,7 +28,7 @@ test "once work has begun, a shorter list is offered and not imposed" {
   expect not tab.is_visible("Use the shorter list")
 }
 
-test "after that, a list with fewer batches is offered" {
+test "once work has begun, a list with fewer batches is offered" {
   tab = open_tab("/")
   fix_list(tab)
   expect tab.is_visible(offer("1 batch with the same number of trials"))
@@ -63,7 +63,7 @@ test "a list with more trials is offered if it has fewer batches, and not the ot
   expect not tab.is_visible("Use the shorter list")
 }
 
-test "the shorter list leaves out skipped trials too" {
+test "the shorter list leaves out skipped trials" {
   tab = open_tab("/")
   click_each(tab, ["Skip trial 15", "Skip trial 1"])
   set_reactor(tab, "4", ["Temperature"])

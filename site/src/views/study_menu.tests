@@ -38,7 +38,7 @@ test "opening an older copy says what would be lost" {
   expect figures(tab)[3] == "6 of 83"
 }
 
-test "the question names only the kinds of loss that there would be" {
+test "the question before a study is replaced names only the kinds of loss that there would be" {
   tab = open_tab("/")
   click_each(tab, ["Trial 1 completed", "Study", "Save to a file"])
   open_file(tab, tab.downloads()[0].body)
@@ -51,7 +51,7 @@ test "the question names only the kinds of loss that there would be" {
   expect tab.is_visible("1 result would be lost. {advice}")
 }
 
-test "the question waits for its answer, however the file is chosen and however often" {
+test "the question before a file is opened waits for its answer, however often one is chosen" {
   tab = open_tab("/")
   click_each(tab, ["Study", "Save to a file", "Trial 1 completed"])
   saved = tab.downloads()[0].body
