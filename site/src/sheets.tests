@@ -2,7 +2,7 @@
 import csv
 import test_tabs { BrowserTab, open_tab }
 import ./example { example_study }
-import ./helpers/acting { add_factor, click_each, open_file }
+import ./helpers/acting { add_factor, click_each, open_file, save_file }
 import ./helpers/reading { labels_shown, numbers_shown, trials_shown }
 import ./helpers/storing { store_study }
 import ./rules/changes { changed }
@@ -49,8 +49,7 @@ test "a sheet fixes the trial numbers, through a reload" {
 test "a saved file keeps a sheet's numbers fixed" {
   (tab, other) = (open_tab("/"), open_tab("/", browser: "colleague"))
   sheet = take_sheet(tab, :download)
-  click_each(tab, ["Study", "Save to a file"])
-  open_file(other, tab.downloads()[1].body)
+  open_file(other, save_file(tab))
   click_each(other, ["Apply C1", "Apply C1"])
   expect labels_shown(other) == sheet
 }

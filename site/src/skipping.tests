@@ -2,7 +2,7 @@
 import test_tabs { BrowserTab, css, open_tab, wait }
 import ./helpers/acting {
   add_factor, bring_back_18, click_each, download_statuses, fill_in_trial, fix_list, open_file,
-  require_of_pt_at_140, set_reactor,
+  require_of_pt_at_140, save_file, set_reactor,
 }
 import ./helpers/reading {
   badges_of, figures, labels_shown, numbers_shown, pairs_among, planned_shown, running_shown,
@@ -28,8 +28,7 @@ test "a skipped trial is planned around, in one undo step, and is saved with the
   expect labels_shown(tab) == labels and not tab.is_visible(css(".skipped"))
   tab.click("Redo")
   tab.reload()
-  click_each(tab, ["Study", "Save to a file"])
-  open_file(other, tab.downloads()[0].body)
+  open_file(other, save_file(tab))
   for copied in [tab, other] {
     expect labels_shown(copied) == after and skipped_shown(copied) == [trial_18]
   }
@@ -87,6 +86,19 @@ test "recording a skipped trial completes it under its number" {
   tab.click("Record it")
   expect tab.is_visible("Recorded as trial 8.") and tab.is_checked("Trial 8 completed")
   expect skipped_shown(tab) == [] and figures(tab)[3] == "6 of 83"
+}
+
+test "a skipped trial that's recorded and then marked as not run is to run, with no mark" {
+  tab = open_tab("/")
+  tab.click("Skip trial 8")
+  fill_in_trial(tab, ["Pd", "Alumina", "180 °C", "Toluene"])
+  click_each(tab, ["Record it", "Trial 8 completed", "Mark as not run"])
+  expect labels_shown(tab).has(trial_8) and tab.is_visible("Skip trial 8")
+  expect badges_of(tab, 8) == [] and skipped_shown(tab) == []
+  tab.click("Download CSV")
+  sheet = tab.downloads()[0]
+  expect sheet.name == "Furfural hydrogenation screen.csv"
+  expect sheet.text().lines().has("8,Pd,Alumina,180 °C,Toluene,to run,")
 }
 
 test "a skip outlasts a clause that forbids its trial, until it's restored or no longer fits" {
@@ -167,9 +179,8 @@ test "a skipped trial that has to go back is marked, wherever the study is read"
   tab.click("Redo")
   expect marks_shown(tab) == (["18"], ["18"])
   tab.reload()
-  click_each(tab, ["Study", "Save to a file"])
   colleague = open_tab("/", browser: "colleague")
-  open_file(colleague, tab.downloads()[1].body)
+  open_file(colleague, save_file(tab))
   for reader in [tab, open_tab("/"), colleague] { expect marks_shown(reader) == (["18"], ["18"]) }
   statuses = download_statuses(tab)
   expect statuses[18] == "to run (was skipped)||planned 5"
@@ -193,6 +204,23 @@ test "“Was skipped” lasts through a failed vial, and goes if the trial is sk
   expect skipped_shown(tab) == [trial_18] and download_statuses(tab)[18] == "skipped||"
   tab.click("Restore trial 18")
   expect marks_shown(tab) == ([], []) and download_statuses(tab)[18].starts_with("to run|")
+}
+
+test "a marked trial that breaks a clause shows the badges that fit its stage, in each place" {
+  tab = open_tab("/")
+  fix_list(tab)
+  bring_back_18(tab)
+  tab.click("Start planned batch 5")
+  click_each(tab, ["Add clause", "If Metal is Pt", "Then Support Carbon", "Save clause"])
+  expect badges_of(tab, 18) == ["Running in B1", "Was skipped", "Breaks C9"]
+  expect not tab.is_visible("Skip trial 18")
+  expect tab.texts(css(".is-running li:last-child :is(b, .tag, .badge)"))
+    == ["18", "Pt", "Carbon", "Toluene", "Was skipped", "Breaks C9"]
+  tab.click("Finish B1")
+  expect tab.texts(css("dialog label:last-child :is(b, .tag, .badge)")).join(" ") == trial_18
+  tab.click("Finish batch")
+  expect badges_of(tab, 18) == ["B1", "Breaks C9"]
+  expect figures(tab) == ["256", "107", "16", "21 of 83"]
 }
 
 test "a trial that another tab has started isn't skipped" {

@@ -72,3 +72,11 @@ pub fn bring_back_18(tab: BrowserTab) {
   tab.click("Skip trial 18")
   for setting in ["Support Carbon", "Solvent Toluene"] { require_of_pt_at_140(tab, setting) }
 }
+
+pub fn sort_by(tab: BrowserTab, column: Str) { tab.click(css(".trials th button", text: column)) }
+
+// Returns the file's text.
+pub fn save_file(tab: BrowserTab) -> Text {
+  click_each(tab, ["Study", "Save to a file"])
+  (tab.downloads().last() else panic("nothing was downloaded")).text()
+}

@@ -20,3 +20,14 @@ pub fn shared_study() -> Study {
     completed: [Trial { number: 1, settings: [10, 20] }],
   }
 }
+
+// A study with no clauses. Each row has a factor's name, and then the names of its settings.
+pub fn study_of(rows: List<List<Text>>) -> Study {
+  var factors = factors_of(rows.map(row => row.size - 1))
+  for at, row in rows {
+    factors[at].name = row[0]
+    for place, name in row[1..] { factors[at].settings[place].name = name }
+  }
+
+  Study { title: "Sample", factors }
+}

@@ -1,5 +1,5 @@
 import test_tabs { css, open_tab }
-import ../helpers/acting { click_each, fix_list, open_file, print, set_reactor }
+import ../helpers/acting { fix_list, open_file, print, save_file, set_reactor }
 import ../helpers/reading { labels_shown, numbers_shown, pairs_among, planned_shown, trials_shown }
 
 with test_tabs
@@ -20,8 +20,7 @@ test "the fixed list takes 7 batches, after a reload and in a saved file too" {
   expect tab.texts(css(".fill")) == [4, 1, 4, 1, 4, 4, 1].map(full => "{full} of 4 vials")
   expect tab.texts(css(".batch:nth-child(2) .vials .tag")) == ["Pd", "Titania", "THF"]
   tab.reload()
-  click_each(tab, ["Study", "Save to a file"])
-  open_file(other, tab.downloads()[1].body)
+  open_file(other, save_file(tab))
   expect planned_shown(tab) == fixed_batches and planned_shown(other) == fixed_batches
 }
 

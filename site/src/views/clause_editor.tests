@@ -78,3 +78,22 @@ test "opening a clause and saving it changes nothing about it" {
   click_each(tab, ["Edit C2", "Save clause"])
   expect tab.texts(css(".clauses li")) == before
 }
+
+test "a forecast names eight of the pairs that would be lost indirectly, and counts the rest" {
+  tab = open_tab("/")
+  click_each(tab, ["Add clause", "Require one of", "Then Solvent THF"])
+  expect tab.texts(css(".forecast .outcome")) == [
+    "Leaves 16 combinations, and rules out 33 more pairs directly.",
+    "Indirectly, it also rules out Ru + Carbon, Ru + Alumina, Ru + Titania, Ni + Carbon, Ni + Alumina, Ni + Titania, Pd + 140 °C, Pd + 180 °C and 14 more",
+  ]
+}
+
+test "a clause that's switched off is forecast as if it were on" {
+  tab = open_tab("/")
+  click_each(tab, ["Apply C1", "Edit C1"])
+  expect tab.texts(css(".forecast .outcome")) == [
+    "Leaves 126 combinations, and rules out 2 more pairs directly.",
+    "Indirectly, it also rules out Ni + Resin",
+    "That's once you switch the clause back on.",
+  ]
+}

@@ -161,3 +161,13 @@ test "a factor that another tab has changed isn't saved over" {
   expect first.is_visible("Another tab has changed this factor. Cancel, and open it again.")
   expect figures(second)[0] == "192"
 }
+
+test "the refusal of a factor goes when a name is typed" {
+  tab = open_tab("/")
+  tab.click("Edit Metal")
+  tab.type("Setting 2", "Pd")
+  tab.click("Save factor")
+  expect tab.texts(css("dialog .alert")) == ["There are two settings called “Pd”."]
+  tab.type("Setting 2", "Rh")
+  expect tab.texts(css("dialog .alert")) == []
+}

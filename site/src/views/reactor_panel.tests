@@ -1,6 +1,6 @@
 import test_tabs { BrowserTab, css, open_tab }
 import ../example { example_study }
-import ../helpers/acting { add_factor, click_each, fix_list, open_file, set_reactor }
+import ../helpers/acting { add_factor, click_each, fix_list, open_file, save_file, set_reactor }
 import ../helpers/reading { labels_shown }
 import ../helpers/storing { store_study }
 
@@ -28,8 +28,7 @@ test "a reactor lasts through a reload, and goes with a saved file" {
   (tab, other) = (open_tab("/"), open_tab("/", browser: "colleague"))
   fix_list(tab)
   tab.reload()
-  click_each(tab, ["Study", "Save to a file"])
-  open_file(other, tab.downloads()[1].body)
+  open_file(other, save_file(tab))
   expect [tab, other].all(either => described(either) == ["4 vials that share Temperature."])
 }
 
@@ -64,4 +63,12 @@ test "a factor isn't shared if another tab has renamed or deleted it" {
   store_study(tab, theirs, is_heard: false)
   set_reactor(tab, "4", ["Temperature"])
   expect tab.count(css("dialog .alert")) == 1 and described(tab) == []
+}
+
+test "the refusal of a reactor goes when another number is typed" {
+  tab = open_tab("/")
+  set_reactor(tab, "1", [])
+  expect tab.count(css("dialog .alert")) == 1
+  tab.type("Vials", "4")
+  expect tab.count(css("dialog .alert")) == 0
 }

@@ -26,3 +26,13 @@ test "a trial needs every setting, and can't be recorded twice" {
   tab.click("Record it")
   expect tab.is_visible("That's already recorded as trial 20.")
 }
+
+test "the refusal of a trial goes when another setting is picked" {
+  tab = open_tab("/")
+  tab.click("Trial 1 completed")
+  fill_in_trial(tab, ["Ni", "Carbon", "140 °C", "Toluene"])
+  tab.click("Record it")
+  expect tab.texts(css("dialog .danger")) == ["That's already recorded as trial 1."]
+  tab.click("Metal was Pd")
+  expect tab.texts(css("dialog .danger")) == []
+}

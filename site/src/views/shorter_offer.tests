@@ -1,13 +1,16 @@
 // When a shorter list is offered, what it's said to save, and what taking it does.
+import json
 import test_tabs { css, open_tab }
-import ../helpers/acting { click_each, fill_in_trial, fix_list, set_reactor }
+import ../helpers/acting { click_each, fill_in_trial, fix_list, open_file, set_reactor }
 import ../helpers/reading {
   figures, numbers_shown, pairs_among, planned_shown, skipped_shown, trials_shown,
 }
 import ../helpers/storing { store_study }
+import ../helpers/studies { study_of }
 import ../rules/changes { changed }
+import ../rules/factors { all_combinations }
 import ../rules/samples { factors_of }
-import ../rules/study { Study }
+import ../rules/study { Study, Trial }
 
 with test_tabs
 
@@ -72,4 +75,21 @@ test "the shorter list leaves out skipped trials" {
   expect not trials_shown(tab).any(trial => skipped.has(trial.join(" ")))
   expect skipped_shown(tab) == ["1 {skipped[0]}", "15 {skipped[1]}"]
   expect pairs_among(trials_shown(tab)).size == 83 and not tab.is_visible("Use the shorter list")
+}
+
+test "the offer counts only on trials that aren't skipped" {
+  study =
+    study_of([["Metal", "Pd", "Pt"], ["Support", "Carbon", "Alumina"], ["Solvent", "Water", "THF"]])
+  grid = all_combinations(study.factors)
+  listed = List.filled_by(8, at => Trial { number: at + 1, settings: grid[at] })
+  tab = open_tab("/")
+  open_file(tab, json.encode(Study { ..study, listed, has_sheet: true }))
+  trials = trials_shown(tab, factors: 3)
+  expect numbers_shown(tab) == [1, 2, 3, 4, 5, 6, 7, 8]
+  expect trials[0] == ["Pd", "Carbon", "Water"] and trials[7] == ["Pt", "Alumina", "THF"]
+  expect tab.is_visible(offer("4 trials"))
+  tab.click("Skip trial 1")
+  expect tab.is_visible(offer("3 trials"))
+  tab.click("Skip trial 8")
+  expect figures(tab)[2] == "6" and not tab.is_visible("Use the shorter list")
 }

@@ -1,6 +1,6 @@
 import test_tabs { BrowserTab, open_tab }
-import ../helpers/acting { click_each, enter, open_file }
-import ../helpers/reading { figures, trials_shown }
+import ../helpers/acting { bring_back_18, click_each, enter, fix_list, open_file, save_file }
+import ../helpers/reading { badges_of, figures, running_shown, skipped_shown, trials_shown }
 
 with test_tabs
 
@@ -11,6 +11,30 @@ test "a saved file brings the whole study to another browser" {
   open_file(other, tab.downloads()[0].body)
   expect trials_shown(other) == trials_shown(tab) and figures(other) == figures(tab)
   expect other.is_checked("Trial 5 completed")
+}
+
+// An earlier version of the page saved this, so don't make it afresh.
+const earlier_file: Str = embed "../helpers/earlier_study.json"
+
+test "a file that an earlier page saved opens with all of its work, and saves as the same text" {
+  tab = open_tab("/")
+  open_file(tab, earlier_file)
+  expect figures(tab) == ["256", "119", "15", "6 of 83"]
+  expect skipped_shown(tab) == ["8 Pd Alumina 180 °C Toluene"]
+  expect badges_of(tab, 18) == ["Was skipped"] and running_shown(tab) == ["B1 180 °C: 6 7 14 15"]
+  expect tab.value("Result of trial 2") == "71% yield"
+  expect save_file(tab) == earlier_file
+}
+
+test "skips, a batch and a result are saved as the same text as an earlier page saved" {
+  tab = open_tab("/")
+  fix_list(tab)
+  bring_back_18(tab)
+  click_each(tab, ["Skip trial 8", "Trial 2 completed", "Trial 3 completed"])
+  click_each(tab, ["Trial 3 completed", "Mark as not run"])
+  enter(tab, "Result of trial 2", "71% yield")
+  tab.click("Start planned batch 5")
+  expect save_file(tab) == earlier_file
 }
 
 test "a file that isn't a study is refused" {

@@ -1,7 +1,9 @@
+import json
 import test_tabs { css, open_tab }
-import ../helpers/acting { click_each, enter, fill_in_trial }
+import ../helpers/acting { click_each, enter, fill_in_trial, open_file, sort_by }
 import ../helpers/reading { figures, labels_shown, numbers_shown, pairs_among, trials_shown }
 import ../helpers/storing { open_with_study, store_study }
+import ../helpers/studies { study_of }
 import ../rules/samples { factors_of, forbid }
 import ../rules/study { Study, Trial }
 
@@ -93,9 +95,43 @@ test "trials that remain once every pair has been run are called optional" {
   expect tab.is_visible("Every possible pair has been run. The 1 remaining trial is optional.")
 }
 
+test "the list sorts by new pairs, and by result with blanks last either way" {
+  tab = open_tab("/")
+  sort_by(tab, "New pairs")
+  expect numbers_shown(tab) == [18, 15, 16, 17, 19, 13, 14, 12, 10, 11, 1, 2, 3, 4, 5, 6, 7, 8, 9]
+  for (trial, result) in [(3, "tar"), (5, "9% yield"), (7, "71% yield")] {
+    tab.click("Trial {trial} completed")
+    enter(tab, "Result of trial {trial}", result)
+  }
+
+  sort_by(tab, "Result")
+  expect numbers_shown(tab)[..5] == [5, 7, 3, 1, 2]
+  sort_by(tab, "Result")
+  expect numbers_shown(tab)[..5] == [3, 7, 5, 1, 2]
+}
+
+test "the last factor that a study can have gets a column that sorts" {
+  fixed: List<List<Text>> = List.filled_by(5, at => ["F{at + 1}", "S{at + 1}"])
+  study = study_of(fixed + [["Pressure", "5 bar", "20 bar", "100 bar"]])
+  listed = List.filled_by(3, at => Trial {
+    number: at + 1,
+    settings: [10, 20, 30, 40, 50, [62, 60, 61][at]],
+  })
+
+  tab = open_tab("/")
+  expect tab.is_visible("Add factor")
+  open_file(tab, json.encode(Study { ..study, listed }))
+  expect trials_shown(tab, factors: 6).map(trial => trial[5]) == ["100 bar", "5 bar", "20 bar"]
+  expect numbers_shown(tab) == [1, 2, 3] and not tab.is_visible("Add factor")
+  sort_by(tab, "Pressure")
+  expect numbers_shown(tab) == [2, 3, 1]
+  sort_by(tab, "Pressure")
+  expect numbers_shown(tab) == [1, 3, 2]
+}
+
 test "sorting by temperature goes from cool to hot" {
   tab = open_tab("/")
-  tab.click(css(".trials th button", text: "Temperature"))
+  sort_by(tab, "Temperature")
   degrees = trials_shown(tab).filter_map(trial => trial[2].cut(' ').0.to_int())
   expect degrees.first() == 60 and degrees == degrees.sorted()
 }
@@ -122,9 +158,9 @@ test "a factor's column sorts in the team's order, and ties go by trial number" 
   }
 
   tab = open_with_study(study)
-  tab.click(css(".trials th button", text: "F2"))
+  sort_by(tab, "F2")
   expect numbers_shown(tab) == [4, 6, 3, 7, 2, 5, 1, 8]
-  tab.click(css(".trials th button", text: "F2"))
+  sort_by(tab, "F2")
   expect numbers_shown(tab) == [1, 8, 2, 5, 3, 7, 4, 6]
 }
 
