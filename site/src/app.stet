@@ -41,7 +41,7 @@ claim before trial_sheet(_, _) { state.try_change(change: :issue_sheet) returned
 // that couldn't be read.
 claim never uses Storage.set except [
   state.try_change,
-  state.restore,
+  state.go_to_version,
   state.replace_study,
   unread.dismiss,
 ]

@@ -1,7 +1,12 @@
 // A batch from its start to its finish. On the fixed list, planned batch 5 is the one at 140 °C.
 import test_tabs { BrowserTab, css, open_tab }
-import ./helpers/acting { add_factor, click_each, download_statuses, fill_in_trial, fix_list, set_reactor }
-import ./helpers/reading { badges_of, figures, labels_shown, numbers_shown, pairs_among, planned_shown, running_shown, trials_shown }
+import ./helpers/acting {
+  add_factor, click_each, download_statuses, fill_in_trial, fix_list, set_reactor,
+}
+import ./helpers/reading {
+  badges_of, figures, labels_shown, numbers_shown, pairs_among, planned_shown, running_shown,
+  trials_shown,
+}
 import ./helpers/storing { after_unheard, after_unheard_rename, saved_text }
 
 with test_tabs

@@ -49,7 +49,7 @@ const namings: List<List<List<Text>>> = [
 ]
 
 // The parts of the page where a heading or a sentence names the factor.
-const headed = ".choice, .sentence, .labels"
+const headed = ".choice, .sentence, .axis"
 
 fn name_in(label: Str) -> Text { label.cut(' ').1 else label }
 

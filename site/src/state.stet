@@ -10,7 +10,7 @@ import ./rules/checks { Problem, read_study }
 import ./rules/conflicts { changed_as_seen }
 import ./rules/coverage { Coverage }
 import ./rules/factors { Id, all_combinations }
-import ./rules/marks { standings }
+import ./rules/standings { standings }
 import ./rules/study { Study }
 
 // `opening` goes up each time that a study is replaced, so it tells versions of one study from
@@ -146,22 +146,22 @@ pub fn discard_unreadable(text: Str) {
 pub fn undo_change() {
   @saved.read_again()
   var earlier = current_version()
-  if @history.undo(edit earlier) { restore(earlier, "Redo") }
+  if @history.undo(edit earlier) { go_to_version(earlier, "Redo") }
 }
 
 pub fn redo_change() {
   @saved.read_again()
   var later = current_version()
-  if @history.redo(edit later) { restore(later, "Undo") }
+  if @history.redo(edit later) { go_to_version(later, "Undo") }
 }
 
 fn current_version() -> Version { Version { study: @study, opening: @opening } }
 
 // `way_back` names the button that reverses this step.
-fn restore(version: Version, way_back: Str) {
+fn go_to_version(version: Version, way_back: Str) {
   lost = @study.completed_missing_from(version.study)
   is_same_study = version.opening == @opening
-  @saved.set(if is_same_study { version.study.restored_over(@study) } else { version.study })
+  @saved.set(if is_same_study { version.study.in_place_of(@study) } else { version.study })
   @opening = version.opening
   if lost > 0 {
     what = lost.with_noun("completed trial", "completed trials")

@@ -219,7 +219,7 @@ pub fn changed(study: Study, change: Change) -> Study fails Problem {
 
   before = study.plan()
   var next = copy study
-  next.list(before.proposed)
+  next.adopt_list(before.proposed)
   spec shown = next.listed
   prove if is_well_formed(study) {
     every trial in shown { agree_with(shown, trial) }
@@ -700,7 +700,7 @@ fn update_list(
 
   if is_fresh or shortens {
     found = short_list(candidates, started, current, factors: study.factors, reactor: study.reactor)
-    return study.list(found)
+    return study.adopt_list(found)
   }
 
   // A trial may have a labeled vial, so it stays even if others have all of its pairs.
@@ -715,7 +715,7 @@ fn update_list(
   }
 
   prove every ids in mended { current.has(ids) or candidates.has(ids) }
-  study.list(mended)
+  study.adopt_list(mended)
   prove every ids in mended {
     any trial in study.listed { trial.settings == ids }
   }

@@ -6,23 +6,24 @@ import ./factors {
 import ./plan { Plan, has_pair, pairs_in }
 
 // A pair that was run before a clause ruled it out is in both `run` and `ruled_out`. `unstarted`
-// has those of `to_run` that aren't in a running trial.
+// has those of `remaining` that aren't in a running trial.
 pub type Coverage {
   pub readonly run: List<Pair>,
-  pub readonly to_run: List<Pair>,
+  pub readonly remaining: List<Pair>,
   pub readonly unstarted: List<Pair>,
   pub readonly ruled_out: List<Pair>,
 }
-  claim every pair in @to_run { not @run.has(pair) and not @ruled_out.has(pair) }
+  claim every pair in @remaining { not @run.has(pair) and not @ruled_out.has(pair) }
 
 pub fn Coverage.new(factors: [Factor], plan: Plan) -> Coverage {
   // The clauses have no say in what counts as run.
   claim result.run == all_pairs(factors).filter(pair => has_pair(plan.completed, pair.0, pair.1))
-  claim result.to_run == all_pairs(factors).filter(
+  claim result.remaining == all_pairs(factors).filter(
     pair => has_pair(plan.permitted, pair.0, pair.1)
       and not has_pair(plan.completed, pair.0, pair.1)
   )
-  claim result.unstarted == result.to_run.filter(pair => not has_pair(plan.running, pair.0, pair.1))
+  claim result.unstarted
+    == result.remaining.filter(pair => not has_pair(plan.running, pair.0, pair.1))
   claim result.ruled_out
     == all_pairs(factors).filter(pair => not has_pair(plan.permitted, pair.0, pair.1))
 
@@ -38,7 +39,7 @@ pub fn Coverage.new(factors: [Factor], plan: Plan) -> Coverage {
 
   claim if are_well_formed(factors) {
     has_no_repeats(result.run)
-      and has_no_repeats(result.to_run)
+      and has_no_repeats(result.remaining)
       and has_no_repeats(result.unstarted)
       and has_no_repeats(result.ruled_out)
   }
@@ -52,17 +53,17 @@ pub fn Coverage.new(factors: [Factor], plan: Plan) -> Coverage {
   run = pairs_in(plan.completed)
   possible = pairs_in(plan.permitted)
   running = pairs_in(plan.running)
-  to_run = pairs.filter(pair => possible.has(pair) and not run.has(pair))
+  remaining = pairs.filter(pair => possible.has(pair) and not run.has(pair))
   Coverage {
     run: pairs.filter(pair => run.has(pair)),
-    to_run,
-    unstarted: to_run.filter(pair => not running.has(pair)),
+    remaining,
+    unstarted: remaining.filter(pair => not running.has(pair)),
     ruled_out: pairs.filter(pair => not possible.has(pair)),
   }
 }
 
 // How many pairs will have been run when the whole list is done.
-pub fn Coverage.goal(self) -> Int { @run.size + @to_run.size }
+pub fn Coverage.goal(self) -> Int { @run.size + @remaining.size }
 
 // A trial has just one pair for any two factors, so no list can be shorter than this.
 pub fn Coverage.fewest_trials(self, factors: [Factor]) -> Int {

@@ -5,7 +5,7 @@ test "a pair that was run stays counted once a clause rules it out" {
   clauses = [forbid(1, [[10]], [20]), forbid(2, [[11]], [21])]
   coverage = Coverage(factors, Plan(factors, clauses, [[10, 20]], [], []))
   expect coverage.run == [(10, 20)]
-  expect coverage.to_run == [(10, 21), (11, 20)]
+  expect coverage.remaining == [(10, 21), (11, 20)]
   expect coverage.ruled_out == [(10, 20), (11, 21)]
   expect coverage.goal() == 3
 }

@@ -1,6 +1,6 @@
 import ./changes { changed }
 import ./coverage { Coverage }
-import ./marks { standings }
+import ./standings { standings }
 import ./samples { Sketch, clauses_of, factors_of }
 import ./study { Study }
 
@@ -13,11 +13,11 @@ test "the forecast is what the map shows once the clause is saved" (
   study = Study { title: "Sample", factors, clauses: clauses[..3] }
   clause = Clause { ..clauses[3], number: if is_new { 4 } else { 2 } }
   next = changed(study, if is_new { :add_clause(clause) } else { :replace_clause(clause) })
-  possible = Coverage(factors, study.plan()).to_run
-  marks = standings(factors, next.clauses, Coverage(factors, next.plan()))
+  possible = Coverage(factors, study.plan()).remaining
+  standing_of = standings(factors, next.clauses, Coverage(factors, next.plan()))
   expect forecast(factors, study.clauses, clause) == Forecast {
     permitted: next.plan().permitted.size,
-    lost_directly: possible.filter(pair => marks[pair] == :direct),
-    lost_indirectly: possible.filter(pair => marks[pair] == :indirect),
+    lost_directly: possible.filter(pair => standing_of[pair] == :direct),
+    lost_indirectly: possible.filter(pair => standing_of[pair] == :indirect),
   }
 }

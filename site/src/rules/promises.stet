@@ -10,7 +10,7 @@ import ./factors {
   Combination, Id, Pair, all_combinations, has_no_repeats, is_combination, is_pair,
   is_partial_trial,
 }
-import ./marks { Standing, indirect_pairs, standings }
+import ./standings { Standing, indirect_pairs, standings }
 import ./plan { has_every_pair, has_pair, is_needed }
 import ./study { Study, Trial, has_label, settings_of }
 
@@ -232,7 +232,7 @@ pub proof fn no_list_is_shorter(study: Study, trials: List<Combination>) {
   }
 }
 
-// A pair is among the findings just when it's ruled out indirectly. The map marks it so too, unless
+// A pair is among the findings just when it's ruled out indirectly. The map shows it so too, unless
 // it has been run.
 pub proof fn indirect_pairs_are_revealed(study: Study, pair: Pair) {
   require is_well_formed(study), is_pair(study.factors, pair)
@@ -245,8 +245,8 @@ pub proof fn indirect_pairs_are_revealed(study: Study, pair: Pair) {
   }
 
   claim if coverage_of(study) returns coverage
-      and standings(study.factors, study.clauses, coverage) returns marks {
-    (marks.get(pair) == Standing.indirect) == (is_indirect and not coverage.run.has(pair))
+      and standings(study.factors, study.clauses, coverage) returns standing_of {
+    (standing_of.get(pair) == Standing.indirect) == (is_indirect and not coverage.run.has(pair))
   }
 
   // So blame's claims apply to it.

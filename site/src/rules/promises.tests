@@ -64,7 +64,7 @@ test "edits agree with a notebook" (count: FactorCount, steps: [Step; 20], seed:
   for step in openings[seed % 6] + steps.list() {
     if step == :undo {
       (version, page) = versions.pop() else continue
-      study = version.restored_over(study)
+      study = version.in_place_of(study)
 
       // Undo doesn't peel the labels off the vials, unless it goes back to before work began.
       notebook = if page.has_begun { Notebook { ..page, labels: notebook.labels } } else { page }

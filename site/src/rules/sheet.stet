@@ -10,7 +10,7 @@ pub fn trial_sheet(study: Study, to_run: [Trial]) -> Text {
     ["Trial"] + study.factors.map(factor => factor.name) + ["Status", "Result"]
   if has_batches { heading.push("Batch") }
 
-  // Without this mark, Excel would garble "°C".
+  // Without this first character, Excel would garble "°C".
   var sheet = "\u{feff}"
   sheet.add(row_of(heading))
   for trial in (study.completed + study.running + to_run + study.skipped).sorted_by(

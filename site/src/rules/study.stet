@@ -82,8 +82,8 @@ pub fn Study.is_marked(self, trial: Trial) -> Bool {
 
 pub fn settings_of(trials: [Trial]) -> List<List<Id>> { trials.map(trial => trial.settings) }
 
-// Whether a vial with this label is safe: its number isn't free for a new trial to take, and no
-// other trial has it.
+// A label is what's written on a vial, which is a trial's number and settings. This says whether
+// one is safe: its number isn't free for a new trial to take, and no other trial has it.
 pub spec fn Study.reserves(self, label: Trial) -> Bool {
   @has_used(label.number)
     and agree_with(@completed, label)
@@ -181,7 +181,10 @@ pub fn Study.numbered(self, proposed: [Combination]) -> List<Trial> {
   trials
 }
 
-pub fn Study.list(edit self, proposed: [Combination]) {
+// Makes a plan's proposed trials the saved list, and numbers any that are new. A skip ends if its
+// trial is proposed or no longer fits the factors. One that's proposed gets the "Was skipped" mark,
+// and the marks of trials that are neither listed nor running are dropped.
+pub fn Study.adopt_list(edit self, proposed: [Combination]) {
   claim self == Study {
     ..old self,
     listed: (old self).numbered(proposed),
@@ -238,7 +241,7 @@ pub fn Study.last_trial_number(self) -> Int {
 
 // Returns this version of a study as undo or redo brings it back. The numbers that were given out
 // in the version that it replaces may be on vials, so they stay used.
-pub fn Study.restored_over(self, replaced: Study) -> Study {
+pub fn Study.in_place_of(self, replaced: Study) -> Study {
   claim result == Study {
     ..self,
     listed: result.listed,
@@ -266,10 +269,10 @@ pub fn Study.restored_over(self, replaced: Study) -> Study {
   if not replaced.has_begun() or last <= @last_trial_number() { return self }
 
   // Trials that were shown without being saved keep the numbers that they were shown with.
-  var restored = copy self
-  restored.list(@plan().proposed)
-  restored.numbers_used = max(restored.numbers_used, last)
-  restored
+  var version = copy self
+  version.adopt_list(@plan().proposed)
+  version.numbers_used = max(version.numbers_used, last)
+  version
 }
 
 // Counts the completed trials that would be lost if `other` took this study's place.

@@ -61,26 +61,16 @@ pub view FactorEditor(start: Factor?, on.close) {
     commit(change, asked_about)
   }
 
-  // If a clause or a started trial needs any of these settings, this says so and returns true.
-  fn is_needed(name: Str, ids: [Id]) -> Bool {
-    users = state.study.users_of(ids)
-    @problem = if users.is_empty() {
-      ""
-    } else {
-      "{name} can't be removed, since it's used by: {users.join(", ")}. To leave a setting out of new trials, forbid it with a clause."
-    }
-
-    not users.is_empty()
-  }
-
   fn remove(setting: Setting) {
-    if not is_needed(state.name_of(setting.id), [setting.id]) {
-      @draft.settings.retain(other => other.id != setting.id)
-    }
+    obstacle = why_not_removable(state.name_of(setting.id), [setting.id])
+    @problem = obstacle else ""
+    if obstacle is none { @draft.settings.retain(other => other.id != setting.id) }
   }
 
   fn delete(factor: Factor) {
-    if not is_needed(factor.name, factor.ids()) { commit(:remove_factor(factor.id), @seen) }
+    obstacle = why_not_removable(factor.name, factor.ids())
+    @problem = obstacle else ""
+    if obstacle is none { commit(:remove_factor(factor.id), @seen) }
   }
 
   <dialog.AlertDialog aria-label="Factor" on.close={on.close()}>
@@ -159,6 +149,13 @@ view SettingFields(edit settings: List<Setting>, on.remove: Setting) {
       <Icon name={icons.plus}/>"Add setting"
     </button>
   </div>
+}
+
+// Returns none if no clause or started trial uses any of these settings.
+fn why_not_removable(name: Str, ids: [Id]) -> Text? {
+  users = state.study.users_of(ids)
+  if users.is_empty() { return none }
+  "{name} can't be removed, since it's used by: {users.join(", ")}. To leave a setting out of new trials, forbid it with a clause."
 }
 
 fn rename_warning(renamed: [Rename], before: Factor, after: Factor) -> Text {

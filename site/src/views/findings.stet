@@ -1,7 +1,7 @@
 // What the clauses rule out without saying so.
 import icons { Icon }
 import ../rules/factors { Pair }
-import ../rules/marks { indirect_pairs, unusable_settings }
+import ../rules/standings { indirect_pairs, unusable_settings }
 import ../state
 import ./explanation { Explanation, gist }
 import ./selection

@@ -10,7 +10,7 @@ pub view FinishDialog(batch: RunningBatch, on.close) {
   var failed = List<Int>()
   var problem = ""
 
-  fn mark(number: Int, has_failed: Bool) {
+  fn set_failed(number: Int, has_failed: Bool) {
     @failed.retain(other => other != number)
     if has_failed { @failed.push(number) }
   }
@@ -38,7 +38,7 @@ pub view FinishDialog(batch: RunningBatch, on.close) {
               type="checkbox"
               aria-label="Trial {trial.number} failed"
               checked={@failed.has(trial.number)}
-              on.change={mark(trial.number, checked)}
+              on.change={set_failed(trial.number, checked)}
             />
             <span class="tags">
               <b>"{trial.number}"</b>

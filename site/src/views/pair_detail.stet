@@ -2,7 +2,7 @@
 import icons { Icon }
 import ../rules/clause_draft { ClauseDraft }
 import ../rules/factors { Pair }
-import ../rules/marks { trials_with }
+import ../rules/standings { trials_with }
 import ../state
 import ./clause_editor { ClauseEditor }
 import ./explanation { Explanation }
@@ -26,7 +26,7 @@ pub view PairDetail(pair: Pair) {
     </button>
   </div>
   <p class="standing">
-    <b>"{standing.label}."</b>
+    <b>"{standing.wording}."</b>
     {mention("It was run in", trials_with(pair, state.completed))}
     {mention("It's running in", trials_with(pair, state.running))}
     {mention("It's coming up in", trials_with(pair, state.to_run))}

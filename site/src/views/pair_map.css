@@ -10,19 +10,19 @@
 
 .block { display: grid; grid-template-columns: repeat(var(--columns), var(--square)); gap: 2px; }
 
-.labels { display: flex; gap: 0.3rem; color: var(--ink); font-size: 0.8rem; }
-.labels.down { grid-column: 1; text-align: end; }
-.labels.across { flex-direction: column; }
-.labels > div { display: flex; flex: 1; gap: 2px; }
+.axis { display: flex; gap: 0.3rem; color: var(--ink); font-size: 0.8rem; }
+.axis.down { grid-column: 1; text-align: end; }
+.axis.across { flex-direction: column; }
+.axis > div { display: flex; flex: 1; gap: 2px; }
 .down > div { flex-direction: column; }
 
-.labels :is(b, span) { overflow: hidden; text-overflow: ellipsis; white-space: nowrap; }
-.labels span { max-inline-size: 6rem; padding-inline: 0.25rem; border-radius: 4px; line-height: var(--square); }
-.labels .is-chosen { background: var(--ink); color: var(--card); }
+.axis :is(b, span) { overflow: hidden; text-overflow: ellipsis; white-space: nowrap; }
+.axis span { max-inline-size: 6rem; padding-inline: 0.25rem; border-radius: 4px; line-height: var(--square); }
+.axis .is-chosen { background: var(--ink); color: var(--card); }
 .across span, .down b { writing-mode: vertical-rl; rotate: 180deg; }
 
 /* A long name is cut short, so that it doesn't stretch its block. */
-.labels b {
+.axis b {
   contain: inline-size;
   border-block-end: 2px solid;
   font-size: 0.75rem;
@@ -68,10 +68,10 @@ button.square[aria-pressed="true"] { z-index: 1; box-shadow: 0 0 0 1px var(--car
 @media (max-width: 30rem) {
   .map-and-key { --square: 1.25rem; }
   .map { gap: 0.25rem; }
-  .labels { gap: 0; font-size: 0.7rem; }
+  .axis { gap: 0; font-size: 0.7rem; }
 }
 
-/* Paper can't scroll, so the squares shrink to fit beside their labels. */
+/* Paper can't scroll, so the squares shrink to fit beside their names. */
 @media print {
   .map { --square: min(1.55rem, (100vw - 14rem) / var(--squares) - 2px); }
   .map :is(.square, span) { font-size: min(0.72rem, var(--square) / 2); }

@@ -1,7 +1,7 @@
 // A square for every pair of settings, in a staircase of blocks, with one block for each two
 // factors.
 import ../rules/factors { Factor, Id, Pair }
-import ../rules/marks { Standing, trials_with }
+import ../rules/standings { Standing, trials_with }
 import ../state
 import ./selection
 import ./tags { tint_of }
@@ -22,9 +22,9 @@ pub view PairMap() {
       style.--squares="{@across.sum(factor => factor.settings.size)}"
     >
       <div></div>
-      for factor in @across { <Labels factor={factor} is_across={true}/> }
+      for factor in @across { <AxisNames factor={factor} is_across={true}/> }
       for row, first in @down {
-        <Labels factor={first} is_across={false}/>
+        <AxisNames factor={first} is_across={false}/>
         for column, second in @across {
           if row + column < @down.size { <Block first={first} second={second}/> }
         }
@@ -34,9 +34,9 @@ pub view PairMap() {
   </div>
 }
 
-view Labels(factor: Factor, is_across: Bool) {
+view AxisNames(factor: Factor, is_across: Bool) {
   <div
-    class="labels tint-{tint_of(factor.settings[0].id)}"
+    class="axis tint-{tint_of(factor.settings[0].id)}"
     class.across={is_across}
     class.down={not is_across}
     aria-hidden="true"
@@ -69,7 +69,7 @@ view Square(pair: Pair) {
     class="plain square {standing.name}"
     aria-label={@name}
     aria-pressed={selection.pair == pair}
-    data-tip="{@name}: {standing.label.lower_ascii()}"
+    data-tip="{@name}: {standing.wording.lower_ascii()}"
     tabindex={if @tab_stop == pair { 0 } else { -1 }}
     on.click={toggle(pair)}
     on.keydown={move_from(pair, event)}
@@ -86,10 +86,10 @@ view Key() {
   <ul class="key">
     <li><span class="square planned">"7"</span>"Planned in trial 7"</li>
     <li><span class="square run">"7"</span>"Run in trial 7"</li>
-    <li><span class="square direct">"×"</span>{Standing.direct.label}</li>
-    <li><span class="square indirect">"!"</span>{Standing.indirect.label}</li>
+    <li><span class="square direct">"×"</span>{Standing.direct.wording}</li>
+    <li><span class="square indirect">"!"</span>{Standing.indirect.wording}</li>
     if state.standing_of.any((_, standing) => standing == :run_but_ruled_out) {
-      <li><span class="square run_but_ruled_out">"7"</span>{Standing.run_but_ruled_out.label}</li>
+      <li><span class="square run_but_ruled_out">"7"</span>{Standing.run_but_ruled_out.wording}</li>
     }
   </ul>
 }

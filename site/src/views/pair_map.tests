@@ -20,7 +20,7 @@ test "each square names the first trial with its pair, or says how it's ruled ou
     == [83, 10, 3, 0]
 }
 
-test "the squares lie under and beside their labels" {
+test "the squares lie under and beside their settings' names" {
   tab = open_tab("/")
   square = tab.bounding_box("Titania + 100 °C")
   expect (square.x - tab.bounding_box(css(".across span", text: "100 °C")).x).abs() < 1

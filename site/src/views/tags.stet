@@ -1,4 +1,4 @@
-// The small labels that stand for a setting or a clause all over the page.
+// The small tags that stand for a setting or a clause all over the page.
 import ../rules/clauses { Clause }
 import ../rules/factors { Factor, Id, Pair }
 import ../rules/study { Trial }

@@ -127,7 +127,7 @@ fn verdict() -> Text {
   left = state.to_run.size
   if state.plan.permitted.is_empty() { return "The clauses permit no trial." }
   if state.coverage.unstarted.is_empty() {
-    so_far = if state.coverage.to_run.is_empty() {
+    so_far = if state.coverage.remaining.is_empty() {
       "has been run"
     } else {
       "has been run or is running"

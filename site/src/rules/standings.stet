@@ -5,7 +5,7 @@ import ./coverage { Coverage }
 import ./factors { Combination, Factor, Id, Pair }
 import ./study { Trial }
 
-pub table Standing  | label: Str {
+pub table Standing  | wording: Str {
   planned           | "Planned"
   run               | "Run"
   direct            | "Ruled out directly"
@@ -28,10 +28,10 @@ pub fn standings(factors: [Factor], clauses: [Clause], coverage: Coverage) -> Ma
   }
 
   var found = Map<Pair, Standing>()
-  for at, pair in coverage.to_run {
+  for at, pair in coverage.remaining {
     invariant every other: Pair {
       found.get(other)
-        == if coverage.to_run[..at].has(other) { some(Standing.planned) } else { none }
+        == if coverage.remaining[..at].has(other) { some(Standing.planned) } else { none }
     }
 
     found[pair] = :planned
@@ -40,7 +40,7 @@ pub fn standings(factors: [Factor], clauses: [Clause], coverage: Coverage) -> Ma
   for at, pair in coverage.ruled_out {
     invariant every other: Pair {
       found.get(other)
-        == if coverage.to_run.has(other) or coverage.ruled_out[..at].has(other) {
+        == if coverage.remaining.has(other) or coverage.ruled_out[..at].has(other) {
           standing_unless_run(factors, clauses, coverage, other)
         } else {
           none
@@ -76,7 +76,7 @@ pub spec fn standing_unless_run(
   coverage: Coverage,
   pair: Pair,
 ) -> Standing? {
-  if coverage.to_run.has(pair) { return :planned }
+  if coverage.remaining.has(pair) { return :planned }
   if not coverage.ruled_out.has(pair) { return none }
   if is_direct(factors, clauses, [pair.0, pair.1]) { :direct } else { :indirect }
 }
