@@ -6,10 +6,10 @@ import ./checks {
 }
 import ./clauses { Clause, is_permitted, permitted_combinations }
 import ./factors { Combination, Factor, Id, is_combination }
-import ./greedy { gap_fillers, short_list }
+import ./listing { update_list }
 import ./plan { is_needed, pair_outside, pairs_in, was_needed_before, without }
 import ./reactor { Reactor }
-import ./study { Study, Trial, agree_with, carries_marks, has_label, settings_of }
+import ./study { Study, Trial, agree_with, has_label, settings_of }
 
 pub type Change =
   | retitle(Text)
@@ -302,10 +302,9 @@ pub fn changed(study: Study, change: Change) -> Study fails Problem {
   }
 
   prove next.listed.all_distinct(trial => trial.settings)
-  has_new_reactor = next.reactor != study.reactor
   spec applied = next
   prove applied.has_skips_apart()
-  update_list(edit next, before.permitted, has_new_reactor, change is :shorten)
+  update_list(edit next, change, before, study.reactor)
   prove if change is :skip(trial) { next.skipped.has(trial) }
 
   // A skip gives way only for a pair, and that's never the doing of a newer skip.
@@ -631,110 +630,4 @@ fn restore(edit study: Study, trial: Trial) {
   study.skipped.retain(other => other != trial)
   study.listed.push(trial)
   study.listed.sort_by(other => other.number)
-}
-
-// Until work has begun, each new grid or reactor gets a fresh list that's numbered from 1. After
-// that there may be labeled vials on the bench, so the list is only mended, unless the team asks.
-fn update_list(
-  edit study: Study,
-  was_permitted: [Combination],
-  has_new_reactor: Bool,
-  shortens: Bool,
-) {
-  claim study == Study {
-    ..old study,
-    listed: study.listed,
-    skipped: study.skipped,
-    was_skipped: study.was_skipped,
-    numbers_used: study.numbers_used,
-  }
-
-  claim if (old study).has_skips_apart() { carries_marks(old study, study) }
-  claim if study.has_begun() {
-    every label: Trial {
-      if (old study).reserves(label) { study.reserves(label) }
-    }
-  }
-
-  claim if study.has_begun()
-      and not shortens
-      and (old study).listed.all_distinct(trial => trial.settings) {
-    every trial in (old study).listed {
-      if is_combination(study.factors, trial.settings)
-          and is_permitted(study.clauses, trial.settings) {
-        has_label(study.listed, trial)
-      }
-    }
-  }
-
-  claim every trial in study.skipped {
-    (old study).skipped.has(trial) and is_combination(study.factors, trial.settings)
-  }
-
-  claim every trial in (old study).skipped {
-    study.skipped.has(trial)
-      or settings_of((old study).listed).has(trial.settings)
-      or not is_combination(study.factors, trial.settings)
-      or is_needed(
-        trial.settings,
-        (study.completed + study.running).map(started => started.settings),
-        permitted_combinations(study.factors, study.clauses),
-        settings_of((old study).skipped),
-      )
-  }
-
-  permitted = permitted_combinations(study.factors, study.clauses)
-  (started, current) = (settings_of(study.completed + study.running), settings_of(study.listed))
-  is_fresh = not study.has_begun() and (shortens or has_new_reactor or permitted != was_permitted)
-  if is_fresh {
-    study.listed.clear()
-    study.numbers_used = 0
-  }
-
-  candidates = candidates_among(permitted, started, settings_of(study.skipped))
-  prove started == (study.completed + study.running).map(trial => trial.settings)
-  prove every trial in study.skipped {
-    not candidates.has(trial.settings)
-      or is_needed(trial.settings, started, permitted, settings_of(study.skipped))
-  }
-
-  if is_fresh or shortens {
-    found = short_list(candidates, started, current, factors: study.factors, reactor: study.reactor)
-    return study.adopt_list(found)
-  }
-
-  // A trial may have a labeled vial, so it stays even if others have all of its pairs.
-  kept = current.filter(trial => permitted.has(trial))
-  mended = kept + gap_fillers(candidates, started + kept)
-  prove every trial in study.listed {
-    if permitted.has(trial.settings) { mended.has(trial.settings) }
-  }
-
-  prove if study.listed.all_distinct(trial => trial.settings) {
-    every trial in study.listed { study.known_number(trial.settings) == trial.number }
-  }
-
-  prove every ids in mended { current.has(ids) or candidates.has(ids) }
-  study.adopt_list(mended)
-  prove every ids in mended {
-    any trial in study.listed { trial.settings == ids }
-  }
-}
-
-// Returns the trials that a list may have. Every possible pair has to be in a trial, so if a clause
-// or another edit has left some to skipped trials alone, enough of those are let back in.
-fn candidates_among(
-  permitted: [Combination],
-  started: [List<Id>],
-  skipped: [Combination],
-) -> List<Combination> {
-  claim every trial in result {
-    not skipped.has(trial) or is_needed(trial, started, permitted, skipped)
-  }
-
-  if skipped.is_empty() { return permitted }
-  wanted = without(permitted, skipped)
-  pairs = pairs_in(started + wanted)
-  needed = permitted.filter(trial => skipped.has(trial) and pair_outside(pairs, trial) is not none)
-  if needed.is_empty() { wanted } else { wanted + gap_fillers(needed, started + wanted) }
 }

@@ -61,8 +61,6 @@
 
 @media screen { .skip { display: flex; height: 1.6rem; min-height: 0; margin: 0.1rem 0 0 auto; padding-inline: 0.45rem; } }
 
-.offer { margin-top: 0.75rem; padding: 0.5rem 0.75rem; border-radius: 8px; background: var(--planned-faint); }
-
 /* Long names get the whole row, and the result goes under them. Skip stays beside them. */
 .is-crowded :global(table) { grid-template-columns: max-content repeat(var(--factors), minmax(0, auto)) 4.2rem max-content; }
 .is-crowded .gain::before { display: none; }

@@ -4,14 +4,11 @@ import icons { Icon }
 import extra/data_table
 import widgets/dialog
 import widgets/toasts
-import ../rules/batches { batches_for }
-import ../rules/greedy { short_list }
-import ../rules/plan { without }
 import ../rules/sheet { trial_sheet }
-import ../rules/study { settings_of }
 import ../state
 import ./record_dialog { RecordDialog }
 import ./selection
+import ./shorter_offer { ShorterOffer }
 import ./skipped_list { SkippedList }
 import ./study_field { StudyField }
 import ./tags { BreaksBadge, SettingTag, WasSkippedBadge }
@@ -79,39 +76,6 @@ pub view TrialList() {
     <ShorterOffer/>
   </section>
   if @is_recording { <RecordDialog on.close={@is_recording = false}/> }
-}
-
-view ShorterOffer() {
-  live shortest = short_list(
-    without(state.plan.permitted, settings_of(state.skipped)),
-    state.plan.completed + state.plan.running,
-    state.plan.proposed,
-    factors: state.factors,
-    reactor: state.reactor,
-  )
-  live batches = state.planned.size - batches_for(state.study, state.study.numbered(@shortest)).size
-  live trials = state.to_run.size - @shortest.size
-
-  if (@batches, @trials) > (0, 0) {
-    <div class="offer row">
-      <span>
-        "A fresh list would save {saving(@batches, @trials)}, but those still to run would change."
-      </span>
-      <button class="small end" on.click={state.make_change(:shorten, state.study)}>
-        "Use the shorter list"
-      </button>
-    </div>
-  }
-}
-
-// Saving a batch can take more trials.
-fn saving(batches: Int, trials: Int) -> Text {
-  (of_batches, of_trials) =
-    (batches.with_noun("batch", "batches"), trials.abs().with_noun("trial", "trials"))
-  if state.reactor is none { return of_trials }
-  if batches == 0 { return "{of_trials} with the same number of batches" }
-  if trials == 0 { return "{of_batches} with the same number of trials" }
-  if trials > 0 { "{of_batches} and {of_trials}" } else { "{of_batches} and add {of_trials}" }
 }
 
 fn download_sheet() {
