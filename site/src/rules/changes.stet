@@ -1,5 +1,12 @@
 // Every way that a study can be edited, and what each does to its trial list.
 import ./batches { batches_for }
+import ./change_specs {
+  adds_no_other_skip, begins_work, counts_batches, edits_clauses, edits_factors, edits_reactor,
+  edits_running, edits_skipped, edits_title, gives_way, has_completed_settings, has_no_other_marks,
+  keeps_completed, keeps_marks, keeps_permitted, keeps_reserved, keeps_results, marks_comebacks,
+  numbers_recorded, numbers_ticked, records, relists_failed, relists_restored, reserves_each,
+  skips_no_other_trial,
+}
 import ./checks {
   Problem, check_study, is_in_a_batch, is_well_formed, listed_trials_are_not_started,
   skipped_trials_are_nowhere_else,
@@ -31,191 +38,74 @@ pub type Change =
   | restore(Trial)
 
 // Returns the study with the change made, or fails with a sentence that says why it can't be.
+// change_specs.stet spells out the claims, subject by subject in the same order.
 pub fn changed(study: Study, change: Change) -> Study fails Problem {
-  // A completed trial stays completed, unless this change says that it wasn't run after all.
+  spec to_run = study.numbered(study.plan().proposed)
+  spec skipped = study.still_skipped(study.plan().proposed)
+  claim if succeeds { is_well_formed(result) }
+
+  // The title, the clauses, the factors and the reactor are the ones that the team entered.
+  claim if succeeds { edits_title(study.title, result.title, change) }
+  claim if succeeds { edits_clauses(study.clauses, result.clauses, change) }
+  claim if succeeds { edits_factors(study.factors, result.factors, change) }
+  claim if succeeds { edits_reactor(study.reactor, result.reactor, change) }
+
+  // Completed trials are just those that the team says it has run, each with its result.
   claim if succeeds { keeps_completed(study.completed, result.completed, change) }
-
-  // Its result stays too, unless this change is about that very trial.
   claim if succeeds { keeps_results(study.completed, result.completed, change) }
-
-  // What the team says it has run is recorded, and nothing else is.
   claim if succeeds {
     records(study.completed, result.completed, study.running, change)
   }
 
-  // A running trial keeps its number, settings and batch, unless this change completes it or
-  // finishes its batch.
+  claim if succeeds { has_completed_settings(result) }
+
+  // A batch starts only as it's planned, under a new name, and none of its vials is lost.
+  claim if succeeds and change is :start_batch(trials) { batches_for(study, to_run).has(trials) }
+  claim if succeeds { counts_batches(study, result, change) }
   claim if succeeds { edits_running(study, result, change) }
+  claim if succeeds and is_well_formed(study) { relists_failed(study.running, result, change) }
 
-  // A batch starts only as it's planned, and under a name that no other has had.
-  claim if succeeds and change is :start_batch(trials) {
-    batches_for(study, study.numbered(study.plan().proposed)).has(trials)
-  }
-
+  // Once work has begun, each trial keeps its number, and no other trial is ever given it.
   claim if succeeds {
-    result.batches_started == study.batches_started + if change is :start_batch(_) { 1 } else { 0 }
+    result.has_sheet == (study.has_sheet or change == :issue_sheet)
   }
 
-  // A completed trial's settings stay in the study too, so its pairs are still there to be counted.
-  claim if succeeds {
-    every trial in result.completed {
-      every id in trial.settings {
-        any factor in result.factors { factor.has(id) }
-      }
-    }
+  claim if succeeds { begins_work(study, result) }
+  claim if succeeds and result.has_begun() { keeps_reserved(study, result) }
+  claim if succeeds and result.has_begun() and is_well_formed(study) {
+    reserves_each(result, study.completed + study.running + to_run)
   }
 
-  // A trial that's ticked is recorded under the number that it was shown with.
-  claim if succeeds and change is :complete(settings) {
-    if study.numbered(study.plan().proposed).first_where(trial => trial.settings == settings)
-        is some(shown) {
-      result.completed[study.completed.size].number == shown.number
-    }
+  claim if succeeds and is_well_formed(study) { reserves_each(result, study.skipped) }
+  claim if succeeds and result.has_begun() and change != :shorten and is_well_formed(study) {
+    keeps_permitted(to_run, result)
   }
 
-  // So is one that was skipped.
-  claim if succeeds and change is :complete(settings) and is_well_formed(study) {
-    every trial in study.still_skipped(study.plan().proposed) {
-      if trial.settings == settings {
-        result.completed[study.completed.size].number == trial.number
-      }
-    }
-  }
+  claim if succeeds { numbers_ticked(to_run, study, result, change) }
+  claim if succeeds and is_well_formed(study) { numbers_recorded(skipped, study, result, change) }
 
-  // Only a trial to run is skipped, and only when the team asks.
-  claim if succeeds and change is :skip(trial) {
-    study.numbered(study.plan().proposed).has(trial) and result.skipped.has(trial)
-  }
-
-  claim if succeeds {
-    every trial in result.skipped {
-      (study.skipped.has(trial) or change == :skip(trial))
-        and is_combination(result.factors, trial.settings)
-    }
-  }
-
-  // It stays skipped until it's restored, recorded or no longer fits, or a pair can't do without
-  // it.
+  // A trial is skipped only when the team asks, and stays so unless a pair can't do without it.
+  claim if succeeds and change is :skip(trial) { to_run.has(trial) and result.skipped.has(trial) }
+  claim if succeeds { adds_no_other_skip(study.skipped, result, change) }
+  claim if succeeds { skips_no_other_trial(to_run, result, change) }
+  claim if succeeds and is_well_formed(study) { relists_restored(result, change) }
   claim if succeeds and is_well_formed(study) {
-    every trial in study.still_skipped(study.plan().proposed) {
-      result.skipped.has(trial)
-        or change == :restore(trial)
-        or change == :complete(trial.settings)
-        or not is_combination(result.factors, trial.settings)
-        or is_needed(
+    every trial in skipped {
+      if gives_way(trial, result, change) {
+        is_needed(
           trial.settings,
           (result.completed + result.running).map(started => started.settings),
           permitted_combinations(result.factors, result.clauses),
           settings_of(study.skipped),
         )
-    }
-  }
-
-  // If it has to go back, it's listed under its number, and marked.
-  claim if succeeds and is_well_formed(study) {
-    every trial in study.still_skipped(study.plan().proposed) {
-      result.skipped.has(trial)
-        or change == :restore(trial)
-        or change == :complete(trial.settings)
-        or not is_combination(result.factors, trial.settings)
-        or (has_label(result.listed, trial) and result.was_skipped.has(trial.number))
-    }
-  }
-
-  // The mark lasts for as long as the trial is to run or running.
-  claim if succeeds {
-    every trial in study.running + study.numbered(study.plan().proposed) {
-      if study.is_marked(trial) and has_label(result.running + result.listed, trial) {
-        result.was_skipped.has(trial.number)
       }
     }
   }
 
-  // It lasts no longer, and no other trial gets one.
-  claim if succeeds and is_well_formed(study) {
-    every number in result.was_skipped {
-      (any trial in result.running + result.listed { trial.number == number })
-        and (study.was_skipped.has(number)
-          or any trial in study.skipped { trial.number == number and change != :restore(trial) })
-    }
-  }
-
-  // A restored trial is back on the list under its number, if it's still permitted.
-  claim if succeeds and change is :restore(trial) and is_well_formed(study) {
-    not result.skipped.has(trial)
-      and if is_permitted(result.clauses, trial.settings) { has_label(result.listed, trial) }
-  }
-
-  // The title, the clauses, the factors and the reactor are the ones that the team entered.
-  claim if succeeds {
-    result.title == if change is :retitle(title) { title } else { study.title }
-  }
-
-  claim if succeeds { edits_clauses(study.clauses, result.clauses, change) }
-  claim if succeeds { edits_factors(study.factors, result.factors, change) }
-  claim if succeeds { edits_reactor(study.reactor, result.reactor, change) }
-
-  // Work begins with the first sheet, batch, completed trial or skip, and no edit takes that back.
-  claim if succeeds {
-    result.has_sheet == (study.has_sheet or change == :issue_sheet)
-  }
-
-  claim if succeeds
-      and (study.has_begun()
-        or result.completed.size > 0
-        or result.running.size > 0
-        or result.skipped.size > 0) {
-    result.has_begun()
-  }
-
-  // From then on, the number of each trial that has been shown is kept for that trial alone.
-  claim if succeeds and result.has_begun() {
-    every label: Trial {
-      if study.reserves(label) { result.reserves(label) }
-    }
-  }
-
-  claim if succeeds and result.has_begun() and is_well_formed(study) {
-    every shown in study.completed + study.running + study.numbered(study.plan().proposed) {
-      result.reserves(shown)
-    }
-  }
-
-  claim if succeeds and is_well_formed(study) {
-    every skipped in study.skipped { result.reserves(skipped) }
-  }
-
-  // And one that's still permitted stays under its number, unless the team chose a shorter list.
-  claim if succeeds and result.has_begun() and change != :shorten and is_well_formed(study) {
-    every shown in study.numbered(study.plan().proposed) {
-      if is_combination(result.factors, shown.settings)
-          and is_permitted(result.clauses, shown.settings) {
-        result.has_labeled(shown)
-      }
-    }
-  }
-
-  // It's among the skipped trials only if this change skips it.
-  claim if succeeds {
-    every shown in study.numbered(study.plan().proposed) {
-      every trial in result.skipped { trial.settings != shown.settings or change == :skip(trial) }
-    }
-  }
-
-  // A trial whose vial failed stays under its number too.
-  claim if succeeds and change is :finish_batch(batch, failed) {
-    every trial in study.running {
-      if trial.batch == batch
-          and failed.has(trial.number)
-          and is_combination(result.factors, trial.settings)
-          and is_permitted(result.clauses, trial.settings)
-          and is_well_formed(study) {
-        has_label(result.listed, trial)
-      }
-    }
-  }
-
-  claim if succeeds { is_well_formed(result) }
+  // A skip that gives way leaves the "Was skipped" mark, while its trial is to run or running.
+  claim if succeeds and is_well_formed(study) { marks_comebacks(skipped, result, change) }
+  claim if succeeds { keeps_marks(study.running + to_run, study, result) }
+  claim if succeeds and is_well_formed(study) { has_no_other_marks(study, result, change) }
 
   before = study.plan()
   var next = copy study
@@ -346,132 +236,55 @@ pub fn changed(study: Study, change: Change) -> Study fails Problem {
   next
 }
 
-spec fn keeps_completed(before: [Trial], after: [Trial], change: Change) -> Bool {
-  every trial in before {
-    change == :reopen(trial.number) or any kept in after {
-      kept.number == trial.number and kept.settings == trial.settings and kept.batch == trial.batch
-    }
-  }
-}
-
-spec fn keeps_results(before: [Trial], after: [Trial], change: Change) -> Bool {
-  every trial in before {
-    after.has(trial) or match change {
-      :reopen(number) | :note_result(number, _) => number == trial.number
-      else => false
-    }
-  }
-}
-
-spec fn records(before: [Trial], after: [Trial], running: [Trial], change: Change) -> Bool {
-  match change {
-    :complete(settings) => after.size == before.size + 1
-      and after[..before.size] == before
-      and after[before.size].settings == settings
-      and after[before.size].result == ""
-      and if running.first_where(trial => trial.settings == settings) is some(ran) {
-        after[before.size].number == ran.number and after[before.size].batch == ran.batch
-      } else {
-        after[before.size].batch is none
-      }
-    :finish_batch(batch, failed) => after
-      == before + running.filter(trial => trial.batch == batch and not failed.has(trial.number))
-    :note_result(number, text) => after.size == before.size and any at in 0..before.size {
-      before[at].number == number
-        and after[at] == Trial { ..before[at], result: text }
-        and after == before.with_item_at(at, after[at])
-    }
-    :reopen(number) => after == before.filter(trial => trial.number != number)
-    else => after == before
-  }
-}
-
-spec fn edits_running(before: Study, after: Study, change: Change) -> Bool {
-  match change {
-    :start_batch(trials) => after.running
-      == before.running + trials.map(trial => Trial { ..trial, batch: after.batches_started })
-    :complete(settings)
-      if before.running.first_where(trial => trial.settings == settings) is some(ran) =>
-        after.running == before.running.filter(trial => trial != ran)
-    :finish_batch(batch, _) => after.running == before.running.filter(trial => trial.batch != batch)
-    else => after.running == before.running
-  }
-}
-
-spec fn edits_skipped(before: Study, after: Study, change: Change) -> Bool {
-  match change {
-    :skip(trial) => before.listed.has(trial) and after.skipped == before.skipped + [trial]
-    :restore(trial) => before.skipped.has(trial)
-      and after.listed.has(trial)
-      and after.skipped == before.skipped.filter(other => other != trial)
-    :complete(settings) => (every trial in after.skipped { before.skipped.has(trial) })
-      and every trial in before.skipped { after.skipped.has(trial) or trial.settings == settings }
-    else => after.skipped == before.skipped
-  }
-}
-
-spec fn edits_clauses(before: [Clause], after: [Clause], change: Change) -> Bool {
-  match change {
-    :add_clause(clause) => after.size == before.size + 1
-      and after == before + [Clause { ..clause, number: after[before.size].number }]
-    :replace_clause(clause) => any at, other in before {
-      other.number == clause.number and after == before.with_item_at(at, clause)
-    }
-    :remove_clause(number) => after == before.filter(clause => clause.number != number)
-    else => after == before
-  }
-}
-
-spec fn edits_factors(before: [Factor], after: [Factor], change: Change) -> Bool {
-  match change {
-    :add_factor(factor) => after == before + [factor]
-    :replace_factor(factor) => any at, other in before {
-      other.id == factor.id and after == before.with_item_at(at, factor)
-    }
-    :remove_factor(id) => after == before.filter(factor => factor.id != id)
-    else => after == before
-  }
-}
-
-spec fn edits_reactor(before: Reactor?, after: Reactor?, change: Change) -> Bool {
-  match (change, before) {
-    (:set_reactor(reactor), _) => after == reactor
-    (:remove_factor(factor), some(had)) => after is some(has)
-      and has.vials == had.vials
-      and has.shared == had.shared.filter(id => id != factor)
-    else => after == before
-  }
-}
-
+// Makes the change itself, and leaves it to `update_list` to put the list right.
 fn apply(edit study: Study, change: Change) {
-  claim if succeeds { edits_clauses((old study).clauses, study.clauses, change) }
-  claim if succeeds { edits_factors((old study).factors, study.factors, change) }
-  claim if succeeds { edits_reactor((old study).reactor, study.reactor, change) }
-  claim if succeeds { edits_running(old study, study, change) }
+  spec before = old study
+
+  // What the team enters.
+  claim if succeeds { edits_title(before.title, study.title, change) }
+  claim if succeeds { edits_clauses(before.clauses, study.clauses, change) }
+  claim if succeeds { edits_factors(before.factors, study.factors, change) }
+  claim if succeeds { edits_reactor(before.reactor, study.reactor, change) }
+
+  // Completed trials.
+  claim keeps_completed(before.completed, study.completed, change)
   claim if succeeds {
-    study.title == if change is :retitle(title) { title } else { (old study).title }
+    records(before.completed, study.completed, before.running, change)
   }
 
-  claim if succeeds and change is :complete(settings) {
-    if (old study).running.any(trial => trial.settings == settings) {
-      study.listed == (old study).listed
-    } else if (old study).known_number(settings) is some(number) {
-      study.completed[(old study).completed.size].number == number
-    }
+  // Batches.
+  claim if succeeds and change is :start_batch(trials) {
+    batches_for(before, before.listed).has(trials)
   }
 
+  claim if succeeds { edits_running(before, study, change) }
   claim if succeeds and change is :finish_batch(batch, failed) {
-    every trial in (old study).running {
+    every trial in before.running {
       if trial.batch == batch and failed.has(trial.number) { study.listed.has(trial) }
     }
   }
 
-  claim if succeeds and change is :start_batch(trials) {
-    batches_for(old study, (old study).listed).has(trials)
+  // Numbers.
+  claim if succeeds {
+    study.has_sheet == (before.has_sheet or change == :issue_sheet)
   }
 
-  claim if succeeds { edits_skipped(old study, study, change) }
-  claim study.was_skipped == (old study).was_skipped
+  claim if succeeds and before.has_begun() { study.has_begun() }
+  claim if succeeds { keeps_reserved(before, study) }
+  claim if succeeds and (every trial in before.listed { agree_with(before.listed, trial) }) {
+    every trial in before.listed { study.has_labeled(trial) }
+  }
+
+  claim if succeeds and change is :complete(settings) {
+    if before.running.any(trial => trial.settings == settings) {
+      study.listed == before.listed
+    } else if before.known_number(settings) is some(number) {
+      study.completed[before.completed.size].number == number
+    }
+  }
+
+  // Skips and marks.
+  claim if succeeds { edits_skipped(before, study, change) }
   claim if succeeds and change is :skip(trial) {
     not is_needed(
       trial.settings,
@@ -481,26 +294,7 @@ fn apply(edit study: Study, change: Change) {
     )
   }
 
-  claim if succeeds {
-    study.has_sheet == ((old study).has_sheet or change == :issue_sheet)
-  }
-
-  claim if succeeds and (old study).has_begun() { study.has_begun() }
-  claim keeps_completed((old study).completed, study.completed, change)
-  claim if succeeds {
-    records((old study).completed, study.completed, (old study).running, change)
-  }
-
-  claim if succeeds {
-    every label: Trial {
-      if (old study).reserves(label) { study.reserves(label) }
-    }
-  }
-
-  claim if succeeds
-      and (every trial in (old study).listed { agree_with((old study).listed, trial) }) {
-    every trial in (old study).listed { study.has_labeled(trial) }
-  }
+  claim study.was_skipped == before.was_skipped
 
   match change {
     :retitle(title) => study.title = title
