@@ -1,12 +1,5 @@
 // Every way that a study can be edited, and what each does to its trial list.
 import ./batches { batches_for }
-import ./change_specs {
-  adds_no_other_skip, begins_work, counts_batches, edits_clauses, edits_factors, edits_reactor,
-  edits_running, edits_skipped, edits_title, gives_way, has_completed_settings, has_no_other_marks,
-  keeps_completed, keeps_marks, keeps_permitted, keeps_reserved, keeps_results, marks_comebacks,
-  numbers_recorded, numbers_ticked, records, relists_failed, relists_restored, reserves_each,
-  skips_no_other_trial,
-}
 import ./checks {
   Problem, check_study, is_in_a_batch, is_well_formed, listed_trials_are_not_started,
   skipped_trials_are_nowhere_else,
@@ -16,7 +9,9 @@ import ./factors { Combination, Factor, Id, is_combination }
 import ./listing { update_list }
 import ./plan { is_needed, pair_outside, pairs_in, was_needed_before, without }
 import ./reactor { Reactor }
-import ./study { Study, Trial, agree_with, has_label, settings_of }
+import ./study { Study, Trial, agree_with, carries_marks, has_label, settings_of }
+
+part change_specs, proofs/changes
 
 pub type Change =
   | retitle(Text)
@@ -107,133 +102,73 @@ pub fn changed(study: Study, change: Change) -> Study fails Problem {
   claim if succeeds { keeps_marks(study.running + to_run, study, result) }
   claim if succeeds and is_well_formed(study) { has_no_other_marks(study, result, change) }
 
-  before = study.plan()
-  var next = copy study
-  next.adopt_list(before.proposed)
-  spec shown = next.listed
-  prove if is_well_formed(study) {
-    every trial in shown { agree_with(shown, trial) }
-  }
-
-  proof if is_well_formed(study) { skipped_trials_are_nowhere_else(study) }
-  spec marks = next.was_skipped
-  prove every trial in study.running + shown {
-    if study.is_marked(trial) { marks.has(trial.number) }
-  }
-
-  spec set_aside = next.skipped
-  prove set_aside == study.still_skipped(before.proposed)
-  prove if is_well_formed(study) {
-    every trial in study.completed + study.running + shown + study.skipped { next.reserves(trial) }
-  }
-
-  prove if is_well_formed(study) {
-    every trial in set_aside {
-      next.known_number(trial.settings) == trial.number
-        and not study.running.any(ran => ran.settings == trial.settings)
-    }
-  } by {
-    if is_well_formed(study) {
-      skipped_trials_are_nowhere_else(study)
-      prove study.skipped.all_distinct(trial => trial.settings)
-      prove every trial in set_aside {
-        every other in shown { other.settings != trial.settings }
-      }
-    }
-  }
-
+  // An edit starts from the list that was shown, makes its change, and then updates the list.
+  plan = study.plan()
+  var next = as_shown(study, plan.proposed)
+  spec shown = next
   apply(edit next, change)
-  prove if change is :start_batch(trials) { batches_for(study, shown).has(trials) }
-  prove every trial in shown { before.proposed.has(trial.settings) }
-  prove every trial in set_aside { not before.proposed.has(trial.settings) }
-  prove every trial in next.skipped { set_aside.has(trial) or change == :skip(trial) }
-  prove every trial in next.skipped { study.skipped.has(trial) or change == :skip(trial) }
   check_study(next)
-  proof skipped_trials_are_nowhere_else(next)
-  prove if change is :skip(trial) {
-    next.skipped.has(trial) and is_combination(next.factors, trial.settings)
+  proof {
+    work_has_begun(next)
+    ticked_trial_was_not_running(shown, next, change)
+    new_skip_forces_no_comeback(study.skipped, next, change)
   }
 
-  prove if change is :restore(trial) {
-    next.listed.has(trial)
-      and is_combination(next.factors, trial.settings)
-      and not next.skipped.has(trial)
-  }
-
-  prove every trial in next.skipped { not settings_of(next.listed).has(trial.settings) }
-  prove if is_well_formed(study) {
-    every trial in study.completed + study.running + shown + study.skipped { next.reserves(trial) }
-  }
-
-  prove if is_well_formed(study) {
-    every trial in shown { next.has_labeled(trial) }
-  }
-
-  prove if next.running.size > 0 { is_in_a_batch(next.running[0], next) }
-  prove if study.has_begun() or next.running.size > 0 { next.has_begun() }
-
-  // A running trial is never listed too, so ticking a listed one doesn't complete that.
-  prove if change is :complete(settings) {
-    next.completed[study.completed.size].settings == settings
-      and every trial in next.listed { trial.settings != settings }
-  } by {
-    if change is :complete(_) { listed_trials_are_not_started(next) }
-  }
-
-  prove if change is :complete(settings)
-      and shown.first_where(trial => trial.settings == settings) is some(ticked) {
-    next.completed[study.completed.size].number == ticked.number
-  }
-
-  prove if change is :finish_batch(batch, failed) {
-    every trial in study.running {
-      if trial.batch == batch and failed.has(trial.number) { next.listed.has(trial) }
-    }
-  }
-
-  prove next.listed.all_distinct(trial => trial.settings)
-  spec applied = next
-  prove applied.has_skips_apart()
-  update_list(edit next, change, before, study.reactor)
-  prove if change is :skip(trial) { next.skipped.has(trial) }
-
-  // A skip gives way only for a pair, and that's never the doing of a newer skip.
-  spec started = (next.completed + next.running).map(trial => trial.settings)
-  spec permitted = permitted_combinations(next.factors, next.clauses)
-  prove every trial in set_aside {
-    applied.skipped.has(trial) or change == :restore(trial) or change == :complete(trial.settings)
-  }
-
-  prove if change is :skip(trial) {
-    not is_needed(trial.settings, started, permitted, settings_of(applied.skipped))
-  }
-
-  prove every trial in applied.skipped {
-    settings_of(study.skipped).has(trial.settings) or change == :skip(trial)
-  }
-
-  prove every other in settings_of(applied.skipped) {
-    settings_of(study.skipped).has(other)
-      or not is_needed(other, started, permitted, settings_of(applied.skipped))
-  }
-
-  prove every trial in applied.skipped {
-    next.skipped.has(trial)
-      or not is_combination(next.factors, trial.settings)
-      or is_needed(trial.settings, started, permitted, settings_of(study.skipped))
-  } by {
-    was_needed_before(
-      trial.settings,
-      started,
-      permitted,
-      settings_of(applied.skipped),
-      settings_of(study.skipped),
-    )
-  }
+  update_list(edit next, change, plan, study.reactor)
 
   // The new list is saved too, and a study that fails this check couldn't be opened again.
   check_study(next)
   next
+}
+
+// Returns the study with the list that the page shows as its saved one. The two can differ if the
+// study came from a file that was edited by hand.
+fn as_shown(study: Study, proposed: [Combination]) -> Study {
+  claim result == Study {
+    ..study,
+    listed: study.numbered(proposed),
+    skipped: study.still_skipped(proposed),
+    was_skipped: result.was_skipped,
+    numbers_used: result.numbers_used,
+  }
+
+  // Numbers.
+  claim keeps_reserved(study, result)
+  claim if is_well_formed(study) {
+    every trial in result.listed { agree_with(result.listed, trial) }
+  }
+
+  claim if is_well_formed(study) {
+    reserves_each(result, study.completed + study.running + result.listed + study.skipped)
+  }
+
+  // Skips and marks.
+  claim every trial in result.listed { proposed.has(trial.settings) }
+  claim every trial in result.skipped {
+    study.skipped.has(trial)
+      and is_combination(study.factors, trial.settings)
+      and not proposed.has(trial.settings)
+  }
+
+  claim if is_well_formed(study) {
+    every trial in result.skipped {
+      result.known_number(trial.settings) == trial.number
+        and not study.running.any(ran => ran.settings == trial.settings)
+    }
+  }
+
+  claim every trial in study.running + result.listed {
+    if study.is_marked(trial) { result.was_skipped.has(trial.number) }
+  }
+
+  claim if is_well_formed(study) { carries_marks(study, result) }
+
+  // A skipped trial's settings and number belong to no other trial.
+  proof if is_well_formed(study) { skipped_trials_are_nowhere_else(study) }
+
+  var shown = copy study
+  shown.adopt_list(proposed)
+  shown
 }
 
 // Makes the change itself, and leaves it to `update_list` to put the list right.
@@ -270,7 +205,12 @@ fn apply(edit study: Study, change: Change) {
   }
 
   claim if succeeds and before.has_begun() { study.has_begun() }
-  claim if succeeds { keeps_reserved(before, study) }
+  claim if succeeds {
+    every label: Trial {
+      if before.reserves(label) { study.reserves(label) }
+    }
+  }
+
   claim if succeeds and (every trial in before.listed { agree_with(before.listed, trial) }) {
     every trial in before.listed { study.has_labeled(trial) }
   }
@@ -285,6 +225,10 @@ fn apply(edit study: Study, change: Change) {
 
   // Skips and marks.
   claim if succeeds { edits_skipped(before, study, change) }
+  claim if succeeds {
+    every trial in study.skipped { before.skipped.has(trial) or change == :skip(trial) }
+  }
+
   claim if succeeds and change is :skip(trial) {
     not is_needed(
       trial.settings,

@@ -48,7 +48,7 @@ pub fn Study.plan(self) -> Plan {
   claim result.completed == @completed.map(trial => trial.settings)
   claim result.running == @running.map(trial => trial.settings)
   claim every trial in result.proposed {
-    every clause in @clauses { not clause.is_broken_by(trial) }
+    is_combination(@factors, trial) and every clause in @clauses { not clause.is_broken_by(trial) }
   }
 
   claim every ids: Combination {
@@ -198,14 +198,25 @@ pub fn Study.adopt_list(edit self, proposed: [Combination]) {
   }
 
   claim if (old self).has_skips_apart() { carries_marks(old self, self) }
+  claim if (old self).listed.all_distinct(trial => trial.settings) {
+    every trial in (old self).listed {
+      if proposed.has(trial.settings) { has_label(@listed, trial) }
+    }
+  }
+
   claim every label: Trial {
     if (old self).reserves(label) { @reserves(label) }
   }
 
   claim every trial in @completed + @running + @listed + @skipped { trial.number <= @numbers_used }
 
+  // A trial that's already skipped or listed is found by its settings, and so keeps its number.
   prove if @has_skips_apart() {
     every trial in @skipped { @known_number(trial.settings) == trial.number }
+  }
+
+  prove if @listed.all_distinct(trial => trial.settings) {
+    every trial in @listed { @known_number(trial.settings) == trial.number }
   }
 
   // A file that was edited by hand may list a number above its `numbers_used`.
