@@ -42,7 +42,7 @@ test "a finding, a batch, a refusal and a skipped trial say which High or Low th
   expect tab.texts(css(".skipped .tag")) == ["Temperature Low", "Pressure Low", "Loading Low"]
 }
 
-// What the settings of F1, F2 and F3 have to be called where nothing else names their factor.
+// Each naming has the full names of the settings of F1, F2 and F3.
 const namings: List<List<List<Text>>> = [
   [["F1 Low", "F1 High", "F1 Top"], ["F2 Low", "F2 High"], ["F3 High", "F3 Top"]],
   [["F1 Low", "Hot", "Top"], ["F2 Low", "F2 High"], ["F3 High", "LOW"]],
@@ -51,13 +51,13 @@ const namings: List<List<List<Text>>> = [
 // The parts of the page where a heading or a sentence names the factor.
 const headed = ".choice, .sentence, .axis"
 
-fn name_in(label: Str) -> Text { label.cut(' ').1 else label }
+fn short(full: Str) -> Text { full.cut(' ').1 else full }
 
 // Its clauses leave a finding, a setting that no trial can use, and a trial that can't be skipped.
-fn study_named(labels: [List<Text>]) -> Study {
+fn study_named(naming: [List<Text>]) -> Study {
   var factors = factors_of([3, 2, 2])
-  for at, names in labels {
-    for place, label in names { factors[at].settings[place].name = name_in(label) }
+  for at, names in naming {
+    for place, full in names { factors[at].settings[place].name = short(full) }
   }
 
   clauses = [need(1, [[11, 12]], [21]), forbid(2, [[21]], [31]), need(3, [[12]], [31])].list()
@@ -65,33 +65,30 @@ fn study_named(labels: [List<Text>]) -> Study {
 }
 
 // Counts the uses of a shared name that don't have a factor in front.
-fn bare_names(texts: [Text], labels: [List<Text>]) -> Int {
-  shared = labels.flat_map(names => names).filter(label => label.has(' '))
+fn short_uses(texts: [Text], naming: [List<Text>]) -> Int {
+  shared = naming.flat_map(names => names).filter(full => full.has(' '))
   var text = texts.join("|")
-  for label in shared { text = text.replace(label, "") }
-  Set.of(shared.map(label => name_in(label)))
-    .keys()
-    .sum(name => text.split_text(name).list().size - 1)
+  for full in shared { text = text.replace(full, "") }
+  Set.of(shared.map(full => short(full))).keys().sum(name => text.split_text(name).list().size - 1)
 }
 
-fn expect_told_apart(tab: BrowserTab, labels: [List<Text>], named: Str) {
-  expect bare_names(tab.texts(css("main")), labels) == bare_names(tab.texts(css(named)), labels)
-  for at, names in labels {
+fn expect_told_apart(tab: BrowserTab, naming: [List<Text>], named: Str) {
+  expect short_uses(tab.texts(css("main")), naming) == short_uses(tab.texts(css(named)), naming)
+  for at, names in naming {
     tags = ".tag.tint-{at}"
     expect tab.texts(css("{tags}:not(:is({named}) *)")).all(text => names.has(text))
-    expect tab.texts(css(":is({named}) {tags}"))
-      .all(text => names.any(label => name_in(label) == text))
+    expect tab.texts(css(":is({named}) {tags}")).all(text => names.any(full => short(full) == text))
   }
 }
 
 test "a shared name has its factor in front just where nothing else names it, all over the page" {
   set_time_limit(3m)
-  labels = each(namings)
-  tab = open_with_study(study_named(labels))
+  naming = each(namings)
+  tab = open_with_study(study_named(naming))
   named = "{headed}, .trials tbody"
   tour: List<List<Text>> = [
     [css(".unusable summary")],
-    ["{labels[0][1]} + {labels[2][1]}"],
+    ["{naming[0][1]} + {naming[2][1]}"],
     ["Edit C1"],
     ["Cancel", "Record a trial"],
     ["Cancel", "Skip trial 1"],
@@ -101,17 +98,17 @@ test "a shared name has its factor in front just where nothing else names it, al
   ]
   for steps in tour {
     for step in steps { tab.click(step) }
-    expect_told_apart(tab, labels, named)
+    expect_told_apart(tab, naming, named)
   }
 
   expect tab.screen().contains("can't be skipped") and tab.is_visible(css(".skipped"))
 
   // A phone's list has no columns, and paper's has.
   tab.resize(390, 800)
-  expect_told_apart(tab, labels, headed)
+  expect_told_apart(tab, naming, headed)
   expect not tab.overflows_horizontally(css("html"))
   tab.set_printing(true)
-  expect_told_apart(tab, labels, named)
+  expect_told_apart(tab, naming, named)
 }
 
 test "the question before a rename puts the factor in front of a shared name, old or new" {

@@ -53,25 +53,21 @@ pub live trials = @completed + @running + @to_run
 pub live coverage = Coverage(@factors, @plan)
 pub live standing_of = standings(@factors, @clauses, @coverage)
 
-live setting_names =
+live short_names =
   Map.of(@factors.flat_map(factor => factor.settings), setting => (setting.id, setting.name))
 
-live setting_prefixes = Map.of(
+live full_names = Map.of(
   @factors.flat_map(
-    factor => factor.settings.map(
-      setting => (setting.id, factor.prefix_for(setting.name, @factors))
-    )
+    factor => factor.settings.map(setting => (setting.id, factor.full_name(setting.name, @factors)))
   ),
   entry => entry,
 )
 
-// Another tab can remove a setting that an open dialog still names.
-pub fn name_of(setting: Id) -> Text { @setting_names.get(setting) else "(removed)" }
-
-pub fn prefix_of(setting: Id) -> Text { @setting_prefixes.get(setting) else "" }
-
 // Two factors may each have a High, so use this unless a heading or a sentence names the factor.
-pub fn label_of(setting: Id) -> Text { prefix_of(setting) + name_of(setting) }
+// Another tab can remove a setting that an open dialog still names.
+pub fn full_name_of(setting: Id) -> Text { @full_names.get(setting) else "(removed)" }
+
+pub fn short_name_of(setting: Id) -> Text { @short_names.get(setting) else "(removed)" }
 
 pub fn factor_name(id: Id) -> Text {
   @factors.first_where(factor => factor.id == id)?.name else "(removed)"

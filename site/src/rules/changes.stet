@@ -337,7 +337,7 @@ fn skip(edit study: Study, trial: Trial) {
   pairs = pairs_in(settings_of(study.completed + study.running) + wanted)
   if pair_outside(pairs, trial.settings) is some((a, b)) {
     names = study.factors
-      .filter_map(factor => factor.label(try factor.name_in([a, b]), study.factors))
+      .filter_map(factor => factor.full_name(try factor.name_in([a, b]), study.factors))
       .join(" + ")
     fail Problem {
       message: "Trial {trial.number} can't be skipped, since it's the only trial left that can cover {names}. To leave that pair out, forbid it with a clause.",

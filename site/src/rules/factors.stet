@@ -29,17 +29,13 @@ pub fn Factor.name_in(self, ids: [Id]) -> Text? {
 
 // What to call one of this factor's settings where nothing else names the factor. That's
 // "Pressure High" if another factor has a High too, and otherwise just "High".
-pub fn Factor.label(self, name: Str, factors: [Factor]) -> Text {
-  @prefix_for(name, factors) + name
-}
-
-pub fn Factor.prefix_for(self, name: Str, factors: [Factor]) -> Text {
+pub fn Factor.full_name(self, name: Str, factors: [Factor]) -> Text {
   is_shared = factors.any(other => {
     other.id != @id
       and other.settings.any(setting => unicode.trim(setting.name) == unicode.trim(name))
   })
 
-  if is_shared { "{@name} " } else { "" }
+  if is_shared { "{@name} {name}" } else { name }
 }
 
 // Every factor has a setting, and an id names just one factor, or just one setting.

@@ -3,7 +3,7 @@ import ../rules/blame { DeadEnd, dead_ends }
 import ../rules/clauses { Clause }
 import ../rules/factors { Id }
 import ../state
-import ./tags { Alternatives, ClauseSentence, ClauseTag }
+import ./tags { Alternatives, ClauseSentence, ClauseTag, SettingTag }
 
 pub view Explanation(ids: List<Id>) {
   live blame = state.blame_for(ids)
@@ -37,7 +37,7 @@ view Case(end: DeadEnd) {
   <li>
     for at, choice in end.choices {
       if at > 0 { " with " }
-      <Alternatives ids={choice.settings}/>
+      <Alternatives ids={choice.settings} tag={SettingTag}/>
     }
     " breaks " <ClauseTag number={end.clause}/>
   </li>

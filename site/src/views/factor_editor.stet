@@ -62,7 +62,7 @@ pub view FactorEditor(start: Factor?, on.close) {
   }
 
   fn remove(setting: Setting) {
-    obstacle = why_not_removable(state.name_of(setting.id), [setting.id])
+    obstacle = why_not_removable(state.short_name_of(setting.id), [setting.id])
     @problem = obstacle else ""
     if obstacle is none { @draft.settings.retain(other => other.id != setting.id) }
   }
@@ -166,7 +166,7 @@ fn rename_warning(renamed: [Rename], before: Factor, after: Factor) -> Text {
       (rename.to_run, "trial to run", "trials to run"),
       (rename.skipped, "skipped trial", "skipped trials"),
     ])
-    (from, to) = (before.label(rename.from, state.factors), after.label(rename.to, state.factors))
+    (from, to) = (before.full_name(rename.from, state.factors), after.full_name(rename.to, state.factors))
     "“{from}” would become “{to}” in {trials}."
   })
 

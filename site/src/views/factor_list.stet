@@ -4,7 +4,7 @@ import ../rules/checks { most_factors }
 import ../rules/factors { Factor }
 import ../state
 import ./factor_editor { FactorEditor }
-import ./tags { SettingTag }
+import ./tags { ShortTag }
 
 pub view FactorList() {
   var is_adding = false
@@ -28,7 +28,7 @@ pub view FactorList() {
           <div class="choice">
             <span>{factor.name}</span>
             <div class="tags">
-              for setting in factor.settings { <SettingTag id={setting.id} is_bare={true}/> }
+              for setting in factor.settings { <ShortTag id={setting.id}/> }
             </div>
           </div>
           <button

@@ -60,7 +60,7 @@ view Block(first: Factor, second: Factor) {
 }
 
 view Square(pair: Pair) {
-  live name = "{state.label_of(pair.0)} + {state.label_of(pair.1)}"
+  live name = "{state.full_name_of(pair.0)} + {state.full_name_of(pair.1)}"
 
   standing = state.standing_of.get(pair) else return
 

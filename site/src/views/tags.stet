@@ -9,14 +9,14 @@ pub fn tint_of(setting: Id) -> Int {
   state.factors.find_where(factor => factor.has(setting)) else 0
 }
 
-// `is_bare` leaves out the factor, where a heading or a sentence already names it.
-pub view SettingTag(id: Id, is_bare: Bool = false) {
-  prefix = state.prefix_of(id)
+// A setting's full name, which is the one to use unless something else names its factor.
+pub view SettingTag(id: Id) {
+  <span class="tag tint-{tint_of(id)}">{state.full_name_of(id)}</span>
+}
 
-  <span class="tag tint-{tint_of(id)}">
-    if not is_bare and not prefix.is_empty() { <span class="tag-factor">{prefix}</span> }
-    {state.name_of(id)}
-  </span>
+// A setting's short name, for where a heading or a sentence names its factor.
+pub view ShortTag(id: Id) {
+  <span class="tag tint-{tint_of(id)}">{state.short_name_of(id)}</span>
 }
 
 pub view ClauseTag(number: Int) {
@@ -36,12 +36,12 @@ pub view WasSkippedBadge(trial: Trial) {
 }
 
 // Draws "Pd, Pt or Ru".
-pub view Alternatives(ids: [Id], is_bare: Bool = false) {
+pub view Alternatives(ids: [Id], tag: view(Id)) {
   for at, id in ids key id {
     if at > 0 {
       if at == ids.size - 1 { " or " } else { ", " }
     }
-    <SettingTag id={id} is_bare={is_bare}/>
+    tag(id)
   }
 }
 
@@ -50,7 +50,7 @@ pub view ClauseSentence(clause: Clause) {
     for at, condition in clause.when {
       if at == 0 { "If " } else { " and " }
       "{state.factor_name(condition.factor)} is "
-      <Alternatives ids={condition.settings} is_bare={true}/>
+      <Alternatives ids={condition.settings} tag={ShortTag}/>
     }
     if not clause.when.is_empty() { ", " }
     {state.factor_name(clause.then.factor)}
@@ -58,7 +58,7 @@ pub view ClauseSentence(clause: Clause) {
       :forbids => " must not be "
       :requires => " must be "
     }
-    <Alternatives ids={clause.then.settings} is_bare={true}/>
+    <Alternatives ids={clause.then.settings} tag={ShortTag}/>
   </span>
 }
 

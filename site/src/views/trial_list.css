@@ -43,7 +43,7 @@
 }
 
 /* A column's heading names the factor, so its cells needn't. */
-.column-name, .trials :global(td .tag-factor) { display: none; }
+.column-name { display: none; }
 
 .gain { display: inline-flex; align-items: center; gap: 0.5rem; }
 
@@ -79,7 +79,7 @@
     .trials :global(td:first-child) { min-width: 3.3rem; margin-inline-start: -3.6rem; }
     .trials :global(td:last-child) { flex-basis: 100%; }
     .trials :global(td:last-child):has(.skip):not(:has(.outcome)) { flex: 1 0 auto; padding: 0; }
-    .column-name, .trials :global(td .tag-factor) { display: inline; }
+    .column-name { display: inline; }
     .outcome { margin-block: 0.15rem; }
     .gain::before { display: none; }
   }

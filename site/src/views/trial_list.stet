@@ -11,7 +11,7 @@ import ./selection
 import ./shorter_offer { ShorterOffer }
 import ./skipped_list { SkippedList }
 import ./study_field { StudyField }
-import ./tags { BreaksBadge, SettingTag, WasSkippedBadge }
+import ./tags { BreaksBadge, WasSkippedBadge, tint_of }
 import ./trial_rows { TrialRow, column_letters, trial_columns, trial_rows }
 
 // With more letters than this across its settings, a trial's result goes on a line of its own.
@@ -133,12 +133,21 @@ view TrialCell(row: TrialRow, field: Str) {
     } else {
       <SkipButton row={row}/>
     }
-    else => if row.setting_in(field, state.factors) is some(id) {
-      <SettingTag id={id}/>
-    } else {
-      <span class="column-name">"{column_name(field)}: "</span>
-      <span class="muted">"not recorded"</span>
-    }
+    else => <SettingCell row={row} field={field}/>
+  }
+}
+
+// A phone's layout has no columns, so a cell that would be unclear there also has its column's name.
+view SettingCell(row: TrialRow, field: Str) {
+  if row.setting_in(field, state.factors) is some(id) {
+    name = state.short_name_of(id)
+    <span class="tag tint-{tint_of(id)}">
+      if state.full_name_of(id) != name { <span class="column-name">"{column_name(field)} "</span> }
+      {name}
+    </span>
+  } else {
+    <span class="column-name">"{column_name(field)}: "</span>
+    <span class="muted">"not recorded"</span>
   }
 }
 
