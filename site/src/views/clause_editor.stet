@@ -6,6 +6,7 @@ import ../rules/clauses { Clause }
 import ../rules/effects { forecast }
 import ../rules/study { Study }
 import ../state
+import ./saving { Refusal, dialog_saver }
 import ./tags { ClauseSentence, PairTags, SettingPicker }
 import ./unsaved { Unsaved }
 
@@ -14,18 +15,13 @@ const most_pairs_shown = 8
 pub view ClauseEditor(start: ClauseDraft, on.close) {
   var draft = start
   var clauses_seen = state.clauses
-  var problem = ""
+  live saver = dialog_saver(on.saved: on.close())
   live clause = @draft.clause(state.factors, state.study.next_clause_number())
   live title = if @draft.number is some(number) { "Edit clause C{number}" } else { "New clause" }
 
+  // The dialog draws the settings as they are now, but its clause as it was when it opened.
   fn commit(change: Change) {
-    // The dialog draws the settings as they are now, but its clause as it was when it opened.
-    state.try_change(change, Study { ..state.study, clauses: @clauses_seen }) catch refusal {
-      @problem = refusal.message
-      return
-    }
-
-    on.close()
+    @saver.save(change, Study { ..state.study, clauses: @clauses_seen })
   }
 
   fn save() {
@@ -47,7 +43,7 @@ pub view ClauseEditor(start: ClauseDraft, on.close) {
         }
       </div>
       <label>"Reason (optional)" <input value={edit @draft.reason}/></label>
-      if not @problem.is_empty() { <p class="alert danger" role="alert">{@problem}</p> }
+      <Refusal saver={@saver}/>
       <footer>
         if @draft.number is some(number) {
           <button

@@ -9,6 +9,7 @@ import ../rules/factors { Factor, Id, Setting }
 import ../rules/losses { Rename, renames }
 import ../rules/study { Study }
 import ../state
+import ./saving { Refusal, dialog_saver }
 import ./text_undo { is_stray_undo }
 import ./unsaved { Unsaved }
 import ./wording { counted }
@@ -18,21 +19,12 @@ pub view FactorEditor(start: Factor?, on.close) {
   var first_draft = start else new_factor()
   var draft = @first_draft
   var factors_seen = state.factors
-  var problem = ""
+  live saver = dialog_saver(on.saved: on.close())
   live title = if start is some(factor) { "Edit {factor.name}" } else { "New factor" }
 
   // The dialog draws its factor as it was when it opened, but asks about the trials as they are
   // now.
   live seen = Study { ..state.study, factors: @factors_seen }
-
-  fn commit(change: Change, seen_study: Study) {
-    state.try_change(change, seen_study) catch refusal {
-      @problem = refusal.message
-      return
-    }
-
-    on.close()
-  }
 
   action save() {
     skip if running
@@ -43,9 +35,8 @@ pub view FactorEditor(start: Factor?, on.close) {
     renamed = renames(asked_about, factor)
     if not renamed.is_empty() {
       // There's no use in asking about an edit that would be refused.
-      _ = changed_as_seen(state.study, change, asked_about) catch refusal {
-        @problem = refusal.message
-        return
+      _ = changed_as_seen(state.study, change, asked_about) catch problem {
+        return @saver.refuse(problem.message)
       }
 
       has_been_run = renamed.any(rename => rename.completed > 0 or rename.running > 0)
@@ -58,23 +49,23 @@ pub view FactorEditor(start: Factor?, on.close) {
       if not is_sure { return }
     }
 
-    commit(change, asked_about)
+    @saver.save(change, asked_about)
   }
 
   fn remove(setting: Setting) {
-    obstacle = why_not_removable(state.short_name_of(setting.id), [setting.id])
-    @problem = obstacle else ""
-    if obstacle is none { @draft.settings.retain(other => other.id != setting.id) }
+    name = state.short_name_of(setting.id)
+    if why_not_removable(name, [setting.id]) is some(reason) { return @saver.refuse(reason) }
+    @saver.clear_refusal()
+    @draft.settings.retain(other => other.id != setting.id)
   }
 
   fn delete(factor: Factor) {
-    obstacle = why_not_removable(factor.name, factor.ids())
-    @problem = obstacle else ""
-    if obstacle is none { commit(:remove_factor(factor.id), @seen) }
+    if why_not_removable(factor.name, factor.ids()) is some(reason) { return @saver.refuse(reason) }
+    @saver.save(:remove_factor(factor.id), @seen)
   }
 
   <dialog.AlertDialog aria-label="Factor" on.close={on.close()}>
-    <form on.submit={save()} on.input={@problem = ""}>
+    <form on.submit={save()} on.input={@saver.clear_refusal()}>
       <h2>{@title}</h2>
       <label>
         "Factor name"
@@ -86,7 +77,7 @@ pub view FactorEditor(start: Factor?, on.close) {
         />
       </label>
       <SettingFields settings={edit @draft.settings} on.remove={remove(value)}/>
-      if not @problem.is_empty() { <p class="alert danger" role="alert">{@problem}</p> }
+      <Refusal saver={@saver}/>
       <footer>
         if start is some(factor) {
           <button type="button" class="ghost danger apart" on.click={delete(factor)}>
@@ -166,7 +157,8 @@ fn rename_warning(renamed: [Rename], before: Factor, after: Factor) -> Text {
       (rename.to_run, "trial to run", "trials to run"),
       (rename.skipped, "skipped trial", "skipped trials"),
     ])
-    (from, to) = (before.full_name(rename.from, state.factors), after.full_name(rename.to, state.factors))
+    (from, to) =
+      (before.full_name(rename.from, state.factors), after.full_name(rename.to, state.factors))
     "“{from}” would become “{to}” in {trials}."
   })
 

@@ -2,30 +2,22 @@
 import widgets/dialog
 import ../rules/batches { RunningBatch }
 import ../state
+import ./saving { Refusal, dialog_saver }
 import ./tags { SettingTag }
 import ./unsaved { Unsaved }
 
 pub view FinishDialog(batch: RunningBatch, on.close) {
   var seen = state.study
   var failed = List<Int>()
-  var problem = ""
+  live saver = dialog_saver(on.saved: on.close())
 
   fn set_failed(number: Int, has_failed: Bool) {
     @failed.retain(other => other != number)
     if has_failed { @failed.push(number) }
   }
 
-  fn finish() {
-    state.try_change(:finish_batch(batch.number, @failed), @seen) catch refusal {
-      @problem = refusal.message
-      return
-    }
-
-    on.close()
-  }
-
   <dialog.AlertDialog aria-label="Finish a batch" on.close={on.close()}>
-    <form on.submit={finish()}>
+    <form on.submit={@saver.save(:finish_batch(batch.number, @failed), @seen)}>
       <h2>"Finish B{batch.number}"</h2>
       <p class="muted">
         "A failed trial goes back to the list, if it's still permitted. The rest are completed."
@@ -48,7 +40,7 @@ pub view FinishDialog(batch: RunningBatch, on.close) {
         }
       </fieldset>
       <p role="status">"{batch.trials.size - @failed.size} completed, {@failed.size} failed."</p>
-      if not @problem.is_empty() { <p class="alert danger" role="alert">{@problem}</p> }
+      <Refusal saver={@saver}/>
       <footer>
         <button type="button" on.click={on.close()}>"Cancel"</button>
         <button class="primary">"Finish batch"</button>

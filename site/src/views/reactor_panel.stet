@@ -4,6 +4,7 @@ import widgets/dialog
 import ../rules/factors { Id }
 import ../rules/reactor { Reactor, Vials, fewest_vials, most_vials }
 import ../state
+import ./saving { Refusal, dialog_saver }
 import ./unsaved { Unsaved }
 import ./wording { joined }
 
@@ -45,24 +46,14 @@ fn Draft.of(saved: Reactor?) -> Draft {
 view ReactorEditor(on.close) {
   var seen = state.study
   var draft = Draft.of(state.reactor)
-  var problem = ""
-
-  fn commit(reactor: Reactor?) {
-    state.try_change(:set_reactor(reactor), @seen) catch refusal {
-      @problem = refusal.message
-      return
-    }
-
-    on.close()
-  }
+  live saver = dialog_saver(on.saved: on.close())
 
   fn save() {
-    vials = read_vials(@draft.vials) else {
-      @problem = "A reactor has a whole number of vials, from {fewest_vials} to {most_vials}."
-      return
-    }
+    vials = read_vials(@draft.vials) else return @saver.refuse(
+      "A reactor has a whole number of vials, from {fewest_vials} to {most_vials}."
+    )
 
-    commit(Reactor { vials, shared: @draft.shared })
+    @saver.save(:set_reactor(Reactor { vials, shared: @draft.shared }), @seen)
   }
 
   // The factors stay in the study's order, so that the same ticks always make the same reactor.
@@ -72,7 +63,7 @@ view ReactorEditor(on.close) {
   }
 
   <dialog.AlertDialog aria-label="Set up the reactor" on.close={on.close()}>
-    <form on.submit={save()} on.input={@problem = ""}>
+    <form on.submit={save()} on.input={@saver.clear_refusal()}>
       <h2>"Reactor"</h2>
       <label>"Vials" <input autofocus inputmode="numeric" value={edit @draft.vials}/></label>
       <fieldset>
@@ -89,10 +80,14 @@ view ReactorEditor(on.close) {
           </label>
         }
       </fieldset>
-      if not @problem.is_empty() { <p class="alert danger" role="alert">{@problem}</p> }
+      <Refusal saver={@saver}/>
       <footer>
         if @seen.reactor is not none {
-          <button type="button" class="ghost danger apart" on.click={commit(none)}>
+          <button
+            type="button"
+            class="ghost danger apart"
+            on.click={@saver.save(:set_reactor(none), @seen)}
+          >
             "Remove reactor"
           </button>
         }

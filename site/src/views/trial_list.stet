@@ -137,7 +137,8 @@ view TrialCell(row: TrialRow, field: Str) {
   }
 }
 
-// A phone's layout has no columns, so a cell that would be unclear there also has its column's name.
+// A phone's layout has no columns, so a cell that would be unclear there also has its column's
+// name.
 view SettingCell(row: TrialRow, field: Str) {
   if row.setting_in(field, state.factors) is some(id) {
     name = state.short_name_of(id)
