@@ -120,7 +120,7 @@ test "a phone has no columns, so it says which factor wasn't recorded" {
 
 // The lines of one vial's settings are 5 px apart, and two vials are well over twice as far.
 fn expect_set_apart(tab: BrowserTab, vial: Str) {
-  settings = tab.bounding_boxes(css("{vial} .tags"))
+  settings = tab.bounding_boxes(css("{vial} .trial-label"))
   expect settings.size == 4
   for at in 1..4 {
     expect settings[at].y - (settings[at - 1].y + settings[at - 1].height) > 12

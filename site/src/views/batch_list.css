@@ -24,9 +24,5 @@ li { margin: 0; }
 h3 { margin: 0; font-size: 0.95rem; }
 progress { width: 2.5rem; }
 
-.vials li { display: flex; align-items: baseline; gap: 0.5rem; }
-
 /* A vial's settings may take several lines, so a rule shows where they end. */
 .vials li + li { margin-top: 0.4rem; padding-top: 0.4rem; border-top: 1px solid var(--rule); }
-.vials b { flex: none; min-width: 1.3rem; text-align: end; }
-.vials .tags { min-width: 0; }

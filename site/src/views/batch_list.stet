@@ -7,6 +7,7 @@ import ../rules/study { Trial }
 import ../state
 import ./finish_dialog { FinishDialog }
 import ./tags { BreaksBadge, SettingTag, WasSkippedBadge }
+import ./trial_label { TrialLabel }
 
 pub view BatchList() {
   // The dialog keeps the batch as it was, and stays open even if another tab finishes it.
@@ -91,19 +92,14 @@ view PlannedBatch(place: Int, trials: [Trial], reactor: Reactor) {
   </li>
 }
 
-// The `shared` settings are in the batch's heading, so they're left out here.
 view Vials(trials: [Trial], shared: [Id]) {
   <ul class="vials">
     for trial in trials {
       <li>
-        <b>"{trial.number}"</b>
-        <span class="tags">
-          for id in trial.settings key id {
-            if not shared.has(id) { <SettingTag id={id}/> }
-          }
+        <TrialLabel trial={trial} shared={shared}>
           <WasSkippedBadge trial={trial}/>
           <BreaksBadge settings={trial.settings}/>
-        </span>
+        </TrialLabel>
       </li>
     }
   </ul>

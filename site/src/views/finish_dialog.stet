@@ -3,7 +3,7 @@ import widgets/dialog
 import ../rules/batches { RunningBatch }
 import ../state
 import ./saving { Refusal, dialog_saver }
-import ./tags { SettingTag }
+import ./trial_label { TrialLabel }
 import ./unsaved { Unsaved }
 
 pub view FinishDialog(batch: RunningBatch, on.close) {
@@ -32,10 +32,7 @@ pub view FinishDialog(batch: RunningBatch, on.close) {
               checked={@failed.has(trial.number)}
               on.change={set_failed(trial.number, checked)}
             />
-            <span class="tags">
-              <b>"{trial.number}"</b>
-              for id in trial.settings key id { <SettingTag id={id}/> }
-            </span>
+            <TrialLabel trial={trial} is_compact={true}/>
           </label>
         }
       </fieldset>

@@ -7,6 +7,4 @@ ul { margin: 0; padding: 0; list-style: none; }
 li { display: flex; align-items: baseline; gap: 0.5rem; margin: 0; padding-block: 0.4rem; break-inside: avoid; }
 li + li { border-top: 1px solid var(--rule); }
 
-b { flex: none; min-width: 1.3rem; text-align: end; }
-.tags { flex: 1; min-width: 0; }
-button { flex: none; align-self: center; }
+button { flex: none; align-self: center; margin-inline-start: auto; }

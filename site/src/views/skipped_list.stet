@@ -1,7 +1,8 @@
 // The trials that the team would rather not run.
 import icons { Icon }
 import ../state
-import ./tags { BreaksBadge, SettingTag }
+import ./tags { BreaksBadge }
+import ./trial_label { TrialLabel }
 
 pub view SkippedList() {
   if state.skipped.is_empty() { return }
@@ -11,11 +12,7 @@ pub view SkippedList() {
     <ul>
       for trial in state.skipped {
         <li>
-          <b>"{trial.number}"</b>
-          <span class="tags">
-            for id in trial.settings key id { <SettingTag id={id}/> }
-            <BreaksBadge settings={trial.settings}/>
-          </span>
+          <TrialLabel trial={trial}><BreaksBadge settings={trial.settings}/></TrialLabel>
           <button
             class="small"
             aria-label="Restore trial {trial.number}"
