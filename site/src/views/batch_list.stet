@@ -97,7 +97,7 @@ view Vials(trials: [Trial], shared: [Id]) {
     for trial in trials {
       <li>
         <TrialLabel trial={trial} shared={shared}>
-          <WasSkippedBadge trial={trial}/>
+          if state.study.is_marked(trial) { <WasSkippedBadge/> }
           <BreaksBadge settings={trial.settings}/>
         </TrialLabel>
       </li>

@@ -1,7 +1,6 @@
 // The small tags that stand for a setting or a clause all over the page.
 import ../rules/clauses { Clause }
 import ../rules/factors { Factor, Id, Pair }
-import ../rules/study { Trial }
 import ../state
 
 // Each factor has a color of its own, by its place in the study.
@@ -30,9 +29,9 @@ pub view BreaksBadge(settings: [Id]) {
   }
 }
 
-// For a trial that's to run or running. Draws nothing unless a skip of it has had to give way.
-pub view WasSkippedBadge(trial: Trial) {
-  if state.study.is_marked(trial) { <span class="badge warning">"Was skipped"</span> }
+// For a trial that's to run or running, and whose skip has had to give way.
+pub view WasSkippedBadge() {
+  <span class="badge warning">"Was skipped"</span>
 }
 
 // Draws "Pd, Pt or Ru".

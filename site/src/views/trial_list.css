@@ -33,40 +33,12 @@
 .trials :global(:is(thead, th)) { position: static; }
 .trials .unscrolled { overflow: visible; }
 
-.tick {
-  display: flex;
-  align-items: center;
-  gap: 0.6rem;
-  min-height: 1.8rem;
-  font-weight: 600;
-  cursor: pointer;
-}
-
-/* A column's heading names the factor, so its cells needn't. */
-.column-name { display: none; }
-
-.gain { display: inline-flex; align-items: center; gap: 0.5rem; }
-
-/* There's one pip for each new pair. */
-.gain::before {
-  content: "";
-  width: calc(var(--pips) * 7px);
-  height: 0.7rem;
-  background: repeating-linear-gradient(to left, var(--run) 0 4px, transparent 4px 7px);
-  opacity: 0.7;
-}
-
-.outcome :global(textarea) { flex: 1 1 8rem; width: 0; min-height: 0; padding: 0.15rem 0.5rem; }
-.outcome { display: flex; flex-wrap: wrap; align-items: center; gap: 0.25rem 0.5rem; min-height: 1.8rem; line-height: 1.4; }
-
-@media screen { .skip { display: flex; height: 1.6rem; min-height: 0; margin: 0.1rem 0 0 auto; padding-inline: 0.45rem; } }
-
 /* Long names get the whole row, and the result goes under them. Skip stays beside them. */
 .is-crowded :global(table) { grid-template-columns: max-content repeat(var(--factors), minmax(0, auto)) 4.2rem max-content; }
-.is-crowded .gain::before { display: none; }
+.is-crowded :global(.gain)::before { display: none; }
 .is-crowded :global(td:first-child) { grid-row: span 2; }
 .is-crowded :global(:is(th, td):last-child) { grid-column: 2 / -1; padding-top: 0; }
-.is-crowded :global(td:last-child):has(.skip):not(:has(.outcome)) { grid-column: -2; padding: 0.3rem 0; }
+.is-crowded :global(td:last-child):has(.skip-only) { grid-column: -2; padding: 0.3rem 0; }
 
 /* Where there's no room for columns, the settings run on beside the number like words. */
 @media screen {
@@ -78,10 +50,10 @@
     .trials :global(tbody tr) { padding-inline-start: 3.9rem; }
     .trials :global(td:first-child) { min-width: 3.3rem; margin-inline-start: -3.6rem; }
     .trials :global(td:last-child) { flex-basis: 100%; }
-    .trials :global(td:last-child):has(.skip):not(:has(.outcome)) { flex: 1 0 auto; padding: 0; }
-    .column-name { display: inline; }
-    .outcome { margin-block: 0.15rem; }
-    .gain::before { display: none; }
+    .trials :global(td:last-child):has(.skip-only) { flex: 1 0 auto; padding: 0; }
+    .trials :global(.column-name) { display: inline; }
+    .trials :global(.outcome) { margin-block: 0.15rem; }
+    .trials :global(.gain)::before { display: none; }
   }
 }
 
@@ -104,12 +76,12 @@
   .trials.fits-paper :global(:is(th, td)) { border-bottom: 1px solid var(--border); line-height: 1.4; overflow-wrap: normal; }
   .trials.fits-paper :global(:is(th, th button, .tag)) { white-space: nowrap; }
   .trials.fits-paper :global(:is(th, td):last-child) { padding-top: 0.3rem; }
-  .outcome :global(.badge) { font-size: inherit; white-space: normal; }
+  .trials :global(.outcome .badge) { font-size: inherit; white-space: normal; }
   .trials :global(:is(th, td)) { font-size: 0.72rem; }
   .trials :global(:is(th, td):not(:first-child)) { padding-inline: 0.2rem; }
   .trials :global(:is(th, td):last-child) { padding-inline-start: 0.5rem; }
-  .gain::before { display: none; }
+  .trials :global(.gain)::before { display: none; }
 
   /* A long result wraps, and doesn't squeeze the settings. */
-  .outcome :global(.printed) { flex: 1; min-width: 5rem; contain: inline-size; }
+  .trials :global(.outcome .printed) { flex: 1; min-width: 5rem; contain: inline-size; }
 }

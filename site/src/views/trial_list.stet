@@ -2,17 +2,14 @@
 import browser
 import icons { Icon }
 import extra/data_table
-import widgets/dialog
 import widgets/toasts
 import ../rules/sheet { trial_sheet }
 import ../state
 import ./record_dialog { RecordDialog }
-import ./selection
 import ./shorter_offer { ShorterOffer }
 import ./skipped_list { SkippedList }
-import ./study_field { StudyField }
-import ./tags { BreaksBadge, WasSkippedBadge, tint_of }
-import ./trial_rows { TrialRow, column_letters, trial_columns, trial_rows }
+import ./trial_cells { TrialCell }
+import ./trial_rows { column_letters, trial_columns, trial_rows }
 
 // With more letters than this across its settings, a trial's result goes on a line of its own.
 const letters_on_screen = 50
@@ -24,7 +21,7 @@ pub view TrialList() {
   // All the trials go on one page, since the columns of a table without pages don't fit their
   // cells.
   var query = data_table.Query { page_size: 100_000 }
-  live rows = trial_rows(state.factors, state.completed, state.running, state.to_run)
+  live rows = trial_rows(state.study, state.to_run)
   live widths = column_letters(state.factors)
   live letters = @widths.sum()
   live columns = trial_columns(state.factors)
@@ -110,88 +107,4 @@ fn verdict() -> Text {
   } else {
     "{covers} Any list needs at least {fewest}."
   }
-}
-
-view TrialCell(row: TrialRow, field: Str) {
-  match field {
-    "number" => <label
-      class="tick"
-      class.is-done={row.is_done}
-      class.has-chosen={selection.is_in(row.settings)}
-    >
-      <input
-        type="checkbox"
-        aria-label="Trial {row.number} completed"
-        checked={row.is_done}
-        on.change={set_completed(row, checked)}
-      />
-      "{row.number}"
-    </label>
-    "new_pairs" => <span class="gain" style.--pips="{row.new_pairs}">"+{row.new_pairs}"</span>
-    "result" => if row.is_done or row.batch is not none or state.study.is_marked(row.trial()) {
-      <Outcome row={row}/>
-    } else {
-      <SkipButton row={row}/>
-    }
-    else => <SettingCell row={row} field={field}/>
-  }
-}
-
-// A phone's layout has no columns, so a cell that would be unclear there also has its column's
-// name.
-view SettingCell(row: TrialRow, field: Str) {
-  if row.setting_in(field, state.factors) is some(id) {
-    name = state.short_name_of(id)
-    <span class="tag tint-{tint_of(id)}">
-      if state.full_name_of(id) != name { <span class="column-name">"{column_name(field)} "</span> }
-      {name}
-    </span>
-  } else {
-    <span class="column-name">"{column_name(field)}: "</span>
-    <span class="muted">"not recorded"</span>
-  }
-}
-
-fn column_name(field: Str) -> Text {
-  trial_columns(state.factors).first_where(column => column.field == field)?.label else ""
-}
-
-view Outcome(row: TrialRow) {
-  <div class="outcome">
-    if row.is_done {
-      <StudyField saved={row.result} subject={:result(row.number)}/>
-    }
-    if row.batch is some(batch) {
-      <span class="badge" class.primary={not row.is_done}>
-        if row.is_done { "B{batch}" } else { "Running in B{batch}" }
-      </span>
-    }
-    if not row.is_done { <WasSkippedBadge trial={row.trial()}/> }
-    <BreaksBadge settings={row.settings}/>
-    if not row.is_done and row.batch is none { <SkipButton row={row}/> }
-  </div>
-}
-
-view SkipButton(row: TrialRow) {
-  <button
-    class="small skip"
-    aria-label="Skip trial {row.number}"
-    on.click={state.make_change(:skip(row.trial()), state.study)}
-  >
-    "Skip"
-  </button>
-}
-
-action set_completed(row: TrialRow, is_done: Bool) {
-  queue if running
-
-  seen = copy state.study
-  if is_done { return state.make_change(:complete(row.settings), seen) }
-  is_sure = await dialog.confirm(
-    "Mark trial {row.number} as not run?",
-    detail: "It will stop counting toward the pairs covered, and any result will be erased.",
-    accept: "Mark as not run",
-    is_destructive: true,
-  )
-  if is_sure { state.make_change(:reopen(row.number), seen) }
 }
