@@ -1,53 +1,18 @@
-// The list of trials, to tick off as they're run.
+// The panel with the list of trials, to tick off as they're run.
 import browser
 import icons { Icon }
-import extra/data_table
 import widgets/toasts
 import ../rules/sheet { trial_sheet }
 import ../state
 import ./record_dialog { RecordDialog }
 import ./shorter_offer { ShorterOffer }
 import ./skipped_list { SkippedList }
-import ./trial_cells { TrialCell }
-import ./trial_rows { column_letters, trial_columns, trial_rows }
-
-// With more letters than this across its settings, a trial's result goes on a line of its own.
-const letters_on_screen = 50
-const letters_on_paper = 75
+import ./trial_table { TrialTable }
 
 pub view TrialList() {
   var is_recording = false
 
-  // All the trials go on one page, since the columns of a table without pages don't fit their
-  // cells.
-  var query = data_table.Query { page_size: 100_000 }
-  live rows = trial_rows(state.study, state.to_run)
-  live widths = column_letters(state.factors)
-  live letters = @widths.sum()
-  live columns = trial_columns(state.factors)
-  live table = data_table.table(
-    @rows,
-    row => "{row.number}",
-    @columns,
-    @query,
-    default_sort: "number",
-    on.query: @query = value,
-  )
-
-  <section
-    class="panel trials"
-    class.is-crowded={@letters > letters_on_screen}
-    class.fits-paper={@letters <= letters_on_paper}
-    style.--factors="{state.factors.size}"
-    style.--width-0="{@widths.get(0) else 0}ch"
-    style.--width-1="{@widths.get(1) else 0}ch"
-    style.--width-2="{@widths.get(2) else 0}ch"
-    style.--width-3="{@widths.get(3) else 0}ch"
-    style.--width-4="{@widths.get(4) else 0}ch"
-    style.--width-5="{@widths.get(5) else 0}ch"
-    aria-label="Trials"
-    tabindex="-1"
-  >
+  <section class="panel trials" aria-label="Trials" tabindex="-1">
     <header>
       <hgroup><h2>"Trials"</h2><p class="verdict">{verdict()}</p></hgroup>
       <div class="row">
@@ -59,15 +24,7 @@ pub view TrialList() {
         </button>
       </div>
     </header>
-    <data_table.Table
-      table={@table}
-      label="Trial list"
-      empty="There are no trials."
-      cards={false}
-      class="unscrolled"
-    >
-      view cell(row, field) { <TrialCell row={row} field={field}/> }
-    </data_table.Table>
+    <TrialTable/>
     <SkippedList/>
     // A tick can make this come or go, so it's below the rows, where it can't move them.
     <ShorterOffer/>

@@ -85,12 +85,16 @@ pub fn factor_in_column(field: Str, factors: [Factor]) -> read Factor? {
   factors.get(try (try field.strip_prefix("factor_")).to_int())
 }
 
-// About how many letters wide each factor's column is, with its padding, if no name wraps.
-pub fn column_letters(factors: [Factor]) -> List<Int> {
-  factors.map(factor => {
+// About how many letters wide each factor's column is, with its padding, if no name wraps. The
+// columns that a study doesn't use have no width.
+pub fn column_letters(factors: [Factor]) -> [Int; most_factors] {
+  var letters = [0; most_factors]
+  for at, factor in factors {
     longest = factor.settings.map(setting => setting.name.char_count()).max() else 0
-    max(longest, factor.name.char_count()) + 4
-  })
+    letters[at] = max(longest, factor.name.char_count()) + 4
+  }
+
+  letters
 }
 
 // The trial as it would be on the list of those to run.
