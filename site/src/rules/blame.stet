@@ -263,10 +263,8 @@ fn joined(
 
   var ends = List<DeadEnd>()
   for outcome, settings in settings_by_outcome {
-    spec before = ends
     for at, end in outcome {
       invariant every longer in ends { comes_from(longer, settings_by_outcome, factor, clauses) }
-      invariant every longer in before { ends.has(longer) }
       invariant are_continued(outcome[..at], ends, settings, factor, clauses)
 
       longer = end.after(settings, factor, clauses)

@@ -1,9 +1,6 @@
-// Every way that a study can be edited, and what each does to its trial list.
+// Every way that a study can be edited. listing.stet has what then becomes of its trial list.
 import ./batches { batches_for }
-import ./checks {
-  Problem, check_study, is_in_a_batch, is_well_formed, listed_trials_are_not_started,
-  skipped_trials_are_nowhere_else,
-}
+import ./checks { Problem, check_study, is_well_formed, skipped_trials_are_nowhere_else }
 import ./clauses { Clause, is_permitted, permitted_combinations }
 import ./factors { Combination, Factor, Id, is_combination }
 import ./listing { update_list }

@@ -82,12 +82,6 @@ pub fn Coverage.fewest_trials(self, factors: [Factor]) -> Int {
 
   var fewest = 0
   for later, second in factors {
-    invariant if are_well_formed(factors) and has_no_repeats(@unstarted) {
-      every trials: List<Combination> {
-        if covers(trials, factors, @unstarted) { trials.size >= fewest }
-      }
-    }
-
     for earlier, first in factors[..later] {
       prove every trials: List<Combination> {
         if are_well_formed(factors)

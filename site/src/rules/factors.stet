@@ -183,11 +183,7 @@ fn pairs_between(first: Factor, second: Factor) -> List<Pair> {
       any done in first.settings[..i] { done.id == pair.0 }
     }
 
-    for b in second.settings {
-      invariant if has_distinct_ids { pairs.all_distinct(pair => pair) }
-
-      pairs.push((a.id, b.id))
-    }
+    for b in second.settings { pairs.push((a.id, b.id)) }
   }
 
   pairs

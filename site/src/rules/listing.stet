@@ -61,6 +61,7 @@ pub fn update_list(edit study: Study, change: Change, plan: Plan, reactor: React
 
   claim carries_marks(old study, study)
 
+  // No skipped trial is listed too, so keeping the listed ones ends no skip.
   proof skipped_trials_are_nowhere_else(study)
 
   permitted = permitted_combinations(study.factors, study.clauses)

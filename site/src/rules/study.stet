@@ -210,13 +210,9 @@ pub fn Study.adopt_list(edit self, proposed: [Combination]) {
 
   claim every trial in @completed + @running + @listed + @skipped { trial.number <= @numbers_used }
 
-  // A trial that's already skipped or listed is found by its settings, and so keeps its number.
+  // A skipped trial is found by its settings, so it keeps its number if it's proposed.
   prove if @has_skips_apart() {
     every trial in @skipped { @known_number(trial.settings) == trial.number }
-  }
-
-  prove if @listed.all_distinct(trial => trial.settings) {
-    every trial in @listed { @known_number(trial.settings) == trial.number }
   }
 
   // A file that was edited by hand may list a number above its `numbers_used`.

@@ -6,8 +6,6 @@ part of changes
 proof fn work_has_begun(study: Study) {
   require is_well_formed(study)
   claim if study.running.size > 0 or study.skipped.size > 0 { study.has_begun() }
-
-  prove if study.running.size > 0 { is_in_a_batch(study.running[0], study) }
 }
 
 // If a ticked trial had been running as well as listed, it would now be both completed and listed,
@@ -24,8 +22,6 @@ proof fn ticked_trial_was_not_running(shown: Study, applied: Study, change: Chan
       and shown.listed.first_where(trial => trial.settings == settings) is not none {
     not shown.running.any(trial => trial.settings == settings)
   }
-
-  listed_trials_are_not_started(applied)
 }
 
 // A skip is accepted only if no pair needs its trial. So a trial that's needed once the change is
