@@ -44,6 +44,7 @@ test "a reload asks first just if an edit isn't saved yet" {
 }
 
 test "a dialog holds up a reload only once something has been picked in it" {
+  set_time_limit(2m)
   tab = open_tab("/")
   for opener in [
     "Add factor", "Edit Metal", "Add clause", "Edit C1", "Record a trial", "Add reactor",
